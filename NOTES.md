@@ -1,0 +1,22 @@
+# Notes
+
+## Open questions
+SPEC.md is a brief, so these were decided here. The owner may want them otherwise.
+
+- **What is a dead end?** A sender can always resend, so a link never runs out of steps. Here a dead end is a standstill: the wire is empty, the sender's window is full, and no resend, nor the ack that it draws, changes either end. A link may be doomed some steps before it stands still, and "shortest" counts up to the standstill. That a further restart might free it doesn't count.
+- **Which is printed if a design has both flaws?** The search goes on past a dead end, and stops at the first wrong delivery. So a dead end is printed too if its story is the shorter one, and otherwise isn't looked for.
+- **Which acknowledgment styles and restarts?** Cumulative and selective acks, and the three restarts that README.md describes. The real link may do something else.
+
+## Rules that must always hold
+1. Every story that I'm shown really happens: played a step at a time from the start, it ends in the wrong delivery or dead end that it's said to.
+2. No story within my bounds reaches that kind of flaw in fewer steps.
+3. The wire never loses, duplicates or reorders a packet unless I allowed that, and no end restarts unless I allowed that.
+4. A search that runs out of room says that it's unfinished, and never that my design is safe.
+5. If I'm told that my design is safe, it has no wrong delivery and no dead end, however long the transfer. Packing and folding states hides nothing.
+
+## Other rules
+- A full wire makes an end wait, and never drops a packet. So a data packet that would draw an ack can't arrive while the ack wire is full.
+- If a packet's number is that of a block which the receiver already holds, it keeps the one that it holds.
+- If a window is larger than the count of numbers, a number means the earliest place in the window that has it.
+- A duplicate keeps the original's place on the wire, and its count of overtakes. Each arrival of a later packet is one overtake, even if it's a duplicate. Losing a later packet isn't.
+- The same options give the same output, on any number of cores.
