@@ -1,0 +1,140 @@
+// Two ends joined by a wire in each direction. This is the definition of what can happen, and it's
+// kept plain, with true block positions and sequence numbers.
+import ./design { Design, Step }
+import ./ends { Block, Number, Packet, Reaction, Receiver, Sender }
+import ./wire { Fate, Wire }
+
+pub type Link {
+  pub readonly design: Design,
+  pub readonly sender: Sender,
+  pub readonly receiver: Receiver,
+  pub readonly data: Wire<Packet>,
+  pub readonly acks: Wire<Number>,
+}
+  claim @data.rules == @design.wire and @acks.rules == @design.wire
+
+// What a step did.
+pub type Event =
+  | sent(Packet)
+  | resent(Packet)
+  | data_lost(Packet)
+  | data_arrived(Packet, Reaction, ack: Number?)
+  | ack_lost(Number)
+  | ack_arrived(Number, acked: List<Block>)
+
+pub type Flaw = wrong_delivery(got: Block, wanted: Block) | dead_end
+
+pub table Refusal | message: Str {
+  window_full     | "the sender's window is full"
+  not_waiting     | "the sender isn't waiting for an ack of that block"
+}
+
+pub fn Link.new(design: Design) -> Link {
+  Link {
+    design,
+    sender: Sender {},
+    receiver: Receiver.new(design),
+    data: Wire.new(design.wire),
+    acks: Wire.new(design.wire),
+  }
+}
+
+// Returns the link after the step. Fails if the design doesn't allow that step here.
+pub fn Link.after(self, step: Step) -> (Link, Event) {
+  claim if succeeds { result.0.design == @design and @wire_allows(step) }
+
+  // Unless it's the one that the step names, no packet leaves a wire or changes its place in line.
+  claim if succeeds {
+    is_queue_after(@data.packets, result.0.data.packets, data_removed(step))
+  }
+
+  claim if succeeds {
+    is_queue_after(@acks.packets, result.0.acks.packets, ack_removed(step))
+  }
+
+  var next = self
+  event = match step {
+    :send => next.send()
+    :resend(place) => next.resend(place)
+    :data(place, fate) => next.move_data(place, fate)
+    :ack(place, fate) => next.move_ack(place, fate)
+  }
+
+  (next, event)
+}
+
+fn Link.send(edit self) -> Event {
+  if not @sender.has_room(@design) { fail Refusal.window_full }
+  packet = @sender.packet_at(@design, @sender.is_acked.size)
+  @data.put(packet)
+  @sender.is_acked.push(false)
+  :sent(packet)
+}
+
+// Any block may time out at any moment, which covers every policy for timers.
+fn Link.resend(edit self, place: Size) -> Event {
+  if not @sender.is_waiting_for(place) { fail Refusal.not_waiting }
+  packet = @sender.packet_at(@design, place)
+  @data.put(packet)
+  :resent(packet)
+}
+
+fn Link.move_data(edit self, place: Size, fate: Fate) -> Event {
+  packet = @data.move(place, fate)
+  if fate is :lost { return :data_lost(packet) }
+  (reaction, ack) = @receiver.accept(@design, packet)
+  if ack is some(number) { @acks.put(number) }
+  :data_arrived(packet, reaction, ack)
+}
+
+fn Link.move_ack(edit self, place: Size, fate: Fate) -> Event {
+  ack = @acks.move(place, fate)
+  if fate is :lost { :ack_lost(ack) } else { :ack_arrived(ack, @sender.accept(@design, ack)) }
+}
+
+pub fn Link.flaw(self) -> Flaw? {
+  for wanted, got in @receiver.delivered {
+    if got != wanted { return :wrong_delivery(got, wanted) }
+  }
+
+  if @is_at_standstill() { :dead_end } else { none }
+}
+
+// All that's left to do is to resend, and that changes neither end, even if nothing is lost.
+fn Link.is_at_standstill(self) -> Bool {
+  if @data.packets.size > 0 or @acks.packets.size > 0 or @sender.has_room(@design) { return false }
+  for place, is_acked in @sender.is_acked {
+    if is_acked { continue }
+    var sender = copy @sender, receiver = copy @receiver
+    (_, ack) = receiver.accept(@design, sender.packet_at(@design, place))
+    if ack is some(number) { _ = sender.accept(@design, number) }
+    if sender != @sender or receiver != @receiver { return false }
+  }
+
+  true
+}
+
+spec fn Link.wire_allows(self, step: Step) -> Bool {
+  match step {
+    :data(place, fate) => @data.allows(place, fate)
+    :ack(place, fate) => @acks.allows(place, fate)
+    else => true
+  }
+}
+
+spec fn data_removed(step: Step) -> Int? {
+  if step is :data(place, :arrives | :lost) { place } else { none }
+}
+
+spec fn ack_removed(step: Step) -> Int? {
+  if step is :ack(place, :arrives | :lost) { place } else { none }
+}
+
+// The later queue is the earlier one, less the removed place or plus at most one packet at the end.
+spec fn is_queue_after<P: Exact>(earlier: [P], later: [P], removed: Int?) -> Bool {
+  if removed is some(place) {
+    0 <= place < earlier.size and later == earlier[..place] + earlier[place + 1..]
+  } else {
+    earlier.size <= later.size <= earlier.size + 1 and later[..earlier.size] == earlier
+  }
+}

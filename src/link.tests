@@ -1,0 +1,65 @@
+const data_arrives = Step.data(0, :arrives)
+const ack_arrives = Step.ack(0, :arrives)
+
+fn played(design: Design, steps: [Step]) -> Link {
+  var link = Link.new(design)
+  for step in steps { link = link.after(step).0 }
+  link
+}
+
+test "the alternating bit protocol delivers blocks in order, as its numbers wrap" {
+  round: List<Step> = [:send, data_arrives, ack_arrives]
+  link = played(Design { numbers: 2 }, round + round + round)
+  expect link.receiver.delivered == [0, 1, 2] and link.sender == Sender { oldest: 3, number: 1 }
+  expect link.flaw() is none
+}
+
+test "a window as large as the numbers mistakes a resend for a new block" {
+  design = Design { numbers: 2, send_window: 2 }
+  link = played(design, [:send, :send, data_arrives, data_arrives, ack_arrives, ack_arrives])
+  expect link.flaw() is none
+
+  early = played(design, [:send, :send, data_arrives, :resend(0), data_arrives, ack_arrives])
+  expect early.after(data_arrives).0.flaw() == :wrong_delivery(got: 0, wanted: 2)
+}
+
+test "the sender keeps to its window" {
+  design = Design { numbers: 2 }
+  expect played(design, [:send, :send]) fails Refusal.window_full
+  expect played(design, [:resend(0)]) fails Refusal.not_waiting
+  expect played(design, [:send, :resend(1)]) fails Refusal.not_waiting
+}
+
+test "a full wire makes an end wait" {
+  design = Design { numbers: 2, wire: wire.Rules { capacity: 1 } }
+  expect played(design, [:send, :resend(0)]) fails wire.Refusal.full
+  expect played(design, [:send, data_arrives, :resend(0), data_arrives]) fails wire.Refusal.full
+}
+
+test "a lost packet isn't a dead end, since it can be resent" {
+  design = Design {
+    numbers: 2,
+    acks: each(:cumulative, :selective),
+    wire: wire.Rules { loss: true },
+  }
+
+  expect played(design, [:send, :data(0, :lost)]).flaw() is none
+  expect played(design, [:send, data_arrives, :ack(0, :lost)]).flaw() is none
+}
+
+test "a block that's acknowledged but never stored leads to a dead end" {
+  design = Design { numbers: 5, send_window: 3, acks: :selective, wire: wire.Rules { loss: true } }
+  lost: List<Step> = [:send, :data(0, :lost)]
+  acked: List<Step> = [:send, data_arrives, ack_arrives]
+  resent: List<Step> = [:resend(0), data_arrives, ack_arrives]
+
+  // The receiver takes block 2, which is past its window, for a resend.
+  link = played(design, lost + lost + acked + resent + resent)
+  expect link.sender.oldest == 3 and link.receiver.delivered == [0, 1]
+  expect link.flaw() is none
+
+  // It then ignores block 3 for good, and the window fills up behind that.
+  expect played(design, lost + lost + acked + resent + resent + lost + acked + lost).flaw() is none
+  expect played(design, lost + lost + acked + resent + resent + lost + acked + acked).flaw()
+    == :dead_end
+}
