@@ -11,11 +11,22 @@ pub type Window = Int where 1 <= it <= max_window
 // the one packet that it answers.
 pub type AckStyle = cumulative | selective
 
+pub type End = sender | receiver
+pub type Restarts = neither | sender | receiver | both
+
+// An end that restarts keeps its position in the file, and forgets what was in its window.
+pub type Recovery =
+  | resume     // It keeps its numbering too.
+  | zero       // It numbers from 0 again, and the other end doesn't know.
+  | handshake  // Both ends start over from number 0, at the first block that isn't delivered.
+
 pub data Design {
   numbers: NumberCount,  // Sequence numbers run from 0 to one less than this, and then wrap.
   send_window: Window = 1,
   receive_window: Window = 1,
   acks: AckStyle = :cumulative,
+  restarts: Restarts = :neither,
+  recovery: Recovery = :resume,
   wire: wire.Rules = wire.Rules {},  // Each direction has a wire with these rules.
 }
 
@@ -25,3 +36,11 @@ pub type Step =
   | resend(place: Size)
   | data(place: Size, fate: Fate)
   | ack(place: Size, fate: Fate)
+  | restart(End)
+
+pub table may_restart(restarts: Restarts, end: End) -> Bool {
+  :both     | _         => true
+  :sender   | :sender   => true
+  :receiver | :receiver => true
+  _         | _         => false
+}

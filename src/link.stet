@@ -1,6 +1,6 @@
 // Two ends joined by a wire in each direction. This is the definition of what can happen, and it's
 // kept plain, with true block positions and sequence numbers.
-import ./design { Design, Step }
+import ./design { Design, End, Step, may_restart }
 import ./ends { Block, Number, Packet, Reaction, Receiver, Sender }
 import ./wire { Fate, Wire }
 
@@ -21,12 +21,14 @@ pub type Event =
   | data_arrived(Packet, Reaction, ack: Number?)
   | ack_lost(Number)
   | ack_arrived(Number, acked: List<Block>)
+  | restarted(End)
 
 pub type Flaw = wrong_delivery(got: Block, wanted: Block) | dead_end
 
 pub table Refusal | message: Str {
   window_full     | "the sender's window is full"
   not_waiting     | "the sender isn't waiting for an ack of that block"
+  no_restart      | "that end may not restart"
 }
 
 pub fn Link.new(design: Design) -> Link {
@@ -42,6 +44,10 @@ pub fn Link.new(design: Design) -> Link {
 // Returns the link after the step. Fails if the design doesn't allow that step here.
 pub fn Link.after(self, step: Step) -> (Link, Event) {
   claim if succeeds { result.0.design == @design and @wire_allows(step) }
+  claim if succeeds and step is :restart(end) {
+    @design.restarts is :both
+      or (@design.restarts, end) is (:sender, :sender) | (:receiver, :receiver)
+  }
 
   // Unless it's the one that the step names, no packet leaves a wire or changes its place in line.
   claim if succeeds {
@@ -58,6 +64,7 @@ pub fn Link.after(self, step: Step) -> (Link, Event) {
     :resend(place) => next.resend(place)
     :data(place, fate) => next.move_data(place, fate)
     :ack(place, fate) => next.move_ack(place, fate)
+    :restart(end) => next.restart(end)
   }
 
   (next, event)
@@ -92,6 +99,39 @@ fn Link.move_ack(edit self, place: Size, fate: Fate) -> Event {
   if fate is :lost { :ack_lost(ack) } else { :ack_arrived(ack, @sender.accept(@design, ack)) }
 }
 
+fn Link.restart(edit self, end: End) -> Event {
+  if not may_restart(@design.restarts, end) { fail Refusal.no_restart }
+  match @design.recovery {
+    :resume => @forget(end)
+    :zero => {
+      @forget(end)
+      match end {
+        :sender => @sender.number = 0
+        :receiver => @receiver.number = 0
+      }
+    }
+    :handshake => @shake_hands()
+  }
+
+  :restarted(end)
+}
+
+fn Link.forget(edit self, end: End) {
+  match end {
+    :sender => @sender.is_acked.clear()
+    :receiver => @receiver.held.fill(none)
+  }
+}
+
+// The handshake crosses both wires, so it overtakes whatever is still on them.
+fn Link.shake_hands(edit self) {
+  @data.overtake(@data.packets.size)
+  @acks.overtake(@acks.packets.size)
+  @forget(:receiver)
+  @receiver.number = 0
+  @sender = Sender { oldest: @receiver.delivered.size }
+}
+
 pub fn Link.flaw(self) -> Flaw? {
   for wanted, got in @receiver.delivered {
     if got != wanted { return :wrong_delivery(got, wanted) }
@@ -118,6 +158,8 @@ spec fn Link.wire_allows(self, step: Step) -> Bool {
   match step {
     :data(place, fate) => @data.allows(place, fate)
     :ack(place, fate) => @acks.allows(place, fate)
+    :restart(_) if @design.recovery is :handshake =>
+      @data.lets_pass(@data.packets.size) and @acks.lets_pass(@acks.packets.size)
     else => true
   }
 }

@@ -63,3 +63,57 @@ test "a block that's acknowledged but never stored leads to a dead end" {
   expect played(design, lost + lost + acked + resent + resent + lost + acked + acked).flaw()
     == :dead_end
 }
+
+test "only the ends that were chosen restart" {
+  restarts = each(design.Restarts.all)
+  end = each(End.all)
+  chosen = Design { numbers: 2, restarts }
+  if restarts is :both or restarts.name == end.name {
+    expect Link.new(chosen).after(:restart(end)).1 == :restarted(end)
+  } else {
+    expect played(chosen, [:restart(end)]) fails Refusal.no_restart
+  }
+}
+
+test "a sender that resumes sends its window again, with the same numbers" {
+  design = Design { numbers: 4, send_window: 2, restarts: :sender }
+  link = played(design, [:send, data_arrives, ack_arrives, :send, :restart(:sender), :send])
+  expect link.data.packets == [Packet { number: 1, block: 1 }, Packet { number: 1, block: 1 }]
+}
+
+test "a receiver that forgets a block that it acknowledged reaches a dead end" {
+  design = Design {
+    numbers: 8,
+    send_window: 2,
+    receive_window: 2,
+    acks: :selective,
+    restarts: :receiver,
+    wire: wire.Rules { loss: true },
+  }
+
+  acked: List<Step> = [:send, data_arrives, ack_arrives]
+  lost: List<Step> = [:send, :data(0, :lost)]
+  forgotten: List<Step> = [:restart(:receiver), :resend(0), data_arrives, ack_arrives]
+
+  // Block 1 is never sent again, and the window fills with blocks that the receiver has no room
+  // for.
+  expect played(design, lost + acked + forgotten + acked + lost + lost).flaw() == :dead_end
+}
+
+test "a receiver that numbers from zero takes an old packet for a new one" {
+  design = Design { numbers: 8, restarts: :receiver, recovery: :zero }
+  link = played(design, [:send, data_arrives, :resend(0), :restart(:receiver), data_arrives])
+  expect link.flaw() == :wrong_delivery(got: 0, wanted: 1)
+}
+
+test "a handshake passes old packets only if the wire may reorder" {
+  design = Design { numbers: 8, restarts: :both, recovery: :handshake }
+  start: List<Step> = [:send, data_arrives, :resend(0), :restart(each(End.all))]
+  expect played(design, start) fails wire.Refusal.no_overtaking
+
+  reordering = Design { ..design, wire: wire.Rules { reordering: :up_to(1) } }
+  link = played(reordering, start)
+  expect link.sender == Sender { oldest: 1, number: 0 } and link.receiver.number == 0
+  expect link.after(:restart(:sender)) fails wire.Refusal.no_overtaking
+  expect link.after(data_arrives).0.flaw() == :wrong_delivery(got: 0, wanted: 1)
+}
