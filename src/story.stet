@@ -1,0 +1,91 @@
+// A story is a list of steps that has been played from the start on the plain link. Only `replay`
+// makes one, so nothing can be drawn that didn't happen.
+import ./design { Design, End, Step }
+import ./link { Event, Flaw, Link }
+import ./wire { Fate }
+
+pub type Story {
+  pub readonly steps: List<Step>,
+  pub readonly events: List<Event>,
+  pub readonly ending: Link,
+}
+  claim @events.size == @steps.size
+
+// Positions count from 1, as the ladder's do.
+pub data Refused { position: Int, reason: Text }
+pub data UnknownStep { word: Text }
+
+pub fn replay(design: Design, steps: [Step]) -> Story {
+  claim if succeeds { result.steps == steps and result.ending.design == design }
+
+  var current = Link.new(design), events = List<Event>()
+  for index, step in steps {
+    invariant current.design == design and events.size == index
+
+    (next, event) = current.after(step) catch e {
+      reason = match e {
+        link.Refusal(refusal) => refusal.message
+        wire.Refusal(refusal) => refusal.message
+      }
+
+      fail Refused { position: index + 1, reason }
+    }
+
+    current = next
+    events.push(event)
+  }
+
+  Story { steps, events, ending: current }
+}
+
+pub fn Story.flaw(self) -> Flaw? { @ending.flaw() }
+
+// Writes steps as words, such as `send resend lose-data:2 data`. A suffix gives the place, counted
+// from 1, and is left out for the oldest.
+pub fn notation(steps: [Step]) -> Text { steps.map(step => word_for(step)).join(" ") }
+
+pub fn parse(text: Str) -> List<Step> {
+  var steps = List<Step>()
+  for word in text.words() { steps.push(parse_word(word) else fail UnknownStep { word }) }
+  steps
+}
+
+table prefix(fate: Fate) -> Str {
+  :arrives    => ""
+  :duplicated => "dup-"
+  :lost       => "lose-"
+}
+
+fn word_for(step: Step) -> Text {
+  match step {
+    :send => "send"
+    :resend(place) => "resend{suffix(place)}"
+    :data(place, fate) => "{prefix(fate)}data{suffix(place)}"
+    :ack(place, fate) => "{prefix(fate)}ack{suffix(place)}"
+    :restart(end) => "restart-{end.name}"
+  }
+}
+
+fn suffix(place: Size) -> Text {
+  if place == 0 { "" } else { ":{place + 1}" }
+}
+
+fn parse_word(word: Str) -> Step? {
+  if word == "send" { return :send }
+  if word.strip_prefix("restart-") is some(end) { return :restart(try End.from_name(end)) }
+
+  (name, digits) = word.cut(':')
+  place = if digits is some(given) { try parse_place(given) } else { 0 }
+  if name == "resend" { return :resend(place) }
+  for fate in Fate.all {
+    if name == "{prefix(fate)}data" { return :data(place, fate) }
+    if name == "{prefix(fate)}ack" { return :ack(place, fate) }
+  }
+
+  none
+}
+
+fn parse_place(digits: Str) -> Size? {
+  ordinal = try digits.parse_digits(10)
+  if ordinal == 0 { none } else { Size.of(ordinal - 1) }
+}
