@@ -1,0 +1,71 @@
+// The command line, and the design that it describes.
+import cli
+import ./design { AckStyle, Design, NumberCount, Recovery, Restarts, Window }
+import ./wire { Capacity, Overtakes, Reordering }
+
+type Bits = Int where 1 <= it <= 8
+
+// Plays a packet story on a sliding-window protocol, and draws it.
+pub data Options {
+  bits: Bits?,  // how wide a sequence number is
+  numbers: NumberCount?,  // or how many sequence numbers there are
+  send_window: Window = 1,  // how many blocks may be unacknowledged
+  receive_window: Window = 1,  // how many blocks the receiver has room for
+  acks: AckStyle = :cumulative,  // what an ack covers
+  restarts: Restarts = :neither,  // which ends may restart
+  recovery: Recovery?,  // how an end goes on after a restart, which is resume if not given
+  capacity: Capacity = 2,  // how many packets the wire holds each way
+  loss: Bool,  // the wire may lose packets
+  duplication: Bool,  // the wire may duplicate packets
+  reordering: Reorder?,  // how many later packets may overtake one: 0 to 15, or any
+  replay: Text,  // the story to play
+}
+  where (bits is none) != (numbers is none), "give either --bits or --numbers",
+    recovery is none or restarts is not :neither, "--recovery needs --restarts"
+
+pub Options is cli.Cli {
+  acks as "--acks",
+  restarts as "--restarts",
+  recovery as "--recovery",
+  reordering as "--reordering N|any",
+  replay as "--replay STEPS"
+}
+
+pub data Reorder { limit: Reordering }
+
+pub Reorder is Shown {
+  fn text(self) -> Text {
+    match @limit {
+      :in_order => "0"
+      :up_to(count) => "{count}"
+      :unlimited => "any"
+    }
+  }
+}
+
+pub Reorder is FromText {
+  misfit = "must be from 0 to 15, or any"
+
+  fn read(text: Str) -> Reorder? {
+    if text == "any" { return Reorder { limit: :unlimited } }
+    count = try text.to_int()
+    Reorder { limit: if count == 0 { :in_order } else { :up_to(try Overtakes.of(count)) } }
+  }
+}
+
+pub fn Options.design(self) -> Design {
+  Design {
+    numbers: @numbers else (1 << (@bits else panic("the options have --bits or --numbers"))),
+    send_window: @send_window,
+    receive_window: @receive_window,
+    acks: @acks,
+    restarts: @restarts,
+    recovery: @recovery else :resume,
+    wire: wire.Rules {
+      capacity: @capacity,
+      loss: @loss,
+      duplication: @duplication,
+      reordering: @reordering?.limit else :in_order,
+    },
+  }
+}

@@ -1,0 +1,71 @@
+// Words the results for a person, and chooses the exit code.
+import ./design { Design }
+import ./ladder { block_name, block_names }
+import ./link { Flaw, Link }
+import ./story { Story }
+import ./wire
+
+pub fn of_replay(story: Story) -> Text {
+  ending = if story.flaw() is some(flaw) {
+    telling(story, flaw)
+  } else {
+    "NO FLAW at the end of this story. Other stories weren't tried.\n\n{ladder.draw(story)}"
+  }
+
+  "{summary(story.ending.design)}\n{ending}"
+}
+
+fn summary(design: Design) -> Text {
+  restarts = match design.restarts {
+    :neither => "none"
+    :sender | :receiver => "of the {design.restarts.name}, with {design.recovery.name}"
+    :both => "of both ends, with {design.recovery.name}"
+  }
+
+  windows = "send window {design.send_window}, receive window {design.receive_window}"
+  """
+    Protocol: numbers 0 to {design.numbers - 1}, {windows}, {design.acks.name} acks
+    Wire:     holds {design.wire.capacity} each way, with {fault_list(design.wire)}
+    Restarts: {restarts}
+
+    """
+}
+
+fn fault_list(rules: wire.Rules) -> Text {
+  var faults = List<Text>()
+  if rules.loss { faults.push("loss") }
+  if rules.duplication { faults.push("duplication") }
+  match rules.reordering {
+    :in_order => {}
+    :up_to(limit) => faults.push("up to {limit.with_noun("overtake", "overtakes")} of a packet")
+    :unlimited => faults.push("any reordering")
+  }
+
+  if faults.is_empty() { "no faults" } else { faults.join(", ") }
+}
+
+fn telling(story: Story, flaw: Flaw) -> Text {
+  length = story.steps.size.with_noun("step", "steps")
+  (title, moral) = match flaw {
+    :wrong_delivery(got, wanted) => (
+      "WRONG DELIVERY",
+      "The receiver delivered block {block_name(got)} where block {block_name(wanted)} belongs.",
+    )
+    :dead_end => ("DEAD END", standstill(story.ending))
+  }
+
+  "{title} in {length}\n\n{ladder.draw(story)}\n{moral}\n"
+}
+
+fn standstill(link: Link) -> Text {
+  var waiting = List<Int>()
+  for place, is_acked in link.sender.is_acked {
+    if not is_acked { waiting.push(link.sender.oldest + place) }
+  }
+
+  wanted = "{block_name(link.receiver.delivered.size)} as #{link.receiver.number}"
+  """
+    The receiver waits for block {wanted}. The sender's window is full, so it can only
+    resend {block_names(waiting)}, and that changes nothing at either end.
+    """
+}
