@@ -1,0 +1,123 @@
+// Where each part of a link's state goes in a few 64-bit words.
+//
+// A packed state is seen from the receiver. Sequence numbers count from the one that it expects,
+// and blocks from the one that it wants. So states that differ only by rotated numbering, or by how
+// much of the file has gone by, have the same words.
+import ./design { Design }
+
+// The largest design fits in this many.
+pub const max_words = 7
+
+const word_bits = 64
+const max_block_bits = 16
+
+pub type Shift = Int where 0 <= it < word_bits
+
+// A run of bits within one word. One that a design doesn't need has no bits, and is always 0.
+pub data Field { word: Int, shift: Shift, mask: u64 }
+
+// A field that has a lane for each packet on a wire, with the oldest in the lowest bits. Unused
+// lanes are 0. `ones` has a 1 in every lane.
+pub data Lanes { field: Field, width: Shift, mask: u64, ones: u64 }
+
+// A block's lane has 1 for the block that the receiver wants, 2 for the next, and so on. It has 0
+// for any that's already delivered, since all of those are equally wrong. Acks have no blocks.
+pub data Queue { count: Field, numbers: Lanes, blocks: Lanes, overtaken: Lanes }
+
+pub data Layout {
+  design: Design,
+  data: Queue,
+  acks: Queue,
+  overtake_limit: Int,  // With any reordering this is 1, and overtakes aren't counted.
+  lead: Field,          // The sender's oldest block, plus lead_bias.
+  lead_bias: Int,
+  sender_number: Field,  // That block's number.
+  sent: Field,           // How many blocks have been sent from there on.
+  acked: Field,          // A bit for each of those that has had a selective ack.
+  held: Field,           // A bit for each place in the receiver's window that's filled.
+  misheld: Field,        // A bit for each of those that has the wrong block.
+  phase: Field,          // The receiver's true number, if the numbering can't be folded.
+}
+
+// Returns the layout in this many words that can tell the most blocks apart, if there's any. A
+// sound protocol only needs a window's worth, but false acks can send a broken one far ahead.
+pub fn Layout.widest(design: Design, words: Int) -> Layout? {
+  most = min(word_bits / design.wire.capacity, max_block_bits)
+  for block_bits in reverse bits_for(design.send_window)..most + 1 {
+    (layout, used) = Layout.with_block_bits(design, block_bits)
+    if used <= words { return layout }
+  }
+
+  none
+}
+
+// Also returns how many words it takes.
+pub fn Layout.with_block_bits(design: Design, block_bits: Int) -> (Layout, Int) {
+  (overtake_limit, overtake_bits) = match design.wire.reordering {
+    :in_order => (0, 0)
+    :up_to(limit) => (Int(limit), bits_for(limit))
+    :unlimited => (1, 0)
+  }
+
+  number_bits = bits_for(design.numbers - 1)
+  held_bits = if design.receive_window > 1 { design.receive_window } else { 0 }
+  var space = Space {}
+  layout = Layout {
+    design,
+    data: space.queue(design.wire.capacity, number_bits, block_bits, overtake_bits),
+    acks: space.queue(design.wire.capacity, number_bits, 0, overtake_bits),
+    overtake_limit,
+    lead: space.field(block_bits + 1),
+    lead_bias: 1 << block_bits,
+    sender_number: space.field(number_bits),
+    sent: space.field(bits_for(design.send_window)),
+    acked: space.field(if design.acks is :selective { design.send_window } else { 0 }),
+    held: space.field(held_bits),
+    misheld: space.field(held_bits),
+    phase: space.field(if can_fold(design) { 0 } else { number_bits }),
+  }
+
+  (layout, space.used.size)
+}
+
+// Rotating every number changes nothing, unless a restart goes back to 0 and so singles one out.
+pub fn can_fold(design: Design) -> Bool {
+  design.restarts is :neither or design.recovery is :resume
+}
+
+fn bits_for(largest: Int) -> Int { u64(largest).bit_width() }
+
+// How many bits of each word have been given out.
+type Space { used: List<Int> = [] }
+
+fn Space.field(edit self, bits: Int) -> Field {
+  require 0 <= bits <= word_bits
+
+  if bits == 0 { return Field { word: 0, shift: 0, mask: 0 } }
+  word = @used.find_where(used => used + bits <= word_bits) else @used.size
+  @used.grow_to(word + 1, 0)
+  shift = @used[word]
+  @used[word] += bits
+  Field { word, shift, mask: u64.max_value() >> (word_bits - bits) }
+}
+
+fn Space.lanes(edit self, count: Int, width: Int) -> Lanes {
+  field = @field(count * width)
+  mask = (u64(1) << width) - 1
+  Lanes { field, width, mask, ones: if width == 0 { 0 } else { field.mask / mask } }
+}
+
+fn Space.queue(
+  edit self,
+  capacity: Int,
+  number_bits: Int,
+  block_bits: Int,
+  overtake_bits: Int,
+) -> Queue {
+  Queue {
+    numbers: @lanes(capacity, number_bits),
+    blocks: @lanes(capacity, block_bits),
+    overtaken: @lanes(capacity, overtake_bits),
+    count: @field(bits_for(capacity)),
+  }
+}

@@ -1,0 +1,56 @@
+import ./wire
+
+fn fields(layout: Layout) -> List<Field> {
+  var all: List<Field> = [layout.lead, layout.sender_number, layout.sent, layout.acked]
+  all.extend([layout.held, layout.misheld, layout.phase])
+  for queue in [layout.data, layout.acks] {
+    all.extend([queue.count, queue.numbers.field, queue.blocks.field, queue.overtaken.field])
+  }
+
+  all
+}
+
+test "fields stay within their words, and never share a bit" (design: Design) {
+  for words in 1..=max_words {
+    layout = Layout.widest(design, words) else continue
+    var taken = List.filled(words, u64(0))
+    for field in fields(layout) {
+      bits = field.mask << field.shift
+      expect taken[field.word] & bits == 0
+      taken[field.word] |= bits
+    }
+  }
+}
+
+test "every design fits, with as many blocks as a word has lanes for" (design: Design) {
+  layout = Layout.widest(design, max_words) else panic("it doesn't fit")
+  expect layout.data.blocks.width == min(64 / design.wire.capacity, 16)
+}
+
+test "the largest design fits, at each capacity" {
+  capacity = each(1..9)
+  design = Design {
+    numbers: 256,
+    send_window: 32,
+    receive_window: 32,
+    acks: :selective,
+    restarts: :both,
+    recovery: :zero,
+    wire: wire.Rules { capacity, reordering: :up_to(15) },
+  }
+
+  expect Layout.widest(design, max_words)?.data.blocks.width == min(64 / capacity, 16)
+  expect Layout.widest(design, 2) is none
+}
+
+test "selective repeat with three bits, on a wire that holds four, takes one word" {
+  design = Design {
+    numbers: 8,
+    send_window: 4,
+    receive_window: 4,
+    acks: :selective,
+    wire: wire.Rules { capacity: 4, loss: true, duplication: true },
+  }
+
+  expect Layout.widest(design, 1) is not none
+}
