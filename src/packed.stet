@@ -1,0 +1,88 @@
+// A state of n words, and the operations on its fields and wires. layout.stet says what they hold.
+import ./layout { Field, Lanes, Layout, Queue }
+
+pub data State<n> { words: [u64; n] }
+
+pub fn State.start<n>(layout: Layout) -> State<n> {
+  var state = State { words: [u64(0); n] }
+  state.set(layout.lead, layout.lead_bias)
+  state
+}
+
+// These two select a word without indexing, so that a state can stay in registers.
+inline fn State.bits<n>(self, field: Field) -> u64 {
+  var word = @words[0]
+  for i in 1..n {
+    word = if field.word == i { @words[i] } else { word }
+  }
+
+  (word >> field.shift) & field.mask
+}
+
+inline fn State.set_bits<n>(edit self, field: Field, bits: u64) {
+  require bits <= field.mask
+
+  change = (@bits(field) ^ bits) <<% field.shift
+  for i in 0..n {
+    @words[i] ^= if n == 1 or field.word == i { change } else { 0 }
+  }
+}
+
+// Only lanes can be wider than 32 bits.
+pub inline fn State.get<n>(self, field: Field) -> Int { Int(u32(@bits(field))) }
+
+pub inline fn State.set<n>(edit self, field: Field, value: Int) { @set_bits(field, u64(value)) }
+
+pub inline fn State.lane<n>(self, lanes: Lanes, place: Int) -> Int {
+  Int(u32((@bits(lanes.field) >> (place * lanes.width)) & lanes.mask))
+}
+
+// Replaces the value in each of the first `count` lanes.
+pub inline fn State.map_lanes<n>(edit self, lanes: Lanes, count: Int, change: fn(Int) -> Int) {
+  var mapped = u64(0)
+  for place in 0..count {
+    mapped |= u64(change(@lane(lanes, place))) <<% (place * lanes.width)
+  }
+
+  @set_bits(lanes.field, mapped)
+}
+
+pub inline fn State.push<n>(edit self, queue: Queue, number: Int, block: Int) {
+  count = @get(queue.count)
+  @set(queue.count, count + 1)
+  @fill_lane(queue.numbers, count, number)
+  @fill_lane(queue.blocks, count, block)
+}
+
+pub inline fn State.remove<n>(edit self, queue: Queue, place: Int) {
+  @set(queue.count, @get(queue.count) - 1)
+  @remove_lane(queue.numbers, place)
+  @remove_lane(queue.blocks, place)
+  @remove_lane(queue.overtaken, place)
+}
+
+// Whatever passes a packet also passes those before it, so the oldest is the first to hit the
+// limit.
+pub inline fn State.can_overtake<n>(self, queue: Queue, limit: Int) -> Bool {
+  @lane(queue.overtaken, 0) < limit
+}
+
+// Charges each of the oldest `count` packets with an overtake.
+pub inline fn State.overtake<n>(edit self, queue: Queue, count: Int) {
+  lanes = queue.overtaken
+  @set_bits(lanes.field, @bits(lanes.field) + (lanes.ones & lanes_before(lanes, count)))
+}
+
+inline fn State.fill_lane<n>(edit self, lanes: Lanes, place: Int, value: Int) {
+  require u64(value) <= lanes.mask
+
+  @set_bits(lanes.field, @bits(lanes.field) | (u64(value) <<% (place * lanes.width)))
+}
+
+inline fn State.remove_lane<n>(edit self, lanes: Lanes, place: Int) {
+  bits = @bits(lanes.field)
+  kept = lanes_before(lanes, place)
+  @set_bits(lanes.field, (bits & kept) | ((bits >> lanes.width) & ~kept))
+}
+
+inline fn lanes_before(lanes: Lanes, place: Int) -> u64 { (u64(1) << (place * lanes.width)) - 1 }
