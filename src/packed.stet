@@ -85,4 +85,5 @@ inline fn State.remove_lane<n>(edit self, lanes: Lanes, place: Int) {
   @set_bits(lanes.field, (bits & kept) | ((bits >> lanes.width) & ~kept))
 }
 
-inline fn lanes_before(lanes: Lanes, place: Int) -> u64 { (u64(1) << (place * lanes.width)) - 1 }
+// Only an overtake counts every lane, and those lanes never fill a word.
+inline fn lanes_before(lanes: Lanes, count: Int) -> u64 { (u64(1) << (count * lanes.width)) - 1 }
