@@ -44,3 +44,12 @@ pub table may_restart(restarts: Restarts, end: End) -> Bool {
   :receiver | :receiver => true
   _         | _         => false
 }
+
+// Each loss, duplicate, overtaking arrival and restart counts as one.
+pub inline fn Step.fault_count(self) -> u32 {
+  match self {
+    :send | :resend(_) => 0
+    :data(_, :lost) | :ack(_, :lost) | :restart(_) => 1
+    :data(place, fate) | :ack(place, fate) => u32(place > 0) + u32(fate is :duplicated)
+  }
+}
