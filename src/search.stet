@@ -1,0 +1,100 @@
+// Runs a search in as few words as it can, and replays what it finds on the plain link. So a fault
+// in the fast code can't put a false story in front of anyone.
+import ./design { Design, Step }
+import ./explorer { Exploration }
+import ./layout { Layout, max_words }
+import ./story { Story }
+
+// A shard has room for twice its share of this.
+pub const most_states = 2_000_000_000
+
+// The explorer is compiled for each of these sizes of state.
+const word_counts = [1, 2, 3, 4, max_words]
+
+pub type StateCount = Int where 1 <= it <= most_states
+pub data Room { states: StateCount, bytes: Int }
+
+// What cut a search short. `reach` is how far the sender can be from the receiver.
+pub type Limit = states | memory | reach
+
+pub type Ending = exhausted | wrong_delivery(Story) | unfinished(Limit)
+pub type Verdict = safe | flawed | unfinished
+
+// Every story of up to `depth` steps has been tried, and they lead to `state_count` states.
+pub data Findings { ending: Ending, dead_end: Story?, depth: Int, state_count: Int, words: Int }
+
+pub fn Findings.verdict(self) -> Verdict {
+  match @ending {
+    :wrong_delivery(_) => :flawed
+    _ if @dead_end is not none => :flawed
+    :unfinished(_) => :unfinished
+    :exhausted => :safe
+  }
+}
+
+// Starts again with more words whenever a state is out of reach, which only a broken design causes.
+pub fn search(design: Design, room: Room) -> Findings {
+  for words in word_counts {
+    layout = Layout.widest(design, words) else continue
+    states_in_memory = room.bytes / explorer.bytes_per_state(words)
+    explored = explore(layout, words, min(room.states, states_in_memory))
+    if explored.stop is :out_of_reach and words < max_words { continue }
+    limit: Limit = if states_in_memory < room.states { :memory } else { :states }
+    return conclude(design, explored, limit, words)
+  }
+
+  panic("every design fits in the most words")
+}
+
+fn explore(layout: Layout, words: Int, max_states: Int) -> Exploration {
+  match words {
+    1 => explorer.explore<1>(layout, max_states)
+    2 => explorer.explore<2>(layout, max_states)
+    3 => explorer.explore<3>(layout, max_states)
+    4 => explorer.explore<4>(layout, max_states)
+    else => explorer.explore<max_words>(layout, max_states)
+  }
+}
+
+fn conclude(design: Design, explored: Exploration, limit: Limit, words: Int) -> Findings {
+  // A design is called safe only if the search came to its end, and found nothing.
+  claim (result.verdict() is :safe) == (explored.stop is :exhausted and explored.dead_end is none)
+  claim (result.verdict() is :flawed)
+    == (explored.stop is :wrong_delivery(_) or explored.dead_end is not none)
+
+  // These hold because they're checked.
+  claim if result.ending is :wrong_delivery(told) {
+    told.ending.design == design and told.flaw() is :wrong_delivery(_, _)
+  }
+
+  claim if result.dead_end is some(told) {
+    told.ending.design == design and told.flaw() is :dead_end
+  }
+
+  ending: Ending = match explored.stop {
+    :exhausted => :exhausted
+    :out_of_room => :unfinished(limit)
+    :out_of_reach => :unfinished(:reach)
+    :wrong_delivery(steps) => {
+      told = replayed(design, steps)
+      if told.flaw() is not :wrong_delivery(_, _) {
+        panic("a story didn't end in a wrong delivery")
+      }
+
+      :wrong_delivery(told)
+    }
+  }
+
+  dead_end = explored.dead_end.map(steps => replayed(design, steps))
+  if dead_end is some(told) and told.flaw() is not :dead_end {
+    panic("a story didn't end in a dead end")
+  }
+
+  Findings { ending, dead_end, depth: explored.depth, state_count: explored.state_count, words }
+}
+
+fn replayed(design: Design, steps: [Step]) -> Story {
+  story.replay(design, steps) catch _ {
+    panic("the search took a step that the link doesn't allow")
+  }
+}

@@ -1,0 +1,125 @@
+import random
+import ./link { Link }
+import ./plain
+import ./wire
+
+const ample = Room { states: 1_000_000, bytes: 1 << 40 }
+const lossy = wire.Rules { capacity: 2, loss: true, duplication: true }
+
+fn verdict_of(design: Design) -> Verdict { search(design, ample).verdict() }
+
+// These bounds are from the textbooks, and owe nothing to link.stet.
+test "on a wire that keeps order, the numbers have to cover both windows" {
+  send_window = each(1..5)
+  receive_window = each(1..5)
+  acks = each(design.AckStyle.all)
+
+  // A selective receiver also has to tell a block that's past its window from one that's behind.
+  behind = if acks is :selective { max(send_window, receive_window) } else { receive_window }
+  needed = send_window + behind
+  enough = Design { numbers: needed, send_window, receive_window, acks, wire: lossy }
+  expect verdict_of(enough) is :safe
+  expect verdict_of(Design { ..enough, numbers: 256 }) is :safe
+  expect needed == 2 or verdict_of(Design { ..enough, numbers: needed - 1 }) is :flawed
+}
+
+test "no width is enough if a packet can linger for good" {
+  numbers = each(2..10)
+  design = Design { numbers, wire: wire.Rules { reordering: :unlimited } }
+  :wrong_delivery(told) = search(design, ample).ending else panic("it found nothing")
+
+  // One resend waits while each number has its three steps, of which the last ack isn't needed.
+  expect told.steps.size == 3 * numbers + 1
+  expect told.flaw() == :wrong_delivery(got: 0, wanted: numbers)
+}
+
+test "stop and wait needs one more number for each overtake" {
+  limit = each(1..5)
+  design = Design { numbers: limit + 2, wire: wire.Rules { ..lossy, reordering: :up_to(limit) } }
+  expect verdict_of(design) is :safe
+  expect verdict_of(Design { ..design, numbers: limit + 1 }) is :flawed
+}
+
+test "each kind of restart" {
+  design = Design { numbers: 8, send_window: 2, receive_window: 2, restarts: :both, wire: lossy }
+  reordering = wire.Rules { ..lossy, reordering: :up_to(1) }
+  expect verdict_of(design) is :safe
+  expect search(Design { ..design, acks: :selective }, ample).dead_end is not none
+  expect verdict_of(Design { ..design, acks: :selective, restarts: :sender }) is :safe
+  expect verdict_of(Design { ..design, recovery: :zero }) is :flawed
+  expect verdict_of(Design { ..design, recovery: :handshake }) is :safe
+  expect verdict_of(Design { ..design, recovery: :handshake, wire: reordering }) is :flawed
+}
+
+test "running out of states or memory is unfinished, and never safe" {
+  design = Design { numbers: 8, send_window: 4, wire: lossy }
+  needed = search(design, ample).state_count
+  short = search(design, Room { ..ample, states: each(1, needed / 2, needed - 1) })
+  expect short.verdict() is :unfinished and short.ending is :unfinished(:states)
+  cramped = search(design, Room { ..ample, bytes: each(0, 1000) })
+  expect cramped.verdict() is :unfinished and cramped.ending is :unfinished(:memory)
+}
+
+test "a sender that's out of the widest layout's reach is unfinished too" {
+  explored = Exploration { stop: :out_of_reach, dead_end: none, depth: 9, state_count: 99 }
+  expect conclude(Design { numbers: 2 }, explored, :states, max_words).verdict() is :unfinished
+}
+
+test "a design of any size gets the plain search's answer" (design: Design) {
+  findings = search(design, Room { ..ample, states: 300 })
+  expected = plain.search(design, 300, link => plain.key_of(link, layout.can_fold(design)))
+  expect (findings.depth, findings.state_count) == (expected.depth, expected.state_count)
+  expect (findings.ending is :exhausted) == (expected.ending is :exhausted)
+  expect (findings.ending is :wrong_delivery(_)) == (expected.ending is :wrong_delivery(_))
+}
+
+// Where a search that folds nothing finds a flaw, this one has to find one as short.
+test "folding hides no story" (seed: u64) {
+  var rng = random.new(seed)
+  design = plain.small_design(edit rng, 5, 3, 2)
+  unfolded = plain.search(design, 3000, link => whole_key(link))
+  findings = search(design, ample)
+  if unfolded.ending is :wrong_delivery(cost) {
+    expect findings.ending is :wrong_delivery(told) and plain.cost_of(told.steps) == cost
+  } else if findings.ending is :wrong_delivery(told) {
+    expect told.steps.size > unfolded.depth + 1
+  }
+
+  dead_end = findings.dead_end.map(told => plain.cost_of(told.steps))
+  if unfolded.dead_end is not none or (dead_end is some(cost) and cost.steps <= unfolded.depth) {
+    expect dead_end == unfolded.dead_end
+  }
+}
+
+fn whole_key(link: Link) -> List<Int> {
+  var key = plain.key_of(link, false) + link.data.overtaken + link.acks.overtaken
+  key.push(link.receiver.delivered.size)
+  for packet in link.data.packets { key.push(packet.block) }
+  for held in link.receiver.held { key.push(held else -1) }
+  key
+}
+
+// This doesn't use the definition of a dead end, so it would notice a way to get stuck that the
+// definition leaves out.
+test "a safe design can always deliver another block, with no fault or restart" (seed: u64) {
+  var rng = random.new(seed)
+  design = plain.small_design(edit rng, 8, 3, 2)
+  if verdict_of(design) is not :safe { return }
+  var link = Link.new(design)
+  for _ in 0..100 {
+    expect can_deliver(link) and link.flaw() is none
+    link = (rng.choice(plain.moves_from(link)) else panic("there's always a step")).1
+  }
+}
+
+fn can_deliver(start: Link) -> Bool {
+  var pending: List<Link> = [start], seen = Set<List<Int>>()
+  while pending.pop() is some(link) {
+    if link.receiver.delivered.size > start.receiver.delivered.size { return true }
+    for (step, next) in plain.moves_from(link) {
+      if plain.cost_of([step]).faults == 0 and seen.add(whole_key(next)) { pending.push(next) }
+    }
+  }
+
+  false
+}
