@@ -3,22 +3,41 @@
 // Looks for a packet story in which a sliding-window protocol delivers wrong data or gets stuck.
 import cli
 import io
+import runtime
 import system
 import ./design { Design }
 import ./options { Options }
 import ./report
+import ./search { Room, Verdict }
 import ./story
 
 table Exit    | code: u8 {
   no_flaw     | 0
   flaw        | 1
   bad_usage   | 2
+  unfinished  | 3
   output_lost | 4
 }
 
 fn main() -> u8 {
   options = cli.read<Options>("seqcheck") catch e { return cli.report(e) }
-  replay(options.design(), options.replay)
+  design = options.design()
+  if options.replay is some(words) { return replay(design, words) }
+
+  findings = search.search(design, Room { states: options.max_states, bytes: memory_for_states() })
+  finish(exit_for(findings.verdict()), report.of_search(design, findings))
+}
+
+table exit_for(verdict: Verdict) -> Exit {
+  :safe       => :no_flaw
+  :flawed     => :flaw
+  :unfinished => :unfinished
+}
+
+// A search that was killed for lack of memory couldn't say how far it got, so it stops well before.
+fn memory_for_states() -> Int {
+  limit = runtime.read(:memory_limit) else return Int.max_value()
+  limit / 4 * 3
 }
 
 fn replay(design: Design, words: Str) -> u8 {

@@ -9,6 +9,74 @@ fn usage_error(arguments: Str) -> Text {
   copy result.stderr.lines()[0]
 }
 
+test "a safe design exits with 0" with scenarios {
+  with_tool(() => {
+    stdout = """
+      Protocol: numbers 0 to 3, send window 3, receive window 1, cumulative acks
+      Wire:     holds 2 each way, with loss, duplication
+      Restarts: none
+
+      SAFE: on this wire, no story of any length has a wrong delivery or a dead end.
+
+      Explored 805 states of 1 word, 18 steps deep, with rotations folded.
+
+      """
+    expect run_command("--bits 2 --send-window 3 --loss --duplication") == CommandResult { stdout }
+  })
+}
+
+test "a wrong delivery is drawn, and exits with 1" with scenarios {
+  with_tool(() => {
+    result = run_command("--bits 1 --reordering 1")
+    expect result.exit_code == 1 and result.stdout.contains("\nWRONG DELIVERY in 7 steps\n")
+    expect result.stdout.contains("─>│ delivers A IN PLACE OF C\n")
+    expect not result.stdout.contains("SAFE")
+  })
+}
+
+const forgetful = "--send-window 2 --receive-window 2 --acks selective --restarts receiver --loss"
+
+test "a dead end is drawn, and exits with 1 even if the search is unfinished" with scenarios {
+  with_tool(() => {
+    whole = run_command("--bits 3 {forgetful}")
+    expect whole.exit_code == 1 and whole.stdout.contains("\nDEAD END in 16 steps\n")
+    expect whole.stdout.contains("The receiver waits for block B as #1.")
+    expect whole.stdout.contains("resend D, E, and that changes nothing at either end.")
+    expect whole.stdout.contains("no story of any length has a wrong delivery.\n")
+
+    cut = run_command("--bits 3 {forgetful} --max-states 880")
+    expect cut.exit_code == 1 and cut.stdout.contains("\nDEAD END in 16 steps\n")
+    expect cut.stdout.contains("UNFINISHED") and not cut.stdout.contains("any length")
+    expect not whole.stdout.contains("SAFE") and not cut.stdout.contains("SAFE")
+  })
+}
+
+test "a search that runs out of room exits with 3, and doesn't say safe" with scenarios {
+  with_tool(() => {
+    options = "--bits 2 --send-window 3 --loss --duplication"
+    expect run_command("{options} --max-states 805").exit_code == 0
+    result = run_command("{options} --max-states 804")
+    expect result.exit_code == 3 and not result.stdout.lower_ascii().contains("safe")
+    expect result.stdout.lines()[4..6] == [
+      "UNFINISHED: there are more states than --max-states allows.",
+      "No story of up to 17 steps has a flaw, but a longer one may.",
+    ]
+  })
+}
+
+test "the words that are printed with a story play the same story again" with scenarios {
+  with_tool(() => {
+    for options in ["--bits 2 --send-window 4 --loss", "--bits 3 {forgetful}"] {
+      (told, some(rest)) = run_command(options).stdout.cut_text("To play it again, add: ") else {
+        panic("it found no story")
+      }
+
+      expect run_command("{options} {rest.lines()[0]}")
+        == CommandResult { exit_code: 1, stdout: told }
+    }
+  })
+}
+
 test "a replay draws its story, and says how it ends" with scenarios {
   with_tool(() => {
     story = `--replay "send send data resend data ack data"`
@@ -33,15 +101,21 @@ test "a replay refuses a step that's unknown or not allowed" with scenarios {
 
 test "options that are missing, at odds or out of range are refused" with scenarios {
   with_tool(() => {
-    expect usage_error("--replay send").contains("give either --bits or --numbers")
-    expect usage_error("--bits 1 --numbers 2 --replay send").contains("either --bits or --numbers")
-    expect usage_error("--bits 1 --recovery zero --replay send").contains("needs --restarts")
+    expect usage_error("").contains("give either --bits or --numbers")
+    expect usage_error("--bits 1 --numbers 2").contains("either --bits or --numbers")
+    expect usage_error("--bits 1 --recovery zero").contains("needs --restarts")
     for option in ["--bits 0", "--bits 9", "--numbers 1", "--numbers 257"] {
-      expect usage_error("{option} --replay send").contains(option.cut(' ').0)
+      expect usage_error(option).contains(option.cut(' ').0)
     }
 
-    for option in ["--send-window 0", "--receive-window 33", "--capacity 9", "--reordering 16"] {
-      expect usage_error("--bits 2 {option} --replay send").contains(option.cut(' ').0)
+    for option in [
+      "--send-window 0",
+      "--receive-window 33",
+      "--capacity 9",
+      "--reordering 16",
+      "--max-states 0",
+    ] {
+      expect usage_error("--bits 2 {option}").contains(option.cut(' ').0)
     }
   })
 }

@@ -1,11 +1,13 @@
 // The command line, and the design that it describes.
 import cli
 import ./design { AckStyle, Design, NumberCount, Recovery, Restarts, Window }
+import ./search { StateCount }
 import ./wire { Capacity, Overtakes, Reordering }
 
 type Bits = Int where 1 <= it <= 8
 
-// Plays a packet story on a sliding-window protocol, and draws it.
+// Finds the shortest packet story in which a sliding-window protocol delivers wrong data or gets
+// stuck. Exits with 0 if there's none, 1 if there is, and 3 if the search runs out of room.
 pub data Options {
   bits: Bits?,  // how wide a sequence number is
   numbers: NumberCount?,  // or how many sequence numbers there are
@@ -18,7 +20,8 @@ pub data Options {
   loss: Bool,  // the wire may lose packets
   duplication: Bool,  // the wire may duplicate packets
   reordering: Reorder?,  // how many later packets may overtake one: 0 to 15, or any
-  replay: Text,  // the story to play
+  max_states: StateCount = 50_000_000,  // how many states the search may store
+  replay: Text?,  // play this story, and don't search
 }
   where (bits is none) != (numbers is none), "give either --bits or --numbers",
     recovery is none or restarts is not :neither, "--recovery needs --restarts"

@@ -1,9 +1,27 @@
-// Words the results for a person, and chooses the exit code.
+// Words the results for a person.
 import ./design { Design }
 import ./ladder { block_name, block_names }
 import ./link { Flaw, Link }
+import ./search { Findings, Limit }
 import ./story { Story }
 import ./wire
+import ./layout
+
+pub fn of_search(design: Design, findings: Findings) -> Text {
+  var sections: List<Text> = [summary(design)]
+  if findings.dead_end is some(told) { sections.push(counterexample(told)) }
+  match findings.ending {
+    :wrong_delivery(told) => sections.push(counterexample(told))
+    :unfinished(limit) => sections.push(unfinished(findings, limit))
+    :exhausted => sections.push(match findings.verdict() {
+      :safe => "SAFE: on this wire, no story of any length has a wrong delivery or a dead end.\n"
+      else => "On this wire, no story of any length has a wrong delivery.\n"
+    })
+  }
+
+  sections.push(effort(design, findings))
+  sections.join("\n")
+}
 
 pub fn of_replay(story: Story) -> Text {
   ending = if story.flaw() is some(flaw) {
@@ -42,6 +60,35 @@ fn fault_list(rules: wire.Rules) -> Text {
   }
 
   if faults.is_empty() { "no faults" } else { faults.join(", ") }
+}
+
+fn counterexample(told: Story) -> Text {
+  flaw = told.flaw() else panic("the search checks that each of its stories ends in a flaw")
+  "{telling(told, flaw)}To play it again, add: --replay '{story.notation(told.steps)}'\n"
+}
+
+fn unfinished(findings: Findings, limit: Limit) -> Text {
+  steps = findings.depth.with_noun("step", "steps")
+  sought = if findings.dead_end is none { "a flaw" } else { "a wrong delivery" }
+  """
+    UNFINISHED: {limit_message(limit)}.
+    No story of up to {steps} has {sought}, but a longer one may.
+
+    """
+}
+
+table limit_message(limit: Limit) -> Str {
+  :states => "there are more states than --max-states allows"
+  :memory => "there are more states than fit in memory"
+  :reach  => "the sender can get further from the receiver than a packed state can say"
+}
+
+fn effort(design: Design, findings: Findings) -> Text {
+  states = if findings.state_count == 1 { "state" } else { "states" }
+  words = findings.words.with_noun("word", "words")
+  steps = findings.depth.with_noun("step", "steps")
+  folding = if layout.can_fold(design) { "rotations folded" } else { "no rotations to fold" }
+  "Explored {findings.state_count.with_commas()} {states} of {words}, {steps} deep, with {folding}.\n"
 }
 
 fn telling(story: Story, flaw: Flaw) -> Text {
