@@ -138,7 +138,7 @@ fn Outbox.fill<n>(edit self, layout: Layout, entries: [Entry<n>], first: Id) {
     moves.each_move(layout, entry.state, (step, outcome) => {
       faults = entry.faults + step.fault_count()
       match outcome {
-        :state(state) => @by_shard[shard.shard_of(state)].push(Entry { state, parent: id, faults })
+        :state(state) => push_entry(edit @by_shard[shard.shard_of(state)], state, id, faults)
         :wrong_delivery => keep_best(edit @wrong_delivery, Sighting { id, step, faults })
       }
     })
@@ -148,4 +148,12 @@ fn Outbox.fill<n>(edit self, layout: Layout, entries: [Entry<n>], first: Id) {
 fn keep_best(edit best: Sighting?, sighting: Sighting) {
   if best is some(earlier) and earlier.faults <= sighting.faults { return }
   best = sighting
+}
+
+// Copying the state whole goes through the stack, where one wide load stalls behind narrow stores.
+// A word at a time, it's stored straight from the registers.
+inline fn push_entry<n>(edit entries: List<Entry<n>>, state: State<n>, parent: Id, faults: u32) {
+  entries.push(Entry { state: State { words: [u64(0); n] }, parent, faults })
+  edit last = entries[entries.size - 1]
+  for i in 0..n { last.state.words[i] = state.words[i] }
 }
