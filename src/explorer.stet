@@ -10,7 +10,10 @@ import ./packed { State }
 import ./shard { Entry, Id, Shard, shard_count }
 
 // How many states each shard explores in a batch. The results should fit in the cache.
-const batch_size = 256
+const max_batch = 256
+
+// No state has this many moves.
+const moves_bound = 128
 
 pub type Stop =
   | exhausted  // Every state that can be reached was explored.
@@ -33,7 +36,7 @@ type Outbox<n> {
 
 type Explorer<n> { layout: Layout, shards: List<Shard<n>>, outboxes: List<Outbox<n>> }
 
-pub fn explore<n>(layout: Layout, max_states: Int, batch: Int = batch_size) -> Exploration {
+pub fn explore<n>(layout: Layout, max_states: Int, batch: Int) -> Exploration {
   require batch > 0
 
   var explorer = Explorer<n>.new(layout)
@@ -49,6 +52,11 @@ pub fn explore<n>(layout: Layout, max_states: Int, batch: Int = batch_size) -> E
     found.stop = explorer.stop_after_level(max_states) else continue
     return found
   }
+}
+
+// With little room the batches are smaller, so that their results take no more than half as much.
+pub fn batch_for(max_states: Int) -> Int {
+  (max_states / (2 * shard_count * moves_bound)).clamp(1, max_batch)
 }
 
 // The most that a state takes, when its list and its table have both just doubled.

@@ -5,7 +5,7 @@ import ./story
 import ./wire
 
 // Also checks that each story replays to its flaw.
-fn fast_answer(design: Design, max_states: Int, batch: Int = batch_size) -> Answer {
+fn fast_answer(design: Design, max_states: Int, batch: Int = max_batch) -> Answer {
   layout = Layout.widest(design, 2) else panic("it doesn't fit")
   found = explore<2>(layout, max_states, batch)
   if found.dead_end is some(steps) { expect story.replay(design, steps).flaw() == :dead_end }
@@ -55,12 +55,12 @@ test "with room for one state too few, the search is unfinished" {
   design = Design { numbers: 4, send_window: 3, wire: wire.Rules { loss: true, duplication: true } }
   all = fast_answer(design, 10_000)
   expect all.ending is :exhausted
-  expect fast_answer(design, all.state_count, each(1, batch_size)) == all
-  expect fast_answer(design, all.state_count - 1, each(1, batch_size)).ending is :out_of_room
+  expect fast_answer(design, all.state_count, each(1, max_batch)) == all
+  expect fast_answer(design, all.state_count - 1, each(1, max_batch)).ending is :out_of_room
 }
 
 test "a layout that's too narrow stops the search" {
   design = Design { numbers: 5, send_window: 3, acks: :selective, wire: wire.Rules { loss: true } }
   (narrow, _) = Layout.with_block_bits(design, 2)
-  expect explore<1>(narrow, 100_000).stop is :out_of_reach
+  expect explore<1>(narrow, 100_000, max_batch).stop is :out_of_reach
 }

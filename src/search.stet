@@ -47,12 +47,13 @@ pub fn search(design: Design, room: Room) -> Findings {
 }
 
 fn explore(layout: Layout, words: Int, max_states: Int) -> Exploration {
+  batch = explorer.batch_for(max_states)
   match words {
-    1 => explorer.explore<1>(layout, max_states)
-    2 => explorer.explore<2>(layout, max_states)
-    3 => explorer.explore<3>(layout, max_states)
-    4 => explorer.explore<4>(layout, max_states)
-    else => explorer.explore<max_words>(layout, max_states)
+    1 => explorer.explore<1>(layout, max_states, batch)
+    2 => explorer.explore<2>(layout, max_states, batch)
+    3 => explorer.explore<3>(layout, max_states, batch)
+    4 => explorer.explore<4>(layout, max_states, batch)
+    else => explorer.explore<max_words>(layout, max_states, batch)
   }
 }
 

@@ -23,3 +23,23 @@ expect_text out usage
 
 expect_exit 1 --bits 1 --send-window 2 --replay 'send send data resend data ack data'
 expect_text out 'delivers A IN PLACE OF C'
+
+expect_exit 0 --bits 2 --send-window 3 --loss --duplication
+expect_text out SAFE
+
+expect_exit 1 --bits 2 --send-window 4 --loss
+expect_text out 'WRONG DELIVERY in 13 steps'
+
+expect_exit 2 --bits 9
+expect_text err '--bits must be 1 to 8'
+
+expect_exit 3 --bits 2 --send-window 3 --max-states 10
+expect_text out UNFINISHED
+
+# A verdict that couldn't be written isn't passed off as safe.
+if [ -w /dev/full ]; then
+  code=0
+  "$PROGRAM" --bits 1 > /dev/full 2> err || code=$?
+  [ "$code" = 4 ]
+  expect_text err 'output was lost'
+fi
