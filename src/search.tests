@@ -60,6 +60,16 @@ test "running out of states or memory is unfinished, and never safe" {
   expect cramped.verdict() is :unfinished and cramped.ending is :unfinished(:memory)
 }
 
+test "a search starts again in more words when the sender gets out of reach" {
+  set_time_limit(120s)
+  rules = wire.Rules { capacity: 3, reordering: :up_to(8) }
+  design = Design { numbers: 5, send_window: 3, acks: :selective, wire: rules }
+  expect search(design, Room { ..ample, states: 10 }).words == 1
+
+  findings = search(design, ample)
+  expect findings.words == 2 and findings.ending is :wrong_delivery(told) and told.steps.size == 15
+}
+
 test "a sender that's out of the widest layout's reach is unfinished too" {
   explored = Exploration { stop: :out_of_reach, dead_end: none, depth: 9, state_count: 99 }
   expect conclude(Design { numbers: 2 }, explored, :states, max_words).verdict() is :unfinished
