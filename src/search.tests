@@ -83,10 +83,27 @@ test "a design of any size gets the plain search's answer" (design: Design) {
   expect (findings.ending is :wrong_delivery(_)) == (expected.ending is :wrong_delivery(_))
 }
 
-// Where a search that folds nothing finds a flaw, this one has to find one as short.
 test "folding hides no story" (seed: u64) {
   var rng = random.new(seed)
-  design = plain.small_design(edit rng, 5, 3, 2)
+  compare_with_unfolded(plain.small_design(edit rng, 5, 3, 2))
+}
+
+// Random designs seldom have a dead end that's near enough for the unfolded search.
+test "folding hides no dead end" {
+  design = Design {
+    numbers: each(5, 8),
+    send_window: each(2, 3),
+    receive_window: 2,
+    acks: :selective,
+    restarts: each(:receiver, :both),
+    wire: wire.Rules { capacity: 1, loss: true, duplication: each(false, true) },
+  }
+
+  compare_with_unfolded(design)
+}
+
+// Where a search that folds nothing finds a flaw, the real one has to find one as short.
+fn compare_with_unfolded(design: Design) {
   unfolded = plain.search(design, 3000, link => whole_key(link))
   findings = search(design, ample)
   if unfolded.ending is :wrong_delivery(cost) {
