@@ -84,11 +84,12 @@ table limit_message(limit: Limit) -> Str {
 }
 
 fn effort(design: Design, findings: Findings) -> Text {
-  states = if findings.state_count == 1 { "state" } else { "states" }
+  count = findings.state_count
+  states = if count == 1 { "1 state" } else { "{count.with_commas()} states" }
   words = findings.words.with_noun("word", "words")
   steps = findings.depth.with_noun("step", "steps")
   folding = if layout.can_fold(design) { "rotations folded" } else { "no rotations to fold" }
-  "Explored {findings.state_count.with_commas()} {states} of {words}, {steps} deep, with {folding}.\n"
+  "Explored {states} of {words}, {steps} deep, with {folding}.\n"
 }
 
 fn telling(story: Story, flaw: Flaw) -> Text {
