@@ -19,4 +19,8 @@ SPEC.md is a brief, so these were decided here. The owner may want them otherwis
 - If a packet's number is that of a block which the receiver already holds, it keeps the one that it holds.
 - If a window is larger than the count of numbers, a number means the earliest place in the window that has it.
 - A duplicate keeps the original's place on the wire, and its count of overtakes. Each arrival of a later packet is one overtake, even if it's a duplicate. Losing a later packet isn't.
-- The same options give the same output, on any number of cores.
+- A replay plays all of its steps, even past a wrong delivery, and names the first one. It reports a dead end only if the last step ends in one.
+- A dead end exits with 1 even if the search for a wrong delivery then runs out of room. The output says both.
+- The states may take up to three quarters of the memory limit, which is STET_MEMORY, or else the container's or the machine's.
+- A search is also unfinished if a broken design takes the sender further from the receiver than a packed state can say, which is at least 254 blocks.
+- The same options and memory limit give the same output, on any number of cores.
