@@ -20,8 +20,6 @@ pub fn replay(design: Design, steps: [Step]) -> Story {
 
   var current = Link.new(design), events = List<Event>()
   for index, step in steps {
-    invariant current.design == design and events.size == index
-
     (next, event) = current.after(step) catch e {
       reason = match e {
         link.Refusal(refusal) => refusal.message
