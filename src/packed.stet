@@ -87,3 +87,15 @@ inline fn State.remove_lane<n>(edit self, lanes: Lanes, place: Int) {
 
 // Only an overtake counts every lane, and those lanes never fill a word.
 inline fn lanes_before(lanes: Lanes, count: Int) -> u64 { (u64(1) << (count * lanes.width)) - 1 }
+
+// States differ in few bits, so each word goes through a full multiply, and the result through one
+// more. The factor is 2^64 over the golden ratio.
+pub inline fn State.hash<n>(self) -> u64 {
+  factor = u64(0x9e37_79b9_7f4a_7c15)
+  var mixed = factor
+  for word in @words {
+    mixed = ((mixed ^ word) *% factor) ^ (mixed ^ word).mul_high(factor)
+  }
+
+  (mixed *% factor) ^ (mixed >> 32)
+}

@@ -40,7 +40,7 @@ pub fn entry_at<n>(shards: [Shard<n>], id: Id) -> Entry<n> {
 }
 
 // This takes the hash's top bits. A tag takes the next ones, and a slot the bottom ones.
-pub inline fn shard_of<n>(state: State<n>) -> Int { Int(hash(state) >> (64 - shard_bits)) }
+pub inline fn shard_of<n>(state: State<n>) -> Int { Int(state.hash() >> (64 - shard_bits)) }
 
 // Adds the states that are new. A state that's already in the next level takes the candidate's
 // story if that has fewer faults.
@@ -52,7 +52,7 @@ pub fn Shard.add_all<n>(edit self, candidates: [Entry<n>]) {
   var hashes = [u64(0); prefetch_group]
   for group in candidates.chunks(prefetch_group) {
     for i, candidate in group {
-      hashes[i] = hash(candidate.state)
+      hashes[i] = candidate.state.hash()
       @slots.prefetch(@home(hashes[i]))
     }
 
@@ -99,10 +99,10 @@ fn Shard.grow<n>(edit self) {
   @slots = List.filled(2 * @slots.size, empty)
   for index, entry in @entries {
     if @entries.get(index + prefetch_group) is some(later) {
-      @slots.prefetch(@home(hash(later.state)))
+      @slots.prefetch(@home(later.state.hash()))
     }
 
-    code = hash(entry.state)
+    code = entry.state.hash()
     var at = @home(code)
     while @slots[at] != empty { at = @after(at) }
     @slots[at] = slot_for(tag_of(code), index)
@@ -122,15 +122,3 @@ inline fn slot_for(tag: u32, index: Int) -> u32 {
 }
 
 inline fn index_in(slot: u32) -> Int { Int(slot & index_mask) - 1 }
-
-// States differ in few bits, so each word goes through a full multiply, and the result through one
-// more. The factor is 2^64 over the golden ratio.
-inline fn hash<n>(state: State<n>) -> u64 {
-  factor = u64(0x9e37_79b9_7f4a_7c15)
-  var mixed = factor
-  for word in state.words {
-    mixed = ((mixed ^ word) *% factor) ^ (mixed ^ word).mul_high(factor)
-  }
-
-  (mixed *% factor) ^ (mixed >> 32)
-}
