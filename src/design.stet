@@ -30,6 +30,22 @@ pub data Design {
   wire: wire.Rules = wire.Rules {},  // Each direction has a wire with these rules.
 }
 
+// These two wrap around without dividing, so the amount can't be more than the count of numbers.
+pub inline fn Design.plus(self, number: Int, amount: Int) -> Int {
+  sum = number + amount
+  if sum >= @numbers { sum - @numbers } else { sum }
+}
+
+pub inline fn Design.minus(self, number: Int, amount: Int) -> Int {
+  difference = number - amount
+  if difference < 0 { difference + @numbers } else { difference }
+}
+
+// Whether a packet draws an ack, if its number is this far past the one that's expected.
+pub inline fn Design.answers(self, distance: Int) -> Bool {
+  @acks is :cumulative or distance < @receive_window or @numbers - distance <= @send_window
+}
+
 // A place counts from 0, which is the oldest block in the sender's window or packet on a wire.
 pub type Step =
   | send

@@ -8,6 +8,9 @@ import ./design { Design }
 // The largest design fits in this many.
 pub const max_words = 7
 
+// What's on the data wire fits in this many by itself.
+pub const cargo_words = 3
+
 const word_bits = 64
 const max_block_bits = 16
 
@@ -27,6 +30,7 @@ pub data Queue { count: Field, numbers: Lanes, blocks: Lanes, overtaken: Lanes }
 pub data Layout {
   design: Design,
   data: Queue,
+  cargo: Queue,  // The data wire again, in words of its own.
   acks: Queue,
   overtake_limit: Int,  // With any reordering this is 1, and overtakes aren't counted.
   lead: Field,          // The sender's oldest block, plus lead_bias.
@@ -61,10 +65,11 @@ pub fn Layout.with_block_bits(design: Design, block_bits: Int) -> (Layout, Int) 
 
   number_bits = bits_for(design.numbers - 1)
   held_bits = if design.receive_window > 1 { design.receive_window } else { 0 }
-  var space = Space {}
+  var space = Space {}, cargo_space = Space {}
   layout = Layout {
     design,
     data: space.queue(design.wire.capacity, number_bits, block_bits, overtake_bits),
+    cargo: cargo_space.queue(design.wire.capacity, number_bits, block_bits, overtake_bits),
     acks: space.queue(design.wire.capacity, number_bits, 0, overtake_bits),
     overtake_limit,
     lead: space.field(block_bits + 1),

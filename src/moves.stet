@@ -60,7 +60,7 @@ inline fn each_send<n>(layout: Layout, state: State<n>, visit: fn(Step, Outcome<
       visit(if place == sent { :send } else { :resend(place) }, :state(next))
     }
 
-    number = plus(layout, number, 1)
+    number = layout.design.plus(number, 1)
   }
 }
 
@@ -138,8 +138,8 @@ inline fn receive<n>(layout: Layout, edit state: State<n>, number: Int, block: I
   match layout.design.acks {
     :cumulative => Response { answers: true, ack: 0, is_wrong }
     :selective => Response {
-      answers: is_in_window or layout.design.numbers - number <= layout.design.send_window,
-      ack: minus(layout, number, delivered),
+      answers: layout.design.answers(number),
+      ack: layout.design.minus(number, delivered),
       is_wrong,
     }
   }
@@ -147,7 +147,7 @@ inline fn receive<n>(layout: Layout, edit state: State<n>, number: Int, block: I
 
 inline fn acknowledge<n>(layout: Layout, edit state: State<n>, ack: Int) {
   number = state.get(layout.sender_number)
-  distance = minus(layout, ack, number)
+  distance = layout.design.minus(ack, number)
   sent = state.get(layout.sent)
   var slide = 0
   match layout.design.acks {
@@ -160,7 +160,7 @@ inline fn acknowledge<n>(layout: Layout, edit state: State<n>, ack: Int) {
   }
 
   state.set(layout.sent, sent - slide)
-  state.set(layout.sender_number, plus(layout, number, slide))
+  state.set(layout.sender_number, layout.design.plus(number, slide))
   move_lead(layout, edit state, slide)
 }
 
@@ -171,14 +171,14 @@ fn restarted<n>(layout: Layout, state: State<n>, end: End) -> State<n>? {
   phase = state.get(layout.phase)
   match (layout.design.recovery, end) {
     (:resume, _) => {}
-    (:zero, :sender) => next.set(layout.sender_number, minus(layout, 0, phase))
-    (:zero, :receiver) => rotate(layout, edit next, minus(layout, 0, phase))
+    (:zero, :sender) => next.set(layout.sender_number, layout.design.minus(0, phase))
+    (:zero, :receiver) => rotate(layout, edit next, layout.design.minus(0, phase))
     (:handshake, _) => {
       if not pass_all(layout, edit next, layout.data) { return none }
       if not pass_all(layout, edit next, layout.acks) { return none }
       forget(layout, edit next, :sender)
       forget(layout, edit next, :receiver)
-      rotate(layout, edit next, minus(layout, 0, phase))
+      rotate(layout, edit next, layout.design.minus(0, phase))
       next.set(layout.sender_number, 0)
       next.set(layout.lead, layout.lead_bias)
     }
@@ -212,11 +212,11 @@ inline fn advance<n>(layout: Layout, edit state: State<n>, delivered: Int) {
 inline fn rotate<n>(layout: Layout, edit state: State<n>, amount: Int) {
   data_count = state.get(layout.data.count)
   ack_count = state.get(layout.acks.count)
-  state.map_lanes(layout.data.numbers, data_count, number => minus(layout, number, amount))
-  state.map_lanes(layout.acks.numbers, ack_count, number => minus(layout, number, amount))
-  state.set(layout.sender_number, minus(layout, state.get(layout.sender_number), amount))
+  state.map_lanes(layout.data.numbers, data_count, number => layout.design.minus(number, amount))
+  state.map_lanes(layout.acks.numbers, ack_count, number => layout.design.minus(number, amount))
+  state.set(layout.sender_number, layout.design.minus(state.get(layout.sender_number), amount))
   if layout.phase.mask != 0 {
-    state.set(layout.phase, plus(layout, state.get(layout.phase), amount))
+    state.set(layout.phase, layout.design.plus(state.get(layout.phase), amount))
   }
 }
 
@@ -231,17 +231,6 @@ inline fn block_lane<n>(layout: Layout, state: State<n>, place: Int) -> Int {
   block = max(state.get(layout.lead) - layout.lead_bias + place + 1, 0)
   if u64(block) > layout.data.blocks.mask { fail OutOfReach {} }
   block
-}
-
-// These two wrap around without dividing, so the amount can't be more than the count of numbers.
-inline fn plus(layout: Layout, number: Int, amount: Int) -> Int {
-  sum = number + amount
-  if sum >= layout.design.numbers { sum - layout.design.numbers } else { sum }
-}
-
-inline fn minus(layout: Layout, number: Int, amount: Int) -> Int {
-  difference = number - amount
-  if difference < 0 { difference + layout.design.numbers } else { difference }
 }
 
 inline fn has_bit(bits: Int, place: Int) -> Bool { (bits >> place) & 1 == 1 }
