@@ -72,6 +72,10 @@ pub inline fn Catalog.cargo_at(self, spot: Spot) -> CargoId { u32(spot >> @place
 
 pub inline fn Catalog.place_at(self, spot: Spot) -> Size { spot & ((1 << @place_bits) - 1) }
 
+pub fn Catalog.packet_count(self, id: CargoId) -> Int {
+  @cargoes.values[id].get(@layout.cargo.count)
+}
+
 // Visits each spot whose packet could be the next to arrive, with that packet's index.
 pub inline fn Catalog.each_arrival(self, id: CargoId, visit: fn(Spot, u32)) {
   first = @first_spot(id)

@@ -11,7 +11,7 @@ pub type Outcome<n> = state(State<n>) | wrong_delivery
 pub data OutOfReach {}
 
 // `ack` is the number that the receiver answers with, if `answers` is true.
-data Response { answers: Bool, ack: Int, is_wrong: Bool }
+pub data Response { answers: Bool, ack: Int, is_stored: Bool, delivered: Int, is_wrong: Bool }
 
 // Visits every step that can happen next.
 pub inline fn each_move<n>(layout: Layout, state: State<n>, visit: fn(Step, Outcome<n>)) {
@@ -122,10 +122,15 @@ inline fn each_loss<n>(state: State<n>, queue: Queue, visit: fn(Int, State<n>)) 
 }
 
 // A packet's number counts from the one that's expected, so it's also its place in the window.
-inline fn receive<n>(layout: Layout, edit state: State<n>, number: Int, block: Int) -> Response {
-  is_in_window = number < layout.design.receive_window
+pub inline fn receive<n>(
+  layout: Layout,
+  edit state: State<n>,
+  number: Int,
+  block: Int,
+) -> Response {
+  is_stored = number < layout.design.receive_window and not has_bit(state.get(layout.held), number)
   var delivered = 0, is_wrong = false
-  if is_in_window and not has_bit(state.get(layout.held), number) {
+  if is_stored {
     held = state.get(layout.held) | (1 << number)
     misheld = state.get(layout.misheld) | (Int(block != number + 1) << number)
     delivered = (~u64(held)).trailing_zeros()
@@ -135,17 +140,15 @@ inline fn receive<n>(layout: Layout, edit state: State<n>, number: Int, block: I
     if delivered > 0 and not is_wrong { advance(layout, edit state, delivered) }
   }
 
-  match layout.design.acks {
-    :cumulative => Response { answers: true, ack: 0, is_wrong }
-    :selective => Response {
-      answers: layout.design.answers(number),
-      ack: layout.design.minus(number, delivered),
-      is_wrong,
-    }
+  ack = match layout.design.acks {
+    :cumulative => 0
+    :selective => layout.design.minus(number, delivered)
   }
+
+  Response { answers: layout.design.answers(number), ack, is_stored, delivered, is_wrong }
 }
 
-inline fn acknowledge<n>(layout: Layout, edit state: State<n>, ack: Int) {
+pub inline fn acknowledge<n>(layout: Layout, edit state: State<n>, ack: Int) {
   number = state.get(layout.sender_number)
   distance = layout.design.minus(ack, number)
   sent = state.get(layout.sent)
@@ -165,7 +168,7 @@ inline fn acknowledge<n>(layout: Layout, edit state: State<n>, ack: Int) {
 }
 
 // Returns none if a handshake can't get past the packets on the wire.
-fn restarted<n>(layout: Layout, state: State<n>, end: End) -> State<n>? {
+pub fn restarted<n>(layout: Layout, state: State<n>, end: End) -> State<n>? {
   var next = state
   forget(layout, edit next, end)
   phase = state.get(layout.phase)
@@ -227,10 +230,10 @@ inline fn move_lead<n>(layout: Layout, edit state: State<n>, blocks: Int) {
 }
 
 // What goes in a block's lane, for a place in the sender's window.
-inline fn block_lane<n>(layout: Layout, state: State<n>, place: Int) -> Int {
+pub inline fn block_lane<n>(layout: Layout, state: State<n>, place: Int) -> Int {
   block = max(state.get(layout.lead) - layout.lead_bias + place + 1, 0)
   if u64(block) > layout.data.blocks.mask { fail OutOfReach {} }
   block
 }
 
-inline fn has_bit(bits: Int, place: Int) -> Bool { (bits >> place) & 1 == 1 }
+pub inline fn has_bit(bits: Int, place: Int) -> Bool { (bits >> place) & 1 == 1 }
