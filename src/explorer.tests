@@ -4,15 +4,17 @@ import ./plain { Answer }
 import ./story
 import ./wire
 
+fn room_for(states: Int) -> Room { Room { states, bytes: 1 << 40 } }
+
 // Also checks that each story replays to its flaw.
-fn fast_answer(design: Design, max_states: Int, batch: Int = max_batch) -> Answer {
+fn fast_answer(design: Design, max_states: Int, batch: Int = max_batch_bytes) -> Answer {
   layout = Layout.widest(design, 2) else panic("it doesn't fit")
-  found = explore<2>(layout, max_states, batch)
+  found = explore<2>(layout, room_for(max_states), batch, false)
   if found.dead_end is some(steps) { expect story.replay(design, steps).flaw() == :dead_end }
   ending: plain.Ending = match found.stop {
     :exhausted => :exhausted
-    :out_of_room => :out_of_room
-    :out_of_reach => panic("the layout is wide enough")
+    :unfinished(:states) => :out_of_room
+    :unfinished(_) => panic("the layout is wide enough, and so is the memory")
     :wrong_delivery(steps) => {
       expect story.replay(design, steps).flaw() is :wrong_delivery(_, _)
       :wrong_delivery(plain.cost_of(steps))
@@ -28,12 +30,12 @@ fn plain_answer(design: Design, max_states: Int) -> Answer {
   plain.search(design, max_states, link => plain.key_of(link, is_folded))
 }
 
-// Batches of 1 to 3 make even these small levels take several.
+// Batches of up to 300 bytes make even these small levels take several.
 test "it finds the same states as the plain search, and stories as short" (seed: u64) {
   var rng = random.new(seed)
   design = plain.small_design(edit rng, 6, 3, 3)
   max_states = 1 + rng.below(1500)
-  expect fast_answer(design, max_states, 1 + rng.below(3)) == plain_answer(design, max_states)
+  expect fast_answer(design, max_states, 1 + rng.below(300)) == plain_answer(design, max_states)
 }
 
 test "a dead end is found on the way to a wrong delivery, or to the end" {
@@ -55,12 +57,18 @@ test "with room for one state too few, the search is unfinished" {
   design = Design { numbers: 4, send_window: 3, wire: wire.Rules { loss: true, duplication: true } }
   all = fast_answer(design, 10_000)
   expect all.ending is :exhausted
-  expect fast_answer(design, all.state_count, each(1, max_batch)) == all
-  expect fast_answer(design, all.state_count - 1, each(1, max_batch)).ending is :out_of_room
+  expect fast_answer(design, all.state_count, each(1, max_batch_bytes)) == all
+  expect fast_answer(design, all.state_count - 1, each(1, max_batch_bytes)).ending is :out_of_room
 }
 
 test "a layout that's too narrow stops the search" {
   design = Design { numbers: 5, send_window: 3, acks: :selective, wire: wire.Rules { loss: true } }
   (narrow, _) = Layout.with_block_bits(design, 2)
-  expect explore<1>(narrow, 100_000, max_batch).stop is :out_of_reach
+  expect explore<1>(narrow, room_for(100_000), max_batch_bytes, false).stop is :unfinished(:reach)
+}
+
+test "an ack that changes nothing arrives, if losing it would be one fault more" {
+  rules = wire.Rules { capacity: 1, loss: true }
+  design = Design { numbers: 2, receive_window: 3, acks: :selective, wire: rules }
+  expect fast_answer(design, 1000).ending == :wrong_delivery(plain.Cost { steps: 8, faults: 0 })
 }

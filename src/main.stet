@@ -6,9 +6,10 @@ import io
 import runtime
 import system
 import ./design { Design }
+import ./explorer { Room }
 import ./options { Options }
 import ./report
-import ./search { Room, Verdict }
+import ./search { Verdict }
 import ./story
 
 table Exit    | code: u8 {

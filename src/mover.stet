@@ -5,7 +5,7 @@
 // back to there keeps a story's length and its ending, and adds no fault, since a packet can only
 // get in the others' way. (One that was duplicated first could have just arrived, in fewer steps.)
 // Nor is it lost if a shorter story would then do the same, as it would for any resend.
-import ./catalog { Catalog, Change, Packet, Spot }
+import ./catalog { Catalog, Change, Packet, Spot, empty_cargo }
 import ./design { End, Step, may_restart }
 import ./moves
 import ./packed { State }
@@ -53,6 +53,12 @@ pub inline fn Mover.each_move<n>(
   each_restart(catalog, stem, move => {
     if move.change is none or @spots.size > 0 { visit(move, @spots) }
   })
+}
+
+pub inline fn has_dead_end<n>(catalog: Catalog, stem: State<n>, cargoes: [Tile]) -> Bool {
+  stem.get(catalog.layout.acks.count) == 0
+    and cargoes.any(tile => tile.has(empty_cargo))
+    and moves.is_dead_end(catalog.layout, stem)
 }
 
 pub fn Move.steps<n>(self, catalog: Catalog, spot: Spot) -> (Step, Step?) {

@@ -1,5 +1,5 @@
 import random
-import ./catalog { CargoId, Miss, empty_cargo }
+import ./catalog { CargoId, Miss }
 import ./design { Design }
 import ./layout { Layout, Queue }
 import ./link { Link }
@@ -51,17 +51,20 @@ fn bit_set(size: Int, has: fn(Int) -> Bool) -> Int {
   bits
 }
 
+fn just(cargo: CargoId) -> List<Tile> {
+  var union = Union.new(cargo + 1), seen = List<Tile>(), cargoes = List<Tile>()
+  union.add_numbers([cargo])
+  union.drain_into(edit seen, edit cargoes)
+  cargoes
+}
+
 // Some steps, and the state that they lead to, or none for a wrong delivery.
 type Outcome<n> = (List<Step>, (State<n>, CargoId)?)
 
 fn fast_moves<n>(edit catalog: Catalog, link: Link) -> List<Outcome<n>> {
   (stem, cargo) = pack<n>(edit catalog, link)
-  var union = Union.new(catalog.count()), seen = List<Tile>(), cargoes = List<Tile>()
-  union.add_numbers([cargo])
-  union.drain_into(edit seen, edit cargoes)
-
   var mover = Mover.new(), made = List<(Move<n>, Spot)>()
-  mover.each_move(catalog, stem, cargoes, (move, spots) => {
+  mover.each_move(catalog, stem, just(cargo), (move, spots) => {
     if move.change is none {
       made.push((move, catalog.first_spot(cargo)))
     } else {
@@ -98,7 +101,7 @@ fn compare_on_walk<n>(design: Design, words: Int, edit rng: random.Rng, length: 
   var catalog = Catalog.new(layout), link = Link.new(design)
   for _ in 0..length {
     (stem, cargo) = pack<n>(edit catalog, link)
-    expect (cargo == empty_cargo and moves.is_dead_end(layout, stem)) == (link.flaw() is :dead_end)
+    expect has_dead_end(catalog, stem, just(cargo)) == (link.flaw() is :dead_end)
     fast = fast_moves<n>(edit catalog, link)
     for outcome in fast {
       expect outcome == plain_outcome<n>(edit catalog, link, outcome.0)

@@ -1,8 +1,9 @@
 // Words the results for a person.
 import ./design { Design }
+import ./explorer { Limit }
 import ./ladder { block_name, block_names }
 import ./link { Flaw, Link }
-import ./search { Findings, Limit }
+import ./search { Findings }
 import ./story { Story }
 import ./wire
 import ./layout

@@ -1,21 +1,17 @@
 // Runs a search in as few words as it can, and replays what it finds on the plain link. So a fault
 // in the fast code can't put a false story in front of anyone.
-import ./design { Design, Step }
-import ./explorer { Exploration }
+import ./design { Design, Step, may_restart }
+import ./explorer { Exploration, Limit, Room }
 import ./layout { Layout, max_words }
 import ./story { Story }
 
-// A shard has room for twice its share of this.
+// A bundle's id can tell this many apart.
 pub const most_states = 2_000_000_000
 
 // The explorer is compiled for each of these sizes of state.
 const word_counts = [1, 2, 3, 4, max_words]
 
 pub type StateCount = Int where 1 <= it <= most_states
-pub data Room { states: StateCount, bytes: Int }
-
-// What cut a search short. `reach` is how far the sender can be from the receiver.
-pub type Limit = states | memory | reach
 
 pub type Ending = exhausted | wrong_delivery(Story) | unfinished(Limit)
 pub type Verdict = safe | flawed | unfinished
@@ -36,46 +32,63 @@ pub fn Findings.verdict(self) -> Verdict {
 pub fn search(design: Design, room: Room) -> Findings {
   for words in word_counts {
     layout = Layout.widest(design, words) else continue
-    states_in_memory = room.bytes / explorer.bytes_per_state(words)
-    explored = explore(layout, words, min(room.states, states_in_memory))
-    if explored.stop is :out_of_reach and words < max_words { continue }
-    limit: Limit = if states_in_memory < room.states { :memory } else { :states }
-    return conclude(design, explored, limit, words)
+    explored = explore(layout, words, room)
+    if explored.stop is :unfinished(:reach) and words < max_words { continue }
+    return conclude(design, explored, words)
   }
 
   panic("every design fits in the most words")
 }
 
-fn explore(layout: Layout, words: Int, max_states: Int) -> Exploration {
-  batch = explorer.batch_for(max_states)
+fn explore(layout: Layout, words: Int, room: Room) -> Exploration {
+  batch = explorer.batch_bytes_for(room)
+  keeps_levels = is_likely_flawed(layout.design)
   match words {
-    1 => explorer.explore<1>(layout, max_states, batch)
-    2 => explorer.explore<2>(layout, max_states, batch)
-    3 => explorer.explore<3>(layout, max_states, batch)
-    4 => explorer.explore<4>(layout, max_states, batch)
-    else => explorer.explore<max_words>(layout, max_states, batch)
+    1 => explorer.explore<1>(layout, room, batch, keeps_levels)
+    2 => explorer.explore<2>(layout, room, batch, keeps_levels)
+    3 => explorer.explore<3>(layout, room, batch, keeps_levels)
+    4 => explorer.explore<4>(layout, room, batch, keeps_levels)
+    else => explorer.explore<max_words>(layout, room, batch, keeps_levels)
   }
 }
 
-fn conclude(design: Design, explored: Exploration, limit: Limit, words: Int) -> Findings {
+// A guess from the textbook rules. A wrong one only costs time or memory.
+fn is_likely_flawed(design: Design) -> Bool {
+  overtakes = match design.wire.reordering {
+    :in_order => 0
+    :up_to(limit) => limit
+    :unlimited => return true
+  }
+
+  is_selective = design.acks is :selective
+  behind = max(design.receive_window, if is_selective { design.send_window } else { 0 })
+  if design.numbers < design.send_window + behind + overtakes { return true }
+  design.restarts is not :neither and match design.recovery {
+    :resume => is_selective and may_restart(design.restarts, :receiver)
+    :zero => true
+    :handshake => overtakes > 0
+  }
+}
+
+fn conclude(design: Design, explored: Exploration, words: Int) -> Findings {
   // A design is called safe only if the search came to its end, and found nothing.
-  claim (result.verdict() is :safe) == (explored.stop is :exhausted and explored.dead_end is none)
-  claim (result.verdict() is :flawed)
+  tested claim (result.verdict() is :safe)
+    == (explored.stop is :exhausted and explored.dead_end is none)
+  tested claim (result.verdict() is :flawed)
     == (explored.stop is :wrong_delivery(_) or explored.dead_end is not none)
 
   // These hold because they're checked.
-  claim if result.ending is :wrong_delivery(told) {
+  tested claim if result.ending is :wrong_delivery(told) {
     told.ending.design == design and told.flaw() is :wrong_delivery(_, _)
   }
 
-  claim if result.dead_end is some(told) {
+  tested claim if result.dead_end is some(told) {
     told.ending.design == design and told.flaw() is :dead_end
   }
 
   ending: Ending = match explored.stop {
     :exhausted => :exhausted
-    :out_of_room => :unfinished(limit)
-    :out_of_reach => :unfinished(:reach)
+    :unfinished(limit) => :unfinished(limit)
     :wrong_delivery(steps) => {
       told = replayed(design, steps)
       if told.flaw() is not :wrong_delivery(_, _) {

@@ -71,8 +71,8 @@ test "a search starts again in more words when the sender gets out of reach" {
 }
 
 test "a sender that's out of the widest layout's reach is unfinished too" {
-  explored = Exploration { stop: :out_of_reach, dead_end: none, depth: 9, state_count: 99 }
-  expect conclude(Design { numbers: 2 }, explored, :states, max_words).verdict() is :unfinished
+  explored = Exploration { stop: :unfinished(:reach), dead_end: none, depth: 9, state_count: 99 }
+  expect conclude(Design { numbers: 2 }, explored, max_words).verdict() is :unfinished
 }
 
 test "a design of any size gets the plain search's answer" (design: Design) {

@@ -56,6 +56,11 @@ pub fn Frontier.parents_of<n>(self, index: Int) -> [Parent] {
   ]
 }
 
+// The most that it takes, when its lists have just doubled.
+pub fn Frontier.bytes<n>(self) -> Int {
+  2 * (@bundles.size * (8 * n + 8) + @tiles.size * bytes_per_tile + @parents.size * 4)
+}
+
 pub fn Frontier.clear<n>(edit self) {
   @bundles.clear()
   @tiles.clear()
@@ -93,6 +98,12 @@ pub inline fn Outbox.post_bundle<n>(
   start = sender.tiles_start(index)
   end = sender.bundles[index].tiles_end
   @by_shard[shard_of(stem)].push(Parcel { stem, start, end, parent, is_tiled: true })
+  @parcel_count += 1
+}
+
+// Posts no state, and only makes the parent known.
+pub inline fn Outbox.post_parent<n>(edit self, stem: State<n>, parent: Parent) {
+  @by_shard[shard_of(stem)].push(Parcel { stem, start: 0, end: 0, parent, is_tiled: true })
   @parcel_count += 1
 }
 
@@ -144,7 +155,7 @@ pub type Shard<n> {
   seen: List<List<Tile>> = [],
   newest: List<u32> = [],  // For each stem, its last delivery while it has any, plus 1.
   pub readonly state_count: Int = 0,
-  pub readonly bytes: Int = 0,  // This counts every frontier, whether or not it's kept.
+  pub readonly bytes: Int = 0,
 }
 
 // A parcel that has reached its shard. `earlier` is the one before it with the same stem, plus 1.
@@ -191,7 +202,7 @@ pub simd fn Shard.take_in<n>(
   var union = Union.new(cargo_count)
   for number in touched {
     first_tile = next.tiles.size
-    var link = replace(edit @newest[number], 0), parent_count = 0
+    var link = replace(edit @newest[number], 0)
     while link != 0 {
       delivery = deliveries[link - 1]
       sender = delivery.parent.id().shard()
@@ -202,15 +213,13 @@ pub simd fn Shard.take_in<n>(
       }
 
       if keeps_parents { next.parents.push(delivery.parent) }
-      parent_count += 1
       link = delivery.earlier
     }
 
     seen_before = @seen[number].size
     union.drain_into(edit @seen[number], edit next.tiles)
     for tile in next.tiles[first_tile..] { @state_count += tile.count() }
-    tile_count = next.tiles.size - first_tile + @seen[number].size - seen_before
-    @bytes += tile_count * bytes_per_tile + 4 * parent_count + 8 * n + 8
+    @bytes += (@seen[number].size - seen_before) * bytes_per_tile
 
     // Parents that bring nothing new may have a better story for a state from an earlier batch.
     if next.tiles.size == first_tile and not keeps_parents { continue }
