@@ -1,4 +1,4 @@
-// A cargo is all that's on the data wire. Millions of states share a few thousand cargoes, so each
+// The cargoes that a search has met. Millions of states share a few thousand of them, so each
 // gets an id, and what a step does to it is worked out once and kept in a table.
 //
 // Threads only read the catalog. They note what it lacks, and it learns that once they're done.

@@ -3,13 +3,17 @@
 // A packed state is seen from the receiver. Sequence numbers count from the one that it expects,
 // and blocks from the one that it wants. So states that differ only by rotated numbering, or by how
 // much of the file has gone by, have the same words.
+//
+// A state has two parts. Its cargo is all that's on the data wire, and its stem is the rest: both
+// ends and the acks. Many states have the same stem, and many have the same cargo.
 import ./design { Design }
 
 // The largest design fits in this many.
 pub const max_words = 7
 
-// What's on the data wire fits in this many by itself.
+// Each part fits in this many by itself.
 pub const cargo_words = 3
+pub const max_stem_words = 4
 
 const word_bits = 64
 const max_block_bits = 16
@@ -29,8 +33,8 @@ pub data Queue { count: Field, numbers: Lanes, blocks: Lanes, overtaken: Lanes }
 
 pub data Layout {
   design: Design,
-  data: Queue,
-  cargo: Queue,  // The data wire again, in words of its own.
+  cargo: Queue,
+  stem_words: Int,  // The other fields are the stem's.
   acks: Queue,
   overtake_limit: Int,  // With any reordering this is 1, and overtakes aren't counted.
   lead: Field,          // The sender's oldest block, plus lead_bias.
@@ -55,7 +59,7 @@ pub fn Layout.widest(design: Design, words: Int) -> Layout? {
   none
 }
 
-// Also returns how many words it takes.
+// Also returns how many words a whole state takes, with its cargo and its stem packed together.
 pub fn Layout.with_block_bits(design: Design, block_bits: Int) -> (Layout, Int) {
   (overtake_limit, overtake_bits) = match design.wire.reordering {
     :in_order => (0, 0)
@@ -68,8 +72,8 @@ pub fn Layout.with_block_bits(design: Design, block_bits: Int) -> (Layout, Int) 
   var space = Space {}, cargo_space = Space {}
   layout = Layout {
     design,
-    data: space.queue(design.wire.capacity, number_bits, block_bits, overtake_bits),
     cargo: cargo_space.queue(design.wire.capacity, number_bits, block_bits, overtake_bits),
+    stem_words: 0,
     acks: space.queue(design.wire.capacity, number_bits, 0, overtake_bits),
     overtake_limit,
     lead: space.field(block_bits + 1),
@@ -82,7 +86,9 @@ pub fn Layout.with_block_bits(design: Design, block_bits: Int) -> (Layout, Int) 
     phase: space.field(if can_fold(design) { 0 } else { number_bits }),
   }
 
-  (layout, space.used.size)
+  var together = Space {}
+  for bits in cargo_space.widths + space.widths { _ = together.field(bits) }
+  (Layout { ..layout, stem_words: space.used.size }, together.used.size)
 }
 
 // Rotating every number changes nothing, unless a restart goes back to 0 and so singles one out.
@@ -92,13 +98,14 @@ pub fn can_fold(design: Design) -> Bool {
 
 fn bits_for(largest: Int) -> Int { u64(largest).bit_width() }
 
-// How many bits of each word have been given out.
-type Space { used: List<Int> = [] }
+// How many bits of each word have been given out, and to fields of what widths.
+type Space { used: List<Int> = [], widths: List<Int> = [] }
 
 fn Space.field(edit self, bits: Int) -> Field {
   require 0 <= bits <= word_bits
 
   if bits == 0 { return Field { word: 0, shift: 0, mask: 0 } }
+  @widths.push(bits)
   word = @used.find_where(used => used + bits <= word_bits) else @used.size
   @used.grow_to(word + 1, 0)
   shift = @used[word]

@@ -122,12 +122,12 @@ fn compare_on_walk<n>(design: Design, words: Int, edit rng: random.Rng, length: 
 test "packed moves agree with the plain link, for small designs" (seed: u64) {
   var rng = random.new(seed)
   design = plain.small_design(edit rng, 8, 5, 4)
-  compare_on_walk<3>(design, 3, edit rng, 120)
+  compare_on_walk<2>(design, 3, edit rng, 120)
 }
 
 test "packed moves agree with the plain link, for designs of any size" (design: Design, seed: u64) {
   var rng = random.new(seed)
-  compare_on_walk<7>(design, 7, edit rng, 60)
+  compare_on_walk<4>(design, 7, edit rng, 60)
 }
 
 test "a sender that runs ahead of what the layout can express is reported" {

@@ -8,8 +8,10 @@ type Action = push(number: u8, block: u8) | remove(Place) | overtake(Place)
 test "a packed queue agrees with the plain wire" (actions: List<Action>, limit: wire.Overtakes) {
   rules = wire.Rules { capacity: 8, loss: true, reordering: :up_to(limit) }
   layout = Layout.widest(Design { numbers: 256, wire: rules }, 5) else panic("it doesn't fit")
-  queue = layout.data
-  var state = State<5>.start(layout), plain = Wire<(Int, Int)>.new(rules)
+  queue = layout.cargo
+  var state = State { words: [u64(0); 3] }, plain = Wire<(Int, Int)>.new(rules)
+  neighbor = Field { word: 2, shift: 36, mask: (1 << 28) - 1 }  // The bits that the queue leaves.
+  state.set_bits(neighbor, neighbor.mask)
   for action in actions {
     match action {
       :push(number, block) if not plain.is_full() => {
@@ -36,7 +38,7 @@ test "a packed queue agrees with the plain wire" (actions: List<Action>, limit: 
     }
   }
 
-  expect state.get(layout.lead) == layout.lead_bias and state.get(layout.acks.count) == 0
+  expect state.bits(neighbor) == neighbor.mask
 }
 
 test "mapping lanes leaves the unused ones at 0" {

@@ -2,13 +2,13 @@
 // in the fast code can't put a false story in front of anyone.
 import ./design { Design, Step, may_restart }
 import ./explorer { Exploration, Limit, Room }
-import ./layout { Layout, max_words }
+import ./layout { Layout, max_stem_words, max_words }
 import ./story { Story }
 
 // A bundle's id can tell this many apart.
 pub const most_states = 2_000_000_000
 
-// The explorer is compiled for each of these sizes of state.
+// The sizes of state that a search tries.
 const word_counts = [1, 2, 3, 4, max_words]
 
 pub type StateCount = Int where 1 <= it <= most_states
@@ -32,7 +32,7 @@ pub fn Findings.verdict(self) -> Verdict {
 pub fn search(design: Design, room: Room) -> Findings {
   for words in word_counts {
     layout = Layout.widest(design, words) else continue
-    explored = explore(layout, words, room)
+    explored = explore(layout, room)
     if explored.stop is :unfinished(:reach) and words < max_words { continue }
     return conclude(design, explored, words)
   }
@@ -40,15 +40,14 @@ pub fn search(design: Design, room: Room) -> Findings {
   panic("every design fits in the most words")
 }
 
-fn explore(layout: Layout, words: Int, room: Room) -> Exploration {
+fn explore(layout: Layout, room: Room) -> Exploration {
   batch = explorer.batch_bytes_for(room)
   keeps_levels = is_likely_flawed(layout.design)
-  match words {
+  match layout.stem_words {
     1 => explorer.explore<1>(layout, room, batch, keeps_levels)
     2 => explorer.explore<2>(layout, room, batch, keeps_levels)
     3 => explorer.explore<3>(layout, room, batch, keeps_levels)
-    4 => explorer.explore<4>(layout, room, batch, keeps_levels)
-    else => explorer.explore<max_words>(layout, room, batch, keeps_levels)
+    else => explorer.explore<max_stem_words>(layout, room, batch, keeps_levels)
   }
 }
 
