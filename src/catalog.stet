@@ -1,12 +1,13 @@
-// The cargoes that a search has met. Millions of states share a few thousand of them, so each
-// gets an id, and what a step does to it is worked out once and kept in a table.
+// The cargoes that a search has met on one wire. Millions of states share a few thousand of them,
+// so each gets an id, and what a step does to it is worked out once and kept in a table.
 //
-// Threads only read the catalog. They note what it lacks, and it learns that once they're done.
-import ./layout { Layout, cargo_words }
+// Threads only read a catalog. They note what it lacks, and it learns that once they're done.
+import hint
+import ./design { Design, max_window }
+import ./layout { Layout, Queue, cargo_words }
 import ./numbering { Numbering }
 import ./packed { State }
 import ./tiles { Bitmap }
-import ./design { max_numbers, max_window }
 
 pub type Cargo = State<cargo_words>
 pub type CargoId = u32
@@ -14,36 +15,50 @@ pub type CargoId = u32
 pub const empty_cargo: CargoId = 0
 
 // A cargo, and a place in it.
-pub type Spot = Size
+pub type Spot = u32
 
 // The number and the block are as layout.stet describes.
-pub data Packet { number: Int, block: Int }
+pub data Packet { number: u8, block: u16 }
 
-// What a step does to a cargo. An arrival is of the packet at the spot's place.
+// What a step does to a cargo.
 pub type Change =
   | keep
-  | restart(rotation: Int)
-  | arrive(is_duplicated: Bool, delivered: Int)
+  | lose_newest
+  | restart(rotation: u8)
+  | arrive(is_duplicated: Bool, delivered: u8)  // The packet at the spot's place arrives.
+  | answer(number: u8, delivered: u8)           // An ack is sent, after this many deliveries.
   | push(Packet)
 
 // A result that wasn't in the tables. Its id belongs at `at`, in a list of results.
-pub type Miss { at: Size, table: Size, spot: Spot, cargo: Cargo }
+pub data Miss { at: u32, change: Change, spot: Spot, cargo: Cargo }
 
-pub const bytes_per_miss = 8 * (3 + cargo_words)
+pub const bytes_per_miss = 16 + 8 * cargo_words
 
-const unknown = u32.max_value()
+pub const unknown = u32.max_value()
 
-// Once the tables have this many cells, other results are worked out each time.
-const usual_table_room = 1 << 22
+type PlaceBits = Int where 0 <= it <= 3
+
+pub data Catalogs { layout: Layout, data: Catalog, acks: Catalog }
+
+pub fn Catalogs.new(layout: Layout, table_room: Int) -> Catalogs {
+  Catalogs {
+    layout,
+    data: Catalog.new(layout, layout.data, table_room),
+    acks: Catalog.new(layout, layout.acks, table_room),
+  }
+}
 
 pub type Catalog {
-  pub readonly layout: Layout,
   pub readonly packets: List<Packet> = [],              // Each one that can arrive from some cargo.
   pub readonly with_room: Bitmap = Bitmap.new(),        // The cargoes that don't fill the wire.
   pub readonly with_unanswered: Bitmap = Bitmap.new(),  // Those with an arrival that draws no ack.
+  pub readonly just_answered: Bitmap = Bitmap.new(),    // Those that an answer could result in.
   pub readonly restartable: Bitmap = Bitmap.new(),      // Those that don't hold up a handshake.
+  design: Design,
+  queue: Queue,
+  overtake_limit: Int,
+  place_bits: PlaceBits,
   cargoes: Numbering<cargo_words> = Numbering<cargo_words>.new(),
-  place_bits: Int,
   packet_indexes: Map<Packet, u32> = Map(),
   arriving: List<u32> = [],      // For each spot, its index in `packets` if it can arrive.
   tables: List<List<u32>> = [],  // For each change and spot, the id of the result.
@@ -51,10 +66,18 @@ pub type Catalog {
   table_cells: Int = 0,
 }
 
-pub fn Catalog.new(layout: Layout, table_room: Int = usual_table_room) -> Catalog {
-  rules = layout.design.wire
+fn Catalog.new(layout: Layout, queue: Queue, table_room: Int) -> Catalog {
+  design = layout.design
+  rules = design.wire
   place_bits = if rules.reordering is :in_order { 0 } else { u64(rules.capacity - 1).bit_width() }
-  var catalog = Catalog { layout, place_bits, table_room }
+  var catalog = Catalog {
+    design,
+    queue,
+    overtake_limit: layout.overtake_limit,
+    place_bits,
+    table_room,
+  }
+
   _ = catalog.add(State { words: [u64(0); cargo_words] })
   catalog
 }
@@ -66,23 +89,28 @@ pub fn Catalog.bytes(self) -> Int {
   @count() * numbering.bytes_per_value(cargo_words) + 8 * (@arriving.size + @table_cells)
 }
 
-pub inline fn Catalog.first_spot(self, id: CargoId) -> Spot { Int(id) << @place_bits }
+pub inline fn Catalog.first_spot(self, id: CargoId) -> Spot { id << @place_bits }
 
-pub inline fn Catalog.cargo_at(self, spot: Spot) -> CargoId { u32(spot >> @place_bits) }
+pub inline fn Catalog.cargo_at(self, spot: Spot) -> CargoId { spot >> @place_bits }
 
-pub inline fn Catalog.place_at(self, spot: Spot) -> Size { spot & ((1 << @place_bits) - 1) }
+pub inline fn Catalog.place_at(self, spot: Spot) -> Size { spot & ((u32(1) << @place_bits) - 1) }
 
-pub fn Catalog.packet_count(self, id: CargoId) -> Int {
-  @cargoes.values[id].get(@layout.cargo.count)
+pub fn Catalog.packet_count(self, spot: Spot) -> Int {
+  @cargoes.values[@cargo_at(spot)].get(@queue.count)
 }
 
 // Visits each spot whose packet could be the next to arrive, with that packet's index.
 pub inline fn Catalog.each_arrival(self, id: CargoId, visit: fn(Spot, u32)) {
   first = @first_spot(id)
-  for spot in first..first + (1 << @place_bits) {
+  for spot in first..first + (u32(1) << @place_bits) {
     if @arriving[spot] == unknown { return }
     visit(spot, @arriving[spot])
   }
+}
+
+// For each spot, the id of what the change makes of it. That may be missing, or `unknown`.
+pub inline fn Catalog.table(self, change: Change) -> [CargoId] {
+  if @tables.get(@table_of(change)) is some(cells) { cells[..] } else { [] }
 }
 
 // Appends the id of what the change makes of each spot. They aren't all right until `learn` has
@@ -94,106 +122,127 @@ pub inline fn Catalog.look_up(
   edit results: List<CargoId>,
   edit misses: List<Miss>,
 ) {
-  table: [u32] = if @tables.get(table_of(change)) is some(cells) { cells[..] } else { [] }
+  table = @table(change)
   for spot in spots {
-    var id = table.get(spot) else unknown
-    if id == unknown { id = @work_out(change, spot, results.size, edit misses) }
+    id = table.get(spot) else unknown
+    if id == unknown { misses.push(@miss(change, spot, results.size)) }
     results.push(id)
   }
 }
 
-fn Catalog.work_out(self, change: Change, spot: Spot, at: Size, edit misses: List<Miss>) -> u32 {
-  miss = Miss { at, table: table_of(change), spot, cargo: @changed(change, spot) }
-  id = @cargoes.find(miss.cargo)
-  if id is none or @has_room_for(miss) { misses.push(miss) }
-  id else unknown
+pub fn Catalog.miss(self, change: Change, spot: Spot, at: Size) -> Miss {
+  hint.no_inline()
+  Miss { at: u32(at), change, spot, cargo: @changed(change, spot) }
+}
+
+pub inline fn Catalog.find(self, cargo: Cargo) -> CargoId? { @cargoes.find(cargo) }
+
+pub inline fn Catalog.prefetch(self, cargo: Cargo) { @cargoes.prefetch(cargo) }
+
+// Returns none if the result isn't in the catalog.
+pub inline fn Catalog.find_result(self, change: Change, spot: Spot) -> CargoId? {
+  if @table(change).get(spot) is some(id) and id != unknown { return id }
+  @find(@changed(change, spot))
 }
 
 // Adds the cargoes that were missed, and puts their ids in the results.
-pub fn Catalog.learn(edit self, misses: [Miss], edit results: [CargoId]) {
-  for miss in misses {
+pub simd fn Catalog.learn(edit self, misses: [Miss], edit results: [CargoId]) {
+  for i, miss in misses {
+    if misses.get(i + 16) is some(later) { @prefetch(later.cargo) }
     results[miss.at] = @add(miss.cargo)
     if not @has_room_for(miss) { continue }
-    @tables.grow_to(miss.table + 1, List<u32>())
-    edit table = @tables[miss.table]
+    index = @table_of(miss.change)
+    if index >= @tables.size { @tables.grow_to(index + 1, List<u32>()) }
+    edit table = @tables[index]
     @table_cells += max(miss.spot + 1 - table.size, 0)
     table.grow_to(miss.spot + 1, unknown)
     table[miss.spot] = results[miss.at]
   }
 }
 
-// Returns none if the result isn't in the catalog.
-pub fn Catalog.find_result(self, change: Change, spot: Spot) -> CargoId? {
-  if @tables.get(table_of(change))?.get(spot) is some(id) and id != unknown { return id }
-  @cargoes.find(@changed(change, spot))
+pub fn Catalog.has_room_for(self, miss: Miss) -> Bool {
+  more_cells = miss.spot + 1 - @table(miss.change).size
+  more_cells <= 0 or @table_cells + more_cells + @table_of(miss.change) <= @table_room
 }
 
 // Returns the cargo's id, whether or not it's new.
-pub fn Catalog.add(edit self, cargo: Cargo) -> CargoId {
-  if @cargoes.find(cargo) is some(known) { return known }
+pub inline fn Catalog.add(edit self, cargo: Cargo) -> CargoId {
+  known = @count()
   id = @cargoes.add(cargo)
-  design = @layout.design
-  queue = @layout.cargo
-  count = cargo.get(queue.count)
-  can_overtake = cargo.can_overtake(queue, @layout.overtake_limit)
+  if id == known { @describe(id, cargo) }
+  id
+}
+
+fn Catalog.describe(edit self, id: CargoId, cargo: Cargo) {
+  count = cargo.get(@queue.count)
+  can_overtake = cargo.can_overtake(@queue, @overtake_limit)
   var has_unanswered = false
   for place in 0..if can_overtake { count } else { min(count, 1) } {
     packet = Packet {
-      number: cargo.lane(queue.numbers, place),
-      block: cargo.lane(queue.blocks, place),
+      number: u8(cargo.lane(@queue.numbers, place)),
+      block: u16(cargo.lane(@queue.blocks, place)),
     }
 
     index = @packet_indexes.get_or_insert(packet, u32(@packets.size))
     if index == @packets.size { @packets.push(packet) }
     @arriving.push(index)
-    if not design.answers(packet.number) { has_unanswered = true }
+    if not @design.answers(packet.number) { has_unanswered = true }
   }
 
-  @arriving.grow_to(@first_spot(id + 1), unknown)
-  @with_room.put(id, count < design.wire.capacity)
-  @with_unanswered.put(id, has_unanswered)
-  @restartable.put(id, design.recovery is not :handshake or count == 0 or can_overtake)
-  id
-}
+  // A new ack hasn't been overtaken, and if it's cumulative it has the number that's expected.
+  is_just_answered = count > 0
+    and cargo.lane(@queue.overtaken, count - 1) == 0
+    and (@design.acks is :selective or cargo.lane(@queue.numbers, count - 1) == 0)
 
-fn Catalog.has_room_for(self, miss: Miss) -> Bool {
-  size = @tables.get(miss.table)?.size else 0
-  miss.spot < size or @table_cells + miss.table + miss.spot - size < @table_room
+  @arriving.grow_to(@first_spot(id + 1), unknown)
+  @with_room.put(id, count < @design.wire.capacity)
+  @with_unanswered.put(id, has_unanswered)
+  @just_answered.put(id, is_just_answered)
+  @restartable.put(id, @design.recovery is not :handshake or count == 0 or can_overtake)
 }
 
 fn Catalog.changed(self, change: Change, spot: Spot) -> Cargo {
-  design = @layout.design
-  queue = @layout.cargo
   var cargo = @cargoes.values[@cargo_at(spot)]
-  count = cargo.get(queue.count)
+  count = cargo.get(@queue.count)
   match change {
     :keep => {}
-    :push(packet) => cargo.push(queue, packet.number, packet.block)
+    :lose_newest => cargo.remove(@queue, count - 1)
     :restart(rotation) => {
-      if design.recovery is :handshake { cargo.overtake(queue, count) }
-      cargo.map_lanes(queue.numbers, count, number => design.minus(number, rotation))
+      if @design.recovery is :handshake { cargo.overtake(@queue, count) }
+      cargo.map_lanes(@queue.numbers, count, number => @design.minus(number, rotation))
     }
     :arrive(is_duplicated, delivered) => {
-      if delivered > 0 {
-        cargo.map_lanes(queue.numbers, count, number => design.minus(number, delivered))
-        cargo.map_lanes(queue.blocks, count, block => max(block - delivered, 0))
-      }
-
-      cargo.overtake(queue, @place_at(spot))
-      if not is_duplicated { cargo.remove(queue, @place_at(spot)) }
+      @advance(edit cargo, count, delivered)
+      cargo.overtake(@queue, @place_at(spot))
+      if not is_duplicated { cargo.remove(@queue, @place_at(spot)) }
     }
+    :answer(number, delivered) => {
+      @advance(edit cargo, count, delivered)
+      cargo.push(@queue, number, 0)
+    }
+    :push(packet) => cargo.push(@queue, packet.number, packet.block)
   }
 
   cargo
 }
 
-inline fn table_of(change: Change) -> Size {
-  first_arrival = 1 + max_numbers
-  first_push = first_arrival + 2 * (max_window + 1)
+// The receiver has delivered this many blocks, so everything is counted from further on.
+inline fn Catalog.advance(self, edit cargo: Cargo, count: Int, delivered: Int) {
+  if delivered == 0 { return }
+  cargo.map_lanes(@queue.numbers, count, number => @design.minus(number, delivered))
+  cargo.map_lanes(@queue.blocks, count, block => max(block - delivered, 0))
+}
+
+// Pushes and answers have the same tables, since no wire has both.
+inline fn Catalog.table_of(self, change: Change) -> Size {
+  first_restart = 2 + 2 * (max_window + 1)
+  first_push = first_restart + @design.numbers
   match change {
     :keep => 0
-    :restart(rotation) => 1 + rotation
-    :arrive(is_duplicated, delivered) => first_arrival + 2 * delivered + Int(is_duplicated)
-    :push(packet) => first_push + packet.block * max_numbers + packet.number
+    :lose_newest => 1
+    :arrive(is_duplicated, delivered) => 2 + 2 * Int(delivered) + Int(is_duplicated)
+    :restart(rotation) => first_restart + rotation
+    :answer(number, delivered) => first_push + Int(delivered) * @design.numbers + number
+    :push(packet) => first_push + Int(packet.block) * @design.numbers + packet.number
   }
 }

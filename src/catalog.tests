@@ -12,16 +12,19 @@ const reordering = Design {
 fn changes_of(catalog: Catalog, id: CargoId) -> List<(Change, Spot)> {
   first = catalog.first_spot(id)
   var all: List<(Change, Spot)> = [(:keep, first), (:restart(0), first), (:restart(4), first)]
-  if catalog.cargoes.values[id].get(catalog.layout.cargo.count) < 3 {
+  if catalog.packet_count(first) < 3 {
     for number in 0..2 {
-      for block in 0..2 { all.push((:push(Packet { number, block }), first)) }
+      for block in 0..2 {
+        all.push((:push(Packet { number: u8(number), block: u16(block) }), first))
+      }
     }
   }
 
+  if id != empty_cargo { all.push((:lose_newest, first)) }
   catalog.each_arrival(id, (spot, _) => {
     for delivered in 0..3 {
-      all.push((:arrive(false, delivered), spot))
-      all.push((:arrive(true, delivered), spot))
+      all.push((:arrive(false, u8(delivered)), spot))
+      all.push((:arrive(true, u8(delivered)), spot))
     }
   })
 
@@ -31,7 +34,7 @@ fn changes_of(catalog: Catalog, id: CargoId) -> List<(Change, Spot)> {
 test "the tables never change a result, however little room they have" (seed: u64) {
   var rng = random.new(seed)
   (layout, _) = Layout.with_block_bits(reordering, 4)
-  var catalog = Catalog.new(layout, each(0, 700, usual_table_room))
+  var catalog = Catalog.new(layout, layout.data, each(0, 700, 1 << 20))
   for _ in 0..500 {
     changes = changes_of(catalog, u32(rng.below(min(catalog.count(), 30))))
     (change, spot) = changes[rng.below(changes.size)]
@@ -47,16 +50,22 @@ test "the tables never change a result, however little room they have" (seed: u6
   expect catalog.table_cells <= catalog.table_room
 }
 
-test "no two changes share a table" {
-  var changes: List<Change> = [:keep]
-  for number in 0..max_numbers {
+test "no two changes to a wire share a table" (is_data: Bool) {
+  (layout, _) = Layout.with_block_bits(reordering, 4)
+  catalog = Catalog.new(layout, layout.data, 0)
+  var changes: List<Change> = [:keep, :lose_newest]
+  for number in u8(0)..5 {
     changes.push(:restart(number))
-    for block in 0..3 { changes.push(:push(Packet { number, block })) }
+    for other in u8(0)..3 {
+      changes.push(
+        if is_data { :push(Packet { number, block: other }) } else { :answer(number, other) }
+      )
+    }
   }
 
   for delivered in 0..=max_window {
-    changes.extend([:arrive(false, delivered), :arrive(true, delivered)])
+    changes.extend([:arrive(false, u8(delivered)), :arrive(true, u8(delivered))])
   }
 
-  expect Set.of(changes.map(change => table_of(change))).size == changes.size
+  expect Set.of(changes.map(change => catalog.table_of(change))).size == changes.size
 }

@@ -7,9 +7,9 @@ import ./wire
 fn room_for(states: Int) -> Room { Room { states, bytes: 1 << 40 } }
 
 // Also checks that each story replays to its flaw.
-fn fast_answer(design: Design, max_states: Int, batch: Int = max_batch_bytes) -> Answer {
+fn fast_answer(design: Design, max_states: Int, tuning: Tuning = Tuning {}) -> Answer {
   layout = Layout.widest(design, 2) else panic("it doesn't fit")
-  found = explore<2>(layout, room_for(max_states), batch, false)
+  found = explore<2>(layout, room_for(max_states), tuning)
   if found.dead_end is some(steps) { expect story.replay(design, steps).flaw() == :dead_end }
   ending: plain.Ending = match found.stop {
     :exhausted => :exhausted
@@ -30,12 +30,29 @@ fn plain_answer(design: Design, max_states: Int) -> Answer {
   plain.search(design, max_states, link => plain.key_of(link, is_folded))
 }
 
-// Batches of up to 300 bytes make even these small levels take several.
+// Makes even a small search take several batches and slabs, split its bundles and fill its tables.
+fn cramped(edit rng: random.Rng) -> Tuning {
+  Tuning {
+    keeps_levels: rng.below(2) == 0,
+    batch_bytes: rng.below(1000),
+    bundle_tiles: rng.below(6),
+    grid_words: rng.below(40),
+    table_cells: rng.below(600),
+  }
+}
+
 test "it finds the same states as the plain search, and stories as short" (seed: u64) {
   var rng = random.new(seed)
   design = plain.small_design(edit rng, 6, 3, 3)
   max_states = 1 + rng.below(1500)
-  expect fast_answer(design, max_states, 1 + rng.below(300)) == plain_answer(design, max_states)
+  expect fast_answer(design, max_states, cramped(edit rng)) == plain_answer(design, max_states)
+}
+
+test "the tuning doesn't even change which story is found" (seed: u64) {
+  var rng = random.new(seed)
+  layout = Layout.widest(plain.small_design(edit rng, 6, 3, 3), 2) else panic("it doesn't fit")
+  expect explore<1>(layout, room_for(5000), cramped(edit rng))
+    == explore<1>(layout, room_for(5000), Tuning {})
 }
 
 test "a dead end is found on the way to a wrong delivery, or to the end" {
@@ -57,14 +74,15 @@ test "with room for one state too few, the search is unfinished" {
   design = Design { numbers: 4, send_window: 3, wire: wire.Rules { loss: true, duplication: true } }
   all = fast_answer(design, 10_000)
   expect all.ending is :exhausted
-  expect fast_answer(design, all.state_count, each(1, max_batch_bytes)) == all
-  expect fast_answer(design, all.state_count - 1, each(1, max_batch_bytes)).ending is :out_of_room
+  expect fast_answer(design, all.state_count, each(Tuning { batch_bytes: 1 }, Tuning {})) == all
+  expect fast_answer(design, all.state_count - 1, each(Tuning { batch_bytes: 1 }, Tuning {})).ending
+    is :out_of_room
 }
 
 test "a layout that's too narrow stops the search" {
   design = Design { numbers: 5, send_window: 3, acks: :selective, wire: wire.Rules { loss: true } }
   (narrow, _) = Layout.with_block_bits(design, 2)
-  expect explore<1>(narrow, room_for(100_000), max_batch_bytes, false).stop is :unfinished(:reach)
+  expect explore<1>(narrow, room_for(100_000), Tuning {}).stop is :unfinished(:reach)
 }
 
 test "an ack that changes nothing arrives, if losing it would be one fault more" {

@@ -4,8 +4,8 @@
 // and blocks from the one that it wants. So states that differ only by rotated numbering, or by how
 // much of the file has gone by, have the same words.
 //
-// A state has two parts. Its cargo is all that's on the data wire, and its stem is the rest: both
-// ends and the acks. Many states have the same stem, and many have the same cargo.
+// A state has three parts, which are packed apart. Its stem is the two ends, and each wire's cargo
+// is all that's on that wire.
 import ./design { Design }
 
 // The largest design fits in this many.
@@ -13,7 +13,7 @@ pub const max_words = 7
 
 // Each part fits in this many by itself.
 pub const cargo_words = 3
-pub const max_stem_words = 4
+pub const max_stem_words = 3
 
 const word_bits = 64
 const max_block_bits = 16
@@ -33,9 +33,9 @@ pub data Queue { count: Field, numbers: Lanes, blocks: Lanes, overtaken: Lanes }
 
 pub data Layout {
   design: Design,
-  cargo: Queue,
-  stem_words: Int,  // The other fields are the stem's.
+  data: Queue,
   acks: Queue,
+  stem_words: Int,      // The other fields are the stem's.
   overtake_limit: Int,  // With any reordering this is 1, and overtakes aren't counted.
   lead: Field,          // The sender's oldest block, plus lead_bias.
   lead_bias: Int,
@@ -69,12 +69,12 @@ pub fn Layout.with_block_bits(design: Design, block_bits: Int) -> (Layout, Int) 
 
   number_bits = bits_for(design.numbers - 1)
   held_bits = if design.receive_window > 1 { design.receive_window } else { 0 }
-  var space = Space {}, cargo_space = Space {}
+  var space = Space {}, data_space = Space {}, ack_space = Space {}
   layout = Layout {
     design,
-    cargo: cargo_space.queue(design.wire.capacity, number_bits, block_bits, overtake_bits),
+    data: data_space.queue(design.wire.capacity, number_bits, block_bits, overtake_bits),
     stem_words: 0,
-    acks: space.queue(design.wire.capacity, number_bits, 0, overtake_bits),
+    acks: ack_space.queue(design.wire.capacity, number_bits, 0, overtake_bits),
     overtake_limit,
     lead: space.field(block_bits + 1),
     lead_bias: 1 << block_bits,
@@ -87,7 +87,7 @@ pub fn Layout.with_block_bits(design: Design, block_bits: Int) -> (Layout, Int) 
   }
 
   var together = Space {}
-  for bits in cargo_space.widths + space.widths { _ = together.field(bits) }
+  for bits in data_space.widths + ack_space.widths + space.widths { _ = together.field(bits) }
   (Layout { ..layout, stem_words: space.used.size }, together.used.size)
 }
 

@@ -7,7 +7,7 @@ fn queue_fields(queue: Queue) -> List<Field> {
 fn stem_fields(layout: Layout) -> List<Field> {
   var all: List<Field> = [layout.lead, layout.sender_number, layout.sent, layout.acked]
   all.extend([layout.held, layout.misheld, layout.phase])
-  all + queue_fields(layout.acks)
+  all
 }
 
 fn expect_apart(fields: [Field], words: Int) {
@@ -23,15 +23,16 @@ test "fields stay within their words, and never share a bit" (design: Design) {
   for words in 1..=max_words {
     layout = Layout.widest(design, words) else continue
     expect_apart(stem_fields(layout), min(layout.stem_words, max_stem_words))
-    expect_apart(queue_fields(layout.cargo), cargo_words)
-    all = stem_fields(layout) + queue_fields(layout.cargo)
+    expect_apart(queue_fields(layout.data), cargo_words)
+    expect_apart(queue_fields(layout.acks), cargo_words)
+    all = stem_fields(layout) + queue_fields(layout.data) + queue_fields(layout.acks)
     expect all.sum(field => field.mask.count_ones()) <= 64 * words
   }
 }
 
 test "every design fits, with as many blocks as a word has lanes for" (design: Design) {
   layout = Layout.widest(design, max_words) else panic("it doesn't fit")
-  expect layout.cargo.blocks.width == min(64 / design.wire.capacity, 16)
+  expect layout.data.blocks.width == min(64 / design.wire.capacity, 16)
 }
 
 test "the largest design fits, at each capacity" {
@@ -46,7 +47,7 @@ test "the largest design fits, at each capacity" {
     wire: wire.Rules { capacity, reordering: :up_to(15) },
   }
 
-  expect Layout.widest(design, max_words)?.cargo.blocks.width == min(64 / capacity, 16)
+  expect Layout.widest(design, max_words)?.data.blocks.width == min(64 / capacity, 16)
   expect Layout.widest(design, max_words) is some(layout) and layout.stem_words <= max_stem_words
   expect Layout.widest(design, 2) is none
 }

@@ -1,31 +1,35 @@
 import random
 import ./catalog { CargoId, Miss }
 import ./design { Design }
+import ./frontier { Row }
 import ./layout { Layout, Queue }
 import ./link { Link }
 import ./plain
 import ./story
-import ./tiles { Union }
+import ./tiles { Tile, no_bits, tile_size }
+
+data Packed<n> { stem: State<n>, acks: CargoId, data: CargoId }
 
 // Packs a plain link from scratch, as layout.stet describes.
-fn pack<n>(edit catalog: Catalog, link: Link) -> (State<n>, CargoId) {
-  layout = catalog.layout
+fn pack<n>(edit catalogs: Catalogs, link: Link) -> Packed<n> {
+  layout = catalogs.layout
   numbers = link.design.numbers
   expected = link.receiver.number
   wanted = link.receiver.delivered.size
-  var stem = State<n>.start(layout), cargo = State { words: [u64(0); 3] }
+  var stem = State<n>.start(layout), data = State { words: [u64(0); 3] }
+  var acks = State { words: [u64(0); 3] }
   for packet in link.data.packets {
     number = (packet.number - expected).floor_mod(numbers)
-    cargo.push(layout.cargo, number, max(packet.block - wanted + 1, 0))
+    data.push(layout.data, number, max(packet.block - wanted + 1, 0))
   }
 
   for ack in link.acks.packets {
-    stem.push(layout.acks, (ack - expected).floor_mod(numbers), 0)
+    acks.push(layout.acks, (ack - expected).floor_mod(numbers), 0)
   }
 
   if link.design.wire.reordering is :up_to(_) {
-    set_lanes(edit cargo, layout.cargo, link.data.overtaken)
-    set_lanes(edit stem, layout.acks, link.acks.overtaken)
+    set_lanes(edit data, layout.data, link.data.overtaken)
+    set_lanes(edit acks, layout.acks, link.acks.overtaken)
   }
 
   held = link.receiver.held
@@ -36,7 +40,7 @@ fn pack<n>(edit catalog: Catalog, link: Link) -> (State<n>, CargoId) {
   stem.set(layout.held, bit_set(held.size, i => held[i] is not none))
   stem.set(layout.misheld, bit_set(held.size, i => held[i] is some(got) and got != wanted + i))
   if layout.phase.mask != 0 { stem.set(layout.phase, expected) }
-  (stem, catalog.add(cargo))
+  Packed { stem, acks: catalogs.acks.add(acks), data: catalogs.data.add(data) }
 }
 
 fn set_lanes<n>(edit state: State<n>, queue: Queue, counts: [Int]) {
@@ -51,68 +55,113 @@ fn bit_set(size: Int, has: fn(Int) -> Bool) -> Int {
   bits
 }
 
-fn just(cargo: CargoId) -> List<Tile> {
-  var union = Union.new(cargo + 1), seen = List<Tile>(), cargoes = List<Tile>()
-  union.add_numbers([cargo])
-  union.drain_into(edit seen, edit cargoes)
-  cargoes
+fn just(id: CargoId) -> Tile {
+  var bits = no_bits
+  bits[id % tile_size / 32] = 1 << (id % 32)
+  Tile { index: id / tile_size, bits }
 }
 
-// Some steps, and the state that they lead to, or none for a wrong delivery.
-type Outcome<n> = (List<Step>, (State<n>, CargoId)?)
+// Where some steps lead from a state, which is nowhere if they deliver the wrong block.
+data Outcome<n> { before: Packed<n>, steps: List<Step>, after: Packed<n>? }
 
-fn fast_moves<n>(edit catalog: Catalog, link: Link) -> List<Outcome<n>> {
-  (stem, cargo) = pack<n>(edit catalog, link)
-  var mover = Mover.new(), made = List<(Move<n>, Spot)>()
-  mover.each_move(catalog, stem, just(cargo), (move, spots) => {
-    if move.change is none {
-      made.push((move, catalog.first_spot(cargo)))
-    } else {
-      for spot in spots { made.push((move, spot)) }
+// The states have to share a stem.
+fn fast_moves<n>(edit catalogs: Catalogs, states: [Packed<n>]) -> List<Outcome<n>> {
+  var rows = List<Row>(), tiles = List<Tile>()
+  for acks, row in states.group_by(state => state.acks) {
+    rows.push(Row { acks, tiles: span(tiles.size, tiles.size + row.size) })
+    for state in row { tiles.push(just(state.data)) }
+  }
+
+  stem = states[0].stem
+  known = copy catalogs
+  var mover = Mover.new(), outcomes = List<Outcome<n>>()
+  mover.each_move(known, Bundle { stem, rows, tiles }, (move, from) => {
+    for (acks, data) in spots_in(known, move, from, tiles) {
+      for i in 0..max(move.data.size, 1) {
+        (first, loss) = move.steps(known, i, acks, data)
+        after = Packed {
+          stem: move.stem,
+          acks: result_of(edit catalogs.acks, move.acks, acks),
+          data: result_of(edit catalogs.data, move.data.get(i) else :keep, data),
+        }
+
+        outcomes.push(Outcome {
+          before: Packed { stem, acks: known.acks.cargo_at(acks), data: known.data.cargo_at(data) },
+          steps: if loss is some(second) { [first, second] } else { [first] },
+          after: if move.action is :wrong_delivery { none } else { after },
+        })
+      }
     }
   })
-
-  var outcomes = List<Outcome<n>>()
-  for (move, spot) in made {
-    var results = List<CargoId>(), misses = List<Miss>()
-    catalog.look_up(move.change else :keep, [spot], edit results, edit misses)
-    catalog.learn(misses, edit results)
-    (first, loss) = move.steps(catalog, spot)
-    var steps: List<Step> = [first]
-    if loss is some(second) { steps.push(second) }
-    outcomes.push(
-      (steps, if move.kind is :wrong_delivery { none } else { (move.stem, results[0]) })
-    )
-  }
 
   outcomes
 }
 
-fn plain_outcome<n>(edit catalog: Catalog, start: Link, steps: List<Step>) -> Outcome<n> {
-  var link = copy start
-  for step in steps { link = link.after(step).0 }
-  (steps, if link.flaw() is :wrong_delivery(_, _) { none } else { pack<n>(edit catalog, link) })
+fn spots_in<n>(
+  catalogs: Catalogs,
+  move: Move<n>,
+  from: Selection,
+  tiles: [Tile],
+) -> List<(Spot, Spot)> {
+  var pairs = List<(Spot, Spot)>()
+  for i, acks in from.acks {
+    if move.data.size > 0 {
+      for data in from.spans[i].of(from.data) { pairs.push((acks, data)) }
+    } else {
+      for tile in from.spans[i].of(tiles) {
+        tile.each_member(id => pairs.push((acks, catalogs.data.first_spot(id))))
+      }
+    }
+  }
+
+  pairs
 }
 
-// Wanders through the plain link's states, and compares every move from each one. That no loss is
-// missed is up to the tests that compare whole searches.
+fn result_of(edit catalog: Catalog, change: Change, spot: Spot) -> CargoId {
+  var results = List<CargoId>(), misses = List<Miss>()
+  catalog.look_up(change, [spot], edit results, edit misses)
+  catalog.learn(misses, edit results)
+  results[0]
+}
+
+fn plain_outcome<n>(edit catalogs: Catalogs, start: Link, steps: List<Step>) -> Outcome<n> {
+  var link = copy start
+  for step in steps { link = link.after(step).0 }
+  before = pack<n>(edit catalogs, start)
+  if link.flaw() is :wrong_delivery(_, _) { return Outcome { before, steps, after: none } }
+  Outcome { before, steps, after: pack<n>(edit catalogs, link) }
+}
+
+// Wanders through the plain link's states, and compares every move from each one, made in a bundle
+// with a few earlier ones. That no loss is missed is up to the tests that compare whole searches.
 fn compare_on_walk<n>(design: Design, words: Int, edit rng: random.Rng, length: Int) {
   layout = Layout.widest(design, words) else return
-  var catalog = Catalog.new(layout), link = Link.new(design)
+  var catalogs = Catalogs.new(layout, 0), link = Link.new(design), visited = List<Packed<n>>()
   for _ in 0..length {
-    (stem, cargo) = pack<n>(edit catalog, link)
-    expect has_dead_end(catalog, stem, just(cargo)) == (link.flaw() is :dead_end)
-    fast = fast_moves<n>(edit catalog, link)
+    state = pack<n>(edit catalogs, link)
+    rows = [Row { acks: state.acks, tiles: span(0, 1) }]
+    tiles = [just(state.data)]
+    expect has_dead_end(catalogs, Bundle { stem: state.stem, rows, tiles })
+      == (link.flaw() is :dead_end)
+
+    others = visited.filter(other => other.stem == state.stem and other != state)
+    visited.push_unique(state)
+    var fast = fast_moves<n>(edit catalogs, others.last_items(3) + [state])
+    fast.retain(outcome => outcome.before == state)
     for outcome in fast {
-      expect outcome == plain_outcome<n>(edit catalog, link, outcome.0)
+      expect outcome == plain_outcome<n>(edit catalogs, link, outcome.steps)
     }
 
     var onward = List<Link>()
     for (step, next) in plain.moves_from(link) {
-      outcome = plain_outcome<n>(edit catalog, link, [step])
+      var outcome = plain_outcome<n>(edit catalogs, link, [step])
+      if step is :restart(_) and design.restarts is :both and design.recovery is :handshake {
+        outcome.steps = [:restart(:sender)]
+      }
+
       is_loss = step is :data(_, :lost) | :ack(_, :lost)
-      expect fast.has(outcome) or is_loss or outcome.1 == (stem, cargo)
-      if outcome.1 is not none { onward.push(next) }
+      expect fast.has(outcome) or is_loss or outcome.after == state
+      if outcome.after is not none { onward.push(next) }
     }
 
     link = rng.choice(onward) else return
@@ -122,21 +171,24 @@ fn compare_on_walk<n>(design: Design, words: Int, edit rng: random.Rng, length: 
 test "packed moves agree with the plain link, for small designs" (seed: u64) {
   var rng = random.new(seed)
   design = plain.small_design(edit rng, 8, 5, 4)
-  compare_on_walk<2>(design, 3, edit rng, 120)
+  compare_on_walk<1>(design, 3, edit rng, 120)
 }
 
 test "packed moves agree with the plain link, for designs of any size" (design: Design, seed: u64) {
   var rng = random.new(seed)
-  compare_on_walk<4>(design, 7, edit rng, 60)
+  compare_on_walk<3>(design, 7, edit rng, 60)
 }
 
 test "a sender that runs ahead of what the layout can express is reported" {
   design = Design { numbers: 3, send_window: 2, acks: :selective, wire: wire.Rules { loss: true } }
   words = "send send lose-data data ack resend data ack send data ack send data ack"
   link = story.replay(design, story.parse(words)).ending
-  var narrow = Catalog.new(Layout.with_block_bits(design, 2).0)
-  var wide = Catalog.new(Layout.with_block_bits(design, 3).0)
-  expect fast_moves<1>(edit narrow, link) fails moves.OutOfReach {}
-  expect fast_moves<1>(edit wide, link).map(outcome => story.notation(outcome.0))
-    == ["send", "send lose-data"]
+  var narrow = Catalogs.new(Layout.with_block_bits(design, 2).0, 0)
+  in_narrow = pack<1>(edit narrow, link)
+  expect fast_moves<1>(edit narrow, [in_narrow]) fails moves.OutOfReach {}
+
+  var wide = Catalogs.new(Layout.with_block_bits(design, 3).0, 0)
+  in_wide = pack<1>(edit wide, link)
+  stories = fast_moves<1>(edit wide, [in_wide]).map(outcome => story.notation(outcome.steps))
+  expect stories == ["send", "send lose-data"]
 }

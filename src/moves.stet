@@ -1,5 +1,6 @@
 // What the two ends do, on a packed stem and written for speed. It has to agree with link.stet, so
 // a change to one needs the same change to the other.
+import ./catalog { Packet }
 import ./design { End }
 import ./layout { Layout }
 import ./packed { State }
@@ -10,19 +11,18 @@ pub data OutOfReach {}
 // `ack` is the number that the receiver answers with, if it answers.
 pub data Response { ack: Int, is_stored: Bool, delivered: Int, is_wrong: Bool }
 
-// Whether the stem is at a dead end if its cargo is empty.
+// Whether the stem is at a dead end if both wires are empty.
 pub fn is_dead_end<n>(layout: Layout, stem: State<n>) -> Bool {
-  if stem.get(layout.acks.count) > 0 { return false }
   if stem.get(layout.sent) < layout.design.send_window { return false }
   for place in 0..layout.design.send_window {
     if has_bit(stem.get(layout.acked), place) { continue }
-    number = (stem.get(layout.sender_number) + place) % layout.design.numbers
+    packet = packet_at(layout, stem, place)
 
     // Each end is compared after its turn, since progress at both can fold back to the same state.
     var next = stem
-    response = receive(layout, edit next, number, block_lane(layout, stem, place))
+    response = receive(layout, edit next, packet.number, packet.block)
     if response.is_wrong or next != stem { return false }
-    if layout.design.answers(number) { acknowledge(layout, edit next, response.ack) }
+    if layout.design.answers(packet.number) { acknowledge(layout, edit next, response.ack) }
     if next != stem { return false }
   }
 
@@ -70,8 +70,7 @@ pub inline fn acknowledge<n>(layout: Layout, edit stem: State<n>, ack: Int) {
   move_lead(layout, edit stem, slide)
 }
 
-// Returns none if a handshake can't get past the packets on the wire.
-pub fn restarted<n>(layout: Layout, stem: State<n>, end: End) -> State<n>? {
+pub fn restarted<n>(layout: Layout, stem: State<n>, end: End) -> State<n> {
   var next = stem
   forget(layout, edit next, end)
   phase = stem.get(layout.phase)
@@ -80,7 +79,6 @@ pub fn restarted<n>(layout: Layout, stem: State<n>, end: End) -> State<n>? {
     (:zero, :sender) => next.set(layout.sender_number, layout.design.minus(0, phase))
     (:zero, :receiver) => rotate(layout, edit next, layout.design.minus(0, phase))
     (:handshake, _) => {
-      if not pass_acks(layout, edit next) { return none }
       forget(layout, edit next, :sender)
       forget(layout, edit next, :receiver)
       rotate(layout, edit next, layout.design.minus(0, phase))
@@ -97,14 +95,6 @@ inline fn forget<n>(layout: Layout, edit stem: State<n>, end: End) {
   stem.set(if end is :sender { layout.acked } else { layout.misheld }, 0)
 }
 
-inline fn pass_acks<n>(layout: Layout, edit stem: State<n>) -> Bool {
-  count = stem.get(layout.acks.count)
-  if count == 0 { return true }
-  if not stem.can_overtake(layout.acks, layout.overtake_limit) { return false }
-  stem.overtake(layout.acks, count)
-  true
-}
-
 // The receiver has delivered this many blocks, so everything is counted from further on.
 inline fn advance<n>(layout: Layout, edit stem: State<n>, delivered: Int) {
   rotate(layout, edit stem, delivered)
@@ -113,8 +103,6 @@ inline fn advance<n>(layout: Layout, edit stem: State<n>, delivered: Int) {
 
 // Adds to the receiver's number, and leaves the true value of every other number as it is.
 inline fn rotate<n>(layout: Layout, edit stem: State<n>, amount: Int) {
-  ack_count = stem.get(layout.acks.count)
-  stem.map_lanes(layout.acks.numbers, ack_count, number => layout.design.minus(number, amount))
   stem.set(layout.sender_number, layout.design.minus(stem.get(layout.sender_number), amount))
   if layout.phase.mask != 0 {
     stem.set(layout.phase, layout.design.plus(stem.get(layout.phase), amount))
@@ -127,11 +115,17 @@ inline fn move_lead<n>(layout: Layout, edit stem: State<n>, blocks: Int) {
   stem.set(layout.lead, lead)
 }
 
-// What goes in a block's lane, for a place in the sender's window.
-pub inline fn block_lane<n>(layout: Layout, stem: State<n>, place: Int) -> Int {
+// A bit for each place in the sender's window whose block may be resent.
+pub inline fn waiting<n>(layout: Layout, stem: State<n>) -> u64 {
+  u64(((1 << stem.get(layout.sent)) - 1) & ~stem.get(layout.acked))
+}
+
+// The packet for a place in the sender's window.
+pub inline fn packet_at<n>(layout: Layout, stem: State<n>, place: Int) -> Packet {
   block = max(stem.get(layout.lead) - layout.lead_bias + place + 1, 0)
-  if u64(block) > layout.cargo.blocks.mask { fail OutOfReach {} }
-  block
+  if u64(block) > layout.data.blocks.mask { fail OutOfReach {} }
+  number = u32(stem.get(layout.sender_number) + place) % u32(layout.design.numbers)
+  Packet { number: u8(number), block: u16(block) }
 }
 
 inline fn has_bit(bits: Int, place: Int) -> Bool { (bits >> place) & 1 == 1 }

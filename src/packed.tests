@@ -8,7 +8,7 @@ type Action = push(number: u8, block: u8) | remove(Place) | overtake(Place)
 test "a packed queue agrees with the plain wire" (actions: List<Action>, limit: wire.Overtakes) {
   rules = wire.Rules { capacity: 8, loss: true, reordering: :up_to(limit) }
   layout = Layout.widest(Design { numbers: 256, wire: rules }, 5) else panic("it doesn't fit")
-  queue = layout.cargo
+  queue = layout.data
   var state = State { words: [u64(0); 3] }, plain = Wire<(Int, Int)>.new(rules)
   neighbor = Field { word: 2, shift: 36, mask: (1 << 28) - 1 }  // The bits that the queue leaves.
   state.set_bits(neighbor, neighbor.mask)
@@ -43,7 +43,7 @@ test "a packed queue agrees with the plain wire" (actions: List<Action>, limit: 
 
 test "mapping lanes leaves the unused ones at 0" {
   layout = Layout.widest(Design { numbers: 8 }, 1) else panic("it doesn't fit")
-  var state = State<1>.start(layout)
+  var state = State { words: [u64(0)] }
   state.push(layout.acks, 4, 0)
   state.map_lanes(layout.acks.numbers, 1, number => number + 3)
   expect state.lane(layout.acks.numbers, 0) == 7 and state.lane(layout.acks.numbers, 1) == 0

@@ -3,7 +3,9 @@
 import ./design { Design, Step, may_restart }
 import ./explorer { Exploration, Limit, Room }
 import ./layout { Layout, max_stem_words, max_words }
+import ./outbox { shard_count }
 import ./story { Story }
+import ./tuning { Tuning }
 
 // A bundle's id can tell this many apart.
 pub const most_states = 2_000_000_000
@@ -41,13 +43,13 @@ pub fn search(design: Design, room: Room) -> Findings {
 }
 
 fn explore(layout: Layout, room: Room) -> Exploration {
-  batch = explorer.batch_bytes_for(room)
-  keeps_levels = is_likely_flawed(layout.design)
+  // With little room the batches are smaller, so that what they post takes a small part of it.
+  var tuning = Tuning { keeps_levels: is_likely_flawed(layout.design) }
+  tuning.batch_bytes = min(tuning.batch_bytes, room.bytes / (16 * shard_count))
   match layout.stem_words {
-    1 => explorer.explore<1>(layout, room, batch, keeps_levels)
-    2 => explorer.explore<2>(layout, room, batch, keeps_levels)
-    3 => explorer.explore<3>(layout, room, batch, keeps_levels)
-    else => explorer.explore<max_stem_words>(layout, room, batch, keeps_levels)
+    1 => explorer.explore<1>(layout, room, tuning)
+    2 => explorer.explore<2>(layout, room, tuning)
+    else => explorer.explore<max_stem_words>(layout, room, tuning)
   }
 }
 

@@ -1,235 +1,316 @@
-// The states that a search has seen, in shards. A stem belongs to the shard that its hash picks, so
-// each shard can be filled by one thread without a lock.
-import ./catalog { CargoId, Catalog, Change, Miss, Spot }
+// One share of the states that a search has seen. A stem belongs to the shard that its hash picks,
+// so each shard can be filled by one thread without a lock.
+import hint
+import ./catalog { CargoId, Catalog, Catalogs, Change, Miss, Spot, unknown }
+import ./frontier { Frontier, Row, span }
 import ./numbering { Numbering }
+import ./outbox { Outbox, Parcel }
 import ./packed { State }
-import ./tiles { Tile, Union }
+import ./tiles { Chains, Grid }
+import ./tuning { Tuning }
 
-const shard_bits = 5
-pub const shard_count = 1 << shard_bits
+// `data` is a set in the group's chains.
+data SeenRow { acks: CargoId, data: u32 }
 
-const bytes_per_tile = 4 + tiles.tile_size / 8
+// The states that have been seen with one stem.
+type Group { rows: List<SeenRow> = [], chains: Chains = Chains.new() }
 
-// A bundle's shard and its index there, within one level. It fits in 31 bits.
-pub type BundleId = distinct u32
-
-pub inline fn bundle_id(shard: Int, index: Int) -> BundleId {
-  BundleId(u32((index << shard_bits) | shard))
-}
-
-pub fn BundleId.shard(self) -> Int { u32(self) % shard_count }
-
-pub fn BundleId.index(self) -> Int { u32(self) >> shard_bits }
-
-// A bundle that has a move to another, which is one level on, or two if the move has a loss.
-pub type Parent = distinct u32
-
-pub inline fn parent(id: BundleId, has_loss: Bool) -> Parent { Parent(2 * u32(id) + u32(has_loss)) }
-
-pub fn Parent.id(self) -> BundleId { BundleId(u32(self) / 2) }
-
-pub fn Parent.levels_back(self) -> Int { 1 + u32(self) % 2 }
-
-// Its tiles and its parents start where those of the bundle before it end.
-data Bundle<n> { stem: State<n>, tiles_end: u32, parents_end: u32 }
-
-// One shard's share of a level. A stem may have a bundle from each batch.
-pub type Frontier<n> {
-  bundles: List<Bundle<n>> = [],
-  tiles: List<Tile> = [],
-  parents: List<Parent> = [],
-}
-
-pub fn Frontier.new<n>() -> Frontier<n> { Frontier {} }
-
-pub fn Frontier.bundle_count<n>(self) -> Size { @bundles.size }
-
-pub inline fn Frontier.stem<n>(self, index: Int) -> State<n> { @bundles[index].stem }
-
-pub inline fn Frontier.cargoes<n>(self, index: Int) -> [Tile] {
-  @tiles[@tiles_start(index)..@bundles[index].tiles_end]
-}
-
-pub fn Frontier.parents_of<n>(self, index: Int) -> [Parent] {
-  @parents[
-    (if index == 0 { 0 } else { @bundles[index - 1].parents_end })..@bundles[index].parents_end
-  ]
-}
-
-// The most that it takes, when its lists have just doubled.
-pub fn Frontier.bytes<n>(self) -> Int {
-  2 * (@bundles.size * (8 * n + 8) + @tiles.size * bytes_per_tile + @parents.size * 4)
-}
-
-pub fn Frontier.clear<n>(edit self) {
-  @bundles.clear()
-  @tiles.clear()
-  @parents.clear()
-}
-
-inline fn Frontier.tiles_start<n>(self, index: Int) -> u32 {
-  if index == 0 { 0 } else { @bundles[index - 1].tiles_end }
-}
-
-// States on their way to their stem's shard. The cargoes are a range of the sender's tiles if
-// `is_tiled`, and otherwise of its outbox's list.
-data Parcel<n> { stem: State<n>, start: u32, end: u32, parent: Parent, is_tiled: Bool }
-
-// What one shard has for the others.
-pub type Outbox<n> {
-  by_shard: List<List<Parcel<n>>>,
-  cargoes: List<CargoId> = [],
-  misses: List<Miss> = [],
-  parcel_count: Int = 0,
-}
-
-pub fn Outbox.new<n>() -> Outbox<n> {
-  Outbox { by_shard: List.filled_by(shard_count, _ => List<Parcel<n>>()) }
-}
-
-// Posts the cargoes of one of the sender's bundles as they are.
-pub inline fn Outbox.post_bundle<n>(
-  edit self,
-  stem: State<n>,
-  parent: Parent,
-  sender: Frontier<n>,
-  index: Int,
-) {
-  start = sender.tiles_start(index)
-  end = sender.bundles[index].tiles_end
-  @by_shard[shard_of(stem)].push(Parcel { stem, start, end, parent, is_tiled: true })
-  @parcel_count += 1
-}
-
-// Posts no state, and only makes the parent known.
-pub inline fn Outbox.post_parent<n>(edit self, stem: State<n>, parent: Parent) {
-  @by_shard[shard_of(stem)].push(Parcel { stem, start: 0, end: 0, parent, is_tiled: true })
-  @parcel_count += 1
-}
-
-// Posts what the change makes of each spot.
-pub inline fn Outbox.post_changed<n>(
-  edit self,
-  stem: State<n>,
-  parent: Parent,
-  catalog: Catalog,
-  change: Change,
-  spots: [Spot],
-) {
-  start = u32(@cargoes.size)
-  catalog.look_up(change, spots, edit @cargoes, edit @misses)
-  end = u32(@cargoes.size)
-  edit parcels = @by_shard[shard_of(stem)]
-  if edit parcels.last() is some(last) and last.end == start {
-    if last.stem == stem and last.parent == parent and not last.is_tiled {
-      last.end = end
-      return
-    }
-  }
-
-  parcels.push(Parcel { stem, start, end, parent, is_tiled: false })
-  @parcel_count += 1
-}
-
-// This has to come between the posting and the taking in.
-pub fn Outbox.seal<n>(edit self, edit catalog: Catalog) {
-  catalog.learn(@misses, edit @cargoes)
-  @misses.clear()
-}
-
-pub fn Outbox.clear<n>(edit self) {
-  for edit parcels in @by_shard { parcels.clear() }
-  @cargoes.clear()
-  @misses.clear()
-  @parcel_count = 0
-}
-
-pub inline fn Outbox.bytes<n>(self) -> Int {
-  @parcel_count * (8 * n + 16) + @cargoes.size * 4 + @misses.size * catalog.bytes_per_miss
-}
-
-// seen[i] has the cargoes that have been seen with stem number i.
+// groups[i] goes with stem number i.
 pub type Shard<n> {
   index: Int,
   stems: Numbering<n>,
-  seen: List<List<Tile>> = [],
-  newest: List<u32> = [],  // For each stem, its last delivery while it has any, plus 1.
+  groups: List<Group> = [],
+  newest: List<u32> = [],  // For each stem, its last delivery plus 1, while it has any.
   pub readonly state_count: Int = 0,
   pub readonly bytes: Int = 0,
 }
 
+// What every shard has posted, and the frontiers that it comes from.
+pub data Mail<n> { catalogs: read Catalogs, outboxes: [Outbox<n>], frontiers: [Frontier<n>] }
+
 // A parcel that has reached its shard. `earlier` is the one before it with the same stem, plus 1.
-data Delivery { start: u32, end: u32, parent: Parent, earlier: u32, is_tiled: Bool }
+data Delivery<n> { parcel: Parcel<n>, earlier: u32 }
+
+// Scratch space for taking in one stem's parcels. Each cargo of acks in them gets a slot, in order.
+type Bench<n> {
+  grid: Grid,
+  bundle_tiles: Int,
+  parcels: List<Parcel<n>> = [],
+  slot_of: List<u32>,  // For each cargo of acks, its slot plus 1, if it has one.
+  slots: List<CargoId> = [],
+  seen_rows: List<u32> = [],  // For each slot plus 1, its row in the group plus 1, if it has one.
+  spot_rows: List<u32> = [],  // For each of a parcel's spots, its row in the grid.
+  misses: List<Miss> = [],    // Each has its row in the grid as `at`.
+}
 
 pub fn Shard.new<n>(index: Int) -> Shard<n> { Shard { index, stems: Numbering<n>.new() } }
 
-// Takes in its parcels from every sender, and adds the states that are new to `next`.
+// Takes in its parcels, and adds the states that are new to `next`. Those whose data cargo has no
+// id yet go to `strays`, to be taken in again.
 pub simd fn Shard.take_in<n>(
   edit self,
-  outboxes: [Outbox<n>],
-  senders: [Frontier<n>],
-  cargo_count: Size,
-  keeps_parents: Bool,
+  mail: Mail<n>,
+  tuning: Tuning,
   edit next: Frontier<n>,
+  edit strays: Outbox<n>,
 ) {
-  var deliveries = List<Delivery>(), touched = List<u32>()
-  deliveries.reserve(outboxes.sum(outbox => outbox.by_shard[@index].size))
-  for sender, outbox in outboxes {
-    for parcel in outbox.by_shard[@index] { @stems.prefetch(parcel.stem) }
+  var count = 0
+  for outbox in mail.outboxes {
+    count += outbox.by_shard[@index].size
+    outbox.by_shard[@index].prefetch(0)
+  }
+
+  if count == 0 { return }
+  var deliveries = List<Delivery<n>>(), touched = List<u32>()
+  deliveries.reserve(count)
+  for outbox in mail.outboxes {
     for parcel in outbox.by_shard[@index] {
-      number = @stems.add(parcel.stem)
-      if number == @seen.size {
-        @seen.push([])
-        @newest.push(0)
-        @bytes += numbering.bytes_per_value(n) + 2 * (24 + 4)
-      }
-
-      if parcel.is_tiled {
-        senders[sender].tiles.prefetch(parcel.start)
-      } else {
-        outbox.cargoes.prefetch(parcel.start)
-      }
-
-      earlier = @newest[number]
-      if earlier == 0 { touched.push(number) }
-      Parcel { start, end, parent, is_tiled, .. } = parcel
-      deliveries.push(Delivery { start, end, parent, earlier, is_tiled })
+      outbox.acks.prefetch(parcel.rows.start)
+      outbox.spans.prefetch(parcel.rows.start)
+      outbox.data.prefetch(parcel.data.start)
+      outbox.changes.prefetch(parcel.changes.start)
+      number = @number_of(parcel.stem)
+      if @newest[number] == 0 { touched.push(number) }
+      deliveries.push(Delivery { parcel, earlier: @newest[number] })
       @newest[number] = u32(deliveries.size)
     }
   }
 
-  if touched.is_empty() { return }
-  var union = Union.new(cargo_count)
+  var bench: Bench<n> = Bench {
+    grid: Grid.new(mail.catalogs.data.count(), tuning.grid_words),
+    bundle_tiles: tuning.bundle_tiles,
+    slot_of: List.filled(mail.catalogs.acks.count(), u32(0)),
+  }
+
   for number in touched {
-    first_tile = next.tiles.size
+    edit group = @groups[number]
+    group.rows.prefetch(0)
+    group.chains.prefetch()
+    bench.parcels.clear()
     var link = replace(edit @newest[number], 0)
     while link != 0 {
-      delivery = deliveries[link - 1]
-      sender = delivery.parent.id().shard()
-      if delivery.is_tiled {
-        union.add_tiles(senders[sender].tiles[delivery.start..delivery.end])
-      } else {
-        union.add_numbers(outboxes[sender].cargoes[delivery.start..delivery.end])
-      }
-
-      if keeps_parents { next.parents.push(delivery.parent) }
-      link = delivery.earlier
+      parcel = deliveries[link - 1].parcel
+      bench.parcels.push(parcel)
+      if tuning.keeps_levels and parcel.contents is not :ids { next.parents.push(parcel.parent) }
+      link = deliveries[link - 1].earlier
     }
 
-    seen_before = @seen[number].size
-    union.drain_into(edit @seen[number], edit next.tiles)
-    for tile in next.tiles[first_tile..] { @state_count += tile.count() }
-    @bytes += (@seen[number].size - seen_before) * bytes_per_tile
-
-    // Parents that bring nothing new may have a better story for a state from an earlier batch.
-    if next.tiles.size == first_tile and not keeps_parents { continue }
-    next.bundles.push(Bundle {
-      stem: @stems.values[number],
-      tiles_end: u32(next.tiles.size),
-      parents_end: u32(next.parents.size),
-    })
+    @bytes -= group.bytes()
+    @state_count += bench.take_in(mail, edit group, edit next, edit strays)
+    @bytes += group.bytes()
   }
 }
 
-// This takes the hash's top bits, and a numbering takes the bottom ones.
-inline fn shard_of<n>(stem: State<n>) -> Int { Int(stem.hash() >> (64 - shard_bits)) }
+inline fn Shard.number_of<n>(edit self, stem: State<n>) -> u32 {
+  number = @stems.add(stem)
+  if number == @groups.size {
+    @groups.push(Group {})
+    @newest.push(0)
+    @bytes += numbering.bytes_per_value(n) + 2 * (48 + 4)
+  }
+
+  number
+}
+
+fn Group.bytes(self) -> Int { 2 * (8 * @rows.size + @chains.bytes()) }
+
+// Returns how many states are new.
+inline fn Bench.take_in<n>(
+  edit self,
+  mail: Mail<n>,
+  edit group: Group,
+  edit next: Frontier<n>,
+  edit strays: Outbox<n>,
+) -> Int {
+  stem = @parcels[0].stem
+  @give_slots(mail, group)
+  var fresh = 0
+  if @slots.size <= @grid.max_rows {
+    parcels = @parcels.take()
+    fresh += @take_slab(mail, stem, parcels, 0, edit group, edit next, edit strays)
+    @parcels = parcels
+  } else {
+    for i, parcels in @slabs(mail) {
+      fresh += @take_slab(
+        mail,
+        stem,
+        parcels,
+        i * @grid.max_rows,
+        edit group,
+        edit next,
+        edit strays,
+      )
+    }
+  }
+
+  for acks in @slots { @slot_of[acks] = 0 }
+  fresh + next.close_bundle(stem)
+}
+
+simd fn Bench.give_slots<n>(edit self, mail: Mail<n>, group: Group) {
+  hint.no_inline()
+  @slots.clear()
+  for parcel in @parcels {
+    outbox = mail.outboxes[parcel.parent.shard]
+    for acks in parcel.rows.of(outbox.acks) {
+      if @slot_of[acks] != 0 { continue }
+      @slots.push(acks)
+      @slot_of[acks] = u32(@slots.size)
+    }
+
+    if parcel.contents is :tiles {
+      for tiles in parcel.rows.of(outbox.spans) {
+        mail.frontiers[parcel.parent.shard].tiles.prefetch(tiles.start)
+      }
+    }
+  }
+
+  @seen_rows.clear()
+  @seen_rows.grow_to(@slots.size + 1, 0)
+  for i, row in group.rows { @seen_rows[@slot_of[row.acks]] = u32(i + 1) }
+}
+
+// Cuts the parcels up by their slots, into as many slabs as it takes for each to fit in the grid.
+fn Bench.slabs<n>(self, mail: Mail<n>) -> List<List<Parcel<n>>> {
+  var slabs = List.filled(@slots.size.ceil_div(@grid.max_rows), List<Parcel<n>>())
+  for parcel in @parcels {
+    for row in parcel.rows.start..parcel.rows.end {
+      slot = @slot_of[mail.outboxes[parcel.parent.shard].acks[row]] - 1
+      edit slab = slabs[slot / @grid.max_rows]
+      if row > parcel.rows.start
+          and edit slab.last() is some(last)
+          and last.rows.end == row
+          and last.parent == parcel.parent {
+        last.rows.end += 1
+      } else {
+        slab.push(Parcel { ..parcel, rows: span(row, row + 1) })
+      }
+    }
+  }
+
+  slabs
+}
+
+// The parcels only have slots from `first_slot` on, and no more than fit in the grid. Returns how
+// many states are in the bundles that it closes.
+inline fn Bench.take_slab<n>(
+  edit self,
+  mail: Mail<n>,
+  stem: State<n>,
+  parcels: [Parcel<n>],
+  first_slot: Size,
+  edit group: Group,
+  edit next: Frontier<n>,
+  edit strays: Outbox<n>,
+) -> Int {
+  row_count = min(@slots.size - first_slot, @grid.max_rows)
+  @grid.make_rows(row_count)
+  for parcel in parcels { @add(mail, parcel, u32(first_slot + 1)) }
+  data = mail.catalogs.data
+  for i, miss in @misses {
+    if @misses.get(i + 16) is some(later) { data.prefetch(later.cargo) }
+    found = data.find(miss.cargo)
+    if found is some(id) { @grid.add(miss.at, id) }
+    if found is none or data.has_room_for(miss) {
+      strays.post_stray(stem, @slots[first_slot + miss.at / @grid.row_words], miss)
+    }
+  }
+
+  @misses.clear()
+  @drain(first_slot, row_count, edit group, edit next)
+  if next.open_tiles().size > @bundle_tiles { next.close_bundle(stem) } else { 0 }
+}
+
+simd fn Bench.drain<n>(
+  edit self,
+  first_slot: Size,
+  row_count: Int,
+  edit group: Group,
+  edit next: Frontier<n>,
+) {
+  hint.no_inline()
+  for i in 0..row_count {
+    acks = @slots[first_slot + i]
+    var seen_row = Int(@seen_rows[first_slot + i + 1]) - 1
+    if seen_row < 0 {
+      seen_row = group.rows.size
+      group.rows.push(SeenRow { acks, data: 0 })
+    }
+
+    start = next.tiles.size
+    @grid.drain(
+      u32(i) * @grid.row_words,
+      edit group.chains,
+      edit group.rows[seen_row].data,
+      edit next.tiles,
+    )
+    if next.tiles.size > start {
+      next.rows.push(Row { acks, tiles: span(start, next.tiles.size) })
+    }
+  }
+}
+
+// `first` is the entry in `slot_of` that the grid's first row stands for.
+simd fn Bench.add<n>(edit self, mail: Mail<n>, parcel: Parcel<n>, first: u32) {
+  hint.no_inline()
+  outbox = mail.outboxes[parcel.parent.shard]
+  acks = parcel.rows.of(outbox.acks)
+  spans = parcel.rows.of(outbox.spans)
+  data = parcel.data.of(outbox.data)
+  row_words = @grid.row_words
+  match parcel.contents {
+    :tiles => {
+      tiles = mail.frontiers[parcel.parent.shard].tiles[..]
+      for i, part in spans {
+        @grid.add_tiles((@slot_of[acks[i]] - first) * row_words, part.of(tiles))
+      }
+    }
+    :ids => for i, part in spans {
+      for id in part.of(data) { @grid.add((@slot_of[acks[i]] - first) * row_words, id) }
+    }
+    :spots => {
+      if @spot_rows.size < data.size + 16 { @spot_rows.grow_to(data.size + 16, 0) }
+      for i, part in spans {
+        row = (@slot_of[acks[i]] - first) * row_words
+        for at in Int(part.start)..part.end by 16 {
+          edit lanes = @spot_rows[at..at + 16]
+          for k in 0..16 { lanes[k] = row }
+        }
+      }
+
+      whole = span(spans[0].start, spans[spans.size - 1].end)
+      for change in parcel.changes.of(outbox.changes) {
+        add_changed(
+          edit @grid,
+          mail.catalogs.data,
+          change,
+          whole.of(@spot_rows),
+          whole.of(data),
+          edit @misses,
+        )
+      }
+    }
+  }
+}
+
+inline fn add_changed(
+  edit grid: Grid,
+  catalog: Catalog,
+  change: Change,
+  rows: [u32],
+  spots: [Spot],
+  edit misses: List<Miss>,
+) {
+  table = catalog.table(change)
+  var at = grid.add_near(rows, spots, table)
+  while at < spots.size {
+    id = table.get(spots[at]) else unknown
+    if id == unknown {
+      misses.push(catalog.miss(change, spots[at], rows[at]))
+    } else {
+      grid.add(rows[at], id)
+    }
+
+    at += 1 + grid.add_near(rows[at + 1..], spots[at + 1..], table)
+  }
+}

@@ -1,15 +1,23 @@
-import ./design { Design }
-import ./layout { Layout }
 import ./catalog { Packet, empty_cargo }
+import ./design { Design }
+import ./frontier { Parent }
+import ./layout { Layout }
+import ./mover { Move, Selection }
+import ./outbox { shard_of }
 
-fn stem(key: Int) -> State<2> { State { words: [u64(key % 7), u64(key / 7)] } }
+// These all belong to shard 0.
+fn some_stems() -> List<State<1>> {
+  List.filled_by(1000, key => State { words: [u64(key)] }).filter(stem => shard_of(stem) == 0)
+}
 
-fn states_in(level: [Frontier<2>]) -> List<(State<2>, CargoId)> {
-  var states = List<(State<2>, CargoId)>()
-  for frontier in level {
-    for index in 0..frontier.bundle_count() {
-      for tile in frontier.cargoes(index) {
-        tile.each_member(id => states.push((frontier.stem(index), id)))
+type Stored = (State<1>, CargoId, CargoId)
+
+fn states_in(frontier: Frontier<1>) -> List<Stored> {
+  var states = List<Stored>()
+  for entry in frontier.entries {
+    for row in entry.rows.of(frontier.rows) {
+      for tile in row.tiles.of(frontier.tiles) {
+        tile.each_member(data => states.push((entry.stem, row.acks, data)))
       }
     }
   }
@@ -17,60 +25,48 @@ fn states_in(level: [Frontier<2>]) -> List<(State<2>, CargoId)> {
   states
 }
 
-// Each post is of one new packet, and of a bundle too if its sender has any. The stems come from a
-// small range, so that many of them are repeated.
-test "each level has just the states that weren't seen before" (levels: List<List<(u8, u8)>>) {
-  var catalog = Catalog.new(Layout.with_block_bits(Design { numbers: 256 }, 4).0)
-  var shards = List.filled_by(shard_count, index => Shard<2>.new(index))
-  var current = List.filled_by(shard_count, _ => Frontier<2>.new())
-  var seen = Set<(State<2>, CargoId)>()
+// A state with one packet on each wire. The ranges are small, so that many are repeated.
+data Post { stem: Few, ack: Few, packet: Few, parent: u32 }
+type Few = u8 where it < 4
+
+fn Post.answer(self) -> Change { :answer(@ack, 0) }
+
+fn Post.push(self) -> Change { :push(Packet { number: @packet, block: 0 }) }
+
+fn Post.sender(self) -> Parent { Parent { index: @parent, shard: 0, levels_back: 1 } }
+
+test "each level has just the states that weren't seen before" (levels: List<List<Post>>) {
+  tuning = Tuning { keeps_levels: true, bundle_tiles: 1, grid_words: each(16, 1000) }
+  stems = some_stems()
+  nothing = Selection { acks: [empty_cargo], spans: [span(0, 1)], data: [empty_cargo] }
+  var catalogs = Catalogs.new(Layout.with_block_bits(Design { numbers: 4 }, 4).0, 1000)
+  var shard = Shard<1>.new(0), seen = Set<Stored>()
   for posts in levels {
-    var outboxes = List.filled_by(shard_count, _ => Outbox<2>.new())
-    var posted = Map<(State<2>, CargoId), Parent>()
-    for (key, number) in posts {
-      sender = shard_of(stem(key / 16))
-      from = parent(bundle_id(sender, number / 4), number % 4 == 0)
-      change: Change = :push(Packet { number, block: key % 2 })
-      outboxes[sender].post_changed(stem(key % 16), from, catalog, change, [empty_cargo])
-      outboxes[sender].seal(edit catalog)
-      id = catalog.find_result(change, empty_cargo) else panic("it was sealed")
-      posted[(stem(key % 16), id)] = from
-
-      if current[sender].bundle_count() == 0 { continue }
-      outboxes[sender].post_bundle(stem(number % 16), from, current[sender], 0)
-      for tile in current[sender].cargoes(0) {
-        tile.each_member(kept => { posted[(stem(number % 16), kept)] = from })
-      }
+    var outbox = Outbox<1>.new(), next: Frontier<1> = Frontier {}
+    for post in posts {
+      data = [post.push()]
+      move = Move { action: :send, stem: stems[post.stem], acks: post.answer(), data }
+      outbox.post(catalogs.acks, post.sender(), move, nothing)
     }
 
-    var next = List.filled_by(shard_count, _ => Frontier<2>.new())
-    for i in 0..shard_count {
-      shards[i].take_in(outboxes, current, catalog.count(), true, edit next[i])
+    for _ in 0..2 {
+      outbox.seal(edit catalogs)
+      outboxes = [replace(edit outbox, Outbox<1>.new())]
+      shard.take_in(Mail { catalogs, outboxes, frontiers: [] }, tuning, edit next, edit outbox)
     }
 
-    fresh = Set.of(posted.keys()).difference(seen)
-    seen.add_all(fresh)
+    var fresh = Set<Stored>()
+    for post in posts {
+      acks = catalogs.acks.find_result(post.answer(), empty_cargo) else panic("it was sealed")
+      data = catalogs.data.find_result(post.push(), empty_cargo) else panic("it was sealed")
+      state = (stems[post.stem], acks, data)
+      if seen.add(state) { fresh.add(state) }
+      expect next.entries.any(entry => {
+        entry.stem == state.0 and entry.parents.of(next.parents).has(post.sender())
+      })
+    }
+
+    expect outbox.parcel_count == 0 and shard.state_count == seen.size
     expect Set.of(states_in(next)) == fresh and states_in(next).size == fresh.size
-    expect shards.sum(shard => shard.state_count) == seen.size
-    for state in fresh {
-      home = next[shard_of(state.0)]
-      index = home.bundles.find_where(bundle => bundle.stem == state.0) else panic("it's not home")
-      expect home.parents_of(index).has(posted[state])
-    }
-
-    current = next
   }
-}
-
-test "a parent keeps its bundle's shard and index" (has_loss: Bool) {
-  largest = (1 << 31) / shard_count - 1
-  from = parent(bundle_id(shard_count - 1, largest), has_loss)
-  expect (from.id().shard(), from.id().index()) == (shard_count - 1, largest)
-  expect from.levels_back() == if has_loss { 2 } else { 1 }
-}
-
-test "similar stems are spread evenly over the shards" {
-  var counts = [0; shard_count]
-  for key in 0..1000 * shard_count { counts[shard_of(stem(key))] += 1 }
-  expect counts.all(count => 850 < count < 1150)
 }

@@ -1,13 +1,16 @@
 // Sets of small numbers, as bitmaps. A set is a list of the tiles in which it has members, in any
 // order.
 
+import hint
+
 pub const tile_size = 256
 
 const word_size = 32
 const tile_words = tile_size / word_size
 
-// It's quicker to look at each of the first few tiles than to note which of them were touched.
-const near_tiles = 32
+// It's quicker to look at each of a row's first tiles than to note which of them were touched.
+const near_tiles = 128
+const near_size = near_tiles * tile_size
 
 pub type Bits = [u32; tile_words]
 
@@ -24,7 +27,13 @@ pub fn Bitmap.new() -> Bitmap { Bitmap {} }
 // Makes room for the number, whether or not it's a member.
 pub fn Bitmap.put(edit self, number: u32, is_member: Bool) {
   @tiles.grow_to(number / tile_size + 1, no_bits)
-  if is_member { set_bit(edit @tiles, number) }
+  if is_member {
+    @tiles[number / tile_size][word_of(number)] |= bit_of(number)
+  }
+}
+
+pub inline fn Bitmap.has(self, number: u32) -> Bool {
+  @tiles[number / tile_size][word_of(number)] & bit_of(number) != 0
 }
 
 pub inline fn Tile.within(self, bitmap: Bitmap) -> Tile {
@@ -54,72 +63,135 @@ pub inline fn Tile.each_member(self, visit: fn(u32)) {
   }
 }
 
-// Scratch space for the union of several sets.
-pub type Union { tiles: List<Bits>, far_touched: List<u32> = [] }
+// Many sets that only grow, in one list. A set is named by the position of its last link plus 1, so
+// 0 is the empty set.
+pub type Chains { links: List<Link> = [] }
+
+// `rest` is the set without this tile.
+data Link { rest: u32, tile: Tile }
+
+pub fn Chains.new() -> Chains { Chains {} }
+
+pub fn Chains.bytes(self) -> Int { @links.size * (8 + tile_size / 8) }
+
+pub inline fn Chains.prefetch(self) {
+  for i in 0..min(@links.size, 256) { @links.prefetch(i) }
+}
+
+// Scratch space that has a row of bits for each of several sets. A row is named by its first word.
+pub type Grid {
+  pub readonly row_words: u32,
+  pub readonly max_rows: Int,
+  words: List<u32> = [],
+  far_touched: List<u32> = [],  // If there are far tiles, there's only one row.
+}
 
 // Its members have to be less than `limit`.
-pub fn Union.new(limit: Size) -> Union {
-  Union { tiles: List.filled(limit.ceil_div(tile_size), no_bits) }
+pub fn Grid.new(limit: Size, max_words: Int) -> Grid {
+  row_words = limit.ceil_div(tile_size) * tile_words
+  max_rows = if limit > near_size { 1 } else { max(max_words / row_words, 1) }
+  Grid { row_words: u32(row_words), max_rows }
 }
 
-pub inline fn Union.add_numbers(edit self, numbers: [u32]) {
-  for number in numbers {
-    @touch(number / tile_size)
-    set_bit(edit @tiles, number)
-  }
+pub inline fn Grid.make_rows(edit self, count: Int) {
+  require count <= @max_rows
+
+  if @words.size < count * @row_words { @words.grow_to(count * @row_words, 0) }
 }
 
-pub inline fn Union.add_tiles(edit self, set: [Tile]) {
+pub inline fn Grid.add(edit self, row: u32, number: u32) {
+  @touch(number / tile_size)
+  @words[Int(row) + number / word_size] |= bit_of(number)
+}
+
+pub inline fn Grid.add_tiles(edit self, row: u32, set: [Tile]) {
   for tile in set {
     @touch(tile.index)
-    var bits = @tiles[tile.index]
+    var bits = load(@words, row, tile.index)
     for k in 0..tile_words { bits[k] |= tile.bits[k] }
-    @tiles[tile.index] = bits
+    save(edit @words, row, tile.index, bits)
   }
 }
 
-// Empties the union into `seen`, and appends the set of those that weren't there yet to `fresh`.
-pub inline fn Union.drain_into(edit self, edit seen: List<Tile>, edit fresh: List<Tile>) {
-  for edit tile in seen {
-    var added = @tiles[tile.index], both = tile.bits
-    @tiles[tile.index] = no_bits
+// Adds table[keys[i]] to rows[i], for as long as that's in the table and in a near tile. Returns
+// how many it added. This is the search's innermost loop.
+pub simd fn Grid.add_near(edit self, rows: [u32], keys: [u32], table: [u32]) -> Size {
+  require rows.size == keys.size
+
+  hint.no_inline()
+  edit words = @words[..]
+  for i, key in keys {
+    number = table.get(key) else return i
+    if number >= near_size { return i }
+    words[Int(rows[i]) + number / word_size] |= bit_of(number)
+  }
+
+  keys.size
+}
+
+// Empties the row into the set `seen`, and appends the set of those that are new to `fresh`.
+pub inline fn Grid.drain(
+  edit self,
+  row: u32,
+  edit chains: Chains,
+  edit seen: u32,
+  edit fresh: List<Tile>,
+) {
+  var rest = seen
+  while rest != 0 {
+    edit link = chains.links[rest - 1]
+    index = link.tile.index
+    var added = load(@words, row, index), both = link.tile.bits
+    save(edit @words, row, index, no_bits)
     for k in 0..tile_words {
       added[k] &= ~both[k]
       both[k] |= added[k]
     }
 
-    tile.bits = both
-    if not is_clear(added) { fresh.push(Tile { index: tile.index, bits: added }) }
+    link.tile.bits = both
+    if not is_clear(added) { fresh.push(Tile { index, bits: added }) }
+    rest = link.rest
   }
 
   // What's left is in tiles that `seen` doesn't have.
   first_unseen = fresh.size
-  for index in 0..min(@tiles.size, near_tiles) { @move_tile(u32(index), edit fresh) }
-  while @far_touched.pop() is some(index) { @move_tile(index, edit fresh) }
-  if fresh.size > first_unseen {
-    seen.reserve_exact(fresh.size - first_unseen)
-    seen.extend(fresh[first_unseen..])
+  for index in 0..min(@row_words / tile_words, near_tiles) { @move_tile(row, index, edit fresh) }
+  while @far_touched.pop() is some(index) { @move_tile(row, index, edit fresh) }
+  for tile in fresh[first_unseen..] {
+    chains.links.push(Link { rest: seen, tile })
+    seen = u32(chains.links.size)
   }
 }
 
-inline fn Union.touch(edit self, index: u32) {
-  if index >= near_tiles and is_clear(@tiles[index]) { @far_touched.push(index) }
+inline fn Grid.touch(edit self, index: u32) {
+  if index >= near_tiles and is_clear(load(@words, 0, index)) { @far_touched.push(index) }
 }
 
-inline fn Union.move_tile(edit self, index: u32, edit set: List<Tile>) {
-  if is_clear(@tiles[index]) { return }
-  set.push(Tile { index, bits: @tiles[index] })
-  @tiles[index] = no_bits
+inline fn Grid.move_tile(edit self, row: u32, index: u32, edit set: List<Tile>) {
+  bits = load(@words, row, index)
+  if is_clear(bits) { return }
+  set.push(Tile { index, bits })
+  save(edit @words, row, index, no_bits)
+}
+
+inline fn load(words: [u32], row: u32, index: u32) -> Bits {
+  start = Int(row) + Int(index) * tile_words
+  part = words[start..start + tile_words]
+  var bits = no_bits
+  for k in 0..tile_words { bits[k] = part[k] }
+  bits
+}
+
+inline fn save(edit words: [u32], row: u32, index: u32, bits: Bits) {
+  start = Int(row) + Int(index) * tile_words
+  edit part = words[start..start + tile_words]
+  for k in 0..tile_words { part[k] = bits[k] }
 }
 
 inline fn is_clear(bits: Bits) -> Bool {
   var any_bit: u32 = 0
   for k in 0..tile_words { any_bit |= bits[k] }
   any_bit == 0
-}
-
-inline fn set_bit(edit tiles: [Bits], number: u32) {
-  tiles[number / tile_size][word_of(number)] |= bit_of(number)
 }
 
 inline fn word_of(number: u32) -> u32 { number % tile_size / word_size }

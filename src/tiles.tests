@@ -1,5 +1,5 @@
 // This reaches well past the near tiles.
-const limit = 20_000
+const limit = 2 * near_size
 
 type Member = u32 where it < limit
 
@@ -12,26 +12,43 @@ fn members(set: [Tile]) -> List<u32> {
 fn plain_set(numbers: [Member]) -> Set<u32> { Set.of(numbers.map(number => u32(number))) }
 
 fn tiles_of(numbers: Set<u32>) -> List<Tile> {
-  var union = Union.new(limit), seen = List<Tile>(), fresh = List<Tile>()
-  union.add_numbers(numbers.keys())
-  union.drain_into(edit seen, edit fresh)
+  var grid = Grid.new(limit, 0), chains = Chains.new(), seen = u32(0), fresh = List<Tile>()
+  grid.make_rows(1)
+  for number in numbers { grid.add(0, number) }
+  grid.drain(0, edit chains, edit seen, edit fresh)
   fresh
 }
 
-test "a union finds just the members that weren't seen" (
-  rounds: List<(List<Member>, List<Member>)>,
-) {
-  var union = Union.new(limit), seen = List<Tile>(), model = Set<u32>()
-  for (loose, tiled) in rounds {
-    union.add_numbers(loose.map(number => u32(number)))
-    union.add_tiles(tiles_of(plain_set(tiled)))
-    var fresh = List<Tile>()
-    union.drain_into(edit seen, edit fresh)
+data Round { loose: List<Member>, tiled: List<Member>, is_second_set: Bool }
 
-    added = plain_set(loose + tiled).difference(model)
+test "a grid finds just the members that weren't seen" (rounds: List<Round>) {
+  var grid = Grid.new(limit, 0), chains = Chains.new()
+  var seen = [u32(0); 2], models = List.filled(2, Set<u32>())
+  grid.make_rows(1)
+  for round in rounds + rounds {
+    for number in round.loose { grid.add(0, number) }
+    grid.add_tiles(0, tiles_of(plain_set(round.tiled)))
+    var fresh = List<Tile>()
+    grid.drain(0, edit chains, edit seen[Int(round.is_second_set)], edit fresh)
+
+    edit model = models[Int(round.is_second_set)]
+    added = plain_set(round.loose + round.tiled).difference(model)
     model.add_all(added)
-    expect members(fresh) == added.keys().sorted() and members(seen) == model.keys().sorted()
+    expect members(fresh) == added.keys().sorted()
     expect fresh.all(tile => tile.count() > 0) and fresh.sum(tile => tile.count()) == added.size
+  }
+}
+
+test "adding through a table stops at a key that it lacks, and at a far member" {
+  var grid = Grid.new(1000, 64), chains = Chains.new()
+  grid.make_rows(2)
+  second = grid.row_words
+  table: List<u32> = [7, 999, near_size]
+  expect grid.add_near([0, second, 0, 0], [0, 1, each(2, 3), 1], table) == 2
+  for (row, member) in [(u32(0), u32(7)), (second, u32(999))] {
+    var seen = u32(0), fresh = List<Tile>()
+    grid.drain(row, edit chains, edit seen, edit fresh)
+    expect members(fresh) == [member]
   }
 }
 

@@ -4,48 +4,55 @@
 // Making their moves again marks the states that are on some shortest story, each with its best way
 // on.
 import parallel
-import ./catalog { CargoId, Catalog, Spot, empty_cargo }
+import ./catalog { CargoId, Catalogs, Spot, empty_cargo }
 import ./design { Step }
-import ./mover { Move, Mover }
+import ./frontier { Bundle, BundleId, Frontier }
+import ./mover { Move, Mover, Selection }
 import ./numbering { Numbering }
 import ./packed { State }
-import ./store { BundleId, Frontier, shard_count }
-import ./tiles { Tile }
+
+// How many jobs a level's suspects are split into.
+const job_count = 16
+
+// The cargoes of a state.
+data Wires { acks: CargoId, data: CargoId }
+
+const empty_wires = Wires { acks: empty_cargo, data: empty_cargo }
 
 // The first move of a way to the flaw, the state that it leads to, and the whole way's faults.
-data Way<n> { step: Step, loss: Step?, stem: State<n>, cargo: CargoId, faults: Int }
+data Way<n> { step: Step, loss: Step?, stem: State<n>, wires: Wires, faults: Int }
 
-// The marked states of one level. ways[i] has those with stem number i.
-type Marks<n> { stems: Numbering<n>, ways: List<Map<CargoId, Way<n>>> = [] }
+// The marked states of one level. ways[i] has those with stem number i, by their acks and data.
+type Marks<n> { stems: Numbering<n>, ways: List<Map<CargoId, Map<CargoId, Way<n>>>> = [] }
 
 // `sightings` are the bundles at this depth that have a step which delivers the wrong block.
 pub fn to_wrong_delivery<n>(
-  catalog: Catalog,
+  catalogs: Catalogs,
   levels: [List<Frontier<n>>],
   depth: Int,
   sightings: [BundleId],
 ) -> List<Step> {
   var tracer = Tracer<n>.new(depth)
   tracer.suspects[depth].extend(sightings)
-  tracer.trace(catalog, levels)
+  tracer.trace(catalogs, levels)
 }
 
-// `sightings` are the bundles at this depth that are at a dead end with the empty cargo.
+// `sightings` are the bundles at this depth that have a dead end.
 pub fn to_dead_end<n>(
-  catalog: Catalog,
+  catalogs: Catalogs,
   levels: [List<Frontier<n>>],
   depth: Int,
   sightings: [BundleId],
 ) -> List<Step> {
   var tracer = Tracer<n>.new(depth)
   for id in sightings {
-    stem = levels[depth][id.shard()].stem(id.index())
-    stay = Way { step: :resend(0), loss: none, stem, cargo: empty_cargo, faults: 0 }
-    tracer.marks[depth].offer(stem, empty_cargo, stay)
+    stem = levels[depth][id.shard].entries[id.index].stem
+    stay = Way { step: :resend(0), loss: none, stem, wires: empty_wires, faults: 0 }
+    tracer.marks[depth].offer(stem, empty_wires, stay)
   }
 
   // The way on from the dead end itself is no part of the story.
-  copy tracer.trace(catalog, levels)[..depth]
+  copy tracer.trace(catalogs, levels)[..depth]
 }
 
 // For each level, its marks, and the bundles that may have a move to a marked state.
@@ -58,70 +65,66 @@ fn Tracer.new<n>(depth: Int) -> Tracer<n> {
   }
 }
 
-fn Tracer.trace<n>(edit self, catalog: Catalog, levels: [List<Frontier<n>>]) -> List<Step> {
+fn Tracer.trace<n>(edit self, catalogs: Catalogs, levels: [List<Frontier<n>>]) -> List<Step> {
   for depth in reverse 0..@marks.size {
-    @mark(catalog, levels[depth], depth)
-    @suspect_parents(levels[depth], depth)
+    @mark(catalogs, levels[depth], depth)
+    if depth > 0 { @suspect_parents(levels, depth) }
   }
 
-  var steps = List<Step>(), stem = State<n>.start(catalog.layout), cargo = empty_cargo
+  var steps = List<Step>(), stem = State<n>.start(catalogs.layout), wires = empty_wires
   while @marks.get(steps.size) is some(marks) {
-    way = marks.ways[marks.stems.find(stem) else panic("a way leads to a marked state")][cargo]
+    number = marks.stems.find(stem) else panic("a way leads to a marked state")
+    way = marks.ways[number][wires.acks][wires.data]
     steps.push(way.step)
     if way.loss is some(loss) { steps.push(loss) }
-    (stem, cargo) = (way.stem, way.cargo)
+    (stem, wires) = (way.stem, way.wires)
   }
 
   steps
 }
 
-fn Tracer.mark<n>(edit self, catalog: Catalog, level: [Frontier<n>], depth: Int) {
+fn Tracer.mark<n>(edit self, catalogs: Catalogs, level: [Frontier<n>], depth: Int) {
   suspects = replace(edit @suspects[depth], Set<BundleId>()).keys()
-  found = parallel.map(suspects.chunks(1 + suspects.size / shard_count).list(), ids => {
-    ways_from(catalog, level, ids, @marks[depth + 1..])
+  found = parallel.map(suspects.chunks(1 + suspects.size / job_count).list(), ids => {
+    ways_from(catalogs, level, ids, @marks[depth + 1..])
   })
 
   for marks in found {
     for number, stem in marks.stems.values {
-      for cargo, way in marks.ways[number] { @marks[depth].offer(stem, cargo, way) }
-    }
-  }
-}
-
-fn Tracer.suspect_parents<n>(edit self, level: [Frontier<n>], depth: Int) {
-  for frontier in level {
-    for index in 0..frontier.bundle_count() {
-      if @marks[depth].stems.find(frontier.stem(index)) is none { continue }
-      for parent in frontier.parents_of(index) {
-        if depth > 0 { @suspects[depth - parent.levels_back()].add(parent.id()) }
+      for acks, row in marks.ways[number] {
+        for data, way in row { @marks[depth].offer(stem, Wires { acks, data }, way) }
       }
     }
   }
 }
 
+fn Tracer.suspect_parents<n>(edit self, levels: [List<Frontier<n>>], depth: Int) {
+  for id in @marks[depth].bundles_in(levels[depth]) {
+    frontier = levels[depth][id.shard]
+    for parent in frontier.entries[id.index].parents.of(frontier.parents) {
+      @suspects[depth - parent.levels_back].add(BundleId {
+        shard: parent.shard,
+        index: parent.index,
+      })
+    }
+  }
+
+  // The search leaves out an idle ack, since a loss does the same. But that's one fault more.
+  @suspects[depth - 1].extend(@marks[depth].bundles_in(levels[depth - 1]))
+}
+
 // Marks the states in these bundles that have a wrong delivery, or a move to a later mark.
 simd fn ways_from<n>(
-  catalog: Catalog,
+  catalogs: Catalogs,
   level: [Frontier<n>],
   ids: [BundleId],
   later: [Marks<n>],
 ) -> Marks<n> {
   var found = Marks { stems: Numbering<n>.new() }, mover = Mover.new()
   for id in ids {
-    stem = level[id.shard()].stem(id.index())
-    cargoes = level[id.shard()].cargoes(id.index())
-    mover.each_move(catalog, stem, cargoes, (move, spots) => {
-      each_marked_result(catalog, move, spots, cargoes, later, (spot, cargo, later_faults) => {
-        (step, loss) = move.steps(catalog, spot)
-        faults = step.fault_count() + Int(loss is not none) + later_faults
-        found.offer(stem, catalog.cargo_at(spot), Way {
-          step,
-          loss,
-          stem: move.stem,
-          cargo,
-          faults,
-        })
-      })
+    bundle = level[id.shard].bundle(id.index)
+    mover.each_move(catalogs, bundle, (move, from) => {
+      found.offer_move(catalogs, bundle, move, from, later)
     }) catch _ {
       panic("a bundle's moves were all in reach when it was explored")
     }
@@ -130,42 +133,82 @@ simd fn ways_from<n>(
   found
 }
 
-// Visits each spot from which the move leads to the flaw, with its result and the faults after it.
-fn each_marked_result<n>(
-  catalog: Catalog,
+simd fn Marks.offer_move<n>(
+  edit self,
+  catalogs: Catalogs,
+  bundle: Bundle<n>,
   move: Move<n>,
-  spots: [Spot],
-  cargoes: [Tile],
+  from: Selection,
   later: [Marks<n>],
-  visit: fn(Spot, CargoId, Int),
 ) {
-  if move.kind is :wrong_delivery {
-    for spot in spots { visit(spot, empty_cargo, 0) }
+  each_way(catalogs, bundle, move, from, later, (change, acks, data, wires, later_faults) => {
+    (step, loss) = move.steps(catalogs, change, acks, data)
+    faults = step.fault_count() + Int(loss is not none) + later_faults
+    before = Wires { acks: catalogs.acks.cargo_at(acks), data: catalogs.data.cargo_at(data) }
+    @offer(bundle.stem, before, Way { step, loss, stem: move.stem, wires, faults })
+  })
+}
+
+// Visits each change and pair of spots by which the move leads to the flaw, with the cargoes that
+// result and the faults from there on.
+inline fn each_way<n>(
+  catalogs: Catalogs,
+  bundle: Bundle<n>,
+  move: Move<n>,
+  from: Selection,
+  later: [Marks<n>],
+  visit: fn(Int, Spot, Spot, Wires, Int),
+) {
+  if move.action is :wrong_delivery {
+    for i, ack_spot in from.acks {
+      for spot in from.spans[i].of(from.data) { visit(0, ack_spot, spot, empty_wires, 0) }
+    }
+
     return
   }
 
-  marks = later.get(Int(move.kind is :with_loss)) else return
-  ways = marks.ways[marks.stems.find(move.stem) else return]
-  if move.change is some(change) {
-    for spot in spots {
-      cargo = catalog.find_result(change, spot) else continue
-      if ways.get(cargo) is some(way) { visit(spot, cargo, way.faults) }
-    }
-  } else {
-    for cargo, way in ways {
-      if cargoes.any(tile => tile.has(cargo)) {
-        visit(catalog.first_spot(cargo), cargo, way.faults)
+  marks = later.get(Int(move.action is :send_and_lose)) else return
+  rows = marks.ways[marks.stems.find(move.stem) else return]
+  for i, ack_spot in from.acks {
+    acks = catalogs.acks.find_result(move.acks, ack_spot) else continue
+    ways = rows.get(acks) else continue
+    for index, change in move.data {
+      for spot in from.spans[i].of(from.data) {
+        data = catalogs.data.find_result(change, spot) else continue
+        if ways.get(data) is some(way) {
+          visit(index, ack_spot, spot, Wires { acks, data }, way.faults)
+        }
       }
+    }
+
+    if move.data.size > 0 { continue }
+    for data, way in ways {
+      if not from.spans[i].of(bundle.tiles).any(tile => tile.has(data)) { continue }
+      visit(0, ack_spot, catalogs.data.first_spot(data), Wires { acks, data }, way.faults)
     }
   }
 }
 
 // Marks the state with this way, unless it has a better one.
-fn Marks.offer<n>(edit self, stem: State<n>, cargo: CargoId, way: Way<n>) {
+fn Marks.offer<n>(edit self, stem: State<n>, wires: Wires, way: Way<n>) {
   number = @stems.add(stem)
   if number == @ways.size { @ways.push(Map()) }
-  edit best = @ways[number].get_or_insert(cargo, way)
+  edit best = @ways[number].get_or_insert(wires.acks, Map()).get_or_insert(wires.data, way)
   if way.rank() < best.rank() { best = way }
+}
+
+// The bundles whose stems have marks.
+fn Marks.bundles_in<n>(self, level: [Frontier<n>]) -> List<BundleId> {
+  var ids = List<BundleId>()
+  for shard, frontier in level {
+    for index, entry in frontier.entries {
+      if @stems.find(entry.stem) is not none {
+        ids.push(BundleId { shard: u8(shard), index: u32(index) })
+      }
+    }
+  }
+
+  ids
 }
 
 // No two ways from a state have the same rank, so the story doesn't depend on the search's order.

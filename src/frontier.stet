@@ -1,0 +1,71 @@
+// One shard's share of a level of the search.
+//
+// States come in bundles, which share a stem. A bundle has a row for each cargo of acks, and a row
+// has the set of data cargoes that go with it. So a state is one bit.
+import ./catalog { CargoId }
+import ./packed { State }
+import ./tiles { Tile }
+
+// A part of a list.
+pub data Span { start: u32, end: u32 }
+
+pub inline fn span(start: Size, end: Size) -> Span { Span { start: u32(start), end: u32(end) } }
+
+pub inline fn Span.of<T>(self, items: [T]) -> [T] { items[@start..@end] }
+
+pub data Row { acks: CargoId, tiles: Span }
+
+// `tiles` has those of other bundles too.
+pub data Bundle<n> { stem: State<n>, rows: [Row], tiles: [Tile] }
+
+// Where a bundle is in its level.
+pub data BundleId { shard: u8, index: u32 }
+
+// A bundle that has a move to another, which is one level on, or two if the move takes two steps.
+pub data Parent { index: u32, shard: u8, levels_back: u8 }
+
+pub data Entry<n> { stem: State<n>, rows: Span, parents: Span, state_count: Int }
+
+// A stem may have several bundles, and a bundle that only keeps some parents has no rows.
+pub data Frontier<n> {
+  entries: List<Entry<n>> = [],
+  rows: List<Row> = [],
+  tiles: List<Tile> = [],
+  parents: List<Parent> = [],
+}
+
+pub inline fn Frontier.bundle<n>(self, index: Int) -> Bundle<n> {
+  Bundle { stem: @entries[index].stem, rows: @entries[index].rows.of(@rows), tiles: @tiles }
+}
+
+// Makes a bundle of the rows and parents that aren't in one yet, if there are any. Returns how many
+// states it has.
+pub inline fn Frontier.close_bundle<n>(edit self, stem: State<n>) -> Int {
+  rows = span(@entries.last()?.rows.end else 0, @rows.size)
+  parents = span(@entries.last()?.parents.end else 0, @parents.size)
+  var state_count = 0
+  for tile in @open_tiles() { state_count += tile.count() }
+  if state_count > 0 or parents.start < parents.end {
+    @entries.push(Entry { stem, rows, parents, state_count })
+  }
+
+  state_count
+}
+
+// The tiles that aren't in a bundle yet.
+pub inline fn Frontier.open_tiles<n>(self) -> [Tile] {
+  @tiles[(@rows.get(@entries.last()?.rows.end else 0)?.tiles.start else u32(@tiles.size))..]
+}
+
+pub fn Frontier.clear<n>(edit self) {
+  @entries.clear()
+  @rows.clear()
+  @tiles.clear()
+  @parents.clear()
+}
+
+// The most that it takes, when its lists have just doubled.
+pub fn Frontier.bytes<n>(self) -> Int {
+  tile_bytes = @tiles.size * (4 + tiles.tile_size / 8)
+  2 * (@entries.size * (8 * n + 24) + @rows.size * 12 + tile_bytes + @parents.size * 8)
+}

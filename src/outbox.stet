@@ -1,0 +1,120 @@
+// The moves that one shard has made, on their way to the shards that their stems belong to.
+import hint
+import ./catalog { CargoId, Catalog, Catalogs, Change, Miss, Spot, unknown }
+import ./frontier { Parent, Span, span }
+import ./mover { Move, Selection }
+import ./packed { State }
+
+const shard_bits = 6
+pub const shard_count = 1 << shard_bits
+
+// What a parcel's spans are of.
+pub type Contents =
+  | tiles  // The tiles of its sender's frontier.
+  | spots  // Its part of `data`, to each of which each of its changes has still to be made.
+  | ids    // Its part of `data`.
+
+// States that have the same stem. `rows` is its part of both `acks` and `spans`.
+pub data Parcel<n> {
+  stem: State<n>,
+  parent: Parent,
+  contents: Contents,
+  rows: Span,
+  data: Span,
+  changes: Span,
+}
+
+pub type Outbox<n> {
+  pub readonly by_shard: List<List<Parcel<n>>>,
+  pub readonly acks: List<CargoId> = [],
+  pub readonly spans: List<Span> = [],
+  pub readonly data: List<u32> = [],
+  pub readonly changes: List<Change> = [],
+  pub readonly parcel_count: Int = 0,
+  pub readonly change_count: Int = 0,  // How many results its spots and changes will make.
+  ack_misses: List<Miss> = [],
+  data_misses: List<Miss> = [],
+}
+
+pub fn Outbox.new<n>() -> Outbox<n> {
+  Outbox { by_shard: List.filled_by(shard_count, _ => List<Parcel<n>>()) }
+}
+
+pub simd fn Outbox.post<n>(
+  edit self,
+  acks: Catalog,
+  parent: Parent,
+  move: Move<n>,
+  from: Selection,
+) {
+  hint.no_inline()
+  @by_shard[shard_of(move.stem)].push(Parcel {
+    stem: move.stem,
+    parent,
+    contents: if move.data.is_empty() { :tiles } else { :spots },
+    rows: span(@acks.size, @acks.size + from.acks.size),
+    data: span(@data.size, @data.size + from.data.size),
+    changes: span(@changes.size, @changes.size + move.data.size),
+  })
+
+  acks.look_up(move.acks, from.acks, edit @acks, edit @ack_misses)
+  @spans.extend(from.spans)
+  @data.extend(from.data)
+  @changes.extend(move.data)
+  @parcel_count += 1
+  @change_count += from.data.size * move.data.size
+}
+
+// Posts one state, whose data cargo may not have an id yet. It stays within its shard.
+pub fn Outbox.post_stray<n>(edit self, stem: State<n>, acks: CargoId, miss: Miss) {
+  edit parcels = @by_shard[shard_of(stem)]
+  if parcels.last()?.stem != stem {
+    parcels.push(Parcel {
+      stem,
+      parent: Parent { index: 0, shard: u8(shard_of(stem)), levels_back: 0 },
+      contents: :ids,
+      rows: span(@acks.size, @acks.size),
+      data: span(@data.size, @data.size),
+      changes: span(0, 0),
+    })
+
+    @parcel_count += 1
+  }
+
+  edit parcel = parcels[parcels.size - 1]
+  at = @data.size - parcel.data.start
+  @data_misses.push(Miss { ..miss, at: u32(@data.size) })
+  @data.push(unknown)
+  @acks.push(acks)
+  @spans.push(span(at, at + 1))
+  parcel.rows.end += 1
+  parcel.data.end += 1
+}
+
+// This has to come between the posting and the taking in.
+pub fn Outbox.seal<n>(edit self, edit catalogs: Catalogs) {
+  catalogs.acks.learn(@ack_misses, edit @acks)
+  catalogs.data.learn(@data_misses, edit @data)
+  @ack_misses.clear()
+  @data_misses.clear()
+}
+
+// It has to be sealed first.
+pub fn Outbox.clear<n>(edit self) {
+  if @parcel_count == 0 { return }
+  for edit parcels in @by_shard { parcels.clear() }
+  @acks.clear()
+  @spans.clear()
+  @data.clear()
+  @changes.clear()
+  @parcel_count = 0
+  @change_count = 0
+}
+
+pub inline fn Outbox.bytes<n>(self) -> Int {
+  list_bytes = 12 * @acks.size + 4 * @data.size + 6 * @changes.size
+  @parcel_count * (8 * n + 40) + list_bytes + @ack_misses.size * catalog.bytes_per_miss
+}
+
+// This takes the hash's top bits, and a numbering takes the bottom ones.
+pub inline fn shard_of<n>(stem: State<n>) -> Int { Int(stem.hash() >> (64 - shard_bits)) }
