@@ -7,7 +7,7 @@ import ./design { Design, max_window }
 import ./layout { Layout, Queue, cargo_words }
 import ./numbering { Numbering }
 import ./packed { State }
-import ./tiles { Bitmap }
+import ./tiles { Bitmap, Tile }
 
 pub type Cargo = State<cargo_words>
 pub type CargoId = u32
@@ -60,8 +60,9 @@ pub type Catalog {
   place_bits: PlaceBits,
   cargoes: Numbering<cargo_words> = Numbering<cargo_words>.new(),
   packet_indexes: Map<Packet, u32> = Map(),
-  arriving: List<u32> = [],      // For each spot, its index in `packets` if it can arrive.
+  arriving: List<u32> = [],  // For each spot, its index in `packets` if it can arrive.
   tables: List<List<u32>> = [],  // For each change and spot, the id of the result.
+  pushed: List<Bitmap> = [],  // For each push, the cargoes of two or more packets that it can make.
   table_room: Int,
   table_cells: Int = 0,
 }
@@ -86,7 +87,9 @@ pub fn Catalog.count(self) -> Size { @cargoes.values.size }
 
 // The most that it takes, when its lists have just doubled.
 pub fn Catalog.bytes(self) -> Int {
-  @count() * numbering.bytes_per_value(cargo_words) + 8 * (@arriving.size + @table_cells)
+  @count() * numbering.bytes_per_value(cargo_words)
+    + 8 * (@arriving.size + @table_cells)
+    + 2 * @pushed.sum(bitmap => bitmap.bytes())
 }
 
 pub inline fn Catalog.first_spot(self, id: CargoId) -> Spot { id << @place_bits }
@@ -111,6 +114,11 @@ pub inline fn Catalog.each_arrival(self, id: CargoId, visit: fn(Spot, u32)) {
 // For each spot, the id of what the change makes of it. That may be missing, or `unknown`.
 pub inline fn Catalog.table(self, change: Change) -> [CargoId] {
   if @tables.get(@table_of(change)) is some(cells) { cells[..] } else { [] }
+}
+
+// Adds the cargoes that this push makes of one that isn't empty, as far as they're in the tile.
+pub inline fn Catalog.add_results_of(self, push: Change, tile: Tile) -> Tile {
+  if @pushed.get(@table_of(push)) is some(results) { tile.joined(results) } else { tile }
 }
 
 // Appends the id of what the change makes of each spot. They aren't all right until `learn` has
@@ -178,11 +186,7 @@ fn Catalog.describe(edit self, id: CargoId, cargo: Cargo) {
   can_overtake = cargo.can_overtake(@queue, @overtake_limit)
   var has_unanswered = false
   for place in 0..if can_overtake { count } else { min(count, 1) } {
-    packet = Packet {
-      number: u8(cargo.lane(@queue.numbers, place)),
-      block: u16(cargo.lane(@queue.blocks, place)),
-    }
-
+    packet = @packet_in(cargo, place)
     index = @packet_indexes.get_or_insert(packet, u32(@packets.size))
     if index == @packets.size { @packets.push(packet) }
     @arriving.push(index)
@@ -199,6 +203,18 @@ fn Catalog.describe(edit self, id: CargoId, cargo: Cargo) {
   @with_unanswered.put(id, has_unanswered)
   @just_answered.put(id, is_just_answered)
   @restartable.put(id, @design.recovery is not :handshake or count == 0 or can_overtake)
+  if count >= 2 and @design.wire.reordering is :in_order {
+    push = @table_of(:push(@packet_in(cargo, count - 1)))
+    if push >= @pushed.size { @pushed.grow_to(push + 1, Bitmap.new()) }
+    @pushed[push].put(id, true)
+  }
+}
+
+inline fn Catalog.packet_in(self, cargo: Cargo, place: Int) -> Packet {
+  Packet {
+    number: u8(cargo.lane(@queue.numbers, place)),
+    block: u16(cargo.lane(@queue.blocks, place)),
+  }
 }
 
 fn Catalog.changed(self, change: Change, spot: Spot) -> Cargo {

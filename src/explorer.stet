@@ -12,6 +12,7 @@ import ./mover { Mover }
 import ./moves { OutOfReach }
 import ./outbox { Outbox, shard_count, shard_of }
 import ./packed { State }
+import ./shortcut
 import ./store { Shard }
 import ./tracer
 import ./tuning { Tuning }
@@ -144,6 +145,11 @@ fn Explorer.explore_level<n>(edit self) {
 }
 
 fn Explorer.begin_level<n>(edit self) {
+  is_sound = (@levels.last()?.first()?.takes_shortcut else true) and @next.all(frontier => {
+    frontier.entries.all(entry => shortcut.is_sound_at(@catalogs.layout, entry.stem))
+  })
+
+  for edit frontier in @next { frontier.takes_shortcut = is_sound }
   var spare = if @tuning.keeps_levels {
     empty_level<n>()
   } else {

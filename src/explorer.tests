@@ -48,6 +48,15 @@ test "it finds the same states as the plain search, and stories as short" (seed:
   expect fast_answer(design, max_states, cramped(edit rng)) == plain_answer(design, max_states)
 }
 
+test "the shortcut on a wire that keeps order hides no state and no story" (seed: u64) {
+  var rng = random.new(seed)
+  var design = plain.small_design(edit rng, 6, 3, 3)
+  design.wire.reordering = :in_order
+  design.wire.capacity = 2 + rng.below(2)
+  design.recovery = :handshake
+  expect fast_answer(design, 2000, cramped(edit rng)) == plain_answer(design, 2000)
+}
+
 test "the tuning doesn't even change which story is found" (seed: u64) {
   var rng = random.new(seed)
   layout = Layout.widest(plain.small_design(edit rng, 6, 3, 3), 2) else panic("it doesn't fit")

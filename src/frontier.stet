@@ -16,7 +16,7 @@ pub inline fn Span.of<T>(self, items: [T]) -> [T] { items[@start..@end] }
 pub data Row { acks: CargoId, tiles: Span }
 
 // `tiles` has those of other bundles too.
-pub data Bundle<n> { stem: State<n>, rows: [Row], tiles: [Tile] }
+pub data Bundle<n> { stem: State<n>, rows: [Row], tiles: [Tile], takes_shortcut: Bool = false }
 
 // Where a bundle is in its level.
 pub data BundleId { shard: u8, index: u32 }
@@ -32,10 +32,16 @@ pub data Frontier<n> {
   rows: List<Row> = [],
   tiles: List<Tile> = [],
   parents: List<Parent> = [],
+  takes_shortcut: Bool = false,  // See shortcut.stet.
 }
 
 pub inline fn Frontier.bundle<n>(self, index: Int) -> Bundle<n> {
-  Bundle { stem: @entries[index].stem, rows: @entries[index].rows.of(@rows), tiles: @tiles }
+  Bundle {
+    stem: @entries[index].stem,
+    rows: @entries[index].rows.of(@rows),
+    tiles: @tiles,
+    takes_shortcut: @takes_shortcut,
+  }
 }
 
 // Makes a bundle of the rows and parents that aren't in one yet, if there are any. Returns how many

@@ -11,6 +11,7 @@ import ./design { End, Step, may_restart }
 import ./frontier { Bundle, Span, span }
 import ./moves
 import ./packed { State }
+import ./shortcut { Skipped }
 import ./tiles { Bitmap }
 import ./wire { Fate }
 
@@ -39,8 +40,8 @@ pub type Mover {
   selection: Selection = Selection {},
   by_packet: List<Selection> = [],
   packets: List<u32> = [],
-  changes: List<Change> = [],
-  ids: List<u32> = [],
+  resends: List<Change> = [],
+  skipped: Skipped = Skipped.new(),
 }
 
 pub fn Mover.new() -> Mover { Mover {} }
@@ -107,19 +108,19 @@ inline fn Mover.each_send<n>(
   bundle: Bundle<n>,
   visit: fn(Move<n>, Selection),
 ) {
+  @resends.clear()
   @selection.select_states(catalogs, bundle, _ => true, catalogs.data.with_room)
   if @selection.acks.is_empty() { return }
 
   layout = catalogs.layout
   var stem = copy bundle.stem, waiting = moves.waiting(layout, stem)
-  @changes.clear()
   while waiting != 0 {
-    @changes.push(:push(moves.packet_at(layout, stem, waiting.trailing_zeros())))
+    @resends.push(:push(moves.packet_at(layout, stem, waiting.trailing_zeros())))
     waiting &= waiting - 1
   }
 
-  if @changes.size > 0 {
-    visit(Move { action: :resend, stem, acks: :keep, data: @changes }, @selection)
+  if @resends.size > 0 {
+    visit(Move { action: :resend, stem, acks: :keep, data: @resends }, @selection)
   }
 
   sent = stem.get(layout.sent)
@@ -139,7 +140,7 @@ inline fn Mover.each_data_arrival<n>(
   visit: fn(Move<n>, Selection),
 ) {
   design = catalogs.layout.design
-  @sort_by_data_packet(catalogs, bundle.rows, bundle.tiles)
+  @sort_by_data_packet(catalogs, bundle)
   for index in @packets {
     packet = catalogs.data.packets[index]
     var stem = copy bundle.stem
@@ -189,7 +190,7 @@ inline fn Mover.restart<n>(
   visit: fn(Move<n>, Selection),
 ) {
   design = catalogs.layout.design
-  @changes.clear()
+  var changes = List<Change>()
   match (design.recovery, end) {
     // A handshake is the same whichever end starts it.
     (:handshake, :receiver) if design.restarts is :both => return
@@ -203,30 +204,33 @@ inline fn Mover.restart<n>(
         acks => can_pass.has(acks),
         catalogs.data.restartable,
       )
-      @changes.push(:restart(u8(design.minus(0, bundle.stem.get(catalogs.layout.phase)))))
+      changes.push(:restart(u8(design.minus(0, bundle.stem.get(catalogs.layout.phase)))))
     }
   }
 
   if @selection.acks.is_empty() { return }
   stem = moves.restarted(catalogs.layout, bundle.stem, end)
-  acks: Change = @changes.first() else :keep
-  visit(Move { action: :restart(end), stem, acks, data: @changes }, @selection)
+  acks: Change = changes.first() else :keep
+  visit(Move { action: :restart(end), stem, acks, data: changes }, @selection)
 }
 
-simd fn Mover.sort_by_data_packet(
-  edit self,
-  catalogs: Catalogs,
-  rows: [frontier.Row],
-  tiles: [tiles.Tile],
-) {
+simd fn Mover.sort_by_data_packet<n>(edit self, catalogs: Catalogs, bundle: Bundle<n>) {
   hint.no_inline()
   while @packets.pop() is some(index) { @by_packet[index].clear() }
   data = catalogs.data
   edit by_packet = @by_packet[..data.packets.size]
-  for row in rows {
+  @skipped.clear()
+  tiles = bundle.tiles
+  for row in bundle.rows {
     if catalogs.acks.with_room.has(row.acks) {
       for tile in row.tiles.of(tiles) {
-        tile.each_member(
+        needed = if bundle.takes_shortcut {
+          @skipped.remove_from(tile, data, @resends)
+        } else {
+          tile
+        }
+
+        needed.each_member(
           id => data.each_arrival(id, (spot, index) => by_packet[index].data.push(spot))
         )
       }

@@ -32,6 +32,8 @@ pub fn Bitmap.put(edit self, number: u32, is_member: Bool) {
   }
 }
 
+pub fn Bitmap.bytes(self) -> Int { @tiles.size * tile_size / 8 }
+
 pub inline fn Bitmap.has(self, number: u32) -> Bool {
   @tiles[number / tile_size][word_of(number)] & bit_of(number) != 0
 }
@@ -39,6 +41,19 @@ pub inline fn Bitmap.has(self, number: u32) -> Bool {
 pub inline fn Tile.within(self, bitmap: Bitmap) -> Tile {
   var bits = bitmap.tiles[@index]
   for k in 0..tile_words { bits[k] &= @bits[k] }
+  Tile { index: @index, bits }
+}
+
+// The bitmap needn't reach this far.
+pub inline fn Tile.joined(self, bitmap: Bitmap) -> Tile {
+  var bits = bitmap.tiles.get(@index) else no_bits
+  for k in 0..tile_words { bits[k] |= @bits[k] }
+  Tile { index: @index, bits }
+}
+
+pub inline fn Tile.without(self, other: Tile) -> Tile {
+  var bits = @bits
+  for k in 0..tile_words { bits[k] &= ~other.bits[k] }
   Tile { index: @index, bits }
 }
 
