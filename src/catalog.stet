@@ -7,7 +7,7 @@ import ./design { Design, max_window }
 import ./layout { Layout, Queue, cargo_words }
 import ./numbering { Numbering }
 import ./packed { State }
-import ./tiles { Bitmap, Tile }
+import ./tiles { Bitmap, Tile, tile_size }
 
 pub type Cargo = State<cargo_words>
 pub type CargoId = u32
@@ -59,6 +59,9 @@ pub type Catalog {
   overtake_limit: Int,
   place_bits: PlaceBits,
   cargoes: Numbering<cargo_words> = Numbering<cargo_words>.new(),
+  ids: List<CargoId> = [],              // For each number in `cargoes`, its id.
+  numbers: List<u32> = [],              // For each id that's in use, its number in `cargoes`.
+  next_ids: Map<Int, CargoId> = Map(),  // For each kind of cargo, where its latest tile has got to.
   packet_indexes: Map<Packet, u32> = Map(),
   arriving: List<u32> = [],  // For each spot, its index in `packets` if it can arrive.
   tables: List<List<u32>> = [],  // For each change and spot, the id of the result.
@@ -83,12 +86,13 @@ fn Catalog.new(layout: Layout, queue: Queue, table_room: Int) -> Catalog {
   catalog
 }
 
-pub fn Catalog.count(self) -> Size { @cargoes.values.size }
+// Every id is less than this.
+pub fn Catalog.id_limit(self) -> Size { @numbers.size }
 
 // The most that it takes, when its lists have just doubled.
 pub fn Catalog.bytes(self) -> Int {
-  @count() * numbering.bytes_per_value(cargo_words)
-    + 8 * (@arriving.size + @table_cells)
+  @ids.size * numbering.bytes_per_value(cargo_words)
+    + 8 * (@ids.size + @numbers.size + @arriving.size + @table_cells)
     + 2 * @pushed.sum(bitmap => bitmap.bytes())
 }
 
@@ -99,7 +103,7 @@ pub inline fn Catalog.cargo_at(self, spot: Spot) -> CargoId { spot >> @place_bit
 pub inline fn Catalog.place_at(self, spot: Spot) -> Size { spot & ((u32(1) << @place_bits) - 1) }
 
 pub fn Catalog.packet_count(self, spot: Spot) -> Int {
-  @cargoes.values[@cargo_at(spot)].get(@queue.count)
+  @cargoes.values[@numbers[@cargo_at(spot)]].get(@queue.count)
 }
 
 // Visits each spot whose packet could be the next to arrive, with that packet's index.
@@ -143,7 +147,7 @@ pub fn Catalog.miss(self, change: Change, spot: Spot, at: Size) -> Miss {
   Miss { at: u32(at), change, spot, cargo: @changed(change, spot) }
 }
 
-pub inline fn Catalog.find(self, cargo: Cargo) -> CargoId? { @cargoes.find(cargo) }
+pub inline fn Catalog.find(self, cargo: Cargo) -> CargoId? { @ids[try @cargoes.find(cargo)] }
 
 pub inline fn Catalog.prefetch(self, cargo: Cargo) { @cargoes.prefetch(cargo) }
 
@@ -175,10 +179,42 @@ pub fn Catalog.has_room_for(self, miss: Miss) -> Bool {
 
 // Returns the cargo's id, whether or not it's new.
 pub inline fn Catalog.add(edit self, cargo: Cargo) -> CargoId {
-  known = @count()
-  id = @cargoes.add(cargo)
-  if id == known { @describe(id, cargo) }
+  number = @cargoes.add(cargo)
+  if number == @ids.size { @describe(@new_id(cargo), cargo) }
+  @ids[number]
+}
+
+// Cargoes of a kind tend to be in the same sets, which take fewer tiles if their ids are close. So
+// after the first tile, each kind is given a tile of ids at a time.
+fn Catalog.new_id(edit self, cargo: Cargo) -> CargoId {
+  var id = u32(@ids.size)
+  if id >= tile_size {
+    new_tile = u32(@id_limit().round_up(tile_size))
+    edit next = @next_ids.get_or_insert(@kind_of(cargo), 0)
+    id = if next % tile_size == 0 { new_tile } else { next }
+    next = id + 1
+  }
+
+  @numbers.grow_to(id + 1, unknown)
+  @arriving.grow_to(@first_spot(id + 1), unknown)
+  @numbers[id] = u32(@ids.size)
+  @ids.push(id)
   id
+}
+
+// Those with room are of one kind, and the others go by how far on their furthest packet is.
+fn Catalog.kind_of(self, cargo: Cargo) -> Int {
+  var kind = 0
+  if cargo.get(@queue.count) < @design.wire.capacity or @queue.blocks.width == 0 { return kind }
+  for place in 0..@design.wire.capacity {
+    packet = @packet_in(cargo, place)
+    kind = max(
+      kind,
+      if packet.block > 0 { @design.numbers + packet.block } else { 1 + Int(packet.number) },
+    )
+  }
+
+  kind
 }
 
 fn Catalog.describe(edit self, id: CargoId, cargo: Cargo) {
@@ -189,7 +225,7 @@ fn Catalog.describe(edit self, id: CargoId, cargo: Cargo) {
     packet = @packet_in(cargo, place)
     index = @packet_indexes.get_or_insert(packet, u32(@packets.size))
     if index == @packets.size { @packets.push(packet) }
-    @arriving.push(index)
+    @arriving[@first_spot(id) + place] = index
     if not @design.answers(packet.number) { has_unanswered = true }
   }
 
@@ -198,7 +234,6 @@ fn Catalog.describe(edit self, id: CargoId, cargo: Cargo) {
     and cargo.lane(@queue.overtaken, count - 1) == 0
     and (@design.acks is :selective or cargo.lane(@queue.numbers, count - 1) == 0)
 
-  @arriving.grow_to(@first_spot(id + 1), unknown)
   @with_room.put(id, count < @design.wire.capacity)
   @with_unanswered.put(id, has_unanswered)
   @just_answered.put(id, is_just_answered)
@@ -218,7 +253,7 @@ inline fn Catalog.packet_in(self, cargo: Cargo, place: Int) -> Packet {
 }
 
 fn Catalog.changed(self, change: Change, spot: Spot) -> Cargo {
-  var cargo = @cargoes.values[@cargo_at(spot)]
+  var cargo = @cargoes.values[@numbers[@cargo_at(spot)]]
   count = cargo.get(@queue.count)
   match change {
     :keep => {}

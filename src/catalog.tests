@@ -36,18 +36,37 @@ test "the tables never change a result, however little room they have" (seed: u6
   (layout, _) = Layout.with_block_bits(reordering, 4)
   var catalog = Catalog.new(layout, layout.data, each(0, 700, 1 << 20))
   for _ in 0..500 {
-    changes = changes_of(catalog, u32(rng.below(min(catalog.count(), 30))))
+    changes = changes_of(catalog, u32(rng.below(min(catalog.id_limit(), 30))))
     (change, spot) = changes[rng.below(changes.size)]
     wanted = catalog.changed(change, spot)
-    expect catalog.find_result(change, spot) == catalog.cargoes.find(wanted)
+    expect catalog.find_result(change, spot) == catalog.find(wanted)
 
     var results = List<CargoId>(), misses = List<Miss>()
     catalog.look_up(change, [spot, spot], edit results, edit misses)
     catalog.learn(misses, edit results)
-    expect results.map(id => catalog.cargoes.values[id]) == [wanted, wanted]
+    expect results.map(id => catalog.cargoes.values[catalog.numbers[id]]) == [wanted, wanted]
   }
 
   expect catalog.table_cells <= catalog.table_room
+}
+
+test "every cargo has an id of its own, and past the first tile a tile has only one kind" {
+  (layout, _) = Layout.with_block_bits(reordering, 4)
+  var catalog = Catalog.new(layout, layout.data, 0), done = 0
+  while catalog.ids.get(done) is some(id) and catalog.ids.size < 1000 {
+    for (change, spot) in changes_of(catalog, id) { _ = catalog.add(catalog.changed(change, spot)) }
+    done += 1
+  }
+
+  var kinds = Map<u32, Int>()
+  for cargo in catalog.cargoes.values {
+    id = catalog.find(cargo) else panic("it was added")
+    expect catalog.changed(:keep, catalog.first_spot(id)) == cargo
+    kind = catalog.kind_of(cargo)
+    expect id < tile_size or kinds.get_or_insert(id / tile_size, kind) == kind
+  }
+
+  expect kinds.size >= 3
 }
 
 test "no two changes to a wire share a table" (is_data: Bool) {

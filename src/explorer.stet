@@ -128,7 +128,7 @@ fn Explorer.explore_level<n>(edit self) {
       states,
       bytes: @tuning.batch_bytes,
       posts: @wants_more(),
-      bytes_per_change: min(1024 * @catalogs.data.count() / @stored_count(), 64),
+      bytes_per_change: min(1024 * @catalogs.data.id_limit() / @stored_count(), 64),
     }
 
     level = @levels[@levels.size - 1]

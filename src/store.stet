@@ -77,9 +77,9 @@ pub simd fn Shard.take_in<n>(
   }
 
   var bench: Bench<n> = Bench {
-    grid: Grid.new(mail.catalogs.data.count(), tuning.grid_words),
+    grid: Grid.new(mail.catalogs.data.id_limit(), tuning.grid_words),
     bundle_tiles: tuning.bundle_tiles,
-    slot_of: List.filled(mail.catalogs.acks.count(), u32(0)),
+    slot_of: List.filled(mail.catalogs.acks.id_limit(), u32(0)),
   }
 
   for number in touched {
