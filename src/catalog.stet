@@ -49,7 +49,10 @@ pub fn Catalogs.new(layout: Layout, table_room: Int) -> Catalogs {
 }
 
 pub type Catalog {
-  pub readonly packets: List<Packet> = [],              // Each one that can arrive from some cargo.
+  pub readonly packets: List<Packet> = [],  // Each one that can arrive from some cargo.
+  pub readonly all: Bitmap = Bitmap.new(),
+  pub readonly full: Bitmap = Bitmap.new(),
+  pub readonly has_unanswered: Bool = false,
   pub readonly with_room: Bitmap = Bitmap.new(),        // The cargoes that don't fill the wire.
   pub readonly with_unanswered: Bitmap = Bitmap.new(),  // Those with an arrival that draws no ack.
   pub readonly just_answered: Bitmap = Bitmap.new(),    // Those that an answer could result in.
@@ -102,14 +105,20 @@ pub inline fn Catalog.cargo_at(self, spot: Spot) -> CargoId { spot >> @place_bit
 
 pub inline fn Catalog.place_at(self, spot: Spot) -> Size { spot & ((u32(1) << @place_bits) - 1) }
 
+pub inline fn Catalog.place_count(self) -> u32 { u32(1) << @place_bits }
+
 pub fn Catalog.packet_count(self, spot: Spot) -> Int {
   @cargoes.values[@numbers[@cargo_at(spot)]].get(@queue.count)
 }
 
 // Visits each spot whose packet could be the next to arrive, with that packet's index.
-pub inline fn Catalog.each_arrival(self, id: CargoId, visit: fn(Spot, u32)) {
-  first = @first_spot(id)
-  for spot in first..first + (u32(1) << @place_bits) {
+pub inline fn Catalog.each_arrival(self, first: Spot, visit: fn(Spot, u32)) {
+  if @place_bits == 0 {
+    if @arriving[first] != unknown { visit(first, @arriving[first]) }
+    return
+  }
+
+  for spot in first..first + u32(@design.wire.capacity) {
     if @arriving[spot] == unknown { return }
     visit(spot, @arriving[spot])
   }
@@ -123,23 +132,6 @@ pub inline fn Catalog.table(self, change: Change) -> [CargoId] {
 // Adds the cargoes that this push makes of one that isn't empty, as far as they're in the tile.
 pub inline fn Catalog.add_results_of(self, push: Change, tile: Tile) -> Tile {
   if @pushed.get(@table_of(push)) is some(results) { tile.joined(results) } else { tile }
-}
-
-// Appends the id of what the change makes of each spot. They aren't all right until `learn` has
-// had the misses.
-pub inline fn Catalog.look_up(
-  self,
-  change: Change,
-  spots: [Spot],
-  edit results: List<CargoId>,
-  edit misses: List<Miss>,
-) {
-  table = @table(change)
-  for spot in spots {
-    id = table.get(spot) else unknown
-    if id == unknown { misses.push(@miss(change, spot, results.size)) }
-    results.push(id)
-  }
 }
 
 pub fn Catalog.miss(self, change: Change, spot: Spot, at: Size) -> Miss {
@@ -157,18 +149,19 @@ pub inline fn Catalog.find_result(self, change: Change, spot: Spot) -> CargoId? 
   @find(@changed(change, spot))
 }
 
-// Adds the cargoes that were missed, and puts their ids in the results.
-pub simd fn Catalog.learn(edit self, misses: [Miss], edit results: [CargoId]) {
+// Adds the cargoes that were missed, and tells each miss's `at` and id.
+pub simd fn Catalog.learn(edit self, misses: [Miss], tell: fn(u32, CargoId)) {
   for i, miss in misses {
     if misses.get(i + 16) is some(later) { @prefetch(later.cargo) }
-    results[miss.at] = @add(miss.cargo)
+    id = @add(miss.cargo)
+    tell(miss.at, id)
     if not @has_room_for(miss) { continue }
     index = @table_of(miss.change)
     if index >= @tables.size { @tables.grow_to(index + 1, List<u32>()) }
     edit table = @tables[index]
     @table_cells += max(miss.spot + 1 - table.size, 0)
     table.grow_to(miss.spot + 1, unknown)
-    table[miss.spot] = results[miss.at]
+    table[miss.spot] = id
   }
 }
 
@@ -234,6 +227,9 @@ fn Catalog.describe(edit self, id: CargoId, cargo: Cargo) {
     and cargo.lane(@queue.overtaken, count - 1) == 0
     and (@design.acks is :selective or cargo.lane(@queue.numbers, count - 1) == 0)
 
+  @all.put(id, true)
+  @full.put(id, count == @design.wire.capacity)
+  if has_unanswered { @has_unanswered = true }
   @with_room.put(id, count < @design.wire.capacity)
   @with_unanswered.put(id, has_unanswered)
   @just_answered.put(id, is_just_answered)

@@ -21,7 +21,7 @@ fn changes_of(catalog: Catalog, id: CargoId) -> List<(Change, Spot)> {
   }
 
   if id != empty_cargo { all.push((:lose_newest, first)) }
-  catalog.each_arrival(id, (spot, _) => {
+  catalog.each_arrival(first, (spot, _) => {
     for delivered in 0..3 {
       all.push((:arrive(false, u8(delivered)), spot))
       all.push((:arrive(true, u8(delivered)), spot))
@@ -41,10 +41,10 @@ test "the tables never change a result, however little room they have" (seed: u6
     wanted = catalog.changed(change, spot)
     expect catalog.find_result(change, spot) == catalog.find(wanted)
 
-    var results = List<CargoId>(), misses = List<Miss>()
-    catalog.look_up(change, [spot, spot], edit results, edit misses)
-    catalog.learn(misses, edit results)
-    expect results.map(id => catalog.cargoes.values[catalog.numbers[id]]) == [wanted, wanted]
+    var told = List<(u32, CargoId)>()
+    catalog.learn([catalog.miss(change, spot, 7)], (at, id) => told.push((at, id)))
+    result = catalog.find_result(change, spot) else panic("it was learned")
+    expect told == [(7, result)] and catalog.changed(:keep, catalog.first_spot(result)) == wanted
   }
 
   expect catalog.table_cells <= catalog.table_room

@@ -13,7 +13,7 @@ pub inline fn span(start: Size, end: Size) -> Span { Span { start: u32(start), e
 
 pub inline fn Span.of<T>(self, items: [T]) -> [T] { items[@start..@end] }
 
-pub data Row { acks: CargoId, tiles: Span }
+pub data Row { acks: CargoId, data: Span }
 
 // `tiles` has those of other bundles too.
 pub data Bundle<n> { stem: State<n>, rows: [Row], tiles: [Tile], takes_shortcut: Bool = false }
@@ -60,7 +60,7 @@ pub inline fn Frontier.close_bundle<n>(edit self, stem: State<n>) -> Int {
 
 // The tiles that aren't in a bundle yet.
 pub inline fn Frontier.open_tiles<n>(self) -> [Tile] {
-  @tiles[(@rows.get(@entries.last()?.rows.end else 0)?.tiles.start else u32(@tiles.size))..]
+  @tiles[(@rows.get(@entries.last()?.rows.end else 0)?.data.start else u32(@tiles.size))..]
 }
 
 pub fn Frontier.clear<n>(edit self) {

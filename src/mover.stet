@@ -5,12 +5,12 @@
 // to there keeps a story's length and its ending, and adds no fault, since a packet can only get in
 // the others' way. (One that was duplicated first could have just arrived, in fewer steps.) And no
 // shortest story loses a resend.
-import hint
 import ./catalog { Catalog, Catalogs, Change, Packet, Spot, empty_cargo }
 import ./design { End, Step, may_restart }
 import ./frontier { Bundle, Span, span }
 import ./moves
 import ./packed { State }
+import ./selection { Selection, Selector }
 import ./shortcut { Skipped }
 import ./tiles { Bitmap }
 import ./wire { Fate }
@@ -30,16 +30,9 @@ pub type Action =
 // leaves the data wire alone.
 pub data Move<n> { action: Action, stem: State<n>, acks: Change, data: [Change] }
 
-// The states that a move applies to. Each spot in `acks` goes with a span: of the spots in `data`
-// if the move changes the data wire, and otherwise of the bundle's tiles.
-pub data Selection { acks: List<Spot> = [], spans: List<Span> = [], data: List<Spot> = [] }
-
-// Scratch space. by_packet[i] has the states in which a catalog's packet i can arrive, and
-// `packets` lists each i for which there are any.
+// Scratch space.
 pub type Mover {
-  selection: Selection = Selection {},
-  by_packet: List<Selection> = [],
-  packets: List<u32> = [],
+  selector: Selector = Selector.new(),
   resends: List<Change> = [],
   skipped: Skipped = Skipped.new(),
 }
@@ -52,16 +45,13 @@ pub inline fn Mover.each_move<n>(
   bundle: Bundle<n>,
   visit: fn(Move<n>, Selection),
 ) {
-  packet_count = max(catalogs.data.packets.size, catalogs.acks.packets.size)
-  if @by_packet.size < packet_count { @by_packet.grow_to(packet_count, Selection {}) }
-
   @each_send(catalogs, bundle, visit)
   @each_data_arrival(catalogs, bundle, visit)
   @each_ack_arrival(catalogs, bundle, visit)
   if catalogs.layout.design.wire.loss {
-    @selection.select_rows(catalogs.acks, bundle, catalogs.acks.just_answered)
+    @selector.select_rows(catalogs.acks, bundle.rows, catalogs.acks.just_answered)
     move = Move { action: :lose_ack, stem: bundle.stem, acks: :lose_newest, data: [] }
-    if @selection.acks.size > 0 { visit(move, @selection) }
+    if @selector.selection().runs.size > 0 { visit(move, @selector.selection()) }
   }
 
   for end in End.all {
@@ -71,7 +61,7 @@ pub inline fn Mover.each_move<n>(
 
 pub inline fn has_dead_end<n>(catalogs: Catalogs, bundle: Bundle<n>) -> Bool {
   row = bundle.rows.first_where(each => each.acks == empty_cargo) else return false
-  row.tiles.of(bundle.tiles).any(tile => tile.has(empty_cargo))
+  row.data.of(bundle.tiles).any(tile => tile.has(empty_cargo))
     and moves.is_dead_end(catalogs.layout, bundle.stem)
 }
 
@@ -109,8 +99,9 @@ inline fn Mover.each_send<n>(
   visit: fn(Move<n>, Selection),
 ) {
   @resends.clear()
-  @selection.select_states(catalogs, bundle, _ => true, catalogs.data.with_room)
-  if @selection.acks.is_empty() { return }
+  @selector.select_rows(catalogs.acks, bundle.rows, catalogs.acks.all)
+  @selector.select_states(catalogs.data, bundle.tiles, tile => tile.within(catalogs.data.with_room))
+  if @selector.selection().runs.is_empty() { return }
 
   layout = catalogs.layout
   var stem = copy bundle.stem, waiting = moves.waiting(layout, stem)
@@ -120,16 +111,19 @@ inline fn Mover.each_send<n>(
   }
 
   if @resends.size > 0 {
-    visit(Move { action: :resend, stem, acks: :keep, data: @resends }, @selection)
+    visit(Move { action: :resend, stem, acks: :keep, data: @resends }, @selector.selection())
   }
 
   sent = stem.get(layout.sent)
   if sent == layout.design.send_window { return }
   pushed = [Change.push(moves.packet_at(layout, stem, sent))]
   stem.set(layout.sent, sent + 1)
-  visit(Move { action: :send, stem, acks: :keep, data: pushed }, @selection)
+  visit(Move { action: :send, stem, acks: :keep, data: pushed }, @selector.selection())
   if layout.design.wire.loss {
-    visit(Move { action: :send_and_lose, stem, acks: :keep, data: [Change.keep] }, @selection)
+    visit(
+      Move { action: :send_and_lose, stem, acks: :keep, data: [Change.keep] },
+      @selector.selection(),
+    )
   }
 }
 
@@ -139,10 +133,34 @@ inline fn Mover.each_data_arrival<n>(
   bundle: Bundle<n>,
   visit: fn(Move<n>, Selection),
 ) {
+  data = catalogs.data
+  @selector.select_rows(catalogs.acks, bundle.rows, catalogs.acks.with_room)
+  if bundle.takes_shortcut {
+    @skipped.clear()
+    @selector.select_states(data, bundle.tiles, tile => @skipped.remove_from(tile, data, @resends))
+  } else {
+    @selector.select_states(data, bundle.tiles, tile => tile)
+  }
+
+  @each_selected_arrival(catalogs, bundle, true, visit)
+  if not data.has_unanswered { return }
+  @selector.select_rows(catalogs.acks, bundle.rows, catalogs.acks.full)
+  @selector.select_states(data, bundle.tiles, tile => tile.within(data.with_unanswered))
+  @each_selected_arrival(catalogs, bundle, false, visit)
+}
+
+inline fn Mover.each_selected_arrival<n>(
+  edit self,
+  catalogs: Catalogs,
+  bundle: Bundle<n>,
+  has_room_for_ack: Bool,
+  visit: fn(Move<n>, Selection),
+) {
   design = catalogs.layout.design
-  @sort_by_data_packet(catalogs, bundle)
-  for index in @packets {
+  @selector.sort_states(catalogs.data)
+  for index in @selector.piles_in_use {
     packet = catalogs.data.packets[index]
+    if design.answers(packet.number) and not has_room_for_ack { continue }
     var stem = copy bundle.stem
     response = moves.receive(catalogs.layout, edit stem, packet.number, packet.block)
     delivered = u8(response.delivered)
@@ -158,7 +176,7 @@ inline fn Mover.each_data_arrival<n>(
       data: fates[..1 + Int(design.wire.duplication)],
     }
 
-    visit(move, @by_packet[index])
+    visit(move, @selector.pile(index))
   }
 }
 
@@ -169,15 +187,15 @@ inline fn Mover.each_ack_arrival<n>(
   visit: fn(Move<n>, Selection),
 ) {
   rules = catalogs.layout.design.wire
-  @sort_by_ack(catalogs.acks, bundle.rows)
-  for index in @packets {
+  @selector.sort_rows(catalogs.acks, bundle.rows)
+  for index in @selector.piles_in_use {
     var stem = copy bundle.stem
-    moves.acknowledge(catalogs.layout, edit stem, catalogs.acks.packets[index].number)
-    is_idle = stem == bundle.stem and rules.reordering is not :up_to(_)
+    moves.acknowledge(catalogs.layout, edit stem, catalogs.acks.packets[index / 2].number)
+    is_idle = stem == bundle.stem and (index % 2 == 0 or rules.reordering is :unlimited)
     for copies in 0..=Int(rules.duplication and not is_idle) {
       fate: Fate = if copies > 0 { :duplicated } else { :arrives }
       action: Action = if is_idle and rules.loss { :idle_ack } else { :ack_arrival(fate) }
-      visit(Move { action, stem, acks: :arrive(copies > 0, 0), data: [] }, @by_packet[index])
+      visit(Move { action, stem, acks: :arrive(copies > 0, 0), data: [] }, @selector.pile(index))
     }
   }
 }
@@ -190,124 +208,23 @@ inline fn Mover.restart<n>(
   visit: fn(Move<n>, Selection),
 ) {
   design = catalogs.layout.design
+
+  // A handshake is the same whichever end starts it.
+  if design.recovery is :handshake and design.restarts is :both and end is :receiver { return }
+
   var changes = List<Change>()
-  match (design.recovery, end) {
-    // A handshake is the same whichever end starts it.
-    (:handshake, :receiver) if design.restarts is :both => return
-    (:resume, _) | (:zero, :sender) =>
-      @selection.select_rows(catalogs.acks, bundle, catalogs.acks.restartable)
-    else => {
-      can_pass = catalogs.acks.restartable
-      @selection.select_states(
-        catalogs,
-        bundle,
-        acks => can_pass.has(acks),
-        catalogs.data.restartable,
-      )
-      changes.push(:restart(u8(design.minus(0, bundle.stem.get(catalogs.layout.phase)))))
-    }
+  @selector.select_rows(catalogs.acks, bundle.rows, catalogs.acks.restartable)
+  if (design.recovery, end) is (:handshake, _) | (:zero, :receiver) {
+    @selector.select_states(
+      catalogs.data,
+      bundle.tiles,
+      tile => tile.within(catalogs.data.restartable),
+    )
+    changes.push(:restart(u8(design.minus(0, bundle.stem.get(catalogs.layout.phase)))))
   }
 
-  if @selection.acks.is_empty() { return }
+  if @selector.selection().runs.is_empty() { return }
   stem = moves.restarted(catalogs.layout, bundle.stem, end)
   acks: Change = changes.first() else :keep
-  visit(Move { action: :restart(end), stem, acks, data: changes }, @selection)
-}
-
-simd fn Mover.sort_by_data_packet<n>(edit self, catalogs: Catalogs, bundle: Bundle<n>) {
-  hint.no_inline()
-  while @packets.pop() is some(index) { @by_packet[index].clear() }
-  data = catalogs.data
-  edit by_packet = @by_packet[..data.packets.size]
-  @skipped.clear()
-  tiles = bundle.tiles
-  for row in bundle.rows {
-    if catalogs.acks.with_room.has(row.acks) {
-      for tile in row.tiles.of(tiles) {
-        needed = if bundle.takes_shortcut {
-          @skipped.remove_from(tile, data, @resends)
-        } else {
-          tile
-        }
-
-        needed.each_member(
-          id => data.each_arrival(id, (spot, index) => by_packet[index].data.push(spot))
-        )
-      }
-    } else {
-      var is_any = false
-      for tile in row.tiles.of(tiles) {
-        tile.within(data.with_unanswered).each_member(id => data.each_arrival(id, (spot, index) => {
-          if not catalogs.layout.design.answers(data.packets[index].number) {
-            by_packet[index].data.push(spot)
-          }
-
-          is_any = true
-        }))
-      }
-
-      if not is_any { continue }
-    }
-
-    for edit selection in by_packet { selection.close_span(catalogs.acks.first_spot(row.acks)) }
-  }
-
-  for index, selection in by_packet {
-    if selection.acks.size > 0 { @packets.push(u32(index)) }
-  }
-}
-
-simd fn Mover.sort_by_ack(edit self, acks: Catalog, rows: [frontier.Row]) {
-  hint.no_inline()
-  while @packets.pop() is some(index) { @by_packet[index].clear() }
-  for row in rows {
-    acks.each_arrival(row.acks, (spot, index) => {
-      edit selection = @by_packet[index]
-      if selection.acks.is_empty() { @packets.push(index) }
-      selection.acks.push(spot)
-      selection.spans.push(row.tiles)
-    })
-  }
-}
-
-inline fn Selection.select_rows<n>(edit self, acks: Catalog, bundle: Bundle<n>, wanted: Bitmap) {
-  @clear()
-  for row in bundle.rows {
-    if not wanted.has(row.acks) { continue }
-    @acks.push(acks.first_spot(row.acks))
-    @spans.push(row.tiles)
-  }
-}
-
-simd fn Selection.select_states<n>(
-  edit self,
-  catalogs: Catalogs,
-  bundle: Bundle<n>,
-  wants_acks: fn(u32) -> Bool,
-  wanted_data: Bitmap,
-) {
-  hint.no_inline()
-  @clear()
-  for row in bundle.rows {
-    if not wants_acks(row.acks) { continue }
-    for tile in row.tiles.of(bundle.tiles) {
-      tile.within(wanted_data).each_member(id => @data.push(catalogs.data.first_spot(id)))
-    }
-
-    @close_span(catalogs.acks.first_spot(row.acks))
-  }
-}
-
-// Makes a span of the spots that aren't in one yet, if there are any.
-inline fn Selection.close_span(edit self, acks: Spot) {
-  start = @spans.last()?.end else 0
-  if start == @data.size { return }
-  @acks.push(acks)
-  @spans.push(span(start, @data.size))
-}
-
-inline fn Selection.clear(edit self) {
-  @acks.clear()
-  @spans.clear()
-  @data.clear()
+  visit(Move { action: :restart(end), stem, acks, data: changes }, @selector.selection())
 }

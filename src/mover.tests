@@ -5,6 +5,7 @@ import ./frontier { Row }
 import ./layout { Layout, Queue }
 import ./link { Link }
 import ./plain
+import ./sets { just, members }
 import ./story
 import ./tiles { Tile, no_bits, tile_size }
 
@@ -55,12 +56,6 @@ fn bit_set(size: Int, has: fn(Int) -> Bool) -> Int {
   bits
 }
 
-fn just(id: CargoId) -> Tile {
-  var bits = no_bits
-  bits[id % tile_size / 32] = 1 << (id % 32)
-  Tile { index: id / tile_size, bits }
-}
-
 // Where some steps lead from a state, which is nowhere if they deliver the wrong block.
 data Outcome<n> { before: Packed<n>, steps: List<Step>, after: Packed<n>? }
 
@@ -68,7 +63,7 @@ data Outcome<n> { before: Packed<n>, steps: List<Step>, after: Packed<n>? }
 fn fast_moves<n>(edit catalogs: Catalogs, states: [Packed<n>]) -> List<Outcome<n>> {
   var rows = List<Row>(), tiles = List<Tile>()
   for acks, row in states.group_by(state => state.acks) {
-    rows.push(Row { acks, tiles: span(tiles.size, tiles.size + row.size) })
+    rows.push(Row { acks, data: span(tiles.size, tiles.size + row.size) })
     for state in row { tiles.push(just(state.data)) }
   }
 
@@ -104,13 +99,11 @@ fn spots_in<n>(
   tiles: [Tile],
 ) -> List<(Spot, Spot)> {
   var pairs = List<(Spot, Spot)>()
-  for i, acks in from.acks {
+  for run in from.runs {
     if move.data.size > 0 {
-      for data in from.spans[i].of(from.data) { pairs.push((acks, data)) }
+      for data in run.data.of(from.spots) { pairs.push((run.acks, data)) }
     } else {
-      for tile in from.spans[i].of(tiles) {
-        tile.each_member(id => pairs.push((acks, catalogs.data.first_spot(id))))
-      }
+      for id in members(run.data.of(tiles)) { pairs.push((run.acks, catalogs.data.first_spot(id))) }
     }
   }
 
@@ -118,10 +111,7 @@ fn spots_in<n>(
 }
 
 fn result_of(edit catalog: Catalog, change: Change, spot: Spot) -> CargoId {
-  var results = List<CargoId>(), misses = List<Miss>()
-  catalog.look_up(change, [spot], edit results, edit misses)
-  catalog.learn(misses, edit results)
-  results[0]
+  catalog.add(catalog.miss(change, spot, 0).cargo)
 }
 
 fn plain_outcome<n>(edit catalogs: Catalogs, start: Link, steps: List<Step>) -> Outcome<n> {
@@ -139,7 +129,7 @@ fn compare_on_walk<n>(design: Design, words: Int, edit rng: random.Rng, length: 
   var catalogs = Catalogs.new(layout, 0), link = Link.new(design), visited = List<Packed<n>>()
   for _ in 0..length {
     state = pack<n>(edit catalogs, link)
-    rows = [Row { acks: state.acks, tiles: span(0, 1) }]
+    rows = [Row { acks: state.acks, data: span(0, 1) }]
     tiles = [just(state.data)]
     expect has_dead_end(catalogs, Bundle { stem: state.stem, rows, tiles })
       == (link.flaw() is :dead_end)

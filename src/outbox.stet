@@ -1,8 +1,9 @@
 // The moves that one shard has made, on their way to the shards that their stems belong to.
 import hint
 import ./catalog { CargoId, Catalog, Catalogs, Change, Miss, Spot, unknown }
-import ./frontier { Parent, Span, span }
-import ./mover { Move, Selection }
+import ./frontier { Parent, Row, Span, span }
+import ./mover { Move }
+import ./selection { Selection }
 import ./packed { State }
 
 const shard_bits = 6
@@ -14,7 +15,7 @@ pub type Contents =
   | spots  // Its part of `data`, to each of which each of its changes has still to be made.
   | ids    // Its part of `data`.
 
-// States that have the same stem. `rows` is its part of both `acks` and `spans`.
+// States that have the same stem.
 pub data Parcel<n> {
   stem: State<n>,
   parent: Parent,
@@ -26,8 +27,7 @@ pub data Parcel<n> {
 
 pub type Outbox<n> {
   pub readonly by_shard: List<List<Parcel<n>>>,
-  pub readonly acks: List<CargoId> = [],
-  pub readonly spans: List<Span> = [],
+  pub readonly rows: List<Row> = [],
   pub readonly data: List<u32> = [],
   pub readonly changes: List<Change> = [],
   pub readonly parcel_count: Int = 0,
@@ -52,17 +52,22 @@ pub simd fn Outbox.post<n>(
     stem: move.stem,
     parent,
     contents: if move.data.is_empty() { :tiles } else { :spots },
-    rows: span(@acks.size, @acks.size + from.acks.size),
-    data: span(@data.size, @data.size + from.data.size),
+    rows: span(@rows.size, @rows.size + from.runs.size),
+    data: span(@data.size, @data.size + from.spots.size),
     changes: span(@changes.size, @changes.size + move.data.size),
   })
 
-  acks.look_up(move.acks, from.acks, edit @acks, edit @ack_misses)
-  @spans.extend(from.spans)
-  @data.extend(from.data)
-  @changes.extend(move.data)
+  table = acks.table(move.acks)
+  for run in from.runs {
+    id = table.get(run.acks) else unknown
+    if id == unknown { @ack_misses.push(acks.miss(move.acks, run.acks, @rows.size)) }
+    @rows.push(Row { acks: id, data: run.data })
+  }
+
+  if move.data.size > 0 { @data.extend(from.spots) }
+  for change in move.data { @changes.push(change) }
   @parcel_count += 1
-  @change_count += from.data.size * move.data.size
+  @change_count += from.spots.size * move.data.size
 }
 
 // Posts one state, whose data cargo may not have an id yet. It stays within its shard.
@@ -73,7 +78,7 @@ pub fn Outbox.post_stray<n>(edit self, stem: State<n>, acks: CargoId, miss: Miss
       stem,
       parent: Parent { index: 0, shard: u8(shard_of(stem)), levels_back: 0 },
       contents: :ids,
-      rows: span(@acks.size, @acks.size),
+      rows: span(@rows.size, @rows.size),
       data: span(@data.size, @data.size),
       changes: span(0, 0),
     })
@@ -85,16 +90,15 @@ pub fn Outbox.post_stray<n>(edit self, stem: State<n>, acks: CargoId, miss: Miss
   at = @data.size - parcel.data.start
   @data_misses.push(Miss { ..miss, at: u32(@data.size) })
   @data.push(unknown)
-  @acks.push(acks)
-  @spans.push(span(at, at + 1))
+  @rows.push(Row { acks, data: span(at, at + 1) })
   parcel.rows.end += 1
   parcel.data.end += 1
 }
 
 // This has to come between the posting and the taking in.
 pub fn Outbox.seal<n>(edit self, edit catalogs: Catalogs) {
-  catalogs.acks.learn(@ack_misses, edit @acks)
-  catalogs.data.learn(@data_misses, edit @data)
+  catalogs.acks.learn(@ack_misses, (at, id) => { @rows[at].acks = id })
+  catalogs.data.learn(@data_misses, (at, id) => { @data[at] = id })
   @ack_misses.clear()
   @data_misses.clear()
 }
@@ -103,8 +107,7 @@ pub fn Outbox.seal<n>(edit self, edit catalogs: Catalogs) {
 pub fn Outbox.clear<n>(edit self) {
   if @parcel_count == 0 { return }
   for edit parcels in @by_shard { parcels.clear() }
-  @acks.clear()
-  @spans.clear()
+  @rows.clear()
   @data.clear()
   @changes.clear()
   @parcel_count = 0
@@ -112,7 +115,7 @@ pub fn Outbox.clear<n>(edit self) {
 }
 
 pub inline fn Outbox.bytes<n>(self) -> Int {
-  list_bytes = 12 * @acks.size + 4 * @data.size + 6 * @changes.size
+  list_bytes = 12 * @rows.size + 4 * @data.size + 6 * @changes.size
   @parcel_count * (8 * n + 40) + list_bytes + @ack_misses.size * catalog.bytes_per_miss
 }
 

@@ -38,6 +38,7 @@ type Bench<n> {
   parcels: List<Parcel<n>> = [],
   slot_of: List<u32>,  // For each cargo of acks, its slot plus 1, if it has one.
   slots: List<CargoId> = [],
+  slot_count: Size = 0,
   seen_rows: List<u32> = [],  // For each slot plus 1, its row in the group plus 1, if it has one.
   spot_rows: List<u32> = [],  // For each of a parcel's spots, its row in the grid.
   misses: List<Miss> = [],    // Each has its row in the grid as `at`.
@@ -65,8 +66,7 @@ pub simd fn Shard.take_in<n>(
   deliveries.reserve(count)
   for outbox in mail.outboxes {
     for parcel in outbox.by_shard[@index] {
-      outbox.acks.prefetch(parcel.rows.start)
-      outbox.spans.prefetch(parcel.rows.start)
+      outbox.rows.prefetch(parcel.rows.start)
       outbox.data.prefetch(parcel.data.start)
       outbox.changes.prefetch(parcel.changes.start)
       number = @number_of(parcel.stem)
@@ -125,7 +125,7 @@ inline fn Bench.take_in<n>(
   stem = @parcels[0].stem
   @give_slots(mail, group)
   var fresh = 0
-  if @slots.size <= @grid.max_rows {
+  if @slot_count <= @grid.max_rows {
     parcels = @parcels.take()
     fresh += @take_slab(mail, stem, parcels, 0, edit group, edit next, edit strays)
     @parcels = parcels
@@ -143,39 +143,42 @@ inline fn Bench.take_in<n>(
     }
   }
 
-  for acks in @slots { @slot_of[acks] = 0 }
+  for acks in @slots[..@slot_count] { @slot_of[acks] = 0 }
   fresh + next.close_bundle(stem)
 }
 
 simd fn Bench.give_slots<n>(edit self, mail: Mail<n>, group: Group) {
   hint.no_inline()
-  @slots.clear()
+  edit slot_of = @slot_of[..]
+  var count = u32(0)
   for parcel in @parcels {
-    outbox = mail.outboxes[parcel.parent.shard]
-    for acks in parcel.rows.of(outbox.acks) {
-      if @slot_of[acks] != 0 { continue }
-      @slots.push(acks)
-      @slot_of[acks] = u32(@slots.size)
+    rows = parcel.rows.of(mail.outboxes[parcel.parent.shard].rows)
+    if @slots.size < count + rows.size { @slots.grow_to(count + rows.size, 0) }
+    for row in rows {
+      slot = slot_of[row.acks]
+      @slots[count] = row.acks
+      count += u32(slot == 0)
+      slot_of[row.acks] = slot + u32(slot == 0) * count
     }
 
     if parcel.contents is :tiles {
-      for tiles in parcel.rows.of(outbox.spans) {
-        mail.frontiers[parcel.parent.shard].tiles.prefetch(tiles.start)
-      }
+      tiles = mail.frontiers[parcel.parent.shard].tiles[..]
+      for row in rows { tiles.prefetch(row.data.start) }
     }
   }
 
+  @slot_count = count
   @seen_rows.clear()
-  @seen_rows.grow_to(@slots.size + 1, 0)
+  @seen_rows.grow_to(@slot_count + 1, 0)
   for i, row in group.rows { @seen_rows[@slot_of[row.acks]] = u32(i + 1) }
 }
 
 // Cuts the parcels up by their slots, into as many slabs as it takes for each to fit in the grid.
 fn Bench.slabs<n>(self, mail: Mail<n>) -> List<List<Parcel<n>>> {
-  var slabs = List.filled(@slots.size.ceil_div(@grid.max_rows), List<Parcel<n>>())
+  var slabs = List.filled(@slot_count.ceil_div(@grid.max_rows), List<Parcel<n>>())
   for parcel in @parcels {
     for row in parcel.rows.start..parcel.rows.end {
-      slot = @slot_of[mail.outboxes[parcel.parent.shard].acks[row]] - 1
+      slot = @slot_of[mail.outboxes[parcel.parent.shard].rows[row].acks] - 1
       edit slab = slabs[slot / @grid.max_rows]
       if row > parcel.rows.start
           and edit slab.last() is some(last)
@@ -203,7 +206,7 @@ inline fn Bench.take_slab<n>(
   edit next: Frontier<n>,
   edit strays: Outbox<n>,
 ) -> Int {
-  row_count = min(@slots.size - first_slot, @grid.max_rows)
+  row_count = min(@slot_count - first_slot, @grid.max_rows)
   @grid.make_rows(row_count)
   for parcel in parcels { @add(mail, parcel, u32(first_slot + 1)) }
   data = mail.catalogs.data
@@ -245,7 +248,7 @@ simd fn Bench.drain<n>(
       edit next.tiles,
     )
     if next.tiles.size > start {
-      next.rows.push(Row { acks, tiles: span(start, next.tiles.size) })
+      next.rows.push(Row { acks, data: span(start, next.tiles.size) })
     }
   }
 }
@@ -254,31 +257,30 @@ simd fn Bench.drain<n>(
 simd fn Bench.add<n>(edit self, mail: Mail<n>, parcel: Parcel<n>, first: u32) {
   hint.no_inline()
   outbox = mail.outboxes[parcel.parent.shard]
-  acks = parcel.rows.of(outbox.acks)
-  spans = parcel.rows.of(outbox.spans)
+  rows = parcel.rows.of(outbox.rows)
   data = parcel.data.of(outbox.data)
   row_words = @grid.row_words
   match parcel.contents {
     :tiles => {
       tiles = mail.frontiers[parcel.parent.shard].tiles[..]
-      for i, part in spans {
-        @grid.add_tiles((@slot_of[acks[i]] - first) * row_words, part.of(tiles))
+      for part in rows {
+        @grid.add_tiles((@slot_of[part.acks] - first) * row_words, part.data.of(tiles))
       }
     }
-    :ids => for i, part in spans {
-      for id in part.of(data) { @grid.add((@slot_of[acks[i]] - first) * row_words, id) }
+    :ids => for part in rows {
+      for id in part.data.of(data) { @grid.add((@slot_of[part.acks] - first) * row_words, id) }
     }
     :spots => {
       if @spot_rows.size < data.size + 16 { @spot_rows.grow_to(data.size + 16, 0) }
-      for i, part in spans {
-        row = (@slot_of[acks[i]] - first) * row_words
-        for at in Int(part.start)..part.end by 16 {
+      for part in rows {
+        row = (@slot_of[part.acks] - first) * row_words
+        for at in Int(part.data.start)..part.data.end by 16 {
           edit lanes = @spot_rows[at..at + 16]
           for k in 0..16 { lanes[k] = row }
         }
       }
 
-      whole = span(spans[0].start, spans[spans.size - 1].end)
+      whole = span(rows[0].data.start, rows[rows.size - 1].data.end)
       for change in parcel.changes.of(outbox.changes) {
         add_changed(
           edit @grid,

@@ -2,7 +2,9 @@ import ./catalog { Packet, empty_cargo }
 import ./design { Design }
 import ./frontier { Parent }
 import ./layout { Layout }
-import ./mover { Move, Selection }
+import ./mover { Move }
+import ./selection { Run, Selection }
+import ./sets { members }
 import ./outbox { shard_of }
 
 // These all belong to shard 0.
@@ -16,9 +18,7 @@ fn states_in(frontier: Frontier<1>) -> List<Stored> {
   var states = List<Stored>()
   for entry in frontier.entries {
     for row in entry.rows.of(frontier.rows) {
-      for tile in row.tiles.of(frontier.tiles) {
-        tile.each_member(data => states.push((entry.stem, row.acks, data)))
-      }
+      for data in members(row.data.of(frontier.tiles)) { states.push((entry.stem, row.acks, data)) }
     }
   }
 
@@ -38,7 +38,9 @@ fn Post.sender(self) -> Parent { Parent { index: @parent, shard: 0, levels_back:
 test "each level has just the states that weren't seen before" (levels: List<List<Post>>) {
   tuning = Tuning { keeps_levels: true, bundle_tiles: 1, grid_words: each(16, 1000) }
   stems = some_stems()
-  nothing = Selection { acks: [empty_cargo], spans: [span(0, 1)], data: [empty_cargo] }
+  runs = [Run { acks: empty_cargo, data: span(0, 1) }]
+  spots = [empty_cargo]
+  nothing = Selection { runs, spots }
   var catalogs = Catalogs.new(Layout.with_block_bits(Design { numbers: 4 }, 4).0, 1000)
   var shard = Shard<1>.new(0), seen = Set<Stored>()
   for posts in levels {

@@ -67,14 +67,13 @@ pub inline fn Tile.count(self) -> Int {
   count
 }
 
-pub inline fn Tile.each_member(self, visit: fn(u32)) {
+// A bit for each of the 64 numbers from `first` on.
+pub data Word { first: u32, bits: u64 }
+
+pub inline fn Tile.each_word(self, visit: fn(Word)) {
+  first = @index * tile_size
   for k in 0..tile_words / 2 {
-    var rest = pair(@bits, k)
-    first = @index * tile_size + u32(2 * word_size * k)
-    while rest != 0 {
-      visit(first | u32(rest.trailing_zeros()))
-      rest &= rest - 1
-    }
+    visit(Word { first: first | u32(64 * k), bits: pair(@bits, k) })
   }
 }
 

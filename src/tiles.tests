@@ -1,13 +1,9 @@
+import ./sets { members }
+
 // This reaches well past the near tiles.
 const limit = 2 * near_size
 
 type Member = u32 where it < limit
-
-fn members(set: [Tile]) -> List<u32> {
-  var all = List<u32>()
-  for tile in set { tile.each_member(number => all.push(number)) }
-  all.sorted()
-}
 
 fn plain_set(numbers: [Member]) -> Set<u32> { Set.of(numbers.map(number => u32(number))) }
 

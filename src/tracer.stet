@@ -7,7 +7,8 @@ import parallel
 import ./catalog { CargoId, Catalogs, Spot, empty_cargo }
 import ./design { Step }
 import ./frontier { Bundle, BundleId, Frontier }
-import ./mover { Move, Mover, Selection }
+import ./mover { Move, Mover }
+import ./selection { Selection }
 import ./numbering { Numbering }
 import ./packed { State }
 
@@ -160,8 +161,8 @@ inline fn each_way<n>(
   visit: fn(Int, Spot, Spot, Wires, Int),
 ) {
   if move.action is :wrong_delivery {
-    for i, ack_spot in from.acks {
-      for spot in from.spans[i].of(from.data) { visit(0, ack_spot, spot, empty_wires, 0) }
+    for run in from.runs {
+      for spot in run.data.of(from.spots) { visit(0, run.acks, spot, empty_wires, 0) }
     }
 
     return
@@ -169,22 +170,22 @@ inline fn each_way<n>(
 
   marks = later.get(Int(move.action is :send_and_lose)) else return
   rows = marks.ways[marks.stems.find(move.stem) else return]
-  for i, ack_spot in from.acks {
-    acks = catalogs.acks.find_result(move.acks, ack_spot) else continue
+  for run in from.runs {
+    acks = catalogs.acks.find_result(move.acks, run.acks) else continue
     ways = rows.get(acks) else continue
     for index, change in move.data {
-      for spot in from.spans[i].of(from.data) {
+      for spot in run.data.of(from.spots) {
         data = catalogs.data.find_result(change, spot) else continue
         if ways.get(data) is some(way) {
-          visit(index, ack_spot, spot, Wires { acks, data }, way.faults)
+          visit(index, run.acks, spot, Wires { acks, data }, way.faults)
         }
       }
     }
 
     if move.data.size > 0 { continue }
     for data, way in ways {
-      if not from.spans[i].of(bundle.tiles).any(tile => tile.has(data)) { continue }
-      visit(0, ack_spot, catalogs.data.first_spot(data), Wires { acks, data }, way.faults)
+      if not run.data.of(bundle.tiles).any(tile => tile.has(data)) { continue }
+      visit(0, run.acks, catalogs.data.first_spot(data), Wires { acks, data }, way.faults)
     }
   }
 }
