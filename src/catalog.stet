@@ -53,6 +53,7 @@ pub type Catalog {
   pub readonly all: Bitmap = Bitmap.new(),
   pub readonly full: Bitmap = Bitmap.new(),
   pub readonly has_unanswered: Bool = false,
+  pub readonly has_impostor: Bool = false,
   pub readonly with_room: Bitmap = Bitmap.new(),        // The cargoes that don't fill the wire.
   pub readonly with_unanswered: Bitmap = Bitmap.new(),  // Those with an arrival that draws no ack.
   pub readonly just_answered: Bitmap = Bitmap.new(),    // Those that an answer could result in.
@@ -219,6 +220,7 @@ fn Catalog.describe(edit self, id: CargoId, cargo: Cargo) {
     index = @packet_indexes.get_or_insert(packet, u32(@packets.size))
     if index == @packets.size { @packets.push(packet) }
     @arriving[@first_spot(id) + place] = index
+    if packet.number == 0 and packet.block != 1 { @has_impostor = true }
     if not @design.answers(packet.number) { has_unanswered = true }
   }
 

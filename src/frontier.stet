@@ -68,6 +68,7 @@ pub fn Frontier.clear<n>(edit self) {
   @rows.clear()
   @tiles.clear()
   @parents.clear()
+  @takes_shortcut = false
 }
 
 // The most that it takes, when its lists have just doubled.

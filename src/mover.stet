@@ -65,6 +65,13 @@ pub inline fn has_dead_end<n>(catalogs: Catalogs, bundle: Bundle<n>) -> Bool {
     and moves.is_dead_end(catalogs.layout, bundle.stem)
 }
 
+// If this is false, no state with this stem has a wrong delivery or a move that's out of reach.
+pub inline fn may_go_wrong<n>(catalogs: Catalogs, stem: State<n>) -> Bool {
+  catalogs.data.has_impostor
+    or moves.would_deliver_misheld(catalogs.layout, stem)
+    or moves.is_near_end_of_reach(catalogs.layout, stem)
+}
+
 // The step that a move takes from these spots with this one of its changes, and any loss after it.
 pub fn Move.steps<n>(
   self,

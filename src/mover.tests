@@ -137,6 +137,7 @@ fn compare_on_walk<n>(design: Design, words: Int, edit rng: random.Rng, length: 
     others = visited.filter(other => other.stem == state.stem and other != state)
     visited.push_unique(state)
     var fast = fast_moves<n>(edit catalogs, others.last_items(3) + [state])
+    expect may_go_wrong(catalogs, state.stem) or fast.all(outcome => outcome.after is not none)
     fast.retain(outcome => outcome.before == state)
     for outcome in fast {
       expect outcome == plain_outcome<n>(edit catalogs, link, outcome.steps)
@@ -176,6 +177,7 @@ test "a sender that runs ahead of what the layout can express is reported" {
   var narrow = Catalogs.new(Layout.with_block_bits(design, 2).0, 0)
   in_narrow = pack<1>(edit narrow, link)
   expect fast_moves<1>(edit narrow, [in_narrow]) fails moves.OutOfReach {}
+  expect may_go_wrong(narrow, in_narrow.stem)
 
   var wide = Catalogs.new(Layout.with_block_bits(design, 3).0, 0)
   in_wide = pack<1>(edit wide, link)

@@ -29,6 +29,18 @@ pub fn is_dead_end<n>(layout: Layout, stem: State<n>) -> Bool {
   true
 }
 
+// Whether the block that the receiver wants would bring a wrong one out after it.
+pub inline fn would_deliver_misheld<n>(layout: Layout, stem: State<n>) -> Bool {
+  held = stem.get(layout.held) | 1
+  stem.get(layout.misheld) & held & ~(held + 1) != 0
+}
+
+// No step moves either end, or names a block, more than its window further on.
+pub inline fn is_near_end_of_reach<n>(layout: Layout, stem: State<n>) -> Bool {
+  lead = stem.get(layout.lead)
+  lead < layout.design.receive_window or u64(lead + layout.design.send_window) > layout.lead.mask
+}
+
 // A packet's number counts from the one that's expected, so it's also its place in the window.
 pub inline fn receive<n>(layout: Layout, edit stem: State<n>, number: Int, block: Int) -> Response {
   is_stored = number < layout.design.receive_window and not has_bit(stem.get(layout.held), number)

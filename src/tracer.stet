@@ -15,6 +15,12 @@ import ./packed { State }
 // How many jobs a level's suspects are split into.
 const job_count = 16
 
+pub data Levels<n> { earlier: [List<Frontier<n>>], last: [Frontier<n>] }
+
+fn Levels.at<n>(self, depth: Int) -> [Frontier<n>] {
+  if depth == @earlier.size { @last } else { @earlier[depth][..] }
+}
+
 // The cargoes of a state.
 data Wires { acks: CargoId, data: CargoId }
 
@@ -26,28 +32,24 @@ data Way<n> { step: Step, loss: Step?, stem: State<n>, wires: Wires, faults: Int
 // The marked states of one level. ways[i] has those with stem number i, by their acks and data.
 type Marks<n> { stems: Numbering<n>, ways: List<Map<CargoId, Map<CargoId, Way<n>>>> = [] }
 
-// `sightings` are the bundles at this depth that have a step which delivers the wrong block.
+// `sightings` are the bundles in the last level that have a step which delivers the wrong block.
 pub fn to_wrong_delivery<n>(
   catalogs: Catalogs,
-  levels: [List<Frontier<n>>],
-  depth: Int,
+  levels: Levels<n>,
   sightings: [BundleId],
 ) -> List<Step> {
+  depth = levels.earlier.size
   var tracer = Tracer<n>.new(depth)
   tracer.suspects[depth].extend(sightings)
   tracer.trace(catalogs, levels)
 }
 
-// `sightings` are the bundles at this depth that have a dead end.
-pub fn to_dead_end<n>(
-  catalogs: Catalogs,
-  levels: [List<Frontier<n>>],
-  depth: Int,
-  sightings: [BundleId],
-) -> List<Step> {
+// `sightings` are the bundles in the last level that have a dead end.
+pub fn to_dead_end<n>(catalogs: Catalogs, levels: Levels<n>, sightings: [BundleId]) -> List<Step> {
+  depth = levels.earlier.size
   var tracer = Tracer<n>.new(depth)
   for id in sightings {
-    stem = levels[depth][id.shard].entries[id.index].stem
+    stem = levels.at(depth)[id.shard].entries[id.index].stem
     stay = Way { step: :resend(0), loss: none, stem, wires: empty_wires, faults: 0 }
     tracer.marks[depth].offer(stem, empty_wires, stay)
   }
@@ -66,9 +68,9 @@ fn Tracer.new<n>(depth: Int) -> Tracer<n> {
   }
 }
 
-fn Tracer.trace<n>(edit self, catalogs: Catalogs, levels: [List<Frontier<n>>]) -> List<Step> {
+fn Tracer.trace<n>(edit self, catalogs: Catalogs, levels: Levels<n>) -> List<Step> {
   for depth in reverse 0..@marks.size {
-    @mark(catalogs, levels[depth], depth)
+    @mark(catalogs, levels.at(depth), depth)
     if depth > 0 { @suspect_parents(levels, depth) }
   }
 
@@ -99,9 +101,9 @@ fn Tracer.mark<n>(edit self, catalogs: Catalogs, level: [Frontier<n>], depth: In
   }
 }
 
-fn Tracer.suspect_parents<n>(edit self, levels: [List<Frontier<n>>], depth: Int) {
-  for id in @marks[depth].bundles_in(levels[depth]) {
-    frontier = levels[depth][id.shard]
+fn Tracer.suspect_parents<n>(edit self, levels: Levels<n>, depth: Int) {
+  for id in @marks[depth].bundles_in(levels.at(depth)) {
+    frontier = levels.at(depth)[id.shard]
     for parent in frontier.entries[id.index].parents.of(frontier.parents) {
       @suspects[depth - parent.levels_back].add(BundleId {
         shard: parent.shard,
@@ -111,7 +113,7 @@ fn Tracer.suspect_parents<n>(edit self, levels: [List<Frontier<n>>], depth: Int)
   }
 
   // The search leaves out an idle ack, since a loss does the same. But that's one fault more.
-  @suspects[depth - 1].extend(@marks[depth].bundles_in(levels[depth - 1]))
+  @suspects[depth - 1].extend(@marks[depth].bundles_in(levels.at(depth - 1)))
 }
 
 // Marks the states in these bundles that have a wrong delivery, or a move to a later mark.
