@@ -142,7 +142,16 @@ pub fn Catalog.miss(self, change: Change, spot: Spot, at: Size) -> Miss {
 
 pub inline fn Catalog.find(self, cargo: Cargo) -> CargoId? { @ids[try @cargoes.find(cargo)] }
 
-pub inline fn Catalog.prefetch(self, cargo: Cargo) { @cargoes.prefetch(cargo) }
+// A large catalog is far larger than the cache. So a loop over misses fetches what later ones will
+// need: first the slot, and then what that leads to.
+pub inline fn Catalog.prefetch_ahead(self, misses: [Miss], i: Int) {
+  if misses.get(i + 24) is some(later) { @cargoes.prefetch(later.cargo) }
+  if misses.get(i + 12) is some(sooner) {
+    number = @cargoes.guess(sooner.cargo)
+    @cargoes.values.prefetch(number)
+    @ids.prefetch(number)
+  }
+}
 
 // Returns none if the result isn't in the catalog.
 pub inline fn Catalog.find_result(self, change: Change, spot: Spot) -> CargoId? {
@@ -153,7 +162,7 @@ pub inline fn Catalog.find_result(self, change: Change, spot: Spot) -> CargoId? 
 // Adds the cargoes that were missed, and tells each miss's `at` and id.
 pub simd fn Catalog.learn(edit self, misses: [Miss], tell: fn(u32, CargoId)) {
   for i, miss in misses {
-    if misses.get(i + 16) is some(later) { @prefetch(later.cargo) }
+    @prefetch_ahead(misses, i)
     id = @add(miss.cargo)
     tell(miss.at, id)
     if not @has_room_for(miss) { continue }

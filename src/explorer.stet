@@ -8,13 +8,14 @@ import parallel
 import ./catalog { Catalogs, empty_cargo }
 import ./design { Step }
 import ./frontier { BundleId, Frontier, Parent }
+import ./intake { Mail }
 import ./layout { Layout }
 import ./mover { Mover }
 import ./moves { OutOfReach }
 import ./outbox { Outbox, shard_count, shard_of }
 import ./packed { State }
 import ./shortcut
-import ./store { Mail, Shard }
+import ./store { Shard }
 import ./tracer
 import ./tuning { Tuning }
 
@@ -46,7 +47,7 @@ type Worker<n> {
 }
 
 // How much a shard may expand in a batch.
-data Quota { states: Int, bytes: Int, bytes_per_change: Int }
+data Quota { states: Int, bytes: Int, bytes_per_change: Int, is_first: Bool }
 
 type Explorer<n> {
   room: Room,
@@ -142,11 +143,7 @@ fn Explorer.inspect<n>(edit self) {
 
 // Makes the next level, or returns the limit that it would break.
 fn Explorer.expand<n>(edit self) -> Limit? {
-  for i, edit worker in @workers {
-    swap(edit worker.delayed, edit @outboxes[i])
-    worker.expanded = 0
-  }
-
+  for edit worker in @workers { worker.expanded = 0 }
   while @workers.any(worker => worker.expanded < @level[worker.shard].entries.size) {
     @post()
     @take_in()
@@ -159,6 +156,7 @@ fn Explorer.expand<n>(edit self) -> Limit? {
 
 fn Explorer.post<n>(edit self) {
   quota = Quota {
+    is_first: @workers.all(worker => worker.expanded == 0),
     states: max((@room.states - @stored_count()) / shard_count, min_batch_states),
     bytes: @tuning.batch_bytes,
 
@@ -194,8 +192,10 @@ fn Explorer.take_in<n>(edit self) {
       }
     })
 
-    for edit outbox in @outboxes { outbox.clear() }
-    swap(edit @outboxes, edit @strays)
+    for i, edit outbox in @outboxes {
+      outbox.clear()
+      @strays[i].move_to(edit outbox)
+    }
   }
 }
 
@@ -249,6 +249,7 @@ simd fn Worker.post<n>(
   quota: Quota,
   edit outbox: Outbox<n>,
 ) {
+  if quota.is_first { @delayed.move_to(edit outbox) }
   var states = 0
   for index in @expanded..frontier.entries.size {
     @expanded = index + 1

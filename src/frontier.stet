@@ -44,9 +44,8 @@ pub inline fn Frontier.bundle<n>(self, index: Int) -> Bundle<n> {
   }
 }
 
-// Makes a bundle of the rows and parents that aren't in one yet, if there are any. Returns how many
-// states it has.
-pub inline fn Frontier.close_bundle<n>(edit self, stem: State<n>) -> Int {
+// Makes a bundle of the rows and parents that aren't in one yet, if there are any.
+pub inline fn Frontier.close_bundle<n>(edit self, stem: State<n>) {
   rows = span(@entries.last()?.rows.end else 0, @rows.size)
   parents = span(@entries.last()?.parents.end else 0, @parents.size)
   var state_count = 0
@@ -54,8 +53,6 @@ pub inline fn Frontier.close_bundle<n>(edit self, stem: State<n>) -> Int {
   if state_count > 0 or parents.start < parents.end {
     @entries.push(Entry { stem, rows, parents, state_count })
   }
-
-  state_count
 }
 
 // The tiles that aren't in a bundle yet.

@@ -30,6 +30,9 @@ pub inline fn Numbering.add<n>(edit self, value: State<n>) -> u32 {
 
 pub inline fn Numbering.prefetch<n>(self, value: State<n>) { @slots.prefetch(@home(value)) }
 
+// The number that a lookup will try first, or -1.
+pub inline fn Numbering.guess<n>(self, value: State<n>) -> Int { Int(@slots[@home(value)]) - 1 }
+
 // The most that a value takes, when the list and the table have both just doubled.
 pub fn bytes_per_value(words: Int) -> Int { 2 * 8 * words + 4 * 4 }
 

@@ -95,12 +95,34 @@ pub fn Outbox.post_stray<n>(edit self, stem: State<n>, acks: CargoId, miss: Miss
   parcel.data.end += 1
 }
 
+pub inline fn Outbox.prefetch<n>(self, parcel: Parcel<n>) {
+  @rows.prefetch(parcel.rows.start)
+  @data.prefetch(parcel.data.start)
+  @changes.prefetch(parcel.changes.start)
+}
+
+// Moves everything to an empty outbox. A swap would leave both as large as the larger.
+pub fn Outbox.move_to<n>(edit self, edit other: Outbox<n>) {
+  require other.parcel_count == 0
+
+  if @parcel_count == 0 { return }
+  for i, parcels in @by_shard { other.by_shard[i].extend(parcels) }
+  other.rows.extend(@rows)
+  other.data.extend(@data)
+  other.changes.extend(@changes)
+  other.ack_misses = @ack_misses.take()
+  other.data_misses = @data_misses.take()
+  other.parcel_count = @parcel_count
+  other.change_count = @change_count
+  @clear()
+}
+
 // This has to come between the posting and the taking in.
 pub fn Outbox.seal<n>(edit self, edit catalogs: Catalogs) {
   catalogs.acks.learn(@ack_misses, (at, id) => { @rows[at].acks = id })
   catalogs.data.learn(@data_misses, (at, id) => { @data[at] = id })
   @ack_misses.clear()
-  @data_misses.clear()
+  @data_misses = []
 }
 
 // It has to be sealed first.

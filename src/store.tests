@@ -1,6 +1,6 @@
-import ./catalog { Packet, empty_cargo }
+import ./catalog { CargoId, Catalogs, Change, Packet, empty_cargo }
 import ./design { Design }
-import ./frontier { Parent }
+import ./frontier { Parent, span }
 import ./layout { Layout }
 import ./mover { Move }
 import ./selection { Run, Selection }

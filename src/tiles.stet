@@ -88,8 +88,8 @@ pub fn Chains.new() -> Chains { Chains {} }
 
 pub fn Chains.bytes(self) -> Int { @links.size * (8 + tile_size / 8) }
 
-pub inline fn Chains.prefetch(self) {
-  for i in 0..min(@links.size, 256) { @links.prefetch(i) }
+pub inline fn Chains.prefetch(self, start: Int, end: Int) {
+  for i in start..min(@links.size, end) { @links.prefetch(i) }
 }
 
 // Scratch space that has a row of bits for each of several sets. A row is named by its first word.
@@ -143,6 +143,31 @@ pub simd fn Grid.add_near(edit self, rows: [u32], keys: [u32], table: [u32]) -> 
   keys.size
 }
 
+// The same with two tables, which shares the loop and lets the two updates overlap.
+pub simd fn Grid.add_near_twice(
+  edit self,
+  rows: [u32],
+  keys: [u32],
+  first: [u32],
+  second: [u32],
+) -> Size {
+  require rows.size == keys.size
+
+  hint.no_inline()
+  edit words = @words[..]
+  key_limit = min(first.size, second.size)
+  for i, key in keys {
+    if key >= key_limit { return i }
+    (a, b) = (first[key], second[key])
+    if a | b >= near_size { return i }
+    row = Int(rows[i])
+    words[row + a / word_size] |= bit_of(a)
+    words[row + b / word_size] |= bit_of(b)
+  }
+
+  keys.size
+}
+
 // Empties the row into the set `seen`, and appends the set of those that are new to `fresh`.
 pub inline fn Grid.drain(
   edit self,
@@ -162,8 +187,10 @@ pub inline fn Grid.drain(
       both[k] |= added[k]
     }
 
+    // Taking an empty tile back is quicker than a branch.
     link.tile.bits = both
-    if not is_clear(added) { fresh.push(Tile { index, bits: added }) }
+    fresh.push(Tile { index, bits: added })
+    fresh.truncate(fresh.size - Int(is_clear(added)))
     rest = link.rest
   }
 
@@ -203,9 +230,12 @@ inline fn save(edit words: [u32], row: u32, index: u32, bits: Bits) {
 }
 
 inline fn is_clear(bits: Bits) -> Bool {
-  var any_bit: u32 = 0
-  for k in 0..tile_words { any_bit |= bits[k] }
-  any_bit == 0
+  var clear_words: u32 = 0
+  for k in 0..tile_words {
+    clear_words |= if bits[k] == 0 { u32(1) << k } else { 0 }
+  }
+
+  clear_words == (1 << tile_words) - 1
 }
 
 inline fn word_of(number: u32) -> u32 { number % tile_size / word_size }

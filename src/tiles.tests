@@ -35,16 +35,26 @@ test "a grid finds just the members that weren't seen" (rounds: List<Round>) {
   }
 }
 
-test "adding through a table stops at a key that it lacks, and at a far member" {
+test "adding through a table stops at a key that it lacks, and at a far member" (is_twice: Bool) {
   var grid = Grid.new(1000, 64), chains = Chains.new()
   grid.make_rows(2)
   second = grid.row_words
   table: List<u32> = [7, 999, near_size]
-  expect grid.add_near([0, second, 0, 0], [0, 1, each(2, 3), 1], table) == 2
-  for (row, member) in [(u32(0), u32(7)), (second, u32(999))] {
+  other: List<u32> = [8, 300, 5, 5]
+  rows: List<u32> = [0, second, 0, 0]
+  keys: List<u32> = [0, 1, each(2, 3), 1]
+  added = if is_twice {
+    grid.add_near_twice(rows, keys, other, table)
+  } else {
+    grid.add_near(rows, keys, table)
+  }
+
+  expect added == 2
+  for i, row in rows[..2] {
     var seen = u32(0), fresh = List<Tile>()
     grid.drain(row, edit chains, edit seen, edit fresh)
-    expect members(fresh) == [member]
+    expect members(fresh)
+      == if is_twice { [table[i], other[i]].sorted() } else { [table[i]].sorted() }
   }
 }
 
