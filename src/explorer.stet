@@ -10,7 +10,7 @@ import ./design { Step }
 import ./frontier { BundleId, Frontier, Parent }
 import ./intake { Mail }
 import ./layout { Layout }
-import ./mover { Mover }
+import ./mover { Mover, has_dead_end, may_go_wrong }
 import ./moves { OutOfReach }
 import ./outbox { Outbox, shard_count, shard_of }
 import ./packed { State }
@@ -18,9 +18,6 @@ import ./shortcut
 import ./store { Shard }
 import ./tracer
 import ./tuning { Tuning }
-
-// A batch may expand this many states in each shard, even if there's no room for so many more.
-const min_batch_states = 1 << 14
 
 // A level with fewer rows than this is done sooner by one thread than it's shared out.
 const min_parallel_rows = 400
@@ -38,7 +35,6 @@ pub data Exploration { stop: Stop, dead_end: List<Step>?, depth: Int, state_coun
 // One shard's work on its share of a level.
 type Worker<n> {
   shard: u8,
-  mover: Mover = Mover.new(),
   wrong_deliveries: List<BundleId> = [],
   dead_ends: List<BundleId> = [],
   allows_shortcut: Bool = true,  // Whether all of its levels so far have.
@@ -46,8 +42,8 @@ type Worker<n> {
   delayed: Outbox<n>,  // The moves that take two steps, and so lead to the level after next.
 }
 
-// How much a shard may expand in a batch.
-data Quota { states: Int, bytes: Int, bytes_per_change: Int, is_first: Bool }
+// How much may be expanded in a batch, in a level that has this many states.
+data Quota { level_states: Int, states: Int, bytes: Int, bytes_per_change: Int, is_first: Bool }
 
 type Explorer<n> {
   room: Room,
@@ -155,10 +151,14 @@ fn Explorer.expand<n>(edit self) -> Limit? {
 }
 
 fn Explorer.post<n>(edit self) {
+  level_states = @level.sum(frontier => frontier.state_count)
   quota = Quota {
     is_first: @workers.all(worker => worker.expanded == 0),
-    states: max((@room.states - @stored_count()) / shard_count, min_batch_states),
+    level_states,
     bytes: @tuning.batch_bytes,
+
+    // Near the limit, a part of the level may be enough to show that the next one doesn't fit.
+    states: max(@room.states - @stored_count(), level_states / 8),
 
     // A change only takes memory if it makes a stray, which is rare when many states share a cargo.
     bytes_per_change: min(1024 * @catalogs.data.id_limit() / @stored_count(), 64),
@@ -233,9 +233,10 @@ simd fn Worker.inspect<n>(edit self, frontier: Frontier<n>, catalogs: Catalogs) 
     bundle = frontier.bundle(index)
     if bundle.rows.is_empty() { continue }
     if not shortcut.is_sound_at(catalogs.layout, bundle.stem) { @allows_shortcut = false }
-    if mover.has_dead_end(catalogs, bundle) { @dead_ends.push(id) }
-    if not mover.may_go_wrong(catalogs, bundle.stem) { continue }
-    @mover.each_move(catalogs, bundle, (move, _) => {
+    if has_dead_end(catalogs, bundle) { @dead_ends.push(id) }
+    if not may_go_wrong(catalogs, bundle.stem) { continue }
+    var mover = Mover.new()
+    mover.each_move(catalogs, bundle, (move, _) => {
       if move.action is :wrong_delivery { @wrong_deliveries.push(id) }
     })
   }
@@ -250,12 +251,18 @@ simd fn Worker.post<n>(
   edit outbox: Outbox<n>,
 ) {
   if quota.is_first { @delayed.move_to(edit outbox) }
-  var states = 0
+  if @expanded == frontier.entries.size { return }
+
+  // Each shard does the same part of its own work, so that they all finish in the same batch.
+  share = F64(frontier.state_count) / F64(quota.level_states)
+  most_states = F64(quota.states) * share
+  most_bytes = F64(quota.bytes) * max(share, 1.0 / F64(shard_count))
+  var states = 0, mover = Mover.new()
   for index in @expanded..frontier.entries.size {
     @expanded = index + 1
     bundle = frontier.bundle(index)
     if bundle.rows.is_empty() { continue }
-    @mover.each_move(catalogs, bundle, (move, from) => {
+    mover.each_move(catalogs, bundle, (move, from) => {
       if move.action is :wrong_delivery { panic("the inspection missed a wrong delivery") }
       if move.action is :idle_ack { return }
       is_delayed = move.action is :send_and_lose
@@ -268,6 +275,6 @@ simd fn Worker.post<n>(
 
     states += frontier.entries[index].state_count
     bytes = outbox.bytes() + outbox.change_count * quota.bytes_per_change
-    if states >= quota.states or bytes >= quota.bytes { return }
+    if F64(states) >= most_states or F64(bytes) >= most_bytes { return }
   }
 }

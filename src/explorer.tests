@@ -34,7 +34,7 @@ fn plain_answer(design: Design, max_states: Int) -> Answer {
 fn cramped(edit rng: random.Rng) -> Tuning {
   Tuning {
     keeps_levels: rng.below(2) == 0,
-    batch_bytes: rng.below(1000),
+    batch_bytes: rng.below(5000),
     bundle_tiles: rng.below(6),
     grid_words: rng.below(40),
     table_cells: rng.below(600),

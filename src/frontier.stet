@@ -32,6 +32,7 @@ pub data Frontier<n> {
   rows: List<Row> = [],
   tiles: List<Tile> = [],
   parents: List<Parent> = [],
+  state_count: Int = 0,
   takes_shortcut: Bool = false,  // See shortcut.stet.
 }
 
@@ -50,6 +51,7 @@ pub inline fn Frontier.close_bundle<n>(edit self, stem: State<n>) {
   parents = span(@entries.last()?.parents.end else 0, @parents.size)
   var state_count = 0
   for tile in @open_tiles() { state_count += tile.count() }
+  @state_count += state_count
   if state_count > 0 or parents.start < parents.end {
     @entries.push(Entry { stem, rows, parents, state_count })
   }
@@ -65,7 +67,7 @@ pub fn Frontier.clear<n>(edit self) {
   @rows.clear()
   @tiles.clear()
   @parents.clear()
-  @takes_shortcut = false
+  @state_count = 0
 }
 
 // The most that it takes, when its lists have just doubled.

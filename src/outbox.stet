@@ -6,7 +6,7 @@ import ./mover { Move }
 import ./selection { Selection }
 import ./packed { State }
 
-const shard_bits = 6
+const shard_bits = 5
 pub const shard_count = 1 << shard_bits
 
 // What a parcel's spans are of.

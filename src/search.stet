@@ -3,7 +3,6 @@
 import ./design { Design, Step, may_restart }
 import ./explorer { Exploration, Limit, Room }
 import ./layout { Layout, max_stem_words, max_words }
-import ./outbox { shard_count }
 import ./story { Story }
 import ./tuning { Tuning }
 
@@ -45,7 +44,7 @@ pub fn search(design: Design, room: Room) -> Findings {
 fn explore(layout: Layout, room: Room) -> Exploration {
   // With little room the batches are smaller, so that what they post takes a small part of it.
   var tuning = Tuning { keeps_levels: is_likely_flawed(layout.design) }
-  tuning.batch_bytes = min(tuning.batch_bytes, room.bytes / (16 * shard_count))
+  tuning.batch_bytes = min(tuning.batch_bytes, room.bytes / 16)
   match layout.stem_words {
     1 => explorer.explore<1>(layout, room, tuning)
     2 => explorer.explore<2>(layout, room, tuning)

@@ -34,7 +34,7 @@ pub simd fn Shard.take_in<n>(
   (deliveries, touched) = @collect(mail.outboxes)
   if touched.is_empty() { return }
 
-  first_new = next.entries.size
+  count_before = next.state_count
   var intake = Intake.new(mail.catalogs, tuning), parcels = List<Parcel<n>>()
   for i, number in touched {
     if touched.get(i + 4) is some(later) { @groups.prefetch(later) }
@@ -55,7 +55,7 @@ pub simd fn Shard.take_in<n>(
     @bytes += group.bytes()
   }
 
-  @state_count += next.entries[first_new..].sum(entry => entry.state_count)
+  @state_count += next.state_count - count_before
 }
 
 // Returns its deliveries, and the numbers of their stems. What they refer to was written by other
