@@ -2,6 +2,7 @@
 //
 // Looks for a packet story in which a sliding-window protocol delivers wrong data or gets stuck.
 import cli
+import cores
 import io
 import runtime
 import system
@@ -25,6 +26,7 @@ fn main() -> u8 {
   design = options.design()
   if options.replay is some(words) { return replay(design, words) }
 
+  cores.use_huge_pages()
   findings = search.search(design, Room { states: options.max_states, bytes: memory_for_states() })
   finish(exit_for(findings.verdict()), report.of_search(design, findings))
 }
