@@ -48,28 +48,40 @@ pub fn Catalogs.new(layout: Layout, table_room: Int) -> Catalogs {
   }
 }
 
+// A spot has 32 bits. They only run short once a catalog takes over 60 GB.
+pub fn Catalogs.are_nearly_full(self) -> Bool {
+  max(@data.arriving.size, @acks.arriving.size) > unknown / 8 * 7
+}
+
 pub type Catalog {
-  pub readonly packets: List<Packet> = [],  // Each one that can arrive from some cargo.
-  pub readonly all: Bitmap = Bitmap.new(),
-  pub readonly full: Bitmap = Bitmap.new(),
+  // Each packet that can arrive from some cargo. Whether any of those draws no ack, and whether any
+  // has the number that's expected but the wrong block.
+  pub readonly packets: List<Packet> = [],
   pub readonly has_unanswered: Bool = false,
   pub readonly has_impostor: Bool = false,
-  pub readonly with_room: Bitmap = Bitmap.new(),        // The cargoes that don't fill the wire.
+
+  // Sets of cargoes.
+  pub readonly all: Bitmap = Bitmap.new(),
+  pub readonly full: Bitmap = Bitmap.new(),
+  pub readonly with_room: Bitmap = Bitmap.new(),
   pub readonly with_unanswered: Bitmap = Bitmap.new(),  // Those with an arrival that draws no ack.
-  pub readonly just_answered: Bitmap = Bitmap.new(),    // Those that an answer could result in.
-  pub readonly restartable: Bitmap = Bitmap.new(),      // Those that don't hold up a handshake.
+  pub readonly just_answered: Bitmap = Bitmap.new(),  // Those that an answer could result in.
+  pub readonly restartable: Bitmap = Bitmap.new(),  // Those that don't hold up a handshake.
+  pushed: List<Bitmap> = [],  // For each push, those of two or more packets that it can make.
+
   design: Design,
   queue: Queue,
   overtake_limit: Int,
   place_bits: PlaceBits,
+
   cargoes: Numbering<cargo_words> = Numbering<cargo_words>.new(),
   ids: List<CargoId> = [],              // For each number in `cargoes`, its id.
   numbers: List<u32> = [],              // For each id that's in use, its number in `cargoes`.
   next_ids: Map<Int, CargoId> = Map(),  // For each kind of cargo, where its latest tile has got to.
+
   packet_indexes: Map<Packet, u32> = Map(),
-  arriving: List<u32> = [],  // For each spot, its index in `packets` if it can arrive.
+  arriving: List<u32> = [],      // For each spot, its index in `packets` if it can arrive.
   tables: List<List<u32>> = [],  // For each change and spot, the id of the result.
-  pushed: List<Bitmap> = [],  // For each push, the cargoes of two or more packets that it can make.
   table_room: Int,
   table_cells: Int = 0,
 }

@@ -144,7 +144,7 @@ fn Explorer.expand<n>(edit self) -> Limit? {
     @post()
     @take_in()
     if @stored_count() > @room.states { return Limit.states }
-    if @stored_bytes() > @room.bytes { return Limit.memory }
+    if @stored_bytes() > @room.bytes or @catalogs.are_nearly_full() { return Limit.memory }
   }
 
   none
@@ -222,7 +222,8 @@ fn Explorer.stored_count<n>(self) -> Int { @shards.sum(shard => shard.state_coun
 fn Explorer.stored_bytes<n>(self) -> Int {
   seen = @catalogs.data.bytes() + @catalogs.acks.bytes() + @shards.sum(shard => shard.bytes)
   levels = @level.sum(frontier => frontier.bytes()) + @next.sum(frontier => frontier.bytes())
-  seen + @earlier_bytes + levels + @workers.sum(worker => 2 * worker.delayed.bytes())
+  mail = 4 * @tuning.batch_bytes + @workers.sum(worker => 4 * worker.delayed.bytes())
+  seen + @earlier_bytes + levels + mail
 }
 
 // Notes the bundles that have a flaw, and fails if any has a move that's out of reach.

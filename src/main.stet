@@ -13,6 +13,9 @@ import ./report
 import ./search { Verdict }
 import ./story
 
+// Huge pages are quicker, but take more memory.
+const min_bytes_for_huge_pages = 1 << 30
+
 table Exit    | code: u8 {
   no_flaw     | 0
   flaw        | 1
@@ -26,8 +29,9 @@ fn main() -> u8 {
   design = options.design()
   if options.replay is some(words) { return replay(design, words) }
 
-  cores.use_huge_pages()
-  findings = search.search(design, Room { states: options.max_states, bytes: memory_for_states() })
+  bytes = memory_for_states()
+  if bytes >= min_bytes_for_huge_pages { cores.use_huge_pages() }
+  findings = search.search(design, Room { states: options.max_states, bytes })
   finish(exit_for(findings.verdict()), report.of_search(design, findings))
 }
 

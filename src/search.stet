@@ -1,12 +1,12 @@
 // Runs a search in as few words as it can, and replays what it finds on the plain link. So a fault
 // in the fast code can't put a false story in front of anyone.
-import ./design { Design, Step, may_restart }
+import ./design { Design, Step }
 import ./explorer { Exploration, Limit, Room }
 import ./layout { Layout, max_stem_words, max_words }
 import ./story { Story }
 import ./tuning { Tuning }
 
-// A bundle's id can tell this many apart.
+// The explorer counts bundles, rows and tiles in 32 bits.
 pub const most_states = 2_000_000_000
 
 // The sizes of state that a search tries.
@@ -42,31 +42,11 @@ pub fn search(design: Design, room: Room) -> Findings {
 }
 
 fn explore(layout: Layout, room: Room) -> Exploration {
-  // With little room the batches are smaller, so that what they post takes a small part of it.
-  var tuning = Tuning { keeps_levels: is_likely_flawed(layout.design) }
-  tuning.batch_bytes = min(tuning.batch_bytes, room.bytes / 16)
+  tuning = Tuning.suited_to(layout.design, room.bytes)
   match layout.stem_words {
     1 => explorer.explore<1>(layout, room, tuning)
     2 => explorer.explore<2>(layout, room, tuning)
     else => explorer.explore<max_stem_words>(layout, room, tuning)
-  }
-}
-
-// A guess from the textbook rules. A wrong one only costs time or memory.
-fn is_likely_flawed(design: Design) -> Bool {
-  overtakes = match design.wire.reordering {
-    :in_order => 0
-    :up_to(limit) => limit
-    :unlimited => return true
-  }
-
-  is_selective = design.acks is :selective
-  behind = max(design.receive_window, if is_selective { design.send_window } else { 0 })
-  if design.numbers < design.send_window + behind + overtakes { return true }
-  design.restarts is not :neither and match design.recovery {
-    :resume => is_selective and may_restart(design.restarts, :receiver)
-    :zero => true
-    :handshake => overtakes > 0
   }
 }
 

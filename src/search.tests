@@ -60,6 +60,14 @@ test "running out of states or memory is unfinished, and never safe" {
   expect cramped.verdict() is :unfinished and cramped.ending is :unfinished(:memory)
 }
 
+test "little memory changes nothing, as long as the states fit" {
+  design = Design { numbers: each(6, 7), send_window: 4, receive_window: 3, wire: lossy }
+  roomy = search(design, ample)
+  tight = search(design, Room { ..ample, bytes: 1 << 20 })
+  expect (tight.verdict(), tight.depth, tight.state_count)
+    == (roomy.verdict(), roomy.depth, roomy.state_count)
+}
+
 test "a search starts again in more words when the sender gets out of reach" {
   set_time_limit(120s)
   rules = wire.Rules { capacity: 3, reordering: :up_to(8) }

@@ -1,4 +1,5 @@
 // How a search goes about its work. These affect its time and memory, and nothing that it finds.
+import ./design { Design, may_restart }
 
 pub data Tuning {
   // It takes every level to trace a flaw's story. A search that doesn't keep them is quicker and
@@ -8,4 +9,34 @@ pub data Tuning {
   bundle_tiles: Int = 1024,     // A larger bundle is split, so that a batch can end within it.
   grid_words: Int = 1 << 17,    // A grid should fit in a core's own cache.
   table_cells: Int = 1 << 22,   // A catalog that has this many works other results out each time.
+}
+
+// With little memory everything is smaller, so that most of it is left for the states.
+pub fn Tuning.suited_to(design: Design, bytes: Int) -> Tuning {
+  usual = Tuning {}
+  Tuning {
+    keeps_levels: is_likely_flawed(design),
+    batch_bytes: min(usual.batch_bytes, bytes / 32),
+    bundle_tiles: min(usual.bundle_tiles, bytes >> 18),
+    grid_words: min(usual.grid_words, bytes >> 10),
+    table_cells: min(usual.table_cells, bytes >> 7),
+  }
+}
+
+// A guess from the textbook rules. A wrong one only costs time or memory.
+fn is_likely_flawed(design: Design) -> Bool {
+  overtakes = match design.wire.reordering {
+    :in_order => 0
+    :up_to(limit) => limit
+    :unlimited => return true
+  }
+
+  is_selective = design.acks is :selective
+  behind = max(design.receive_window, if is_selective { design.send_window } else { 0 })
+  if design.numbers < design.send_window + behind + overtakes { return true }
+  design.restarts is not :neither and match design.recovery {
+    :resume => is_selective and may_restart(design.restarts, :receiver)
+    :zero => true
+    :handshake => overtakes > 0
+  }
 }
