@@ -50,7 +50,7 @@ pub fn Catalogs.new(layout: Layout, table_room: Int) -> Catalogs {
 
 // A spot has 32 bits. They only run short once a catalog takes over 60 GB.
 pub fn Catalogs.are_nearly_full(self) -> Bool {
-  max(@data.arriving.size, @acks.arriving.size) > unknown / 8 * 7
+  max(@data.spot_limit(), @acks.spot_limit()) > unknown / 8 * 7
 }
 
 pub type Catalog {
@@ -79,9 +79,10 @@ pub type Catalog {
   numbers: List<u32> = [],              // For each id that's in use, its number in `cargoes`.
   next_ids: Map<Int, CargoId> = Map(),  // For each kind of cargo, where its latest tile has got to.
 
-  packet_indexes: Map<Packet, u32> = Map(),
-  arriving: List<u32> = [],      // For each spot, its index in `packets` if it can arrive.
-  tables: List<List<u32>> = [],  // For each change and spot, the id of the result.
+  described: Size = 0,             // How many cargoes are in the sets and in `arriving`.
+  packet_indexes: List<u32> = [],  // For each push, its packet's index in `packets`.
+  arriving: List<u32> = [],        // For each spot, its index in `packets` if it can arrive.
+  tables: List<List<u32>> = [],    // For each change and spot, the id of the result.
   table_room: Int,
   table_cells: Int = 0,
 }
@@ -105,10 +106,12 @@ fn Catalog.new(layout: Layout, queue: Queue, table_room: Int) -> Catalog {
 // Every id is less than this.
 pub fn Catalog.id_limit(self) -> Size { @numbers.size }
 
+fn Catalog.spot_limit(self) -> Size { @id_limit() << @place_bits }
+
 // The most that it takes, when its lists have just doubled.
 pub fn Catalog.bytes(self) -> Int {
   @ids.size * numbering.bytes_per_value(cargo_words)
-    + 8 * (@ids.size + @numbers.size + @arriving.size + @table_cells)
+    + 8 * (@ids.size + @numbers.size + @spot_limit() + @table_cells)
     + 2 * @pushed.sum(bitmap => bitmap.bytes())
 }
 
@@ -147,7 +150,7 @@ pub inline fn Catalog.add_results_of(self, push: Change, tile: Tile) -> Tile {
   if @pushed.get(@table_of(push)) is some(results) { tile.joined(results) } else { tile }
 }
 
-pub fn Catalog.miss(self, change: Change, spot: Spot, at: Size) -> Miss {
+pub simd fn Catalog.miss(self, change: Change, spot: Spot, at: Size) -> Miss {
   hint.no_inline()
   Miss { at: u32(at), change, spot, cargo: @changed(change, spot) }
 }
@@ -171,11 +174,11 @@ pub inline fn Catalog.find_result(self, change: Change, spot: Spot) -> CargoId? 
   @find(@changed(change, spot))
 }
 
-// Adds the cargoes that were missed, and tells each miss's `at` and id.
+// Gives ids to the cargoes that were missed, and tells each miss's `at` and id.
 pub simd fn Catalog.learn(edit self, misses: [Miss], tell: fn(u32, CargoId)) {
   for i, miss in misses {
     @prefetch_ahead(misses, i)
-    id = @add(miss.cargo)
+    id = @id_of(miss.cargo)
     tell(miss.at, id)
     if not @has_room_for(miss) { continue }
     index = @table_of(miss.change)
@@ -192,16 +195,30 @@ pub fn Catalog.has_room_for(self, miss: Miss) -> Bool {
   more_cells <= 0 or @table_cells + more_cells + @table_of(miss.change) <= @table_room
 }
 
-// Returns the cargo's id, whether or not it's new.
-pub inline fn Catalog.add(edit self, cargo: Cargo) -> CargoId {
+// Returns the cargo's id, and leaves it ready to make moves from.
+pub fn Catalog.add(edit self, cargo: Cargo) -> CargoId {
+  id = @id_of(cargo)
+  @describe_learned()
+  id
+}
+
+// This has to come before any move from a cargo that was learned. It's put off until then, since
+// most of a large catalog is learned for a level that turns out not to fit.
+pub simd fn Catalog.describe_learned(edit self) {
+  @arriving.grow_to(@spot_limit(), unknown)
+  for number in @described..@ids.size { @describe(@ids[number], @cargoes.values[number]) }
+  @described = @ids.size
+}
+
+inline fn Catalog.id_of(edit self, cargo: Cargo) -> CargoId {
   number = @cargoes.add(cargo)
-  if number == @ids.size { @describe(@new_id(cargo), cargo) }
+  if number == @ids.size { @give_id(cargo) }
   @ids[number]
 }
 
 // Cargoes of a kind tend to be in the same sets, which take fewer tiles if their ids are close. So
 // after the first tile, each kind is given a tile of ids at a time.
-fn Catalog.new_id(edit self, cargo: Cargo) -> CargoId {
+simd fn Catalog.give_id(edit self, cargo: Cargo) {
   var id = u32(@ids.size)
   if id >= tile_size {
     new_tile = u32(@id_limit().round_up(tile_size))
@@ -211,10 +228,8 @@ fn Catalog.new_id(edit self, cargo: Cargo) -> CargoId {
   }
 
   @numbers.grow_to(id + 1, unknown)
-  @arriving.grow_to(@first_spot(id + 1), unknown)
   @numbers[id] = u32(@ids.size)
   @ids.push(id)
-  id
 }
 
 // Those with room are of one kind, and the others go by how far on their furthest packet is.
@@ -232,16 +247,14 @@ fn Catalog.kind_of(self, cargo: Cargo) -> Int {
   kind
 }
 
-fn Catalog.describe(edit self, id: CargoId, cargo: Cargo) {
+inline fn Catalog.describe(edit self, id: CargoId, cargo: Cargo) {
   count = cargo.get(@queue.count)
   can_overtake = cargo.can_overtake(@queue, @overtake_limit)
   var has_unanswered = false
   for place in 0..if can_overtake { count } else { min(count, 1) } {
     packet = @packet_in(cargo, place)
-    index = @packet_indexes.get_or_insert(packet, u32(@packets.size))
-    if index == @packets.size { @packets.push(packet) }
+    index = @index_of(packet)
     @arriving[@first_spot(id) + place] = index
-    if packet.number == 0 and packet.block != 1 { @has_impostor = true }
     if not @design.answers(packet.number) { has_unanswered = true }
   }
 
@@ -264,6 +277,19 @@ fn Catalog.describe(edit self, id: CargoId, cargo: Cargo) {
   }
 }
 
+// Adds the packet if it's new.
+inline fn Catalog.index_of(edit self, packet: Packet) -> u32 {
+  push = @table_of(:push(packet))
+  if push >= @packet_indexes.size { @packet_indexes.grow_to(push + 1, unknown) }
+  if @packet_indexes[push] == unknown {
+    @packet_indexes[push] = u32(@packets.size)
+    @packets.push(packet)
+    if packet.number == 0 and packet.block != 1 { @has_impostor = true }
+  }
+
+  @packet_indexes[push]
+}
+
 inline fn Catalog.packet_in(self, cargo: Cargo, place: Int) -> Packet {
   Packet {
     number: u8(cargo.lane(@queue.numbers, place)),
@@ -271,7 +297,7 @@ inline fn Catalog.packet_in(self, cargo: Cargo, place: Int) -> Packet {
   }
 }
 
-fn Catalog.changed(self, change: Change, spot: Spot) -> Cargo {
+simd fn Catalog.changed(self, change: Change, spot: Spot) -> Cargo {
   var cargo = @cargoes.values[@numbers[@cargo_at(spot)]]
   count = cargo.get(@queue.count)
   match change {

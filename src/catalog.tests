@@ -43,6 +43,7 @@ test "the tables never change a result, however little room they have" (seed: u6
 
     var told = List<(u32, CargoId)>()
     catalog.learn([catalog.miss(change, spot, 7)], (at, id) => told.push((at, id)))
+    catalog.describe_learned()
     result = catalog.find_result(change, spot) else panic("it was learned")
     expect told == [(7, result)] and catalog.changed(:keep, catalog.first_spot(result)) == wanted
   }

@@ -129,6 +129,8 @@ fn Explorer.trace<n>(self, through: fn(tracer.Levels<n>) -> List<Step>) -> List<
 }
 
 fn Explorer.inspect<n>(edit self) {
+  @catalogs.data.describe_learned()
+  @catalogs.acks.describe_learned()
   @workers.parallel_chunks(@shards_per_job(), (_, edit workers) => {
     for edit worker in workers { worker.inspect(@level[worker.shard], @catalogs) }
   })

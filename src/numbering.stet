@@ -4,6 +4,9 @@ import ./packed { State }
 const empty: u32 = 0
 const initial_slots = 16
 
+// About as many cache misses as a core can have under way.
+const lookahead = 16
+
 // A slot has a value's number plus 1. The count of slots is a power of two, and at most half of
 // them are in use.
 pub type Numbering<n> {
@@ -46,6 +49,7 @@ inline fn Numbering.probe<n>(self, value: State<n>) -> Int {
 fn Numbering.grow<n>(edit self) {
   @slots = List.filled(2 * @slots.size, empty)
   for number, value in @values {
+    if @values.get(number + lookahead) is some(later) { @prefetch(later) }
     var at = @home(value)
     while @slots[at] != empty { at = @after(at) }
     @slots[at] = u32(number + 1)

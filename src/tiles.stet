@@ -25,8 +25,8 @@ pub type Bitmap { tiles: List<Bits> = [] }
 pub fn Bitmap.new() -> Bitmap { Bitmap {} }
 
 // Makes room for the number, whether or not it's a member.
-pub fn Bitmap.put(edit self, number: u32, is_member: Bool) {
-  @tiles.grow_to(number / tile_size + 1, no_bits)
+pub inline fn Bitmap.put(edit self, number: u32, is_member: Bool) {
+  while @tiles.size <= number / tile_size { @tiles.push(no_bits) }
   if is_member {
     @tiles[number / tile_size][word_of(number)] |= bit_of(number)
   }
