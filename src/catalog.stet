@@ -4,8 +4,8 @@
 // Threads only read a catalog. They note what it lacks, and it learns that once they're done.
 import hint
 import ./design { Design, max_window }
+import ./interner { Interner }
 import ./layout { Layout, Queue, cargo_words }
-import ./numbering { Numbering }
 import ./packed { State }
 import ./tiles { Bitmap, Tile, tile_size }
 
@@ -74,7 +74,7 @@ pub type Catalog {
   overtake_limit: Int,
   place_bits: PlaceBits,
 
-  cargoes: Numbering<cargo_words> = Numbering<cargo_words>.new(),
+  cargoes: Interner<cargo_words> = Interner<cargo_words>.new(),
   ids: List<CargoId> = [],              // For each number in `cargoes`, its id.
   numbers: List<u32> = [],              // For each id that's in use, its number in `cargoes`.
   next_ids: Map<Int, CargoId> = Map(),  // For each kind of cargo, where its latest tile has got to.
@@ -110,7 +110,7 @@ fn Catalog.spot_limit(self) -> Size { @id_limit() << @place_bits }
 
 // The most that it takes, when its lists have just doubled.
 pub fn Catalog.bytes(self) -> Int {
-  @ids.size * numbering.bytes_per_value(cargo_words)
+  @ids.size * interner.bytes_per_value(cargo_words)
     + 8 * (@ids.size + @numbers.size + @spot_limit() + @table_cells)
     + 2 * @pushed.sum(bitmap => bitmap.bytes())
 }
@@ -238,10 +238,8 @@ fn Catalog.kind_of(self, cargo: Cargo) -> Int {
   if cargo.get(@queue.count) < @design.wire.capacity or @queue.blocks.width == 0 { return kind }
   for place in 0..@design.wire.capacity {
     packet = @packet_in(cargo, place)
-    kind = max(
-      kind,
-      if packet.block > 0 { @design.numbers + packet.block } else { 1 + Int(packet.number) },
-    )
+    position = if packet.block > 0 { @design.numbers + packet.block } else { Int(packet.number) }
+    kind = max(kind, 1 + position)
   }
 
   kind

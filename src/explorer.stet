@@ -19,7 +19,7 @@ import ./store { Shard }
 import ./tracer
 import ./tuning { Tuning }
 
-// A level with fewer rows than this is done sooner by one thread than it's shared out.
+// A level with fewer rows than this is quicker on one thread. Four tiles count as a row more.
 const min_parallel_rows = 400
 
 pub data Room { states: Int, bytes: Int }
@@ -212,11 +212,8 @@ fn Explorer.begin_next_level<n>(edit self) {
 }
 
 fn Explorer.shards_per_job<n>(self) -> Size {
-  if @level.sum(frontier => frontier.rows.size + frontier.tiles.size / 4) < min_parallel_rows {
-    shard_count
-  } else {
-    1
-  }
+  work = @level.sum(frontier => frontier.rows.size + frontier.tiles.size / 4)
+  if work < min_parallel_rows { shard_count } else { 1 }
 }
 
 fn Explorer.stored_count<n>(self) -> Int { @shards.sum(shard => shard.state_count) }

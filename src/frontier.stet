@@ -13,6 +13,7 @@ pub inline fn span(start: Size, end: Size) -> Span { Span { start: u32(start), e
 
 pub inline fn Span.of<T>(self, items: [T]) -> [T] { items[@start..@end] }
 
+// In a frontier, `data` is a span of its tiles.
 pub data Row { acks: CargoId, data: Span }
 
 // `tiles` has those of other bundles too.
@@ -24,6 +25,7 @@ pub data BundleId { shard: u8, index: u32 }
 // A bundle that has a move to another, which is one level on, or two if the move takes two steps.
 pub data Parent { index: u32, shard: u8, levels_back: u8 }
 
+// A bundle as it's stored.
 pub data Entry<n> { stem: State<n>, rows: Span, parents: Span, state_count: Int }
 
 // A stem may have several bundles, and a bundle that only keeps some parents has no rows.

@@ -8,7 +8,7 @@ import ./catalog { CargoId, Catalog, Catalogs, Change, Miss, Spot, unknown }
 import ./frontier { Frontier, Row, Span, span }
 import ./outbox { Outbox, Parcel }
 import ./packed { State }
-import ./tiles { Chains, Grid }
+import ./tiles { Chains, Grid, Tile }
 import ./tuning { Tuning }
 
 // How many items ahead a loop fetches.
@@ -16,6 +16,9 @@ const lookahead = 8
 
 // This many of a group's tiles are fetched during the group before it.
 const early_tiles = 64
+
+// No more of them than this would stay in the cache.
+const cached_tiles = 1 << 14
 
 // Rows are written out for this many spots at a time.
 const lanes = 16
@@ -80,7 +83,7 @@ pub inline fn Intake.take_in<n>(
 
     // If much of the group will be read, it's quicker to fetch it all in order.
     if i == 0 and 4 * Int(@slot_count) > group.rows.size {
-      group.chains.prefetch(early_tiles, 1 << 14)
+      group.chains.prefetch(early_tiles, cached_tiles)
     }
 
     @drain(stem, edit group, edit next)
@@ -158,7 +161,7 @@ inline fn Intake.add<n>(edit self, mail: Mail<n>, parcel: Parcel<n>) {
   }
 }
 
-simd fn Intake.add_tiles(edit self, rows: [Row], tiles: [tiles.Tile]) {
+simd fn Intake.add_tiles(edit self, rows: [Row], tiles: [Tile]) {
   hint.no_inline()
   for i, row in rows {
     if rows.get(i + lookahead) is some(later) {

@@ -5,14 +5,14 @@
 // to there keeps a story's length and its ending, and adds no fault, since a packet can only get in
 // the others' way. (One that was duplicated first could have just arrived, in fewer steps.) And no
 // shortest story loses a resend.
-import ./catalog { Catalog, Catalogs, Change, Packet, Spot, empty_cargo }
+import ./catalog { Catalogs, Change, Spot, empty_cargo }
 import ./design { End, Step, may_restart }
-import ./frontier { Bundle, Span, span }
+import ./frontier { Bundle }
+import ./layout { Layout }
 import ./moves
 import ./packed { State }
 import ./selection { Selection, Selector }
 import ./shortcut { Skipped }
-import ./tiles { Bitmap }
 import ./wire { Fate }
 
 pub type Action =
@@ -45,6 +45,7 @@ pub inline fn Mover.each_move<n>(
   bundle: Bundle<n>,
   visit: fn(Move<n>, Selection),
 ) {
+  @list_resends(catalogs.layout, bundle.stem)
   @each_send(catalogs, bundle, visit)
   @each_data_arrival(catalogs, bundle, visit)
   @each_ack_arrival(catalogs, bundle, visit)
@@ -99,38 +100,39 @@ pub fn Move.steps<n>(
   (step, none)
 }
 
+inline fn Mover.list_resends<n>(edit self, layout: Layout, stem: State<n>) {
+  @resends.clear()
+  var waiting = moves.waiting(layout, stem)
+  while waiting != 0 {
+    @resends.push(:push(moves.packet_at(layout, stem, waiting.trailing_zeros())))
+    waiting &= waiting - 1
+  }
+}
+
 inline fn Mover.each_send<n>(
   edit self,
   catalogs: Catalogs,
   bundle: Bundle<n>,
   visit: fn(Move<n>, Selection),
 ) {
-  @resends.clear()
   @selector.select_rows(catalogs.acks, bundle.rows, catalogs.acks.all)
   @selector.select_states(catalogs.data, bundle.tiles, tile => tile.within(catalogs.data.with_room))
-  if @selector.selection().runs.is_empty() { return }
+  from = @selector.selection()
+  if from.runs.is_empty() { return }
 
   layout = catalogs.layout
-  var stem = copy bundle.stem, waiting = moves.waiting(layout, stem)
-  while waiting != 0 {
-    @resends.push(:push(moves.packet_at(layout, stem, waiting.trailing_zeros())))
-    waiting &= waiting - 1
-  }
-
+  var stem = copy bundle.stem
   if @resends.size > 0 {
-    visit(Move { action: :resend, stem, acks: :keep, data: @resends }, @selector.selection())
+    visit(Move { action: :resend, stem, acks: :keep, data: @resends }, from)
   }
 
   sent = stem.get(layout.sent)
   if sent == layout.design.send_window { return }
   pushed = [Change.push(moves.packet_at(layout, stem, sent))]
   stem.set(layout.sent, sent + 1)
-  visit(Move { action: :send, stem, acks: :keep, data: pushed }, @selector.selection())
+  visit(Move { action: :send, stem, acks: :keep, data: pushed }, from)
   if layout.design.wire.loss {
-    visit(
-      Move { action: :send_and_lose, stem, acks: :keep, data: [Change.keep] },
-      @selector.selection(),
-    )
+    visit(Move { action: :send_and_lose, stem, acks: :keep, data: [Change.keep] }, from)
   }
 }
 
@@ -150,6 +152,8 @@ inline fn Mover.each_data_arrival<n>(
   }
 
   @each_selected_arrival(catalogs, bundle, true, visit)
+
+  // While the ack wire is full, a packet can only arrive if it draws no ack.
   if not data.has_unanswered { return }
   @selector.select_rows(catalogs.acks, bundle.rows, catalogs.acks.full)
   @selector.select_states(data, bundle.tiles, tile => tile.within(data.with_unanswered))
@@ -172,14 +176,11 @@ inline fn Mover.each_selected_arrival<n>(
     response = moves.receive(catalogs.layout, edit stem, packet.number, packet.block)
     delivered = u8(response.delivered)
     fates = [Change.arrive(false, delivered), Change.arrive(true, delivered)]
+    answer = Change.answer(u8(response.ack), delivered)
     move = Move {
       action: if response.is_wrong { :wrong_delivery } else { :data_arrival },
       stem,
-      acks: if design.answers(packet.number) {
-        :answer(u8(response.ack), delivered)
-      } else {
-        :keep
-      },
+      acks: if design.answers(packet.number) { answer } else { :keep },
       data: fates[..1 + Int(design.wire.duplication)],
     }
 
@@ -197,8 +198,9 @@ inline fn Mover.each_ack_arrival<n>(
   @selector.sort_rows(catalogs.acks, bundle.rows)
   for index in @selector.piles_in_use {
     var stem = copy bundle.stem
-    moves.acknowledge(catalogs.layout, edit stem, catalogs.acks.packets[index / 2].number)
-    is_idle = stem == bundle.stem and (index % 2 == 0 or rules.reordering is :unlimited)
+    (ack, is_oldest) = (catalogs.acks.packets[index / 2], index % 2 == 0)
+    moves.acknowledge(catalogs.layout, edit stem, ack.number)
+    is_idle = stem == bundle.stem and (is_oldest or rules.reordering is :unlimited)
     for copies in 0..=Int(rules.duplication and not is_idle) {
       fate: Fate = if copies > 0 { :duplicated } else { :arrives }
       action: Action = if is_idle and rules.loss { :idle_ack } else { :ack_arrival(fate) }

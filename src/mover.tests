@@ -1,8 +1,8 @@
 import random
-import ./catalog { CargoId, Miss }
+import ./catalog { CargoId, Catalog }
 import ./design { Design }
-import ./frontier { Row }
-import ./layout { Layout, Queue }
+import ./frontier { Row, span }
+import ./layout { Queue }
 import ./link { Link }
 import ./plain
 import ./sets { just, members }

@@ -1,21 +1,21 @@
 // The moves that one shard has made, on their way to the shards that their stems belong to.
 import hint
-import ./catalog { CargoId, Catalog, Catalogs, Change, Miss, Spot, unknown }
+import ./catalog { CargoId, Catalog, Catalogs, Change, Miss, unknown }
 import ./frontier { Parent, Row, Span, span }
 import ./mover { Move }
-import ./selection { Selection }
 import ./packed { State }
+import ./selection { Selection }
 
 const shard_bits = 5
 pub const shard_count = 1 << shard_bits
 
-// What a parcel's spans are of.
+// What a parcel's rows have spans of.
 pub type Contents =
   | tiles  // The tiles of its sender's frontier.
   | spots  // Its part of `data`, to each of which each of its changes has still to be made.
   | ids    // Its part of `data`.
 
-// States that have the same stem.
+// States that have the same stem. The spans are of its outbox's lists.
 pub data Parcel<n> {
   stem: State<n>,
   parent: Parent,
@@ -141,5 +141,5 @@ pub inline fn Outbox.bytes<n>(self) -> Int {
   @parcel_count * (8 * n + 40) + list_bytes + @ack_misses.size * catalog.bytes_per_miss
 }
 
-// This takes the hash's top bits, and a numbering takes the bottom ones.
+// This takes the hash's top bits, and an interner takes the bottom ones.
 pub inline fn shard_of<n>(stem: State<n>) -> Int { Int(stem.hash() >> (64 - shard_bits)) }

@@ -3,7 +3,7 @@
 // These loops run for every state, on data that no processor could predict. So they store each item
 // whether or not it's wanted, and then count it or not, which takes no branch.
 import hint
-import ./catalog { Catalog, Catalogs, Spot }
+import ./catalog { Catalog, Spot }
 import ./frontier { Row, Span, span }
 import ./tiles { Bitmap, Tile, Word }
 

@@ -2,7 +2,7 @@
 // so each shard can be filled by one thread without a lock.
 import ./frontier { Frontier }
 import ./intake { Group, Intake, Mail }
-import ./numbering { Numbering }
+import ./interner { Interner }
 import ./outbox { Outbox, Parcel }
 import ./packed { State }
 import ./tuning { Tuning }
@@ -10,7 +10,7 @@ import ./tuning { Tuning }
 // groups[i] goes with stem number i.
 pub type Shard<n> {
   index: Int,
-  stems: Numbering<n>,
+  stems: Interner<n>,
   groups: List<Group> = [],
   newest: List<u32> = [],  // For each stem, its last delivery plus 1, while it has any.
   pub readonly state_count: Int = 0,
@@ -20,7 +20,7 @@ pub type Shard<n> {
 // A parcel that has reached its shard. `earlier` is the one before it with the same stem, plus 1.
 data Delivery<n> { parcel: Parcel<n>, earlier: u32 }
 
-pub fn Shard.new<n>(index: Int) -> Shard<n> { Shard { index, stems: Numbering<n>.new() } }
+pub fn Shard.new<n>(index: Int) -> Shard<n> { Shard { index, stems: Interner<n>.new() } }
 
 // Takes in its parcels, and adds the states that are new to `next`. Those whose data cargo has no
 // id yet go to `strays`, to be taken in again.
@@ -86,7 +86,7 @@ inline fn Shard.number_of<n>(edit self, stem: State<n>) -> u32 {
   if number == @groups.size {
     @groups.push(Group.new())
     @newest.push(0)
-    @bytes += numbering.bytes_per_value(n) + 2 * (48 + 4)
+    @bytes += interner.bytes_per_value(n) + 2 * (48 + 4)
   }
 
   number

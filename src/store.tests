@@ -3,9 +3,9 @@ import ./design { Design }
 import ./frontier { Parent, span }
 import ./layout { Layout }
 import ./mover { Move }
+import ./outbox { shard_of }
 import ./selection { Run, Selection }
 import ./sets { members }
-import ./outbox { shard_of }
 
 // These all belong to shard 0.
 fn some_stems() -> List<State<1>> {

@@ -7,10 +7,10 @@ import parallel
 import ./catalog { CargoId, Catalogs, Spot, empty_cargo }
 import ./design { Step }
 import ./frontier { Bundle, BundleId, Frontier }
+import ./interner { Interner }
 import ./mover { Move, Mover }
-import ./selection { Selection }
-import ./numbering { Numbering }
 import ./packed { State }
+import ./selection { Selection }
 
 // How many jobs a level's suspects are split into.
 const job_count = 16
@@ -30,7 +30,7 @@ const empty_wires = Wires { acks: empty_cargo, data: empty_cargo }
 data Way<n> { step: Step, loss: Step?, stem: State<n>, wires: Wires, faults: Int }
 
 // The marked states of one level. ways[i] has those with stem number i, by their acks and data.
-type Marks<n> { stems: Numbering<n>, ways: List<Map<CargoId, Map<CargoId, Way<n>>>> = [] }
+type Marks<n> { stems: Interner<n>, ways: List<Map<CargoId, Map<CargoId, Way<n>>>> = [] }
 
 // `sightings` are the bundles in the last level that have a step which delivers the wrong block.
 pub fn to_wrong_delivery<n>(
@@ -63,7 +63,7 @@ type Tracer<n> { marks: List<Marks<n>>, suspects: List<Set<BundleId>> }
 
 fn Tracer.new<n>(depth: Int) -> Tracer<n> {
   Tracer {
-    marks: List.filled_by(depth + 1, _ => Marks { stems: Numbering<n>.new() }),
+    marks: List.filled_by(depth + 1, _ => Marks { stems: Interner<n>.new() }),
     suspects: List.filled_by(depth + 1, _ => Set<BundleId>()),
   }
 }
@@ -123,7 +123,7 @@ simd fn ways_from<n>(
   ids: [BundleId],
   later: [Marks<n>],
 ) -> Marks<n> {
-  var found = Marks { stems: Numbering<n>.new() }, mover = Mover.new()
+  var found = Marks { stems: Interner<n>.new() }, mover = Mover.new()
   for id in ids {
     bundle = level[id.shard].bundle(id.index)
     mover.each_move(catalogs, bundle, (move, from) => {
