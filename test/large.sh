@@ -22,6 +22,25 @@ largest="--bits 8 --send-window 32 --receive-window 32 --acks selective --capaci
 expect 0 'Explored 14,031,052 states' "$PROGRAM" --bits 3 --send-window 4 --receive-window 4 \
   --acks selective --capacity 4 $faults
 
+# These answers are from an earlier version, which tried every step from one state at a time.
+expect 0 'Explored 20,389,364 states of 2 words, 53 steps deep' "$PROGRAM" --bits 4 \
+  --send-window 8 --receive-window 8 --acks selective $faults
+expect 1 'Explored 39,081,868 states of 2 words, 47 steps deep' "$PROGRAM" --bits 4 \
+  --send-window 9 --receive-window 8 --capacity 3 $faults
+[ "$(grep -o 'lose-\|dup-' out | wc -l)" -eq 4 ]
+expect 3 'Explored 48,990,453 states of 2 words, 24 steps deep' "$PROGRAM" --bits 4 \
+  --send-window 4 --receive-window 4 --acks selective --capacity 3 --reordering 2 $faults
+expect 0 'Explored 4,192,368 states of 2 words, 72 steps deep' "$PROGRAM" --bits 4 \
+  --send-window 4 --receive-window 4 --capacity 4 --restarts both --recovery handshake $faults
+expect 1 'DEAD END in 38 steps' "$PROGRAM" --bits 4 \
+  --send-window 6 --receive-window 6 --acks selective --restarts receiver --loss
+
+# So are these, whose wires have too many cargoes for a grid's near tiles, or for the tables.
+expect 0 'Explored 4,356,424 states of 2 words, 36 steps deep' "$PROGRAM" --bits 3 \
+  --send-window 3 --receive-window 2 --capacity 7 --loss
+expect 3 'Explored 8,961,459 states of 3 words, 14 steps deep' "$PROGRAM" --bits 5 \
+  --capacity 8 --reordering 15 --max-states 10000000 $faults
+
 # The story is the same on one core as on all of them.
 broken="--bits 3 --send-window 5 --receive-window 4 --capacity 3 $faults"
 expect 1 'WRONG DELIVERY' "$PROGRAM" $broken
