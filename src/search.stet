@@ -52,17 +52,16 @@ fn explore(layout: Layout, room: Room) -> Exploration {
 
 fn conclude(design: Design, explored: Exploration, words: Int) -> Findings {
   // A design is called safe only if the search came to its end, and found nothing.
-  tested claim (result.verdict() is :safe)
-    == (explored.stop is :exhausted and explored.dead_end is none)
-  tested claim (result.verdict() is :flawed)
+  claim (result.verdict() is :safe) == (explored.stop is :exhausted and explored.dead_end is none)
+  claim (result.verdict() is :flawed)
     == (explored.stop is :wrong_delivery(_) or explored.dead_end is not none)
 
   // These hold because they're checked.
-  tested claim if result.ending is :wrong_delivery(told) {
+  claim if result.ending is :wrong_delivery(told) {
     told.ending.design == design and told.flaw() is :wrong_delivery(_, _)
   }
 
-  tested claim if result.dead_end is some(told) {
+  claim if result.dead_end is some(told) {
     told.ending.design == design and told.flaw() is :dead_end
   }
 
