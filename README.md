@@ -74,13 +74,25 @@ The steps are `send`, `resend`, `data` and `ack` (a packet arrives), `dup-data` 
 
 ## Size and speed
 
-A state takes 1 to 7 words, and is stored as the receiver sees it, which folds rotated numberings into one. A restart that goes back to 0 singles out a number, so those designs have no rotations to fold.
+A state packs into 1 to 7 words, and is kept as the receiver sees it, which folds rotated numberings into one. A restart that goes back to 0 singles out a number, so those designs have no rotations to fold.
 
-On four cores, selective repeat with 3 bits, windows of 4, and a wire that holds 4 and may lose and duplicate is found safe in 3 seconds and 400 MB, over 14 million states. The default limit takes 10 to 15 seconds and 2 to 4 GB to reach. Capacity and reordering make a search grow fastest.
+Those words have three parts: the two ends, the data wire and the ack wire. Millions of states share a few thousand values of each part, so each value is stored once, and a state is one bit that joins three of them. A step is made for all the states with the same ends at once. The search still counts every state at its true depth, but leaves out a step if another story that's as good must lead to the same state. src/mover.stet and src/shortcut.stet say when that is.
+
+These times are on four cores, with `--loss --duplication`.
+
+| Acks | Bits | Windows | Wire holds | Verdict | States | Time | Memory |
+|-|-|-|-|-|-|-|-|
+| selective | 3 | 4 and 4 | 4 | safe | 14 million | 0.03 s | 40 MB |
+| selective | 4 | 8 and 8 | 2 | safe | 20 million | 0.14 s | 100 MB |
+| cumulative | 4 | 9 and 8 | 3 | wrong delivery | 39 million | 0.10 s | 150 MB |
+| selective | 4 | 4 and 4 | 3, with 2 overtakes | unfinished | 49 million | 0.22 s | 150 MB |
+| cumulative, with handshakes | 4 | 4 and 4 | 4 | safe | 4 million | 0.02 s | 11 MB |
+
+Capacity and reordering make a search grow fastest. States share far less if wide windows meet a wire that holds only 1, or as many as 8. Then the default limit can take 7 seconds and 2 GB to reach.
 
 ## How sure it is
 
-The protocol is written twice: plainly in src/link.stet, with its ends and wires, and for speed in src/moves.stet.
+The protocol is written twice: plainly in src/link.stet, with its ends and wires, and for speed in src/mover.stet, with src/moves.stet and src/catalog.stet.
 
 **Proved**
 - On the plain link, a packet leaves the wire only by arriving or by a loss that you allowed. It stays after arriving only if you allowed duplication, and is never altered or overtaken more often than you allowed. A wire never holds more than its capacity, and only the ends that you chose restart.
@@ -90,7 +102,7 @@ The protocol is written twice: plainly in src/link.stet, with its ends and wires
 - Each story is played on the plain link before it's drawn, and has to end in the flaw that it's said to.
 
 **Only tested**
-- That stories are the shortest, and that packing and folding hide none. The fast moves are compared with the plain ones on random walks, and the search with a plain one, both folded and unfolded.
+- That stories are the shortest, and that packing, folding and leaving out steps hide none. The fast moves are compared with the plain ones on random walks, and the search with a plain one, both folded and unfolded.
 - That a search which runs out of room is unfinished, even if it's one state short.
 - That the ends follow the protocol, including the textbook bounds on window sizes, and that a safe design can always deliver another block.
 - The drawing, the options and the exit codes.
