@@ -2,7 +2,6 @@
 // so each gets an id, and what a step does to it is worked out once and kept in a table.
 //
 // Threads only read a catalog. They note what it lacks, and it learns that once they're done.
-import hint
 import ./design { Design, max_window }
 import ./interner { Interner }
 import ./layout { Layout, Queue, cargo_words }
@@ -151,7 +150,6 @@ pub inline fn Catalog.add_results_of(self, push: Change, tile: Tile) -> Tile {
 }
 
 pub simd fn Catalog.miss(self, change: Change, spot: Spot, at: Size) -> Miss {
-  hint.no_inline()
   Miss { at: u32(at), change, spot, cargo: @changed(change, spot) }
 }
 

@@ -3,7 +3,6 @@
 // Each cargo of acks in the parcels gets a slot, and each slot gets a row of a grid, where its data
 // cargoes are collected. If the grid can't have that many rows, the slots are taken a slab at a
 // time.
-import hint
 import ./catalog { CargoId, Catalog, Catalogs, Change, Miss, Spot, unknown }
 import ./frontier { Frontier, Row, Span, span }
 import ./outbox { Outbox, Parcel }
@@ -94,7 +93,6 @@ pub inline fn Intake.take_in<n>(
 }
 
 simd fn Intake.give_slots<n>(edit self, mail: Mail<n>, parcels: [Parcel<n>], group: Group) {
-  hint.no_inline()
   var most = 1
   for parcel in parcels { most += parcel.rows.end - parcel.rows.start }
   most = min(most, @slot_of.size + 2)
@@ -162,7 +160,6 @@ inline fn Intake.add<n>(edit self, mail: Mail<n>, parcel: Parcel<n>) {
 }
 
 simd fn Intake.add_tiles(edit self, rows: [Row], tiles: [Tile]) {
-  hint.no_inline()
   for i, row in rows {
     if rows.get(i + lookahead) is some(later) {
       for k in 0..4 { tiles.prefetch(Int(later.data.start) + k) }
@@ -179,7 +176,6 @@ simd fn Intake.add_changed(
   spots: [Spot],
   changes: [Change],
 ) {
-  hint.no_inline()
   if @spot_rows.size < spots.size + lanes { @spot_rows.grow_to(spots.size + lanes, 0) }
   for row in rows {
     grid_row = @grid_row(row.acks)
@@ -214,7 +210,6 @@ inline fn Intake.add_slowly(edit self, data: Catalog, row: u32, change: Change, 
 
 // A result that the catalog has still to learn is posted as a stray.
 simd fn Intake.settle_misses<n>(edit self, data: Catalog, stem: State<n>, edit strays: Outbox<n>) {
-  hint.no_inline()
   for i, miss in @misses {
     data.prefetch_ahead(@misses, i)
     found = data.find(miss.cargo)
@@ -228,7 +223,6 @@ simd fn Intake.settle_misses<n>(edit self, data: Catalog, stem: State<n>, edit s
 }
 
 simd fn Intake.drain<n>(edit self, stem: State<n>, edit group: Group, edit next: Frontier<n>) {
-  hint.no_inline()
   var split_at = next.tiles.size - next.open_tiles().size + @bundle_tiles
   for slot in @slab.start..@slab.end {
     acks = @acks_of[slot]

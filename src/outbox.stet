@@ -1,5 +1,4 @@
 // The moves that one shard has made, on their way to the shards that their stems belong to.
-import hint
 import ./catalog { CargoId, Catalog, Catalogs, Change, Miss, unknown }
 import ./frontier { Parent, Row, Span, span }
 import ./mover { Move }
@@ -47,7 +46,6 @@ pub simd fn Outbox.post<n>(
   move: Move<n>,
   from: Selection,
 ) {
-  hint.no_inline()
   @by_shard[shard_of(move.stem)].push(Parcel {
     stem: move.stem,
     parent,

@@ -2,7 +2,6 @@
 //
 // These loops run for every state, on data that no processor could predict. So they store each item
 // whether or not it's wanted, and then count it or not, which takes no branch.
-import hint
 import ./catalog { Catalog, Spot }
 import ./frontier { Row, Span, span }
 import ./tiles { Bitmap, Tile, Word }
@@ -39,7 +38,6 @@ pub inline fn Selector.pile(self, index: u32) -> Selection {
 }
 
 pub simd fn Selector.select_rows(edit self, acks: Catalog, rows: [Row], wanted: Bitmap) {
-  hint.no_inline()
   if @runs.size < rows.size { @runs.grow_to(rows.size, no_run) }
   var count = 0
   for row in rows {
@@ -58,7 +56,6 @@ pub simd fn Selector.select_states(
   tiles: [Tile],
   narrow: fn(Tile) -> Tile,
 ) {
-  hint.no_inline()
   if @run_count == 0 { return }
   tile_count = @runs[@run_count - 1].data.end - @runs[0].data.start
   if @words.size < 4 * Int(tile_count) {
@@ -94,7 +91,6 @@ pub simd fn Selector.select_states(
 
 // Sorts a selection of states by the packets that can arrive. Pile i is for the catalog's packet i.
 pub simd fn Selector.sort_states(edit self, data: Catalog) {
-  hint.no_inline()
   @clear_piles(data.packets.size)
   edit piles = @piles[..data.packets.size]
   for run in @runs[..@run_count] {
@@ -125,7 +121,6 @@ pub simd fn Selector.sort_states(edit self, data: Catalog) {
 // Sorts rows by the acks that can arrive. Pile 2i is for the catalog's packet i when it's the
 // oldest, and pile 2i + 1 for when it overtakes.
 pub simd fn Selector.sort_rows(edit self, acks: Catalog, rows: [Row]) {
-  hint.no_inline()
   @clear_piles(2 * acks.packets.size)
   for row in rows {
     first = acks.first_spot(row.acks)

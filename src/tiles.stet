@@ -1,8 +1,6 @@
 // Sets of small numbers, as bitmaps. A set is a list of the tiles in which it has members, in any
 // order.
 
-import hint
-
 pub const tile_size = 256
 
 const word_size = 32
@@ -132,7 +130,6 @@ pub inline fn Grid.add_tiles(edit self, row: u32, set: [Tile]) {
 pub simd fn Grid.add_near(edit self, rows: [u32], keys: [u32], table: [u32]) -> Size {
   require rows.size == keys.size
 
-  hint.no_inline()
   edit words = @words[..]
   for i, key in keys {
     number = table.get(key) else return i
@@ -153,7 +150,6 @@ pub simd fn Grid.add_near_twice(
 ) -> Size {
   require rows.size == keys.size
 
-  hint.no_inline()
   edit words = @words[..]
   key_limit = min(first.size, second.size)
   for i, key in keys {
