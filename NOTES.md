@@ -19,7 +19,8 @@ SPEC.md is a brief, so these were decided here. The owner may want them otherwis
 - If a packet's number is that of a block which the receiver already holds, it keeps the one that it holds.
 - If a window is larger than the count of numbers, a number means the earliest place in the window that has it.
 - A duplicate keeps the original's place on the wire, and its count of overtakes. Each arrival of a later packet is one overtake, even if it's a duplicate. Losing a later packet isn't.
-- Of the stories that tie in length and faults, the one that's drawn favors arrivals over sends, and loses a data packet in the step after it's sent. The limits don't change which it is. all of its steps, even past a wrong delivery, and names the first one. It reports a dead end only if the last step ends in one.
+- Of the stories that tie in length and faults, the one that's drawn favors arrivals over sends, and loses a data packet in the step after it's sent. The limits don't change which it is.
+- A replay plays all of its steps, even past a wrong delivery, and names the first one. It reports a dead end only if the last step ends in one.
 - A dead end exits with 1 even if the search for a wrong delivery then runs out of room. The output says both.
 - The states may take up to three quarters of the memory limit, which is STET_MEMORY, or else the container's or the machine's. Drawing a story needs every level of the search, and those count too. A search that didn't keep them starts again when it sees a flaw, and is unfinished if they then don't fit.
 - A wire can have about 470 million different contents in one search, or more if it holds fewer than 5 packets or keeps order. Those take over 60 GB, and a search that needs more is out of memory.

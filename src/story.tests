@@ -32,3 +32,18 @@ test "a replay stops at the first step that the design doesn't allow" {
     reason: "the sender's window is full",
   }
 }
+
+test "a replay goes on past a wrong delivery, and names the first one" {
+  design = Design { numbers: 2, restarts: :receiver, recovery: :zero }
+  again = "resend restart-receiver data ack"
+  played = replay(design, parse("send data {again} send data ack"))
+  expect played.ending.receiver.delivered == [0, 0, 1] and played.events.size == 9
+  expect played.flaw() == :wrong_delivery(got: 0, wanted: 1)
+}
+
+test "a replay reports a dead end only if its last step ends in one" {
+  design = Design { numbers: 4, acks: :selective, restarts: :sender, recovery: :zero }
+  stuck = "send data ack send data ack restart-sender send data"
+  expect replay(design, parse(stuck)).flaw() == :dead_end
+  expect replay(design, parse("{stuck} resend")).flaw() is none
+}
