@@ -23,6 +23,10 @@ pub fn Sender.packet_at(self, design: Design, place: Int) -> Packet {
   Packet { number: (@number + place) % design.numbers, block: @oldest + place }
 }
 
+pub spec fn Sender.has_packet(self, design: Design, place: Int, packet: Packet) -> Bool {
+  packet.block == @oldest + place and packet.number == (@number + place) % design.numbers
+}
+
 // Returns the blocks that the sender now believes have arrived, and didn't before.
 pub fn Sender.accept(edit self, design: Design, ack: Number) -> List<Block> {
   distance = (ack - @number).floor_mod(design.numbers)
@@ -55,6 +59,14 @@ pub type Reaction = ignored | held | delivered(first: Int, blocks: List<Block>)
 
 pub fn Receiver.new(design: Design) -> Receiver {
   Receiver { held: List<Block?>.filled(design.receive_window, none) }
+}
+
+// A selective ack is only for a packet in the window, or at most a send window behind it.
+pub spec fn Receiver.answers(self, design: Design, packet: Packet) -> Bool {
+  ahead = (packet.number - @number).floor_mod(design.numbers)
+  design.acks is :cumulative
+    or ahead < design.receive_window
+    or design.numbers - ahead <= design.send_window
 }
 
 // Returns what the receiver did with the packet, and its ack if it sends one.

@@ -49,14 +49,11 @@ pub fn Link.after(self, step: Step) -> (Link, Event) {
       or (@design.restarts, end) is (:sender, :sender) | (:receiver, :receiver)
   }
 
-  // Unless it's the one that the step names, no packet leaves a wire or changes its place in line.
-  claim if succeeds {
-    is_queue_after(@data.packets, result.0.data.packets, data_removed(step))
-  }
+  // No step is refused if the design allows it and there's room.
+  claim succeeds == (@wire_allows(step) and @ends_allow(step))
 
-  claim if succeeds {
-    is_queue_after(@acks.packets, result.0.acks.packets, ack_removed(step))
-  }
+  // The wires change in just the way that the step and its event say.
+  claim if succeeds { result.0.has_wires_after(self, step, result.1) }
 
   var next = self
   event = match step {
@@ -164,19 +161,52 @@ spec fn Link.wire_allows(self, step: Step) -> Bool {
   }
 }
 
-spec fn data_removed(step: Step) -> Int? {
-  if step is :data(place, :arrives | :lost) { place } else { none }
+spec fn Link.ends_allow(self, step: Step) -> Bool {
+  match step {
+    :send => @sender.is_acked.size < @design.send_window and not @data.is_full()
+    :resend(place) => @sender.is_acked.get(place) == false and not @data.is_full()
+    :data(_, :lost) | :ack(_, _) => true
+    :data(place, _) => not @acks.is_full()
+      or (@data.packets.get(place) is some(packet) and not @receiver.answers(@design, packet))
+    :restart(end) => may_restart(@design.restarts, end)
+  }
 }
 
-spec fn ack_removed(step: Step) -> Int? {
-  if step is :ack(place, :arrives | :lost) { place } else { none }
-}
-
-// The later queue is the earlier one, less the removed place or plus at most one packet at the end.
-spec fn is_queue_after<P: Exact>(earlier: [P], later: [P], removed: Int?) -> Bool {
-  if removed is some(place) {
-    0 <= place < earlier.size and later == earlier[..place] + earlier[place + 1..]
-  } else {
-    earlier.size <= later.size <= earlier.size + 1 and later[..earlier.size] == earlier
+// Only a send adds a data packet, and that has the sender's own block and number. Only a data
+// packet's arrival adds an ack, and that's the receiver's answer.
+spec fn Link.has_wires_after(self, earlier: Link, step: Step, event: Event) -> Bool {
+  Link { design, sender, receiver, data, acks } = earlier
+  match (step, event) {
+    (:send, :sent(packet)) => sender.has_packet(design, sender.is_acked.size, packet)
+      and @data.is_after_put(data, packet)
+      and @acks == acks
+    (:resend(place), :resent(packet)) => sender.has_packet(design, place, packet)
+      and @data.is_after_put(data, packet)
+      and @acks == acks
+    (:data(place, :lost), :data_lost(packet)) => data.packets.get(place) == packet
+      and @data.is_after_move(data, place, :lost)
+      and @acks == acks
+    (:data(place, fate), :data_arrived(packet, _, answer)) => fate is not :lost
+      and data.packets.get(place) == packet
+      and @data.is_after_move(data, place, fate)
+      and if receiver.answers(design, packet) {
+        ack = if design.acks is :cumulative { @receiver.number } else { packet.number }
+        answer == ack and @acks.is_after_put(acks, ack)
+      } else {
+        answer is none and @acks == acks
+      }
+    (:ack(place, :lost), :ack_lost(ack)) =>
+      acks.packets.get(place) == ack and @acks.is_after_move(acks, place, :lost) and @data == data
+    (:ack(place, fate), :ack_arrived(ack, _)) => fate is not :lost
+      and acks.packets.get(place) == ack
+      and @acks.is_after_move(acks, place, fate)
+      and @data == data
+    (:restart(end), :restarted(told)) => end == told
+      and if design.recovery is :handshake {
+        @data.is_after_handshake(data) and @acks.is_after_handshake(acks)
+      } else {
+        @data == data and @acks == acks
+      }
+    else => false
   }
 }

@@ -58,6 +58,7 @@ pub fn Wire.put(edit self, packet: P) {
 // Gives the packet at this place its fate, and returns it.
 pub fn Wire.move(edit self, place: Size, fate: Fate) -> P {
   claim succeeds == (old self).allows(place, fate)
+  claim if succeeds { @is_after_move(old self, place, fate) }
   claim if fails { identical(self, old self) }
 
   // Nothing is invented or altered, and the other packets stay as they were.
@@ -113,6 +114,33 @@ pub fn Wire.can_overtake(self, count: Size) -> Bool {
     :up_to(limit) => @overtaken[..count].all(times => times < limit)
     :unlimited => true
   }
+}
+
+// These three say all that there is to say of a wire, after each thing that can happen to it.
+pub spec fn Wire.is_after_put(self, earlier: Wire<P>, packet: P) -> Bool {
+  @packets == earlier.packets + [packet] and @overtaken == earlier.overtaken + [0]
+}
+
+pub spec fn Wire.is_after_move(self, earlier: Wire<P>, place: Int, fate: Fate) -> Bool {
+  counts = charged(earlier.overtaken, if fate is :lost { 0 } else { place })
+  earlier.allows(place, fate)
+    and if fate is :duplicated {
+      @packets == earlier.packets and @overtaken == counts
+    } else {
+      @packets == without(earlier.packets, place) and @overtaken == without(counts, place)
+    }
+}
+
+pub spec fn Wire.is_after_handshake(self, earlier: Wire<P>) -> Bool {
+  @packets == earlier.packets and @overtaken == charged(earlier.overtaken, earlier.packets.size)
+}
+
+// The counts after something has passed the oldest packets.
+spec fn charged(counts: [Int], passed: Int) -> [Int] {
+  claim result.size == counts.size
+  claim every i in 0..counts.size { result[i] == counts[i] + Int(i < passed) }
+
+  range_list(0, counts.size).map(i => counts[i] + Int(i < passed))
 }
 
 pub spec fn Wire.allows(self, place: Int, fate: Fate) -> Bool {
