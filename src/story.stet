@@ -8,8 +8,19 @@ pub type Story {
   pub readonly steps: List<Step>,
   pub readonly events: List<Event>,
   pub readonly ending: Link,
+  links: ProofOnly<List<Link>>,  // The link at the start, and after each step.
 }
-  claim @events.size == @steps.size
+  // The events and the ending are just what the steps make of a new link.
+  claim is_played(@ending.design, @steps, @events, @links) and @links[@steps.size] == @ending
+
+spec fn is_played(design: Design, steps: [Step], events: [Event], links: [Link]) -> Bool {
+  events.size == steps.size
+    and links.size == steps.size + 1
+    and links[0] == Link.new(design)
+    and every i, step in steps {
+      links[i].after(step) returns _ and links[i].after(step) == (links[i + 1], events[i])
+    }
+}
 
 // Positions count from 1, as the ladder's do.
 pub data Refused { position: Int, reason: Text }
@@ -19,7 +30,10 @@ pub fn replay(design: Design, steps: [Step]) -> Story {
   claim if succeeds { result.steps == steps and result.ending.design == design }
 
   var current = Link.new(design), events = List<Event>()
+  spec var links: List<Link> = [current]
   for index, step in steps {
+    invariant is_played(design, steps[..index], events, links) and links[index] == current
+
     (next, event) = current.after(step) catch e {
       reason = match e {
         link.Refusal(refusal) => refusal.message
@@ -31,9 +45,10 @@ pub fn replay(design: Design, steps: [Step]) -> Story {
 
     current = next
     events.push(event)
+    spec links += [current]
   }
 
-  Story { steps, events, ending: current }
+  Story { steps, events, ending: current, links: proof_only(links) }
 }
 
 pub fn Story.flaw(self) -> Flaw? { @ending.flaw() }
