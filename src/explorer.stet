@@ -94,9 +94,12 @@ fn empty_level<n>() -> List<Frontier<n>> { List.filled_by(shard_count, _ => Fron
 // Returns none if it sees a flaw, and hasn't kept the levels to trace it.
 fn Explorer.run<n>(edit self) -> Exploration? {
   var found = Exploration { stop: :unfinished(:reach), dead_end: none, depth: -1, state_count: 0 }
+  var depth = 0
   loop {
     @inspect() catch OutOfReach(_) { return found }
-    found.depth += 1
+
+    // A level is empty if only delayed moves were left, and then it adds nothing to the depth.
+    if @stored_count() > found.state_count { found.depth = depth }
     found.state_count = @stored_count()
 
     dead_ends = @workers.flat_map(worker => copy worker.dead_ends)
@@ -109,10 +112,11 @@ fn Explorer.run<n>(edit self) -> Exploration? {
       :wrong_delivery(try @trace(levels => tracer.to_wrong_delivery(@catalogs, levels, wrong)))
     } else if @expand() is some(limit) {
       :unfinished(limit)
-    } else if @stored_count() == found.state_count {
+    } else if not @has_more_levels() {
       :exhausted
     } else {
       @begin_next_level()
+      depth += 1
       continue
     }
 
@@ -142,14 +146,18 @@ fn Explorer.inspect<n>(edit self) {
 // Makes the next level, or returns the limit that it would break.
 fn Explorer.expand<n>(edit self) -> Limit? {
   for edit worker in @workers { worker.expanded = 0 }
-  while @workers.any(worker => worker.expanded < @level[worker.shard].entries.size) {
+  loop {
     @post()
     @take_in()
     if @stored_count() > @room.states { return Limit.states }
     if @stored_bytes() > @room.bytes or @catalogs.are_nearly_full() { return Limit.memory }
+    if @workers.all(worker => worker.expanded == @level[worker.shard].entries.size) { return none }
   }
+}
 
-  none
+fn Explorer.has_more_levels<n>(self) -> Bool {
+  @next.any(frontier => frontier.rows.size > 0)
+    or @workers.any(worker => worker.delayed.parcel_count > 0)
 }
 
 fn Explorer.post<n>(edit self) {

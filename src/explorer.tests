@@ -99,3 +99,26 @@ test "an ack that changes nothing arrives, if losing it would be one fault more"
   design = Design { numbers: 2, receive_window: 3, acks: :selective, wire: rules }
   expect fast_answer(design, 1000).ending == :wrong_delivery(plain.Cost { steps: 8, faults: 0 })
 }
+
+fn explorer_for(design: Design) -> Explorer<1> {
+  layout = Layout.widest(design, 2) else panic("it doesn't fit")
+  Explorer<1>.new(layout, room_for(1_000_000), Tuning { keeps_levels: true })
+}
+
+// No real search is known to end with a delayed move to a new state, so this one plants such a
+// move.
+test "a delayed move counts as work, and is made even after an empty level" {
+  var explorer = explorer_for(Design { numbers: 4 })
+  expect explorer.run()?.stop == :exhausted
+  explorer.begin_next_level()
+
+  layout = explorer.catalogs.layout
+  var unseen = State<1>.start(layout)
+  unseen.set(layout.sender_number, 2)
+  empty = explorer.catalogs.data.miss(:keep, empty_cargo, 0)
+  explorer.workers[shard_of(unseen)].delayed.post_stray(unseen, empty_cargo, empty)
+  expect explorer.has_more_levels()
+
+  explorer.room.states = explorer.stored_count()
+  expect explorer.run()?.stop == :unfinished(:states)
+}
