@@ -60,6 +60,11 @@ type Explorer<n> {
 }
 
 pub fn explore<n>(layout: Layout, room: Room, tuning: Tuning) -> Exploration {
+  // Its answer is that of a run, with this layout and these limits.
+  claim any Explorer<n>.run(explorer) returned found {
+    found == result and explorer.catalogs.layout == layout and explorer.room == room
+  }
+
   for keeps_levels in [tuning.keeps_levels, true] {
     var explorer = Explorer<n>.new(layout, room, Tuning { ..tuning, keeps_levels })
     if explorer.run() is some(found) { return found }
@@ -93,6 +98,31 @@ fn empty_level<n>() -> List<Frontier<n>> { List.filled_by(shard_count, _ => Fron
 
 // Returns none if it sees a flaw, and hasn't kept the levels to trace it.
 fn Explorer.run<n>(edit self) -> Exploration? {
+  spec is_exhausted = result?.stop == :exhausted
+
+  // A search is exhausted only if no work is left,
+  claim if is_exhausted { @is_level_done() and @is_last_level() }
+
+  // and it met no limit along the way,
+  claim if is_exhausted {
+    @is_within_limits()
+      and Explorer.inspect never failed
+      and every Explorer<n>.take_in(then) returned _ { then.is_within_limits() }
+  }
+
+  // and it passed over no flaw that an inspection noted.
+  claim if is_exhausted {
+    every Explorer<n>.inspect(then) returned _ {
+      every worker in then.workers { worker.wrong_deliveries.is_empty() }
+    }
+  }
+
+  claim if result is some(found) and found.dead_end is none {
+    every Explorer<n>.inspect(then) returned _ {
+      every worker in then.workers { worker.dead_ends.is_empty() }
+    }
+  }
+
   var found = Exploration { stop: :unfinished(:reach), dead_end: none, depth: -1, state_count: 0 }
   var depth = 0
   loop {
@@ -145,6 +175,13 @@ fn Explorer.inspect<n>(edit self) {
 
 // Makes the next level, or returns the limit that it would break.
 fn Explorer.expand<n>(edit self) -> Limit? {
+  claim if result is none { @is_level_done() and @is_within_limits() }
+  claim if result is none {
+    every Explorer<n>.take_in(then) returned _ { then.is_within_limits() }
+  }
+
+  claim if result is not none { not @is_within_limits() }
+
   for edit worker in @workers { worker.expanded = 0 }
   loop {
     @post()
@@ -156,6 +193,8 @@ fn Explorer.expand<n>(edit self) -> Limit? {
 }
 
 fn Explorer.has_more_levels<n>(self) -> Bool {
+  claim result or @is_last_level()
+
   @next.any(frontier => frontier.rows.size > 0)
     or @workers.any(worker => worker.delayed.parcel_count > 0)
 }
@@ -187,6 +226,8 @@ fn Explorer.post<n>(edit self) {
 
 // A second round takes in any strays, and leaves none.
 fn Explorer.take_in<n>(edit self) {
+  claim every outbox in @outboxes { outbox.is_empty() }
+
   size = @shards_per_job()
   while @outboxes.any(outbox => outbox.parcel_count > 0) {
     for edit outbox in @outboxes { outbox.seal(edit @catalogs) }
@@ -210,6 +251,8 @@ fn Explorer.take_in<n>(edit self) {
 }
 
 fn Explorer.begin_next_level<n>(edit self) {
+  proved require @is_level_done()
+
   swap(edit @level, edit @next)
   if @tuning.keeps_levels {
     @earlier_bytes += @next.sum(frontier => frontier.bytes())
@@ -217,6 +260,24 @@ fn Explorer.begin_next_level<n>(edit self) {
   } else {
     for edit frontier in @next { frontier.clear() }
   }
+}
+
+// Every shard has gone through all of its bundles, and all that they posted has been taken in.
+spec fn Explorer.is_level_done<n>(self) -> Bool {
+  (every worker in @workers {
+    @level.get(worker.shard) is some(frontier) and worker.expanded == frontier.entries.size
+  }) and every outbox in @outboxes { outbox.is_empty() }
+}
+
+spec fn Explorer.is_last_level<n>(self) -> Bool {
+  (every frontier in @next { frontier.rows.is_empty() })
+    and every worker in @workers { worker.delayed.is_empty() }
+}
+
+spec fn Explorer.is_within_limits<n>(self) -> Bool {
+  @stored_count() <= @room.states
+    and @stored_bytes() <= @room.bytes
+    and not @catalogs.are_nearly_full()
 }
 
 fn Explorer.shards_per_job<n>(self) -> Size {

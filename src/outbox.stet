@@ -34,6 +34,12 @@ pub type Outbox<n> {
   ack_misses: List<Miss> = [],
   data_misses: List<Miss> = [],
 }
+  claim @parcel_count >= 0
+  claim @parcel_count > 0 or every parcels in @by_shard { parcels.is_empty() }
+
+pub spec fn Outbox.is_empty<n>(self) -> Bool {
+  every parcels in @by_shard { parcels.is_empty() }
+}
 
 pub fn Outbox.new<n>() -> Outbox<n> {
   Outbox { by_shard: List.filled_by(shard_count, _ => List<Parcel<n>>()) }
