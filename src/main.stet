@@ -25,6 +25,27 @@ table Exit    | code: u8 {
 }
 
 fn main() -> u8 {
+  // It searches the design that was asked for, within the limit that was given.
+  claim before search.search(design, room) {
+    any cli.read<Options>(_, _, _, _, _) returned options {
+      design == options.design() and room.states == options.max_states
+    }
+  }
+
+  // The exit code is the verdict's, or else says that the output was lost.
+  claim every search.search(_, _) returned findings {
+    result
+      == if io.write_stdout failed _ {
+        4
+      } else {
+        match findings.verdict() {
+          :safe => 0
+          :flawed => 1
+          :unfinished => 3
+        }
+      }
+  }
+
   options = cli.read<Options>("seqcheck") catch e { return cli.report(e) }
   design = options.design()
   if options.replay is some(words) { return replay(design, words) }

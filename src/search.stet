@@ -29,8 +29,40 @@ pub fn Findings.verdict(self) -> Verdict {
   }
 }
 
+// A design is called safe only if the search came to its end, and found nothing.
+spec fn Findings.is_true_to(self, explored: Exploration) -> Bool {
+  (@verdict() is :safe) == (explored.stop is :exhausted and explored.dead_end is none)
+    and (@verdict() is :flawed)
+      == (explored.stop is :wrong_delivery(_) or explored.dead_end is not none)
+    and (@depth, @state_count) == (explored.depth, explored.state_count)
+    and @dead_end?.steps == explored.dead_end
+    and match explored.stop {
+      :exhausted => @ending is :exhausted
+      :wrong_delivery(steps) => @ending is :wrong_delivery(told) and told.steps == steps
+      :unfinished(limit) => @ending is :unfinished(told) and told == limit
+    }
+}
+
+spec fn Findings.has_real_stories(self, design: Design) -> Bool {
+  (if @ending is :wrong_delivery(told) {
+    told.ending.design == design and told.flaw() is :wrong_delivery(_, _)
+  }) and (if @dead_end is some(told) { told.ending.design == design and told.flaw() is :dead_end })
+}
+
 // Starts again with more words whenever a state is out of reach, which only a broken design causes.
 pub fn search(design: Design, room: Room) -> Findings {
+  // The verdict is that of the last exploration, which was of this design and had this room.
+  claim before explore(layout, given) { layout.design == design and given == room }
+  claim last explore returned explored and result.is_true_to(explored)
+
+  // No exploration's answer is set aside, unless it was cut short for lack of reach.
+  claim before explore(_, _) {
+    every explore(_, _) returned earlier { earlier.stop is :unfinished(:reach) }
+  }
+
+  // This holds because it's checked.
+  claim result.has_real_stories(design)
+
   for words in word_counts {
     layout = Layout.widest(design, words) else continue
     explored = explore(layout, room)
@@ -42,6 +74,10 @@ pub fn search(design: Design, room: Room) -> Findings {
 }
 
 fn explore(layout: Layout, room: Room) -> Exploration {
+  claim any explorer.explore(of, given, _) returned found {
+    of == layout and given == room and found == result
+  }
+
   tuning = Tuning.suited_to(layout.design, room.bytes)
   match layout.stem_words {
     1 => explorer.explore<1>(layout, room, tuning)
@@ -51,19 +87,7 @@ fn explore(layout: Layout, room: Room) -> Exploration {
 }
 
 fn conclude(design: Design, explored: Exploration, words: Int) -> Findings {
-  // A design is called safe only if the search came to its end, and found nothing.
-  claim (result.verdict() is :safe) == (explored.stop is :exhausted and explored.dead_end is none)
-  claim (result.verdict() is :flawed)
-    == (explored.stop is :wrong_delivery(_) or explored.dead_end is not none)
-
-  // These hold because they're checked.
-  claim if result.ending is :wrong_delivery(told) {
-    told.ending.design == design and told.flaw() is :wrong_delivery(_, _)
-  }
-
-  claim if result.dead_end is some(told) {
-    told.ending.design == design and told.flaw() is :dead_end
-  }
+  claim result.is_true_to(explored) and result.has_real_stories(design)
 
   ending: Ending = match explored.stop {
     :exhausted => :exhausted
