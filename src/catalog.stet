@@ -48,8 +48,10 @@ pub fn Catalogs.new(layout: Layout, table_room: Int) -> Catalogs {
 }
 
 // A spot has 32 bits. They only run short once a catalog takes over 60 GB.
-pub fn Catalogs.are_nearly_full(self) -> Bool {
-  max(@data.spot_limit(), @acks.spot_limit()) > unknown / 8 * 7
+pub const most_spots: Int = unknown / 8 * 7
+
+pub fn Catalogs.are_nearly_full(self, spots: Int) -> Bool {
+  max(@data.spot_limit(), @acks.spot_limit()) > spots
 }
 
 pub type Catalog {

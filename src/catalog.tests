@@ -89,3 +89,15 @@ test "no two changes to a wire share a table" (is_data: Bool) {
 
   expect Set.of(changes.map(change => catalog.table_of(change))).size == changes.size
 }
+
+test "the catalogs are nearly full when either has too many spots" {
+  var catalogs = Catalogs.new(Layout.with_block_bits(reordering, 4).0, 0)
+  edit grown = if each(true, false) { catalogs.data } else { catalogs.acks }
+  _ = grown.add(grown.changed(:answer(1, 0), empty_cargo))
+
+  // There are two cargoes, and their three places take two bits.
+  expect catalogs.are_nearly_full(7) and not catalogs.are_nearly_full(8)
+}
+
+// This is the limit that NOTES.md gives, for a wire with eight places.
+expect most_spots / 8 / 1_000_000 == 469

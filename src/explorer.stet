@@ -22,7 +22,8 @@ import ./tuning { Tuning }
 // A level with fewer rows than this is quicker on one thread. Four tiles count as a row more.
 const min_parallel_rows = 400
 
-pub data Room { states: Int, bytes: Int }
+// `spots` is for each catalog.
+pub data Room { states: Int, bytes: Int, spots: Int = catalog.most_spots }
 
 // What cut a search short. `reach` is how far the sender can be from the receiver.
 pub type Limit = states | memory | reach
@@ -187,7 +188,10 @@ fn Explorer.expand<n>(edit self) -> Limit? {
     @post()
     @take_in()
     if @stored_count() > @room.states { return Limit.states }
-    if @stored_bytes() > @room.bytes or @catalogs.are_nearly_full() { return Limit.memory }
+    if @stored_bytes() > @room.bytes or @catalogs.are_nearly_full(@room.spots) {
+      return Limit.memory
+    }
+
     if @workers.all(worker => worker.expanded == @level[worker.shard].entries.size) { return none }
   }
 }
@@ -277,7 +281,7 @@ spec fn Explorer.is_last_level<n>(self) -> Bool {
 spec fn Explorer.is_within_limits<n>(self) -> Bool {
   @stored_count() <= @room.states
     and @stored_bytes() <= @room.bytes
-    and not @catalogs.are_nearly_full()
+    and not @catalogs.are_nearly_full(@room.spots)
 }
 
 fn Explorer.shards_per_job<n>(self) -> Size {

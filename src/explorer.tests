@@ -122,3 +122,16 @@ test "a delayed move counts as work, and is made even after an empty level" {
   explorer.room.states = explorer.stored_count()
   expect explorer.run()?.stop == :unfinished(:states)
 }
+
+test "a search that sees a flaw, and has no room for the levels to trace it, is unfinished" {
+  design = Design { numbers: 4, send_window: 4, wire: wire.Rules { loss: true } }
+  layout = Layout.widest(design, 2) else panic("it doesn't fit")
+  lean = Tuning { keeps_levels: false, batch_bytes: 1000 }
+  var kept = Explorer<1>.new(layout, room_for(10_000), Tuning { ..lean, keeps_levels: true })
+  expect kept.run() is some(found) and found.stop is :wrong_delivery(_)
+
+  room = Room { states: 10_000, bytes: kept.stored_bytes() - kept.earlier_bytes / 4 }
+  var unkept = Explorer<1>.new(layout, room, lean)
+  expect unkept.run() is none
+  expect explore<1>(layout, room, lean).stop is :unfinished(:memory)
+}

@@ -158,3 +158,10 @@ fn can_deliver(start: Link) -> Bool {
 
   false
 }
+
+test "a search whose catalogs run short of ids is out of memory, and never safe" {
+  design = Design { numbers: 8, send_window: 4, wire: lossy }
+  expect search(design, Room { ..ample, spots: 256 }).verdict() is :safe
+  short = search(design, Room { ..ample, spots: each(1, 20) })
+  expect short.verdict() is :unfinished and short.ending is :unfinished(:memory)
+}
