@@ -1,5 +1,6 @@
 import random
 import ./design { Design }
+import ./frontier { span }
 import ./plain { Answer }
 import ./story
 import ./wire
@@ -134,4 +135,62 @@ test "a search that sees a flaw, and has no room for the levels to trace it, is 
   var unkept = Explorer<1>.new(layout, room, lean)
   expect unkept.run() is none
   expect explore<1>(layout, room, lean).stop is :unfinished(:memory)
+}
+
+fn forget_parents(edit frontier: Frontier<1>, levels_back: Int) {
+  var kept = List<Parent>()
+  for edit entry in frontier.entries {
+    start = kept.size
+    kept += entry.parents.of(frontier.parents).filter(parent => parent.levels_back != levels_back)
+    entry.parents = span(start, kept.size)
+  }
+
+  frontier.parents = kept
+}
+
+// An idle ack isn't posted, so it leaves no parent. Some other move nearly always leaves the same
+// one, so this takes those away.
+test "a story is traced through an idle ack, with no parent to go by" {
+  rules = wire.Rules { capacity: 1, loss: true }
+  design = Design { numbers: 2, receive_window: 3, acks: :selective, wire: rules }
+  var explorer = explorer_for(design)
+  some(:wrong_delivery(steps)) = explorer.run()?.stop else panic("the design is flawed")
+  events = story.replay(design, steps).events
+  idle = events.find_where(event => event is :ack_arrived(_, [])) else panic("no ack is idle")
+  var all = explorer.earlier + [explorer.level]
+  for back in 1..=2 {
+    for edit frontier in all[idle + back] { forget_parents(edit frontier, back) }
+  }
+
+  levels = tracer.Levels { earlier: all[..all.size - 1], last: all[all.size - 1] }
+  sightings = explorer.workers.flat_map(worker => copy worker.wrong_deliveries)
+  expect tracer.to_wrong_delivery(explorer.catalogs, levels, sightings) == steps
+}
+
+// Its receiver takes a block that's past its window for a resend, and acknowledges it.
+const falsely_acking = Design {
+  numbers: 4,
+  send_window: 3,
+  acks: :selective,
+  wire: wire.Rules { capacity: 3, loss: true, duplication: true },
+}
+
+test "every shard gives up the shortcut at the first false ack, and for good" {
+  var explorer = explorer_for(falsely_acking)
+  explorer.room.states = 5000
+  _ = explorer.run()
+
+  false_ack = story.replay(falsely_acking, story.parse("send lose-data send data ack"))
+  expect false_ack.ending.sender.is_acked[1] and false_ack.ending.receiver.delivered.is_empty()
+  expect explorer.earlier.size > false_ack.steps.size + 2
+  for depth, level in explorer.earlier {
+    expect level.all(frontier => frontier.takes_shortcut == (depth < false_ack.steps.size))
+  }
+}
+
+// This is the plain search's answer. A search that kept to the shortcut would miss two states.
+test "no state is missed after a false ack" {
+  ending: plain.Ending = :wrong_delivery(plain.Cost { steps: 17, faults: 1 })
+  expect fast_answer(falsely_acking, 100_000)
+    == Answer { ending, dead_end: none, depth: 16, state_count: 45_750 }
 }
