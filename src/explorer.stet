@@ -7,7 +7,7 @@
 import parallel
 import ./catalog { Catalogs, empty_cargo }
 import ./design { Step }
-import ./frontier { BundleId, Frontier, Parent }
+import ./frontier { BundleId, Entry, Frontier, Parent }
 import ./intake { Mail }
 import ./layout { Layout }
 import ./mover { Mover, has_dead_end, may_go_wrong }
@@ -164,6 +164,13 @@ fn Explorer.trace<n>(self, through: fn(tracer.Levels<n>) -> List<Step>) -> List<
 }
 
 fn Explorer.inspect<n>(edit self) {
+  // No shard takes the shortcut unless all of them allow it.
+  claim if succeeds {
+    every frontier in @level {
+      frontier.takes_shortcut == @workers.all(worker => worker.allows_shortcut)
+    }
+  }
+
   @catalogs.data.describe_learned()
   @catalogs.acks.describe_learned()
   @workers.parallel_chunks(@shards_per_job(), (_, edit workers) => {
@@ -298,10 +305,25 @@ fn Explorer.stored_bytes<n>(self) -> Int {
   seen + @earlier_bytes + levels + mail
 }
 
+spec fn is_shortcut_sound<n>(layout: Layout, entries: [Entry<n>]) -> Bool {
+  every entry in entries {
+    entry.rows.start == entry.rows.end or shortcut.is_sound_at(layout, entry.stem)
+  }
+}
+
 // Notes the bundles that have a flaw, and fails if any has a move that's out of reach.
 simd fn Worker.inspect<n>(edit self, frontier: Frontier<n>, catalogs: Catalogs) {
+  claim @shard == old @shard
+  claim if succeeds and @allows_shortcut {
+    old @allows_shortcut and is_shortcut_sound(catalogs.layout, frontier.entries)
+  }
+
   @dead_ends.clear()
   for index in 0..frontier.entries.size {
+    invariant if @allows_shortcut {
+      old @allows_shortcut and is_shortcut_sound(catalogs.layout, frontier.entries[..index])
+    }
+
     id = BundleId { shard: @shard, index: u32(index) }
     bundle = frontier.bundle(index)
     if bundle.rows.is_empty() { continue }
