@@ -127,6 +127,13 @@ fn Explorer.run<n>(edit self) -> Exploration? {
   var found = Exploration { stop: :unfinished(:reach), dead_end: none, depth: -1, state_count: 0 }
   var depth = 0
   loop {
+    // This is found without help, but slowly.
+    invariant if found.dead_end is none {
+      every Explorer<n>.inspect(then) returned _ {
+        every worker in then.workers { worker.dead_ends.is_empty() }
+      }
+    }
+
     @inspect() catch OutOfReach(_) { return found }
 
     // A level is empty if only delayed moves were left, and then it adds nothing to the depth.
