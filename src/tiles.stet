@@ -17,15 +17,40 @@ pub const no_bits: Bits = [u32(0); tile_words]
 // The members from `index * tile_size` on.
 pub data Tile { index: u32, bits: Bits }
 
+pub spec fn Tile.contains(self, number: u32) -> Bool {
+  @index == number / tile_size and is_set(@bits, number)
+}
+
+pub spec fn is_member(set: [Tile], number: u32) -> Bool {
+  any tile in set { tile.contains(number) }
+}
+
 // A set that has every tile, and so can be indexed.
 pub type Bitmap { tiles: List<Bits> = [] }
 
-pub fn Bitmap.new() -> Bitmap { Bitmap {} }
+pub spec fn Bitmap.contains(self, number: u32) -> Bool {
+  @tiles.get(number / tile_size) is some(bits) and is_set(bits, number)
+}
+
+pub fn Bitmap.new() -> Bitmap {
+  claim every number: u32 { not result.contains(number) }
+
+  Bitmap {}
+}
 
 // Makes room for the number, whether or not it's a member.
-pub inline fn Bitmap.put(edit self, number: u32, is_member: Bool) {
-  while @tiles.size <= number / tile_size { @tiles.push(no_bits) }
-  if is_member {
+pub inline fn Bitmap.put(edit self, number: u32, is_added: Bool) {
+  claim every other: u32 {
+    @contains(other) == ((old self).contains(other) or (is_added and other == number))
+  }
+
+  while @tiles.size <= number / tile_size {
+    invariant every other: u32 { @contains(other) == (old self).contains(other) }
+
+    @tiles.push(no_bits)
+  }
+
+  if is_added {
     @tiles[number / tile_size][word_of(number)] |= bit_of(number)
   }
 }
@@ -33,29 +58,41 @@ pub inline fn Bitmap.put(edit self, number: u32, is_member: Bool) {
 pub fn Bitmap.bytes(self) -> Int { @tiles.size * tile_size / 8 }
 
 pub inline fn Bitmap.has(self, number: u32) -> Bool {
+  claim result == @contains(number)
+
   @tiles[number / tile_size][word_of(number)] & bit_of(number) != 0
 }
 
 pub inline fn Tile.within(self, bitmap: Bitmap) -> Tile {
-  var bits = bitmap.tiles[@index]
-  for k in 0..tile_words { bits[k] &= @bits[k] }
-  Tile { index: @index, bits }
+  claim every number: u32 {
+    result.contains(number) == (@contains(number) and bitmap.contains(number))
+  }
+
+  Tile { index: @index, bits: intersection(bitmap.tiles[@index], @bits) }
 }
 
 // The bitmap needn't reach this far.
 pub inline fn Tile.joined(self, bitmap: Bitmap) -> Tile {
-  var bits = bitmap.tiles.get(@index) else no_bits
-  for k in 0..tile_words { bits[k] |= @bits[k] }
-  Tile { index: @index, bits }
+  claim every number: u32 {
+    result.contains(number)
+      == (@contains(number) or (number / tile_size == @index and bitmap.contains(number)))
+  }
+
+  Tile { index: @index, bits: union(bitmap.tiles.get(@index) else no_bits, @bits) }
 }
 
 pub inline fn Tile.without(self, other: Tile) -> Tile {
-  var bits = @bits
-  for k in 0..tile_words { bits[k] &= ~other.bits[k] }
-  Tile { index: @index, bits }
+  proved require other.index == @index
+  claim every number: u32 {
+    result.contains(number) == (@contains(number) and not other.contains(number))
+  }
+
+  Tile { index: @index, bits: difference(@bits, other.bits) }
 }
 
 pub inline fn Tile.has(self, number: u32) -> Bool {
+  claim result == @contains(number)
+
   @index == number / tile_size and @bits[word_of(number)] & bit_of(number) != 0
 }
 
@@ -223,6 +260,41 @@ inline fn save(edit words: [u32], row: u32, index: u32, bits: Bits) {
   start = Int(row) + Int(index) * tile_words
   edit part = words[start..start + tile_words]
   for k in 0..tile_words { part[k] = bits[k] }
+}
+
+// Whether the bits have the number, if they're those of its tile.
+spec fn is_set(bits: Bits, number: u32) -> Bool {
+  has_bit32(bits[number % tile_size / word_size], number % word_size)
+}
+
+inline fn union(first: Bits, second: Bits) -> Bits {
+  claim every number: u32 {
+    is_set(result, number) == (is_set(first, number) or is_set(second, number))
+  }
+
+  var bits = first
+  for k in 0..tile_words { bits[k] |= second[k] }
+  bits
+}
+
+inline fn intersection(first: Bits, second: Bits) -> Bits {
+  claim every number: u32 {
+    is_set(result, number) == (is_set(first, number) and is_set(second, number))
+  }
+
+  var bits = first
+  for k in 0..tile_words { bits[k] &= second[k] }
+  bits
+}
+
+inline fn difference(first: Bits, second: Bits) -> Bits {
+  claim every number: u32 {
+    is_set(result, number) == (is_set(first, number) and not is_set(second, number))
+  }
+
+  var bits = first
+  for k in 0..tile_words { bits[k] &= ~second[k] }
+  bits
 }
 
 inline fn is_clear(bits: Bits) -> Bool {
