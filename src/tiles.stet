@@ -135,8 +135,33 @@ pub type Grid {
   far_touched: List<u32> = [],  // If there are far tiles, there's only one row.
 }
 
+// Rows follow one another, so a number that's past a row's end is in a later one.
+pub spec fn Grid.contains(self, row: u32, number: u32) -> Bool { is_in_row(@words, row, number) }
+
+pub spec fn Grid.has_place(self, row: u32, number: u32) -> Bool {
+  number / word_size < @row_words and (row == 0 or @row_words <= near_tiles * tile_words)
+}
+
+// Each far tile that has a member has been noted, so that a drain will find it.
+pub spec fn Grid.is_tracked(self) -> Bool {
+  @row_words % tile_words == 0
+    and @row_words * word_size <= 1 << 32
+    and (every index in @far_touched { index * tile_words < @row_words })
+    and every number: u32 {
+      if number >= near_size and @has_place(0, number) and @contains(0, number) {
+        @far_touched.has(number / tile_size)
+      }
+    }
+}
+
 // Its members have to be less than `limit`.
 pub fn Grid.new(limit: Size, max_words: Int) -> Grid {
+  claim if limit <= 1 << 32 { result.is_tracked() }
+  claim every number: u32 { number >= limit or result.has_place(0, number) }
+  claim every row: u32 {
+    every number: u32 { not result.contains(row, number) }
+  }
+
   row_words = limit.ceil_div(tile_size) * tile_words
   max_rows = if limit > near_size { 1 } else { max(max_words / row_words, 1) }
   Grid { row_words: u32(row_words), max_rows }
@@ -144,21 +169,51 @@ pub fn Grid.new(limit: Size, max_words: Int) -> Grid {
 
 pub inline fn Grid.make_rows(edit self, count: Int) {
   require count <= @max_rows
+  claim every row: u32 {
+    every number: u32 { @contains(row, number) == (old self).contains(row, number) }
+  }
+
+  claim if (old self).is_tracked() { @is_tracked() }
 
   if @words.size < count * @row_words { @words.grow_to(count * @row_words, 0) }
 }
 
 pub inline fn Grid.add(edit self, row: u32, number: u32) {
+  claim every at: u32 {
+    every other: u32 {
+      @contains(at, other)
+        == ((old self).contains(at, other) or is_same_bit(at, other, row, number))
+    }
+  }
+
+  claim if (old self).is_tracked() and @has_place(row, number) { @is_tracked() }
+
   @touch(number / tile_size)
-  @words[Int(row) + number / word_size] |= bit_of(number)
+  set_bit(edit @words, row, number)
 }
 
 pub inline fn Grid.add_tiles(edit self, row: u32, set: [Tile]) {
-  for tile in set {
+  spec fits = every tile in set { tile.index * tile_words < old @row_words }
+  claim every number: u32 {
+    @contains(row, number) == ((old self).contains(row, number) or is_member(set, number))
+  }
+
+  claim if (old self).is_tracked() and @has_place(row, 0) and fits {
+    @is_tracked() and is_same_outside(@words, old @words, row, @row_words)
+  }
+
+  for _done, tile in set {
+    invariant every number: u32 {
+      @contains(row, number)
+        == ((old self).contains(row, number) or is_member(set[.._done], number))
+    }
+
+    invariant if (old self).is_tracked() and @has_place(row, 0) and fits {
+      @is_tracked() and is_same_outside(@words, old @words, row, @row_words)
+    }
+
     @touch(tile.index)
-    var bits = load(@words, row, tile.index)
-    for k in 0..tile_words { bits[k] |= tile.bits[k] }
-    save(edit @words, row, tile.index, bits)
+    save(edit @words, row, tile.index, union(load(@words, row, tile.index), tile.bits))
   }
 }
 
@@ -166,12 +221,16 @@ pub inline fn Grid.add_tiles(edit self, row: u32, set: [Tile]) {
 // how many it added. This is the search's innermost loop.
 pub simd fn Grid.add_near(edit self, rows: [u32], keys: [u32], table: [u32]) -> Size {
   require rows.size == keys.size
+  claim has_added(@words, old @words, rows, keys, result, table, table)
+  claim if (old self).is_tracked() and every row in rows { @has_place(row, 0) } { @is_tracked() }
 
   edit words = @words[..]
   for i, key in keys {
+    invariant has_added(words, old @words, rows, keys, i, table, table)
+
     number = table.get(key) else return i
     if number >= near_size { return i }
-    words[Int(rows[i]) + number / word_size] |= bit_of(number)
+    set_bit(edit words, rows[i], number)
   }
 
   keys.size
@@ -186,19 +245,49 @@ pub simd fn Grid.add_near_twice(
   second: [u32],
 ) -> Size {
   require rows.size == keys.size
+  claim has_added(@words, old @words, rows, keys, result, first, second)
+  claim if (old self).is_tracked() and every row in rows { @has_place(row, 0) } { @is_tracked() }
 
   edit words = @words[..]
   key_limit = min(first.size, second.size)
   for i, key in keys {
+    invariant has_added(words, old @words, rows, keys, i, first, second)
+
     if key >= key_limit { return i }
     (a, b) = (first[key], second[key])
     if a | b >= near_size { return i }
-    row = Int(rows[i])
-    words[row + a / word_size] |= bit_of(a)
-    words[row + b / word_size] |= bit_of(b)
+    row = rows[i]
+    set_bit(edit words, row, a)
+    set_bit(edit words, row, b)
   }
 
   keys.size
+}
+
+// Both tables have near numbers for the first `count` keys, and just those were added to their
+// rows.
+spec fn has_added(
+  words: [u32],
+  earlier: [u32],
+  rows: [u32],
+  keys: [u32],
+  count: Int,
+  first: [u32],
+  second: [u32],
+) -> Bool {
+  0 <= count <= min(rows.size, keys.size)
+    and (every i in 0..count {
+      first.get(keys[i]) is some(a) and second.get(keys[i]) is some(b) and max(a, b) < near_size
+    })
+    and every row: u32 {
+      every number: u32 {
+        is_in_row(words, row, number)
+          == (is_in_row(earlier, row, number) or any i in 0..count {
+            is_same_bit(row, number, rows[i], first[keys[i]])
+              or is_same_bit(row, number, rows[i], second[keys[i]])
+          })
+      }
+    }
 }
 
 // Empties the row into the set `seen`, and appends the set of those that are new to `fresh`.
@@ -238,6 +327,18 @@ pub inline fn Grid.drain(
 }
 
 inline fn Grid.touch(edit self, index: u32) {
+  claim if (old self).is_tracked() and index * tile_words < @row_words {
+    @is_tracked() and (index < near_tiles or @far_touched.has(index))
+  }
+
+  // A word that isn't 0 has a member, which is its lowest bit.
+  prove every k in 0..tile_words {
+    at = index * tile_words + k
+    if at * word_size < 1 << 32 and @words.get(at) is some(word) and word != 0 {
+      @contains(0, u32(at * word_size + word.trailing_zeros()))
+    }
+  }
+
   if index >= near_tiles and is_clear(load(@words, 0, index)) { @far_touched.push(index) }
 }
 
@@ -248,7 +349,36 @@ inline fn Grid.move_tile(edit self, row: u32, index: u32, edit set: List<Tile>) 
   save(edit @words, row, index, no_bits)
 }
 
+spec fn is_in_row(words: [u32], row: u32, number: u32) -> Bool {
+  opaque
+  words.get(row + number / word_size) is some(word) and has_bit32(word, number % word_size)
+}
+
+spec fn is_same_bit(row: u32, number: u32, other_row: u32, other: u32) -> Bool {
+  row * word_size + number == other_row * word_size + other
+}
+
+spec fn is_same_outside(words: [u32], earlier: [u32], start: Int, count: Int) -> Bool {
+  words.size == earlier.size
+    and every at in 0..words.size { start <= at < start + count or words[at] == earlier[at] }
+}
+
+inline fn set_bit(edit words: [u32], row: u32, number: u32) {
+  claim every at: u32 {
+    every other: u32 {
+      is_in_row(words, at, other)
+        == (is_in_row(old words, at, other) or is_same_bit(at, other, row, number))
+    }
+  }
+
+  words[Int(row) + number / word_size] |= bit_of(number)
+}
+
 inline fn load(words: [u32], row: u32, index: u32) -> Bits {
+  claim every number: u32 {
+    number / tile_size != index or is_set(result, number) == is_in_row(words, row, number)
+  }
+
   start = Int(row) + Int(index) * tile_words
   part = words[start..start + tile_words]
   var bits = no_bits
@@ -257,6 +387,16 @@ inline fn load(words: [u32], row: u32, index: u32) -> Bits {
 }
 
 inline fn save(edit words: [u32], row: u32, index: u32, bits: Bits) {
+  claim is_same_outside(words, old words, row + index * tile_words, tile_words)
+  claim every number: u32 {
+    is_in_row(words, row, number)
+      == if number / tile_size == index {
+        is_set(bits, number)
+      } else {
+        is_in_row(old words, row, number)
+      }
+  }
+
   start = Int(row) + Int(index) * tile_words
   edit part = words[start..start + tile_words]
   for k in 0..tile_words { part[k] = bits[k] }
