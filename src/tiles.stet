@@ -25,6 +25,11 @@ pub spec fn is_member(set: [Tile], number: u32) -> Bool {
   any tile in set { tile.contains(number) }
 }
 
+pub spec fn is_member_from(set: [Tile], first: Int, number: u32) -> Bool {
+  opaque
+  any i, tile in set { i >= first and tile.contains(number) }
+}
+
 // A set that has every tile, and so can be indexed.
 pub type Bitmap { tiles: List<Bits> = [] }
 
@@ -114,7 +119,42 @@ pub inline fn Tile.each_word(self, visit: fn(Word)) {
 
 // Many sets that only grow, in one list. A set is named by the position of its last link plus 1, so
 // 0 is the empty set.
-pub type Chains { links: List<Link> = [] }
+pub type Chains {
+  links: List<Link> = [],
+  paths: ProofOnly<List<List<Int>>> = proof_only([[]]),  // For each set, its links' positions.
+}
+  claim @paths.size == @links.size + 1 and @paths[0].is_empty()
+  claim every at, link in @links {
+    link.rest <= at and @paths[at + 1] == @paths[link.rest] + [at]
+  }
+  claim every set, path in @paths {
+    every at in path { 0 <= at < set }
+  }
+
+pub spec fn Chains.has_set(self, set: u32) -> Bool { set <= @links.size }
+
+pub spec fn Chains.contains(self, set: u32, number: u32) -> Bool {
+  @has_set(set) and any at in @paths[set] { @links[at].tile.contains(number) }
+}
+
+pub spec fn Chains.fit(self, row_words: u32) -> Bool {
+  every link in @links { link.tile.index * tile_words < row_words }
+}
+
+// Whether they're two sets that share no link.
+pub spec fn Chains.are_apart(self, set: u32, other: u32) -> Bool {
+  @has_set(set) and @has_set(other) and every at in @paths[set] { not @paths[other].has(at) }
+}
+
+// The set that was named `was` is now named `set`, and the others are as they were.
+pub spec fn Chains.keeps_others(self, earlier: Chains, set: u32, was: u32) -> Bool {
+  every other: u32 {
+    if earlier.are_apart(was, other) {
+      @are_apart(set, other)
+        and every number: u32 { @contains(other, number) == earlier.contains(other, number) }
+    }
+  }
+}
 
 // `rest` is the set without this tile.
 data Link { rest: u32, tile: Tile }
@@ -298,32 +338,211 @@ pub inline fn Grid.drain(
   edit seen: u32,
   edit fresh: List<Tile>,
 ) {
-  var rest = seen
-  while rest != 0 {
-    edit link = chains.links[rest - 1]
-    index = link.tile.index
-    var added = load(@words, row, index), both = link.tile.bits
-    save(edit @words, row, index, no_bits)
-    for k in 0..tile_words {
-      added[k] &= ~both[k]
-      both[k] |= added[k]
-    }
+  spec is_valid =
+    (old self).is_tracked() and (old self).has_place(row, 0) and (old chains).fit(old @row_words)
 
-    // Taking an empty tile back is quicker than a branch.
-    link.tile.bits = both
-    fresh.push(Tile { index, bits: added })
-    fresh.truncate(fresh.size - Int(is_clear(added)))
-    rest = link.rest
+  // Each member of the row was seen before or is appended, and the row is left empty.
+  claim every number: u32 {
+    if is_valid and @has_place(row, number) and (old self).contains(row, number) {
+      (old chains).contains(old seen, number) or is_member_from(fresh, old fresh.size, number)
+    }
   }
+
+  claim every number: u32 {
+    if is_valid and @has_place(row, number) { not @contains(row, number) }
+  }
+
+  // Only the row's members are appended, and `seen` gains just those.
+  claim (old fresh).is_prefix_of(fresh)
+  claim every number: u32 {
+    is_fresh = is_member_from(fresh, old fresh.size, number)
+    (not is_fresh or (old self).contains(row, number))
+      and chains.contains(seen, number) == ((old chains).contains(old seen, number) or is_fresh)
+  }
+
+  // The other sets and rows are left alone.
+  claim chains.keeps_others(old chains, seen, old seen)
+  claim if is_valid {
+    @is_tracked()
+      and chains.fit(@row_words)
+      and is_same_outside(@words, old @words, row, @row_words)
+  }
+
+  @drain_seen_tiles(row, edit chains, seen, edit fresh)
 
   // What's left is in tiles that `seen` doesn't have.
   first_unseen = fresh.size
-  for index in 0..min(@row_words / tile_words, near_tiles) { @move_tile(row, index, edit fresh) }
-  while @far_touched.pop() is some(index) { @move_tile(row, index, edit fresh) }
-  for tile in fresh[first_unseen..] {
-    chains.links.push(Link { rest: seen, tile })
-    seen = u32(chains.links.size)
+  spec between = fresh
+  @move_tiles(row, edit fresh)
+  prove every number: u32 {
+    is_member_from(fresh, old fresh.size, number)
+      == (is_member_from(between, old fresh.size, number)
+        or is_member_from(fresh, first_unseen, number))
   }
+
+  chains.extend(edit seen, fresh, first_unseen)
+}
+
+inline fn Grid.drain_seen_tiles(
+  edit self,
+  row: u32,
+  edit chains: Chains,
+  seen: u32,
+  edit fresh: List<Tile>,
+) {
+  claim chains.has_set(seen)
+  claim @has_drained(old self, row, chains, old chains, seen, fresh, old fresh)
+
+  var rest = seen
+  while rest != 0 {
+    invariant rest == seen or chains.includes(seen, rest)
+    invariant @has_drained(old self, row, chains, old chains, seen, fresh, old fresh)
+
+    at = rest - 1
+    rest = chains.links[at].rest
+    bits = @take_tile(row, chains.links[at].tile.index)
+    push_unless_clear(edit fresh, chains.absorb(at, bits))
+  }
+}
+
+spec fn Chains.includes(self, set: u32, part: u32) -> Bool {
+  @has_set(set) and @has_set(part) and every at in @paths[part] { @paths[set].has(at) }
+}
+
+// What has left the row was in `seen` already, or else it's there now and has been appended.
+spec fn Grid.has_drained(
+  self,
+  earlier: Grid,
+  row: u32,
+  chains: Chains,
+  old_chains: Chains,
+  seen: u32,
+  fresh: [Tile],
+  old_fresh: [Tile],
+) -> Bool {
+  old_fresh.is_prefix_of(fresh)
+    and chains.paths == old_chains.paths
+    and chains.keeps_others(old_chains, seen, seen)
+    and (if old_chains.fit(@row_words) and @row_words % tile_words == 0 {
+      chains.fit(@row_words) and is_same_outside(@words, earlier.words, row, @row_words)
+    })
+    and every number: u32 {
+      (was_in_row, was_seen) = (earlier.contains(row, number), old_chains.contains(seen, number))
+      is_fresh = is_member_from(fresh, old_fresh.size, number)
+      chains.contains(seen, number) == (was_seen or is_fresh)
+        and if is_fresh or @contains(row, number) { was_in_row } else { was_seen or not was_in_row }
+    }
+}
+
+// Adds the bits to a link's tile, and returns those that are new.
+inline fn Chains.absorb(edit self, at: u32, bits: Bits) -> Tile {
+  claim @paths == old @paths and at < @links.size
+  claim every i, link in @links { link.tile.index == (old @links)[i].tile.index }
+  claim every number: u32 {
+    known = (old @links)[at].tile
+    result.contains(number)
+      == (Tile { ..known, bits }.contains(number) and not known.contains(number))
+  }
+
+  claim every set: u32 {
+    every number: u32 {
+      @contains(set, number)
+        == ((old self).contains(set, number)
+          or (@has_set(set) and @paths[set].has(at) and result.contains(number)))
+    }
+  }
+
+  edit tile = @links[at].tile
+  added = difference(bits, tile.bits)
+  tile.bits = union(tile.bits, added)
+  Tile { index: tile.index, bits: added }
+}
+
+// Gives the set a link for each tile from `first` on.
+inline fn Chains.extend(edit self, edit set: u32, tiles: [Tile], first: Size) {
+  proved require @has_set(set), first <= tiles.size
+  claim @is_extended(old self, set, old set, tiles, first, tiles.size)
+
+  for i in first..tiles.size {
+    invariant @is_extended(old self, set, old set, tiles, first, i)
+
+    @link(edit set, tiles[i])
+  }
+}
+
+spec fn Chains.is_extended(
+  self,
+  earlier: Chains,
+  set: u32,
+  was: u32,
+  tiles: [Tile],
+  first: Int,
+  end: Int,
+) -> Bool {
+  0 <= first <= end <= tiles.size
+    and @has_set(set)
+    and @keeps_others(earlier, set, was)
+    and (every words: u32 {
+      if earlier.fit(words) and every i in first..end { tiles[i].index * tile_words < words } {
+        @fit(words)
+      }
+    })
+    and every number: u32 {
+      @contains(set, number)
+        == (earlier.contains(was, number) or any i in first..end { tiles[i].contains(number) })
+    }
+}
+
+inline fn Chains.link(edit self, edit set: u32, tile: Tile) {
+  proved require @has_set(set)
+  claim @links == old @links + [Link { rest: old set, tile }] and @has_set(set)
+  claim @keeps_others(old self, set, old set)
+  claim every number: u32 {
+    @contains(set, number) == ((old self).contains(old set, number) or tile.contains(number))
+  }
+
+  @paths = proof_only(@paths + [@paths[set] + [@links.size]])
+  @links.push(Link { rest: set, tile })
+  set = u32(@links.size)
+}
+
+inline fn Grid.move_tiles(edit self, row: u32, edit set: List<Tile>) {
+  claim @has_moved(old self, row, set, old set) and @far_touched.is_empty()
+  claim every number: u32 {
+    if (old self).is_tracked() and @has_place(row, number) { not @contains(row, number) }
+  }
+
+  for index in 0..min(@row_words / tile_words, near_tiles) {
+    invariant @has_moved(old self, row, set, old set)
+    invariant every number: u32 { number / tile_size >= index or not @contains(row, number) }
+
+    @move_tile(row, index, edit set)
+  }
+
+  while @far_touched.pop() is some(index) {
+    invariant @has_moved(old self, row, set, old set)
+      and @far_touched.is_prefix_of(old @far_touched)
+    invariant every number: u32 {
+      if (old self).is_tracked() and @has_place(row, number) and @contains(row, number) {
+        @far_touched.has(number / tile_size)
+      }
+    }
+
+    @move_tile(row, index, edit set)
+  }
+}
+
+// The row's members are still there, or have been appended to the set.
+spec fn Grid.has_moved(self, earlier: Grid, row: u32, set: [Tile], old_set: [Tile]) -> Bool {
+  old_set.is_prefix_of(set)
+    and (if earlier.is_tracked() {
+      is_same_outside(@words, earlier.words, row, @row_words)
+        and every i in old_set.size..set.size { set[i].index * tile_words < @row_words }
+    })
+    and every number: u32 {
+      earlier.contains(row, number)
+        == (@contains(row, number) or is_member_from(set, old_set.size, number))
+    }
 }
 
 inline fn Grid.touch(edit self, index: u32) {
@@ -343,10 +562,53 @@ inline fn Grid.touch(edit self, index: u32) {
 }
 
 inline fn Grid.move_tile(edit self, row: u32, index: u32, edit set: List<Tile>) {
+  claim @lacks_tile(old self, row, index)
+  claim (old set).is_prefix_of(set) and every i in old set.size..set.size { set[i].index == index }
+  claim every first in 0..old set.size + 1 {
+    every number: u32 {
+      is_member_from(set, first, number)
+        == (is_member_from(old set, first, number)
+          or (number / tile_size == index and (old self).contains(row, number)))
+    }
+  }
+
   bits = load(@words, row, index)
   if is_clear(bits) { return }
   set.push(Tile { index, bits })
   save(edit @words, row, index, no_bits)
+}
+
+inline fn Grid.take_tile(edit self, row: u32, index: u32) -> Bits {
+  claim @lacks_tile(old self, row, index)
+  claim every number: u32 {
+    number / tile_size != index or is_set(result, number) == (old self).contains(row, number)
+  }
+
+  bits = load(@words, row, index)
+  save(edit @words, row, index, no_bits)
+  bits
+}
+
+// It's the earlier grid, less one tile of one row.
+spec fn Grid.lacks_tile(self, earlier: Grid, row: u32, index: u32) -> Bool {
+  is_same_outside(@words, earlier.words, row + index * tile_words, tile_words)
+    and every number: u32 {
+      @contains(row, number) == (earlier.contains(row, number) and number / tile_size != index)
+    }
+}
+
+// Taking an empty tile back is quicker than a branch.
+inline fn push_unless_clear(edit set: List<Tile>, tile: Tile) {
+  claim (old set).is_prefix_of(set)
+  claim every first in 0..old set.size + 1 {
+    every number: u32 {
+      is_member_from(set, first, number)
+        == (is_member_from(old set, first, number) or tile.contains(number))
+    }
+  }
+
+  set.push(tile)
+  set.truncate(set.size - Int(is_clear(tile.bits)))
 }
 
 spec fn is_in_row(words: [u32], row: u32, number: u32) -> Bool {
@@ -438,6 +700,8 @@ inline fn difference(first: Bits, second: Bits) -> Bits {
 }
 
 inline fn is_clear(bits: Bits) -> Bool {
+  claim result == (bits == no_bits)
+
   var clear_words: u32 = 0
   for k in 0..tile_words {
     clear_words |= if bits[k] == 0 { u32(1) << k } else { 0 }
