@@ -23,6 +23,16 @@ pub type Shift = Int where 0 <= it < word_bits
 // A run of bits within one word. One that a design doesn't need has no bits, and is always 0.
 pub data Field { word: Int, shift: Shift, mask: u64 }
 
+pub spec fn Field.fits(self, words: Int) -> Bool {
+  opaque
+  0 <= @word < words and @mask & (@mask +% 1) == 0 and (@mask <<% @shift) >> @shift == @mask
+}
+
+pub spec fn Field.is_apart(self, other: Field) -> Bool {
+  opaque
+  @word != other.word or (@mask <<% @shift) & (other.mask <<% other.shift) == 0
+}
+
 // A field that has a lane for each packet on a wire, with the oldest in the lowest bits. Unused
 // lanes are 0. `ones` has a 1 in every lane.
 pub data Lanes { field: Field, width: Shift, mask: u64, ones: u64 }
@@ -47,6 +57,21 @@ pub data Layout {
   phase: Field,          // The receiver's true number, if the numbering can't be folded.
 }
 
+// The stem's fields are within this many words, and no two of them share a bit.
+pub spec fn Layout.has_stem_in(self, words: Int) -> Bool {
+  are_laid_out([@lead, @sender_number, @sent, @acked, @held, @misheld, @phase], words)
+}
+
+pub spec fn Queue.is_in(self, words: Int) -> Bool {
+  are_laid_out([@numbers.field, @blocks.field, @overtaken.field, @count], words)
+}
+
+spec fn are_laid_out(fields: [Field], words: Int) -> Bool {
+  every i, field in fields {
+    field.fits(words) and every j, other in fields { i == j or field.is_apart(other) }
+  }
+}
+
 // Returns the layout in this many words that can tell the most blocks apart, if there's any. A
 // sound protocol only needs a window's worth, but false acks can send a broken one far ahead.
 pub fn Layout.widest(design: Design, words: Int) -> Layout? {
@@ -61,6 +86,10 @@ pub fn Layout.widest(design: Design, words: Int) -> Layout? {
 
 // Also returns how many words a whole state takes, with its cargo and its stem packed together.
 pub fn Layout.with_block_bits(design: Design, block_bits: Int) -> (Layout, Int) {
+  require 0 <= block_bits <= max_block_bits
+  claim result.0.has_stem_in(result.0.stem_words) and 1 <= result.0.stem_words <= max_stem_words
+  claim result.0.data.is_in(cargo_words) and result.0.acks.is_in(cargo_words)
+
   (overtake_limit, overtake_bits) = match design.wire.reordering {
     :in_order => (0, 0)
     :up_to(limit) => (Int(limit), bits_for(limit))
@@ -99,18 +128,45 @@ pub fn can_fold(design: Design) -> Bool {
 fn bits_for(largest: Int) -> Int { u64(largest).bit_width() }
 
 // How many bits of each word have been given out, and to fields of what widths.
-type Space { used: List<Int> = [], widths: List<Int> = [] }
+type Space {
+  used: List<Int> = [],
+  widths: List<Int> = [],
+  fields: ProofOnly<List<Field>> = proof_only([]),
+}
+  claim every bits in @used { 0 <= bits <= word_bits }
+  claim are_laid_out(@fields, max(@used.size, 1))
+  claim every field in @fields { field.is_below(@used.get(field.word) else 0) }
+
+// Whether it's all in this many of its word's lowest bits.
+spec fn Field.is_below(self, bits: Int) -> Bool {
+  opaque
+  bits >= word_bits or (bits >= 0 and (@mask <<% @shift) >> bits == 0)
+}
+
+proof fn is_apart_from_lower(field: Field, lower: Field) {
+  require (lower.mask <<% lower.shift) >> field.shift == 0
+  claim (field.mask <<% field.shift) & (lower.mask <<% lower.shift) == 0 by bits
+}
 
 fn Space.field(edit self, bits: Int) -> Field {
   require 0 <= bits <= word_bits
+  claim @fields == old @fields + [result] and result.mask == (1 << bits) - 1
 
-  if bits == 0 { return Field { word: 0, shift: 0, mask: 0 } }
-  @widths.push(bits)
-  word = @used.find_where(used => used + bits <= word_bits) else @used.size
-  @used.grow_to(word + 1, 0)
-  shift = @used[word]
-  @used[word] += bits
-  Field { word, shift, mask: u64.max_value() >> (word_bits - bits) }
+  var field = Field { word: 0, shift: 0, mask: 0 }
+  if bits > 0 {
+    @widths.push(bits)
+    word = @used.find_where(used => used + bits <= word_bits) else @used.size
+    @used.grow_to(word + 1, 0)
+    field = Field { word, shift: @used[word], mask: u64.max_value() >> (word_bits - bits) }
+    prove every other in @fields { field.is_apart(other) and other.is_apart(field) } by {
+      if other.word == word { is_apart_from_lower(field, other) }
+    }
+
+    @used[word] += bits
+  }
+
+  @fields = proof_only(@fields + [field])
+  field
 }
 
 fn Space.lanes(edit self, count: Int, width: Int) -> Lanes {
@@ -126,6 +182,10 @@ fn Space.queue(
   block_bits: Int,
   overtake_bits: Int,
 ) -> Queue {
+  proved require @used.is_empty() and @fields.is_empty()
+  proved require 0 <= capacity <= 8 and 0 <= overtake_bits <= 4
+  claim result.is_in(cargo_words)
+
   Queue {
     numbers: @lanes(capacity, number_bits),
     blocks: @lanes(capacity, block_bits),

@@ -1,5 +1,5 @@
 // A state of n words, and the operations on its fields and wires. layout.stet says what they hold.
-import ./layout { Field, Lanes, Layout, Queue }
+import ./layout { Field, Lanes, Layout, Queue, Shift }
 
 pub data State<n> { words: [u64; n] }
 
@@ -9,8 +9,26 @@ pub fn State.start<n>(layout: Layout) -> State<n> {
   state
 }
 
+// The number that a field has.
+pub spec fn State.value<n>(self, field: Field) -> u64 {
+  opaque
+
+  claim result <= field.mask
+
+  ((@words.get(field.word) else 0) >> field.shift) & field.mask
+}
+
+// It's the earlier state, apart from this field.
+pub spec fn State.is_same_but<n>(self, earlier: State<n>, field: Field) -> Bool {
+  every other: Field {
+    if other.fits(n) and field.is_apart(other) { @value(other) == earlier.value(other) }
+  }
+}
+
 // These two select a word without indexing, so that a state can stay in registers.
 inline fn State.bits<n>(self, field: Field) -> u64 {
+  claim if field.fits(n) { result == @value(field) }
+
   var word = @words[0]
   for i in 1..n {
     word = if field.word == i { @words[i] } else { word }
@@ -21,17 +39,69 @@ inline fn State.bits<n>(self, field: Field) -> u64 {
 
 inline fn State.set_bits<n>(edit self, field: Field, bits: u64) {
   require bits <= field.mask
+  claim if field.fits(n) { @value(field) == bits and @is_same_but(old self, field) }
 
   change = (@bits(field) ^ bits) <<% field.shift
   for i in 0..n {
     @words[i] ^= if n == 1 or field.word == i { change } else { 0 }
   }
+
+  proof if field.fits(n) {
+    word = (old @words)[field.word]
+    prove @words[field.word] == word ^ change
+    change_writes_field(word, field, bits, change)
+    prove every other: Field {
+      if other.word == field.word and field.is_apart(other) {
+        @value(other) == (old self).value(other)
+      }
+    } by {
+      change_spares_other(word, field, other, change)
+    }
+  }
+}
+
+proof fn change_writes_field(word: u64, field: Field, bits: u64, change: u64) {
+  spec (mask, shift) = (field.mask, field.shift)
+
+  require bits <= mask, mask & (mask +% 1) == 0, (mask <<% shift) >> shift == mask
+  require change == (((word >> shift) & mask) ^ bits) <<% shift
+
+  claim ((word ^ change) >> shift) & mask == bits by bits
+  claim change & ~(mask <<% shift) == 0 by bits
+}
+
+proof fn change_spares_other(word: u64, field: Field, other: Field, change: u64) {
+  require change & ~(field.mask <<% field.shift) == 0
+  require field.word == other.word, field.is_apart(other)
+  claim ((word ^ change) >> other.shift) & other.mask == (word >> other.shift) & other.mask
+
+  part_is_apart(change, field.mask <<% field.shift, other.mask <<% other.shift)
+  xor_spares_bits(word, change, other.mask, other.shift)
+}
+
+proof fn part_is_apart(part: u64, whole: u64, other: u64) {
+  require part & ~whole == 0, whole & other == 0
+  claim part & other == 0 by bits
+}
+
+proof fn xor_spares_bits(word: u64, change: u64, mask: u64, shift: Shift) {
+  require change & (mask <<% shift) == 0
+  claim ((word ^ change) >> shift) & mask == (word >> shift) & mask by bits
 }
 
 // Only lanes can be wider than 32 bits.
-pub inline fn State.get<n>(self, field: Field) -> Int { Int(u32(@bits(field))) }
+pub inline fn State.get<n>(self, field: Field) -> Int {
+  claim if field.fits(n) { result == @value(field) }
 
-pub inline fn State.set<n>(edit self, field: Field, value: Int) { @set_bits(field, u64(value)) }
+  Int(u32(@bits(field)))
+}
+
+pub inline fn State.set<n>(edit self, field: Field, value: Int) {
+  // It reads back, and no other field changes.
+  claim if field.fits(n) { @value(field) == value and @is_same_but(old self, field) }
+
+  @set_bits(field, u64(value))
+}
 
 pub inline fn State.lane<n>(self, lanes: Lanes, place: Int) -> Int {
   Int(u32((@bits(lanes.field) >> (place * lanes.width)) & lanes.mask))
