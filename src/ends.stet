@@ -1,6 +1,6 @@
 // The two ends of the protocol, written plainly. The sender has an endless file of blocks, and the
 // receiver should deliver each of them once, in order.
-import ./design { Design }
+import ./design { Design, End }
 
 // A position in the sender's file, counted from 0. It stands for the data there, so the receiver
 // passes it on, and never decides anything by it.
@@ -27,8 +27,45 @@ pub spec fn Sender.has_packet(self, design: Design, place: Int, packet: Packet) 
   packet.block == @oldest + place and packet.number == (@number + place) % design.numbers
 }
 
+// Between steps, the window has slid as far as it can. Only a selective ack leaves a gap in it.
+pub spec fn Sender.is_at_rest(self, design: Design) -> Bool {
+  0 <= @number < design.numbers
+    and @is_acked.size <= design.send_window
+    and every place, is_acked in @is_acked {
+      if is_acked { design.acks is :selective and 0 < place < design.numbers }
+    }
+}
+
+// Whether the block at this place has been acknowledged, by this ack or an earlier one.
+pub spec fn Sender.ticks_off(self, design: Design, ack: Number, place: Int) -> Bool {
+  distance = (ack - @number).floor_mod(design.numbers)
+  @is_acked.get(place) is some(is_acked)
+    and (is_acked or match design.acks {
+      :cumulative => place < distance <= @is_acked.size
+      :selective => place == distance
+    })
+}
+
+// The window has slid past some blocks, all of which are acknowledged.
+pub spec fn Sender.has_slid(self, earlier: Sender, design: Design, ack: Number) -> Bool {
+  slide = @oldest - earlier.oldest
+  slide >= 0
+    and (every place in 0..slide { earlier.ticks_off(design, ack, place) })
+    and @is_acked.size == earlier.is_acked.size - slide
+    and (every place, is_acked in @is_acked {
+      is_acked == earlier.ticks_off(design, ack, slide + place)
+    })
+    and @number == (earlier.number + slide) % design.numbers
+}
+
+pub spec fn Sender.is_after_ack(self, earlier: Sender, design: Design, ack: Number) -> Bool {
+  if earlier.is_at_rest(design) { @has_slid(earlier, design, ack) and @is_at_rest(design) }
+}
+
 // Returns the blocks that the sender now believes have arrived, and didn't before.
 pub fn Sender.accept(edit self, design: Design, ack: Number) -> List<Block> {
+  claim @is_after_ack(old self, design, ack)
+
   distance = (ack - @number).floor_mod(design.numbers)
   (first, end) = match design.acks {
     :cumulative => (0, distance)
@@ -43,6 +80,8 @@ pub fn Sender.accept(edit self, design: Design, ack: Number) -> List<Block> {
   }
 
   while @is_acked.first() == true {
+    invariant if (old self).is_at_rest(design) { @has_slid(old self, design, ack) }
+
     _ = @is_acked.remove(0)
     @oldest += 1
     @number = (@number + 1) % design.numbers
@@ -69,11 +108,46 @@ pub spec fn Receiver.answers(self, design: Design, packet: Packet) -> Bool {
     or design.numbers - ahead <= design.send_window
 }
 
+// A receiver never holds the block that it wants, since it delivers that at once.
+pub spec fn Receiver.is_at_rest(self, design: Design) -> Bool {
+  0 <= @number < design.numbers and @held.size == design.receive_window and @held[0] is none
+}
+
+// The block that's at this place once the packet is stored. One that's already held is kept.
+pub spec fn Receiver.block_at(self, design: Design, packet: Packet, place: Int) -> Block? {
+  if not 0 <= place < @held.size { return none }
+  is_packets = place == (packet.number - @number).floor_mod(design.numbers)
+  if @held[place] is none and is_packets { packet.block } else { @held[place] }
+}
+
+// The blocks up to some place have been delivered, and the window has slid past them.
+pub spec fn Receiver.has_slid(self, earlier: Receiver, design: Design, packet: Packet) -> Bool {
+  slide = @delivered.size - earlier.delivered.size
+  earlier.delivered.is_prefix_of(@delivered)
+    and (every place in 0..slide {
+      earlier.block_at(design, packet, place) == @delivered[earlier.delivered.size + place]
+    })
+    and @held.size == earlier.held.size
+    and (every place, held in @held { held == earlier.block_at(design, packet, slide + place) })
+    and @number == (earlier.number + slide) % design.numbers
+}
+
+pub spec fn Receiver.is_after_packet(
+  self,
+  earlier: Receiver,
+  design: Design,
+  packet: Packet,
+) -> Bool {
+  if earlier.is_at_rest(design) { @has_slid(earlier, design, packet) and @is_at_rest(design) }
+}
+
 // Returns what the receiver did with the packet, and its ack if it sends one.
 pub fn Receiver.accept(edit self, design: Design, packet: Packet) -> (Reaction, Number?) {
+  claim @is_after_packet(old self, design, packet)
+
   place = (packet.number - @number).floor_mod(design.numbers)
   is_in_window = place < design.receive_window
-  reaction = if is_in_window { @store(design, place, packet.block) } else { Reaction.ignored }
+  reaction = if is_in_window { @store(design, place, packet) } else { Reaction.ignored }
 
   // A packet from just behind the window may be a resend whose first ack was lost.
   may_be_resend = design.numbers - place <= design.send_window
@@ -85,13 +159,18 @@ pub fn Receiver.accept(edit self, design: Design, packet: Packet) -> (Reaction, 
   (reaction, ack)
 }
 
-fn Receiver.store(edit self, design: Design, place: Int, block: Block) -> Reaction {
+fn Receiver.store(edit self, design: Design, place: Int, packet: Packet) -> Reaction {
+  proved require place == (packet.number - @number).floor_mod(design.numbers)
+  claim @is_after_packet(old self, design, packet)
+
   if @held[place] is not none { return :ignored }
-  @held[place] = block
+  @held[place] = packet.block
   if place > 0 { return :held }
 
   first = @delivered.size
   while @held[0] is some(next) {
+    invariant if (old self).is_at_rest(design) { @has_slid(old self, design, packet) }
+
     @delivered.push(next)
     _ = @held.remove(0)
     @held.push(none)
@@ -99,4 +178,32 @@ fn Receiver.store(edit self, design: Design, place: Int, block: Block) -> Reacti
   }
 
   :delivered(first, copy @delivered[first..])
+}
+
+pub spec fn Sender.is_after_send(self, earlier: Sender) -> Bool {
+  (@oldest, @number) == (earlier.oldest, earlier.number) and @is_acked == earlier.is_acked + [false]
+}
+
+// `wanted` is the first block that isn't delivered.
+pub spec fn Sender.is_after_restart(
+  self,
+  earlier: Sender,
+  design: Design,
+  end: End,
+  wanted: Int,
+) -> Bool {
+  match (design.recovery, end) {
+    (:handshake, _) => (@oldest, @number) == (wanted, 0) and @is_acked.is_empty()
+    (:zero, :sender) => self == Sender { oldest: earlier.oldest }
+    (:resume, :sender) => self == Sender { oldest: earlier.oldest, number: earlier.number }
+    (_, :receiver) => self == earlier
+  }
+}
+
+pub spec fn Receiver.is_after_restart(self, earlier: Receiver, design: Design, end: End) -> Bool {
+  if end is :sender and design.recovery is not :handshake { return self == earlier }
+  @number == (if design.recovery is :resume { earlier.number } else { 0 })
+    and @delivered == earlier.delivered
+    and @held.size == earlier.held.size
+    and every held in @held { held is none }
 }

@@ -12,6 +12,7 @@ pub type Link {
   pub readonly acks: Wire<Number>,
 }
   claim @data.rules == @design.wire and @acks.rules == @design.wire
+  claim @sender.is_at_rest(@design) and @receiver.is_at_rest(@design)
 
 // What a step did.
 pub type Event =
@@ -52,8 +53,9 @@ pub fn Link.after(self, step: Step) -> (Link, Event) {
   // No step is refused if the design allows it and there's room.
   claim succeeds == (@wire_allows(step) and @ends_allow(step))
 
-  // The wires change in just the way that the step and its event say.
+  // The wires and the ends change in just the way that the step and its event say.
   claim if succeeds { result.0.has_wires_after(self, step, result.1) }
+  claim if succeeds { result.0.has_ends_after(self, result.1) }
 
   var next = self
   event = match step {
@@ -208,5 +210,18 @@ spec fn Link.has_wires_after(self, earlier: Link, step: Step, event: Event) -> B
         @data == data and @acks == acks
       }
     else => false
+  }
+}
+
+spec fn Link.has_ends_after(self, earlier: Link, event: Event) -> Bool {
+  Link { design, sender, receiver, .. } = earlier
+  match event {
+    :sent(_) => @sender.is_after_send(sender) and @receiver == receiver
+    :resent(_) | :data_lost(_) | :ack_lost(_) => @sender == sender and @receiver == receiver
+    :data_arrived(packet, _, _) =>
+      @sender == sender and @receiver.is_after_packet(receiver, design, packet)
+    :ack_arrived(ack, _) => @sender.is_after_ack(sender, design, ack) and @receiver == receiver
+    :restarted(end) => @sender.is_after_restart(sender, design, end, receiver.delivered.size)
+      and @receiver.is_after_restart(receiver, design, end)
   }
 }
