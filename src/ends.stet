@@ -65,6 +65,7 @@ pub spec fn Sender.is_after_ack(self, earlier: Sender, design: Design, ack: Numb
 // Returns the blocks that the sender now believes have arrived, and didn't before.
 pub fn Sender.accept(edit self, design: Design, ack: Number) -> List<Block> {
   claim @is_after_ack(old self, design, ack)
+  claim if (old self).is_at_rest(design) { (self == old self) == (old self).ignores(design, ack) }
 
   distance = (ack - @number).floor_mod(design.numbers)
   (first, end) = match design.acks {
@@ -101,8 +102,8 @@ pub fn Receiver.new(design: Design) -> Receiver {
 }
 
 // A selective ack is only for a packet in the window, or at most a send window behind it.
-pub spec fn Receiver.answers(self, design: Design, packet: Packet) -> Bool {
-  ahead = (packet.number - @number).floor_mod(design.numbers)
+pub spec fn Receiver.answers(self, design: Design, number: Number) -> Bool {
+  ahead = (number - @number).floor_mod(design.numbers)
   design.acks is :cumulative
     or ahead < design.receive_window
     or design.numbers - ahead <= design.send_window
@@ -144,6 +145,9 @@ pub spec fn Receiver.is_after_packet(
 // Returns what the receiver did with the packet, and its ack if it sends one.
 pub fn Receiver.accept(edit self, design: Design, packet: Packet) -> (Reaction, Number?) {
   claim @is_after_packet(old self, design, packet)
+  claim if (old self).is_at_rest(design) {
+    (self == old self) == (old self).ignores(design, packet.number)
+  }
 
   place = (packet.number - @number).floor_mod(design.numbers)
   is_in_window = place < design.receive_window
@@ -206,4 +210,31 @@ pub spec fn Receiver.is_after_restart(self, earlier: Receiver, design: Design, e
     and @delivered == earlier.delivered
     and @held.size == earlier.held.size
     and every held in @held { held is none }
+}
+
+// The sender's window is full, and no resend, nor the ack that it draws, changes either end.
+pub spec fn are_stuck(design: Design, sender: Sender, receiver: Receiver) -> Bool {
+  sender.is_acked.size == design.send_window and every place, is_acked in sender.is_acked {
+    is_acked or is_futile(design, sender, receiver, (sender.number + place) % design.numbers)
+  }
+}
+
+// Whether a packet with this number would be ignored, and so would its ack.
+pub spec fn is_futile(design: Design, sender: Sender, receiver: Receiver, number: Number) -> Bool {
+  opaque
+  ack = if design.acks is :cumulative { receiver.number } else { number }
+  receiver.ignores(design, number)
+    and (sender.ignores(design, ack) or not receiver.answers(design, number))
+}
+
+pub spec fn Receiver.ignores(self, design: Design, number: Number) -> Bool {
+  @held.get((number - @number).floor_mod(design.numbers)) is not some(none)
+}
+
+pub spec fn Sender.ignores(self, design: Design, ack: Number) -> Bool {
+  distance = (ack - @number).floor_mod(design.numbers)
+  match design.acks {
+    :cumulative => distance == 0 or distance > @is_acked.size
+    :selective => @is_acked.get(distance) != false
+  }
 }

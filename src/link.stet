@@ -132,6 +132,20 @@ fn Link.shake_hands(edit self) {
 }
 
 pub fn Link.flaw(self) -> Flaw? {
+  // It names the first block that was delivered out of its place, if there is one.
+  spec right_count = if result is :wrong_delivery(_, wanted) {
+    wanted
+  } else {
+    @receiver.delivered.size
+  }
+
+  claim every position in 0..right_count { @receiver.delivered.get(position) == position }
+  claim if result is :wrong_delivery(got, wanted) {
+    @receiver.delivered.get(wanted) == got and got != wanted
+  } else {
+    (result is :dead_end) == @is_dead_end()
+  }
+
   for wanted, got in @receiver.delivered {
     if got != wanted { return :wrong_delivery(got, wanted) }
   }
@@ -139,8 +153,16 @@ pub fn Link.flaw(self) -> Flaw? {
   if @is_at_standstill() { :dead_end } else { none }
 }
 
+spec fn Link.is_dead_end(self) -> Bool {
+  @data.packets.is_empty()
+    and @acks.packets.is_empty()
+    and ends.are_stuck(@design, @sender, @receiver)
+}
+
 // All that's left to do is to resend, and that changes neither end, even if nothing is lost.
 fn Link.is_at_standstill(self) -> Bool {
+  claim result == @is_dead_end()
+
   if @data.packets.size > 0 or @acks.packets.size > 0 or @sender.has_room(@design) { return false }
   for place, is_acked in @sender.is_acked {
     if is_acked { continue }
@@ -169,7 +191,8 @@ spec fn Link.ends_allow(self, step: Step) -> Bool {
     :resend(place) => @sender.is_acked.get(place) == false and not @data.is_full()
     :data(_, :lost) | :ack(_, _) => true
     :data(place, _) => not @acks.is_full()
-      or (@data.packets.get(place) is some(packet) and not @receiver.answers(@design, packet))
+      or (@data.packets.get(place) is some(packet)
+        and not @receiver.answers(@design, packet.number))
     :restart(end) => may_restart(@design.restarts, end)
   }
 }
@@ -191,7 +214,7 @@ spec fn Link.has_wires_after(self, earlier: Link, step: Step, event: Event) -> B
     (:data(place, fate), :data_arrived(packet, _, answer)) => fate is not :lost
       and data.packets.get(place) == packet
       and @data.is_after_move(data, place, fate)
-      and if receiver.answers(design, packet) {
+      and if receiver.answers(design, packet.number) {
         ack = if design.acks is :cumulative { @receiver.number } else { packet.number }
         answer == ack and @acks.is_after_put(acks, ack)
       } else {
