@@ -111,7 +111,9 @@ pub spec fn Receiver.answers(self, design: Design, number: Number) -> Bool {
 
 // A receiver never holds the block that it wants, since it delivers that at once.
 pub spec fn Receiver.is_at_rest(self, design: Design) -> Bool {
-  0 <= @number < design.numbers and @held.size == design.receive_window and @held[0] is none
+  0 <= @number < design.numbers
+    and @held.size == design.receive_window
+    and every place, held in @held { held is none or 0 < place < design.numbers }
 }
 
 // The block that's at this place once the packet is stored. One that's already held is kept.

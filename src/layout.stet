@@ -62,6 +62,10 @@ pub spec fn Layout.has_stem_in(self, words: Int) -> Bool {
   are_laid_out([@lead, @sender_number, @sent, @acked, @held, @misheld, @phase], words)
 }
 
+pub spec fn Layout.is_sound(self, stem_words: Int) -> Bool {
+  @has_stem_in(stem_words) and (@phase.mask == 0) == can_fold(@design)
+}
+
 pub spec fn Queue.is_in(self, words: Int) -> Bool {
   are_laid_out([@numbers.field, @blocks.field, @overtaken.field, @count], words)
 }
@@ -87,7 +91,9 @@ pub fn Layout.widest(design: Design, words: Int) -> Layout? {
 // Also returns how many words a whole state takes, with its cargo and its stem packed together.
 pub fn Layout.with_block_bits(design: Design, block_bits: Int) -> (Layout, Int) {
   require 0 <= block_bits <= max_block_bits
-  claim result.0.has_stem_in(result.0.stem_words) and 1 <= result.0.stem_words <= max_stem_words
+  claim result.0.design == design
+  claim result.0.is_sound(result.0.stem_words)
+  claim 1 <= result.0.stem_words <= max_stem_words
   claim result.0.data.is_in(cargo_words) and result.0.acks.is_in(cargo_words)
 
   (overtake_limit, overtake_bits) = match design.wire.reordering {
@@ -133,9 +139,13 @@ type Space {
   widths: List<Int> = [],
   fields: ProofOnly<List<Field>> = proof_only([]),
 }
-  claim every bits in @used { 0 <= bits <= word_bits }
+  claim every bits in @used { 0 < bits <= word_bits }
   claim are_laid_out(@fields, max(@used.size, 1))
   claim every field in @fields { field.is_below(@used.get(field.word) else 0) }
+
+spec fn Space.end(self) -> Int {
+  if @used.last() is some(last) { (@used.size - 1) * word_bits + last } else { 0 }
+}
 
 // Whether it's all in this many of its word's lowest bits.
 spec fn Field.is_below(self, bits: Int) -> Bool {
@@ -151,6 +161,16 @@ proof fn is_apart_from_lower(field: Field, lower: Field) {
 fn Space.field(edit self, bits: Int) -> Field {
   require 0 <= bits <= word_bits
   claim @fields == old @fields + [result] and result.mask == (1 << bits) - 1
+  claim @used.size >= max(old @used.size, min(bits, 1))
+
+  // At worst, it goes after all the others.
+  claim @end()
+    <= bits
+      + if (old self).end() % word_bits + bits <= word_bits {
+        (old self).end()
+      } else {
+        (old self).end().ceil_div(word_bits) * word_bits
+      }
 
   var field = Field { word: 0, shift: 0, mask: 0 }
   if bits > 0 {

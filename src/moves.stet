@@ -1,8 +1,13 @@
 // What the two ends do, on a packed stem and written for speed. It has to agree with link.stet, so
 // a change to one needs the same change to the other.
+part proofs/moves
+
 import ./catalog { Packet }
-import ./design { End }
-import ./layout { Layout }
+import ./design { Design, End, max_window, may_restart }
+import ./ends { Number, Receiver, Sender }
+import ./layout { Layout, can_fold }
+import ./marks { are_marks, first_unmarked, has_mark, has_mark_before, is_marked, marked, slid }
+import ./meaning { Ends, Stem, Turn, counted, folded, unpacked }
 import ./packed { State }
 
 // A step took the sender further from the receiver than the layout can express.
@@ -15,7 +20,7 @@ pub data Response { ack: Int, is_stored: Bool, delivered: Int, is_wrong: Bool }
 pub fn is_dead_end<n>(layout: Layout, stem: State<n>) -> Bool {
   if stem.get(layout.sent) < layout.design.send_window { return false }
   for place in 0..layout.design.send_window {
-    if has_bit(stem.get(layout.acked), place) { continue }
+    if is_marked(stem.get(layout.acked), place) { continue }
     packet = packet_at(layout, stem, place)
 
     // Each end is compared after its turn, since progress at both can fold back to the same state.
@@ -43,15 +48,15 @@ pub inline fn is_near_end_of_reach<n>(layout: Layout, stem: State<n>) -> Bool {
 
 // A packet's number counts from the one that's expected, so it's also its place in the window.
 pub inline fn receive<n>(layout: Layout, edit stem: State<n>, number: Int, block: Int) -> Response {
-  is_stored = number < layout.design.receive_window and not has_bit(stem.get(layout.held), number)
+  is_stored = number < layout.design.receive_window and not is_marked(stem.get(layout.held), number)
   var delivered = 0, is_wrong = false
   if is_stored {
-    held = stem.get(layout.held) | (1 << number)
-    misheld = stem.get(layout.misheld) | (Int(block != number + 1) << number)
-    delivered = (~u64(held)).trailing_zeros()
-    is_wrong = misheld & ((1 << delivered) - 1) != 0
-    stem.set(layout.held, held >> delivered)
-    stem.set(layout.misheld, misheld >> delivered)
+    held = marked(stem.get(layout.held), number, true)
+    misheld = marked(stem.get(layout.misheld), number, block != number + 1)
+    delivered = first_unmarked(held)
+    is_wrong = has_mark_before(misheld, delivered)
+    stem.set(layout.held, slid(held, delivered))
+    stem.set(layout.misheld, slid(misheld, delivered))
     if delivered > 0 and not is_wrong { advance(layout, edit stem, delivered) }
   }
 
@@ -64,6 +69,11 @@ pub inline fn receive<n>(layout: Layout, edit stem: State<n>, number: Int, block
 }
 
 pub inline fn acknowledge<n>(layout: Layout, edit stem: State<n>, ack: Int) {
+  spec was = unpacked(layout, old stem)
+  claim if succeeds and layout.is_sound(n) {
+    unpacked(layout, stem).mirrors_ack(was, layout.design, ack)
+  }
+
   number = stem.get(layout.sender_number)
   distance = layout.design.minus(ack, number)
   sent = stem.get(layout.sent)
@@ -71,18 +81,25 @@ pub inline fn acknowledge<n>(layout: Layout, edit stem: State<n>, ack: Int) {
   match layout.design.acks {
     :cumulative => if distance <= sent { slide = distance }
     :selective => if distance < sent {
-      acked = stem.get(layout.acked) | (1 << distance)
-      slide = (~u64(acked)).trailing_zeros()
-      stem.set(layout.acked, acked >> slide)
+      acked = marked(stem.get(layout.acked), distance, true)
+      slide = first_unmarked(acked)
+      stem.set(layout.acked, slid(acked, slide))
     }
   }
 
   stem.set(layout.sent, sent - slide)
   stem.set(layout.sender_number, layout.design.plus(number, slide))
   move_lead(layout, edit stem, slide)
+  proof if layout.is_sound(n) {
+    ack_is_mirrored(layout.design, was, unpacked(layout, stem), ack)
+  }
 }
 
 pub fn restarted<n>(layout: Layout, stem: State<n>, end: End) -> State<n> {
+  claim if layout.is_sound(n) and may_restart(layout.design.restarts, end) {
+    unpacked(layout, result).mirrors_restart(unpacked(layout, stem), layout.design, end)
+  }
+
   var next = stem
   forget(layout, edit next, end)
   phase = stem.get(layout.phase)
@@ -103,6 +120,14 @@ pub fn restarted<n>(layout: Layout, stem: State<n>, end: End) -> State<n> {
 }
 
 inline fn forget<n>(layout: Layout, edit stem: State<n>, end: End) {
+  spec was = unpacked(layout, old stem)
+  claim if layout.is_sound(n) {
+    unpacked(layout, stem) == match end {
+      :sender => Stem { ..was, sent: 0, acked: 0 }
+      :receiver => Stem { ..was, held: 0, misheld: 0 }
+    }
+  }
+
   stem.set(if end is :sender { layout.sent } else { layout.held }, 0)
   stem.set(if end is :sender { layout.acked } else { layout.misheld }, 0)
 }
@@ -115,6 +140,18 @@ inline fn advance<n>(layout: Layout, edit stem: State<n>, delivered: Int) {
 
 // Adds to the receiver's number, and leaves the true value of every other number as it is.
 inline fn rotate<n>(layout: Layout, edit stem: State<n>, amount: Int) {
+  spec was = unpacked(layout, old stem)
+  spec numbers = layout.design.numbers
+  claim if layout.is_sound(n)
+      and 0 <= amount <= numbers
+      and max(was.sender_number, was.phase) < numbers {
+    unpacked(layout, stem) == Stem {
+      ..was,
+      sender_number: (was.sender_number - amount).floor_mod(numbers),
+      phase: if can_fold(layout.design) { 0 } else { (was.phase + amount) % numbers },
+    }
+  }
+
   stem.set(layout.sender_number, layout.design.minus(stem.get(layout.sender_number), amount))
   if layout.phase.mask != 0 {
     stem.set(layout.phase, layout.design.plus(stem.get(layout.phase), amount))
@@ -122,6 +159,11 @@ inline fn rotate<n>(layout: Layout, edit stem: State<n>, amount: Int) {
 }
 
 inline fn move_lead<n>(layout: Layout, edit stem: State<n>, blocks: Int) {
+  spec was = unpacked(layout, old stem)
+  claim if succeeds and layout.is_sound(n) {
+    unpacked(layout, stem) == Stem { ..was, lead: was.lead + blocks }
+  }
+
   lead = stem.get(layout.lead) + blocks
   if lead < 0 or u64(lead) > layout.lead.mask { fail OutOfReach {} }
   stem.set(layout.lead, lead)
@@ -129,15 +171,34 @@ inline fn move_lead<n>(layout: Layout, edit stem: State<n>, blocks: Int) {
 
 // A bit for each place in the sender's window whose block may be resent.
 pub inline fn waiting<n>(layout: Layout, stem: State<n>) -> u64 {
-  u64(((1 << stem.get(layout.sent)) - 1) & ~stem.get(layout.acked))
+  claim every plain: Ends {
+    if layout.is_sound(n) and unpacked(layout, stem).stands_for(layout.design, plain) {
+      result < 1 << max_window and every place in 0..max_window {
+        has_mark(Int(result), place) == (plain.sender.is_acked.get(place) == false)
+      }
+    }
+  }
+
+  u64(marks.unmarked_before(stem.get(layout.acked), stem.get(layout.sent)))
 }
 
 // The packet for a place in the sender's window.
 pub inline fn packet_at<n>(layout: Layout, stem: State<n>, place: Int) -> Packet {
+  claim every plain: Ends {
+    if succeeds
+        and place >= 0
+        and layout.is_sound(n)
+        and unpacked(layout, stem).stands_for(layout.design, plain) {
+      result.number == folded(
+        layout.design,
+        plain.receiver,
+        (plain.sender.number + place) % layout.design.numbers,
+      ) and result.block == counted(plain.receiver, plain.sender.oldest + place)
+    }
+  }
+
   block = max(stem.get(layout.lead) - layout.lead_bias + place + 1, 0)
   if u64(block) > layout.data.blocks.mask { fail OutOfReach {} }
   number = u32(stem.get(layout.sender_number) + place) % u32(layout.design.numbers)
   Packet { number: u8(number), block: u16(block) }
 }
-
-inline fn has_bit(bits: Int, place: Int) -> Bool { (bits >> place) & 1 == 1 }
