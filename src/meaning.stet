@@ -1,6 +1,6 @@
 // What it means for a packed state to stand for a plain link. Only claims use this.
 import ./design { Design, End, max_window }
-import ./ends { Block, Number, Receiver, Sender }
+import ./ends { Block, Number, Packet, Receiver, Sender }
 import ./layout { Layout, can_fold }
 import ./marks { are_marks, has_mark }
 import ./packed { State }
@@ -10,6 +10,18 @@ pub spec fn folded(design: Design, receiver: Receiver, number: Number) -> Int {
   claim 0 <= result < design.numbers
 
   (number - receiver.number).floor_mod(design.numbers)
+}
+
+pub proof fn delivery_turns_numbers(
+  design: Design,
+  earlier: Receiver,
+  receiver: Receiver,
+  amount: Int,
+  number: Number,
+) {
+  require receiver.number == (earlier.number + amount).floor_mod(design.numbers)
+  claim folded(design, receiver, number)
+    == (folded(design, earlier, number) - amount).floor_mod(design.numbers)
 }
 
 // A block, where 1 is the one that the receiver wants, and 0 is any earlier one.
@@ -71,6 +83,13 @@ pub spec fn is_ack_turn(turn: Turn<Number>, design: Design, ack: Int) -> Bool {
   ack == folded(design, turn.before.receiver, turn.cause)
     and turn.after.sender.is_after_ack(turn.before.sender, design, turn.cause)
     and turn.after.receiver == turn.before.receiver
+}
+
+pub spec fn is_data_turn(turn: Turn<Packet>, design: Design, number: Int, block: Int) -> Bool {
+  number == folded(design, turn.before.receiver, turn.cause.number)
+    and block == counted(turn.before.receiver, turn.cause.block)
+    and turn.after.receiver.is_after_packet(turn.before.receiver, design, turn.cause)
+    and turn.after.sender == turn.before.sender
 }
 
 pub spec fn Stem.mirrors_restart(self, earlier: Stem, design: Design, end: End) -> Bool {

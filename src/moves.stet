@@ -16,6 +16,17 @@ pub data OutOfReach {}
 // `ack` is the number that the receiver answers with, if it answers.
 pub data Response { ack: Int, is_stored: Bool, delivered: Int, is_wrong: Bool }
 
+// It's wrong just if the plain receiver's delivery is. If not, the stem and the ack are right too.
+pub spec fn Response.mirrors(self, now: Stem, design: Design, turn: Turn<ends.Packet>) -> Bool {
+  (earlier, receiver) = (turn.before.receiver, turn.after.receiver)
+  ack = if design.acks is :cumulative { receiver.number } else { turn.cause.number }
+  @delivered == receiver.delivered.size - earlier.delivered.size
+    and @delivered <= design.numbers
+    and @is_wrong == meaning.has_gone_wrong(receiver, earlier)
+    and @ack == folded(design, receiver, ack)
+    and (@is_wrong or now.stands_for(design, turn.after))
+}
+
 // Whether the stem is at a dead end if both wires are empty.
 pub fn is_dead_end<n>(layout: Layout, stem: State<n>) -> Bool {
   if stem.get(layout.sent) < layout.design.send_window { return false }
@@ -48,6 +59,20 @@ pub inline fn is_near_end_of_reach<n>(layout: Layout, stem: State<n>) -> Bool {
 
 // A packet's number counts from the one that's expected, so it's also its place in the window.
 pub inline fn receive<n>(layout: Layout, edit stem: State<n>, number: Int, block: Int) -> Response {
+  spec design = layout.design
+  spec was = unpacked(layout, old stem)
+  claim if succeeds and layout.is_sound(n) {
+    every turn: Turn<ends.Packet> {
+      if was.stands_for(design, turn.before) and meaning.is_data_turn(turn, design, number, block) {
+        result.mirrors(unpacked(layout, stem), design, turn)
+      }
+    }
+  }
+
+  claim if succeeds and layout.is_sound(n) {
+    follows_data(design, was, unpacked(layout, stem), number, block, result)
+  }
+
   is_stored = number < layout.design.receive_window and not is_marked(stem.get(layout.held), number)
   var delivered = 0, is_wrong = false
   if is_stored {
@@ -65,7 +90,12 @@ pub inline fn receive<n>(layout: Layout, edit stem: State<n>, number: Int, block
     :selective => layout.design.minus(number, delivered)
   }
 
-  Response { ack, is_stored, delivered, is_wrong }
+  response = Response { ack, is_stored, delivered, is_wrong }
+  proof if layout.is_sound(n) {
+    data_is_mirrored(design, was, unpacked(layout, stem), number, block, response)
+  }
+
+  response
 }
 
 pub inline fn acknowledge<n>(layout: Layout, edit stem: State<n>, ack: Int) {

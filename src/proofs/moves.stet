@@ -91,3 +91,111 @@ proof fn folding_keeps_sums(design: Design, receiver: Receiver, number: Number, 
   claim (folded(design, receiver, number) + amount) % design.numbers
     == folded(design, receiver, (number + amount) % design.numbers)
 }
+
+spec fn stores(design: Design, was: Stem, number: Int) -> Bool {
+  number < design.receive_window and not has_mark(was.held, number)
+}
+
+spec fn holds(design: Design, was: Stem, number: Int, place: Int) -> Bool {
+  has_mark(was.held, place) or (place == number and stores(design, was, number))
+}
+
+spec fn misholds(design: Design, was: Stem, number: Int, block: Int, place: Int) -> Bool {
+  has_mark(was.misheld, place)
+    or (place == number and stores(design, was, number) and block != number + 1)
+}
+
+spec fn follows_data(
+  design: Design,
+  was: Stem,
+  now: Stem,
+  number: Int,
+  block: Int,
+  response: Response,
+) -> Bool {
+  if not is_plausible(design, was) or not 0 <= number < design.numbers { return true }
+  slide = response.delivered
+  0 <= slide <= design.numbers
+    and (every place in 0..slide { holds(design, was, number, place) })
+    and not holds(design, was, number, slide)
+    and response.is_wrong == (any place in 0..slide { misholds(design, was, number, block, place) })
+    and response.ack
+      == (if design.acks is :cumulative { 0 } else { (number - slide).floor_mod(design.numbers) })
+    and (now.sent, now.acked) == (was.sent, was.acked)
+    and are_marks(now.held)
+    and are_marks(now.misheld)
+    and (every place in 0..max_window {
+      has_mark(now.held, place) == holds(design, was, number, slide + place)
+        and has_mark(now.misheld, place) == misholds(design, was, number, block, slide + place)
+    })
+    and if not response.is_wrong {
+      now.lead == was.lead - slide
+        and now.sender_number == (was.sender_number - slide).floor_mod(design.numbers)
+        and now.phase
+          == if can_fold(design) { was.phase } else { (was.phase + slide) % design.numbers }
+    }
+}
+
+proof fn data_is_mirrored(
+  design: Design,
+  was: Stem,
+  now: Stem,
+  number: Int,
+  block: Int,
+  response: Response,
+) {
+  require follows_data(design, was, now, number, block, response)
+  claim every turn: Turn<ends.Packet> {
+    if was.stands_for(design, turn.before) and meaning.is_data_turn(turn, design, number, block) {
+      response.mirrors(now, design, turn)
+    }
+  } by {
+    data_turn_is_mirrored(design, was, now, number, block, response, turn)
+  }
+}
+
+proof fn data_turn_is_mirrored(
+  design: Design,
+  was: Stem,
+  now: Stem,
+  number: Int,
+  block: Int,
+  response: Response,
+  turn: Turn<ends.Packet>,
+) {
+  require follows_data(design, was, now, number, block, response)
+  require was.stands_for(design, turn.before), meaning.is_data_turn(turn, design, number, block)
+  claim response.mirrors(now, design, turn)
+
+  (earlier, receiver) = (turn.before.receiver, turn.after.receiver)
+  wanted = earlier.delivered.size
+  slide = receiver.delivered.size - wanted
+  prove is_plausible(design, was)
+  prove every place in 0..2 * max_window + 1 {
+    stored = earlier.block_at(design, turn.cause, place)
+    holds(design, was, number, place) == (stored is not none)
+      and misholds(design, was, number, block, place)
+        == (stored is some(got) and got != wanted + place)
+  }
+
+  prove receiver.held[0] == earlier.block_at(design, turn.cause, slide)
+  prove earlier.block_at(design, turn.cause, max_window) is none
+    and not holds(design, was, number, max_window)
+  prove not holds(design, was, number, slide)
+  prove earlier.block_at(design, turn.cause, response.delivered) is none
+  prove slide == response.delivered
+  prove every position in wanted..wanted + slide {
+    misholds(design, was, number, block, position - wanted)
+      == (receiver.delivered[position] != position)
+  }
+
+  prove every place in 0..slide {
+    misholds(design, was, number, block, place)
+      == (receiver.delivered[wanted + place] != wanted + place)
+  }
+
+  prove response.is_wrong == meaning.has_gone_wrong(receiver, earlier)
+  meaning.delivery_turns_numbers(design, earlier, receiver, slide, turn.before.sender.number)
+  meaning.delivery_turns_numbers(design, earlier, receiver, slide, turn.cause.number)
+  prove meaning.marks_held(now.held, now.misheld, receiver)
+}
