@@ -61,6 +61,9 @@ type Explorer<n> {
 }
 
 pub fn explore<n>(layout: Layout, room: Room, tuning: Tuning) -> Exploration {
+  // The claims about packed states take this for granted.
+  proved require layout.is_sound(n)
+
   // Its answer is that of a run, with this layout and these limits.
   claim any Explorer<n>.run(explorer) returned found {
     found == result and explorer.catalogs.layout == layout and explorer.room == room

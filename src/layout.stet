@@ -79,6 +79,12 @@ spec fn are_laid_out(fields: [Field], words: Int) -> Bool {
 // Returns the layout in this many words that can tell the most blocks apart, if there's any. A
 // sound protocol only needs a window's worth, but false acks can send a broken one far ahead.
 pub fn Layout.widest(design: Design, words: Int) -> Layout? {
+  claim if result is some(layout) {
+    layout.design == design
+      and layout.is_sound(layout.stem_words)
+      and layout.is_sound(max_stem_words)
+  }
+
   most = min(word_bits / design.wire.capacity, max_block_bits)
   for block_bits in reverse bits_for(design.send_window)..most + 1 {
     (layout, used) = Layout.with_block_bits(design, block_bits)

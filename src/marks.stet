@@ -64,3 +64,13 @@ pub inline fn unmarked_before(marks: Int, place: Int) -> Int {
 
   ((1 << place) - 1) & ~marks
 }
+
+pub inline fn without(marks: Int, others: Int) -> Int {
+  claim if are_marks(marks) and are_marks(others) {
+    are_marks(result) and every at in 0..max_window {
+      has_mark(result, at) == (has_mark(marks, at) and not has_mark(others, at))
+    }
+  }
+
+  marks & ~others
+}

@@ -69,6 +69,10 @@ pub spec fn Stem.stands_for(self, design: Design, plain: Ends) -> Bool {
     and marks_held(@held, @misheld, receiver)
 }
 
+pub spec fn Stem.is_start(self, design: Design) -> Bool {
+  @stands_for(design, Ends { sender: Sender {}, receiver: Receiver.new(design) })
+}
+
 // Whichever ends the earlier stem stood for, this one stands for what the ack makes of them.
 pub spec fn Stem.mirrors_ack(self, earlier: Stem, design: Design, ack: Int) -> Bool {
   opaque

@@ -29,20 +29,41 @@ pub spec fn Response.mirrors(self, now: Stem, design: Design, turn: Turn<ends.Pa
 
 // Whether the stem is at a dead end if both wires are empty.
 pub fn is_dead_end<n>(layout: Layout, stem: State<n>) -> Bool {
+  spec fields = unpacked(layout, stem)
+  claim if succeeds and layout.is_sound(n) {
+    every plain: Ends {
+      if fields.stands_for(layout.design, plain) {
+        result == ends.are_stuck(layout.design, plain.sender, plain.receiver)
+      }
+    }
+  } by {
+    prove if is_plausible(layout.design, fields) { result == is_stuck(layout.design, fields) }
+    standstill_is_mirrored(layout.design, fields)
+  }
+
   if stem.get(layout.sent) < layout.design.send_window { return false }
   for place in 0..layout.design.send_window {
     if is_marked(stem.get(layout.acked), place) { continue }
-    packet = packet_at(layout, stem, place)
-
-    // Each end is compared after its turn, since progress at both can fold back to the same state.
-    var next = stem
-    response = receive(layout, edit next, packet.number, packet.block)
-    if response.is_wrong or next != stem { return false }
-    if layout.design.answers(packet.number) { acknowledge(layout, edit next, response.ack) }
-    if next != stem { return false }
+    if not is_resend_futile(layout, stem, place) { return false }
   }
 
   true
+}
+
+inline fn is_resend_futile<n>(layout: Layout, stem: State<n>, place: Size) -> Bool {
+  spec fields = unpacked(layout, stem)
+  claim if succeeds and layout.is_sound(n) and is_plausible(layout.design, fields) {
+    result == is_futile(layout.design, fields, place)
+  }
+
+  packet = packet_at(layout, stem, place)
+
+  // Each end is compared after its turn, since progress at both can fold back to the same state.
+  var next = stem
+  response = receive(layout, edit next, packet.number, packet.block)
+  if response.is_wrong or next != stem { return false }
+  if layout.design.answers(packet.number) { acknowledge(layout, edit next, response.ack) }
+  next == stem
 }
 
 // Whether the block that the receiver wants would bring a wrong one out after it.
@@ -71,6 +92,17 @@ pub inline fn receive<n>(layout: Layout, edit stem: State<n>, number: Int, block
 
   claim if succeeds and layout.is_sound(n) {
     follows_data(design, was, unpacked(layout, stem), number, block, result)
+  }
+
+  claim if succeeds
+      and layout.is_sound(n)
+      and is_plausible(design, was)
+      and 0 <= number < design.numbers {
+    if stores(design, was, number) {
+      result.is_wrong or stem != old stem
+    } else {
+      stem == old stem and result.delivered == 0 and not result.is_wrong
+    }
   }
 
   is_stored = number < layout.design.receive_window and not is_marked(stem.get(layout.held), number)
@@ -102,6 +134,13 @@ pub inline fn acknowledge<n>(layout: Layout, edit stem: State<n>, ack: Int) {
   spec was = unpacked(layout, old stem)
   claim if succeeds and layout.is_sound(n) {
     unpacked(layout, stem).mirrors_ack(was, layout.design, ack)
+  }
+
+  claim if succeeds
+      and layout.is_sound(n)
+      and is_plausible(layout.design, was)
+      and 0 <= ack < layout.design.numbers {
+    (stem == old stem) == ignores_ack(layout.design, was, ack)
   }
 
   number = stem.get(layout.sender_number)
@@ -192,6 +231,7 @@ inline fn move_lead<n>(layout: Layout, edit stem: State<n>, blocks: Int) {
   spec was = unpacked(layout, old stem)
   claim if succeeds and layout.is_sound(n) {
     unpacked(layout, stem) == Stem { ..was, lead: was.lead + blocks }
+      and (blocks != 0 or stem == old stem)
   }
 
   lead = stem.get(layout.lead) + blocks
@@ -225,6 +265,10 @@ pub inline fn packet_at<n>(layout: Layout, stem: State<n>, place: Int) -> Packet
         (plain.sender.number + place) % layout.design.numbers,
       ) and result.block == counted(plain.receiver, plain.sender.oldest + place)
     }
+  }
+
+  claim if succeeds and layout.is_sound(n) {
+    result.number == (unpacked(layout, stem).sender_number + place) % layout.design.numbers
   }
 
   block = max(stem.get(layout.lead) - layout.lead_bias + place + 1, 0)

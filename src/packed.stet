@@ -1,9 +1,12 @@
 // A state of n words, and the operations on its fields and wires. layout.stet says what they hold.
 import ./layout { Field, Lanes, Layout, Queue, Shift }
+import ./meaning
 
 pub data State<n> { words: [u64; n] }
 
 pub fn State.start<n>(layout: Layout) -> State<n> {
+  claim if layout.is_sound(n) { meaning.unpacked(layout, result).is_start(layout.design) }
+
   var state = State { words: [u64(0); n] }
   state.set(layout.lead, layout.lead_bias)
   state
@@ -40,6 +43,7 @@ inline fn State.bits<n>(self, field: Field) -> u64 {
 inline fn State.set_bits<n>(edit self, field: Field, bits: u64) {
   require bits <= field.mask
   claim if field.fits(n) { @value(field) == bits and @is_same_but(old self, field) }
+  claim if field.fits(n) and (old self).value(field) == bits { self == old self }
 
   change = (@bits(field) ^ bits) <<% field.shift
   for i in 0..n {
@@ -99,6 +103,7 @@ pub inline fn State.get<n>(self, field: Field) -> Int {
 pub inline fn State.set<n>(edit self, field: Field, value: Int) {
   // It reads back, and no other field changes.
   claim if field.fits(n) { @value(field) == value and @is_same_but(old self, field) }
+  claim if field.fits(n) and (old self).value(field) == value { self == old self }
 
   @set_bits(field, u64(value))
 }

@@ -6,12 +6,21 @@
 // on those sends. Either way the sending can move to the end of the story, which then has the same
 // length, faults and ending. The search finds that story, and can do without the arrival.
 import ./catalog { Catalog, Change }
+import ./design { max_window }
 import ./layout { Layout }
+import ./marks { slid, without }
+import ./meaning { Ends, unpacked }
 import ./packed { State }
 import ./tiles { Tile, no_bits }
 
 // The shortcut is only sound for as long as this holds for every state so far.
 pub fn is_sound_at<n>(layout: Layout, stem: State<n>) -> Bool {
+  claim every plain: Ends {
+    if result and layout.is_sound(n) and unpacked(layout, stem).stands_for(layout.design, plain) {
+      has_only_true_acks(plain)
+    }
+  }
+
   // After other restarts, a block that's sent for the first time may have arrived before.
   design = layout.design
   if design.restarts is not :neither and design.recovery is not :handshake { return false }
@@ -20,8 +29,19 @@ pub fn is_sound_at<n>(layout: Layout, stem: State<n>) -> Bool {
   // Every block that the sender has ticked off has to be one that the receiver really has.
   behind = layout.lead_bias - stem.get(layout.lead)
   if not 0 <= behind <= design.send_window { return false }
-  rightly_held = stem.get(layout.held) & ~stem.get(layout.misheld)
-  (stem.get(layout.acked) >> behind) & ~rightly_held == 0
+  rightly_held = without(stem.get(layout.held), stem.get(layout.misheld))
+  without(slid(stem.get(layout.acked), behind), rightly_held) == 0
+}
+
+// Each block that the sender has ticked off has been delivered, or is held in its proper place.
+spec fn has_only_true_acks(plain: Ends) -> Bool {
+  Ends { sender, receiver } = plain
+  wanted = receiver.delivered.size
+  sender.oldest <= wanted and every place in 0..max_window {
+    if sender.is_acked.get(wanted - sender.oldest + place) == true {
+      receiver.held.get(place) is some(some(block)) and block == wanted + place
+    }
+  }
 }
 
 const cache_size = 32

@@ -199,3 +199,54 @@ proof fn data_turn_is_mirrored(
   meaning.delivery_turns_numbers(design, earlier, receiver, slide, turn.cause.number)
   prove meaning.marks_held(now.held, now.misheld, receiver)
 }
+
+spec fn ignores_ack(design: Design, stem: Stem, ack: Int) -> Bool {
+  distance = (ack - stem.sender_number).floor_mod(design.numbers)
+  match design.acks {
+    :cumulative => distance == 0 or distance > stem.sent
+    :selective => distance >= stem.sent or has_mark(stem.acked, distance)
+  }
+}
+
+spec fn is_futile(design: Design, stem: Stem, place: Int) -> Bool {
+  opaque
+  number = (stem.sender_number + place) % design.numbers
+  ack = if design.acks is :cumulative { 0 } else { number }
+  not stores(design, stem, number)
+    and (ignores_ack(design, stem, ack) or not design.answers(number))
+}
+
+spec fn is_stuck(design: Design, stem: Stem) -> Bool {
+  stem.sent == design.send_window and every place in 0..stem.sent {
+    has_mark(stem.acked, place) or is_futile(design, stem, place)
+  }
+}
+
+proof fn standstill_is_mirrored(design: Design, stem: Stem) {
+  claim every plain: Ends {
+    if stem.stands_for(design, plain) {
+      is_plausible(design, stem)
+        and is_stuck(design, stem) == ends.are_stuck(design, plain.sender, plain.receiver)
+    }
+  } by {
+    futility_is_mirrored(design, stem, plain)
+  }
+}
+
+proof fn futility_is_mirrored(design: Design, stem: Stem, plain: Ends) {
+  require stem.stands_for(design, plain)
+  claim every place in 0..max_window {
+    number = (plain.sender.number + place) % design.numbers
+    is_futile(design, stem, place) == ends.is_futile(design, plain.sender, plain.receiver, number)
+  } by {
+    Ends { sender, receiver } = plain
+    folding_keeps_sums(design, receiver, sender.number, place)
+    folding_keeps_distances(
+      design,
+      receiver,
+      (sender.number + place) % design.numbers,
+      sender.number,
+    )
+    folding_keeps_distances(design, receiver, receiver.number, sender.number)
+  }
+}
