@@ -7,6 +7,7 @@
 // A state has three parts, which are packed apart. Its stem is the two ends, and each wire's cargo
 // is all that's on that wire.
 import ./design { Design }
+import ./wire { max_capacity }
 
 // The largest design fits in this many.
 pub const max_words = 7
@@ -35,7 +36,25 @@ pub spec fn Field.is_apart(self, other: Field) -> Bool {
 
 // A field that has a lane for each packet on a wire, with the oldest in the lowest bits. Unused
 // lanes are 0. `ones` has a 1 in every lane.
-pub data Lanes { field: Field, width: Shift, mask: u64, ones: u64 }
+pub data Lanes { field: Field, count: Int, width: Shift, mask: u64, ones: u64 }
+
+pub spec fn Lanes.are_sound(self) -> Bool {
+  1 <= @count <= max_capacity
+    and @width <= max_block_bits
+    and @count * @width <= word_bits
+    and @mask == (1 << @width) - 1
+    and @field.mask == (1 << (@count * @width)) - 1
+    and match @width {
+      0 => @ones == 0
+      1 => @ones == @field.mask
+      2 => @ones == @field.mask & 0x5555
+      3 => @ones == @field.mask & 0x24_9249
+      4 => @ones == @field.mask & 0x1111_1111
+      else => true  // Only counts of overtakes use `ones`.
+    }
+}
+
+pub spec fn Lanes.has(self, place: Int) -> Bool { @are_sound() and 0 <= place < @count }
 
 // A block's lane has 1 for the block that the receiver wants, 2 for the next, and so on. It has 0
 // for any that's already delivered, since all of those are equally wrong. Acks have no blocks.
@@ -196,9 +215,13 @@ fn Space.field(edit self, bits: Int) -> Field {
 }
 
 fn Space.lanes(edit self, count: Int, width: Int) -> Lanes {
+  claim if 1 <= count <= max_capacity and width <= max_block_bits { result.are_sound() } by {
+    cases width, count
+  }
+
   field = @field(count * width)
   mask = (u64(1) << width) - 1
-  Lanes { field, width, mask, ones: if width == 0 { 0 } else { field.mask / mask } }
+  Lanes { field, count, width, mask, ones: if width == 0 { 0 } else { field.mask / mask } }
 }
 
 fn Space.queue(

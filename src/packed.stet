@@ -1,4 +1,5 @@
 // A state of n words, and the operations on its fields and wires. layout.stet says what they hold.
+import ./lane_bits
 import ./layout { Field, Lanes, Layout, Queue, Shift }
 import ./meaning
 
@@ -109,14 +110,14 @@ pub inline fn State.set<n>(edit self, field: Field, value: Int) {
 }
 
 pub inline fn State.lane<n>(self, lanes: Lanes, place: Int) -> Int {
-  Int(u32((@bits(lanes.field) >> (place * lanes.width)) & lanes.mask))
+  lane_bits.lane(@bits(lanes.field), lanes, place)
 }
 
 // Replaces the value in each of the first `count` lanes.
 pub inline fn State.map_lanes<n>(edit self, lanes: Lanes, count: Int, change: fn(Int) -> Int) {
   var mapped = u64(0)
   for place in 0..count {
-    mapped |= u64(change(@lane(lanes, place))) <<% (place * lanes.width)
+    mapped = lane_bits.filled(mapped, lanes, place, change(@lane(lanes, place)))
   }
 
   @set_bits(lanes.field, mapped)
@@ -145,23 +146,18 @@ pub inline fn State.can_overtake<n>(self, queue: Queue, limit: Int) -> Bool {
 // Charges each of the oldest `count` packets with an overtake.
 pub inline fn State.overtake<n>(edit self, queue: Queue, count: Int) {
   lanes = queue.overtaken
-  @set_bits(lanes.field, @bits(lanes.field) + (lanes.ones & lanes_before(lanes, count)))
+  @set_bits(lanes.field, lane_bits.raised(@bits(lanes.field), lanes, count))
 }
 
 inline fn State.fill_lane<n>(edit self, lanes: Lanes, place: Int, value: Int) {
   require u64(value) <= lanes.mask
 
-  @set_bits(lanes.field, @bits(lanes.field) | (u64(value) <<% (place * lanes.width)))
+  @set_bits(lanes.field, lane_bits.filled(@bits(lanes.field), lanes, place, value))
 }
 
 inline fn State.remove_lane<n>(edit self, lanes: Lanes, place: Int) {
-  bits = @bits(lanes.field)
-  kept = lanes_before(lanes, place)
-  @set_bits(lanes.field, (bits & kept) | ((bits >> lanes.width) & ~kept))
+  @set_bits(lanes.field, lane_bits.removed(@bits(lanes.field), lanes, place))
 }
-
-// Only an overtake counts every lane, and those lanes never fill a word.
-inline fn lanes_before(lanes: Lanes, count: Int) -> u64 { (u64(1) << (count * lanes.width)) - 1 }
 
 // States differ in few bits, so each word goes through a full multiply, and the result through one
 // more. The factor is 2^64 over the golden ratio.
