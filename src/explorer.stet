@@ -62,7 +62,7 @@ type Explorer<n> {
 
 pub fn explore<n>(layout: Layout, room: Room, tuning: Tuning) -> Exploration {
   // The claims about packed states take this for granted.
-  proved require layout.is_sound(n)
+  proved require layout.is_sound(n) and layout.has_sound_wires()
 
   // Its answer is that of a run, with this layout and these limits.
   claim any Explorer<n>.run(explorer) returned found {

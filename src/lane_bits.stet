@@ -6,6 +6,7 @@ import ./wire { max_capacity }
 pub spec fn lane_of(bits: u64, width: Int, place: Int) -> u64 {
   opaque
 
+  claim result < 1 << 16
   claim if bits == 0 or width == 0 { result == 0 }
 
   if has_lane(width, place) { (bits >> (place * width)) & ((u64(1) << width) - 1) } else { 0 }

@@ -85,8 +85,27 @@ pub spec fn Layout.is_sound(self, stem_words: Int) -> Bool {
   @has_stem_in(stem_words) and (@phase.mask == 0) == can_fold(@design)
 }
 
-pub spec fn Queue.is_in(self, words: Int) -> Bool {
+pub spec fn Layout.has_sound_wires(self) -> Bool { @data.suits(@design) and @acks.suits(@design) }
+
+pub spec fn Queue.is_sound(self, words: Int) -> Bool {
   are_laid_out([@numbers.field, @blocks.field, @overtaken.field, @count], words)
+    and @numbers.are_sound()
+    and @blocks.are_sound()
+    and @overtaken.are_sound()
+    and @blocks.count == @numbers.count
+    and @overtaken.count == @numbers.count
+    and @overtaken.width <= 4
+}
+
+// It has a lane for each packet, room for any number, and counts overtakes just if they're limited.
+pub spec fn Queue.suits(self, design: Design) -> Bool {
+  @is_sound(cargo_words)
+    and @numbers.count == design.wire.capacity
+    and @numbers.mask >= design.numbers - 1
+    and match design.wire.reordering {
+      :up_to(limit) => limit <= @overtaken.mask
+      else => @overtaken.width == 0
+    }
 }
 
 spec fn are_laid_out(fields: [Field], words: Int) -> Bool {
@@ -100,6 +119,7 @@ spec fn are_laid_out(fields: [Field], words: Int) -> Bool {
 pub fn Layout.widest(design: Design, words: Int) -> Layout? {
   claim if result is some(layout) {
     layout.design == design
+      and layout.has_sound_wires()
       and layout.is_sound(layout.stem_words)
       and layout.is_sound(max_stem_words)
   }
@@ -119,7 +139,7 @@ pub fn Layout.with_block_bits(design: Design, block_bits: Int) -> (Layout, Int) 
   claim result.0.design == design
   claim result.0.is_sound(result.0.stem_words)
   claim 1 <= result.0.stem_words <= max_stem_words
-  claim result.0.data.is_in(cargo_words) and result.0.acks.is_in(cargo_words)
+  claim result.0.has_sound_wires()
 
   (overtake_limit, overtake_bits) = match design.wire.reordering {
     :in_order => (0, 0)
@@ -232,8 +252,11 @@ fn Space.queue(
   overtake_bits: Int,
 ) -> Queue {
   proved require @used.is_empty() and @fields.is_empty()
-  proved require 0 <= capacity <= 8 and 0 <= overtake_bits <= 4
-  claim result.is_in(cargo_words)
+  proved require 1 <= capacity <= max_capacity and 0 <= overtake_bits <= 4
+  proved require max(number_bits, block_bits) <= max_block_bits
+  claim result.is_sound(cargo_words)
+  claim result.numbers.count == capacity
+  claim result.numbers.width == number_bits and result.overtaken.width == overtake_bits
 
   Queue {
     numbers: @lanes(capacity, number_bits),

@@ -2,6 +2,7 @@
 import ./lane_bits
 import ./layout { Field, Lanes, Layout, Queue, Shift }
 import ./meaning
+import ./wire { max_capacity }
 
 pub data State<n> { words: [u64; n] }
 
@@ -109,14 +110,80 @@ pub inline fn State.set<n>(edit self, field: Field, value: Int) {
   @set_bits(field, u64(value))
 }
 
+pub spec fn State.lane_value<n>(self, lanes: Lanes, place: Int) -> Int {
+  lane_bits.lane_of(@value(lanes.field), lanes.width, place)
+}
+
+// A packet on a packed wire.
+pub spec data Slot { number: Int = 0, block: Int = 0, overtaken: Int = 0 }
+
+pub spec fn State.slot<n>(self, queue: Queue, place: Int) -> Slot {
+  Slot {
+    number: @lane_value(queue.numbers, place),
+    block: @lane_value(queue.blocks, place),
+    overtaken: @lane_value(queue.overtaken, place),
+  }
+}
+
+pub spec fn State.slots<n>(self, queue: Queue) -> [Slot] {
+  opaque
+
+  claim result.size == @value(queue.count)
+  claim every place, slot in result { slot == @slot(queue, place) }
+
+  range_list(0, Int(@value(queue.count))).map(place => @slot(queue, place))
+}
+
+// The slots after something has passed the oldest of them.
+pub spec fn passed(slots: [Slot], count: Int) -> [Slot] {
+  opaque
+
+  claim result.size == slots.size
+  claim every i, slot in slots {
+    result[i] == Slot { ..slot, overtaken: slot.overtaken + Int(i < count) }
+  }
+
+  range_list(0, slots.size)
+    .map(i => Slot { ..slots[i], overtaken: slots[i].overtaken + Int(i < count) })
+}
+
+// The queue is sound, and the lanes that it isn't using are 0.
+pub spec fn State.is_tidy<n>(self, queue: Queue) -> Bool {
+  queue.is_sound(n)
+    and @value(queue.count) <= queue.numbers.count
+    and every place in 0..max_capacity {
+      place < @value(queue.count) or @slot(queue, place) == Slot {}
+    }
+}
+
 pub inline fn State.lane<n>(self, lanes: Lanes, place: Int) -> Int {
+  claim if lanes.field.fits(n) and lanes.has(place) { result == @lane_value(lanes, place) }
+
   lane_bits.lane(@bits(lanes.field), lanes, place)
 }
 
 // Replaces the value in each of the first `count` lanes.
 pub inline fn State.map_lanes<n>(edit self, lanes: Lanes, count: Int, change: fn(Int) -> Int) {
+  spec is_sound = lanes.field.fits(n)
+    and lanes.are_sound()
+    and 0 <= count <= lanes.count
+    and every at in 0..count { change((old self).lane_value(lanes, at)) <= lanes.mask }
+  claim if is_sound {
+    @is_same_but(old self, lanes.field) and every at in 0..max_capacity {
+      @lane_value(lanes, at)
+        == if at < count { change((old self).lane_value(lanes, at)) } else { 0 }
+    }
+  }
+
   var mapped = u64(0)
   for place in 0..count {
+    invariant if is_sound {
+      every at in 0..max_capacity {
+        lane_bits.lane_of(mapped, lanes.width, at)
+          == if at < place { change(@lane_value(lanes, at)) } else { 0 }
+      }
+    }
+
     mapped = lane_bits.filled(mapped, lanes, place, change(@lane(lanes, place)))
   }
 
@@ -124,6 +191,11 @@ pub inline fn State.map_lanes<n>(edit self, lanes: Lanes, count: Int, change: fn
 }
 
 pub inline fn State.push<n>(edit self, queue: Queue, number: Int, block: Int) {
+  spec was = (old self).slots(queue)
+  claim if (old self).is_tidy(queue) and was.size < queue.numbers.count {
+    @is_tidy(queue) and @slots(queue) == was + [Slot { number, block }]
+  }
+
   count = @get(queue.count)
   @set(queue.count, count + 1)
   @fill_lane(queue.numbers, count, number)
@@ -131,6 +203,11 @@ pub inline fn State.push<n>(edit self, queue: Queue, number: Int, block: Int) {
 }
 
 pub inline fn State.remove<n>(edit self, queue: Queue, place: Int) {
+  spec was = (old self).slots(queue)
+  claim if (old self).is_tidy(queue) and 0 <= place < was.size {
+    @is_tidy(queue) and @slots(queue) == was.without(place)
+  }
+
   @set(queue.count, @get(queue.count) - 1)
   @remove_lane(queue.numbers, place)
   @remove_lane(queue.blocks, place)
@@ -145,6 +222,14 @@ pub inline fn State.can_overtake<n>(self, queue: Queue, limit: Int) -> Bool {
 
 // Charges each of the oldest `count` packets with an overtake.
 pub inline fn State.overtake<n>(edit self, queue: Queue, count: Int) {
+  spec was = (old self).slots(queue)
+  spec charged = if queue.overtaken.width > 0 { count } else { 0 }
+  claim if (old self).is_tidy(queue)
+      and 0 <= count <= was.size
+      and every place in 0..charged { was[place].overtaken < queue.overtaken.mask } {
+    @is_tidy(queue) and @slots(queue) == passed(was, charged)
+  }
+
   lanes = queue.overtaken
   @set_bits(lanes.field, lane_bits.raised(@bits(lanes.field), lanes, count))
 }

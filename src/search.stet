@@ -75,6 +75,7 @@ pub fn search(design: Design, room: Room) -> Findings {
 
 fn explore(layout: Layout, room: Room) -> Exploration {
   proved require layout.is_sound(layout.stem_words) and layout.is_sound(max_stem_words)
+  proved require layout.has_sound_wires()
   claim any explorer.explore(of, given, _) returned found {
     of == layout and given == room and found == result
   }
