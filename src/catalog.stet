@@ -5,7 +5,7 @@
 import ./design { Design, max_window }
 import ./interner { Interner }
 import ./layout { Layout, Queue, cargo_words }
-import ./packed { State }
+import ./packed { Slot, State, passed }
 import ./tiles { Bitmap, Tile, tile_size }
 
 pub type Cargo = State<cargo_words>
@@ -27,6 +27,63 @@ pub type Change =
   | arrive(is_duplicated: Bool, delivered: u8)  // The packet at the spot's place arrives.
   | answer(number: u8, delivered: u8)           // An ack is sent, after this many deliveries.
   | push(Packet)
+
+// What it does to the packets in a cargo, with this place as its spot's.
+pub spec fn Change.applied(self, design: Design, slots: [Slot], place: Int) -> [Slot] {
+  match self {
+    :keep => slots
+    :lose_newest => slots[..max(slots.size - 1, 0)]
+    :restart(rotation) =>
+      recounted(design, passed(slots, @charged(design, slots, place)), rotation, 0)
+    :arrive(is_duplicated, delivered) => {
+      all = passed(recounted(design, slots, delivered, delivered), @charged(design, slots, place))
+      if is_duplicated or not 0 <= place < all.size { all } else { all.without(place) }
+    }
+    :answer(number, delivered) => recounted(design, slots, delivered, delivered) + [Slot { number }]
+    :push(packet) => slots + [Slot { number: packet.number, block: packet.block }]
+  }
+}
+
+// Whether the change is one that could be made to them.
+pub spec fn Change.applies(self, design: Design, slots: [Slot], place: Int) -> Bool {
+  limit = if design.wire.reordering is :up_to(most) { Int(most) } else { 0 }
+  (every i, slot in slots {
+    slot.number < design.numbers and (i >= @charged(design, slots, place) or slot.overtaken < limit)
+  })
+    and match self {
+      :keep => true
+      :lose_newest => slots.size > 0
+      :restart(rotation) => rotation <= design.numbers
+      :arrive(_, delivered) => 0 <= place < slots.size and delivered <= design.numbers
+      :answer(_, delivered) => slots.size < design.wire.capacity and delivered <= design.numbers
+      :push(_) => slots.size < design.wire.capacity
+    }
+}
+
+// How many of the oldest packets it charges with an overtake.
+pub spec fn Change.charged(self, design: Design, slots: [Slot], place: Int) -> Int {
+  match self {
+    _ if design.wire.reordering is not :up_to(_) => 0
+    :restart(_) if design.recovery is :handshake => slots.size
+    :arrive(_, _) => place
+    else => 0
+  }
+}
+
+// The same packets, counted from this many numbers and blocks further on.
+pub spec fn recounted(design: Design, slots: [Slot], numbers: Int, blocks: Int) -> [Slot] {
+  opaque
+
+  claim result.size == slots.size
+  claim every i, slot in slots { result[i] == recounted_slot(design, slot, numbers, blocks) }
+
+  slots.map(slot => recounted_slot(design, slot, numbers, blocks))
+}
+
+spec fn recounted_slot(design: Design, slot: Slot, numbers: Int, blocks: Int) -> Slot {
+  number = (slot.number - numbers).floor_mod(design.numbers)
+  Slot { ..slot, number, block: max(slot.block - blocks, 0) }
+}
 
 // A result that wasn't in the tables. Its id belongs at `at`, in a list of results.
 pub data Miss { at: u32, change: Change, spot: Spot, cargo: Cargo }
@@ -297,18 +354,30 @@ inline fn Catalog.packet_in(self, cargo: Cargo, place: Int) -> Packet {
 
 simd fn Catalog.changed(self, change: Change, spot: Spot) -> Cargo {
   var cargo = @cargoes.values[@numbers[@cargo_at(spot)]]
+  @apply(change, edit cargo, @place_at(spot))
+  cargo
+}
+
+inline fn Catalog.apply(self, change: Change, edit cargo: Cargo, place: Size) {
+  spec was = (old cargo).slots(@queue)
+  claim if @queue.suits(@design)
+      and (old cargo).is_tidy(@queue)
+      and change.applies(@design, was, place) {
+    cargo.is_tidy(@queue) and cargo.slots(@queue) == change.applied(@design, was, place)
+  }
+
   count = cargo.get(@queue.count)
   match change {
     :keep => {}
     :lose_newest => cargo.remove(@queue, count - 1)
     :restart(rotation) => {
       if @design.recovery is :handshake { cargo.overtake(@queue, count) }
-      cargo.map_lanes(@queue.numbers, count, number => @design.minus(number, rotation))
+      @rotate(edit cargo, count, rotation)
     }
     :arrive(is_duplicated, delivered) => {
       @advance(edit cargo, count, delivered)
-      cargo.overtake(@queue, @place_at(spot))
-      if not is_duplicated { cargo.remove(@queue, @place_at(spot)) }
+      cargo.overtake(@queue, place)
+      if not is_duplicated { cargo.remove(@queue, place) }
     }
     :answer(number, delivered) => {
       @advance(edit cargo, count, delivered)
@@ -316,15 +385,35 @@ simd fn Catalog.changed(self, change: Change, spot: Spot) -> Cargo {
     }
     :push(packet) => cargo.push(@queue, packet.number, packet.block)
   }
-
-  cargo
 }
 
 // The receiver has delivered this many blocks, so everything is counted from further on.
-inline fn Catalog.advance(self, edit cargo: Cargo, count: Int, delivered: Int) {
+inline fn Catalog.advance(self, edit cargo: Cargo, count: Int, delivered: u8) {
+  spec was = (old cargo).slots(@queue)
+  claim if @can_recount(old cargo, count, delivered) {
+    cargo.is_tidy(@queue) and cargo.slots(@queue) == recounted(@design, was, delivered, delivered)
+  }
+
   if delivered == 0 { return }
-  cargo.map_lanes(@queue.numbers, count, number => @design.minus(number, delivered))
+  @rotate(edit cargo, count, delivered)
   cargo.map_lanes(@queue.blocks, count, block => max(block - delivered, 0))
+}
+
+inline fn Catalog.rotate(self, edit cargo: Cargo, count: Int, amount: u8) {
+  spec was = (old cargo).slots(@queue)
+  claim if @can_recount(old cargo, count, amount) {
+    cargo.is_tidy(@queue) and cargo.slots(@queue) == recounted(@design, was, amount, 0)
+  }
+
+  cargo.map_lanes(@queue.numbers, count, number => @design.minus(number, amount))
+}
+
+spec fn Catalog.can_recount(self, cargo: Cargo, count: Int, amount: Int) -> Bool {
+  @queue.suits(@design)
+    and cargo.is_tidy(@queue)
+    and count == cargo.slots(@queue).size
+    and amount <= @design.numbers
+    and every slot in cargo.slots(@queue) { slot.number < @design.numbers }
 }
 
 // Pushes and answers have the same tables, since no wire has both.
