@@ -2,9 +2,14 @@
 // so each gets an id, and what a step does to it is worked out once and kept in a table.
 //
 // Threads only read a catalog. They note what it lacks, and it learns that once they're done.
-import ./design { Design, max_window }
+part proofs/catalog
+
+import ./design { Design, End, Step, max_window }
+import ./ends { Number }
 import ./interner { Interner }
 import ./layout { Layout, Queue, cargo_words }
+import ./link { Event, Link }
+import ./meaning { counted, folded }
 import ./packed { Slot, State, passed }
 import ./tiles { Bitmap, Tile, tile_size }
 

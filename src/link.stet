@@ -51,11 +51,10 @@ pub fn Link.after(self, step: Step) -> (Link, Event) {
   }
 
   // No step is refused if the design allows it and there's room.
-  claim succeeds == (@wire_allows(step) and @ends_allow(step))
+  claim succeeds == @allows(step)
 
   // The wires and the ends change in just the way that the step and its event say.
-  claim if succeeds { result.0.has_wires_after(self, step, result.1) }
-  claim if succeeds { result.0.has_ends_after(self, result.1) }
+  claim if succeeds { result.0.is_after(self, step, result.1) }
 
   var next = self
   event = match step {
@@ -173,6 +172,15 @@ fn Link.is_at_standstill(self) -> Bool {
   }
 
   true
+}
+
+pub spec fn Link.allows(self, step: Step) -> Bool { @wire_allows(step) and @ends_allow(step) }
+
+pub spec fn Link.is_after(self, earlier: Link, step: Step, event: Event) -> Bool {
+  earlier.allows(step)
+    and @design == earlier.design
+    and @has_wires_after(earlier, step, event)
+    and @has_ends_after(earlier, event)
 }
 
 spec fn Link.wire_allows(self, step: Step) -> Bool {
