@@ -1,5 +1,7 @@
 // Two ends joined by a wire in each direction. This is the definition of what can happen, and it's
 // kept plain, with true block positions and sequence numbers.
+part proofs/link
+
 import ./design { Design, End, Step, may_restart }
 import ./ends { Block, Number, Packet, Reaction, Receiver, Sender }
 import ./wire { Fate, Wire }
