@@ -136,6 +136,93 @@ pub proof fn idle_ack_is_a_loss(hop: Hop) {
   }
 }
 
+// Whether a sending and then another step can go the other way around, with `late` as the sending.
+// The other step has to be an ack's or an earlier packet's, and leave the sender waiting for the
+// block.
+pub spec fn can_send_later(sending: Hop, hop: Hop, late: Step) -> Bool {
+  :sent(packet) | :resent(packet) = sending.event else return false
+  place = packet.block - hop.to.sender.oldest
+  hop.to.sender.is_acked.get(place) == false
+    and (hop.step is :ack(_, _)
+      or (hop.step is :data(moved, _) and moved < sending.from.data.packets.size))
+    and if sending.step is :send {
+      late is :send
+    } else {
+      late is :resend(again) and again == place
+    }
+}
+
+// A send or a resend can move on past the step after it.
+pub proof fn sending_moves_on(sending: Hop, hop: Hop, late: Step) {
+  require hop.follows(sending), can_send_later(sending, hop, late)
+  claim sending.from.leads_by_both(hop.step, late, hop.to)
+
+  prove sending.from.allows(hop.step) by { cases hop.step }
+  prove every first: Hop {
+    if first.is_real() and first.from == sending.from and first.step == hop.step {
+      first.to.leads_by(late, hop.to)
+    }
+  } by {
+    sending_goes_unnoticed(sending, hop, late, first)
+    prove first.to.allows(late)
+  }
+}
+
+proof fn sending_goes_unnoticed(sending: Hop, hop: Hop, late: Step, first: Hop) {
+  require hop.follows(sending), can_send_later(sending, hop, late)
+  require first.is_real(), first.from == sending.from, first.step == hop.step
+  claim hop.to.receiver == first.to.receiver and hop.to.acks == first.to.acks
+  claim sending.event is :sent(packet) | :resent(packet)
+    and hop.to.data.is_after_put(first.to.data, packet)
+  claim if late is :send {
+    hop.to.sender.is_after_send(first.to.sender)
+  } else {
+    hop.to.sender == first.to.sender
+  }
+
+  Link { design, sender, receiver, .. } = sending.from
+  prove has_same_cause(hop.event, first.event) by { cases hop.step }
+  if hop.event is :data_arrived(packet, _, _) {
+    receiver_is_determined(design, receiver, packet, hop.to.receiver, first.to.receiver)
+  }
+
+  if hop.event is :ack_arrived(ack, _) {
+    if late is :send {
+      ack_ignores_later_send(design, ack, sender, sending.to.sender, first.to.sender, hop.to.sender)
+    } else {
+      sender_is_determined(design, sender, ack, hop.to.sender, first.to.sender)
+    }
+  }
+}
+
+// `longer` has sent one block more than `shorter`, and is still waiting for it after the ack.
+proof fn ack_ignores_later_send(
+  design: Design,
+  ack: Number,
+  shorter: Sender,
+  longer: Sender,
+  shorter_after: Sender,
+  longer_after: Sender,
+) {
+  spec newest = shorter.is_acked.size
+
+  require shorter.is_at_rest(design), longer.is_at_rest(design), longer.is_after_send(shorter)
+  require shorter_after.is_after_ack(shorter, design, ack),
+    longer_after.is_after_ack(longer, design, ack)
+  require longer_after.is_acked.get(shorter.oldest + newest - longer_after.oldest) == false
+
+  claim longer_after.is_after_send(shorter_after)
+
+  prove not longer.ticks_off(design, ack, newest)
+  prove every place in 0..newest + 1 {
+    longer.ticks_off(design, ack, place) == shorter.ticks_off(design, ack, place)
+  }
+
+  slide_ends_at_a_gap(design, shorter, ack, shorter_after)
+  slide_ends_at_a_gap(design, longer, ack, longer_after)
+  prove shorter_after.oldest == longer_after.oldest
+}
+
 spec fn has_same_cause(event: Event, other: Event) -> Bool {
   match (event, other) {
     (:data_arrived(packet, _, _), :data_arrived(same, _, _)) => packet == same
