@@ -1,7 +1,7 @@
 import random
 import ./design { Design }
 import ./frontier { span }
-import ./plain { Answer }
+import /test/plain { Answer }
 import ./story
 import ./wire
 
@@ -26,11 +26,6 @@ fn fast_answer(design: Design, max_states: Int, tuning: Tuning = Tuning {}) -> A
   Answer { ending, dead_end, depth: found.depth, state_count: found.state_count }
 }
 
-fn plain_answer(design: Design, max_states: Int) -> Answer {
-  is_folded = design.restarts is :neither or design.recovery is :resume
-  plain.search(design, max_states, link => plain.key_of(link, is_folded))
-}
-
 // Makes even a small search take several batches and slabs, split its bundles and fill its tables.
 fn cramped(edit rng: random.Rng) -> Tuning {
   Tuning {
@@ -46,7 +41,8 @@ test "it finds the same states as the plain search, and stories as short" (seed:
   var rng = random.new(seed)
   design = plain.small_design(edit rng, 6, 3, 3)
   max_states = 1 + rng.below(1500)
-  expect fast_answer(design, max_states, cramped(edit rng)) == plain_answer(design, max_states)
+  expect fast_answer(design, max_states, cramped(edit rng))
+    == plain.folded_search(design, max_states)
 }
 
 test "the shortcut on a wire that keeps order hides no state and no story" (seed: u64) {
@@ -55,7 +51,7 @@ test "the shortcut on a wire that keeps order hides no state and no story" (seed
   design.wire.reordering = :in_order
   design.wire.capacity = 2 + rng.below(2)
   design.recovery = :handshake
-  expect fast_answer(design, 2000, cramped(edit rng)) == plain_answer(design, 2000)
+  expect fast_answer(design, 2000, cramped(edit rng)) == plain.folded_search(design, 2000)
 }
 
 test "the tuning doesn't even change which story is found" (seed: u64) {
@@ -76,7 +72,7 @@ test "a dead end is found on the way to a wrong delivery, or to the end" {
   }
 
   answer = fast_answer(design, 10_000)
-  expect answer == plain_answer(design, 10_000)
+  expect answer == plain.folded_search(design, 10_000)
   expect design.numbers < 5 or answer.dead_end is not none
 }
 

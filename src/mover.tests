@@ -4,7 +4,7 @@ import ./design { Design }
 import ./frontier { Row, span }
 import ./layout { Queue }
 import ./link { Link }
-import ./plain
+import /test/plain
 import ./sets { just, members }
 import ./story
 import ./tiles { Tile, no_bits, tile_size }

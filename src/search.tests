@@ -1,6 +1,6 @@
 import random
 import ./link { Link }
-import ./plain
+import /test/plain
 import ./wire
 
 const ample = Room { states: 1_000_000, bytes: 1 << 40 }

@@ -1,9 +1,9 @@
 // Helpers for comparing the fast code with the plain link. They know nothing about packing.
 import random
-import ./design { AckStyle, Design, End, Recovery, Restarts, Step }
-import ./link { Link }
-import ./wire { Fate }
-import ./story
+import /src/design { AckStyle, Design, End, Recovery, Restarts, Step }
+import /src/link { Link }
+import /src/wire { Fate }
+import /src/story
 
 // Tries every step that could be written down, and returns those that the link allows.
 pub fn moves_from(link: Link) -> List<(Step, Link)> {
@@ -125,4 +125,9 @@ pub fn search(design: Design, max_states: Int, key: fn(Link) -> List<Int>) -> An
   }
 
   answer
+}
+
+pub fn folded_search(design: Design, max_states: Int) -> Answer {
+  is_folded = design.restarts is :neither or design.recovery is :resume
+  search(design, max_states, link => key_of(link, is_folded))
 }
