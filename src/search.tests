@@ -165,3 +165,16 @@ test "a search whose catalogs run short of ids is out of memory, and never safe"
   short = search(design, Room { ..ample, spots: each(1, 20) })
   expect short.verdict() is :unfinished and short.ending is :unfinished(:memory)
 }
+
+fn wrong_story(design: Design) -> Text {
+  :wrong_delivery(told) = search(design, ample).ending else panic("the design is flawed")
+  story.notation(told.steps)
+}
+
+test "of the stories that tie, it tells one with early arrivals, and a loss just after its send" {
+  expect wrong_story(Design { numbers: 2, wire: wire.Rules { reordering: :up_to(1) } })
+    == "send data resend ack send data:2 data"
+  rules = wire.Rules { loss: true }
+  expect wrong_story(Design { numbers: 2, send_window: 3, wire: rules })
+    == "send lose-data send data send data"
+}

@@ -4,12 +4,13 @@ import random
 import /src/design { Design }
 import /src/explorer { Room }
 import /src/search
+import /src/wire
 import ./plain { Answer }
 
 // Prints each design that gets two answers, and returns an exit code.
 pub fn run(seed: u64, design_count: Int, max_states: Int) -> u8 {
   var rng = random.new(seed)
-  designs = List.filled_by(design_count, _ => borderline_design(edit rng))
+  designs = falsely_acking() + List.filled_by(design_count, _ => borderline_design(edit rng))
   expected = parallel.map(designs, design => plain.folded_search(design, max_states))
   var differing = 0
   for i, design in designs {
@@ -23,11 +24,19 @@ pub fn run(seed: u64, design_count: Int, max_states: Int) -> u8 {
   wrong = expected.count(answer => answer.ending is :wrong_delivery(_))
   stuck = expected.count(answer => answer.dead_end is not none)
   states = expected.sum(answer => answer.state_count).with_commas()
-  Console.print("{differing} of {design_count} designs differ, in {states} states.")
+  Console.print("{differing} of {designs.size} designs differ, in {states} states.")
   Console.print("{safe} are safe, {wrong} have a wrong delivery and {stuck} a dead end.")
 
   // A draw that lacked some verdict would say nothing about it.
   u8(differing > 0 or safe == 0 or wrong == 0 or stuck == 0)
+}
+
+// These go on for long after a false ack has ended the shortcut, which few drawn designs do.
+fn falsely_acking() -> List<Design> {
+  [(4, 1, true), (5, 1, false), (5, 2, false)].map(((numbers, receive_window, duplication)) => {
+    rules = wire.Rules { capacity: 3, loss: true, duplication }
+    Design { numbers, send_window: 3, receive_window, acks: :selective, wire: rules }
+  })
 }
 
 // It has just about enough numbers, so any flaw lies deep.
