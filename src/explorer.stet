@@ -59,6 +59,10 @@ type Explorer<n> {
   level: List<Frontier<n>>,
   next: List<Frontier<n>>,
 }
+  // Each shard has a worker, and no stray is left waiting once the post has been taken in.
+  claim @workers.size == shard_count and every i, worker in @workers { worker.shard == i }
+  claim @level.size == shard_count and @next.size == shard_count
+  claim @strays.size == @outboxes.size and every outbox in @strays { outbox.parcel_count == 0 }
 
 pub fn explore<n>(layout: Layout, room: Room, tuning: Tuning) -> Exploration {
   // The claims about packed states take this for granted.
@@ -125,6 +129,12 @@ fn Explorer.run<n>(edit self) -> Exploration? {
     every Explorer<n>.inspect(then) returned _ {
       every worker in then.workers { worker.dead_ends.is_empty() }
     }
+  }
+
+  // No level is expanded until it has been inspected.
+  claim before Explorer.expand(_) {
+    Explorer.inspect returned _
+      and after Explorer.begin_next_level(_) returned _ { Explorer.inspect returned _ }
   }
 
   var found = Exploration { stop: :unfinished(:reach), dead_end: none, depth: -1, state_count: 0 }
@@ -273,6 +283,7 @@ fn Explorer.take_in<n>(edit self) {
 
 fn Explorer.begin_next_level<n>(edit self) {
   proved require @is_level_done()
+  claim @level == old @next
 
   swap(edit @level, edit @next)
   if @tuning.keeps_levels {

@@ -108,6 +108,8 @@ pub inline fn Outbox.prefetch<n>(self, parcel: Parcel<n>) {
 // Moves everything to an empty outbox. A swap would leave both as large as the larger.
 pub fn Outbox.move_to<n>(edit self, edit other: Outbox<n>) {
   require other.parcel_count == 0
+  claim @parcel_count == 0 and other.parcel_count == old @parcel_count
+  claim every i, parcels in old @by_shard { parcels.is_empty() or other.by_shard.get(i) == parcels }
 
   if @parcel_count == 0 { return }
   for i, parcels in @by_shard { other.by_shard[i].extend(parcels) }

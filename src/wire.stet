@@ -37,6 +37,10 @@ pub type Wire<P: Plain> {
 }
   claim @packets.size <= @rules.capacity and @overtaken.size == @packets.size
   claim every count in @overtaken { is_tolerated(@rules.reordering, count) }
+  // Whatever passes a packet also passes those before it.
+  claim every j in 0..@overtaken.size {
+    every i in 0..j { @overtaken[i] >= @overtaken[j] }
+  }
 
 pub fn Wire.new(rules: Rules) -> Wire<P> { Wire { rules } }
 
@@ -108,6 +112,9 @@ pub fn Wire.overtake(edit self, count: Size) {
 
 pub fn Wire.can_overtake(self, count: Size) -> Bool {
   require count <= @packets.size
+
+  // The oldest packet decides, which is the only one that the packed wire looks at.
+  claim if count > 0 and @rules.reordering is :up_to(limit) { result == (@overtaken[0] < limit) }
 
   match @rules.reordering {
     :in_order => count == 0
