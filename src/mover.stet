@@ -4,7 +4,7 @@
 // A packet only has to be lost in the step after it's sent. That hides nothing: moving a loss back
 // to there keeps a story's length and its ending, and adds no fault, since a packet can only get in
 // the others' way. (One that was duplicated first could have just arrived, in fewer steps.) And no
-// shortest story loses a resend.
+// shortest story loses a resend. proofs/link.stet proves each of those exchanges.
 import ./catalog { Catalogs, Change, Spot, empty_cargo }
 import ./design { End, Step, may_restart }
 import ./frontier { Bundle }

@@ -5,6 +5,7 @@
 // send, then neither it nor any later block has reached the receiver, so no true ack has depended
 // on those sends. Either way the sending can move to the end of the story, which then has the same
 // length, faults and ending. The search finds that story, and can do without the arrival.
+// proofs/link.stet proves that a sending can move past one such step.
 import ./catalog { Catalog, Change }
 import ./design { max_window }
 import ./layout { Layout }
