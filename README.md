@@ -94,15 +94,37 @@ Capacity and reordering make a search grow fastest. States share far less if wid
 
 The protocol is written twice: plainly in src/link.stet, with its ends and wires, and for speed in src/mover.stet, with src/moves.stet and src/catalog.stet.
 
-**Proved**
-- On the plain link, a packet leaves the wire only by arriving or by a loss that you allowed. It stays after arriving only if you allowed duplication, and is never altered or overtaken more often than you allowed. A wire never holds more than its capacity, and only the ends that you chose restart.
-- The verdict is safe exactly when the explorer reports that it reached its end and met no dead end. That the explorer reports truly, and how the verdict is printed, are only tested.
+The parts of the fast search are proved one by one. **That they add up to a search which misses no state is only tested, and so are SAFE and "shortest".** Each proof is about calls that return, so none rules out a crash. `stet prove --list-claims` lists them.
+
+**Proved of the plain link**
+- A step is refused exactly when the design forbids it or there's no room for it. So the wire loses, duplicates and reorders only as you allowed, never holds more than its capacity, and only the ends that you chose restart.
+- Each step changes the wires, their counts of overtakes and the two ends in just the way that's described for it. Only a send or a resend adds a data packet, which is the sender's own, and only an arrival adds an ack, which is the receiver's answer.
+- A story's events and ending are what its steps make of a new link. Its flaw is the first wrong delivery, or else a dead end exactly if it ends in a standstill.
+
+**Proved of the verdict**
+- A search's exit code is its verdict's, unless the output was lost. The verdict is safe exactly when the explorer, given your design and limits, says that it's exhausted and met no dead end.
+- The explorer says that it's exhausted only if every shard has come to the end of its level, the next level is empty, and no move is still in the post, even a delayed one. It met no limit after any batch, and none of its inspections failed or noted a wrong delivery. It inspects each level before it expands it, and reports a dead end if any inspection noted one.
+
+**Proved of the fast search's parts**
+
+| Part | What's proved | Where that stops |
+|-|-|-|
+| Packing | In every layout, fields don't overlap, and what's written to one reads back. A packed wire behaves as a list of packets | That two states which mean the same have the same bits |
+| The ends | The start, a packet's arrival, an ack's, a restart, the packets that may be sent and the test for a dead end all agree with the plain ends, with rotations folded. src/meaning.stet says what agreeing is | A move may still give up as out of reach, which can't lead to SAFE. The count of blocks that a send raises is in the mover |
+| The wires | The change that stands for a step does to a packed wire what the step does to the plain one | That the mover picks that change, for the right states, and that the catalog's tables and sets are right |
+| The interner | It finds exactly the values that were added, and each keeps one number | |
+| Sets of states | A bitmap, a tile or a grid's row gets just the members that it should. Each member of a drained row was seen before or is passed on as new, and other rows and sets are left alone | That the intake keeps its numbers within their rows, and its sets apart, as those proofs suppose. That nothing is new twice. Listing and counting members |
+| Steps that are left out | A loss can move back past a step that neither sent nor duplicated its packet. A lost duplicate is an arrival, a lost resend is nothing, and an oldest ack that's ignored is as good as lost. A sending can move on past a step of an ack or an earlier packet, if the sender still waits for its block. None of those changes the ending, or adds a step or a fault | That these single exchanges add up to the arguments in src/mover.stet and src/shortcut.stet, and that the mover leaves out nothing else |
+| The shortcut's end | A shard gives it up once one of its senders has ticked off a block that the receiver lacks, and no shard takes it unless all allow it | That each shard is shown its own share of a level |
 
 **Checked on every run**
 - Each story is played on the plain link before it's drawn, and has to end in the flaw that it's said to.
+- Expanding a level meets no wrong delivery, and no move out of reach, that its inspection missed.
 
 **Only tested**
-- That stories are the shortest, and that packing, folding and leaving out steps hide none. The fast moves are compared with the plain ones on random walks, and the search with a plain one, both folded and unfolded.
-- That a search which runs out of room is unfinished, even if it's one state short.
-- That the ends follow the protocol, including the textbook bounds on window sizes, and that a safe design can always deliver another block.
-- The drawing, the options and the exit codes.
+- All that's in the table's last column. The fast moves are compared with the plain ones on random walks. Whole searches are compared with a plain search that leaves out no step, by verdict, count of states, depth, and each story's length and faults. test/compare.stet does that for 123 designs of up to 200,000 states, with windows up to 32 and wires that hold up to 8. Smaller ones are also compared with a search that folds nothing.
+- That a search which fits in its limits does finish, and that the memory which it counts is what it takes.
+- That the protocol as it's described is the usual one, by the textbook bounds on window sizes, and that a safe design can always deliver another block.
+- The options, the drawing and the words of the report.
+
+After a change to the search, also run `stet run slow/compare.stet`, which goes up to 1.5 million states and takes several minutes.
