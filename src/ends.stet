@@ -81,8 +81,6 @@ pub fn Sender.accept(edit self, design: Design, ack: Number) -> List<Block> {
   }
 
   while @is_acked.first() == true {
-    invariant if (old self).is_at_rest(design) { @has_slid(old self, design, ack) }
-
     _ = @is_acked.remove(0)
     @oldest += 1
     @number = (@number + 1) % design.numbers
@@ -175,8 +173,6 @@ fn Receiver.store(edit self, design: Design, place: Int, packet: Packet) -> Reac
 
   first = @delivered.size
   while @held[0] is some(next) {
-    invariant if (old self).is_at_rest(design) { @has_slid(old self, design, packet) }
-
     @delivered.push(next)
     _ = @held.remove(0)
     @held.push(none)

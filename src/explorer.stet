@@ -341,10 +341,6 @@ simd fn Worker.inspect<n>(edit self, frontier: Frontier<n>, catalogs: Catalogs) 
 
   @dead_ends.clear()
   for index in 0..frontier.entries.size {
-    invariant if @allows_shortcut {
-      old @allows_shortcut and is_shortcut_sound(catalogs.layout, frontier.entries[..index])
-    }
-
     id = BundleId { shard: @shard, index: u32(index) }
     bundle = frontier.bundle(index)
     if bundle.rows.is_empty() { continue }

@@ -70,7 +70,6 @@ inline fn Interner.probe<n>(self, value: State<n>) -> Int {
   var at = home(value, @slots.size)
   spec start = at
   while @slots[at] != empty and @values[@slots[at] - 1] != value {
-    invariant 0 <= at < @slots.size and is_filled(@slots, start, at)
     invariant every number, place in @places {
       @values[number] != value or at == place or is_passed(start, place, at)
     }
@@ -87,6 +86,7 @@ fn Interner.grow<n>(edit self) {
   @slots = List.filled(2 * @slots.size, empty)
   @places = proof_only([])
   for number, value in @values {
+    // The values so far can be found in the new table.
     invariant @slots.size.is_power_of_two() and are_findable(@values[..number], @slots, @places)
 
     if @values.get(number + lookahead) is some(later) { @slots.prefetch(home(later, @slots.size)) }
@@ -101,11 +101,7 @@ inline fn first_empty(slots: [u32], start: Int) -> Int {
   claim slots.get(result) == empty and is_filled(slots, start, result)
 
   var at = start
-  while slots[at] != empty {
-    invariant 0 <= at < slots.size and is_filled(slots, start, at)
-
-    at = after(at, slots.size)
-  }
+  while slots[at] != empty { at = after(at, slots.size) }
 
   at
 }

@@ -57,8 +57,6 @@ pub inline fn removed(bits: u64, lanes: Lanes, place: Int) -> u64 {
     every at in 0..max_capacity {
       lane_of(result, lanes.width, at) == lane_of(bits, lanes.width, at + Int(at >= place))
     }
-  } by {
-    cases lanes.width
   }
 
   kept = lanes_before(lanes, place)
@@ -76,8 +74,6 @@ pub inline fn raised(bits: u64, lanes: Lanes, count: Int) -> u64 {
       lane_of(result, lanes.width, at)
         == lane_of(bits, lanes.width, at) + u64(at < count and lanes.width > 0)
     }
-  } by {
-    cases lanes.width
   }
 
   bits + (lanes.ones & lanes_before(lanes, count))

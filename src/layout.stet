@@ -235,9 +235,7 @@ fn Space.field(edit self, bits: Int) -> Field {
 }
 
 fn Space.lanes(edit self, count: Int, width: Int) -> Lanes {
-  claim if 1 <= count <= max_capacity and width <= max_block_bits { result.are_sound() } by {
-    cases width, count
-  }
+  claim if 1 <= count <= max_capacity and width <= max_block_bits { result.are_sound() }
 
   field = @field(count * width)
   mask = (u64(1) << width) - 1
@@ -258,10 +256,15 @@ fn Space.queue(
   claim result.numbers.count == capacity
   claim result.numbers.width == number_bits and result.overtaken.width == overtake_bits
 
-  Queue {
-    numbers: @lanes(capacity, number_bits),
-    blocks: @lanes(capacity, block_bits),
-    overtaken: @lanes(capacity, overtake_bits),
-    count: @field(bits_for(capacity)),
-  }
+  numbers = @lanes(capacity, number_bits)
+  blocks = @lanes(capacity, block_bits)
+  overtaken = @lanes(capacity, overtake_bits)
+  count = @field(bits_for(capacity))
+
+  // The first two take at most a word each, and the others can share one.
+  prove @used.size <= cargo_words
+
+  // So they're apart, as all of a space's fields are.
+  prove @fields == [numbers.field, blocks.field, overtaken.field, count]
+  Queue { numbers, blocks, overtaken, count }
 }

@@ -150,13 +150,6 @@ pub inline fn State.map_lanes<n>(edit self, lanes: Lanes, count: Int, change: fn
 
   var mapped = u64(0)
   for place in 0..count {
-    invariant if is_sound {
-      every at in 0..max_capacity {
-        lane_bits.lane_of(mapped, lanes.width, at)
-          == if at < place { change(@lane_value(lanes, at)) } else { 0 }
-      }
-    }
-
     mapped = lane_bits.filled(mapped, lanes, place, change(@lane(lanes, place)))
   }
 

@@ -99,6 +99,17 @@ pub proof fn data_change_is_the_steps(
 
   step_turns_numbers(link, step, next, event)
   made = change.applied(link.design, data_slots(link), place_of(step))
+
+  // After an arrival, both have each packet from the same earlier place.
+  if change is :arrive(is_duplicated, _) {
+    moved = place_of(step)
+    prove every place, packet in next.data.packets {
+      earlier = place + Int(place >= moved and not is_duplicated)
+      link.data.packets.get(earlier) == packet
+        and next.data.overtaken[place] == link.data.overtaken[earlier] + Int(earlier < moved)
+    }
+  }
+
   prove made.size == data_slots(next).size by { cases change }
   prove every place in 0..made.size { made[place] == data_slot(next, place) } by {
     cases change, event
@@ -140,13 +151,5 @@ proof fn step_turns_numbers(link: Link, step: Step, next: Link, event: Event) {
   claim every number: Number {
     folded(design, next.receiver, number)
       == (folded(design, link.receiver, number) - turn).floor_mod(design.numbers)
-  } by {
-    meaning.delivery_turns_numbers(design, link.receiver, next.receiver, turn, number)
-  }
-
-  if event is :data_arrived(packet, _, _) {
-    prove link.receiver.block_at(design, packet, design.numbers) is none
-    prove link.receiver.answers(design, packet.number)
-      or link.receiver.block_at(design, packet, 0) is none
   }
 }

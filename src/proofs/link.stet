@@ -212,15 +212,6 @@ proof fn ack_ignores_later_send(
   require longer_after.is_acked.get(shorter.oldest + newest - longer_after.oldest) == false
 
   claim longer_after.is_after_send(shorter_after)
-
-  prove not longer.ticks_off(design, ack, newest)
-  prove every place in 0..newest + 1 {
-    longer.ticks_off(design, ack, place) == shorter.ticks_off(design, ack, place)
-  }
-
-  slide_ends_at_a_gap(design, shorter, ack, shorter_after)
-  slide_ends_at_a_gap(design, longer, ack, longer_after)
-  prove shorter_after.oldest == longer_after.oldest
 }
 
 spec fn has_same_cause(event: Event, other: Event) -> Bool {
@@ -258,17 +249,6 @@ proof fn receiver_is_determined(
   require one.is_after_packet(earlier, design, packet),
     other.is_after_packet(earlier, design, packet)
   claim one == other
-
-  wanted = earlier.delivered.size
-  prove one.held[0] is none
-    and earlier.block_at(design, packet, one.delivered.size - wanted) is none
-  prove other.held[0] is none
-    and earlier.block_at(design, packet, other.delivered.size - wanted) is none
-  prove one.delivered.size == other.delivered.size
-  prove every position in wanted..one.delivered.size {
-    earlier.block_at(design, packet, position - wanted) == one.delivered[position]
-      and one.delivered[position] == other.delivered[position]
-  }
 }
 
 proof fn sender_is_determined(
@@ -281,15 +261,4 @@ proof fn sender_is_determined(
   require earlier.is_at_rest(design)
   require one.is_after_ack(earlier, design, ack), other.is_after_ack(earlier, design, ack)
   claim one == other
-
-  slide_ends_at_a_gap(design, earlier, ack, one)
-  slide_ends_at_a_gap(design, earlier, ack, other)
-  prove one.oldest == other.oldest
-}
-
-proof fn slide_ends_at_a_gap(design: Design, earlier: Sender, ack: Number, sender: Sender) {
-  require earlier.is_at_rest(design), sender.is_after_ack(earlier, design, ack)
-  claim not earlier.ticks_off(design, ack, sender.oldest - earlier.oldest)
-
-  prove sender.is_acked.get(0) != true
 }

@@ -68,15 +68,12 @@ proof fn ack_turn_is_mirrored(design: Design, was: Stem, now: Stem, ack: Int, tu
   Ends { sender, receiver } = turn.before
   slide = was.sent - now.sent
   plain_slide = turn.after.sender.oldest - sender.oldest
-  prove is_plausible(design, was)
   folding_keeps_distances(design, receiver, turn.cause, sender.number)
   prove every place in 0..2 * max_window + 1 {
     ticks_off(design, was, ack, place) == sender.ticks_off(design, turn.cause, place)
   }
 
   prove not sender.ticks_off(design, turn.cause, plain_slide)
-  prove not ticks_off(design, was, ack, plain_slide)
-  prove not sender.ticks_off(design, turn.cause, slide)
   prove slide == plain_slide
   folding_keeps_sums(design, receiver, sender.number, slide)
 }
@@ -181,20 +178,12 @@ proof fn data_turn_is_mirrored(
   prove receiver.held[0] == earlier.block_at(design, turn.cause, slide)
   prove earlier.block_at(design, turn.cause, max_window) is none
     and not holds(design, was, number, max_window)
-  prove not holds(design, was, number, slide)
-  prove earlier.block_at(design, turn.cause, response.delivered) is none
   prove slide == response.delivered
   prove every position in wanted..wanted + slide {
     misholds(design, was, number, block, position - wanted)
       == (receiver.delivered[position] != position)
   }
 
-  prove every place in 0..slide {
-    misholds(design, was, number, block, place)
-      == (receiver.delivered[wanted + place] != wanted + place)
-  }
-
-  prove response.is_wrong == meaning.has_gone_wrong(receiver, earlier)
   meaning.delivery_turns_numbers(design, earlier, receiver, slide, turn.before.sender.number)
   meaning.delivery_turns_numbers(design, earlier, receiver, slide, turn.cause.number)
   prove meaning.marks_held(now.held, now.misheld, receiver)

@@ -84,11 +84,7 @@ inline fn Chains.extend(edit self, edit set: u32, tiles: [Tile], first: Size) {
   proved require @has_set(set), first <= tiles.size
   claim @is_extended(old self, set, old set, tiles, first, tiles.size)
 
-  for i in first..tiles.size {
-    invariant @is_extended(old self, set, old set, tiles, first, i)
-
-    @link(edit set, tiles[i])
-  }
+  for i in first..tiles.size { @link(edit set, tiles[i]) }
 }
 
 spec fn Chains.is_extended(

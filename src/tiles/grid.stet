@@ -76,16 +76,7 @@ pub inline fn Grid.add_tiles(edit self, row: u32, set: [Tile]) {
     @is_tracked() and is_same_outside(@words, old @words, row, @row_words)
   }
 
-  for _done, tile in set {
-    invariant every number: u32 {
-      @contains(row, number)
-        == ((old self).contains(row, number) or is_member(set[.._done], number))
-    }
-
-    invariant if (old self).is_tracked() and @has_place(row, 0) and fits {
-      @is_tracked() and is_same_outside(@words, old @words, row, @row_words)
-    }
-
+  for tile in set {
     @touch(tile.index)
     save(edit @words, row, tile.index, union(load(@words, row, tile.index), tile.bits))
   }
@@ -100,8 +91,6 @@ pub simd fn Grid.add_near(edit self, rows: [u32], keys: [u32], table: [u32]) -> 
 
   edit words = @words[..]
   for i, key in keys {
-    invariant has_added(words, old @words, rows, keys, i, table, table)
-
     number = table.get(key) else return i
     if number >= near_size { return i }
     set_bit(edit words, rows[i], number)
@@ -125,8 +114,6 @@ pub simd fn Grid.add_near_twice(
   edit words = @words[..]
   key_limit = min(first.size, second.size)
   for i, key in keys {
-    invariant has_added(words, old @words, rows, keys, i, first, second)
-
     if key >= key_limit { return i }
     (a, b) = (first[key], second[key])
     if a | b >= near_size { return i }
