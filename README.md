@@ -110,8 +110,8 @@ The parts of the fast search are proved one by one. **That they add up to a sear
 | Part | What's proved | Where that stops |
 |-|-|-|
 | Packing | In every layout, fields don't overlap, and what's written to one reads back. A packed wire behaves as a list of packets | That two states which mean the same have the same bits |
-| The ends | The start, a packet's arrival, an ack's, a restart, the packets that may be sent and the test for a dead end all agree with the plain ends, with rotations folded. src/meaning.stet says what agreeing is | A move may still give up as out of reach, which can't lead to SAFE. The count of blocks that a send raises is in the mover |
-| The wires | The change that stands for a step does to a packed wire what the step does to the plain one | That the mover picks that change, for the right states, and that the catalog's tables and sets are right |
+| The ends | The start, a packet's arrival, an ack's, a restart, the packets that may be sent and the test for a dead end all agree with the plain ends, with rotations folded. src/meaning.stet says what agreeing is | That a move gives up as out of reach only when it has to, and that the mover counts a send in the sender's window |
+| The wires | The change that stands for a step does to a packed wire what the step does to the plain one. The only loss that has one is the newest packet's | That the mover picks that change, for the right states. That a catalog is set up for its wire, and that its tables and sets are right |
 | The interner | It finds exactly the values that were added, and each keeps one number | |
 | Sets of states | A bitmap, a tile or a grid's row gets just the members that it should. Each member of a drained row was seen before or is passed on as new, and other rows and sets are left alone | That the intake keeps its numbers within their rows, and its sets apart, as those proofs suppose. That nothing is new twice. Listing and counting members |
 | Steps that are left out | A loss can move back past a step that neither sent nor duplicated its packet. A lost duplicate is an arrival, a lost resend is nothing, and an oldest ack that's ignored is as good as lost. A sending can move on past a step of an ack or an earlier packet, if the sender still waits for its block. None of those changes the ending, or adds a step or a fault | That these single exchanges add up to the arguments in src/mover.stet and src/shortcut.stet, and that the mover leaves out nothing else |
@@ -122,7 +122,7 @@ The parts of the fast search are proved one by one. **That they add up to a sear
 - Expanding a level meets no wrong delivery, and no move out of reach, that its inspection missed.
 
 **Only tested**
-- All that's in the table's last column. The fast moves are compared with the plain ones on random walks. Whole searches are compared with a plain search that leaves out no step, by verdict, count of states, depth, and each story's length and faults. test/compare.stet does that for 123 designs of up to 200,000 states, with windows up to 32 and wires that hold up to 8. Smaller ones are also compared with a search that folds nothing.
+- All that's in the table's last column. The fast moves are compared with the plain ones on random walks. Whole searches are compared with a plain search that leaves out no step, by verdict, count of states, depth, and each story's length and faults. test/compare.stet does that for 123 designs of up to 200,000 states, most of them drawn with windows up to 32 and wires that hold up to 8. Smaller ones are also compared with a search that folds nothing.
 - That a search which fits in its limits does finish, and that the memory which it counts is what it takes.
 - That the protocol as it's described is the usual one, by the textbook bounds on window sizes, and that a safe design can always deliver another block.
 - The options, the drawing and the words of the report.
