@@ -1,6 +1,7 @@
 #!/bin/sh
 # Checks that a search ends with a verdict, and stays within its memory limit. What's resident depends
-# on the machine, so run this by hand, with GNU time: `PROGRAM=tmp/seqcheck slow/memory.sh`.
+# on the machine, so run this by hand, with GNU time: `PROGRAM=tmp/seqcheck slow/memory.sh`. It
+# takes a few minutes.
 set -eu
 
 runs=0
@@ -30,6 +31,26 @@ check 128 --numbers 197 --receive-window 3 --capacity 8 --loss --duplication --r
 
 # A great many states are on some shortest story.
 check 128 --numbers 36 --send-window 2 --receive-window 2 --capacity 3 --duplication --reordering any
+
+# Between them, these end in every way, and fill memory with stems, cargoes, levels or stories.
+for protocol in \
+  '--numbers 12 --send-window 3 --receive-window 3' \
+  '--numbers 18' \
+  '--numbers 200 --send-window 2 --receive-window 2' \
+  '--bits 8 --send-window 3 --acks selective' \
+  '--bits 4 --send-window 6 --receive-window 6 --acks selective --restarts receiver' \
+  '--bits 6 --send-window 4 --receive-window 3 --restarts both --recovery handshake' \
+  '--bits 6 --send-window 32 --receive-window 32'; do
+  for capacity in 2 4 8; do
+    for faults in '--loss' '--duplication' '--loss --duplication'; do
+      for reordering in 0 15 any; do
+        for megabytes in 32 64 128; do
+          check $megabytes $protocol --capacity $capacity $faults --reordering $reordering
+        done
+      done
+    done
+  done
+done
 
 echo "$failures of $runs searches failed."
 [ "$failures" = 0 ]
