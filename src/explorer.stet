@@ -82,14 +82,15 @@ pub fn explore<n>(layout: Layout, room: Room, tuning: Tuning) -> Exploration {
 }
 
 fn Explorer.new<n>(layout: Layout, room: Room, tuning: Tuning) -> Explorer<n> {
+  outbox = Outbox<n>.new(tuning.reused_bytes)
   var explorer = Explorer {
     room,
     tuning,
     catalogs: Catalogs.new(layout, tuning.table_cells),
     shards: List.filled_by(shard_count, index => Shard<n>.new(index)),
-    workers: List.filled_by(shard_count, i => Worker { shard: u8(i), delayed: Outbox<n>.new() }),
-    outboxes: List.filled_by(shard_count, _ => Outbox<n>.new()),
-    strays: List.filled_by(shard_count, _ => Outbox<n>.new()),
+    workers: List.filled_by(shard_count, i => Worker { shard: u8(i), delayed: outbox }),
+    outboxes: List.filled(shard_count, outbox),
+    strays: List.filled(shard_count, outbox),
     level: empty_level<n>(),
     next: empty_level<n>(),
   }
@@ -290,7 +291,13 @@ fn Explorer.begin_next_level<n>(edit self) {
     @earlier_bytes += @next.sum(frontier => frontier.bytes())
     @earlier.push(replace(edit @next, empty_level<n>()))
   } else {
-    for edit frontier in @next { frontier.clear() }
+    for edit frontier in @next {
+      if frontier.bytes() > @tuning.reused_bytes {
+        frontier = Frontier {}
+      } else {
+        frontier.clear()
+      }
+    }
   }
 }
 

@@ -34,6 +34,7 @@ fn cramped(edit rng: random.Rng) -> Tuning {
     bundle_tiles: rng.below(6),
     grid_words: rng.below(40),
     table_cells: rng.below(600),
+    reused_bytes: rng.below(1000),
   }
 }
 

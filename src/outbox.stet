@@ -33,6 +33,7 @@ pub type Outbox<n> {
   pub readonly change_count: Int = 0,  // How many results its spots and changes will make.
   ack_misses: List<Miss> = [],
   data_misses: List<Miss> = [],
+  reused_bytes: Int,  // If it has held more than this, clearing it frees its lists.
 }
   claim @parcel_count >= 0
   claim @parcel_count > 0 or every parcels in @by_shard { parcels.is_empty() }
@@ -41,8 +42,8 @@ pub spec fn Outbox.is_empty<n>(self) -> Bool {
   every parcels in @by_shard { parcels.is_empty() }
 }
 
-pub fn Outbox.new<n>() -> Outbox<n> {
-  Outbox { by_shard: List.filled_by(shard_count, _ => List<Parcel<n>>()) }
+pub fn Outbox.new<n>(reused_bytes: Int) -> Outbox<n> {
+  Outbox { by_shard: List.filled_by(shard_count, _ => List<Parcel<n>>()), reused_bytes }
 }
 
 pub simd fn Outbox.post<n>(
@@ -134,6 +135,11 @@ pub fn Outbox.seal<n>(edit self, edit catalogs: Catalogs) {
 // It has to be sealed first.
 pub fn Outbox.clear<n>(edit self) {
   if @parcel_count == 0 { return }
+  if @bytes() > @reused_bytes {
+    self = Outbox<n>.new(@reused_bytes)
+    return
+  }
+
   for edit parcels in @by_shard { parcels.clear() }
   @rows.clear()
   @data.clear()

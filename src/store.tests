@@ -44,7 +44,7 @@ test "each level has just the states that weren't seen before" (levels: List<Lis
   var catalogs = Catalogs.new(Layout.with_block_bits(Design { numbers: 4 }, 4).0, 1000)
   var shard = Shard<1>.new(0), seen = Set<Stored>()
   for posts in levels {
-    var outbox = Outbox<1>.new(), next: Frontier<1> = Frontier {}
+    var outbox = Outbox<1>.new(0), next: Frontier<1> = Frontier {}
     for post in posts {
       data = [post.push()]
       move = Move { action: :send, stem: stems[post.stem], acks: post.answer(), data }
@@ -53,7 +53,7 @@ test "each level has just the states that weren't seen before" (levels: List<Lis
 
     for _ in 0..2 {
       outbox.seal(edit catalogs)
-      outboxes = [replace(edit outbox, Outbox<1>.new())]
+      outboxes = [replace(edit outbox, Outbox<1>.new(0))]
       shard.take_in(Mail { catalogs, outboxes, frontiers: [] }, tuning, edit next, edit outbox)
     }
 

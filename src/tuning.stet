@@ -5,10 +5,11 @@ pub data Tuning {
   // It takes every level to trace a flaw's story. A search that doesn't keep them is quicker and
   // smaller, but has to start again if it sees a flaw.
   keeps_levels: Bool = false,
-  batch_bytes: Int = 48 << 20,  // About how much may be posted before it's all taken in.
-  bundle_tiles: Int = 1024,     // A larger bundle is split, so that a batch can end within it.
-  grid_words: Int = 1 << 17,    // A grid should fit in a core's own cache.
-  table_cells: Int = 1 << 22,   // A catalog that has this many works other results out each time.
+  batch_bytes: Int = 48 << 20,   // About how much may be posted before it's all taken in.
+  bundle_tiles: Int = 1024,      // A larger bundle is split, so that a batch can end within it.
+  grid_words: Int = 1 << 17,     // A grid should fit in a core's own cache.
+  table_cells: Int = 1 << 22,    // A catalog that has this many works other results out each time.
+  reused_bytes: Int = 16 << 20,  // A larger outbox or frontier is freed once it has been used.
 }
 
 // With little memory everything is smaller, so that most of it is left for the states.
@@ -20,6 +21,7 @@ pub fn Tuning.suited_to(design: Design, bytes: Int) -> Tuning {
     bundle_tiles: min(usual.bundle_tiles, bytes >> 18),
     grid_words: min(usual.grid_words, bytes >> 10),
     table_cells: min(usual.table_cells, bytes >> 7),
+    reused_bytes: min(usual.reused_bytes, bytes >> 10),
   }
 }
 
