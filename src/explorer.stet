@@ -12,7 +12,7 @@ import ./intake { Mail }
 import ./layout { Layout }
 import ./mover { Mover, has_dead_end, may_go_wrong }
 import ./moves { OutOfReach }
-import ./outbox { Outbox, shard_count, shard_of }
+import ./outbox { Outbox, bytes_per_stray, shard_count, shard_of }
 import ./packed { State }
 import ./shortcut
 import ./store { Shard }
@@ -44,7 +44,7 @@ type Worker<n> {
 }
 
 // How much may be expanded in a batch, in a level that has this many states.
-data Quota { level_states: Int, states: Int, bytes: Int, bytes_per_change: Int, is_first: Bool }
+data Quota { level_states: Int, states: Int, bytes: Int, is_first: Bool }
 
 type Explorer<n> {
   room: Room,
@@ -240,9 +240,6 @@ fn Explorer.post<n>(edit self) {
 
     // Near the limit, a part of the level may be enough to show that the next one doesn't fit.
     states: max(@room.states - @stored_count(), level_states / 8),
-
-    // A change only takes memory if it makes a stray, which is rare when many states share a cargo.
-    bytes_per_change: min(1024 * @catalogs.data.id_limit() / @stored_count(), 64),
   }
 
   size = @shards_per_job()
@@ -387,13 +384,13 @@ simd fn Worker.post<n>(
       is_delayed = move.action is :send_and_lose
       parent = Parent { index: u32(index), shard: @shard, levels_back: 1 + u8(is_delayed) }
       edit chosen = if is_delayed { @delayed } else { outbox }
-      chosen.post(catalogs.acks, parent, move, from)
+      chosen.post(catalogs, parent, move, from)
     }) catch _ {
       panic("the inspection missed a move that's out of reach")
     }
 
     states += frontier.entries[index].state_count
-    bytes = outbox.bytes() + outbox.change_count * quota.bytes_per_change
+    bytes = outbox.bytes() + outbox.likely_misses * bytes_per_stray
     if F64(states) >= most_states or F64(bytes) >= most_bytes { return }
   }
 }

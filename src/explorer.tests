@@ -31,7 +31,7 @@ fn cramped(edit rng: random.Rng) -> Tuning {
   Tuning {
     keeps_levels: rng.below(2) == 0,
     batch_bytes: rng.below(5000),
-    bundle_tiles: rng.below(6),
+    bundle_states: rng.below(30),
     grid_words: rng.below(40),
     table_cells: rng.below(600),
     reused_bytes: rng.below(1000),

@@ -47,21 +47,38 @@ pub inline fn Frontier.bundle<n>(self, index: Int) -> Bundle<n> {
   }
 }
 
-// Makes a bundle of the rows and parents that aren't in one yet, if there are any.
-pub inline fn Frontier.close_bundle<n>(edit self, stem: State<n>) {
+// Makes bundles of the rows and parents that aren't in one yet, if there are any. A bundle ends
+// with the tile that takes it past `most_states`, even if that cuts a row in two.
+pub simd fn Frontier.close_bundles<n>(edit self, stem: State<n>, most_states: Int) {
+  first_row = @entries.last()?.rows.end else 0
+  first_tile = @rows.get(first_row)?.data.start else u32(@tiles.size)
+  total = @tiles[first_tile..].sum(tile => tile.count())
+  if total <= most_states { return @close_bundle(stem, total) }
+
+  var count = 0
+  for row in @rows.split_off(first_row) {
+    var start = row.data.start
+    for end in start + 1..=row.data.end {
+      count += @tiles[end - 1].count()
+      if count > most_states or end == row.data.end {
+        @rows.push(Row { acks: row.acks, data: Span { start, end } })
+        start = end
+      }
+
+      if count > most_states { @close_bundle(stem, replace(edit count, 0)) }
+    }
+  }
+
+  @close_bundle(stem, count)
+}
+
+inline fn Frontier.close_bundle<n>(edit self, stem: State<n>, state_count: Int) {
   rows = span(@entries.last()?.rows.end else 0, @rows.size)
   parents = span(@entries.last()?.parents.end else 0, @parents.size)
-  var state_count = 0
-  for tile in @open_tiles() { state_count += tile.count() }
   @state_count += state_count
   if state_count > 0 or parents.start < parents.end {
     @entries.push(Entry { stem, rows, parents, state_count })
   }
-}
-
-// The tiles that aren't in a bundle yet.
-pub inline fn Frontier.open_tiles<n>(self) -> [Tile] {
-  @tiles[(@rows.get(@entries.last()?.rows.end else 0)?.data.start else u32(@tiles.size))..]
 }
 
 pub fn Frontier.clear<n>(edit self) {

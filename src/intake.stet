@@ -43,7 +43,7 @@ pub inline fn Group.prefetch(self) {
 
 // Scratch space. Slots count from 1.
 pub type Intake {
-  bundle_tiles: Int,
+  bundle_states: Int,
   grid: Grid,
   slot_of: List<u32>,           // For each cargo of acks, its slot, or 0.
   acks_of: List<CargoId> = [],  // For each slot, its cargo of acks.
@@ -56,7 +56,7 @@ pub type Intake {
 
 pub fn Intake.new(catalogs: Catalogs, tuning: Tuning) -> Intake {
   Intake {
-    bundle_tiles: tuning.bundle_tiles,
+    bundle_states: tuning.bundle_states,
     grid: Grid.new(catalogs.data.id_limit(), tuning.grid_words),
     slot_of: List.filled(catalogs.acks.id_limit(), u32(0)),
   }
@@ -85,10 +85,10 @@ pub inline fn Intake.take_in<n>(
       group.chains.prefetch(early_tiles, cached_tiles)
     }
 
-    @drain(stem, edit group, edit next)
+    @drain(edit group, edit next)
   }
 
-  next.close_bundle(stem)
+  next.close_bundles(stem, @bundle_states)
   for acks in @acks_of[1..@slot_count + 1] { @slot_of[acks] = 0 }
 }
 
@@ -222,8 +222,7 @@ simd fn Intake.settle_misses<n>(edit self, data: Catalog, stem: State<n>, edit s
   @misses.clear()
 }
 
-simd fn Intake.drain<n>(edit self, stem: State<n>, edit group: Group, edit next: Frontier<n>) {
-  var split_at = next.tiles.size - next.open_tiles().size + @bundle_tiles
+simd fn Intake.drain<n>(edit self, edit group: Group, edit next: Frontier<n>) {
   for slot in @slab.start..@slab.end {
     acks = @acks_of[slot]
     var seen_row = Int(@seen_row_of[slot])
@@ -237,9 +236,5 @@ simd fn Intake.drain<n>(edit self, stem: State<n>, edit group: Group, edit next:
     @grid.drain(row, edit group.chains, edit group.rows[seen_row].data, edit next.tiles)
     next.rows.push(Row { acks, data: span(start, next.tiles.size) })
     next.rows.truncate(next.rows.size - Int(next.tiles.size == start))
-    if next.tiles.size > split_at {
-      next.close_bundle(stem)
-      split_at = next.tiles.size + @bundle_tiles
-    }
   }
 }

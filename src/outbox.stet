@@ -1,5 +1,5 @@
 // The moves that one shard has made, on their way to the shards that their stems belong to.
-import ./catalog { CargoId, Catalog, Catalogs, Change, Miss, unknown }
+import ./catalog { CargoId, Catalog, Catalogs, Change, Miss, Spot, unknown }
 import ./frontier { Parent, Row, Span, span }
 import ./mover { Move }
 import ./packed { State }
@@ -7,6 +7,12 @@ import ./selection { Selection }
 
 const shard_bits = 5
 pub const shard_count = 1 << shard_bits
+
+// A stray has a miss, a row and an id.
+pub const bytes_per_stray = catalog.bytes_per_miss + 12 + 4
+
+// One change in this many is looked up as it's posted. A prime keeps out of step with the rows.
+const sample_gap = 251
 
 // What a parcel's rows have spans of.
 pub type Contents =
@@ -30,7 +36,8 @@ pub type Outbox<n> {
   pub readonly data: List<u32> = [],
   pub readonly changes: List<Change> = [],
   pub readonly parcel_count: Int = 0,
-  pub readonly change_count: Int = 0,  // How many results its spots and changes will make.
+  change_count: Int = 0,                // How many results its spots and changes will make.
+  pub readonly likely_misses: Int = 0,  // About how many of those aren't in the tables.
   ack_misses: List<Miss> = [],
   data_misses: List<Miss> = [],
   reused_bytes: Int,  // If it has held more than this, clearing it frees its lists.
@@ -48,7 +55,7 @@ pub fn Outbox.new<n>(reused_bytes: Int) -> Outbox<n> {
 
 pub simd fn Outbox.post<n>(
   edit self,
-  acks: Catalog,
+  catalogs: Catalogs,
   parent: Parent,
   move: Move<n>,
   from: Selection,
@@ -62,6 +69,7 @@ pub simd fn Outbox.post<n>(
     changes: span(@changes.size, @changes.size + move.data.size),
   })
 
+  acks = catalogs.acks
   table = acks.table(move.acks)
   for run in from.runs {
     id = table.get(run.acks) else unknown
@@ -72,7 +80,19 @@ pub simd fn Outbox.post<n>(
   if move.data.size > 0 { @data.extend(from.spots) }
   for change in move.data { @changes.push(change) }
   @parcel_count += 1
-  @change_count += from.spots.size * move.data.size
+  @count_changes(catalogs.data, move.data, from.spots)
+}
+
+// A miss may become a stray, which is far larger than its spot. They come in bursts, so a batch has
+// to see them coming.
+inline fn Outbox.count_changes<n>(edit self, data: Catalog, changes: [Change], spots: [Spot]) {
+  count = spots.size * changes.size
+  for at in sample_gap - 1 - @change_count % sample_gap..count by sample_gap {
+    id = data.table(changes[at % changes.size]).get(spots[at / changes.size]) else unknown
+    if id == unknown { @likely_misses += sample_gap }
+  }
+
+  @change_count += count
 }
 
 // Posts one state, whose data cargo may not have an id yet. It stays within its shard.
@@ -121,6 +141,7 @@ pub fn Outbox.move_to<n>(edit self, edit other: Outbox<n>) {
   other.data_misses = @data_misses.take()
   other.parcel_count = @parcel_count
   other.change_count = @change_count
+  other.likely_misses = @likely_misses
   @clear()
 }
 
@@ -146,6 +167,7 @@ pub fn Outbox.clear<n>(edit self) {
   @changes.clear()
   @parcel_count = 0
   @change_count = 0
+  @likely_misses = 0
 }
 
 pub inline fn Outbox.bytes<n>(self) -> Int {

@@ -36,7 +36,7 @@ fn Post.push(self) -> Change { :push(Packet { number: @packet, block: 0 }) }
 fn Post.sender(self) -> Parent { Parent { index: @parent, shard: 0, levels_back: 1 } }
 
 test "each level has just the states that weren't seen before" (levels: List<List<Post>>) {
-  tuning = Tuning { keeps_levels: true, bundle_tiles: 1, grid_words: each(16, 1000) }
+  tuning = Tuning { keeps_levels: true, bundle_states: 1, grid_words: each(16, 1000) }
   stems = some_stems()
   runs = [Run { acks: empty_cargo, data: span(0, 1) }]
   spots = [empty_cargo]
@@ -48,7 +48,7 @@ test "each level has just the states that weren't seen before" (levels: List<Lis
     for post in posts {
       data = [post.push()]
       move = Move { action: :send, stem: stems[post.stem], acks: post.answer(), data }
-      outbox.post(catalogs.acks, post.sender(), move, nothing)
+      outbox.post(catalogs, post.sender(), move, nothing)
     }
 
     for _ in 0..2 {
