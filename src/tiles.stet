@@ -69,6 +69,12 @@ pub inline fn Bitmap.has(self, number: u32) -> Bool {
   @tiles[number / tile_size][word_of(number)] & bit_of(number) != 0
 }
 
+pub fn Tile.of(number: u32) -> Tile {
+  var bits = no_bits
+  bits[word_of(number)] = bit_of(number)
+  Tile { index: number / tile_size, bits }
+}
+
 pub inline fn Tile.within(self, bitmap: Bitmap) -> Tile {
   claim every number: u32 {
     result.contains(number) == (@contains(number) and bitmap.contains(number))

@@ -1,16 +1,17 @@
 // Finds the story of a flaw, by going back through the levels from where it was seen.
 //
 // The search doesn't know which state came from which, but it can keep each bundle's parents.
-// Making their moves again marks the states that are on some shortest story, each with its best way
-// on.
+// Making their moves again marks the states that are on some shortest story, each with the fewest
+// faults from there on. The story then takes the best way from mark to mark.
 import parallel
 import ./catalog { CargoId, Catalogs, Spot, empty_cargo }
 import ./design { Step }
-import ./frontier { Bundle, BundleId, Frontier }
+import ./frontier { Bundle, BundleId, Frontier, Row, span }
 import ./interner { Interner }
 import ./mover { Move, Mover }
 import ./packed { State }
 import ./selection { Selection }
+import ./tiles { Tile }
 
 // How many jobs a level's suspects are split into.
 const job_count = 16
@@ -27,10 +28,14 @@ data Wires { acks: CargoId, data: CargoId }
 const empty_wires = Wires { acks: empty_cargo, data: empty_cargo }
 
 // The first move of a way to the flaw, the state that it leads to, and the whole way's faults.
-data Way<n> { step: Step, loss: Step?, stem: State<n>, wires: Wires, faults: Int }
+data Way<n> { step: Step, loss: Step?, stem: State<n>, wires: Wires, faults: u32 }
 
-// The marked states of one level. ways[i] has those with stem number i, by their acks and data.
-type Marks<n> { stems: Interner<n>, ways: List<Map<CargoId, Map<CargoId, Way<n>>>> = [] }
+data Mark { wires: Wires, faults: u32 }
+
+const at_flaw = Mark { wires: empty_wires, faults: 0 }
+
+// The marked states of one level. by_stem[i] has those with stem number i, in order.
+type Marks<n> { stems: Interner<n>, by_stem: List<List<Mark>> = [] }
 
 // `sightings` are the bundles in the last level that have a step which delivers the wrong block.
 pub fn to_wrong_delivery<n>(
@@ -41,7 +46,8 @@ pub fn to_wrong_delivery<n>(
   depth = levels.earlier.size
   var tracer = Tracer<n>.new(depth)
   tracer.suspects[depth].extend(sightings)
-  tracer.trace(catalogs, levels)
+  tracer.mark_levels(catalogs, levels)
+  tracer.best_story(catalogs, levels, depth + 1)
 }
 
 // `sightings` are the bundles in the last level that have a dead end.
@@ -50,12 +56,11 @@ pub fn to_dead_end<n>(catalogs: Catalogs, levels: Levels<n>, sightings: [BundleI
   var tracer = Tracer<n>.new(depth)
   for id in sightings {
     stem = levels.at(depth)[id.shard].entries[id.index].stem
-    stay = Way { step: :resend(0), loss: none, stem, wires: empty_wires, faults: 0 }
-    tracer.marks[depth].offer(stem, empty_wires, stay)
+    tracer.marks[depth].add(stem, [at_flaw])
   }
 
-  // The way on from the dead end itself is no part of the story.
-  copy tracer.trace(catalogs, levels)[..depth]
+  tracer.mark_levels(catalogs, levels)
+  tracer.best_story(catalogs, levels, depth)
 }
 
 // For each level, its marks, and the bundles that may have a move to a marked state.
@@ -68,16 +73,20 @@ fn Tracer.new<n>(depth: Int) -> Tracer<n> {
   }
 }
 
-fn Tracer.trace<n>(edit self, catalogs: Catalogs, levels: Levels<n>) -> List<Step> {
+fn Tracer.mark_levels<n>(edit self, catalogs: Catalogs, levels: Levels<n>) {
   for depth in reverse 0..@marks.size {
     @mark(catalogs, levels.at(depth), depth)
     if depth > 0 { @suspect_parents(levels, depth) }
   }
+}
 
+fn Tracer.best_story<n>(self, catalogs: Catalogs, levels: Levels<n>, length: Int) -> List<Step> {
   var steps = List<Step>(), stem = State<n>.start(catalogs.layout), wires = empty_wires
-  while @marks.get(steps.size) is some(marks) {
-    number = marks.stems.find(stem) else panic("a way leads to a marked state")
-    way = marks.ways[number][wires.acks][wires.data]
+  while steps.size < length {
+    rows = [Row { acks: wires.acks, data: span(0, 1) }]
+    tiles = [Tile.of(wires.data)]
+    alone = Bundle { stem, rows, tiles, takes_shortcut: levels.at(steps.size)[0].takes_shortcut }
+    way = best_way(catalogs, alone, @marks[steps.size + 1..])
     steps.push(way.step)
     if way.loss is some(loss) { steps.push(loss) }
     (stem, wires) = (way.stem, way.wires)
@@ -86,19 +95,23 @@ fn Tracer.trace<n>(edit self, catalogs: Catalogs, levels: Levels<n>) -> List<Ste
   steps
 }
 
+simd fn best_way<n>(catalogs: Catalogs, bundle: Bundle<n>, later: [Marks<n>]) -> Way<n> {
+  var ways = List<Way<n>>(), mover = Mover.new()
+  each_way(catalogs, bundle, later, edit mover, (_, way) => ways.push(way))
+  ways.min_by(way => way.rank()) else panic("a marked state has a way on")
+}
+
 fn Tracer.mark<n>(edit self, catalogs: Catalogs, level: [Frontier<n>], depth: Int) {
   suspects = replace(edit @suspects[depth], Set<BundleId>()).keys()
   found = parallel.map(suspects.chunks(1 + suspects.size / job_count).list(), ids => {
-    ways_from(catalogs, level, ids, @marks[depth + 1..])
+    marks_in(catalogs, level, ids, @marks[depth + 1..])
   })
 
-  for marks in found {
-    for number, stem in marks.stems.values {
-      for acks, row in marks.ways[number] {
-        for data, way in row { @marks[depth].offer(stem, Wires { acks, data }, way) }
-      }
-    }
+  for bundles in take found {
+    for (stem, marks) in take bundles { @marks[depth].add(stem, marks) }
   }
+
+  for edit marks in @marks[depth].by_stem { keep_best(edit marks) }
 }
 
 fn Tracer.suspect_parents<n>(edit self, levels: Levels<n>, depth: Int) {
@@ -117,87 +130,103 @@ fn Tracer.suspect_parents<n>(edit self, levels: Levels<n>, depth: Int) {
 }
 
 // Marks the states in these bundles that have a wrong delivery, or a move to a later mark.
-simd fn ways_from<n>(
+simd fn marks_in<n>(
   catalogs: Catalogs,
   level: [Frontier<n>],
   ids: [BundleId],
   later: [Marks<n>],
-) -> Marks<n> {
-  var found = Marks { stems: Interner<n>.new() }, mover = Mover.new()
+) -> List<(State<n>, List<Mark>)> {
+  var found = List<(State<n>, List<Mark>)>(), mover = Mover.new()
   for id in ids {
     bundle = level[id.shard].bundle(id.index)
-    mover.each_move(catalogs, bundle, (move, from) => {
-      found.offer_move(catalogs, bundle, move, from, later)
-    }) catch _ {
-      panic("a bundle's moves were all in reach when it was explored")
-    }
+    var marks = List<Mark>()
+    each_way(catalogs, bundle, later, edit mover, (wires, way) => {
+      marks.push(Mark { wires, faults: way.faults })
+    })
+
+    keep_best(edit marks)
+    if marks.size > 0 { found.push((bundle.stem, marks)) }
   }
 
   found
 }
 
-simd fn Marks.offer_move<n>(
-  edit self,
-  catalogs: Catalogs,
-  bundle: Bundle<n>,
-  move: Move<n>,
-  from: Selection,
-  later: [Marks<n>],
-) {
-  each_way(catalogs, bundle, move, from, later, (change, acks, data, wires, later_faults) => {
-    (step, loss) = move.steps(catalogs, change, acks, data)
-    faults = step.fault_count() + Int(loss is not none) + later_faults
-    before = Wires { acks: catalogs.acks.cargo_at(acks), data: catalogs.data.cargo_at(data) }
-    @offer(bundle.stem, before, Way { step, loss, stem: move.stem, wires, faults })
-  })
-}
-
-// Visits each change and pair of spots by which the move leads to the flaw, with the cargoes that
-// result and the faults from there on.
+// Visits each way to the flaw from one of the bundle's states, with that state's cargoes.
 inline fn each_way<n>(
   catalogs: Catalogs,
   bundle: Bundle<n>,
+  later: [Marks<n>],
+  edit mover: Mover,
+  visit: fn(Wires, Way<n>),
+) {
+  mover.each_move(catalogs, bundle, (move, from) => {
+    each_marked_result(catalogs, bundle, move, from, later, (change, acks, data, mark) => {
+      (step, loss) = move.steps(catalogs, change, acks, data)
+      faults = step.fault_count() + u32(loss is not none) + mark.faults
+      before = Wires { acks: catalogs.acks.cargo_at(acks), data: catalogs.data.cargo_at(data) }
+      visit(before, Way { step, loss, stem: move.stem, wires: mark.wires, faults })
+    })
+  }) catch _ {
+    panic("a bundle's moves were all in reach when it was explored")
+  }
+}
+
+// Visits each change and pair of spots by which the move leads to the flaw, with the mark
+// that it reaches.
+inline fn each_marked_result<n>(
+  catalogs: Catalogs,
+  bundle: Bundle<n>,
   move: Move<n>,
   from: Selection,
   later: [Marks<n>],
-  visit: fn(Int, Spot, Spot, Wires, Int),
+  visit: fn(Int, Spot, Spot, Mark),
 ) {
   if move.action is :wrong_delivery {
     for run in from.runs {
-      for spot in run.data.of(from.spots) { visit(0, run.acks, spot, empty_wires, 0) }
+      for spot in run.data.of(from.spots) { visit(0, run.acks, spot, at_flaw) }
     }
 
     return
   }
 
   marks = later.get(Int(move.action is :send_and_lose)) else return
-  rows = marks.ways[marks.stems.find(move.stem) else return]
+  of_stem = marks.by_stem[marks.stems.find(move.stem) else return]
   for run in from.runs {
     acks = catalogs.acks.find_result(move.acks, run.acks) else continue
-    ways = rows.get(acks) else continue
+    marked = with_acks(of_stem, acks)
+    if marked.is_empty() { continue }
     for index, change in move.data {
       for spot in run.data.of(from.spots) {
         data = catalogs.data.find_result(change, spot) else continue
-        if ways.get(data) is some(way) {
-          visit(index, run.acks, spot, Wires { acks, data }, way.faults)
-        }
+        mark = marked.get(marked.partition_point(each => each.wires.data < data)) else continue
+        if mark.wires.data == data { visit(index, run.acks, spot, mark) }
       }
     }
 
     if move.data.size > 0 { continue }
-    for data, way in ways {
-      if not run.data.of(bundle.tiles).any(tile => tile.has(data)) { continue }
-      visit(0, run.acks, catalogs.data.first_spot(data), Wires { acks, data }, way.faults)
+    for mark in marked {
+      if not run.data.of(bundle.tiles).any(tile => tile.has(mark.wires.data)) { continue }
+      visit(0, run.acks, catalogs.data.first_spot(mark.wires.data), mark)
     }
   }
 }
 
-// Marks the state with this way, unless it has a better one.
-fn Marks.offer<n>(edit self, stem: State<n>, wires: Wires, way: Way<n>) {
+fn Marks.add<n>(edit self, stem: State<n>, marks: [Mark]) {
   number = @stems.add(stem)
-  if number == @ways.size { @ways.push(Map()) }
-  edit best = @ways[number].get_or_insert(wires.acks, Map()).get_or_insert(wires.data, way)
-  if way.rank() < best.rank() { best = way }
+  if number == @by_stem.size { @by_stem.push([]) }
+  @by_stem[number].extend(marks)
+}
+
+// Puts the marks in order, and leaves each state the one with the fewest faults.
+fn keep_best(edit marks: List<Mark>) {
+  marks.sort_by(mark => (mark.wires.acks, mark.wires.data, mark.faults))
+  marks.dedup_by(mark => mark.wires)
+  marks.shrink_to_fit()
+}
+
+inline fn with_acks(marks: [Mark], acks: CargoId) -> [Mark] {
+  rest = marks[marks.partition_point(mark => mark.wires.acks < acks)..]
+  rest[..rest.partition_point(mark => mark.wires.acks == acks)]
 }
 
 // The bundles whose stems have marks.
@@ -216,7 +245,7 @@ fn Marks.bundles_in<n>(self, level: [Frontier<n>]) -> List<BundleId> {
 
 // No two ways from a state have the same rank, so the story doesn't depend on the search's order.
 // Arrivals come before sends, which keeps the wire clear and the ladder easy to read.
-fn Way.rank<n>(self) -> (Int, Int, Int, Int, Bool) {
+fn Way.rank<n>(self) -> (u32, Int, Int, Int, Bool) {
   (kind, place, variety) = match @step {
     :data(place, fate) => (0, place, Int(fate))
     :ack(place, fate) => (1, place, Int(fate))
