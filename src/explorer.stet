@@ -126,11 +126,15 @@ fn Explorer.run<n>(edit self) -> Exploration? {
     }
   }
 
-  claim if result is some(found) and found.dead_end is none {
+  // A dead end that was noted is reported, unless there was no room to trace it.
+  claim if result is some(found) and found.dead_end is none and tracer.to_dead_end never failed {
     every Explorer<n>.inspect(then) returned _ {
       every worker in then.workers { worker.dead_ends.is_empty() }
     }
   }
+
+  // Then it's unfinished.
+  claim if tracer.to_dead_end failed _ { result?.stop == :unfinished(:memory) }
 
   // No level is expanded until it has been inspected.
   claim before Explorer.expand(_) {
@@ -150,18 +154,27 @@ fn Explorer.run<n>(edit self) -> Exploration? {
 
     @inspect() catch OutOfReach(_) { return found }
 
+    dead_ends = @workers.flat_map(worker => copy worker.dead_ends)
+    if found.dead_end is none and dead_ends.size > 0 {
+      levels = try @kept_levels()
+      found.dead_end = tracer.to_dead_end(@catalogs, levels, dead_ends, @spare_bytes()) catch _ {
+        // The depth stays short of this level, so that the dead end isn't ruled out.
+        return Exploration { ..found, stop: :unfinished(:memory) }
+      }
+    }
+
     // A level is empty if only delayed moves were left, and then it adds nothing to the depth.
     if @stored_count() > found.state_count { found.depth = depth }
     found.state_count = @stored_count()
 
-    dead_ends = @workers.flat_map(worker => copy worker.dead_ends)
-    if found.dead_end is none and dead_ends.size > 0 {
-      found.dead_end = try @trace(levels => tracer.to_dead_end(@catalogs, levels, dead_ends))
-    }
-
     wrong = @workers.flat_map(worker => copy worker.wrong_deliveries)
     found.stop = if wrong.size > 0 {
-      :wrong_delivery(try @trace(levels => tracer.to_wrong_delivery(@catalogs, levels, wrong)))
+      levels = try @kept_levels()
+      steps = tracer.to_wrong_delivery(@catalogs, levels, wrong, @spare_bytes()) catch _ {
+        return Exploration { ..found, stop: :unfinished(:memory) }
+      }
+
+      :wrong_delivery(steps)
     } else if @expand() is some(limit) {
       :unfinished(limit)
     } else if not @has_more_levels() {
@@ -176,12 +189,8 @@ fn Explorer.run<n>(edit self) -> Exploration? {
   }
 }
 
-fn Explorer.trace<n>(self, through: fn(tracer.Levels<n>) -> List<Step>) -> List<Step>? {
-  if @tuning.keeps_levels {
-    through(tracer.Levels { earlier: @earlier, last: @level })
-  } else {
-    none
-  }
+fn Explorer.kept_levels<n>(self) -> tracer.Levels<n>? {
+  if @tuning.keeps_levels { tracer.Levels { earlier: @earlier, last: @level } } else { none }
 }
 
 fn Explorer.inspect<n>(edit self) {
@@ -326,9 +335,15 @@ fn Explorer.stored_count<n>(self) -> Int { @shards.sum(shard => shard.state_coun
 fn Explorer.stored_bytes<n>(self) -> Int {
   seen = @catalogs.data.bytes() + @catalogs.acks.bytes() + @shards.sum(shard => shard.bytes)
   levels = @level.sum(frontier => frontier.bytes()) + @next.sum(frontier => frontier.bytes())
-  mail = 4 * @tuning.batch_bytes + @workers.sum(worker => 4 * worker.delayed.bytes())
+  mail = @batch_room() + @workers.sum(worker => 4 * worker.delayed.bytes())
   seen + @earlier_bytes + levels + mail
 }
+
+// This much is set aside for a batch, however many states there are.
+fn Explorer.batch_room<n>(self) -> Int { 4 * @tuning.batch_bytes }
+
+// What's free between batches.
+fn Explorer.spare_bytes<n>(self) -> Int { @room.bytes - @stored_bytes() + @batch_room() }
 
 spec fn is_shortcut_sound<n>(layout: Layout, entries: [Entry<n>]) -> Bool {
   every entry in entries {

@@ -134,6 +134,33 @@ test "a search that sees a flaw, and has no room for the levels to trace it, is 
   expect explore<1>(layout, room, lean).stop is :unfinished(:memory)
 }
 
+// The room is taken away once the flaw's level has been reached.
+test "with no room to trace a flaw, a search is unfinished, and doesn't rule that flaw out" {
+  rules = wire.Rules { loss: true }
+  selective = Design {
+    numbers: 8,
+    send_window: 2,
+    receive_window: 2,
+    acks: :selective,
+    wire: rules,
+  }
+
+  design = each(Design { ..selective, numbers: 3 }, Design { ..selective, restarts: :receiver })
+  answer = plain.folded_search(design, 10_000)
+  var explorer = explorer_for(design)
+  for _ in 0..(answer.dead_end?.steps else answer.depth) {
+    explorer.inspect()
+    expect explorer.expand() is none
+    explorer.begin_next_level()
+  }
+
+  // A run counts its depth from here. A dead end is in this level, and a wrong delivery a step on.
+  explorer.room.bytes = explorer.stored_bytes() - explorer.batch_room()
+  found = explorer.run() else panic("it has kept its levels")
+  expect found.stop == :unfinished(:memory) and found.dead_end is none
+  expect found.depth == if answer.dead_end is none { 0 } else { -1 }
+}
+
 fn forget_parents(edit frontier: Frontier<1>, levels_back: Int) {
   var kept = List<Parent>()
   for edit entry in frontier.entries {
@@ -161,7 +188,7 @@ test "a story is traced through an idle ack, with no parent to go by" {
 
   levels = tracer.Levels { earlier: all[..all.size - 1], last: all[all.size - 1] }
   sightings = explorer.workers.flat_map(worker => copy worker.wrong_deliveries)
-  expect tracer.to_wrong_delivery(explorer.catalogs, levels, sightings) == steps
+  expect tracer.to_wrong_delivery(explorer.catalogs, levels, sightings, 1 << 20) == steps
 }
 
 // Its receiver takes a block that's past its window for a resend, and acknowledges it.

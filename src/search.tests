@@ -60,6 +60,33 @@ test "running out of states or memory is unfinished, and never safe" {
   expect cramped.verdict() is :unfinished and cramped.ending is :unfinished(:memory)
 }
 
+test "in any amount of memory, all that a search says is true" (seed: u64) {
+  var rng = random.new(seed)
+  var design = plain.small_design(edit rng, 7, 2, 2)
+  if rng.below(2) == 0 {
+    // These tend to have dead ends.
+    design = Design {
+      ..design,
+      acks: :selective,
+      restarts: :receiver,
+      recovery: :resume,
+      wire: lossy,
+    }
+  }
+
+  found = search(design, Room { states: 2000, bytes: rng.below(1000 << rng.below(9)) })
+
+  // With room for just as many states, the plain search ends at the same level.
+  expected = plain.folded_search(design, found.state_count)
+  expect (found.depth, found.state_count) == (expected.depth, expected.state_count)
+  expect found.dead_end.map(told => plain.cost_of(told.steps)) == expected.dead_end
+  match found.ending {
+    :exhausted => expect expected.ending is :exhausted
+    :wrong_delivery(told) => expect expected.ending == :wrong_delivery(plain.cost_of(told.steps))
+    :unfinished(_) => {}
+  }
+}
+
 test "little memory changes nothing, as long as the states fit" {
   design = Design { numbers: each(6, 7), send_window: 4, receive_window: 3, wire: lossy }
   roomy = search(design, ample)

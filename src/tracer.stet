@@ -16,6 +16,9 @@ import ./tiles { Tile }
 // How many jobs a level's suspects are split into.
 const job_count = 16
 
+// The marks would take more bytes than the tracer was given.
+pub data OutOfRoom {}
+
 pub data Levels<n> { earlier: [List<Frontier<n>>], last: [Frontier<n>] }
 
 fn Levels.at<n>(self, depth: Int) -> [Frontier<n>] {
@@ -42,16 +45,22 @@ pub fn to_wrong_delivery<n>(
   catalogs: Catalogs,
   levels: Levels<n>,
   sightings: [BundleId],
+  max_bytes: Int,
 ) -> List<Step> {
   depth = levels.earlier.size
   var tracer = Tracer<n>.new(depth)
   tracer.suspects[depth].extend(sightings)
-  tracer.mark_levels(catalogs, levels)
+  tracer.mark_levels(catalogs, levels, max_bytes)
   tracer.best_story(catalogs, levels, depth + 1)
 }
 
 // `sightings` are the bundles in the last level that have a dead end.
-pub fn to_dead_end<n>(catalogs: Catalogs, levels: Levels<n>, sightings: [BundleId]) -> List<Step> {
+pub fn to_dead_end<n>(
+  catalogs: Catalogs,
+  levels: Levels<n>,
+  sightings: [BundleId],
+  max_bytes: Int,
+) -> List<Step> {
   depth = levels.earlier.size
   var tracer = Tracer<n>.new(depth)
   for id in sightings {
@@ -59,7 +68,7 @@ pub fn to_dead_end<n>(catalogs: Catalogs, levels: Levels<n>, sightings: [BundleI
     tracer.marks[depth].add(stem, [at_flaw])
   }
 
-  tracer.mark_levels(catalogs, levels)
+  tracer.mark_levels(catalogs, levels, max_bytes)
   tracer.best_story(catalogs, levels, depth)
 }
 
@@ -73,9 +82,12 @@ fn Tracer.new<n>(depth: Int) -> Tracer<n> {
   }
 }
 
-fn Tracer.mark_levels<n>(edit self, catalogs: Catalogs, levels: Levels<n>) {
+fn Tracer.mark_levels<n>(edit self, catalogs: Catalogs, levels: Levels<n>, max_bytes: Int) {
+  var bytes = 0
   for depth in reverse 0..@marks.size {
     @mark(catalogs, levels.at(depth), depth)
+    bytes += @marks[depth].bytes()
+    if bytes > max_bytes { fail OutOfRoom {} }
     if depth > 0 { @suspect_parents(levels, depth) }
   }
 }
@@ -215,6 +227,10 @@ fn Marks.add<n>(edit self, stem: State<n>, marks: [Mark]) {
   number = @stems.add(stem)
   if number == @by_stem.size { @by_stem.push([]) }
   @by_stem[number].extend(marks)
+}
+
+fn Marks.bytes<n>(self) -> Int {
+  @by_stem.sum(marks => interner.bytes_per_value(n) + 2 * 24 + 12 * marks.size)
 }
 
 // Puts the marks in order, and leaves each state the one with the fewest faults.
