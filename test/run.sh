@@ -36,10 +36,12 @@ expect_text err '--bits must be 1 to 8'
 expect_exit 3 --bits 2 --send-window 3 --max-states 10
 expect_text out UNFINISHED
 
-# A verdict that couldn't be written isn't passed off as safe.
+# Lost output has an exit code of its own, so that it isn't passed off as safe.
 if [ -w /dev/full ]; then
-  code=0
-  "$PROGRAM" --bits 1 > /dev/full 2> err || code=$?
-  [ "$code" = 4 ]
-  expect_text err 'output was lost'
+  for options in '--bits 1' '--bits 1 --replay send' --help; do
+    code=0
+    "$PROGRAM" $options > /dev/full 2> err || code=$?
+    [ "$code" = 4 ] || { echo "$options: expected exit code 4, but got $code"; exit 1; }
+    expect_text err 'output was lost'
+  done
 fi
