@@ -46,7 +46,11 @@ fn main() -> u8 {
       }
   }
 
-  options = cli.read<Options>("seqcheck") catch e { return cli.report(e) }
+  options = cli.read<Options>("seqcheck", prints_help: false) catch e {
+    if e.reason is not :help { return cli.report(e) }
+    return finish(:no_flaw, e.help.map(line => "{line}\n").join(""))
+  }
+
   design = options.design()
   if options.replay is some(words) { return replay(design, words) }
 
