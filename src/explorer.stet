@@ -358,6 +358,15 @@ simd fn Worker.inspect<n>(edit self, frontier: Frontier<n>, catalogs: Catalogs) 
     old @allows_shortcut and is_shortcut_sound(catalogs.layout, frontier.entries)
   }
 
+  // If it notes no dead end, then none of its bundles has one.
+  claim if succeeds and @dead_ends.is_empty() {
+    every index in 0..frontier.entries.size {
+      bundle = frontier.bundle(index)
+      bundle.rows.is_empty()
+        or (has_dead_end(catalogs, bundle) returns _ and not has_dead_end(catalogs, bundle))
+    }
+  }
+
   @dead_ends.clear()
   for index in 0..frontier.entries.size {
     id = BundleId { shard: @shard, index: u32(index) }

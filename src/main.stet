@@ -32,6 +32,12 @@ fn main() -> u8 {
     }
   }
 
+  // Good options get a search, unless they ask for a replay.
+  claim cli.read<Options>(_, _, _, _, _) called
+  claim after cli.read<Options>(_, _, _, _, _) returned options {
+    options.replay is not none or search.search returned _
+  }
+
   // The exit code is the verdict's, or else says that the output was lost.
   claim every search.search(_, _) returned findings {
     result
