@@ -67,7 +67,7 @@ The steps are `send`, `resend`, `data` and `ack` (a packet arrives), `dup-data` 
 | 0 | SAFE, or a replay ends in no flaw |
 | 1 | A WRONG DELIVERY, or a DEAD END: the wire is empty, the sender's window is full, and resending changes nothing |
 | 2 | A bad option, or a replayed step that can't happen |
-| 3 | UNFINISHED: the search ran out of room with no flaw found. It says how long a story it ruled out |
+| 3 | UNFINISHED: the search ran out of room before it could draw a flaw. It says how long a story it ruled out |
 | 4 | The output couldn't be written |
 
 **SAFE is about the wire that you described.** One that holds more packets, or reorders further, may break the same design.
@@ -102,8 +102,9 @@ The parts of the fast search are proved one by one. **That they add up to a sear
 - A story's events and ending are what its steps make of a new link. Its flaw is the first wrong delivery, or else a dead end exactly if it ends in a standstill.
 
 **Proved of the verdict**
-- A search's exit code is its verdict's, unless the output was lost. The verdict is safe exactly when the explorer, given your design and limits, says that it's exhausted and met no dead end.
-- The explorer says that it's exhausted only if every shard has come to the end of its level, the next level is empty, and no move is still in the post, even a delayed one. It met no limit after any batch, and none of its inspections failed or noted a wrong delivery. It inspects each level before it expands it, and reports a dead end if any inspection noted one.
+- Good options get a search, unless they ask for a replay. Its exit code is its verdict's, unless the output was lost. The verdict is safe exactly when the explorer, given your design and limits, says that it's exhausted and met no dead end.
+- The explorer says that it's exhausted only if every shard has come to the end of its level, the next level is empty, and no move is still in the post, even a delayed one. It met no limit after any batch, and none of its inspections failed or noted a wrong delivery. It inspects each level before it expands it.
+- A shard's inspection notes a dead end if the test for one holds of any of its bundles. The explorer reports a dead end that was noted, or else is unfinished for lack of room to trace it.
 
 **Proved of the fast search's parts**
 
@@ -123,8 +124,9 @@ The parts of the fast search are proved one by one. **That they add up to a sear
 
 **Only tested**
 - All that's in the table's last column. The fast moves are compared with the plain ones on random walks. Whole searches are compared with a plain search that leaves out no step, by verdict, count of states, depth, and each story's length and faults. test/compare.stet does that for 123 designs of up to 200,000 states, most of them drawn with windows up to 32 and wires that hold up to 8. Smaller ones are also compared with a search that folds nothing.
-- That a search which fits in its limits does finish, and that the memory which it counts is what it takes.
+- That a bundle's test for a dead end finds its state with empty wires, and how long a story an unfinished search rules out.
+- That a search which fits in its limits does finish.
 - That the protocol as it's described is the usual one, by the textbook bounds on window sizes, and that a safe design can always deliver another block.
 - The options, the drawing and the words of the report.
 
-After a change to the search, also run `stet run slow/compare.stet`, which goes up to 1.5 million states and takes several minutes.
+After a change to the search, also run `stet run slow/compare.stet`, which goes up to 1.5 million states and takes several minutes. The search's count of its memory is an estimate, which the gate doesn't check. So run `PROGRAM=tmp/seqcheck slow/memory.sh` too, which measures the peaks of some 570 searches in limits of 32 to 128 MB.

@@ -1,4 +1,5 @@
-// How a search goes about its work. These affect its time and memory, and nothing that it finds.
+// How a search goes about its work. These affect its time and memory, and so whether it fits, but
+// nothing that it finds if it does.
 import ./design { Design, may_restart }
 
 pub data Tuning {
