@@ -19,6 +19,11 @@ pub fn Sender.has_room(self, design: Design) -> Bool { @is_acked.size < design.s
 
 pub fn Sender.is_waiting_for(self, place: Int) -> Bool { @is_acked.get(place) == false }
 
+// Whether it believes that the block has arrived, even if its window has moved past that.
+pub fn Sender.has_ticked_off(self, block: Block) -> Bool {
+  block < @oldest or @is_acked.get(block - @oldest) == true
+}
+
 pub fn Sender.packet_at(self, design: Design, place: Int) -> Packet {
   Packet { number: (@number + place) % design.numbers, block: @oldest + place }
 }
@@ -97,6 +102,11 @@ pub type Reaction = ignored | held | delivered(first: Int, blocks: List<Block>)
 
 pub fn Receiver.new(design: Design) -> Receiver {
   Receiver { held: List<Block?>.filled(design.receive_window, none) }
+}
+
+// Whether it has delivered or holds the block, in its proper place.
+pub fn Receiver.has(self, block: Block) -> Bool {
+  @delivered.get(block) == block or (@held.get(block - @delivered.size) else none) == block
 }
 
 // A selective ack is only for a packet in the window, or at most a send window behind it.
@@ -208,6 +218,14 @@ pub spec fn Receiver.is_after_restart(self, earlier: Receiver, design: Design, e
     and @delivered == earlier.delivered
     and @held.size == earlier.held.size
     and every held in @held { held is none }
+}
+
+// The sender has ticked the block off, but the receiver has neither delivered it nor holds it in
+// its proper place.
+pub spec fn is_missing(sender: Sender, receiver: Receiver, block: Block) -> Bool {
+  is_ticked_off = block < sender.oldest or sender.is_acked.get(block - sender.oldest) == true
+  is_held = receiver.held.get(block - receiver.delivered.size) is some(some(held)) and held == block
+  block >= 0 and is_ticked_off and receiver.delivered.get(block) != block and not is_held
 }
 
 // The sender's window is full, and no resend, nor the ack that it draws, changes either end.

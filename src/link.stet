@@ -176,6 +176,26 @@ fn Link.is_at_standstill(self) -> Bool {
   true
 }
 
+// The sender has ticked the block off, the receiver lacks it, and no packet carries it.
+pub spec fn Link.has_lost(self, block: Block) -> Bool {
+  ends.is_missing(@sender, @receiver, block)
+    and every packet in @data.packets { packet.block != block }
+}
+
+pub fn Link.first_lost_block(self) -> Block? {
+  claim if result is some(first) { @has_lost(first) }
+  claim every block: Block {
+    if @has_lost(block) { result is some(first) and first <= block }
+  }
+
+  for block in 0..@sender.oldest + @sender.is_acked.size {
+    if not @sender.has_ticked_off(block) or @receiver.has(block) { continue }
+    if not @data.packets.any(packet => packet.block == block) { return block }
+  }
+
+  none
+}
+
 pub spec fn Link.allows(self, step: Step) -> Bool { @wire_allows(step) and @ends_allow(step) }
 
 pub spec fn Link.is_after(self, earlier: Link, step: Step, event: Event) -> Bool {

@@ -1,3 +1,5 @@
+import ./story
+
 const data_arrives = Step.data(0, :arrives)
 const ack_arrives = Step.ack(0, :arrives)
 
@@ -116,4 +118,55 @@ test "a handshake passes old packets only if the wire may reorder" {
   expect link.sender == Sender { oldest: 1, number: 0 } and link.receiver.number == 0
   expect link.after(:restart(:sender)) fails wire.Refusal.no_overtaking
   expect link.after(data_arrives).0.flaw() == :wrong_delivery(got: 0, wanted: 1)
+}
+
+fn lost_after(design: Design, words: Str) -> Block? {
+  played(design, story.parse(words)).first_lost_block()
+}
+
+const forgetful = Design {
+  numbers: 8,
+  send_window: 3,
+  receive_window: 3,
+  acks: :selective,
+  restarts: :both,
+  wire: wire.Rules { loss: true },
+}
+
+test "a block is lost once it's ticked off, forgotten and off the wire, in any order" {
+  held = "send lose-data send data"
+  expect lost_after(forgetful, "{held} ack") is none
+  expect lost_after(forgetful, "{held} restart-receiver") is none
+  expect lost_after(forgetful, "{held} ack restart-receiver") == 1
+  expect lost_after(forgetful, "{held} restart-receiver ack") == 1
+  expect lost_after(forgetful, "{held} resend:2 ack restart-receiver") is none
+  expect lost_after(forgetful, "{held} resend:2 ack restart-receiver lose-data") == 1
+}
+
+test "a block stays lost as the window moves past it, but not if the sender forgets its tick" {
+  lost = "send lose-data send data ack restart-receiver"
+  expect lost_after(forgetful, "{lost} resend data ack") == 1
+  expect lost_after(forgetful, "{lost} resend data ack restart-sender") == 1
+  expect lost_after(forgetful, "{lost} restart-sender") is none
+}
+
+test "the earliest lost block is named, even if an earlier one is only missing" {
+  held = "send lose-data send data send data"
+  expect lost_after(forgetful, "{held} ack ack restart-receiver") == 1
+  expect lost_after(forgetful, "{held} resend:2 ack ack restart-receiver") == 2
+}
+
+test "a copy under another number counts, and one that's held in the wrong place doesn't" {
+  design = Design { ..forgetful, recovery: :zero }
+
+  // Block 1 goes out as #0, and is ticked off by the ack for a resend of block 0.
+  renumbered = "send data resend ack data restart-sender send ack"
+  expect played(design, story.parse(renumbered)).sender.oldest == 2
+  expect lost_after(design, renumbered) is none
+  expect lost_after(design, "{renumbered} data") == 1
+
+  // Block 1 goes out as #1, which a receiver that numbers from 0 again takes for block 2.
+  misheld = "send data ack restart-receiver send data ack"
+  expect played(design, story.parse(misheld)).receiver.held == [none, 1, none]
+  expect lost_after(design, misheld) == 1
 }
