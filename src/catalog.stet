@@ -186,9 +186,9 @@ pub inline fn Catalog.place_at(self, spot: Spot) -> Size { spot & ((u32(1) << @p
 
 pub inline fn Catalog.place_count(self) -> u32 { u32(1) << @place_bits }
 
-pub fn Catalog.packet_count(self, spot: Spot) -> Int {
-  @cargoes.values[@numbers[@cargo_at(spot)]].get(@queue.count)
-}
+pub inline fn Catalog.cargo(self, id: CargoId) -> Cargo { @cargoes.values[@numbers[id]] }
+
+pub fn Catalog.packet_count(self, spot: Spot) -> Int { @cargo(@cargo_at(spot)).get(@queue.count) }
 
 // Visits each spot whose packet could be the next to arrive, with that packet's index.
 pub inline fn Catalog.each_arrival(self, first: Spot, visit: fn(Spot, u32)) {
@@ -358,7 +358,7 @@ inline fn Catalog.packet_in(self, cargo: Cargo, place: Int) -> Packet {
 }
 
 simd fn Catalog.changed(self, change: Change, spot: Spot) -> Cargo {
-  var cargo = @cargoes.values[@numbers[@cargo_at(spot)]]
+  var cargo = @cargo(@cargo_at(spot))
   @apply(change, edit cargo, @place_at(spot))
   cargo
 }

@@ -63,7 +63,7 @@ pub inline fn Mover.each_move<n>(
 pub inline fn has_dead_end<n>(catalogs: Catalogs, bundle: Bundle<n>) -> Bool {
   row = bundle.rows.first_where(each => each.acks == empty_cargo) else return false
   row.data.of(bundle.tiles).any(tile => tile.has(empty_cargo))
-    and moves.is_dead_end(catalogs.layout, bundle.stem)
+    and moves.is_at_standstill(catalogs.layout, bundle.stem)
 }
 
 // If this is false, no state with this stem has a wrong delivery or a move that's out of reach.

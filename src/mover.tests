@@ -133,6 +133,9 @@ fn compare_on_walk<n>(design: Design, words: Int, edit rng: random.Rng, length: 
     tiles = [just(state.data)]
     expect has_dead_end(catalogs, Bundle { stem: state.stem, rows, tiles })
       == (link.flaw() is :dead_end)
+    is_lost = moves.has_lost_block(layout, state.stem, catalogs.data.cargo(state.data))
+    expect is_lost == (link.first_lost_block() is not none)
+    expect moves.has_missing_block(layout, state.stem) or not is_lost
 
     others = visited.filter(other => other.stem == state.stem and other != state)
     visited.push_unique(state)
@@ -183,4 +186,16 @@ test "a sender that runs ahead of what the layout can express is reported" {
   in_wide = pack<1>(edit wide, link)
   stories = fast_moves<1>(edit wide, [in_wide]).map(outcome => story.notation(outcome.steps))
   expect stories == ["send", "send lose-data"]
+}
+
+test "packed moves agree with the plain link, for designs that tend to lose blocks" (seed: u64) {
+  var rng = random.new(seed)
+  var design = Design {
+    ..plain.small_design(edit rng, 16, 5, 4),
+    acks: :selective,
+    restarts: :both,
+  }
+
+  design.wire.loss = true
+  compare_on_walk<1>(design, 3, edit rng, 120)
 }

@@ -2,7 +2,7 @@
 // a change to one needs the same change to the other.
 part proofs/moves
 
-import ./catalog { Packet }
+import ./catalog { Cargo, Packet }
 import ./design { Design, End, max_window, may_restart }
 import ./ends { Number, Receiver, Sender }
 import ./layout { Layout, can_fold }
@@ -27,8 +27,8 @@ pub spec fn Response.mirrors(self, now: Stem, design: Design, turn: Turn<ends.Pa
     and (@is_wrong or now.stands_for(design, turn.after))
 }
 
-// Whether the stem is at a dead end if both wires are empty.
-pub fn is_dead_end<n>(layout: Layout, stem: State<n>) -> Bool {
+// Whether the stem is at a standstill if both wires are empty.
+pub fn is_at_standstill<n>(layout: Layout, stem: State<n>) -> Bool {
   spec fields = unpacked(layout, stem)
   claim if succeeds and layout.is_sound(n) {
     every plain: Ends {
@@ -64,6 +64,35 @@ inline fn is_resend_futile<n>(layout: Layout, stem: State<n>, place: Size) -> Bo
   if response.is_wrong or next != stem { return false }
   if layout.design.answers(packet.number) { acknowledge(layout, edit next, response.ack) }
   next == stem
+}
+
+// Whether the sender has ticked off a block that the receiver lacks. Only then can one be lost.
+pub inline fn has_missing_block<n>(layout: Layout, stem: State<n>) -> Bool {
+  behind = layout.lead_bias - stem.get(layout.lead)
+  if behind < 0 { return true }
+  ticked_off = slid(stem.get(layout.acked), min(behind, max_window))
+  marks.without(ticked_off, rightly_held(layout, stem)) != 0
+}
+
+// Whether some block is missing, and isn't in this cargo of the data wire either.
+pub fn has_lost_block<n>(layout: Layout, stem: State<n>, data: Cargo) -> Bool {
+  sent_ahead = stem.get(layout.lead) - layout.lead_bias + stem.get(layout.sent)
+  for ahead in 0..sent_ahead {
+    if is_missing(layout, stem, ahead) and not data.carries(layout.data, ahead + 1) { return true }
+  }
+
+  false
+}
+
+// The block is this far past the one that the receiver wants.
+inline fn is_missing<n>(layout: Layout, stem: State<n>, ahead: Size) -> Bool {
+  place = ahead - (stem.get(layout.lead) - layout.lead_bias)
+  is_ticked_off = place < 0 or (place < max_window and is_marked(stem.get(layout.acked), place))
+  is_ticked_off and not (ahead < max_window and is_marked(rightly_held(layout, stem), ahead))
+}
+
+inline fn rightly_held<n>(layout: Layout, stem: State<n>) -> Int {
+  marks.without(stem.get(layout.held), stem.get(layout.misheld))
 }
 
 // Whether the block that the receiver wants would bring a wrong one out after it.

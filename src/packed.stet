@@ -180,6 +180,14 @@ pub inline fn State.remove<n>(edit self, queue: Queue, place: Int) {
   @remove_lane(queue.overtaken, place)
 }
 
+pub inline fn State.carries<n>(self, queue: Queue, block: Int) -> Bool {
+  for place in 0..@get(queue.count) {
+    if @lane(queue.blocks, place) == block { return true }
+  }
+
+  false
+}
+
 // Whatever passes a packet also passes those before it, so the oldest is the first to hit the
 // limit.
 pub inline fn State.can_overtake<n>(self, queue: Queue, limit: Int) -> Bool {

@@ -9,8 +9,8 @@
 import ./catalog { Catalog, Change }
 import ./design { max_window }
 import ./layout { Layout }
-import ./marks { slid, without }
 import ./meaning { Ends, unpacked }
+import ./moves
 import ./packed { State }
 import ./tiles { Tile, no_bits }
 
@@ -28,10 +28,7 @@ pub fn is_sound_at<n>(layout: Layout, stem: State<n>) -> Bool {
   if design.wire.reordering is not :in_order { return false }
 
   // Every block that the sender has ticked off has to be one that the receiver really has.
-  behind = layout.lead_bias - stem.get(layout.lead)
-  if not 0 <= behind <= design.send_window { return false }
-  rightly_held = without(stem.get(layout.held), stem.get(layout.misheld))
-  without(slid(stem.get(layout.acked), behind), rightly_held) == 0
+  not moves.has_missing_block(layout, stem)
 }
 
 // Each block that the sender has ticked off has been delivered, or is held in its proper place.
