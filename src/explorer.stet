@@ -37,7 +37,7 @@ pub data Exploration { stop: Stop, dead_end: List<Step>?, depth: Int, state_coun
 type Worker<n> {
   shard: u8,
   wrong_deliveries: List<BundleId> = [],
-  dead_ends: List<BundleId> = [],
+  dead_ends: List<BundleId> = [],  // These stay, and are all from the first level that has any.
   allows_shortcut: Bool = true,  // Whether all of its levels so far have.
   expanded: Size = 0,  // How many of its bundles it has expanded.
   delayed: Outbox<n>,  // The moves that take two steps, and so lead to the level after next.
@@ -203,8 +203,13 @@ fn Explorer.inspect<n>(edit self) {
 
   @catalogs.data.describe_learned()
   @catalogs.acks.describe_learned()
+
+  // Only the nearest dead ends matter, and past those a great many states may have lost a block.
+  seeks_dead_ends = @workers.all(worker => worker.dead_ends.is_empty())
   @workers.parallel_chunks(@shards_per_job(), (_, edit workers) => {
-    for edit worker in workers { worker.inspect(@level[worker.shard], @catalogs) }
+    for edit worker in workers {
+      worker.inspect(@level[worker.shard], @catalogs, seeks_dead_ends)
+    }
   })
 
   takes_shortcut = @workers.all(worker => worker.allows_shortcut)
@@ -352,14 +357,19 @@ spec fn is_shortcut_sound<n>(layout: Layout, entries: [Entry<n>]) -> Bool {
 }
 
 // Notes the bundles that have a flaw, and fails if any has a move that's out of reach.
-simd fn Worker.inspect<n>(edit self, frontier: Frontier<n>, catalogs: Catalogs) {
+simd fn Worker.inspect<n>(
+  edit self,
+  frontier: Frontier<n>,
+  catalogs: Catalogs,
+  seeks_dead_ends: Bool,
+) {
   claim @shard == old @shard
   claim if succeeds and @allows_shortcut {
     old @allows_shortcut and is_shortcut_sound(catalogs.layout, frontier.entries)
   }
 
-  // If it notes no dead end, then none of its bundles has one.
-  claim if succeeds and @dead_ends.is_empty() {
+  // If it looks for a dead end and notes none, then none of its bundles has one.
+  claim if succeeds and seeks_dead_ends and @dead_ends.is_empty() {
     every index in 0..frontier.entries.size {
       bundle = frontier.bundle(index)
       bundle.rows.is_empty()
@@ -367,13 +377,12 @@ simd fn Worker.inspect<n>(edit self, frontier: Frontier<n>, catalogs: Catalogs) 
     }
   }
 
-  @dead_ends.clear()
   for index in 0..frontier.entries.size {
     id = BundleId { shard: @shard, index: u32(index) }
     bundle = frontier.bundle(index)
     if bundle.rows.is_empty() { continue }
     if not shortcut.is_sound_at(catalogs.layout, bundle.stem) { @allows_shortcut = false }
-    if has_dead_end(catalogs, bundle) { @dead_ends.push(id) }
+    if seeks_dead_ends and has_dead_end(catalogs, bundle) { @dead_ends.push(id) }
     if not may_go_wrong(catalogs, bundle.stem) { continue }
     var mover = Mover.new()
     mover.each_move(catalogs, bundle, (move, _) => {

@@ -11,7 +11,7 @@ fn room_for(states: Int) -> Room { Room { states, bytes: 1 << 40 } }
 fn fast_answer(design: Design, max_states: Int, tuning: Tuning = Tuning {}) -> Answer {
   layout = Layout.widest(design, 2) else panic("it doesn't fit")
   found = explore<2>(layout, room_for(max_states), tuning)
-  if found.dead_end is some(steps) { expect story.replay(design, steps).flaw() == :dead_end }
+  if found.dead_end is some(steps) { expect story.replay(design, steps).flaw() is :dead_end(_) }
   ending: plain.Ending = match found.stop {
     :exhausted => :exhausted
     :unfinished(:states) => :out_of_room
@@ -215,6 +215,7 @@ test "every shard gives up the shortcut at the first false ack, and for good" {
 // This is the plain search's answer. A search that kept to the shortcut would miss two states.
 test "no state is missed after a false ack" {
   ending: plain.Ending = :wrong_delivery(plain.Cost { steps: 17, faults: 1 })
+  dead_end = plain.Cost { steps: 5, faults: 1 }
   expect fast_answer(falsely_acking, 100_000)
-    == Answer { ending, dead_end: none, depth: 16, state_count: 45_750 }
+    == Answer { ending, dead_end, depth: 16, state_count: 45_750 }
 }

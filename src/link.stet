@@ -26,7 +26,9 @@ pub type Event =
   | ack_arrived(Number, acked: List<Block>)
   | restarted(End)
 
-pub type Flaw = wrong_delivery(got: Block, wanted: Block) | dead_end
+pub type Flaw = wrong_delivery(got: Block, wanted: Block) | dead_end(DeadEnd)
+
+pub type DeadEnd = standstill | lost_block(Block)
 
 pub table Refusal | message: Str {
   window_full     | "the sender's window is full"
@@ -144,17 +146,26 @@ pub fn Link.flaw(self) -> Flaw? {
   claim if result is :wrong_delivery(got, wanted) {
     @receiver.delivered.get(wanted) == got and got != wanted
   } else {
-    (result is :dead_end) == @is_dead_end()
+    (result is :dead_end(:standstill)) == @stands_still()
+  }
+
+  // Failing those, it names the earliest block that's lost.
+  claim if result is :dead_end(:lost_block(first)) { @has_lost(first) }
+  claim every block: Block {
+    if @has_lost(block) {
+      result is some(flaw) and (if flaw is :dead_end(:lost_block(first)) { first <= block })
+    }
   }
 
   for wanted, got in @receiver.delivered {
     if got != wanted { return :wrong_delivery(got, wanted) }
   }
 
-  if @is_at_standstill() { :dead_end } else { none }
+  if @is_at_standstill() { return :dead_end(:standstill) }
+  :dead_end(:lost_block(try @first_lost_block()))
 }
 
-spec fn Link.is_dead_end(self) -> Bool {
+spec fn Link.stands_still(self) -> Bool {
   @data.packets.is_empty()
     and @acks.packets.is_empty()
     and ends.are_stuck(@design, @sender, @receiver)
@@ -162,7 +173,7 @@ spec fn Link.is_dead_end(self) -> Bool {
 
 // All that's left to do is to resend, and that changes neither end, even if nothing is lost.
 fn Link.is_at_standstill(self) -> Bool {
-  claim result == @is_dead_end()
+  claim result == @stands_still()
 
   if @data.packets.size > 0 or @acks.packets.size > 0 or @sender.has_room(@design) { return false }
   for place, is_acked in @sender.is_acked {

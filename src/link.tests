@@ -58,12 +58,13 @@ test "a block that's acknowledged but never stored leads to a dead end" {
   // The receiver takes block 2, which is past its window, for a resend.
   link = played(design, lost + lost + acked + resent + resent)
   expect link.sender.oldest == 3 and link.receiver.delivered == [0, 1]
-  expect link.flaw() is none
+  expect link.flaw() == :dead_end(:lost_block(2))
 
   // It then ignores block 3 for good, and the window fills up behind that.
-  expect played(design, lost + lost + acked + resent + resent + lost + acked + lost).flaw() is none
+  expect played(design, lost + lost + acked + resent + resent + lost + acked + lost).flaw()
+    == :dead_end(:lost_block(2))
   expect played(design, lost + lost + acked + resent + resent + lost + acked + acked).flaw()
-    == :dead_end
+    == :dead_end(:standstill)
 }
 
 test "only the ends that were chosen restart" {
@@ -99,7 +100,8 @@ test "a receiver that forgets a block that it acknowledged reaches a dead end" {
 
   // Block 1 is never sent again, and the window fills with blocks that the receiver has no room
   // for.
-  expect played(design, lost + acked + forgotten + acked + lost + lost).flaw() == :dead_end
+  expect played(design, lost + acked + forgotten + acked + lost + lost).flaw()
+    == :dead_end(:standstill)
 }
 
 test "a receiver that numbers from zero takes an old packet for a new one" {

@@ -39,13 +39,12 @@ const forgetful = "--send-window 2 --receive-window 2 --acks selective --restart
 test "a dead end is drawn, and exits with 1 even if the search is unfinished" with scenarios {
   with_tool(() => {
     whole = run_command("--bits 3 {forgetful}")
-    expect whole.exit_code == 1 and whole.stdout.contains("\nDEAD END in 16 steps\n")
-    expect whole.stdout.contains("The receiver waits for block B as #1.")
-    expect whole.stdout.contains("resend D, E, and that changes nothing at either end.")
+    expect whole.exit_code == 1 and whole.stdout.contains("\nDEAD END in 6 steps\n")
+    expect whole.stdout.contains("The sender has ticked off block B, but")
     expect whole.stdout.contains("no story of any length has a wrong delivery.\n")
 
     cut = run_command("--bits 3 {forgetful} --max-states 880")
-    expect cut.exit_code == 1 and cut.stdout.contains("\nDEAD END in 16 steps\n")
+    expect cut.exit_code == 1 and cut.stdout.contains("\nDEAD END in 6 steps\n")
     expect cut.stdout.contains("UNFINISHED") and not cut.stdout.contains("any length")
     expect not whole.stdout.contains("SAFE") and not cut.stdout.contains("SAFE")
   })
@@ -133,5 +132,183 @@ test "the options reach the design" with scenarios {
 
     expect run_command("--bits 1 --reordering any --replay send").stdout.contains("any reordering")
     expect run_command("--bits 1 --reordering 0 --replay send").stdout.contains("with no faults")
+  })
+}
+
+const wide =
+  "--bits 5 --send-window 8 --receive-window 8 --acks selective --loss --restarts receiver"
+
+test "a lost block is drawn, and the search goes on to its end" with scenarios {
+  with_tool(() => {
+    stdout = """
+      Protocol: numbers 0 to 7, send window 2, receive window 2, selective acks
+      Wire:     holds 2 each way, with loss
+      Restarts: of the receiver, with resume
+
+      DEAD END in 6 steps
+
+                 sender                         receiver
+       1      sends A ├── #0 A ──┐              │
+       2              │          ×              │ (the wire loses #0 A)
+       3      sends B ├── #1 B ──┐              │
+       4              │          └────── #1 B ─>│ holds B
+                      │              ┌─ ack 1 ──┤
+       5  ticks off B │<─ ack 1 ─────┘          │
+       6              │                         * restarts
+
+      The sender has ticked off block B, but the receiver lacks it and no copy is on the wire.
+      To play it again, add: --replay 'send lose-data send data ack restart-receiver'
+
+      On this wire, no story of any length has a wrong delivery.
+
+      Explored 886 states of 1 word, 23 steps deep, with rotations folded.
+
+      """
+    expect run_command("--bits 3 {forgetful}") == CommandResult { exit_code: 1, stdout }
+  })
+}
+
+test "a lost block is drawn long before wide windows stand still" with scenarios {
+  with_tool(() => {
+    stdout = """
+      Protocol: numbers 0 to 31, send window 8, receive window 8, selective acks
+      Wire:     holds 2 each way, with loss
+      Restarts: of the receiver, with resume
+
+      DEAD END in 6 steps
+
+                 sender                         receiver
+       1      sends A ├── #0 A ──┐              │
+       2              │          ×              │ (the wire loses #0 A)
+       3      sends B ├── #1 B ──┐              │
+       4              │          └────── #1 B ─>│ holds B
+                      │              ┌─ ack 1 ──┤
+       5  ticks off B │<─ ack 1 ─────┘          │
+       6              │                         * restarts
+
+      The sender has ticked off block B, but the receiver lacks it and no copy is on the wire.
+      To play it again, add: --replay 'send lose-data send data ack restart-receiver'
+
+      UNFINISHED: there are more states than --max-states allows.
+      No story of up to 15 steps has a wrong delivery, but a longer one may.
+
+      Explored 71,845 states of 2 words, 15 steps deep, with rotations folded.
+
+      """
+    expect run_command("{wide} --max-states 100000") == CommandResult { exit_code: 1, stdout }
+  })
+}
+
+test "a block isn't lost while a copy is on the wire" with scenarios {
+  with_tool(() => {
+    steps = "send lose-data send data resend:2 ack restart-receiver"
+    stdout = """
+      Protocol: numbers 0 to 7, send window 2, receive window 2, selective acks
+      Wire:     holds 2 each way, with loss
+      Restarts: of the receiver, with resume
+
+      NO FLAW at the end of this story. Other stories weren't tried.
+
+                 sender                         receiver
+       1      sends A ├── #0 A ──┐              │
+       2              │          ×              │ (the wire loses #0 A)
+       3      sends B ├── #1 B ──┐              │
+       4              │          └────── #1 B ─>│ holds B
+                      │              ┌─ ack 1 ──┤
+       5    resends B ├── #1 B ──┐   │          │
+       6  ticks off B │<─ ack 1 ─│───┘          │
+       7              │          │              * restarts
+
+      """
+    expect run_command("--bits 3 {forgetful} --replay '{steps}'") == CommandResult { stdout }
+  })
+}
+
+test "a replay names the earliest lost block" with scenarios {
+  with_tool(() => {
+    steps = "send lose-data send data ack send data resend:3 ack restart-receiver lose-data"
+    stdout = """
+      Protocol: numbers 0 to 31, send window 8, receive window 8, selective acks
+      Wire:     holds 2 each way, with loss
+      Restarts: of the receiver, with resume
+
+      DEAD END in 11 steps
+
+                 sender                         receiver
+       1      sends A ├── #0 A ──┐              │
+       2              │          ×              │ (the wire loses #0 A)
+       3      sends B ├── #1 B ──┐              │
+       4              │          └────── #1 B ─>│ holds B
+                      │              ┌─ ack 1 ──┤
+       5  ticks off B │<─ ack 1 ─────┘          │
+       6      sends C ├── #2 C ──┐              │
+       7              │          └────── #2 C ─>│ holds C
+                      │              ┌─ ack 2 ──┤
+       8    resends C ├── #2 C ──┐   │          │
+       9  ticks off C │<─ ack 2 ─│───┘          │
+      10              │          │              * restarts
+      11              │          ×              │ (the wire loses #2 C)
+
+      The sender has ticked off block B, but the receiver lacks it and no copy is on the wire.
+
+      """
+    expect run_command("{wide} --replay '{steps}'") == CommandResult { exit_code: 1, stdout }
+  })
+}
+
+test "a standstill keeps its words, even if a block is lost too" with scenarios {
+  with_tool(() => {
+    steps = "send lose-data send data ack resend restart-receiver data ack send data ack send data send data"
+    stdout = """
+      Protocol: numbers 0 to 7, send window 2, receive window 2, selective acks
+      Wire:     holds 2 each way, with loss
+      Restarts: of the receiver, with resume
+
+      DEAD END in 16 steps
+
+                 sender                         receiver
+       1      sends A ├── #0 A ──┐              │
+       2              │          ×              │ (the wire loses #0 A)
+       3      sends B ├── #1 B ──┐              │
+       4              │          └────── #1 B ─>│ holds B
+                      │              ┌─ ack 1 ──┤
+       5  ticks off B │<─ ack 1 ─────┘          │
+       6    resends A ├── #0 A ──┐              │
+       7              │          │              * restarts
+       8              │          └────── #0 A ─>│ delivers A
+                      │              ┌─ ack 0 ──┤
+       9  ticks off A │<─ ack 0 ─────┘          │
+      10      sends C ├── #2 C ──┐              │
+      11              │          └────── #2 C ─>│ holds C
+                      │              ┌─ ack 2 ──┤
+      12  ticks off C │<─ ack 2 ─────┘          │
+      13      sends D ├── #3 D ──┐              │
+      14              │          └────── #3 D ─>│ ignores it
+      15      sends E ├── #4 E ──┐              │
+      16              │          └────── #4 E ─>│ ignores it
+
+      The receiver waits for block B as #1. The sender's window is full, so it can only
+      resend D, E, and that changes nothing at either end.
+
+      """
+    expect run_command("--bits 3 {forgetful} --replay '{steps}'")
+      == CommandResult { exit_code: 1, stdout }
+  })
+}
+
+test "a design that would lose a block on a lossy wire is safe on one that isn't" with scenarios {
+  with_tool(() => {
+    options = "--numbers 5 --send-window 3 --acks selective"
+    stdout = """
+      Protocol: numbers 0 to 4, send window 3, receive window 1, selective acks
+      Wire:     holds 2 each way, with no faults
+      Restarts: none
+
+      SAFE: on this wire, no story of any length has a wrong delivery or a dead end.
+
+      Explored 227 states of 1 word, 24 steps deep, with rotations folded.
+
+      """
+    expect run_command(options) == CommandResult { stdout }
   })
 }

@@ -5,7 +5,7 @@
 // to there keeps a story's length and its ending, and adds no fault, since a packet can only get in
 // the others' way. (One that was duplicated first could have just arrived, in fewer steps.) And no
 // shortest story loses a resend. proofs/link.stet proves each of those exchanges.
-import ./catalog { Catalogs, Change, Spot, empty_cargo }
+import ./catalog { CargoId, Catalogs, Change, Spot, empty_cargo }
 import ./design { End, Step, may_restart }
 import ./frontier { Bundle }
 import ./layout { Layout }
@@ -61,6 +61,27 @@ pub inline fn Mover.each_move<n>(
 }
 
 pub inline fn has_dead_end<n>(catalogs: Catalogs, bundle: Bundle<n>) -> Bool {
+  var has_any = false
+  each_dead_end(catalogs, bundle, (_, _) => { has_any = true })
+  has_any
+}
+
+// Visits the cargoes of acks and of data of each such state, and twice if it's of both kinds.
+pub inline fn each_dead_end<n>(catalogs: Catalogs, bundle: Bundle<n>, visit: fn(CargoId, CargoId)) {
+  if has_standstill(catalogs, bundle) { visit(empty_cargo, empty_cargo) }
+  if not moves.has_missing_block(catalogs.layout, bundle.stem) { return }
+  for row in bundle.rows {
+    for tile in row.data.of(bundle.tiles) {
+      tile.each_member(data => {
+        if moves.has_lost_block(catalogs.layout, bundle.stem, catalogs.data.cargo(data)) {
+          visit(row.acks, data)
+        }
+      })
+    }
+  }
+}
+
+inline fn has_standstill<n>(catalogs: Catalogs, bundle: Bundle<n>) -> Bool {
   row = bundle.rows.first_where(each => each.acks == empty_cargo) else return false
   row.data.of(bundle.tiles).any(tile => tile.has(empty_cargo))
     and moves.is_at_standstill(catalogs.layout, bundle.stem)

@@ -132,7 +132,7 @@ fn compare_on_walk<n>(design: Design, words: Int, edit rng: random.Rng, length: 
     rows = [Row { acks: state.acks, data: span(0, 1) }]
     tiles = [just(state.data)]
     expect has_dead_end(catalogs, Bundle { stem: state.stem, rows, tiles })
-      == (link.flaw() is :dead_end)
+      == (link.flaw() is :dead_end(_))
     is_lost = moves.has_lost_block(layout, state.stem, catalogs.data.cargo(state.data))
     expect is_lost == (link.first_lost_block() is not none)
     expect moves.has_missing_block(layout, state.stem) or not is_lost

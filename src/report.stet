@@ -1,5 +1,6 @@
 // Words the results for a person.
 import ./design { Design }
+import ./ends { Block }
 import ./explorer { Limit }
 import ./ladder { block_name, block_names }
 import ./link { Flaw, Link }
@@ -100,7 +101,8 @@ fn telling(story: Story, flaw: Flaw) -> Text {
       "WRONG DELIVERY",
       "The receiver delivered block {block_name(got)} where block {block_name(wanted)} belongs.",
     )
-    :dead_end => ("DEAD END", standstill(story.ending))
+    :dead_end(:standstill) => ("DEAD END", standstill(story.ending))
+    :dead_end(:lost_block(block)) => ("DEAD END", lost_block(block))
   }
 
   "{title} in {length}\n\n{ladder.draw(story)}\n{moral}\n"
@@ -117,4 +119,9 @@ fn standstill(link: Link) -> Text {
     The receiver waits for block {wanted}. The sender's window is full, so it can only
     resend {block_names(waiting)}, and that changes nothing at either end.
     """
+}
+
+fn lost_block(block: Block) -> Text {
+  name = block_name(block)
+  "The sender has ticked off block {name}, but the receiver lacks it and no copy is on the wire."
 }

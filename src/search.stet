@@ -46,7 +46,10 @@ spec fn Findings.is_true_to(self, explored: Exploration) -> Bool {
 spec fn Findings.has_real_stories(self, design: Design) -> Bool {
   (if @ending is :wrong_delivery(told) {
     told.ending.design == design and told.flaw() is :wrong_delivery(_, _)
-  }) and (if @dead_end is some(told) { told.ending.design == design and told.flaw() is :dead_end })
+  })
+    and (if @dead_end is some(told) {
+      told.ending.design == design and told.flaw() is :dead_end(_)
+    })
 }
 
 // Starts again with more words whenever a state is out of reach, which only a broken design causes.
@@ -105,7 +108,7 @@ fn conclude(design: Design, explored: Exploration, words: Int) -> Findings {
   }
 
   dead_end = explored.dead_end.map(steps => replayed(design, steps))
-  if dead_end is some(told) and told.flaw() is not :dead_end {
+  if dead_end is some(told) and told.flaw() is not :dead_end(_) {
     panic("a story didn't end in a dead end")
   }
 

@@ -44,6 +44,6 @@ test "a replay goes on past a wrong delivery, and names the first one" {
 test "a replay reports a dead end only if its last step ends in one" {
   design = Design { numbers: 4, acks: :selective, restarts: :sender, recovery: :zero }
   stuck = "send data ack send data ack restart-sender send data"
-  expect replay(design, parse(stuck)).flaw() == :dead_end
+  expect replay(design, parse(stuck)).flaw() == :dead_end(:standstill)
   expect replay(design, parse("{stuck} resend")).flaw() is none
 }

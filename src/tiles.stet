@@ -114,6 +114,16 @@ pub inline fn Tile.count(self) -> Int {
   count
 }
 
+pub inline fn Tile.each_member(self, visit: fn(u32)) {
+  for k, word in @bits {
+    var rest = word
+    while rest != 0 {
+      visit(@index * tile_size + u32(k * word_size + rest.trailing_zeros()))
+      rest &= rest - 1
+    }
+  }
+}
+
 // A bit for each of the 64 numbers from `first` on.
 pub data Word { first: u32, bits: u64 }
 

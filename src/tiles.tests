@@ -68,3 +68,11 @@ test "a bitmap selects members" (numbers: List<u8>) {
     expect set.any(tile => tile.has(number)) == (number % 3 == 0)
   }
 }
+
+test "a tile visits each of its members once" (numbers: List<Member>) {
+  for tile in tiles_of(plain_set(numbers)) {
+    var visited = List<u32>()
+    tile.each_member(number => visited.push(number))
+    expect visited == members([tile])
+  }
+}

@@ -8,7 +8,7 @@ import ./catalog { CargoId, Catalogs, Spot, empty_cargo }
 import ./design { Step }
 import ./frontier { Bundle, BundleId, Frontier, Row, span }
 import ./interner { Interner }
-import ./mover { Move, Mover }
+import ./mover { Move, Mover, each_dead_end }
 import ./packed { State }
 import ./selection { Selection }
 import ./tiles { Tile }
@@ -64,8 +64,15 @@ pub fn to_dead_end<n>(
   depth = levels.earlier.size
   var tracer = Tracer<n>.new(depth)
   for id in sightings {
-    stem = levels.at(depth)[id.shard].entries[id.index].stem
-    tracer.marks[depth].add(stem, [at_flaw])
+    bundle = levels.at(depth)[id.shard].bundle(id.index)
+    var marks = List<Mark>()
+    each_dead_end(catalogs, bundle, (acks, data) => {
+      marks.push(Mark { wires: Wires { acks, data }, faults: 0 })
+    }) catch _ {
+      panic("a bundle's dead ends were in reach when it was inspected")
+    }
+
+    tracer.marks[depth].add(bundle.stem, marks)
   }
 
   tracer.mark_levels(catalogs, levels, max_bytes)

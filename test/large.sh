@@ -32,14 +32,19 @@ expect 3 'Explored 48,990,453 states of 2 words, 24 steps deep' "$PROGRAM" --bit
   --send-window 4 --receive-window 4 --acks selective --capacity 3 --reordering 2 $faults
 expect 0 'Explored 4,192,368 states of 2 words, 72 steps deep' "$PROGRAM" --bits 4 \
   --send-window 4 --receive-window 4 --capacity 4 --restarts both --recovery handshake $faults
-expect 1 'DEAD END in 38 steps' "$PROGRAM" --bits 4 \
+expect 1 'Explored 4,945,534 states of 1 word, 86 steps deep' "$PROGRAM" --bits 4 \
   --send-window 6 --receive-window 6 --acks selective --restarts receiver --loss
+grep -q 'DEAD END in 6 steps' out
 
 # So are these, whose wires have too many cargoes for a grid's near tiles, or for the tables.
 expect 0 'Explored 4,356,424 states of 2 words, 36 steps deep' "$PROGRAM" --bits 3 \
   --send-window 3 --receive-window 2 --capacity 7 --loss
 expect 3 'Explored 8,961,459 states of 3 words, 14 steps deep' "$PROGRAM" --bits 5 \
   --capacity 8 --reordering 15 --max-states 10000000 $faults
+
+# This loses a block far from the start.
+deep='--bits 4 --send-window 7 --receive-window 7 --reordering 2 --loss'
+expect 1 'DEAD END in 39 steps' "$PROGRAM" $deep
 
 # The story is the same on one core as on all of them.
 broken="--bits 3 --send-window 5 --receive-window 4 --capacity 3 $faults"

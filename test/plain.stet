@@ -98,7 +98,7 @@ pub fn search(design: Design, max_states: Int, key: fn(Link) -> List<Int>) -> An
     answer.state_count = seen.size
     var next_level = Map<List<Int>, (Link, Int)>(), wrong = List<Int>(), dead = List<Int>()
     for (link, faults) in level {
-      if link.flaw() is :dead_end { dead.push(faults) }
+      if link.flaw() is :dead_end(_) { dead.push(faults) }
       for (step, next) in moves_from(link) {
         total = faults + faults_in(step)
         next_key = key(next)
