@@ -312,3 +312,85 @@ test "a design that would lose a block on a lossy wire is safe on one that isn't
     expect run_command(options) == CommandResult { stdout }
   })
 }
+
+test "a lost block isn't drawn if the wrong delivery's story begins with it" with scenarios {
+  with_tool(() => {
+    options = "--numbers 3 --restarts sender --recovery zero"
+    stdout = """
+      Protocol: numbers 0 to 2, send window 1, receive window 1, cumulative acks
+      Wire:     holds 2 each way, with no faults
+      Restarts: of the sender, with zero
+
+      WRONG DELIVERY in 9 steps
+
+                    sender                         receiver
+       1         sends A ├── #0 A ──┐              │
+       2                 │          └────── #0 A ─>│ delivers A
+                         │              ┌─ ack 1 ──┤
+       3     ticks off A │<─ ack 1 ─────┘          │
+       4  restarts at #0 *                         │
+       5         sends B ├── #0 B ──┐              │
+       6                 │          └────── #0 B ─>│ ignores it
+                         │              ┌─ ack 1 ──┤
+       7     ticks off B │<─ ack 1 ─────┘          │
+       8         sends C ├── #1 C ──┐              │
+       9                 │          └────── #1 C ─>│ delivers C IN PLACE OF B
+                         │              ┌─ ack 2 ──┤
+
+      The receiver delivered block C where block B belongs.
+      To play it again, add: --replay 'send data ack restart-sender send data ack send data'
+
+      Explored 101 states of 1 word, 8 steps deep, with no rotations to fold.
+
+      """
+    expect run_command(options) == CommandResult { exit_code: 1, stdout }
+  })
+}
+
+test "a lost block is drawn first if the wrong delivery's story is another" with scenarios {
+  with_tool(() => {
+    options = "--numbers 3 --duplication --reordering 1 --restarts sender --recovery zero"
+    stdout = """
+      Protocol: numbers 0 to 2, send window 1, receive window 1, cumulative acks
+      Wire:     holds 2 each way, with duplication, up to 1 overtake of a packet
+      Restarts: of the sender, with zero
+
+      DEAD END in 7 steps
+
+                    sender                         receiver
+       1         sends A ├── #0 A ──┐              │
+       2                 │          └────── #0 A ─>│ delivers A
+                         │              ┌─ ack 1 ──┤
+       3     ticks off A │<─ ack 1 ─────┘          │
+       4  restarts at #0 *                         │
+       5         sends B ├── #0 B ──┐              │
+       6                 │          └────── #0 B ─>│ ignores it
+                         │              ┌─ ack 1 ──┤
+       7     ticks off B │<─ ack 1 ─────┘          │
+
+      The sender has ticked off block B, but the receiver lacks it and no copy is on the wire.
+      To play it again, add: --replay 'send data ack restart-sender send data ack'
+
+      WRONG DELIVERY in 8 steps
+
+                    sender                           receiver
+       1         sends A ├── #0 A ──┐                │
+       2                 │          └──────── #0 A ─>│ delivers A
+                         │                ┌─ ack 1 ──┤
+       3     ticks off A │<─ ack 1 ───────┤          │ (the wire keeps a duplicate)
+       4  restarts at #0 *                │          │
+       5         sends B ├── #0 B ──┐     │          │
+       6     ticks off B │<─ ack 1 ─│─────┘          │
+       7         sends C ├── #1 C ──│─┐              │
+       8                 │          │ └────── #1 C ─>│ delivers C IN PLACE OF B
+                         │          │     ┌─ ack 2 ──┤
+
+      The receiver delivered block C where block B belongs.
+      To play it again, add: --replay 'send data dup-ack restart-sender send ack send data:2'
+
+      Explored 364 states of 1 word, 7 steps deep, with no rotations to fold.
+
+      """
+    expect run_command(options) == CommandResult { exit_code: 1, stdout }
+  })
+}

@@ -4,14 +4,17 @@ import ./ends { Block }
 import ./explorer { Limit }
 import ./ladder { block_name, block_names }
 import ./link { Flaw, Link }
-import ./search { Findings }
+import ./search { Ending, Findings }
 import ./story { Story }
 import ./wire
 import ./layout
 
 pub fn of_search(design: Design, findings: Findings) -> Text {
   var sections: List<Text> = [summary(design)]
-  if findings.dead_end is some(told) { sections.push(counterexample(told)) }
+  if findings.dead_end is some(told) and not is_prelude(told, findings.ending) {
+    sections.push(counterexample(told))
+  }
+
   match findings.ending {
     :wrong_delivery(told) => sections.push(counterexample(told))
     :unfinished(limit) => sections.push(unfinished(findings, limit))
@@ -23,6 +26,13 @@ pub fn of_search(design: Design, findings: Findings) -> Text {
 
   sections.push(effort(design, findings))
   sections.join("\n")
+}
+
+// Whether it's a lost block's story that the wrong delivery's begins with, and so draws anyway.
+fn is_prelude(dead_end: Story, ending: Ending) -> Bool {
+  dead_end.flaw() is :dead_end(:lost_block(_))
+    and ending is :wrong_delivery(told)
+    and told.steps.starts_with(dead_end.steps)
 }
 
 pub fn of_replay(story: Story) -> Text {

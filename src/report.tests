@@ -24,3 +24,24 @@ test "each limit is named, and none of them reads as safe" {
 
     """
 }
+
+test "a standstill is drawn even if a block is lost too, and the wrong delivery begins with it" {
+  rules = wire.Rules { loss: true }
+  design = Design { numbers: 4, acks: :selective, restarts: :both, recovery: :zero, wire: rules }
+  words = "send data ack restart-sender send data ack restart-receiver send lose-data"
+  stuck = story.replay(design, story.parse(words))
+  expect stuck.ending.first_lost_block() == 1
+
+  wrong = story.replay(design, story.parse("{words} restart-sender send data"))
+  findings = Findings {
+    ending: :wrong_delivery(wrong),
+    dead_end: stuck,
+    depth: 12,
+    state_count: 1,
+    words: 1,
+  }
+
+  text = of_search(design, findings)
+  expect text.contains("\nDEAD END in 10 steps\n")
+    and text.contains("\nWRONG DELIVERY in 13 steps\n")
+}
