@@ -30,8 +30,23 @@ pub type Limit = states | memory | reach
 
 pub type Stop = exhausted | wrong_delivery(List<Step>) | unfinished(Limit)
 
+// The length of the shortest story of each flaw that was seen, whether or not it could be traced.
+pub data Sightings { dead_end: Int? = none, wrong_delivery: Int? = none }
+
+pub fn Sightings.has_any(self) -> Bool { @dead_end is not none or @wrong_delivery is not none }
+
 // Every story of up to `depth` steps has been tried, and they lead to `state_count` states.
-pub data Exploration { stop: Stop, dead_end: List<Step>?, depth: Int, state_count: Int }
+pub data Exploration {
+  stop: Stop,
+  dead_end: List<Step>?,
+  seen: Sightings = Sightings {},
+  depth: Int,
+  state_count: Int,
+}
+
+pub spec fn Exploration.has_flaw(self) -> Bool {
+  @stop is :wrong_delivery(_) or @dead_end is not none or @seen != Sightings {}
+}
 
 // One shard's work on its share of a level.
 type Worker<n> {
@@ -154,18 +169,19 @@ fn Explorer.run<n>(edit self) -> Exploration? {
 
     @inspect() catch OutOfReach(_) { return found }
 
-    dead_ends = @workers.flat_map(worker => copy worker.dead_ends)
-    if found.dead_end is none and dead_ends.size > 0 {
-      levels = try @kept_levels()
-      found.dead_end = tracer.to_dead_end(@catalogs, levels, dead_ends, @spare_bytes()) catch _ {
-        // The depth stays short of this level, so that the dead end isn't ruled out.
-        return Exploration { ..found, stop: :unfinished(:memory) }
-      }
-    }
+    found.seen = @add_sightings(found.seen, depth)
 
     // A level is empty if only delayed moves were left, and then it adds nothing to the depth.
     if @stored_count() > found.state_count { found.depth = depth }
     found.state_count = @stored_count()
+
+    if found.seen.dead_end == depth {
+      levels = try @kept_levels()
+      dead_ends = @workers.flat_map(worker => copy worker.dead_ends)
+      found.dead_end = tracer.to_dead_end(@catalogs, levels, dead_ends, @spare_bytes()) catch _ {
+        return Exploration { ..found, stop: :unfinished(:memory) }
+      }
+    }
 
     wrong = @workers.flat_map(worker => copy worker.wrong_deliveries)
     found.stop = if wrong.size > 0 {
@@ -187,6 +203,18 @@ fn Explorer.run<n>(edit self) -> Exploration? {
 
     return found
   }
+}
+
+// Adds what the inspection of the level at this depth has noted. A wrong delivery is a step
+// further.
+fn Explorer.add_sightings<n>(self, earlier: Sightings, depth: Int) -> Sightings {
+  var seen = earlier
+  for worker in @workers {
+    if worker.dead_ends.size > 0 { seen.dead_end = earlier.dead_end else depth }
+    if worker.wrong_deliveries.size > 0 { seen.wrong_delivery = depth + 1 }
+  }
+
+  seen
 }
 
 fn Explorer.kept_levels<n>(self) -> tracer.Levels<n>? {

@@ -135,7 +135,7 @@ test "a search that sees a flaw, and has no room for the levels to trace it, is 
 }
 
 // The room is taken away once the flaw's level has been reached.
-test "with no room to trace a flaw, a search is unfinished, and doesn't rule that flaw out" {
+test "with no room to trace a flaw, a search is unfinished, and says that it saw one" {
   rules = wire.Rules { loss: true }
   selective = Design {
     numbers: 8,
@@ -158,7 +158,13 @@ test "with no room to trace a flaw, a search is unfinished, and doesn't rule tha
   explorer.room.bytes = explorer.stored_bytes() - explorer.batch_room()
   found = explorer.run() else panic("it has kept its levels")
   expect found.stop == :unfinished(:memory) and found.dead_end is none
-  expect found.depth == if answer.dead_end is none { 0 } else { -1 }
+  expect (found.depth, found.state_count) == (0, explorer.stored_count())
+  expect found.seen
+    == if design.restarts is :neither {
+      Sightings { wrong_delivery: 1 }
+    } else {
+      Sightings { dead_end: 0 }
+    }
 }
 
 fn forget_parents(edit frontier: Frontier<1>, levels_back: Int) {

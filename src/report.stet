@@ -80,13 +80,21 @@ fn counterexample(told: Story) -> Text {
 }
 
 fn unfinished(findings: Findings, limit: Limit) -> Text {
-  steps = findings.depth.with_noun("step", "steps")
-  sought = if findings.dead_end is none { "a flaw" } else { "a wrong delivery" }
-  """
-    UNFINISHED: {limit_message(limit)}.
-    No story of up to {steps} has {sought}, but a longer one may.
+  outlook = if findings.dead_end is none and findings.seen.dead_end is some(length) {
+    undrawn("A dead end", length)
+  } else if findings.seen.wrong_delivery is some(length) {
+    undrawn("A wrong delivery", length)
+  } else {
+    steps = findings.depth.with_noun("step", "steps")
+    sought = if findings.dead_end is none { "a flaw" } else { "a wrong delivery" }
+    "No story of up to {steps} has {sought}, but a longer one may."
+  }
 
-    """
+  "UNFINISHED: {limit_message(limit)}.\n{outlook}\n"
+}
+
+fn undrawn(flaw: Str, length: Int) -> Text {
+  "{flaw} was seen after {length.with_noun("step", "steps")}, but there's no room to draw it."
 }
 
 table limit_message(limit: Limit) -> Str {

@@ -1,3 +1,5 @@
+import ./explorer { Sightings }
+
 test "each limit is named, and none of them reads as safe" {
   (limit, reason) = each(
     (Limit.states, "there are more states than --max-states allows"),
@@ -44,4 +46,34 @@ test "a standstill is drawn even if a block is lost too, and the wrong delivery 
   text = of_search(design, findings)
   expect text.contains("\nDEAD END in 10 steps\n")
     and text.contains("\nWRONG DELIVERY in 13 steps\n")
+}
+
+test "a flaw that can't be drawn takes the place of what was ruled out" {
+  (seen, line) = each(
+    (Sightings { dead_end: 6 }, "A dead end was seen after 6 steps"),
+    (Sightings { wrong_delivery: 7 }, "A wrong delivery was seen after 7 steps"),
+    (Sightings { dead_end: 6, wrong_delivery: 7 }, "A dead end was seen after 6 steps"),
+  )
+  ending: Ending = :unfinished(:memory)
+  findings = Findings { ending, dead_end: none, seen, depth: 6, state_count: 50, words: 1 }
+  expect findings.verdict() is :flawed
+  expect of_search(Design { numbers: 2 }, findings).lines()[4..] == [
+    "UNFINISHED: there are more states than fit in memory.",
+    "{line}, but there's no room to draw it.",
+    "",
+    "Explored 50 states of 1 word, 6 steps deep, with rotations folded.",
+  ]
+}
+
+test "a dead end that was drawn is still printed, if a wrong delivery can't be" {
+  design = Design { numbers: 3, restarts: :sender, recovery: :zero }
+  dead_end = story.replay(design, story.parse("send data ack restart-sender send data ack"))
+  ending: Ending = :unfinished(:memory)
+  seen = Sightings { dead_end: 7, wrong_delivery: 9 }
+  text =
+    of_search(design, Findings { ending, dead_end, seen, depth: 8, state_count: 101, words: 1 })
+  expect text.contains("\nDEAD END in 7 steps\n") and not text.contains("A dead end was seen")
+  expect text.contains(
+    "\nA wrong delivery was seen after 9 steps, but there's no room to draw it.\n"
+  )
 }

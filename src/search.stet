@@ -1,7 +1,7 @@
 // Runs a search in as few words as it can, and replays what it finds on the plain link. So a fault
 // in the fast code can't put a false story in front of anyone.
 import ./design { Design, Step }
-import ./explorer { Exploration, Limit, Room }
+import ./explorer { Exploration, Limit, Room, Sightings }
 import ./layout { Layout, max_stem_words, max_words }
 import ./story { Story }
 import ./tuning { Tuning }
@@ -18,12 +18,19 @@ pub type Ending = exhausted | wrong_delivery(Story) | unfinished(Limit)
 pub type Verdict = safe | flawed | unfinished
 
 // Every story of up to `depth` steps has been tried, and they lead to `state_count` states.
-pub data Findings { ending: Ending, dead_end: Story?, depth: Int, state_count: Int, words: Int }
+pub data Findings {
+  ending: Ending,
+  dead_end: Story?,
+  seen: Sightings = Sightings {},
+  depth: Int,
+  state_count: Int,
+  words: Int,
+}
 
 pub fn Findings.verdict(self) -> Verdict {
   match @ending {
     :wrong_delivery(_) => :flawed
-    _ if @dead_end is not none => :flawed
+    _ if @dead_end is not none or @seen.has_any() => :flawed
     :unfinished(_) => :unfinished
     :exhausted => :safe
   }
@@ -31,10 +38,9 @@ pub fn Findings.verdict(self) -> Verdict {
 
 // A design is called safe only if the search came to its end, and found nothing.
 spec fn Findings.is_true_to(self, explored: Exploration) -> Bool {
-  (@verdict() is :safe) == (explored.stop is :exhausted and explored.dead_end is none)
-    and (@verdict() is :flawed)
-      == (explored.stop is :wrong_delivery(_) or explored.dead_end is not none)
-    and (@depth, @state_count) == (explored.depth, explored.state_count)
+  (@verdict() is :safe) == (explored.stop is :exhausted and not explored.has_flaw())
+    and (@verdict() is :flawed) == explored.has_flaw()
+    and (@seen, @depth, @state_count) == (explored.seen, explored.depth, explored.state_count)
     and @dead_end?.steps == explored.dead_end
     and match explored.stop {
       :exhausted => @ending is :exhausted
@@ -112,7 +118,8 @@ fn conclude(design: Design, explored: Exploration, words: Int) -> Findings {
     panic("a story didn't end in a dead end")
   }
 
-  Findings { ending, dead_end, depth: explored.depth, state_count: explored.state_count, words }
+  Exploration { seen, depth, state_count, .. } = explored
+  Findings { ending, dead_end, seen, depth, state_count, words }
 }
 
 fn replayed(design: Design, steps: [Step]) -> Story {

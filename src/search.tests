@@ -79,7 +79,17 @@ test "in any amount of memory, all that a search says is true" (seed: u64) {
   // With room for just as many states, the plain search ends at the same level.
   expected = plain.folded_search(design, found.state_count)
   expect (found.depth, found.state_count) == (expected.depth, expected.state_count)
-  expect found.dead_end.map(told => plain.cost_of(told.steps)) == expected.dead_end
+  expect found.seen.dead_end == expected.dead_end?.steps
+  expect found.seen.wrong_delivery
+    == if expected.ending is :wrong_delivery(cost) { cost.steps } else { none }
+  has_flaw = expected.dead_end is not none or expected.ending is :wrong_delivery(_)
+  expect (found.verdict() is :flawed) == has_flaw
+
+  // Only a lack of memory leaves a dead end undrawn.
+  if found.dead_end is not none or found.ending is not :unfinished(:memory) {
+    expect found.dead_end.map(told => plain.cost_of(told.steps)) == expected.dead_end
+  }
+
   match found.ending {
     :exhausted => expect expected.ending is :exhausted
     :wrong_delivery(told) => expect expected.ending == :wrong_delivery(plain.cost_of(told.steps))
