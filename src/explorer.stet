@@ -48,6 +48,21 @@ pub spec fn Exploration.has_flaw(self) -> Bool {
   @stop is :wrong_delivery(_) or @dead_end is not none or @seen != Sightings {}
 }
 
+// A search that starts again may run out of room sooner. This adds what it had found before.
+pub fn Exploration.after(self, earlier: Exploration) -> Exploration {
+  furthest = if earlier.seen.has_any() and earlier.depth > @depth { earlier } else { self }
+  Exploration {
+    stop: @stop,
+    dead_end: @dead_end else earlier.dead_end,
+    seen: Sightings {
+      dead_end: @seen.dead_end else earlier.seen.dead_end,
+      wrong_delivery: @seen.wrong_delivery else earlier.seen.wrong_delivery,
+    },
+    depth: furthest.depth,
+    state_count: furthest.state_count,
+  }
+}
+
 // One shard's work on its share of a level.
 type Worker<n> {
   shard: u8,
@@ -83,17 +98,22 @@ pub fn explore<n>(layout: Layout, room: Room, tuning: Tuning) -> Exploration {
   // The claims about packed states take this for granted.
   proved require layout.is_sound(n) and layout.has_sound_wires()
 
-  // Its answer is that of a run, with this layout and these limits.
-  claim any Explorer<n>.run(explorer) returned found {
-    found == result and explorer.catalogs.layout == layout and explorer.room == room
+  // Its answer is that of a run with this layout and these limits, or of a second after the first.
+  claim every Explorer<n>.run(explorer) returned _ {
+    explorer.catalogs.layout == layout and explorer.room == room
   }
 
-  for keeps_levels in [tuning.keeps_levels, true] {
-    var explorer = Explorer<n>.new(layout, room, Tuning { ..tuning, keeps_levels })
-    if explorer.run() is some(found) { return found }
-  }
+  claim last Explorer<n>.run returned latest and result.stop == latest.stop
 
-  panic("a search that keeps its levels has no need to start again")
+  first = run_once<n>(layout, room, tuning)
+  needs_levels = first.seen.has_any() and first.stop is :unfinished(:memory)
+  if tuning.keeps_levels or not needs_levels { return first }
+  run_once<n>(layout, room, Tuning { ..tuning, keeps_levels: true }).after(first)
+}
+
+fn run_once<n>(layout: Layout, room: Room, tuning: Tuning) -> Exploration {
+  var explorer = Explorer<n>.new(layout, room, tuning)
+  explorer.run()
 }
 
 fn Explorer.new<n>(layout: Layout, room: Room, tuning: Tuning) -> Explorer<n> {
@@ -120,9 +140,9 @@ fn Explorer.new<n>(layout: Layout, room: Room, tuning: Tuning) -> Explorer<n> {
 
 fn empty_level<n>() -> List<Frontier<n>> { List.filled_by(shard_count, _ => Frontier {}) }
 
-// Returns none if it sees a flaw, and hasn't kept the levels to trace it.
-fn Explorer.run<n>(edit self) -> Exploration? {
-  spec is_exhausted = result?.stop == :exhausted
+// If it sees a flaw and hasn't kept the levels to trace it, that's a lack of memory too.
+fn Explorer.run<n>(edit self) -> Exploration {
+  spec is_exhausted = result.stop == :exhausted
 
   // A search is exhausted only if no work is left,
   claim if is_exhausted { @is_level_done() and @is_last_level() }
@@ -142,14 +162,14 @@ fn Explorer.run<n>(edit self) -> Exploration? {
   }
 
   // A dead end that was noted is reported, unless there was no room to trace it.
-  claim if result is some(found) and found.dead_end is none and tracer.to_dead_end never failed {
+  claim if @tuning.keeps_levels and result.dead_end is none and tracer.to_dead_end never failed {
     every Explorer<n>.inspect(then) returned _ {
       every worker in then.workers { worker.dead_ends.is_empty() }
     }
   }
 
   // Then it's unfinished.
-  claim if tracer.to_dead_end failed _ { result?.stop == :unfinished(:memory) }
+  claim if tracer.to_dead_end failed _ { result.stop == :unfinished(:memory) }
 
   // No level is expanded until it has been inspected.
   claim before Explorer.expand(_) {
@@ -157,7 +177,7 @@ fn Explorer.run<n>(edit self) -> Exploration? {
       and after Explorer.begin_next_level(_) returned _ { Explorer.inspect returned _ }
   }
 
-  var found = Exploration { stop: :unfinished(:reach), dead_end: none, depth: -1, state_count: 0 }
+  var found = Exploration { stop: :unfinished(:memory), dead_end: none, depth: -1, state_count: 0 }
   var depth = 0
   loop {
     // This is found without help, but slowly.
@@ -167,7 +187,7 @@ fn Explorer.run<n>(edit self) -> Exploration? {
       }
     }
 
-    @inspect() catch OutOfReach(_) { return found }
+    @inspect() catch OutOfReach(_) { return Exploration { ..found, stop: :unfinished(:reach) } }
 
     found.seen = @add_sightings(found.seen, depth)
 
@@ -176,18 +196,18 @@ fn Explorer.run<n>(edit self) -> Exploration? {
     found.state_count = @stored_count()
 
     if found.seen.dead_end == depth {
-      levels = try @kept_levels()
+      levels = @kept_levels() else return found
       dead_ends = @workers.flat_map(worker => copy worker.dead_ends)
       found.dead_end = tracer.to_dead_end(@catalogs, levels, dead_ends, @spare_bytes()) catch _ {
-        return Exploration { ..found, stop: :unfinished(:memory) }
+        return found
       }
     }
 
     wrong = @workers.flat_map(worker => copy worker.wrong_deliveries)
     found.stop = if wrong.size > 0 {
-      levels = try @kept_levels()
+      levels = @kept_levels() else return found
       steps = tracer.to_wrong_delivery(@catalogs, levels, wrong, @spare_bytes()) catch _ {
-        return Exploration { ..found, stop: :unfinished(:memory) }
+        return found
       }
 
       :wrong_delivery(steps)

@@ -107,7 +107,7 @@ fn explorer_for(design: Design) -> Explorer<1> {
 // move.
 test "a delayed move counts as work, and is made even after an empty level" {
   var explorer = explorer_for(Design { numbers: 4 })
-  expect explorer.run()?.stop == :exhausted
+  expect explorer.run().stop == :exhausted
   explorer.begin_next_level()
 
   layout = explorer.catalogs.layout
@@ -118,20 +118,21 @@ test "a delayed move counts as work, and is made even after an empty level" {
   expect explorer.has_more_levels()
 
   explorer.room.states = explorer.stored_count()
-  expect explorer.run()?.stop == :unfinished(:states)
+  expect explorer.run().stop == :unfinished(:states)
 }
 
-test "a search that sees a flaw, and has no room for the levels to trace it, is unfinished" {
+test "a search that sees a flaw, and has no room for the levels to trace it, still tells of it" {
   design = Design { numbers: 4, send_window: 4, wire: wire.Rules { loss: true } }
   layout = Layout.widest(design, 2) else panic("it doesn't fit")
   lean = Tuning { keeps_levels: false, batch_bytes: 1000 }
   var kept = Explorer<1>.new(layout, room_for(10_000), Tuning { ..lean, keeps_levels: true })
-  expect kept.run() is some(found) and found.stop is :wrong_delivery(_)
+  found = kept.run()
+  expect found.stop is :wrong_delivery(steps) and found.seen.wrong_delivery == steps.size
 
   room = Room { states: 10_000, bytes: kept.stored_bytes() - kept.earlier_bytes / 4 }
-  var unkept = Explorer<1>.new(layout, room, lean)
-  expect unkept.run() is none
-  expect explore<1>(layout, room, lean).stop is :unfinished(:memory)
+  again = run_once<1>(layout, room, Tuning { ..lean, keeps_levels: true })
+  expect again.depth < found.depth and not again.seen.has_any()
+  expect explore<1>(layout, room, lean) == Exploration { ..found, stop: :unfinished(:memory) }
 }
 
 // The room is taken away once the flaw's level has been reached.
@@ -156,7 +157,7 @@ test "with no room to trace a flaw, a search is unfinished, and says that it saw
 
   // A run counts its depth from here. A dead end is in this level, and a wrong delivery a step on.
   explorer.room.bytes = explorer.stored_bytes() - explorer.batch_room()
-  found = explorer.run() else panic("it has kept its levels")
+  found = explorer.run()
   expect found.stop == :unfinished(:memory) and found.dead_end is none
   expect (found.depth, found.state_count) == (0, explorer.stored_count())
   expect found.seen
@@ -184,7 +185,7 @@ test "a story is traced through an idle ack, with no parent to go by" {
   rules = wire.Rules { capacity: 1, loss: true }
   design = Design { numbers: 2, receive_window: 3, acks: :selective, wire: rules }
   var explorer = explorer_for(design)
-  some(:wrong_delivery(steps)) = explorer.run()?.stop else panic("the design is flawed")
+  :wrong_delivery(steps) = explorer.run().stop else panic("the design is flawed")
   events = story.replay(design, steps).events
   idle = events.find_where(event => event is :ack_arrived(_, [])) else panic("no ack is idle")
   var all = explorer.earlier + [explorer.level]
@@ -224,4 +225,20 @@ test "no state is missed after a false ack" {
   dead_end = plain.Cost { steps: 5, faults: 1 }
   expect fast_answer(falsely_acking, 100_000)
     == Answer { ending, dead_end, depth: 16, state_count: 45_750 }
+}
+
+test "in any memory, a search tells of the flaws that it could see without keeping levels" (
+  seed: u64,
+) {
+  var rng = random.new(seed)
+  layout = Layout.widest(plain.small_design(edit rng, 6, 3, 2), 2) else panic("it doesn't fit")
+  lean = Tuning { keeps_levels: false, batch_bytes: 1000 }
+  var first = Explorer<1>.new(layout, room_for(3000), lean)
+  sighted = first.run()
+  room = Room { states: 3000, bytes: first.stored_bytes() * (100 + rng.below(100)) / 100 }
+  if run_once<1>(layout, room, lean) != sighted { return }
+
+  found = explore<1>(layout, room, lean)
+  expect found.seen.has_any() == sighted.seen.has_any() and found.depth >= sighted.depth
+  expect found.seen.dead_end == sighted.seen.dead_end
 }

@@ -43,8 +43,8 @@ expect 3 'Explored 8,961,459 states of 3 words, 14 steps deep' "$PROGRAM" --bits
   --capacity 8 --reordering 15 --max-states 10000000 $faults
 
 # This loses a block far from the start.
-deep='--bits 4 --send-window 7 --receive-window 7 --reordering 2 --loss'
-expect 1 'DEAD END in 39 steps' "$PROGRAM" $deep
+expect 1 'DEAD END in 39 steps' "$PROGRAM" --bits 4 --send-window 7 --receive-window 7 \
+  --reordering 2 --loss
 
 # The story is the same on one core as on all of them.
 broken="--bits 3 --send-window 5 --receive-window 4 --capacity 3 $faults"
