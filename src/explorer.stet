@@ -44,13 +44,26 @@ pub data Exploration {
   state_count: Int,
 }
 
+// What a search has to say if its memory runs out before it begins.
+pub const unexplored = Exploration {
+  stop: :unfinished(:memory),
+  dead_end: none,
+  depth: -1,
+  state_count: 0,
+}
+
 pub spec fn Exploration.has_flaw(self) -> Bool {
   @stop is :wrong_delivery(_) or @dead_end is not none or @seen != Sightings {}
 }
 
 // A search that starts again may run out of room sooner. This adds what it had found before.
-pub fn Exploration.after(self, earlier: Exploration) -> Exploration {
-  furthest = if earlier.seen.has_any() and earlier.depth > @depth { earlier } else { self }
+pub fn Exploration.after(self, take earlier: Exploration) -> Exploration {
+  (depth, state_count) = if earlier.seen.has_any() and earlier.depth > @depth {
+    (earlier.depth, earlier.state_count)
+  } else {
+    (@depth, @state_count)
+  }
+
   Exploration {
     stop: @stop,
     dead_end: @dead_end else earlier.dead_end,
@@ -58,8 +71,8 @@ pub fn Exploration.after(self, earlier: Exploration) -> Exploration {
       dead_end: @seen.dead_end else earlier.seen.dead_end,
       wrong_delivery: @seen.wrong_delivery else earlier.seen.wrong_delivery,
     },
-    depth: furthest.depth,
-    state_count: furthest.state_count,
+    depth,
+    state_count,
   }
 }
 
@@ -177,8 +190,7 @@ fn Explorer.run<n>(edit self) -> Exploration {
       and after Explorer.begin_next_level(_) returned _ { Explorer.inspect returned _ }
   }
 
-  var found = Exploration { stop: :unfinished(:memory), dead_end: none, depth: -1, state_count: 0 }
-  var depth = 0
+  var found = unexplored, depth = 0
   loop {
     // This is found without help, but slowly.
     invariant if found.dead_end is none {
@@ -187,15 +199,20 @@ fn Explorer.run<n>(edit self) -> Exploration {
       }
     }
 
-    @inspect() catch OutOfReach(_) { return Exploration { ..found, stop: :unfinished(:reach) } }
+    @inspect() catch OutOfReach(_) { found.stop = :unfinished(:reach) }
 
-    found.seen = @add_sightings(found.seen, depth)
+    // An inspection that was cut short only counts if it saw something new.
+    seen = @add_sightings(found.seen, depth)
+    if found.stop is :unfinished(:reach) and seen == found.seen { return found }
+    found.seen = seen
 
     // A level is empty if only delayed moves were left, and then it adds nothing to the depth.
     if @stored_count() > found.state_count { found.depth = depth }
     found.state_count = @stored_count()
 
-    if found.seen.dead_end == depth {
+    if found.stop is :unfinished(:reach) { return found }
+
+    if seen.dead_end == depth {
       levels = @kept_levels() else return found
       dead_ends = @workers.flat_map(worker => copy worker.dead_ends)
       found.dead_end = tracer.to_dead_end(@catalogs, levels, dead_ends, @spare_bytes()) catch _ {

@@ -72,11 +72,14 @@ pub fn search(design: Design, room: Room) -> Findings {
   // This holds because it's checked.
   claim result.has_real_stories(design)
 
+  var explored = explorer.unexplored, furthest_words = 0
   for words in word_counts {
     layout = Layout.widest(design, words) else continue
-    explored = explore(layout, room)
-    if explored.stop is :unfinished(:reach) and words < max_words { continue }
-    return conclude(design, explored, words)
+    latest = explore(layout, room)
+    explored = latest.after(explored)
+    if explored.depth == latest.depth { furthest_words = words }
+    if latest.stop is :unfinished(:reach) and words < max_words { continue }
+    return conclude(design, explored, furthest_words)
   }
 
   panic("every design fits in the most words")

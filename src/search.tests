@@ -215,3 +215,31 @@ test "of the stories that tie, it tells one with early arrivals, and a loss just
   expect wrong_story(Design { numbers: 2, send_window: 3, wire: rules })
     == "send lose-data send data send data"
 }
+
+// In one word, the level that has its first lost block also has a move that's out of reach.
+test "a flaw is still told of if the room runs out as the search starts again in more words" {
+  rules = wire.Rules { capacity: 1, loss: true, duplication: true }
+  design = Design {
+    numbers: 10,
+    receive_window: 21,
+    restarts: :sender,
+    recovery: :zero,
+    wire: rules,
+  }
+
+  narrow = Layout.widest(design, 1) else panic("it fits")
+  wide = Layout.widest(design, 2) else panic("it fits")
+  var forgetful_limits = 0
+  for bytes in 20_000..40_000 by 200 {
+    room = Room { ..ample, bytes }
+    first = explore(narrow, room)
+    if first.stop is not :unfinished(:reach) or explore(wide, room).seen.has_any() { continue }
+    forgetful_limits += 1
+    found = search(design, room)
+    expect found.verdict() is :flawed and found.ending is :unfinished(:memory)
+    expect found.seen == Sightings { dead_end: 7 }
+    expect (found.depth, found.state_count, found.words) == (7, first.state_count, 1)
+  }
+
+  expect forgetful_limits > 0
+}
