@@ -56,8 +56,19 @@ pub spec fn Exploration.has_flaw(self) -> Bool {
   @stop is :wrong_delivery(_) or @dead_end is not none or @seen != Sightings {}
 }
 
+// It has each kind of flaw that the other has, and then it got at least as far.
+pub spec fn Exploration.keeps(self, other: Exploration) -> Bool {
+  (other.dead_end is none or @dead_end is not none)
+    and (other.seen.dead_end is none or @seen.dead_end is not none)
+    and (other.seen.wrong_delivery is none or @seen.wrong_delivery is not none)
+    and (other.seen == Sightings {} or @depth >= other.depth)
+}
+
 // A search that starts again may run out of room sooner. This adds what it had found before.
 pub fn Exploration.after(self, take earlier: Exploration) -> Exploration {
+  claim result.stop == @stop and result.keeps(self) and result.keeps(old earlier)
+  claim (old earlier).has_flaw() or result == self
+
   (depth, state_count) = if earlier.seen.has_any() and earlier.depth > @depth {
     (earlier.depth, earlier.state_count)
   } else {
@@ -118,6 +129,12 @@ pub fn explore<n>(layout: Layout, room: Room, tuning: Tuning) -> Exploration {
 
   claim last Explorer<n>.run returned latest and result.stop == latest.stop
 
+  // It forgets no flaw that a run saw, and makes none up.
+  claim every Explorer<n>.run(_) returned found { result.keeps(found) }
+  claim if result.has_flaw() {
+    any Explorer<n>.run(_) returned found { found.has_flaw() }
+  }
+
   first = run_once<n>(layout, room, tuning)
   needs_levels = first.seen.has_any() and first.stop is :unfinished(:memory)
   if tuning.keeps_levels or not needs_levels { return first }
@@ -174,7 +191,11 @@ fn Explorer.run<n>(edit self) -> Exploration {
     }
   }
 
-  // A dead end that was noted is reported, unless there was no room to trace it.
+  // Each flaw that an inspection noted is told of, even if that inspection was cut short.
+  claim every Explorer<n>.inspect(then) returned _ { then.has_notes_in(result.seen) }
+  claim every Explorer<n>.inspect(then) failed _ { then.has_notes_in(result.seen) }
+
+  // A dead end that was noted is traced too, unless there was no room for that.
   claim if @tuning.keeps_levels and result.dead_end is none and tracer.to_dead_end never failed {
     every Explorer<n>.inspect(then) returned _ {
       every worker in then.workers { worker.dead_ends.is_empty() }
@@ -192,12 +213,9 @@ fn Explorer.run<n>(edit self) -> Exploration {
 
   var found = unexplored, depth = 0
   loop {
-    // This is found without help, but slowly.
-    invariant if found.dead_end is none {
-      every Explorer<n>.inspect(then) returned _ {
-        every worker in then.workers { worker.dead_ends.is_empty() }
-      }
-    }
+    invariant found.stop == :unfinished(:memory) and found.seen.wrong_delivery is none
+    invariant found.seen.dead_end is none or found.dead_end is not none
+    invariant every Explorer<n>.inspect(then) returned _ { then.has_notes_in(found.seen) }
 
     @inspect() catch OutOfReach(_) { found.stop = :unfinished(:reach) }
 
@@ -245,6 +263,12 @@ fn Explorer.run<n>(edit self) -> Exploration {
 // Adds what the inspection of the level at this depth has noted. A wrong delivery is a step
 // further.
 fn Explorer.add_sightings<n>(self, earlier: Sightings, depth: Int) -> Sightings {
+  claim @has_notes_in(result)
+  claim earlier.dead_end is none or result.dead_end == earlier.dead_end
+  claim result.dead_end == earlier.dead_end or result.dead_end == depth
+  claim result.wrong_delivery == earlier.wrong_delivery
+    or any worker in @workers { worker.wrong_deliveries.size > 0 }
+
   var seen = earlier
   for worker in @workers {
     if worker.dead_ends.size > 0 { seen.dead_end = earlier.dead_end else depth }
@@ -252,6 +276,13 @@ fn Explorer.add_sightings<n>(self, earlier: Sightings, depth: Int) -> Sightings 
   }
 
   seen
+}
+
+spec fn Explorer.has_notes_in<n>(self, seen: Sightings) -> Bool {
+  every worker in @workers {
+    (worker.dead_ends.is_empty() or seen.dead_end is not none)
+      and (worker.wrong_deliveries.is_empty() or seen.wrong_delivery is not none)
+  }
 }
 
 fn Explorer.kept_levels<n>(self) -> tracer.Levels<n>? {

@@ -42,11 +42,15 @@ spec fn Findings.is_true_to(self, explored: Exploration) -> Bool {
     and (@verdict() is :flawed) == explored.has_flaw()
     and (@seen, @depth, @state_count) == (explored.seen, explored.depth, explored.state_count)
     and @dead_end?.steps == explored.dead_end
-    and match explored.stop {
-      :exhausted => @ending is :exhausted
-      :wrong_delivery(steps) => @ending is :wrong_delivery(told) and told.steps == steps
-      :unfinished(limit) => @ending is :unfinished(told) and told == limit
-    }
+    and @ends_as(explored)
+}
+
+spec fn Findings.ends_as(self, explored: Exploration) -> Bool {
+  (explored.dead_end is none or @dead_end?.steps == explored.dead_end) and match explored.stop {
+    :exhausted => @ending is :exhausted
+    :wrong_delivery(steps) => @ending is :wrong_delivery(told) and told.steps == steps
+    :unfinished(limit) => @ending is :unfinished(told) and told == limit
+  }
 }
 
 spec fn Findings.has_real_stories(self, design: Design) -> Bool {
@@ -60,9 +64,13 @@ spec fn Findings.has_real_stories(self, design: Design) -> Bool {
 
 // Starts again with more words whenever a state is out of reach, which only a broken design causes.
 pub fn search(design: Design, room: Room) -> Findings {
-  // The verdict is that of the last exploration, which was of this design and had this room.
+  // It ends as the last exploration did, which was of this design and had this room.
   claim before explore(layout, given) { layout.design == design and given == room }
-  claim last explore returned explored and result.is_true_to(explored)
+  claim last explore returned latest and result.ends_as(latest)
+
+  // The design is flawed just if any exploration saw a flaw. If none did, the last has all the say.
+  claim (result.verdict() is :flawed) == any explore(_, _) returned found { found.has_flaw() }
+  claim last explore returned latest and (result.verdict() is :flawed or result.is_true_to(latest))
 
   // No exploration's answer is set aside, unless it was cut short for lack of reach.
   claim before explore(_, _) {
@@ -74,6 +82,9 @@ pub fn search(design: Design, room: Room) -> Findings {
 
   var explored = explorer.unexplored, furthest_words = 0
   for words in word_counts {
+    invariant explored.stop is :unfinished(_)
+    invariant explored.has_flaw() == any explore(_, _) returned found { found.has_flaw() }
+
     layout = Layout.widest(design, words) else continue
     latest = explore(layout, room)
     explored = latest.after(explored)
