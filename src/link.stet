@@ -193,6 +193,12 @@ pub spec fn Link.has_lost(self, block: Block) -> Bool {
     and every packet in @data.packets { packet.block != block }
 }
 
+// A lost block is past mending: only a restart could bring it to the receiver.
+pub proof fn lost_block_stays_lost(hop: Hop, block: Block) {
+  require hop.is_real(), hop.step is not :restart(_), hop.from.has_lost(block)
+  claim hop.to.has_lost(block)
+}
+
 pub fn Link.first_lost_block(self) -> Block? {
   claim if result is some(first) { @has_lost(first) }
   claim every block: Block {

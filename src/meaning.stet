@@ -69,6 +69,16 @@ pub spec fn Stem.stands_for(self, design: Design, plain: Ends) -> Bool {
     and marks_held(@held, @misheld, receiver)
 }
 
+pub spec fn Stem.has_marks(self) -> Bool {
+  are_marks(@acked) and are_marks(@held) and are_marks(@misheld)
+}
+
+// Whether the block that's this far past the wanted one is ticked off, and isn't rightly held.
+pub spec fn Stem.misses(self, ahead: Int) -> Bool {
+  (ahead < @lead or has_mark(@acked, ahead - @lead))
+    and (has_mark(@misheld, ahead) or not has_mark(@held, ahead))
+}
+
 pub spec fn Stem.is_start(self, design: Design) -> Bool {
   @stands_for(design, Ends { sender: Sender {}, receiver: Receiver.new(design) })
 }

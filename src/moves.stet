@@ -6,9 +6,10 @@ import ./catalog { Cargo, Packet }
 import ./design { Design, End, max_window, may_restart }
 import ./ends { Number, Receiver, Sender }
 import ./layout { Layout, can_fold }
+import ./link { Link }
 import ./marks { are_marks, first_unmarked, has_mark, has_mark_before, is_marked, marked, slid }
 import ./meaning { Ends, Stem, Turn, counted, folded, unpacked }
-import ./packed { State }
+import ./packed { Slot, State }
 
 // A step took the sender further from the receiver than the layout can express.
 pub data OutOfReach {}
@@ -68,6 +69,17 @@ inline fn is_resend_futile<n>(layout: Layout, stem: State<n>, place: Size) -> Bo
 
 // Whether the sender has ticked off a block that the receiver lacks. Only then can one be lost.
 pub inline fn has_missing_block<n>(layout: Layout, stem: State<n>) -> Bool {
+  claim every plain: Ends {
+    if not result
+        and layout.is_sound(n)
+        and unpacked(layout, stem).stands_for(layout.design, plain) {
+      every block: Int {
+        block < plain.receiver.delivered.size
+          or not ends.is_missing(plain.sender, plain.receiver, block)
+      }
+    }
+  }
+
   behind = layout.lead_bias - stem.get(layout.lead)
   if behind < 0 { return true }
   ticked_off = slid(stem.get(layout.acked), min(behind, max_window))
@@ -76,6 +88,23 @@ pub inline fn has_missing_block<n>(layout: Layout, stem: State<n>) -> Bool {
 
 // Whether some block is missing, and isn't in this cargo of the data wire either.
 pub fn has_lost_block<n>(layout: Layout, stem: State<n>, data: Cargo) -> Bool {
+  spec fields = unpacked(layout, stem)
+  claim every link: Link {
+    if layout.is_sound(n) and is_packing(layout, fields, data, link) {
+      result == any ahead: Int {
+        ahead >= 0 and link.has_lost(link.receiver.delivered.size + ahead)
+      }
+    }
+  } by {
+    lost_block_is_mirrored(layout, fields, data, link)
+  }
+
+  claim if layout.is_sound(n) and data.is_tidy(layout.data) and fields.has_marks() {
+    result == any ahead in 0..fields.lead + fields.sent {
+      is_lost(fields, data.slots(layout.data), ahead)
+    }
+  }
+
   sent_ahead = stem.get(layout.lead) - layout.lead_bias + stem.get(layout.sent)
   for ahead in 0..sent_ahead {
     if is_missing(layout, stem, ahead) and not data.carries(layout.data, ahead + 1) { return true }
@@ -86,6 +115,9 @@ pub fn has_lost_block<n>(layout: Layout, stem: State<n>, data: Cargo) -> Bool {
 
 // The block is this far past the one that the receiver wants.
 inline fn is_missing<n>(layout: Layout, stem: State<n>, ahead: Size) -> Bool {
+  spec fields = unpacked(layout, stem)
+  claim if layout.is_sound(n) and fields.has_marks() { result == fields.misses(ahead) }
+
   place = ahead - (stem.get(layout.lead) - layout.lead_bias)
   is_ticked_off = place < 0 or (place < max_window and is_marked(stem.get(layout.acked), place))
   is_ticked_off and not (ahead < max_window and is_marked(rightly_held(layout, stem), ahead))

@@ -181,6 +181,10 @@ pub inline fn State.remove<n>(edit self, queue: Queue, place: Int) {
 }
 
 pub inline fn State.carries<n>(self, queue: Queue, block: Int) -> Bool {
+  claim if @is_tidy(queue) {
+    result == any slot in @slots(queue) { slot.block == block }
+  }
+
   for place in 0..@get(queue.count) {
     if @lane(queue.blocks, place) == block { return true }
   }

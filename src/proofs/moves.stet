@@ -239,3 +239,25 @@ proof fn futility_is_mirrored(design: Design, stem: Stem, plain: Ends) {
     folding_keeps_distances(design, receiver, receiver.number, sender.number)
   }
 }
+
+// The stem stands for the link's ends, and the cargo for its data wire.
+spec fn is_packing(layout: Layout, stem: Stem, data: Cargo, link: Link) -> Bool {
+  stem.stands_for(layout.design, Ends { sender: link.sender, receiver: link.receiver })
+    and data.is_tidy(layout.data)
+    and data.slots(layout.data) == catalog.data_slots(link)
+}
+
+spec fn is_lost(stem: Stem, data: [Slot], ahead: Int) -> Bool {
+  stem.misses(ahead) and every slot in data { slot.block != ahead + 1 }
+}
+
+proof fn lost_block_is_mirrored(layout: Layout, stem: Stem, data: Cargo, link: Link) {
+  claim if is_packing(layout, stem, data, link) {
+    every ahead: Int {
+      if ahead >= 0 {
+        link.has_lost(link.receiver.delivered.size + ahead)
+          == (ahead < stem.lead + stem.sent and is_lost(stem, data.slots(layout.data), ahead))
+      }
+    }
+  }
+}
