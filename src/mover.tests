@@ -199,3 +199,23 @@ test "packed moves agree with the plain link, for designs that tend to lose bloc
   design.wire.loss = true
   compare_on_walk<1>(design, 3, edit rng, 120)
 }
+
+// Walks seldom come to one, and a search nearly always meets some other flaw first.
+test "a standstill that has no lost block is a dead end, but only while both wires are empty" {
+  design = Design { numbers: 4, acks: :selective, restarts: :receiver, recovery: :zero }
+  link = story.replay(design, story.parse("send data ack restart-receiver send data")).ending
+  expect link.flaw() == :dead_end(:standstill) and link.first_lost_block() is none
+
+  var catalogs = Catalogs.new(Layout.with_block_bits(design, 4).0, 0)
+  stuck = pack<1>(edit catalogs, link)
+  resent = pack<1>(edit catalogs, link.after(:resend(0)).0)
+  tiles = [just(resent.data), just(stuck.data)]
+  (acks, count) = (each(stuck.acks, stuck.acks + 1), each(1, 2))
+  rows = [Row { acks, data: span(0, count) }]
+  var visited = List<(CargoId, CargoId)>()
+  each_dead_end(catalogs, Bundle { stem: stuck.stem, rows, tiles }, (in_acks, in_data) => {
+    visited.push((in_acks, in_data))
+  })
+
+  expect visited == if acks == stuck.acks and count == 2 { [(stuck.acks, stuck.data)] } else { [] }
+}
