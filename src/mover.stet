@@ -13,6 +13,7 @@ import ./moves
 import ./packed { State }
 import ./selection { Selection, Selector }
 import ./shortcut { Skipped }
+import ./tiles { Tile, no_bits }
 import ./wire { Fate }
 
 pub type Action =
@@ -70,11 +71,19 @@ pub inline fn has_dead_end<n>(catalogs: Catalogs, bundle: Bundle<n>) -> Bool {
 pub inline fn each_dead_end<n>(catalogs: Catalogs, bundle: Bundle<n>, visit: fn(CargoId, CargoId)) {
   if has_standstill(catalogs, bundle) { visit(empty_cargo, empty_cargo) }
   if not moves.has_missing_block(catalogs.layout, bundle.stem) { return }
+
+  // Even a safe design can have a missing block, with a copy on the wire. The rows share most of
+  // their cargoes, so one that has the copy isn't tested again.
+  var cleared = Map<u32, Tile>()
   for row in bundle.rows {
     for tile in row.data.of(bundle.tiles) {
-      tile.each_member(data => {
+      edit known = cleared.get_or_insert(tile.index, Tile { index: tile.index, bits: no_bits })
+      untested = tile.without(known)
+      untested.each_member(data => {
         if moves.has_lost_block(catalogs.layout, bundle.stem, catalogs.data.cargo(data)) {
           visit(row.acks, data)
+        } else {
+          known.add(data)
         }
       })
     }

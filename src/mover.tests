@@ -219,3 +219,21 @@ test "a standstill that has no lost block is a dead end, but only while both wir
 
   expect visited == if acks == stuck.acks and count == 2 { [(stuck.acks, stuck.data)] } else { [] }
 }
+
+test "each row's lost blocks are visited, if rows share their cargoes" {
+  rules = wire.Rules { loss: true }
+  design = Design { numbers: 5, send_window: 3, acks: :selective, wire: rules }
+  words = "send lose-data send lose-data send data resend:3 ack"
+  link = story.replay(design, story.parse(words)).ending
+  var catalogs = Catalogs.new(Layout.with_block_bits(design, 4).0, 0)
+  carried = pack<1>(edit catalogs, link)
+  lost = pack<1>(edit catalogs, link.after(:data(0, :lost)).0)
+  tiles = [just(carried.data), just(lost.data)]
+  rows = [Row { acks: 0, data: span(0, 2) }, Row { acks: 1, data: span(0, 2) }]
+  var visited = List<(CargoId, CargoId)>()
+  each_dead_end(catalogs, Bundle { stem: lost.stem, rows, tiles }, (acks, data) => {
+    visited.push((acks, data))
+  })
+
+  expect visited == [(0, lost.data), (1, lost.data)]
+}

@@ -75,6 +75,9 @@ pub fn Tile.of(number: u32) -> Tile {
   Tile { index: number / tile_size, bits }
 }
 
+// The number has to be in the tile's range.
+pub inline fn Tile.add(edit self, number: u32) { @bits[word_of(number)] |= bit_of(number) }
+
 pub inline fn Tile.within(self, bitmap: Bitmap) -> Tile {
   claim every number: u32 {
     result.contains(number) == (@contains(number) and bitmap.contains(number))
