@@ -1,6 +1,6 @@
 # seqcheck
 
-Are your sequence numbers wide enough? seqcheck explores every state that a small sliding-window protocol can reach on a faulty wire, for a transfer of any length. It draws the shortest packet story that delivers the wrong data or gets stuck.
+Are your sequence numbers wide enough? seqcheck explores every state that a small sliding-window protocol can reach on a faulty wire, for a transfer of any length. It draws the shortest packet story that delivers the wrong data, loses an acknowledged block or gets stuck.
 
 Build it with `stet build -o tmp/seqcheck`, and put that on your PATH.
 
@@ -39,7 +39,7 @@ seqcheck --bits 3 --send-window 2 --receive-window 2 --acks selective --loss --r
 seqcheck --bits 2 --reordering 1 --replay 'send data resend ack send data:2 data'
 ```
 
-The third finds a dead end. The last plays the story above on wider numbers, where it does no harm.
+The third finds a dead end, where a block is lost. The last plays the story above on wider numbers, where it does no harm.
 
 ## Options
 
@@ -65,10 +65,18 @@ The steps are `send`, `resend`, `data` and `ack` (a packet arrives), `dup-data` 
 | Exit code | Meaning |
 |-|-|
 | 0 | SAFE, or a replay ends in no flaw |
-| 1 | A WRONG DELIVERY, or a DEAD END: the wire is empty, the sender's window is full, and resending changes nothing |
+| 1 | A WRONG DELIVERY or a DEAD END, even if there's no room to draw it |
 | 2 | A bad option, or a replayed step that can't happen |
-| 3 | UNFINISHED: the search ran out of room before it could draw a flaw. It says how long a story it ruled out |
+| 3 | UNFINISHED: the search ran out of room before it saw a flaw. It says how long a story it ruled out |
 | 4 | The output couldn't be written |
+
+A dead end is one of two things, whether or not a further restart might mend it.
+- **A lost block:** the sender has ticked it off, the receiver has neither delivered it nor holds it in its proper place, and no packet on the wire carries it.
+- **A standstill:** the wire is empty, the sender's window is full, and resending changes nothing.
+
+The search goes on past a dead end, and draws it first if it's shorter than the wrong delivery. It leaves out a lost block's story if the wrong delivery's begins with it.
+
+Drawing a story takes more memory than seeing its flaw. If there isn't enough, the search is UNFINISHED and says, for example, `A dead end was seen after 44 steps, but there's no room to draw it.` Raise STET_MEMORY, or give it a larger machine, to see the story.
 
 **SAFE is about the wire that you described.** One that holds more packets, or reorders further, may break the same design.
 
@@ -99,19 +107,22 @@ The parts of the fast search are proved one by one. **That they add up to a sear
 **Proved of the plain link**
 - A step is refused exactly when the design forbids it or there's no room for it. So the wire loses, duplicates and reorders only as you allowed, never holds more than its capacity, and only the ends that you chose restart.
 - Each step changes the wires, their counts of overtakes and the two ends in just the way that's described for it. Only a send or a resend adds a data packet, which is the sender's own, and only an arrival adds an ack, which is the receiver's answer.
-- A story's events and ending are what its steps make of a new link. Its flaw is the first wrong delivery, or else a dead end exactly if it ends in a standstill.
+- A story's events and ending are what its steps make of a new link. Its flaw is the first wrong delivery, or else a standstill exactly if it ends in one, or else the earliest block that's lost, if any is.
+- A lost block stays lost through any step but a restart, so it can't be delivered in its place without one.
 
 **Proved of the verdict**
-- Good options get a search, unless they ask for a replay. Its exit code is its verdict's, unless the output was lost. The verdict is safe exactly when the explorer, given your design and limits, says that it's exhausted and met no dead end.
+- Good options get a search, unless they ask for a replay. Its exit code is its verdict's, unless the output was lost. The verdict is safe exactly when the explorer, given your design and limits, says that it's exhausted, and no try of its has seen a flaw.
 - The explorer says that it's exhausted only if every shard has come to the end of its level, the next level is empty, and no move is still in the post, even a delayed one. It met no limit after any batch, and none of its inspections failed or noted a wrong delivery. It inspects each level before it expands it.
-- A shard's inspection notes a dead end if the test for one holds of any of its bundles. The explorer reports a dead end that was noted, or else is unfinished for lack of room to trace it.
+- A shard that looks for dead ends notes one if the test for one holds of any of its bundles. An explorer that keeps its levels traces it, or else is unfinished.
+- Once an inspection has noted a flaw, the verdict is that the design is flawed, so the exit code isn't 0 or 3. That holds in any memory, if the inspection is cut short, and if the search starts again to keep its levels or in more words.
 
 **Proved of the fast search's parts**
 
 | Part | What's proved | Where that stops |
 |-|-|-|
 | Packing | In every layout, fields don't overlap, and what's written to one reads back. A packed wire behaves as a list of packets | That two states which mean the same have the same bits |
-| The ends | The start, a packet's arrival, an ack's, a restart, the packets that may be sent and the test for a dead end all agree with the plain ends, with rotations folded. src/meaning.stet says what agreeing is | That a move gives up as out of reach only when it has to, and that the mover counts a send in the sender's window |
+| The ends | The start, a packet's arrival, an ack's, a restart, the packets that may be sent and the test for a standstill all agree with the plain ends, with rotations folded. src/meaning.stet says what agreeing is | That a move gives up as out of reach only when it has to, and that the mover counts a send in the sender's window |
+| Lost blocks | Of the blocks from the wanted one on, a packed state has lost one exactly if the plain link has. The quick test on the ends alone lets none through | That a bundle asks this of each of its states, with the right cargo |
 | The wires | The change that stands for a step does to a packed wire what the step does to the plain one. The only loss that has one is the newest packet's | That the mover picks that change, for the right states. That a catalog is set up for its wire, and that its tables and sets are right |
 | The interner | It finds exactly the values that were added, and each keeps one number | |
 | Sets of states | A bitmap, a tile or a grid's row gets just the members that it should. Each member of a drained row was seen before or is passed on as new, and other rows and sets are left alone | That the intake keeps its numbers within their rows, and its sets apart, as those proofs suppose. That nothing is new twice. Listing and counting members |
@@ -124,7 +135,8 @@ The parts of the fast search are proved one by one. **That they add up to a sear
 
 **Only tested**
 - All that's in the table's last column. The fast moves are compared with the plain ones on random walks. Whole searches are compared with a plain search that leaves out no step, by verdict, count of states, depth, and each story's length and faults. test/compare.stet does that for 123 designs of up to 200,000 states, most of them drawn with windows up to 32 and wires that hold up to 8. Smaller ones are also compared with a search that folds nothing.
-- That a bundle's test for a dead end finds its state with empty wires, and how long a story an unfinished search rules out.
+- That a bundle's test for a standstill finds its state with empty wires, and that every shard looks for dead ends until one is noted. In every design that has been tried, a lost block or a wrong delivery comes before any standstill, so no test has a whole search draw one.
+- How long a story an unfinished search rules out, and how far its last line says it got. The length of a flaw that can't be drawn is tested too, and isn't replayed. test/undrawn.sh tries that in ten limits.
 - That a search which fits in its limits does finish.
 - That the protocol as it's described is the usual one, by the textbook bounds on window sizes, and that a safe design can always deliver another block.
 - The options, the drawing and the words of the report.

@@ -1,6 +1,7 @@
 // seqcheck --bits N [OPTION]...
 //
-// Looks for a packet story in which a sliding-window protocol delivers wrong data or gets stuck.
+// Looks for a packet story in which a sliding-window protocol delivers wrong data, loses a block or
+// gets stuck.
 import cli
 import cores
 import io

@@ -6,8 +6,9 @@ import ./wire { Capacity, Overtakes, Reordering }
 
 type Bits = Int where 1 <= it <= 8
 
-// Finds the shortest packet story in which a sliding-window protocol delivers wrong data or gets
-// stuck. Exits with 0 if there's none, 1 if there is, and 3 if the search runs out of room.
+// Finds the shortest packet story in which a sliding-window protocol delivers wrong data, loses an
+// acknowledged block or gets stuck. Exits with 0 if there's none, 1 if there is, even with no room
+// to draw it, and 3 if the search runs out of room before it sees one.
 pub data Options {
   bits: Bits?,  // how wide a sequence number is
   numbers: NumberCount?,  // or how many sequence numbers there are
