@@ -128,6 +128,11 @@ pub fn explore<n>(layout: Layout, room: Room, tuning: Tuning) -> Exploration {
   }
 
   claim last Explorer<n>.run returned latest and result.stop == latest.stop
+  claim last Explorer<n>.run returned latest and (result == latest or result.has_flaw())
+  claim any Explorer<n>.run(_) returned found { result.dead_end == found.dead_end }
+  claim any Explorer<n>.run(_) returned found {
+    (result.depth, result.state_count) == (found.depth, found.state_count)
+  }
 
   // It forgets no flaw that a run saw, and makes none up.
   claim every Explorer<n>.run(_) returned found { result.keeps(found) }
@@ -203,6 +208,10 @@ fn Explorer.run<n>(edit self) -> Exploration {
   }
 
   // Then it's unfinished.
+  claim if result.seen.dead_end is not none and result.dead_end is none {
+    result.stop is :unfinished(_)
+  }
+
   claim if tracer.to_dead_end failed _ { result.stop == :unfinished(:memory) }
 
   // No level is expanded until it has been inspected.

@@ -72,6 +72,12 @@ pub fn search(design: Design, room: Room) -> Findings {
   claim (result.verdict() is :flawed) == any explore(_, _) returned found { found.has_flaw() }
   claim last explore returned latest and (result.verdict() is :flawed or result.is_true_to(latest))
 
+  // Its dead end is some exploration's, and so is how far it got.
+  claim any explore(_, _) returned found { result.dead_end?.steps == found.dead_end }
+  claim any explore(_, _) returned found {
+    (result.depth, result.state_count) == (found.depth, found.state_count)
+  }
+
   // No exploration's answer is set aside, unless it was cut short for lack of reach.
   claim before explore(_, _) {
     every explore(_, _) returned earlier { earlier.stop is :unfinished(:reach) }
@@ -84,6 +90,11 @@ pub fn search(design: Design, room: Room) -> Findings {
   for words in word_counts {
     invariant explored.stop is :unfinished(_)
     invariant explored.has_flaw() == any explore(_, _) returned found { found.has_flaw() }
+    invariant explored.dead_end is none
+      or any explore(_, _) returned found { explored.dead_end == found.dead_end }
+    invariant not explored.has_flaw() or any explore(_, _) returned found {
+      (explored.depth, explored.state_count) == (found.depth, found.state_count)
+    }
 
     layout = Layout.widest(design, words) else continue
     latest = explore(layout, room)
