@@ -9,10 +9,9 @@
 6. A search that has seen a flaw tells me so, and never exits with 0 or 3, however little memory it has.
 
 ## Other rules
-- A dead end is a standstill or a lost block. That a further restart might mend it doesn't count.
-  - At a standstill the wire is empty, the sender's window is full, and no resend, nor the ack that it draws, changes either end. It's told as a standstill even if a block is lost too.
-  - A block is lost if the sender has ticked it off, the receiver has neither delivered it nor holds it in its proper place, and no packet on the data wire carries it, under any number. The earliest is named. A sender that restarts forgets the ticks in its window.
-- The search goes on past a dead end, and stops at the first wrong delivery. So a dead end is drawn too, and first, if its story is the shorter one. But a lost block isn't drawn if the wrong delivery's story begins with that very story. A standstill is, even if a block is lost too.
+- A standstill is told as one even if a block is lost too, and is then drawn even if the wrong delivery's story begins with it. At a standstill, neither a resend nor the ack that it draws changes either end.
+- If several blocks are lost, the earliest is named. A copy on the wire counts under any number. A sender that restarts forgets the ticks in its window, so those blocks are no longer lost.
+- The search stops at the first wrong delivery, so a dead end that's as long or longer isn't looked for.
 - A full wire makes an end wait, and never drops a packet. So a data packet that would draw an ack can't arrive while the ack wire is full.
 - If a packet's number is that of a block which the receiver already holds, it keeps the one that it holds.
 - If a window is larger than the count of numbers, a number means the earliest place in the window that has it.
