@@ -6,7 +6,9 @@
 3. The wire never loses, duplicates or reorders a packet unless I allowed that, and no end restarts unless I allowed that.
 4. A search that runs out of room says that it's unfinished, and never that my design is safe.
 5. If I'm told that my design is safe, it has no wrong delivery and no dead end, however long the transfer. Packing and folding states, and leaving out steps, hides nothing.
-6. A search that has seen a flaw tells me so, and never exits with 0 or 3, however little memory it has.
+6. A search that has seen a flaw tells me so, and never exits with 0 or 3, however little memory it has. With `--fewest`, a try that has seen one is never called safe or unfinished, and the exit code is the answer's.
+7. If I'm told the fewest, that width is safe on my wire, and every narrower one has a flaw there. An unfinished try never counts as safe or as flawed.
+8. The story that `--fewest` draws replays with the options printed above it, and no shorter one has a flaw of either kind with those.
 
 ## Other rules
 - A standstill is told as one even if a block is lost too, and is then drawn even if the wrong delivery's story begins with it. At a standstill, neither a resend nor the ack that it draws changes either end.
@@ -24,4 +26,8 @@
 - The states may take up to three quarters of the memory limit, which is STET_MEMORY, or else the container's or the machine's. Drawing a story needs every level of the search, and a mark for each state that's on some shortest story. Those count too, and the search is unfinished if they don't fit. One that didn't keep its levels starts again when it sees a flaw.
 - A wire can have about 470 million different contents in one search, or more if it holds fewer than 5 packets or keeps order. Those take over 60 GB, and a search that needs more is out of memory.
 - A search is also unfinished if a broken design takes the sender further from the receiver than a packed state can say, which is at least 254 blocks.
+- A try of `--fewest` keeps no levels, so it may finish in memory where the same search alone wouldn't. Only the width whose story is told is then searched with its levels, in all of the memory.
+- Neighboring unfinished widths are joined, even if they met different limits. A width that was unfinished is tried again on the next wire.
+- If `--fewest` has no room to draw its story, the "Without --fewest" line still stands above the "was seen after" line.
+- `--fewest` stops trying as soon as its output is lost.
 - The same options and memory limit give the same output, on any number of cores.
