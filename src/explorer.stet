@@ -28,7 +28,13 @@ pub data Room { states: Int, bytes: Int, spots: Int = catalog.most_spots }
 // What cut a search short. `reach` is how far the sender can be from the receiver.
 pub type Limit = states | memory | reach
 
-pub type Stop = exhausted | wrong_delivery(List<Step>) | unfinished(Limit)
+// What a search is for, and so where it stops.
+pub type Goal =
+  | both_flaws     // It traces each kind, and so goes on past a dead end.
+  | shortest_flaw  // It traces the first flaw that it sees, and stops there.
+  | verdict        // It stops there too, but keeps no levels and traces nothing.
+
+pub type Stop = exhausted | at_dead_end | wrong_delivery(List<Step>) | unfinished(Limit)
 
 // The length of the shortest story of each flaw that was seen, whether or not it could be traced.
 pub data Sightings { dead_end: Int? = none, wrong_delivery: Int? = none }
@@ -53,7 +59,7 @@ pub const unexplored = Exploration {
 }
 
 pub spec fn Exploration.has_flaw(self) -> Bool {
-  @stop is :wrong_delivery(_) or @dead_end is not none or @seen != Sightings {}
+  @stop is :at_dead_end | :wrong_delivery(_) or @dead_end is not none or @seen != Sightings {}
 }
 
 // It has each kind of flaw that the other has, and then it got at least as far.
@@ -103,6 +109,7 @@ data Quota { level_states: Int, states: Int, bytes: Int, is_first: Bool }
 type Explorer<n> {
   room: Room,
   tuning: Tuning,
+  goal: Goal,
   catalogs: Catalogs,
   shards: List<Shard<n>>,
   workers: List<Worker<n>>,
@@ -118,13 +125,18 @@ type Explorer<n> {
   claim @level.size == shard_count and @next.size == shard_count
   claim @strays.size == @outboxes.size and every outbox in @strays { outbox.parcel_count == 0 }
 
-pub fn explore<n>(layout: Layout, room: Room, tuning: Tuning) -> Exploration {
+pub fn explore<n>(
+  layout: Layout,
+  room: Room,
+  tuning: Tuning,
+  goal: Goal = :both_flaws,
+) -> Exploration {
   // The claims about packed states take this for granted.
   proved require layout.is_sound(n) and layout.has_sound_wires()
 
   // Its answer is that of a run with this layout and these limits, or of a second after the first.
   claim every Explorer<n>.run(explorer) returned _ {
-    explorer.catalogs.layout == layout and explorer.room == room
+    explorer.catalogs.layout == layout and explorer.room == room and explorer.goal == goal
   }
 
   claim last Explorer<n>.run returned latest and result.stop == latest.stop
@@ -140,22 +152,34 @@ pub fn explore<n>(layout: Layout, room: Room, tuning: Tuning) -> Exploration {
     any Explorer<n>.run(_) returned found { found.has_flaw() }
   }
 
-  first = run_once<n>(layout, room, tuning)
-  needs_levels = first.seen.has_any() and first.stop is :unfinished(:memory)
+  first = run_once<n>(layout, room, tuning, goal)
+  needs_levels =
+    goal is not :verdict and first.seen.has_any() and first.stop is :unfinished(:memory)
   if tuning.keeps_levels or not needs_levels { return first }
-  run_once<n>(layout, room, Tuning { ..tuning, keeps_levels: true }).after(first)
+  run_once<n>(layout, room, Tuning { ..tuning, keeps_levels: true }, goal).after(first)
 }
 
-fn run_once<n>(layout: Layout, room: Room, tuning: Tuning) -> Exploration {
-  var explorer = Explorer<n>.new(layout, room, tuning)
+fn run_once<n>(
+  layout: Layout,
+  room: Room,
+  tuning: Tuning,
+  goal: Goal = :both_flaws,
+) -> Exploration {
+  var explorer = Explorer<n>.new(layout, room, tuning, goal)
   explorer.run()
 }
 
-fn Explorer.new<n>(layout: Layout, room: Room, tuning: Tuning) -> Explorer<n> {
+fn Explorer.new<n>(
+  layout: Layout,
+  room: Room,
+  tuning: Tuning,
+  goal: Goal = :both_flaws,
+) -> Explorer<n> {
   outbox = Outbox<n>.new(tuning.reused_bytes)
   var explorer = Explorer {
     room,
     tuning,
+    goal,
     catalogs: Catalogs.new(layout, tuning.table_cells),
     shards: List.filled_by(shard_count, index => Shard<n>.new(index)),
     workers: List.filled_by(shard_count, i => Worker { shard: u8(i), delayed: outbox }),
@@ -245,6 +269,9 @@ fn Explorer.run<n>(edit self) -> Exploration {
       found.dead_end = tracer.to_dead_end(@catalogs, levels, dead_ends, @spare_bytes()) catch _ {
         return found
       }
+
+      // A wrong delivery from this level is a step longer, and one that ties was seen in the last.
+      if @goal is not :both_flaws { return Exploration { ..found, stop: :at_dead_end } }
     }
 
     wrong = @workers.flat_map(worker => copy worker.wrong_deliveries)

@@ -14,6 +14,7 @@ fn fast_answer(design: Design, max_states: Int, tuning: Tuning = Tuning {}) -> A
   if found.dead_end is some(steps) { expect story.replay(design, steps).flaw() is :dead_end(_) }
   ending: plain.Ending = match found.stop {
     :exhausted => :exhausted
+    :at_dead_end => panic("it looks for both flaws")
     :unfinished(:states) => :out_of_room
     :unfinished(_) => panic("the layout is wide enough, and so is the memory")
     :wrong_delivery(steps) => {

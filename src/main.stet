@@ -27,9 +27,9 @@ table Exit    | code: u8 {
 
 fn main() -> u8 {
   // It searches the design that was asked for, within the limit that was given.
-  claim before search.search(design, room) {
+  claim before search.search(design, room, goal) {
     any cli.read<Options>(_, _, _, _, _) returned options {
-      design == options.design() and room.states == options.max_states
+      design == options.design() and room.states == options.max_states and goal is :both_flaws
     }
   }
 
@@ -40,7 +40,7 @@ fn main() -> u8 {
   }
 
   // The exit code is the verdict's, or else says that the output was lost.
-  claim every search.search(_, _) returned findings {
+  claim every search.search(_, _, _) returned findings {
     result
       == if io.write_stdout failed _ {
         4

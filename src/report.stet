@@ -16,6 +16,7 @@ pub fn of_search(design: Design, findings: Findings) -> Text {
   }
 
   match findings.ending {
+    :at_dead_end => {}
     :wrong_delivery(told) => sections.push(counterexample(told))
     :unfinished(limit) => sections.push(unfinished(findings, limit))
     :exhausted => sections.push(match findings.verdict() {

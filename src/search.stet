@@ -1,7 +1,7 @@
 // Runs a search in as few words as it can, and replays what it finds on the plain link. So a fault
 // in the fast code can't put a false story in front of anyone.
 import ./design { Design, Step }
-import ./explorer { Exploration, Limit, Room, Sightings }
+import ./explorer { Exploration, Goal, Limit, Room, Sightings }
 import ./layout { Layout, max_stem_words, max_words }
 import ./story { Story }
 import ./tuning { Tuning }
@@ -14,7 +14,7 @@ const word_counts = [1, 2, 3, 4, max_words]
 
 pub type StateCount = Int where 1 <= it <= most_states
 
-pub type Ending = exhausted | wrong_delivery(Story) | unfinished(Limit)
+pub type Ending = exhausted | at_dead_end | wrong_delivery(Story) | unfinished(Limit)
 pub type Verdict = safe | flawed | unfinished
 
 // Every story of up to `depth` steps has been tried, and they lead to `state_count` states.
@@ -29,7 +29,7 @@ pub data Findings {
 
 pub fn Findings.verdict(self) -> Verdict {
   match @ending {
-    :wrong_delivery(_) => :flawed
+    :at_dead_end | :wrong_delivery(_) => :flawed
     _ if @dead_end is not none or @seen.has_any() => :flawed
     :unfinished(_) => :unfinished
     :exhausted => :safe
@@ -48,6 +48,7 @@ spec fn Findings.is_true_to(self, explored: Exploration) -> Bool {
 spec fn Findings.ends_as(self, explored: Exploration) -> Bool {
   (explored.dead_end is none or @dead_end?.steps == explored.dead_end) and match explored.stop {
     :exhausted => @ending is :exhausted
+    :at_dead_end => @ending is :at_dead_end
     :wrong_delivery(steps) => @ending is :wrong_delivery(told) and told.steps == steps
     :unfinished(limit) => @ending is :unfinished(told) and told == limit
   }
@@ -63,24 +64,24 @@ spec fn Findings.has_real_stories(self, design: Design) -> Bool {
 }
 
 // Starts again with more words whenever a state is out of reach, which only a broken design causes.
-pub fn search(design: Design, room: Room) -> Findings {
-  // It ends as the last exploration did, which was of this design and had this room.
-  claim before explore(layout, given) { layout.design == design and given == room }
+pub fn search(design: Design, room: Room, goal: Goal = :both_flaws) -> Findings {
+  // It ends as the last exploration did, which was of this design and had this room and goal.
+  claim before explore(layout, given, aim) { (layout.design, given, aim) == (design, room, goal) }
   claim last explore returned latest and result.ends_as(latest)
 
   // The design is flawed just if any exploration saw a flaw. If none did, the last has all the say.
-  claim (result.verdict() is :flawed) == any explore(_, _) returned found { found.has_flaw() }
+  claim (result.verdict() is :flawed) == any explore(_, _, _) returned found { found.has_flaw() }
   claim last explore returned latest and (result.verdict() is :flawed or result.is_true_to(latest))
 
   // Its dead end is some exploration's, and so is how far it got.
-  claim any explore(_, _) returned found { result.dead_end?.steps == found.dead_end }
-  claim any explore(_, _) returned found {
+  claim any explore(_, _, _) returned found { result.dead_end?.steps == found.dead_end }
+  claim any explore(_, _, _) returned found {
     (result.depth, result.state_count) == (found.depth, found.state_count)
   }
 
   // No exploration's answer is set aside, unless it was cut short for lack of reach.
-  claim before explore(_, _) {
-    every explore(_, _) returned earlier { earlier.stop is :unfinished(:reach) }
+  claim before explore(_, _, _) {
+    every explore(_, _, _) returned earlier { earlier.stop is :unfinished(:reach) }
   }
 
   // This holds because it's checked.
@@ -89,15 +90,15 @@ pub fn search(design: Design, room: Room) -> Findings {
   var explored = explorer.unexplored, furthest_words = 0
   for words in word_counts {
     invariant explored.stop is :unfinished(_)
-    invariant explored.has_flaw() == any explore(_, _) returned found { found.has_flaw() }
+    invariant explored.has_flaw() == any explore(_, _, _) returned found { found.has_flaw() }
     invariant explored.dead_end is none
-      or any explore(_, _) returned found { explored.dead_end == found.dead_end }
-    invariant not explored.has_flaw() or any explore(_, _) returned found {
+      or any explore(_, _, _) returned found { explored.dead_end == found.dead_end }
+    invariant not explored.has_flaw() or any explore(_, _, _) returned found {
       (explored.depth, explored.state_count) == (found.depth, found.state_count)
     }
 
     layout = Layout.widest(design, words) else continue
-    latest = explore(layout, room)
+    latest = explore(layout, room, goal)
     explored = latest.after(explored)
     if explored.depth == latest.depth { furthest_words = words }
     if latest.stop is :unfinished(:reach) and words < max_words { continue }
@@ -107,18 +108,24 @@ pub fn search(design: Design, room: Room) -> Findings {
   panic("every design fits in the most words")
 }
 
-fn explore(layout: Layout, room: Room) -> Exploration {
+fn explore(layout: Layout, room: Room, goal: Goal = :both_flaws) -> Exploration {
   proved require layout.is_sound(layout.stem_words) and layout.is_sound(max_stem_words)
   proved require layout.has_sound_wires()
-  claim any explorer.explore(of, given, _) returned found {
-    of == layout and given == room and found == result
+  claim any explorer.explore(of, given, _, aim) returned found {
+    of == layout and given == room and aim == goal and found == result
   }
 
-  tuning = Tuning.suited_to(layout.design, room.bytes)
+  var tuning = Tuning.suited_to(layout.design, room.bytes)
+  match goal {
+    :both_flaws => {}
+    :shortest_flaw => tuning.keeps_levels = true
+    :verdict => tuning.keeps_levels = false
+  }
+
   match layout.stem_words {
-    1 => explorer.explore<1>(layout, room, tuning)
-    2 => explorer.explore<2>(layout, room, tuning)
-    else => explorer.explore<max_stem_words>(layout, room, tuning)
+    1 => explorer.explore<1>(layout, room, tuning, goal)
+    2 => explorer.explore<2>(layout, room, tuning, goal)
+    else => explorer.explore<max_stem_words>(layout, room, tuning, goal)
   }
 }
 
@@ -127,6 +134,7 @@ fn conclude(design: Design, explored: Exploration, words: Int) -> Findings {
 
   ending: Ending = match explored.stop {
     :exhausted => :exhausted
+    :at_dead_end => :at_dead_end
     :unfinished(limit) => :unfinished(limit)
     :wrong_delivery(steps) => {
       told = replayed(design, steps)

@@ -93,6 +93,7 @@ test "in any amount of memory, all that a search says is true" (seed: u64) {
   match found.ending {
     :exhausted => expect expected.ending is :exhausted
     :wrong_delivery(told) => expect expected.ending == :wrong_delivery(plain.cost_of(told.steps))
+    :at_dead_end => panic("it looks for both flaws")
     :unfinished(_) => {}
   }
 }
@@ -242,4 +243,45 @@ test "a flaw is still told of if the room runs out as the search starts again in
   }
 
   expect forgetful_limits > 0
+}
+
+// The story that a search has to tell if it's after the shortest flaw.
+fn first_story(findings: Findings) -> List<Step>? {
+  findings.dead_end?.steps
+    else if findings.ending is :wrong_delivery(told) { told.steps } else { none }
+}
+
+test "a search that stops at its first flaw has the whole one's verdict and shorter story" (
+  seed: u64,
+) {
+  var rng = random.new(seed)
+  design = plain.small_design(edit rng, 6, 3, 2)
+  room = Room { ..ample, states: 1 + rng.below(2000) }
+  whole = search(design, room)
+  shortest = search(design, room, :shortest_flaw)
+  sighted = search(design, room, :verdict)
+  expect shortest.verdict() == whole.verdict() and sighted.verdict() == whole.verdict()
+  expect first_story(shortest) == first_story(whole) and first_story(sighted) is none
+  expect (sighted.seen, sighted.depth) == (shortest.seen, shortest.depth)
+  if whole.dead_end is some(told) {
+    expect shortest.ending is :at_dead_end and shortest.depth == told.steps.size
+  }
+}
+
+test "a dead end is the shortest flaw, even if its level has a wrong delivery too" {
+  rules = wire.Rules { duplication: true, reordering: :up_to(1) }
+  design = Design { numbers: 3, restarts: :sender, recovery: :zero, wire: rules }
+  found = search(design, ample, :shortest_flaw)
+  expect found.seen == Sightings { dead_end: 7, wrong_delivery: 8 }
+  expect found.ending is :at_dead_end and found.dead_end?.steps.size == 7
+}
+
+test "in any memory, a search for a verdict gets the whole one's, if that has any" (seed: u64) {
+  var rng = random.new(seed)
+  design = plain.small_design(edit rng, 7, 2, 2)
+  room = Room { states: 2000, bytes: rng.below(1000 << rng.below(9)) }
+  whole = search(design, room).verdict()
+  verdict = search(design, room, :verdict).verdict()
+  expect whole is :unfinished or verdict == whole
+  expect verdict is :unfinished or verdict == verdict_of(design)
 }
