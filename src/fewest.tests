@@ -1,0 +1,106 @@
+import random
+import /test/plain
+
+const ample = Room { states: 1_000_000, bytes: 1 << 40 }
+
+fn in_numbers(design: Design, room: Room = ample) -> Question {
+  Question { design, unit: :numbers, widest: design.numbers, room }
+}
+
+fn last_tries(question: Question) -> List<Try> {
+  survey(question, (_, _) => {})
+}
+
+// How long the shortest flaw is, if the plain search sees one.
+fn flaw_length(found: plain.Answer) -> Int? {
+  found.dead_end?.steps else if found.ending is :wrong_delivery(cost) { cost.steps } else { none }
+}
+
+fn name_of(outcome: Outcome) -> Str {
+  match outcome {
+    :safe => "safe"
+    :flawed(_) => "flawed"
+    :unfinished(_) => "unfinished"
+  }
+}
+
+// A slow model, which searches every wire afresh. It also gives the wire that settled the result.
+fn plain_result(design: Design, max_states: Int) -> (Text, Int) {
+  var found = plain.Answer { ending: :out_of_room, dead_end: none, depth: 0, state_count: 0 }
+  for capacity in 1..=design.wire.capacity {
+    var smaller = design
+    smaller.wire.capacity = capacity
+    found = plain.folded_search(smaller, max_states)
+    if flaw_length(found) is not none { return ("flawed", capacity) }
+  }
+
+  (if found.ending is :exhausted { "safe" } else { "unfinished" }, design.wire.capacity)
+}
+
+test "each wire's tries are those of the plain search, up to the first that's safe" (seed: u64) {
+  var rng = random.new(seed)
+  design = plain.small_design(edit rng, 6, 3, 3)
+  max_states = 1 + rng.below(400)
+  var told = List<Int>()
+  _ = survey(in_numbers(design, Room { ..ample, states: max_states }), (capacity, tries) => {
+    told.push(capacity)
+    var expected = List<(Int, (Text, Int))>()
+    for numbers in 2..=design.numbers {
+      rules = wire.Rules { ..design.wire, capacity }
+      found = plain_result(Design { ..design, numbers, wire: rules }, max_states)
+      expected.push((numbers, found))
+      if found.0 == "safe" { break }
+    }
+
+    expect tries.map(made => (made.width, ("{name_of(made.outcome)}", Int(made.capacity))))
+      == expected
+  })
+
+  expect told == List.filled_by(design.wire.capacity, i => i + 1)
+}
+
+test "the story has its flaw on every larger wire, and the plain search finds none shorter" (
+  seed: u64,
+) {
+  var rng = random.new(seed)
+  question = in_numbers(plain.small_design(edit rng, 6, 3, 3), Room { ..ample, states: 1000 })
+  shown = evidence(question, last_tries(question)) else return
+  told = shown.story else panic("there's room to trace it")
+  design = question.design_with(shown.width, shown.capacity)
+  expect told.flaw() is not none
+  expect flaw_length(plain.folded_search(design, 1000)) == told.steps.size
+  for capacity in shown.capacity..=wire.max_capacity {
+    larger = question.design_with(shown.width, capacity)
+    expect story.replay(larger, told.steps).flaw() == told.flaw()
+  }
+}
+
+test "a width in bits doubles the numbers" {
+  design = Design { numbers: 32, send_window: 4, wire: wire.Rules { loss: true } }
+  tries = last_tries(Question { design, unit: :bits, widest: 5, room: ample })
+  expect tries.map(made => (made.width, name_of(made.outcome)))
+    == [(1, "flawed"), (2, "flawed"), (3, "safe")]
+}
+
+test "an unfinished try is neither safe nor flawed, wherever it comes" {
+  flawed: Outcome = :flawed(Sightings { dead_end: 5 })
+  (outcomes, expected): (List<Outcome>, Answer) = each(
+    ([:safe], :fewest(2)),
+    ([flawed, flawed, :safe], :fewest(4)),
+    ([flawed, flawed], :none_is_safe),
+    ([:unfinished(:states), flawed, :safe], :unfinished(:states, 2, 4)),
+    ([flawed, :unfinished(:memory), :unfinished(:states), flawed], :unfinished(:memory, 3, none)),
+  )
+  tries =
+    List.filled_by(outcomes.size, i => Try { width: 2 + i, capacity: 1, outcome: outcomes[i] })
+  expect answer(tries) == expected
+}
+
+test "a flaw that there's no room to trace is still a flaw" {
+  question = in_numbers(Design { numbers: 4, send_window: 4, wire: wire.Rules { loss: true } })
+  tries = last_tries(question)
+  expect answer(tries) is :none_is_safe
+  expect evidence(Question { ..question, room: Room { ..ample, bytes: 0 } }, tries) is some(shown)
+    and shown.story is none
+    and (shown.width, shown.capacity, shown.seen) == (4, 1, Sightings { wrong_delivery: 14 })
+}
