@@ -6,9 +6,9 @@ import ./story { Story }
 import ./wire { Capacity }
 
 // What a width counts.
-pub table Unit | narrowest: Int {
-  numbers      | 2
-  bits         | 1
+pub table Unit | singular: Str | narrowest: Int {
+  numbers      | "number"      | 2
+  bits         | "bit"         | 1
 }
 
 // `widest` and the design's capacity are the most to try. Each try has all of the room.

@@ -1,7 +1,8 @@
 // Words the results for a person.
 import ./design { Design }
 import ./ends { Block }
-import ./explorer { Limit }
+import ./explorer { Limit, Sightings }
+import ./fewest { Answer, Evidence, Outcome, Question, Try, Unit }
 import ./ladder { block_name, block_names }
 import ./link { Flaw, Link }
 import ./search { Ending, Findings }
@@ -46,7 +47,61 @@ pub fn of_replay(story: Story) -> Text {
   "{summary(story.ending.design)}\n{ending}"
 }
 
-fn summary(design: Design) -> Text {
+pub fn of_wire(unit: Unit, capacity: Int, tries: [Try]) -> Text {
+  var results = List<Text>()
+  for run in tries.chunks_by(made => result_name(made.outcome)) {
+    widths = width_range(unit, run[0].width, run[run.size - 1].width)
+    results.push("{result_name(run[0].outcome)} with {widths}")
+  }
+
+  "Wire holds {capacity}: {results.join(", ")}\n"
+}
+
+table result_name(outcome: Outcome) -> Str {
+  :safe          => "safe"
+  :flawed(_)     => "flawed"
+  :unfinished(_) => "unfinished"
+}
+
+pub fn of_evidence(unit: Unit, evidence: Evidence) -> Text {
+  Evidence { width, capacity, seen, story } = evidence
+  told = if story is some(drawn) {
+    counterexample(drawn)
+  } else if seen.dead_end is some(length) {
+    "{undrawn("A dead end", length)}\n"
+  } else {
+    "{undrawn("A wrong delivery", seen.wrong_delivery else panic("a flawed try saw a flaw"))}\n"
+  }
+
+  "Without --fewest, and with --{unit.name} {width} --capacity {capacity}:\n{told}"
+}
+
+pub fn of_answer(question: Question, answer: Answer) -> Text {
+  Question { unit, widest, .. } = question
+  line = match answer {
+    :fewest(width) => "FEWEST: it takes {width_name(unit, width)}"
+    :none_is_safe => "NONE: nothing up to {width_name(unit, widest)} is safe"
+    :unfinished(limit, at_least, at_most) => {
+      widths = if at_most is some(safe_width) {
+        width_range(unit, at_least, safe_width)
+      } else {
+        "at least {width_name(unit, at_least)}"
+      }
+
+      "{unfinished_line(limit)}\nIt takes {widths}"
+    }
+  }
+
+  "{line}, on a wire that holds {question.design.wire.capacity}.\n"
+}
+
+fn width_name(unit: Unit, width: Int) -> Text { width.with_noun(unit.singular, unit.name) }
+
+fn width_range(unit: Unit, first: Int, last: Int) -> Text {
+  if first == last { width_name(unit, last) } else { "{first} to {width_name(unit, last)}" }
+}
+
+pub fn summary(design: Design) -> Text {
   restarts = match design.restarts {
     :neither => "none"
     :sender | :receiver => "of the {design.restarts.name}, with {design.recovery.name}"
@@ -91,8 +146,10 @@ fn unfinished(findings: Findings, limit: Limit) -> Text {
     "No story of up to {steps} has {sought}, but a longer one may."
   }
 
-  "UNFINISHED: {limit_message(limit)}.\n{outlook}\n"
+  "{unfinished_line(limit)}\n{outlook}\n"
 }
+
+fn unfinished_line(limit: Limit) -> Text { "UNFINISHED: {limit_message(limit)}." }
 
 fn undrawn(flaw: Str, length: Int) -> Text {
   "{flaw} was seen after {length.with_noun("step", "steps")}, but there's no room to draw it."

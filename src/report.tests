@@ -1,4 +1,4 @@
-import ./explorer { Sightings }
+import ./explorer { Room }
 
 test "each limit is named, and none of them reads as safe" {
   (limit, reason) = each(
@@ -76,4 +76,51 @@ test "a dead end that was drawn is still printed, if a wrong delivery can't be" 
   expect text.contains(
     "\nA wrong delivery was seen after 9 steps, but there's no room to draw it.\n"
   )
+}
+
+test "neighboring widths with the same result are joined, whatever their flaws and limits" {
+  outcomes: List<Outcome> = [
+    :flawed(Sightings { dead_end: 5 }),
+    :unfinished(:states),
+    :unfinished(:memory),
+    :flawed(Sightings { dead_end: 5 }),
+    :flawed(Sightings { wrong_delivery: 9 }),
+    :safe,
+  ]
+  tries =
+    List.filled_by(outcomes.size, i => Try { width: 1 + i, capacity: 1, outcome: outcomes[i] })
+  expect of_wire(:bits, 2, tries)
+    == "Wire holds 2: flawed with 1 bit, unfinished with 2 to 3 bits, flawed with 4 to 5 bits, safe with 6 bits\n"
+}
+
+test "each answer is worded in the unit that was asked for" {
+  (unit, answer, line): (Unit, Answer, Str) = each(
+    (:numbers, :fewest(4), "FEWEST: it takes 4 numbers"),
+    (:bits, :fewest(1), "FEWEST: it takes 1 bit"),
+    (:bits, :none_is_safe, "NONE: nothing up to 5 bits is safe"),
+    (
+      :bits,
+      :unfinished(:memory, 1, 2),
+      "UNFINISHED: there are more states than fit in memory.\nIt takes 1 to 2 bits",
+    ),
+    (
+      :bits,
+      :unfinished(:memory, 1, none),
+      "UNFINISHED: there are more states than fit in memory.\nIt takes at least 1 bit",
+    ),
+  )
+  design = Design { numbers: 32, wire: wire.Rules { capacity: 3 } }
+  question = Question { design, unit, widest: 5, room: Room { states: 1, bytes: 1 } }
+  expect of_answer(question, answer) == "{line}, on a wire that holds 3.\n"
+}
+
+test "a flaw that can't be drawn takes the story's place, below the options that have it" {
+  (seen, line) = each(
+    (Sightings { wrong_delivery: 7 }, "A wrong delivery was seen after 7 steps"),
+    (Sightings { dead_end: 6, wrong_delivery: 7 }, "A dead end was seen after 6 steps"),
+  )
+  expect of_evidence(:numbers, Evidence { width: 7, capacity: 4, seen, story: none }).lines() == [
+    "Without --fewest, and with --numbers 7 --capacity 4:",
+    "{line}, but there's no room to draw it.",
+  ]
 }
