@@ -1,7 +1,7 @@
 // seqcheck --bits N [OPTION]...
 //
 // Looks for a packet story in which a sliding-window protocol delivers wrong data, loses a block or
-// gets stuck.
+// gets stuck. With --fewest, it finds the narrowest numbers that have no such story.
 import cli
 import cores
 import io
@@ -9,6 +9,7 @@ import runtime
 import system
 import ./design { Design }
 import ./explorer { Room }
+import ./fewest { Answer, Question }
 import ./options { Options }
 import ./report
 import ./search { Verdict }
@@ -63,7 +64,10 @@ fn main() -> u8 {
 
   bytes = memory_for_states()
   if bytes >= min_bytes_for_huge_pages { cores.use_huge_pages() }
-  findings = search.search(design, Room { states: options.max_states, bytes })
+  room = Room { states: options.max_states, bytes }
+  if options.fewest { return find_fewest(options.question(room)) }
+
+  findings = search.search(design, room)
   finish(exit_for(findings.verdict()), report.of_search(design, findings))
 }
 
@@ -71,6 +75,28 @@ table exit_for(verdict: Verdict) -> Exit {
   :safe       => :no_flaw
   :flawed     => :flaw
   :unfinished => :unfinished
+}
+
+fn find_fewest(question: Question) -> u8 {
+  tries = {
+    io.write_stdout("{report.summary(question.design)}\n")
+    fewest.survey(question, (capacity, made) => {
+      io.write_stdout(report.of_wire(question.unit, capacity, made))
+    })
+  } catch e {
+    return complain_of_output(e)
+  }
+
+  answer = fewest.answer(tries)
+  evidence = fewest.evidence(question, tries)
+  told = evidence.map(shown => "\n{report.of_evidence(question.unit, shown)}") else ""
+  finish(exit_for_answer(answer), "{told}\n{report.of_answer(question, answer)}")
+}
+
+table exit_for_answer(answer: Answer) -> Exit {
+  :fewest(_)           => :no_flaw
+  :none_is_safe        => :flaw
+  :unfinished(_, _, _) => :unfinished
 }
 
 // A search that was killed for lack of memory couldn't say how far it got, so it stops well before.
@@ -92,9 +118,11 @@ fn replay(design: Design, words: Str) -> u8 {
 }
 
 fn finish(exit: Exit, text: Str) -> u8 {
-  io.write_stdout(text) catch e { return complain(:output_lost, "output was lost: {e}") }
+  io.write_stdout(text) catch e { return complain_of_output(e) }
   exit.code
 }
+
+fn complain_of_output(error: io.Error) -> u8 { complain(:output_lost, "output was lost: {error}") }
 
 fn complain(exit: Exit, message: Str) -> u8 {
   io.report(exit.code, "seqcheck: {system.unquoted_line(message)}")

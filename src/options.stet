@@ -1,6 +1,8 @@
 // The command line, and the design that it describes.
 import cli
 import ./design { AckStyle, Design, NumberCount, Recovery, Restarts, Window }
+import ./explorer { Room }
+import ./fewest { Question }
 import ./search { StateCount }
 import ./wire { Capacity, Overtakes, Reordering }
 
@@ -9,6 +11,10 @@ type Bits = Int where 1 <= it <= 8
 // Finds the shortest packet story in which a sliding-window protocol delivers wrong data, loses an
 // acknowledged block or gets stuck. Exits with 0 if there's none, 1 if there is, even with no room
 // to draw it, and 3 if the search runs out of room before it sees one.
+//
+// With --fewest, it tries each width and capacity up to those given, and says how many numbers the
+// design needs, as in --fewest --numbers 16 --send-window 8 --capacity 4. Then it exits with 0 if
+// it finds the fewest, 1 if no width is safe, and 3 if a try on the largest wire is unfinished.
 pub data Options {
   bits: Bits?,  // how wide a sequence number is
   numbers: NumberCount?,  // or how many sequence numbers there are
@@ -22,10 +28,12 @@ pub data Options {
   duplication: Bool,  // the wire may duplicate packets
   reordering: Reorder?,  // how many later packets may overtake one: 0 to 15, or any
   max_states: StateCount = 50_000_000,  // how many states the search may store
+  fewest: Bool,  // find the narrowest safe width, up to the one that's given
   replay: Text?,  // play this story, and don't search
 }
   where (bits is none) != (numbers is none), "give either --bits or --numbers",
-    recovery is none or restarts is not :neither, "--recovery needs --restarts"
+    recovery is none or restarts is not :neither, "--recovery needs --restarts",
+    not fewest or replay is none, "give --fewest or --replay, but not both"
 
 pub Options is cli.Cli {
   acks as "--acks",
@@ -71,5 +79,14 @@ pub fn Options.design(self) -> Design {
       duplication: @duplication,
       reordering: @reordering?.limit else :in_order,
     },
+  }
+}
+
+pub fn Options.question(self, room: Room) -> Question {
+  design = @design()
+  if @bits is some(bits) {
+    Question { design, unit: :bits, widest: bits, room }
+  } else {
+    Question { design, unit: :numbers, widest: design.numbers, room }
   }
 }

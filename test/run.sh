@@ -20,6 +20,7 @@ expect_text() {
 
 expect_exit 0 --help
 expect_text out usage
+expect_text out --fewest
 
 expect_exit 1 --bits 1 --send-window 2 --replay 'send send data resend data ack data'
 expect_text out 'delivers A IN PLACE OF C'
@@ -38,7 +39,7 @@ expect_text out UNFINISHED
 
 # Lost output has an exit code of its own, so that it isn't passed off as safe.
 if [ -w /dev/full ]; then
-  for options in '--bits 1' '--bits 1 --replay send' --help; do
+  for options in '--bits 1' '--bits 1 --replay send' '--bits 1 --fewest' --help; do
     code=0
     "$PROGRAM" $options > /dev/full 2> err || code=$?
     [ "$code" = 4 ] || { echo "$options: expected exit code 4, but got $code"; exit 1; }
