@@ -7,7 +7,7 @@
 import parallel
 import ./catalog { Catalogs, empty_cargo }
 import ./design { Step }
-import ./frontier { BundleId, Entry, Frontier, Parent }
+import ./frontier { Bundle, BundleId, Entry, Frontier, Parent }
 import ./intake { Mail }
 import ./layout { Layout }
 import ./mover { Mover, has_dead_end, may_go_wrong }
@@ -99,6 +99,7 @@ type Worker<n> {
   wrong_deliveries: List<BundleId> = [],
   dead_ends: List<BundleId> = [],  // These stay, and are all from the first level that has any.
   allows_shortcut: Bool = true,  // Whether all of its levels so far have.
+  was_cut_short: Bool = false,  // Whether its job met a move out of reach before it had finished.
   expanded: Size = 0,  // How many of its bundles it has expanded.
   delayed: Outbox<n>,  // The moves that take two steps, and so lead to the level after next.
 }
@@ -220,6 +221,13 @@ fn Explorer.run<n>(edit self) -> Exploration {
     }
   }
 
+  // If it saw no dead end, there's none in any level that it inspected.
+  claim if result.seen.dead_end is none {
+    every Explorer<n>.inspect(then) returned _ {
+      every frontier in then.level { is_free_of_dead_ends(then.catalogs, frontier) }
+    }
+  }
+
   // Each flaw that an inspection noted is told of, even if that inspection was cut short.
   claim every Explorer<n>.inspect(then) returned _ { then.has_notes_in(result.seen) }
   claim every Explorer<n>.inspect(then) failed _ { then.has_notes_in(result.seen) }
@@ -249,6 +257,9 @@ fn Explorer.run<n>(edit self) -> Exploration {
     invariant found.stop == :unfinished(:memory) and found.seen.wrong_delivery is none
     invariant found.seen.dead_end is none or found.dead_end is not none
     invariant every Explorer<n>.inspect(then) returned _ { then.has_notes_in(found.seen) }
+    invariant every Explorer<n>.inspect(then) returned _ {
+      has_missed_no_dead_end(then.workers, then.level, then.catalogs)
+    }
 
     @inspect() catch OutOfReach(_) { found.stop = :unfinished(:reach) }
 
@@ -321,11 +332,24 @@ spec fn Explorer.has_notes_in<n>(self, seen: Sightings) -> Bool {
   }
 }
 
+// A dead end has been noted, in this level or an earlier one, or else this level has none.
+spec fn has_missed_no_dead_end<n>(
+  workers: [Worker<n>],
+  level: [Frontier<n>],
+  catalogs: Catalogs,
+) -> Bool {
+  (any worker in workers { worker.dead_ends.size > 0 })
+    or every frontier in level { is_free_of_dead_ends(catalogs, frontier) }
+}
+
 fn Explorer.kept_levels<n>(self) -> tracer.Levels<n>? {
   if @tuning.keeps_levels { tracer.Levels { earlier: @earlier, last: @level } } else { none }
 }
 
 fn Explorer.inspect<n>(edit self) {
+  // Until a dead end has been noted, it looks for one in every bundle of every shard.
+  claim if succeeds { has_missed_no_dead_end(@workers, @level, @catalogs) }
+
   // No shard takes the shortcut unless all of them allow it.
   claim if succeeds {
     every frontier in @level {
@@ -335,17 +359,59 @@ fn Explorer.inspect<n>(edit self) {
 
   @catalogs.data.describe_learned()
   @catalogs.acks.describe_learned()
-
-  // Only the nearest dead ends matter, and past those a great many states may have lost a block.
-  seeks_dead_ends = @workers.all(worker => worker.dead_ends.is_empty())
-  @workers.parallel_chunks(@shards_per_job(), (_, edit workers) => {
-    for edit worker in workers {
-      worker.inspect(@level[worker.shard], @catalogs, seeks_dead_ends)
-    }
-  })
+  inspect_shares(edit @workers, @level, @catalogs, @shards_per_job())
 
   takes_shortcut = @workers.all(worker => worker.allows_shortcut)
   for edit frontier in @level { frontier.takes_shortcut = takes_shortcut }
+}
+
+// Has each worker inspect its share, and fails if any was cut short.
+fn inspect_shares<n>(
+  edit workers: [Worker<n>],
+  level: [Frontier<n>],
+  catalogs: Catalogs,
+  job_size: Size,
+) {
+  proved require level.size == workers.size and every i, worker in workers { worker.shard == i }
+  claim every i, worker in workers { worker.shard == i }
+  claim if succeeds { has_missed_no_dead_end(workers, level, catalogs) }
+
+  // Only the nearest dead ends matter, and past those a great many states may have lost a block.
+  seeks_dead_ends = workers.all(worker => worker.dead_ends.is_empty())
+
+  // A job notes its failure and doesn't pass it on, since a proof can't follow a job that fails.
+  workers.parallel_chunks(job_size, (first, edit job) => {
+    invariant every i in 0..min(first, workers.size) {
+      not seeks_dead_ends or workers[i].has_looked_through(level[i], catalogs)
+    }
+
+    invariant every i in 0..workers.size { workers[i].shard == i }
+
+    var is_cut_short = false
+    for at, edit worker in job {
+      invariant every i in 0..at {
+        not seeks_dead_ends or job[i].has_looked_through(level[job[i].shard], catalogs)
+      }
+
+      if not is_cut_short {
+        worker.inspect(level[worker.shard], catalogs, seeks_dead_ends) catch OutOfReach(_) {
+          is_cut_short = true
+        }
+      }
+
+      worker.was_cut_short = is_cut_short
+    }
+  })
+
+  if workers.any(worker => worker.was_cut_short) { fail OutOfReach {} }
+  prove every i, worker in workers { worker.dead_ends.size >= (old workers)[i].dead_ends.size }
+  prove every i, worker in workers {
+    not seeks_dead_ends or worker.dead_ends.size > 0 or is_free_of_dead_ends(catalogs, level[i])
+  }
+}
+
+spec fn Worker.has_looked_through<n>(self, frontier: Frontier<n>, catalogs: Catalogs) -> Bool {
+  @was_cut_short or @dead_ends.size > 0 or is_free_of_dead_ends(catalogs, frontier)
 }
 
 // Makes the next level, or returns the limit that it would break.
@@ -488,6 +554,18 @@ spec fn is_shortcut_sound<n>(layout: Layout, entries: [Entry<n>]) -> Bool {
   }
 }
 
+spec fn is_free_of_dead_ends<n>(catalogs: Catalogs, frontier: Frontier<n>) -> Bool {
+  opaque
+
+  every index in 0..frontier.entries.size {
+    frontier.bundle(index) returns _ and is_cleared(catalogs, frontier.bundle(index))
+  }
+}
+
+spec fn is_cleared<n>(catalogs: Catalogs, bundle: Bundle<n>) -> Bool {
+  bundle.rows.is_empty() or has_dead_end(catalogs, bundle) returns false
+}
+
 // Notes the bundles that have a flaw, and fails if any has a move that's out of reach.
 simd fn Worker.inspect<n>(
   edit self,
@@ -501,13 +579,12 @@ simd fn Worker.inspect<n>(
   }
 
   // If it looks for a dead end and notes none, then none of its bundles has one.
-  claim if succeeds and seeks_dead_ends and @dead_ends.is_empty() {
-    every index in 0..frontier.entries.size {
-      bundle = frontier.bundle(index)
-      bundle.rows.is_empty()
-        or (has_dead_end(catalogs, bundle) returns _ and not has_dead_end(catalogs, bundle))
-    }
+  claim if succeeds and seeks_dead_ends and @dead_ends.size == 0 {
+    is_free_of_dead_ends(catalogs, frontier)
   }
+
+  // It forgets none.
+  claim @dead_ends.size >= (old @dead_ends).size
 
   for index in 0..frontier.entries.size {
     id = BundleId { shard: @shard, index: u32(index) }
