@@ -32,24 +32,103 @@ pub fn Question.design_with(self, width: Int, capacity: Capacity) -> Design {
   Design { ..@design, numbers, wire: wire.Rules { ..@design.wire, capacity } }
 }
 
+// Its outcome is that of a search of its width and capacity, which had all of the room.
+spec fn Question.bears_out(self, made: Try) -> Bool {
+  opaque
+
+  @design_with(made.width, made.capacity) returns _
+    and outcome_of(@design_with(made.width, made.capacity), @room) returns _
+    and outcome_of(@design_with(made.width, made.capacity), @room) == made.outcome
+}
+
+// The try of a smaller wire only counts if it's flawed.
+spec fn Question.is_tried_by(self, width: Int, capacity: Int, made: Try) -> Bool {
+  @bears_out(made)
+    and made.width == width
+    and (made.capacity == capacity or (made.capacity < capacity and made.outcome is :flawed(_)))
+}
+
+// There's a try for each width from the narrowest, until one is safe or none is left.
+spec fn Question.is_covered_by(self, capacity: Int, tries: [Try]) -> Bool {
+  (every i, made in tries {
+    @is_tried_by(@unit.narrowest + i, capacity, made)
+      and made.width <= @widest
+      and (made.outcome is not :safe or i == tries.size - 1)
+  }) and (tries.last()?.outcome is :safe or @unit.narrowest + tries.size > @widest)
+}
+
+// The answer's widths are safe on the largest wire, or flawed on it or a smaller one, as it says.
+pub spec fn Question.has_answer(self, answer: Answer) -> Bool {
+  match answer {
+    :fewest(width) => @is_safe_with(width) and @is_flawed_below(width)
+    :none_is_safe => @is_flawed_below(@widest + 1)
+    :unfinished(limit, at_least, at_most) => @is_flawed_below(at_least)
+      and @bears_out(Try {
+        width: at_least,
+        capacity: @design.wire.capacity,
+        outcome: :unfinished(limit),
+      })
+      and (if at_most is some(width) { at_least < width and @is_safe_with(width) })
+  }
+}
+
+spec fn Question.is_safe_with(self, width: Int) -> Bool {
+  width <= @widest and @bears_out(Try { width, capacity: @design.wire.capacity, outcome: :safe })
+}
+
+spec fn Question.is_flawed_below(self, end: Int) -> Bool {
+  every width in @unit.narrowest..end { @is_flawed_with(width) }
+}
+
+spec fn Question.is_flawed_with(self, width: Int) -> Bool {
+  any made: Try {
+    @is_tried_by(width, @design.wire.capacity, made) and made.outcome is :flawed(_)
+  }
+}
+
 // Tells of each wire as soon as it's done, and returns the tries of the last.
 pub fn survey<E>(question: Question, tell: fn(Capacity, [Try]) fails E) -> List<Try> {
+  claim if succeeds {
+    question.is_covered_by(question.design.wire.capacity, result)
+  }
+
   var flawed = Map<Int, Try>(), tries = List<Try>()
   for capacity in 1..question.design.wire.capacity + 1 {
+    invariant capacity == 1 or question.is_covered_by(capacity - 1, tries)
+    invariant question.has_flaws(capacity - 1, flawed)
+
     tries = try_widths(question, capacity, flawed)
     tell(capacity, tries)
-    for each_try in tries {
-      if each_try.outcome is :flawed(_) { flawed[each_try.width] = each_try }
+    for made in tries {
+      invariant question.has_flaws(capacity, flawed)
+
+      if made.outcome is :flawed(_) { flawed[made.width] = made }
     }
   }
 
   tries
 }
 
+spec fn Question.has_flaws(self, capacity: Int, flawed: Map<Int, Try>) -> Bool {
+  every width, made in flawed {
+    @is_tried_by(width, capacity, made) and made.outcome is :flawed(_)
+  }
+}
+
 // A width that's in `flawed` isn't searched again. Its try on a smaller wire stands for this one.
 fn try_widths(question: Question, capacity: Capacity, flawed: Map<Int, Try>) -> List<Try> {
+  proved require question.has_flaws(capacity - 1, flawed)
+  claim question.is_covered_by(capacity, result)
+
   var tries = List<Try>()
   for width in question.unit.narrowest..question.widest + 1 {
+    invariant width == question.unit.narrowest + tries.size
+    invariant every i, made in tries {
+      question.is_tried_by(question.unit.narrowest + i, capacity, made)
+        and made.outcome is not :safe
+        and made.width <= question.widest
+    }
+
     latest = flawed.get(width) else Try {
       width,
       capacity,
@@ -64,6 +143,16 @@ fn try_widths(question: Question, capacity: Capacity, flawed: Map<Int, Try>) -> 
 }
 
 fn outcome_of(design: Design, room: Room) -> Outcome {
+  // It's the verdict of a search of this design, in this room.
+  claim any search.search(searched, given, _) returned findings {
+    (searched, given) == (design, room) and match findings.verdict() {
+      :safe => result is :safe
+      :flawed => result == :flawed(findings.seen)
+      :unfinished =>
+        result is :unfinished(limit) and findings.ending is :unfinished(met) and met == limit
+    }
+  }
+
   findings = search.search(design, room, :verdict)
   match (findings.verdict(), findings.ending) {
     (:safe, _) => :safe
@@ -75,10 +164,15 @@ fn outcome_of(design: Design, room: Room) -> Outcome {
 
 // The tries are one wire's, so only the last can be safe.
 pub fn answer(tries: [Try]) -> Answer {
-  safe_width = tries.first_where(each_try => each_try.outcome is :safe)?.width
-  for each_try in tries {
-    if each_try.outcome is :unfinished(limit) {
-      return :unfinished(limit, at_least: each_try.width, at_most: safe_width)
+  claim (result is :unfinished(_, _, _)) == any made in tries { made.outcome is :unfinished(_) }
+  claim every question: Question {
+    if question.is_covered_by(question.design.wire.capacity, tries) { question.has_answer(result) }
+  }
+
+  safe_width = tries.first_where(made => made.outcome is :safe)?.width
+  for made in tries {
+    if made.outcome is :unfinished(limit) {
+      return :unfinished(limit, at_least: made.width, at_most: safe_width)
     }
   }
 
@@ -90,8 +184,22 @@ pub data Evidence { width: Int, capacity: Capacity, seen: Sightings, story: Stor
 
 // It's for the widest of the tries that's flawed, if any is.
 pub fn evidence(question: Question, tries: [Try]) -> Evidence? {
-  for _, each_try in reverse tries {
-    Try { width, capacity, outcome } = each_try
+  claim (result is none) == every made in tries { made.outcome is not :flawed(_) }
+  claim if result is some(shown) {
+    any i, made in tries {
+      made == Try { width: shown.width, capacity: shown.capacity, outcome: :flawed(shown.seen) }
+        and every later in i + 1..tries.size { tries[later].outcome is not :flawed(_) }
+    }
+  }
+
+  // The story was played with the width and the capacity that go with it, and ends in a flaw.
+  claim if result is some(shown) and shown.story is some(told) {
+    told.ending.design == question.design_with(shown.width, shown.capacity)
+      and told.flaw() is not none
+  }
+
+  for _, made in reverse tries {
+    Try { width, capacity, outcome } = made
     :flawed(seen) = outcome else continue
     findings = search.search(question.design_with(width, capacity), question.room, :shortest_flaw)
     story = if findings.ending is :wrong_delivery(told) { told } else { findings.dead_end }

@@ -30,28 +30,39 @@ fn main() -> u8 {
   // It searches the design that was asked for, within the limit that was given.
   claim before search.search(design, room, goal) {
     any cli.read<Options>(_, _, _, _, _) returned options {
-      design == options.design() and room.states == options.max_states and goal is :both_flaws
+      room.states == options.max_states
+        and (options.fewest or (design == options.design() and goal is :both_flaws))
     }
   }
 
-  // Good options get a search, unless they ask for a replay.
+  claim before find_fewest(question) {
+    any cli.read<Options>(_, _, _, _, _) returned options {
+      options.fewest and question == options.question(question.room)
+    }
+  }
+
+  // Good options get a search, unless they ask for a replay or the fewest numbers.
   claim cli.read<Options>(_, _, _, _, _) called
   claim after cli.read<Options>(_, _, _, _, _) returned options {
-    options.replay is not none or search.search returned _
+    options.replay is not none
+      or if options.fewest { find_fewest returned _ } else { search.search returned _ }
   }
 
   // The exit code is the verdict's, or else says that the output was lost.
-  claim every search.search(_, _, _) returned findings {
-    result
-      == if io.write_stdout failed _ {
-        4
-      } else {
-        match findings.verdict() {
-          :safe => 0
-          :flawed => 1
-          :unfinished => 3
+  claim every find_fewest(_) returned code { result == code }
+  claim if find_fewest never called {
+    every search.search(_, _, _) returned findings {
+      result
+        == if io.write_stdout failed _ {
+          4
+        } else {
+          match findings.verdict() {
+            :safe => 0
+            :flawed => 1
+            :unfinished => 3
+          }
         }
-      }
+    }
   }
 
   options = cli.read<Options>("seqcheck", prints_help: false) catch e {
@@ -78,6 +89,22 @@ table exit_for(verdict: Verdict) -> Exit {
 }
 
 fn find_fewest(question: Question) -> u8 {
+  // The answer that it words is what the tries of this question found.
+  claim before report.of_answer(asked, answer) { asked == question and question.has_answer(answer) }
+
+  // The exit code is that answer's, or else says that the output was lost.
+  claim if io.write_stdout failed _ {
+    result == 4
+  } else {
+    any report.of_answer(_, answer) returned _ {
+      result == match answer {
+        :fewest(_) => 0
+        :none_is_safe => 1
+        :unfinished(_, _, _) => 3
+      }
+    }
+  }
+
   tries = {
     io.write_stdout("{report.summary(question.design)}\n")
     fewest.survey(question, (capacity, made) => {
@@ -122,7 +149,11 @@ fn finish(exit: Exit, text: Str) -> u8 {
   exit.code
 }
 
-fn complain_of_output(error: io.Error) -> u8 { complain(:output_lost, "output was lost: {error}") }
+fn complain_of_output(error: io.Error) -> u8 {
+  claim result == 4
+
+  complain(:output_lost, "output was lost: {error}")
+}
 
 fn complain(exit: Exit, message: Str) -> u8 {
   io.report(exit.code, "seqcheck: {system.unquoted_line(message)}")
