@@ -1,6 +1,6 @@
 // Two ends joined by a wire in each direction. This is the definition of what can happen, and it's
 // kept plain, with true block positions and sequence numbers.
-part proofs/link
+part proofs/link, proofs/capacity
 
 import ./design { Design, End, Step, may_restart }
 import ./ends { Block, Number, Packet, Reaction, Receiver, Sender }

@@ -53,6 +53,40 @@ pub fn replay(design: Design, steps: [Step]) -> Story {
 
 pub fn Story.flaw(self) -> Flaw? { @ending.flaw() }
 
+// A story plays on a wire that holds more: however much of it has been played there, the next step
+// is allowed, and at its end there's still a flaw.
+pub proof fn replays_on_larger_wire(told: Story, roomy: Story) {
+  require roomy.steps.is_prefix_of(told.steps), roomy.links[0].is_roomier_than(told.links[0])
+  claim if told.steps.get(roomy.steps.size) is some(next) {
+    roomy.ending.allows(next)
+  } else if told.flaw() is not none {
+    roomy.flaw() is not none
+  }
+
+  count = roomy.steps.size
+  keeps_pace(told, roomy, count)
+  if count < told.steps.size {
+    link.larger_wire_allows_the_step(told.hop(count), roomy.ending)
+  } else {
+    link.flaw_stays_on_larger_wire(told.ending, roomy.ending)
+  }
+}
+
+proof fn keeps_pace(told: Story, roomy: Story, count: Int) {
+  require roomy.steps.is_prefix_of(told.steps), roomy.links[0].is_roomier_than(told.links[0])
+  require 0 <= count <= roomy.steps.size
+  claim roomy.links[count].is_roomier_than(told.links[count])
+
+  if count > 0 {
+    keeps_pace(told, roomy, count - 1)
+    link.step_ends_alike_on_larger_wire(told.hop(count - 1), roomy.hop(count - 1))
+  }
+}
+
+spec fn Story.hop(self, at: Int) -> link.Hop {
+  link.Hop { from: @links[at], step: @steps[at], to: @links[at + 1], event: @events[at] }
+}
+
 // Writes steps as words, such as `send resend lose-data:2 data`. A suffix gives the place, counted
 // from 1, and is left out for the oldest.
 pub fn notation(steps: [Step]) -> Text { steps.map(step => word_for(step)).join(" ") }
