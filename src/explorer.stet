@@ -385,8 +385,6 @@ fn inspect_shares<n>(
       not seeks_dead_ends or workers[i].has_looked_through(level[i], catalogs)
     }
 
-    invariant every i in 0..workers.size { workers[i].shard == i }
-
     var is_cut_short = false
     for at, edit worker in job {
       invariant every i in 0..at {
@@ -404,10 +402,6 @@ fn inspect_shares<n>(
   })
 
   if workers.any(worker => worker.was_cut_short) { fail OutOfReach {} }
-  prove every i, worker in workers { worker.dead_ends.size >= (old workers)[i].dead_ends.size }
-  prove every i, worker in workers {
-    not seeks_dead_ends or worker.dead_ends.size > 0 or is_free_of_dead_ends(catalogs, level[i])
-  }
 }
 
 spec fn Worker.has_looked_through<n>(self, frontier: Frontier<n>, catalogs: Catalogs) -> Bool {

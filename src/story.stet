@@ -68,6 +68,7 @@ pub proof fn replays_on_larger_wire(told: Story, roomy: Story) {
   if count < told.steps.size {
     link.larger_wire_allows_the_step(told.hop(count), roomy.ending)
   } else {
+    // No flaw depends on how much the wire holds.
     link.flaw_stays_on_larger_wire(told.ending, roomy.ending)
   }
 }

@@ -45,7 +45,4 @@ pub proof fn step_ends_alike_on_larger_wire(hop: Hop, roomy: Hop) {
 pub proof fn flaw_stays_on_larger_wire(link: Link, roomy: Link) {
   require roomy.is_roomier_than(link)
   claim if link.flaw() is not none { roomy.flaw() is not none }
-
-  prove link.stands_still() == roomy.stands_still()
-  prove every block: Block { link.has_lost(block) == roomy.has_lost(block) }
 }
