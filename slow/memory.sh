@@ -32,6 +32,14 @@ check 128 --numbers 197 --receive-window 3 --capacity 8 --loss --duplication --r
 # A great many states are on some shortest story.
 check 128 --numbers 36 --send-window 2 --receive-window 2 --capacity 3 --duplication --reordering any
 
+# What one try leaves behind mustn't add up over hundreds of them.
+check 32 --fewest --numbers 60 --send-window 4 --capacity 8 --duplication --reordering 4
+for megabytes in 32 64 128; do
+  check $megabytes --fewest --bits 8 --send-window 32 --receive-window 32 --acks selective \
+    --capacity 8 --loss --duplication --reordering 15
+  check $megabytes --fewest --numbers 18 --send-window 8 --receive-window 8 --reordering 2 --loss
+done
+
 # Between them, these end in every way, and fill memory with stems, cargoes, levels or stories.
 for protocol in \
   '--numbers 12 --send-window 3 --receive-window 3' \
