@@ -58,6 +58,7 @@ The third finds a dead end, where a block is lost. The last plays the story abov
 | `--recovery zero` | | It numbers from 0 again, and the other end doesn't know |
 | `--recovery handshake` | | Both ends start over from number 0, at the first undelivered block. The handshake overtakes whatever is on the wire, so it waits for that to clear unless the wire may reorder |
 | `--max-states N` | 50,000,000 | How many states may be stored. A search also stops before it fills memory |
+| `--fewest` | off | Find the narrowest safe width. The given width and capacity are the most to try. It can't go with `--replay` |
 | `--replay STEPS` | | Play and draw these steps, and don't search |
 
 The steps are `send`, `resend`, `data` and `ack` (a packet arrives), `dup-data` and `dup-ack` (it arrives, and a copy stays), `lose-data`, `lose-ack`, `restart-sender` and `restart-receiver`. Each takes the oldest packet on its wire or block in the window, unless it has a suffix such as `:2`.
@@ -79,6 +80,42 @@ The search goes on past a dead end, and draws it first if it's shorter than the 
 Drawing a story takes more memory than seeing its flaw. If there isn't enough, the search is UNFINISHED and says, for example, `A dead end was seen after 44 steps, but there's no room to draw it.` Raise STET_MEMORY, or give it a larger machine, to see the story.
 
 **SAFE is about the wire that you described.** One that holds more packets, or reorders further, may break the same design.
+
+## The fewest numbers
+
+Adding up windows can mislead, and the answer often depends on how much the wire holds. `--fewest` does the guessing for you:
+
+```
+$ seqcheck --fewest --numbers 16 --send-window 8 --capacity 4
+Protocol: numbers 0 to 15, send window 8, receive window 1, cumulative acks
+Wire:     holds 4 each way, with no faults
+Restarts: none
+
+Wire holds 1: safe with 2 numbers
+Wire holds 2: flawed with 2 to 3 numbers, safe with 4 numbers
+Wire holds 3: flawed with 2 to 5 numbers, safe with 6 numbers
+Wire holds 4: flawed with 2 to 7 numbers, safe with 8 numbers
+
+Without --fewest, and with --numbers 7 --capacity 4:
+WRONG DELIVERY in 20 steps
+…
+
+FEWEST: it takes 8 numbers, on a wire that holds 4.
+```
+
+For each capacity from 1 up, it tries the widths from the narrowest until one is safe, and prints that wire's line at once. `--numbers 16` tries 2, 3 and so on, and `--bits 4` tries 1 to 4 bits. Each try is a search with your other options, all of `--max-states` and all of the memory. It stops at its first flaw of either kind. An unfinished try doesn't stop the others, and a width that was flawed on a smaller wire isn't searched again.
+
+The story is for the widest flawed width in the last line, on the smallest wire where that was flawed. It's the shortest flaw, even if that's a lost block which a search would leave out, and a wrong delivery wins a tie. If there's no room to draw it, a line says after how many steps it was seen, and the answer stands.
+
+The answer comes from the last wire's line, so flaws in narrower widths don't make the exit code 1.
+
+| Exit code | Answer |
+|-|-|
+| 0 | `FEWEST: it takes 8 numbers, on a wire that holds 4.` |
+| 1 | `NONE: nothing up to 5 bits is safe, on a wire that holds 3.` |
+| 3 | Some width is UNFINISHED. A line says why for the narrowest, and the next says what's known, as in `It takes 5 to 8 numbers` or `It takes at least 8 numbers` |
+
+Codes 2 and 4 mean what they always do.
 
 ## Size and speed
 
@@ -109,12 +146,19 @@ The parts of the fast search are proved one by one. **That they add up to a sear
 - Each step changes the wires, their counts of overtakes and the two ends in just the way that's described for it. Only a send or a resend adds a data packet, which is the sender's own, and only an arrival adds an ack, which is the receiver's answer.
 - A story's events and ending are what its steps make of a new link. Its flaw is the first wrong delivery, or else a standstill exactly if it ends in one, or else the earliest block that's lost, if any is.
 - A lost block stays lost through any step but a restart, so it can't be delivered in its place without one.
+- A story that ends in a flaw also plays on any wire that holds more, and ends in a flaw there.
 
 **Proved of the verdict**
-- Good options get a search, unless they ask for a replay. Its exit code is its verdict's, unless the output was lost. The verdict is safe exactly when the explorer, given your design and limits, says that it's exhausted, and no try of its has seen a flaw.
+- Good options get a search, unless they ask for a replay or `--fewest`. Its exit code is its verdict's, unless the output was lost. The verdict is safe exactly when the explorer, given your design and limits, says that it's exhausted, and no try of its has seen a flaw.
 - The explorer says that it's exhausted only if every shard has come to the end of its level, the next level is empty, and no move is still in the post, even a delayed one. It met no limit after any batch, and none of its inspections failed or noted a wrong delivery. It inspects each level before it expands it.
-- A shard that looks for dead ends notes one if the test for one holds of any of its bundles. An explorer that keeps its levels traces it, or else is unfinished.
+- Until a dead end has been noted, every inspection that isn't cut short puts every bundle of every shard to the test for one. So if a run saw none, that test holds of no bundle in any level that it inspected in full. An explorer that keeps its levels traces one that's noted, or else is unfinished.
 - Once an inspection has noted a flaw, the verdict is that the design is flawed, so the exit code isn't 0 or 3. That holds in any memory, if the inspection is cut short, and if the search starts again to keep its levels or in more words.
+
+**Proved of `--fewest`**
+- If it names the fewest, the search of that width on your wire had the verdict safe, and each narrower width's had the verdict flawed, on that wire or a smaller one. If it says that none is safe, that's so of every width up to yours. An unfinished try counts as neither.
+- The answer is unfinished just if a try in the last line is. Its range begins at the narrowest of those, with only flawed widths below, and any end that it has is a safe width.
+- Each try has all of `--max-states`, and the same memory as the others. The exit code is the answer's, unless the output was lost.
+- The story is for the widest flawed try in the last line. It was played with that try's width and capacity, and ends in a flaw.
 
 **Proved of the fast search's parts**
 
@@ -135,10 +179,11 @@ The parts of the fast search are proved one by one. **That they add up to a sear
 
 **Only tested**
 - All that's in the table's last column. The fast moves are compared with the plain ones on random walks. Whole searches are compared with a plain search that leaves out no step, by verdict, count of states, depth, and each story's length and faults. test/compare.stet does that for 123 designs of up to 200,000 states, most of them drawn with windows up to 32 and wires that hold up to 8. Smaller ones are also compared with a search that folds nothing.
-- That a bundle's test for a standstill finds its state with empty wires, and that every shard looks for dead ends until one is noted. In every design that has been tried, a lost block or a wrong delivery comes before any standstill, so no test has a whole search draw one.
+- That a bundle's test for a standstill finds its state with empty wires. In every design that has been tried, a lost block or a wrong delivery comes before any standstill, so no test has a whole search draw one.
 - How long a story an unfinished search rules out, and how far its last line says it got. The length of a flaw that can't be drawn is tested too, and isn't replayed. test/undrawn.sh tries that in ten limits.
+- That `--fewest` draws the shortest flaw, on the smallest wire where it was seen, that it searches no flawed width again, and that the lines for smaller wires are right. Its tries and stories are compared with the plain search's. test/fewest.sh runs it on the largest inputs.
 - That a search which fits in its limits does finish.
 - That the protocol as it's described is the usual one, by the textbook bounds on window sizes, and that a safe design can always deliver another block.
 - The options, the drawing and the words of the report.
 
-After a change to the search, also run `stet run slow/compare.stet`, which goes up to 1.5 million states and takes several minutes. The search's count of its memory is an estimate, which the gate doesn't check. So run `PROGRAM=tmp/seqcheck slow/memory.sh` too, which measures the peaks of some 570 searches in limits of 32 to 128 MB.
+After a change to the search, also run `stet run slow/compare.stet`, which goes up to 1.5 million states and takes several minutes. The search's count of its memory is an estimate, which the gate doesn't check. So run `PROGRAM=tmp/seqcheck slow/memory.sh` too, which measures the peaks of some 580 searches and runs of `--fewest` in limits of 32 to 128 MB.
