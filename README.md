@@ -181,7 +181,7 @@ The parts of the fast search are proved one by one. **That they add up to a sear
 - All that's in the table's last column. The fast moves are compared with the plain ones on random walks. Whole searches are compared with a plain search that leaves out no step, by verdict, count of states, depth, and each story's length and faults. test/compare.stet does that for 123 designs of up to 200,000 states, most of them drawn with windows up to 32 and wires that hold up to 8. Smaller ones are also compared with a search that folds nothing.
 - That a bundle's test for a standstill finds its state with empty wires. In every design that has been tried, a lost block or a wrong delivery comes before any standstill, so no test has a whole search draw one.
 - How long a story an unfinished search rules out, and how far its last line says it got. The length of a flaw that can't be drawn is tested too, and isn't replayed. test/undrawn.sh tries that in ten limits.
-- That `--fewest` draws the shortest flaw, on the smallest wire where it was seen, that it searches no flawed width again, and that the lines for smaller wires are right. Its tries and stories are compared with the plain search's. test/fewest.sh runs it on the largest inputs.
+- That `--fewest` makes the right design of each width and capacity, that it draws the shortest flaw, on the smallest wire where it was seen, that it searches no flawed width again, and that the lines for smaller wires are right. Its tries and stories are compared with the plain search's. test/fewest.sh runs it on the largest inputs.
 - That a search which fits in its limits does finish.
 - That the protocol as it's described is the usual one, by the textbook bounds on window sizes, and that a safe design can always deliver another block.
 - The options, the drawing and the words of the report.
