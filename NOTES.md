@@ -1,5 +1,8 @@
 # Notes
 
+## Open question
+- What should `--fewest` answer when a width only passes `--max-steps`? The ticket ends a wire's tries there, but gives no words or exit code. A longer story may break that width, so rules 5 and 7 forbid calling it safe or the fewest. For now it says that the width has no flaw in up to N steps, and that it takes at least that many numbers. It exits with 0, as a search that passes does. Should that be 3?
+
 ## Rules that must always hold
 1. Every story that I'm shown really happens: played a step at a time from the start, it ends in the wrong delivery, standstill or lost block that it's said to.
 2. No story within my bounds reaches that kind of flaw in fewer steps. Standstills and lost blocks are one kind, the dead end, so no shorter story ends in either.
@@ -9,6 +12,8 @@
 6. A search that has seen a flaw tells me so, and never exits with 0 or 3, however little memory it has. With `--fewest`, a try that has seen one is never called safe or unfinished, and the exit code is the answer's.
 7. If I'm told the fewest, that width is safe on my wire, and every narrower one has a flaw there. An unfinished try never counts as safe or as flawed.
 8. The story that `--fewest` draws replays with the options printed above it, and no shorter one has a flaw of either kind with those.
+9. If I'm told that no story of up to N steps has a flaw, or a wrong delivery, then none has.
+10. Without `--max-steps`, every answer is as it was before that option, and as fast.
 
 ## Other rules
 - A standstill is told as one even if a block is lost too, and is then drawn even if the wrong delivery's story begins with it. At a standstill, neither a resend nor the ack that it draws changes either end.
@@ -30,4 +35,8 @@
 - Neighboring unfinished widths are joined, even if they met different limits. A width that was unfinished is tried again on the next wire.
 - If `--fewest` has no room to draw its story, the "Without --fewest" line still stands above the "was seen after" line.
 - `--fewest` stops trying as soon as its output is lost.
+- A search takes no step past `--max-steps`. So a wrong delivery one step further isn't told of, and a state that's further away can't use up the room or call for more words.
+- A design whose furthest state is exactly `--max-steps` away passes, and isn't called safe.
+- A dead end of exactly `--max-steps` steps that there's no room to draw is told of like any other such flaw, with no line about wrong deliveries.
+- A width that passed is tried again on the next wire. It's never the upper end of an unfinished answer's range.
 - The same options and memory limit give the same output, on any number of cores.
