@@ -22,8 +22,8 @@ import ./tuning { Tuning }
 // A level with fewer rows than this is quicker on one thread. Four tiles count as a row more.
 const min_parallel_rows = 400
 
-// `spots` is for each catalog.
-pub data Room { states: Int, bytes: Int, spots: Int = catalog.most_spots }
+// `steps` is the length of the longest stories to try, and `spots` is for each catalog.
+pub data Room { states: Int, bytes: Int, steps: Int? = none, spots: Int = catalog.most_spots }
 
 // What cut a search short. `reach` is how far the sender can be from the receiver.
 pub type Limit = states | memory | reach
@@ -34,7 +34,12 @@ pub type Goal =
   | shortest_flaw  // It traces the first flaw that it sees, and stops there.
   | verdict        // It stops there too, but keeps no levels and traces nothing.
 
-pub type Stop = exhausted | at_dead_end | wrong_delivery(List<Step>) | unfinished(Limit)
+pub type Stop =
+  | exhausted
+  | at_max_steps
+  | at_dead_end
+  | wrong_delivery(List<Step>)
+  | unfinished(Limit)
 
 // The length of the shortest story of each flaw that was seen, whether or not it could be traced.
 pub data Sightings { dead_end: Int? = none, wrong_delivery: Int? = none }
@@ -261,7 +266,12 @@ fn Explorer.run<n>(edit self) -> Exploration {
       has_missed_no_dead_end(then.workers, then.level, then.catalogs)
     }
 
-    @inspect() catch OutOfReach(_) { found.stop = :unfinished(:reach) }
+    // A search whose states ran out before this depth is finished, and doesn't just stop here.
+    is_at_max_steps =
+      @room.steps is some(most) and depth >= most and @stored_count() > found.state_count
+    @inspect(looks_ahead: not is_at_max_steps) catch OutOfReach(_) {
+      found.stop = :unfinished(:reach)
+    }
 
     // An inspection that was cut short only counts if it saw something new.
     seen = @add_sightings(found.seen, depth)
@@ -293,6 +303,8 @@ fn Explorer.run<n>(edit self) -> Exploration {
       }
 
       :wrong_delivery(steps)
+    } else if is_at_max_steps {
+      :at_max_steps
     } else if @expand() is some(limit) {
       :unfinished(limit)
     } else if not @has_more_levels() {
@@ -346,7 +358,8 @@ fn Explorer.kept_levels<n>(self) -> tracer.Levels<n>? {
   if @tuning.keeps_levels { tracer.Levels { earlier: @earlier, last: @level } } else { none }
 }
 
-fn Explorer.inspect<n>(edit self) {
+// Unless it looks ahead, it makes no move from this level, and so can only find a dead end.
+fn Explorer.inspect<n>(edit self, looks_ahead: Bool) {
   // Until a dead end has been noted, it looks for one in every bundle of every shard.
   claim if succeeds { has_missed_no_dead_end(@workers, @level, @catalogs) }
 
@@ -359,7 +372,7 @@ fn Explorer.inspect<n>(edit self) {
 
   @catalogs.data.describe_learned()
   @catalogs.acks.describe_learned()
-  inspect_shares(edit @workers, @level, @catalogs, @shards_per_job())
+  inspect_shares(edit @workers, @level, @catalogs, @shards_per_job(), looks_ahead)
 
   takes_shortcut = @workers.all(worker => worker.allows_shortcut)
   for edit frontier in @level { frontier.takes_shortcut = takes_shortcut }
@@ -371,6 +384,7 @@ fn inspect_shares<n>(
   level: [Frontier<n>],
   catalogs: Catalogs,
   job_size: Size,
+  looks_ahead: Bool,
 ) {
   proved require level.size == workers.size and every i, worker in workers { worker.shard == i }
   claim every i, worker in workers { worker.shard == i }
@@ -392,7 +406,12 @@ fn inspect_shares<n>(
       }
 
       if not is_cut_short {
-        worker.inspect(level[worker.shard], catalogs, seeks_dead_ends) catch OutOfReach(_) {
+        worker.inspect(
+          level[worker.shard],
+          catalogs,
+          seeks_dead_ends,
+          looks_ahead,
+        ) catch OutOfReach(_) {
           is_cut_short = true
         }
       }
@@ -566,6 +585,7 @@ simd fn Worker.inspect<n>(
   frontier: Frontier<n>,
   catalogs: Catalogs,
   seeks_dead_ends: Bool,
+  looks_ahead: Bool,
 ) {
   claim @shard == old @shard
   claim if succeeds and @allows_shortcut {
@@ -586,7 +606,7 @@ simd fn Worker.inspect<n>(
     if bundle.rows.is_empty() { continue }
     if not shortcut.is_sound_at(catalogs.layout, bundle.stem) { @allows_shortcut = false }
     if seeks_dead_ends and has_dead_end(catalogs, bundle) { @dead_ends.push(id) }
-    if not may_go_wrong(catalogs, bundle.stem) { continue }
+    if not looks_ahead or not may_go_wrong(catalogs, bundle.stem) { continue }
     var mover = Mover.new()
     mover.each_move(catalogs, bundle, (move, _) => {
       if move.action is :wrong_delivery { @wrong_deliveries.push(id) }

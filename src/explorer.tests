@@ -8,12 +8,18 @@ import ./wire
 fn room_for(states: Int) -> Room { Room { states, bytes: 1 << 40 } }
 
 // Also checks that each story replays to its flaw.
-fn fast_answer(design: Design, max_states: Int, tuning: Tuning = Tuning {}) -> Answer {
+fn fast_answer(
+  design: Design,
+  max_states: Int,
+  tuning: Tuning = Tuning {},
+  max_steps: Int? = none,
+) -> Answer {
   layout = Layout.widest(design, 2) else panic("it doesn't fit")
-  found = explore<2>(layout, room_for(max_states), tuning)
+  found = explore<2>(layout, Room { ..room_for(max_states), steps: max_steps }, tuning)
   if found.dead_end is some(steps) { expect story.replay(design, steps).flaw() is :dead_end(_) }
   ending: plain.Ending = match found.stop {
     :exhausted => :exhausted
+    :at_max_steps => :at_max_steps
     :at_dead_end => panic("it looks for both flaws")
     :unfinished(:states) => :out_of_room
     :unfinished(_) => panic("the layout is wide enough, and so is the memory")
@@ -151,7 +157,7 @@ test "with no room to trace a flaw, a search is unfinished, and says that it saw
   answer = plain.folded_search(design, 10_000)
   var explorer = explorer_for(design)
   for _ in 0..(answer.dead_end?.steps else answer.depth) {
-    explorer.inspect()
+    explorer.inspect(looks_ahead: true)
     expect explorer.expand() is none
     explorer.begin_next_level()
   }
@@ -254,4 +260,48 @@ test "starting again keeps a dead end that was traced, and the furthest depth if
 
   further = Exploration { ..traced, stop: :unfinished(:states), depth: 12, state_count: 120 }
   expect further.after(traced) == further
+}
+
+// The limit is near the depth of the dead end or of the search's end, where it's easy to be one
+// off.
+test "with a limit on steps, it still gets the plain search's answer" (seed: u64) {
+  var rng = random.new(seed)
+  design = plain.small_design(edit rng, 6, 3, 3)
+  whole = plain.folded_search(design, 600)
+  near = if rng.below(2) == 0 { whole.dead_end?.steps else whole.depth } else { whole.depth }
+  max_steps = max(near - 1 + rng.below(3), 1)
+  expect fast_answer(design, 600, cramped(edit rng), max_steps)
+    == plain.folded_search(design, 600, max_steps)
+}
+
+test "a move that's out of reach doesn't matter, if it's past the limit on steps" {
+  design = Design { numbers: 5, send_window: 3, acks: :selective, wire: wire.Rules { loss: true } }
+  (narrow, _) = Layout.with_block_bits(design, 2)
+  room = room_for(100_000)
+  cut_short = explore<1>(narrow, room, Tuning {})
+  expect cut_short.stop is :unfinished(:reach)
+
+  // The level with that move wasn't inspected in full, so it didn't count.
+  steps = cut_short.depth + 1
+  found = explore<1>(narrow, Room { ..room, steps }, Tuning {})
+  expect found.stop is :at_max_steps and found.depth == steps
+  expect found.state_count == plain.folded_search(design, 100_000, steps).state_count
+  expect explore<1>(narrow, Room { ..room, steps: steps + 1 }, Tuning {}) == cut_short
+}
+
+// Some of these end with a delayed move to a state that's known, and so with an empty level.
+test "a design is finished early just if its furthest state is nearer than the limit on steps" {
+  design = Design {
+    numbers: 8,
+    send_window: each(1..4),
+    receive_window: each(1, 2),
+    acks: each(:cumulative, :selective),
+    wire: wire.Rules { capacity: each(1, 2), loss: true },
+  }
+
+  whole = fast_answer(design, 100_000)
+  expect whole.ending is :exhausted
+  expect fast_answer(design, 100_000, max_steps: whole.depth + 1) == whole
+  expect fast_answer(design, 100_000, max_steps: whole.depth)
+    == Answer { ..whole, ending: :at_max_steps }
 }

@@ -147,6 +147,7 @@ fn outcome_of(design: Design, room: Room) -> Outcome {
   claim any search.search(searched, given, _) returned findings {
     (searched, given) == (design, room) and match findings.verdict() {
       :safe => result is :safe
+      :passed => false
       :flawed => result == :flawed(findings.seen)
       :unfinished =>
         result is :unfinished(limit) and findings.ending is :unfinished(met) and met == limit
@@ -156,6 +157,7 @@ fn outcome_of(design: Design, room: Room) -> Outcome {
   findings = search.search(design, room, :verdict)
   match (findings.verdict(), findings.ending) {
     (:safe, _) => :safe
+    (:passed, _) => panic("a try has no limit on its steps")
     (:flawed, _) => :flawed(findings.seen)
     (:unfinished, :unfinished(limit)) => :unfinished(limit)
     (:unfinished, _) => panic("an unfinished search names its limit")

@@ -57,7 +57,7 @@ fn main() -> u8 {
           4
         } else {
           match findings.verdict() {
-            :safe => 0
+            :safe | :passed => 0
             :flawed => 1
             :unfinished => 3
           }
@@ -84,6 +84,7 @@ fn main() -> u8 {
 
 table exit_for(verdict: Verdict) -> Exit {
   :safe       => :no_flaw
+  :passed     => :no_flaw
   :flawed     => :flaw
   :unfinished => :unfinished
 }

@@ -10,6 +10,8 @@ import ./story { Story }
 import ./wire
 import ./layout
 
+const untried = "Longer ones weren't tried."
+
 pub fn of_search(design: Design, findings: Findings) -> Text {
   var sections: List<Text> = [summary(design)]
   if findings.dead_end is some(told) and not is_prelude(told, findings.ending) {
@@ -23,6 +25,10 @@ pub fn of_search(design: Design, findings: Findings) -> Text {
     :exhausted => sections.push(match findings.verdict() {
       :safe => "SAFE: on this wire, no story of any length has a wrong delivery or a dead end.\n"
       else => "On this wire, no story of any length has a wrong delivery.\n"
+    })
+    :at_max_steps => sections.push(match findings.verdict() {
+      :passed => "NO FLAW in any story of {up_to(findings.depth)}. {untried}\n"
+      else => "No story of {up_to(findings.depth)} has a wrong delivery. {untried}\n"
     })
   }
 
@@ -141,13 +147,14 @@ fn unfinished(findings: Findings, limit: Limit) -> Text {
   } else if findings.seen.wrong_delivery is some(length) {
     undrawn("A wrong delivery", length)
   } else {
-    steps = findings.depth.with_noun("step", "steps")
     sought = if findings.dead_end is none { "a flaw" } else { "a wrong delivery" }
-    "No story of up to {steps} has {sought}, but a longer one may."
+    "No story of {up_to(findings.depth)} has {sought}, but a longer one may."
   }
 
   "{unfinished_line(limit)}\n{outlook}\n"
 }
+
+fn up_to(length: Int) -> Text { "up to {length.with_noun("step", "steps")}" }
 
 fn unfinished_line(limit: Limit) -> Text { "UNFINISHED: {limit_message(limit)}." }
 

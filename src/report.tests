@@ -124,3 +124,20 @@ test "a flaw that can't be drawn takes the story's place, below the options that
     "{line}, but there's no room to draw it.",
   ]
 }
+
+test "a search that stops at its limit on steps says so, and doesn't read as safe" {
+  findings = Findings { ending: :at_max_steps, dead_end: none, depth: 1, state_count: 2, words: 1 }
+  expect of_search(Design { numbers: 2 }, findings).lines()[4..] == [
+    "NO FLAW in any story of up to 1 step. Longer ones weren't tried.",
+    "",
+    "Explored 2 states of 1 word, 1 step deep, with rotations folded.",
+  ]
+
+  design = Design { numbers: 3, restarts: :sender, recovery: :zero }
+  dead_end = story.replay(design, story.parse("send data ack restart-sender send data ack"))
+  text = of_search(design, Findings { ..findings, dead_end, depth: 8 })
+  expect text.contains("\nDEAD END in 7 steps\n") and not text.contains("NO FLAW")
+  expect text.contains(
+    "'\n\nNo story of up to 8 steps has a wrong delivery. Longer ones weren't tried.\n\n"
+  )
+}

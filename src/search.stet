@@ -14,8 +14,10 @@ const word_counts = [1, 2, 3, 4, max_words]
 
 pub type StateCount = Int where 1 <= it <= most_states
 
-pub type Ending = exhausted | at_dead_end | wrong_delivery(Story) | unfinished(Limit)
-pub type Verdict = safe | flawed | unfinished
+pub type Ending = exhausted | at_max_steps | at_dead_end | wrong_delivery(Story) | unfinished(Limit)
+
+// A design has passed if no story of up to the room's steps has a flaw. A longer one may.
+pub type Verdict = safe | passed | flawed | unfinished
 
 // Every story of up to `depth` steps has been tried, and they lead to `state_count` states.
 pub data Findings {
@@ -33,6 +35,7 @@ pub fn Findings.verdict(self) -> Verdict {
     _ if @dead_end is not none or @seen.has_any() => :flawed
     :unfinished(_) => :unfinished
     :exhausted => :safe
+    :at_max_steps => :passed
   }
 }
 
@@ -48,6 +51,7 @@ spec fn Findings.is_true_to(self, explored: Exploration) -> Bool {
 spec fn Findings.ends_as(self, explored: Exploration) -> Bool {
   (explored.dead_end is none or @dead_end?.steps == explored.dead_end) and match explored.stop {
     :exhausted => @ending is :exhausted
+    :at_max_steps => @ending is :at_max_steps
     :at_dead_end => @ending is :at_dead_end
     :wrong_delivery(steps) => @ending is :wrong_delivery(told) and told.steps == steps
     :unfinished(limit) => @ending is :unfinished(told) and told == limit
@@ -134,6 +138,7 @@ fn conclude(design: Design, explored: Exploration, words: Int) -> Findings {
 
   ending: Ending = match explored.stop {
     :exhausted => :exhausted
+    :at_max_steps => :at_max_steps
     :at_dead_end => :at_dead_end
     :unfinished(limit) => :unfinished(limit)
     :wrong_delivery(steps) => {

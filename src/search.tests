@@ -1,6 +1,7 @@
 import random
 import ./link { Link }
 import /test/plain
+import ./report
 import ./wire
 
 const ample = Room { states: 1_000_000, bytes: 1 << 40 }
@@ -93,6 +94,7 @@ test "in any amount of memory, all that a search says is true" (seed: u64) {
   match found.ending {
     :exhausted => expect expected.ending is :exhausted
     :wrong_delivery(told) => expect expected.ending == :wrong_delivery(plain.cost_of(told.steps))
+    :at_max_steps => panic("it has no limit on steps")
     :at_dead_end => panic("it looks for both flaws")
     :unfinished(_) => {}
   }
@@ -123,7 +125,7 @@ test "a sender that's out of the widest layout's reach is unfinished too" {
 
 test "a design of any size gets the plain search's answer" (design: Design) {
   findings = search(design, Room { ..ample, states: 300 })
-  expected = plain.search(design, 300, link => plain.key_of(link, layout.can_fold(design)))
+  expected = plain.search(design, 300, none, link => plain.key_of(link, layout.can_fold(design)))
   expect (findings.depth, findings.state_count) == (expected.depth, expected.state_count)
   expect (findings.ending is :exhausted) == (expected.ending is :exhausted)
   expect (findings.ending is :wrong_delivery(_)) == (expected.ending is :wrong_delivery(_))
@@ -150,7 +152,7 @@ test "folding hides no dead end" {
 
 // Where a search that folds nothing finds a flaw, the real one has to find one as short.
 fn compare_with_unfolded(design: Design) {
-  unfolded = plain.search(design, 3000, link => whole_key(link))
+  unfolded = plain.search(design, 3000, none, link => whole_key(link))
   findings = search(design, ample)
   if unfolded.ending is :wrong_delivery(cost) {
     expect findings.ending is :wrong_delivery(told) and plain.cost_of(told.steps) == cost
@@ -284,4 +286,46 @@ test "in any memory, a search for a verdict gets the whole one's, if that has an
   verdict = search(design, room, :verdict).verdict()
   expect whole is :unfinished or verdict == whole
   expect verdict is :unfinished or verdict == verdict_of(design)
+}
+
+test "in any memory, a limit on steps changes nothing unless the search gets that deep" (
+  seed: u64,
+) {
+  var rng = random.new(seed)
+  design = plain.small_design(edit rng, 7, 2, 2)
+  room = Room { states: 2000, bytes: rng.below(1000 << rng.below(12)) }
+  whole = search(design, room)
+  steps = max(whole.depth - 2 + rng.below(4), 1)
+  found = search(design, Room { ..room, steps })
+  if found.depth < steps {
+    expect report.of_search(design, found) == report.of_search(design, whole)
+    expect found.verdict() == whole.verdict()
+    return
+  }
+
+  expected = plain.folded_search(design, 2000, steps)
+  expect expected.ending is :at_max_steps
+  expect (found.depth, found.state_count) == (steps, expected.state_count)
+  expect found.seen == Sightings { dead_end: expected.dead_end?.steps }
+  expect found.verdict() == if expected.dead_end is none { :passed } else { :flawed }
+
+  // Only a lack of memory to draw a dead end leaves it unfinished.
+  if found.ending is not :at_max_steps {
+    expect found.ending is :unfinished(:memory) and expected.dead_end is not none
+  }
+}
+
+// This plays every story, so it owes nothing to levels, keys or folding.
+fn has_flaw_within(link: Link, steps: Int) -> Bool {
+  link.flaw() is not none
+    or (steps > 0 and plain.moves_from(link).any(((_, next)) => has_flaw_within(next, steps - 1)))
+}
+
+test "a design passes just if none of its stories of up to that many steps has a flaw" (seed: u64) {
+  var rng = random.new(seed)
+  design = plain.small_design(edit rng, 3, 3, 2)
+  steps = 1 + rng.below(6)
+  verdict = search(design, Room { ..ample, steps }, Goal.all[rng.below(3)]).verdict()
+  expect verdict is not :unfinished
+  expect (verdict is :flawed) == has_flaw_within(Link.new(design), steps)
 }

@@ -53,7 +53,7 @@ pub fn small_design(
 // How long a story is, and how many losses, duplicates, overtakes and restarts it has.
 pub data Cost { steps: Int, faults: Int }
 
-pub type Ending = exhausted | wrong_delivery(Cost) | out_of_room
+pub type Ending = exhausted | at_max_steps | wrong_delivery(Cost) | out_of_room
 
 pub data Answer { ending: Ending, dead_end: Cost?, depth: Int, state_count: Int }
 
@@ -89,7 +89,12 @@ pub fn key_of(link: Link, is_folded: Bool) -> List<Int> {
 }
 
 // The obvious breadth-first search, which tells links apart by `key`.
-pub fn search(design: Design, max_states: Int, key: fn(Link) -> List<Int>) -> Answer {
+pub fn search(
+  design: Design,
+  max_states: Int,
+  max_steps: Int?,
+  key: fn(Link) -> List<Int>,
+) -> Answer {
   var level: List<(Link, Int)> = [(Link.new(design), 0)]
   var seen = Set.of([key(Link.new(design))])
   var answer = Answer { ending: :exhausted, dead_end: none, depth: -1, state_count: 0 }
@@ -115,6 +120,7 @@ pub fn search(design: Design, max_states: Int, key: fn(Link) -> List<Int>) -> An
       answer.dead_end = Cost { steps: answer.depth, faults }
     }
 
+    if answer.depth == max_steps { return Answer { ..answer, ending: :at_max_steps } }
     if wrong.min() is some(faults) {
       return Answer { ..answer, ending: :wrong_delivery(Cost { steps: answer.depth + 1, faults }) }
     }
@@ -127,7 +133,7 @@ pub fn search(design: Design, max_states: Int, key: fn(Link) -> List<Int>) -> An
   answer
 }
 
-pub fn folded_search(design: Design, max_states: Int) -> Answer {
+pub fn folded_search(design: Design, max_states: Int, max_steps: Int? = none) -> Answer {
   is_folded = design.restarts is :neither or design.recovery is :resume
-  search(design, max_states, link => key_of(link, is_folded))
+  search(design, max_states, max_steps, link => key_of(link, is_folded))
 }

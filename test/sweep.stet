@@ -59,6 +59,7 @@ fn real_answer(design: Design, max_states: Int) -> Answer {
   findings = search.search(design, Room { states: max_states, bytes: 1 << 40 })
   ending: plain.Ending = match findings.ending {
     :exhausted => :exhausted
+    :at_max_steps => :at_max_steps
     :at_dead_end => panic("it looks for both flaws")
     :wrong_delivery(told) => :wrong_delivery(plain.cost_of(told.steps))
     :unfinished(_) => :out_of_room
