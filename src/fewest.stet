@@ -14,12 +14,14 @@ pub table Unit | singular: Str | narrowest: Int {
 // `widest` and the design's capacity are the most to try. Each try has all of the room.
 pub data Question { design: Design, unit: Unit, widest: Int, room: Room }
 
-pub type Outcome = safe | flawed(Sightings) | unfinished(Limit)
+// A try that passed has no flaw in up to that many steps. That doesn't make it safe.
+pub type Outcome = safe | passed(steps: Int) | flawed(Sightings) | unfinished(Limit)
 
 pub data Try { width: Int, capacity: Capacity, outcome: Outcome }
 
 pub type Answer =
   | fewest(width: Int)
+  | passed(at_least: Int, steps: Int)
   | none_is_safe
   | unfinished(Limit, at_least: Int, at_most: Int?)
 
@@ -48,19 +50,26 @@ spec fn Question.is_tried_by(self, width: Int, capacity: Int, made: Try) -> Bool
     and (made.capacity == capacity or (made.capacity < capacity and made.outcome is :flawed(_)))
 }
 
-// There's a try for each width from the narrowest, until one is safe or none is left.
+// There's a try for each width from the narrowest, until one is safe or passes, or none is left.
 spec fn Question.is_covered_by(self, capacity: Int, tries: [Try]) -> Bool {
   (every i, made in tries {
     @is_tried_by(@unit.narrowest + i, capacity, made)
       and made.width <= @widest
-      and (made.outcome is not :safe or i == tries.size - 1)
-  }) and (tries.last()?.outcome is :safe or @unit.narrowest + tries.size > @widest)
+      and (made.outcome is not :safe | :passed(_) or i == tries.size - 1)
+  }) and (tries.last()?.outcome is :safe | :passed(_) or @unit.narrowest + tries.size > @widest)
 }
 
 // The answer's widths are safe on the largest wire, or flawed on it or a smaller one, as it says.
 pub spec fn Question.has_answer(self, answer: Answer) -> Bool {
   match answer {
     :fewest(width) => @is_safe_with(width) and @is_flawed_below(width)
+    :passed(at_least, steps) => @is_flawed_below(at_least)
+      and at_least <= @widest
+      and @bears_out(Try {
+        width: at_least,
+        capacity: @design.wire.capacity,
+        outcome: :passed(steps),
+      })
     :none_is_safe => @is_flawed_below(@widest + 1)
     :unfinished(limit, at_least, at_most) => @is_flawed_below(at_least)
       and @bears_out(Try {
@@ -125,7 +134,7 @@ fn try_widths(question: Question, capacity: Capacity, flawed: Map<Int, Try>) -> 
     invariant width == question.unit.narrowest + tries.size
     invariant every i, made in tries {
       question.is_tried_by(question.unit.narrowest + i, capacity, made)
-        and made.outcome is not :safe
+        and made.outcome is not :safe | :passed(_)
         and made.width <= question.widest
     }
 
@@ -136,7 +145,7 @@ fn try_widths(question: Question, capacity: Capacity, flawed: Map<Int, Try>) -> 
     }
 
     tries.push(latest)
-    if latest.outcome is :safe { break }
+    if latest.outcome is :safe | :passed(_) { break }
   }
 
   tries
@@ -147,7 +156,7 @@ fn outcome_of(design: Design, room: Room) -> Outcome {
   claim any search.search(searched, given, _) returned findings {
     (searched, given) == (design, room) and match findings.verdict() {
       :safe => result is :safe
-      :passed => false
+      :passed => result == :passed(findings.depth)
       :flawed => result == :flawed(findings.seen)
       :unfinished =>
         result is :unfinished(limit) and findings.ending is :unfinished(met) and met == limit
@@ -157,14 +166,14 @@ fn outcome_of(design: Design, room: Room) -> Outcome {
   findings = search.search(design, room, :verdict)
   match (findings.verdict(), findings.ending) {
     (:safe, _) => :safe
-    (:passed, _) => panic("a try has no limit on its steps")
+    (:passed, _) => :passed(findings.depth)
     (:flawed, _) => :flawed(findings.seen)
     (:unfinished, :unfinished(limit)) => :unfinished(limit)
     (:unfinished, _) => panic("an unfinished search names its limit")
   }
 }
 
-// The tries are one wire's, so only the last can be safe.
+// The tries are one wire's, so only the last can be safe or have passed.
 pub fn answer(tries: [Try]) -> Answer {
   claim (result is :unfinished(_, _, _)) == any made in tries { made.outcome is :unfinished(_) }
   claim every question: Question {
@@ -176,6 +185,10 @@ pub fn answer(tries: [Try]) -> Answer {
     if made.outcome is :unfinished(limit) {
       return :unfinished(limit, at_least: made.width, at_most: safe_width)
     }
+  }
+
+  if tries.last() is some(made) and made.outcome is :passed(steps) {
+    return :passed(at_least: made.width, steps)
   }
 
   if safe_width is some(width) { :fewest(width) } else { :none_is_safe }

@@ -19,42 +19,61 @@ fn flaw_length(found: plain.Answer) -> Int? {
 fn name_of(outcome: Outcome) -> Str {
   match outcome {
     :safe => "safe"
+    :passed(_) => "passed"
     :flawed(_) => "flawed"
     :unfinished(_) => "unfinished"
   }
 }
 
 // A slow model, which searches every wire afresh. It also gives the wire that settled the result.
-fn plain_result(design: Design, max_states: Int) -> (Text, Int) {
+fn plain_result(design: Design, max_states: Int, max_steps: Int?) -> (Text, Int) {
   var found = plain.Answer { ending: :out_of_room, dead_end: none, depth: 0, state_count: 0 }
   for capacity in 1..=design.wire.capacity {
     var smaller = design
     smaller.wire.capacity = capacity
-    found = plain.folded_search(smaller, max_states)
+    found = plain.folded_search(smaller, max_states, max_steps)
     if flaw_length(found) is not none { return ("flawed", capacity) }
   }
 
-  (if found.ending is :exhausted { "safe" } else { "unfinished" }, design.wire.capacity)
+  name = match found.ending {
+    :exhausted => "safe"
+    :at_max_steps => "passed"
+    else => "unfinished"
+  }
+
+  (name, design.wire.capacity)
 }
 
 test "each wire's tries are those of the plain search, up to the first that's safe" (seed: u64) {
   var rng = random.new(seed)
   design = plain.small_design(edit rng, 6, 3, 3)
-  max_states = 1 + rng.below(400)
-  var told = List<Int>()
-  _ = survey(in_numbers(design, Room { ..ample, states: max_states }), (capacity, tries) => {
-    told.push(capacity)
-    var expected = List<(Int, (Text, Int))>()
-    for numbers in 2..=design.numbers {
-      rules = wire.Rules { ..design.wire, capacity }
-      found = plain_result(Design { ..design, numbers, wire: rules }, max_states)
-      expected.push((numbers, found))
-      if found.0 == "safe" { break }
-    }
+  compare_tries(design, 1 + rng.below(400), none)
+}
 
-    expect tries.map(made => (made.width, ("{name_of(made.outcome)}", Int(made.capacity))))
-      == expected
-  })
+test "with a limit on steps, they end at the first that passes, too" (seed: u64) {
+  var rng = random.new(seed)
+  design = plain.small_design(edit rng, 6, 3, 3)
+  compare_tries(design, 1 + rng.below(400), 1 + rng.below(14))
+}
+
+fn compare_tries(design: Design, max_states: Int, max_steps: Int?) {
+  var told = List<Int>()
+  _ = survey(
+    in_numbers(design, Room { ..ample, states: max_states, steps: max_steps }),
+    (capacity, tries) => {
+      told.push(capacity)
+      var expected = List<(Int, (Text, Int))>()
+      for numbers in 2..=design.numbers {
+        rules = wire.Rules { ..design.wire, capacity }
+        found = plain_result(Design { ..design, numbers, wire: rules }, max_states, max_steps)
+        expected.push((numbers, found))
+        if found.0 == "safe" or found.0 == "passed" { break }
+      }
+
+      expect tries.map(made => (made.width, ("{name_of(made.outcome)}", Int(made.capacity))))
+        == expected
+    },
+  )
 
   expect told == List.filled_by(design.wire.capacity, i => i + 1)
 }
@@ -103,4 +122,33 @@ test "a flaw that there's no room to trace is still a flaw" {
   expect evidence(Question { ..question, room: Room { ..ample, bytes: 0 } }, tries) is some(shown)
     and shown.story is none
     and (shown.width, shown.capacity, shown.seen) == (4, 1, Sightings { wrong_delivery: 14 })
+}
+
+test "a width that passed isn't the fewest, and isn't the end of a range" {
+  flawed: Outcome = :flawed(Sightings { dead_end: 5 })
+  (outcomes, expected): (List<Outcome>, Answer) = each(
+    ([:passed(9)], :passed(2, 9)),
+    ([flawed, flawed, :passed(9)], :passed(4, 9)),
+    ([flawed, :unfinished(:states), :passed(9)], :unfinished(:states, 3, none)),
+  )
+  tries =
+    List.filled_by(outcomes.size, i => Try { width: 2 + i, capacity: 1, outcome: outcomes[i] })
+  expect answer(tries) == expected
+}
+
+// By the textbook, this takes 5 numbers. The flaws of narrower ones are up to 14 steps long.
+test "whatever the limit on steps, the answer never promises that too few numbers will do" {
+  design = Design { numbers: 8, send_window: 4, wire: wire.Rules { loss: true } }
+  steps = each(1..=40)
+  question = in_numbers(design, Room { ..ample, steps })
+  tries = last_tries(question)
+  match answer(tries) {
+    :fewest(width) => expect width == 5
+    :passed(at_least, told) =>
+      expect told == steps and at_least <= 5 and (steps < 14 or at_least == 5)
+    else => panic("there's room, and 5 numbers are enough")
+  }
+
+  shown = evidence(question, tries) else return
+  expect shown.story is some(told) and told.steps.size <= steps
 }

@@ -99,7 +99,7 @@ fn find_fewest(question: Question) -> u8 {
   } else {
     any report.of_answer(_, answer) returned _ {
       result == match answer {
-        :fewest(_) => 0
+        :fewest(_) | :passed(_, _) => 0
         :none_is_safe => 1
         :unfinished(_, _, _) => 3
       }
@@ -123,6 +123,7 @@ fn find_fewest(question: Question) -> u8 {
 
 table exit_for_answer(answer: Answer) -> Exit {
   :fewest(_)           => :no_flaw
+  :passed(_, _)        => :no_flaw
   :none_is_safe        => :flaw
   :unfinished(_, _, _) => :unfinished
 }

@@ -63,10 +63,13 @@ pub fn of_wire(unit: Unit, capacity: Int, tries: [Try]) -> Text {
   "Wire holds {capacity}: {results.join(", ")}\n"
 }
 
-table result_name(outcome: Outcome) -> Str {
-  :safe          => "safe"
-  :flawed(_)     => "flawed"
-  :unfinished(_) => "unfinished"
+fn result_name(outcome: Outcome) -> Text {
+  match outcome {
+    :safe => "safe"
+    :passed(steps) => "no flaw in {up_to(steps)}"
+    :flawed(_) => "flawed"
+    :unfinished(_) => "unfinished"
+  }
 }
 
 pub fn of_evidence(unit: Unit, evidence: Evidence) -> Text {
@@ -86,6 +89,10 @@ pub fn of_answer(question: Question, answer: Answer) -> Text {
   Question { unit, widest, .. } = question
   line = match answer {
     :fewest(width) => "FEWEST: it takes {width_name(unit, width)}"
+    :passed(at_least, steps) => {
+      width = width_name(unit, at_least)
+      "NO FLAW in any story of {up_to(steps)} with {width}. {untried}\nIt takes at least {width}"
+    }
     :none_is_safe => "NONE: nothing up to {width_name(unit, widest)} is safe"
     :unfinished(limit, at_least, at_most) => {
       widths = if at_most is some(safe_width) {

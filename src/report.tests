@@ -97,6 +97,11 @@ test "each answer is worded in the unit that was asked for" {
   (unit, answer, line): (Unit, Answer, Str) = each(
     (:numbers, :fewest(4), "FEWEST: it takes 4 numbers"),
     (:bits, :fewest(1), "FEWEST: it takes 1 bit"),
+    (
+      :bits,
+      :passed(1, 1),
+      "NO FLAW in any story of up to 1 step with 1 bit. Longer ones weren't tried.\nIt takes at least 1 bit",
+    ),
     (:bits, :none_is_safe, "NONE: nothing up to 5 bits is safe"),
     (
       :bits,
@@ -140,4 +145,13 @@ test "a search that stops at its limit on steps says so, and doesn't read as saf
   expect text.contains(
     "'\n\nNo story of up to 8 steps has a wrong delivery. Longer ones weren't tried.\n\n"
   )
+}
+
+test "a width that passed isn't called safe in its wire's line" {
+  tries = [
+    Try { width: 2, capacity: 1, outcome: :flawed(Sightings { dead_end: 5 }) },
+    Try { width: 3, capacity: 2, outcome: :passed(12) },
+  ]
+  expect of_wire(:numbers, 2, tries)
+    == "Wire holds 2: flawed with 2 numbers, no flaw in up to 12 steps with 3 numbers\n"
 }
