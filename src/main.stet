@@ -27,10 +27,11 @@ table Exit    | code: u8 {
 }
 
 fn main() -> u8 {
-  // It searches the design that was asked for, within the limit that was given.
+  // It searches the design that was asked for, within the limits that were given.
   claim before search.search(design, room, goal) {
     any cli.read<Options>(_, _, _, _, _) returned options {
       room.states == options.max_states
+        and room.steps == options.max_steps
         and (options.fewest or (design == options.design() and goal is :both_flaws))
     }
   }
@@ -75,7 +76,7 @@ fn main() -> u8 {
 
   bytes = memory_for_states()
   if bytes >= min_bytes_for_huge_pages { cores.use_huge_pages() }
-  room = Room { states: options.max_states, bytes }
+  room = Room { states: options.max_states, bytes, steps: options.max_steps }
   if options.fewest { return find_fewest(options.question(room)) }
 
   findings = search.search(design, room)

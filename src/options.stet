@@ -7,6 +7,7 @@ import ./search { StateCount }
 import ./wire { Capacity, Overtakes, Reordering }
 
 type Bits = Int where 1 <= it <= 8
+type StepCount = Int where 1 <= it <= 1_000_000
 
 // Finds the shortest packet story in which a sliding-window protocol delivers wrong data, loses an
 // acknowledged block or gets stuck. Exits with 0 if there's none, 1 if there is, even with no room
@@ -15,6 +16,10 @@ type Bits = Int where 1 <= it <= 8
 // With --fewest, it tries each width and capacity up to those given, and says how many numbers the
 // design needs, as in --fewest --numbers 16 --send-window 8 --capacity 4. Then it exits with 0 if
 // it finds the fewest, 1 if no width is safe, and 3 if a try on the largest wire is unfinished.
+//
+// With --max-steps, a design passes and exits with 0 if no story of up to that many steps has a
+// flaw, though a longer one may. --fewest then stops at the first width that passes, says that the
+// design takes at least that many numbers, and exits with 0 unless a narrower try is unfinished.
 pub data Options {
   bits: Bits?,  // how wide a sequence number is
   numbers: NumberCount?,  // or how many sequence numbers there are
@@ -28,6 +33,7 @@ pub data Options {
   duplication: Bool,  // the wire may duplicate packets
   reordering: Reorder?,  // how many later packets may overtake one: 0 to 15, or any
   max_states: StateCount = 50_000_000,  // how many states the search may store
+  max_steps: StepCount?,  // how long a story to look for, with no limit if not given
   fewest: Bool,  // find the narrowest safe width, up to the one that's given
   replay: Text?,  // play this story, and don't search
 }

@@ -21,6 +21,7 @@ expect_text() {
 expect_exit 0 --help
 expect_text out usage
 expect_text out --fewest
+expect_text out --max-steps
 
 expect_exit 1 --bits 1 --send-window 2 --replay 'send send data resend data ack data'
 expect_text out 'delivers A IN PLACE OF C'
