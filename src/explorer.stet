@@ -208,19 +208,25 @@ fn empty_level<n>() -> List<Frontier<n>> { List.filled_by(shard_count, _ => Fron
 // If it sees a flaw and hasn't kept the levels to trace it, that's a lack of memory too.
 fn Explorer.run<n>(edit self) -> Exploration {
   spec is_exhausted = result.stop == :exhausted
+  spec is_complete = result.stop is :exhausted | :at_max_steps
 
   // A search is exhausted only if no work is left,
   claim if is_exhausted { @is_level_done() and @is_last_level() }
 
-  // and it met no limit along the way,
-  claim if is_exhausted {
-    @is_within_limits()
-      and Explorer.inspect never failed
+  // and stops for its steps only once it has gone that many levels deep. Either way,
+  claim if result.stop is :at_max_steps {
+    @room.steps is some(most) and most <= result.depth == Explorer.begin_next_level.calls.size
+  }
+
+  // it met no limit along the way,
+  claim if is_exhausted { @is_within_limits() }
+  claim if is_complete {
+    Explorer.inspect never failed
       and every Explorer<n>.take_in(then) returned _ { then.is_within_limits() }
   }
 
   // and it passed over no flaw that an inspection noted.
-  claim if is_exhausted {
+  claim if is_complete {
     every Explorer<n>.inspect(then) returned _ {
       every worker in then.workers { worker.wrong_deliveries.is_empty() }
     }
@@ -257,8 +263,19 @@ fn Explorer.run<n>(edit self) -> Exploration {
       and after Explorer.begin_next_level(_) returned _ { Explorer.inspect returned _ }
   }
 
+  // The last level is inspected too, and any other is inspected for a wrong delivery a step on.
+  claim after Explorer.begin_next_level(_) returned _ { Explorer.inspect called }
+  claim before Explorer.expand(_) {
+    every Explorer<n>.inspect(_, looks_ahead) returned _ { looks_ahead }
+  }
+
+  claim if @room.steps is none {
+    every Explorer<n>.inspect(_, looks_ahead) returned _ { looks_ahead }
+  }
+
   var found = unexplored, depth = 0
   loop {
+    invariant depth == Explorer.begin_next_level.calls.size
     invariant found.stop == :unfinished(:memory) and found.seen.wrong_delivery is none
     invariant found.seen.dead_end is none or found.dead_end is not none
     invariant every Explorer<n>.inspect(then) returned _ { then.has_notes_in(found.seen) }

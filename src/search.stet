@@ -39,9 +39,11 @@ pub fn Findings.verdict(self) -> Verdict {
   }
 }
 
-// A design is called safe only if the search came to its end, and found nothing.
+// A design is called safe only if the search came to its end, and found nothing. It passes only if
+// that stopped for its steps, and found nothing.
 spec fn Findings.is_true_to(self, explored: Exploration) -> Bool {
   (@verdict() is :safe) == (explored.stop is :exhausted and not explored.has_flaw())
+    and (@verdict() is :passed) == (explored.stop is :at_max_steps and not explored.has_flaw())
     and (@verdict() is :flawed) == explored.has_flaw()
     and (@seen, @depth, @state_count) == (explored.seen, explored.depth, explored.state_count)
     and @dead_end?.steps == explored.dead_end
