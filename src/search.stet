@@ -95,6 +95,7 @@ pub fn search(design: Design, room: Room, goal: Goal = :both_flaws) -> Findings 
 
   var explored = explorer.unexplored, furthest_words = 0
   for words in word_counts {
+    // These say what's carried over from the tries in fewer words.
     invariant explored.stop is :unfinished(_)
     invariant explored.has_flaw() == any explore(_, _, _) returned found { found.has_flaw() }
     invariant explored.dead_end is none
