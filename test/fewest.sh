@@ -34,6 +34,11 @@ expect 3 'It takes at least 4 bits, on a wire that holds 8.' \
 expect_line 'Wire holds 8: flawed with 1 to 3 bits, unfinished with 4 to 8 bits'
 expect_line 'UNFINISHED: there are more states than fit in memory.'
 
+# With a limit on steps, a wire's tries end long before the widths do.
+expect 0 'It takes at least 7 numbers, on a wire that holds 8.' \
+  "$PROGRAM" --fewest --numbers 256 ${largest#--bits 8} --max-steps 8
+expect_line 'Wire holds 8: flawed with 2 to 6 numbers, no flaw in up to 8 steps with 7 numbers'
+
 # The answer stands, whether or not there's room to draw the story.
 deep='--numbers 18 --send-window 8 --receive-window 8 --reordering 2 --loss'
 none='NONE: nothing up to 18 numbers is safe, on a wire that holds 2.'

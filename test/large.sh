@@ -61,3 +61,18 @@ expect 1 'WRONG DELIVERY in 769 steps' "$PROGRAM" --bits 8 --reordering any --re
 # The largest design runs out of room, whichever limit it meets first.
 expect 3 'more states than --max-states' "$PROGRAM" $largest --reordering 15 --max-states 2000000
 expect 3 'more states than fit in memory' env STET_MEMORY=64M "$PROGRAM" $largest --reordering 15
+
+# It passes in few enough steps, and the most steps are as good as no limit.
+expect 0 'NO FLAW in any story of up to 8 steps.' "$PROGRAM" $largest --reordering 15 --max-steps 8
+expect 3 'more states than fit in memory' env STET_MEMORY=64M "$PROGRAM" $largest --reordering 15 \
+  --max-steps 1000000
+
+# A long story is found just if it's within the limit.
+expect 0 'NO FLAW in any story of up to 768 steps.' "$PROGRAM" --bits 8 --reordering any --max-steps 768
+expect 1 'WRONG DELIVERY in 769 steps' "$PROGRAM" --bits 8 --reordering any --max-steps 769
+
+# A dead end at the limit is a flaw, whether or not there's room to draw it.
+deep='--numbers 18 --send-window 8 --receive-window 8 --reordering 2 --loss'
+expect 0 'NO FLAW in any story of up to 43 steps.' env STET_MEMORY=40M "$PROGRAM" $deep --max-steps 43
+expect 1 'A dead end was seen after 44 steps' env STET_MEMORY=40M "$PROGRAM" $deep --max-steps 44
+expect 1 'No story of up to 44 steps has a wrong delivery.' "$PROGRAM" $deep --max-steps 44

@@ -15,8 +15,11 @@ pub fn run(seed: u64, design_count: Int, max_states: Int) -> u8 {
   var differing = 0
   for i, design in designs {
     found = real_answer(design, max_states)
-    if found == expected[i] { continue }
-    Console.print("{design}\n  real:  {found}\n  plain: {expected[i]}")
+
+    // With that depth as its limit on steps, it has to find the same, and nothing a step further.
+    stopped = real_answer(design, max_states, expected[i].depth)
+    if found == expected[i] and stopped == Answer { ..found, ending: :at_max_steps } { continue }
+    Console.print("{design}\n  real:    {found}\n  stopped: {stopped}\n  plain:   {expected[i]}")
     differing += 1
   }
 
@@ -55,8 +58,8 @@ fn borderline_design(edit rng: random.Rng) -> Design {
   design
 }
 
-fn real_answer(design: Design, max_states: Int) -> Answer {
-  findings = search.search(design, Room { states: max_states, bytes: 1 << 40 })
+fn real_answer(design: Design, max_states: Int, max_steps: Int? = none) -> Answer {
+  findings = search.search(design, Room { states: max_states, bytes: 1 << 40, steps: max_steps })
   ending: plain.Ending = match findings.ending {
     :exhausted => :exhausted
     :at_max_steps => :at_max_steps
