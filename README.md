@@ -58,6 +58,7 @@ The third finds a dead end, where a block is lost. The last plays the story abov
 | `--recovery zero` | | It numbers from 0 again, and the other end doesn't know |
 | `--recovery handshake` | | Both ends start over from number 0, at the first undelivered block. The handshake overtakes whatever is on the wire, so it waits for that to clear unless the wire may reorder |
 | `--max-states N` | 50,000,000 | How many states may be stored. A search also stops before it fills memory |
+| `--max-steps 1..1000000` | no limit | Look only at stories of up to this many steps. A replay ignores it, as it does `--max-states` |
 | `--fewest` | off | Find the narrowest safe width. The given width and capacity are the most to try. It can't go with `--replay` |
 | `--replay STEPS` | | Play and draw these steps, and don't search |
 
@@ -65,7 +66,7 @@ The steps are `send`, `resend`, `data` and `ack` (a packet arrives), `dup-data` 
 
 | Exit code | Meaning |
 |-|-|
-| 0 | SAFE, or a replay ends in no flaw |
+| 0 | SAFE, or NO FLAW within `--max-steps`, or a replay ends in no flaw |
 | 1 | A WRONG DELIVERY or a DEAD END, even if there's no room to draw it |
 | 2 | A bad option, or a replayed step that can't happen |
 | 3 | UNFINISHED: the search ran out of room before it saw a flaw. It says how long a story it ruled out |
@@ -80,6 +81,23 @@ The search goes on past a dead end, and draws it first if it's shorter than the 
 Drawing a story takes more memory than seeing its flaw. If there isn't enough, the search is UNFINISHED and says, for example, `A dead end was seen after 44 steps, but there's no room to draw it.` Raise STET_MEMORY, or give it a larger machine, to see the story.
 
 **SAFE is about the wire that you described.** One that holds more packets, or reorders further, may break the same design.
+
+## A limit on steps
+
+A large design never finishes. With `--max-steps`, it passes if no story of up to that many steps has a flaw, and exits with 0:
+
+```
+$ seqcheck --bits 4 --send-window 4 --receive-window 4 --acks selective --capacity 3 \
+    --loss --duplication --reordering 2 --max-steps 12
+…
+NO FLAW in any story of up to 12 steps. Longer ones weren't tried.
+
+Explored 1,241,786 states of 2 words, 12 steps deep, with rotations folded.
+```
+
+**A design that passes isn't known to be safe,** since a longer story may break it.
+
+If the search gets that deep and has found a dead end, it draws that, adds `No story of up to 12 steps has a wrong delivery. Longer ones weren't tried.` and exits with 1. A search that ends less deep prints and exits as it would with no limit: it found a wrong delivery, finished a small design, or ran out of room. So choose a length that fits. An UNFINISHED search says how long a story it had room for.
 
 ## The fewest numbers
 
@@ -112,10 +130,24 @@ The answer comes from the last wire's line, so flaws in narrower widths don't ma
 | Exit code | Answer |
 |-|-|
 | 0 | `FEWEST: it takes 8 numbers, on a wire that holds 4.` |
+| 0 | With `--max-steps`, the narrowest width that isn't flawed has passed, so `It takes at least 7 numbers` |
 | 1 | `NONE: nothing up to 5 bits is safe, on a wire that holds 3.` |
 | 3 | Some width is UNFINISHED. A line says why for the narrowest, and the next says what's known, as in `It takes 5 to 8 numbers` or `It takes at least 8 numbers` |
 
 Codes 2 and 4 mean what they always do.
+
+With `--max-steps`, each try has that limit, and a wire's tries also end at the first width that passes. That width isn't called safe or the fewest, and is never the upper end of a range:
+
+```
+$ seqcheck --fewest --numbers 256 --reordering 1 --max-steps 7
+…
+Wire holds 2: flawed with 2 numbers, no flaw in up to 7 steps with 3 numbers
+…
+NO FLAW in any story of up to 7 steps with 3 numbers. Longer ones weren't tried.
+It takes at least 3 numbers, on a wire that holds 2.
+```
+
+A try that runs out of room before it's that deep is still unfinished, and doesn't stop the others.
 
 ## Size and speed
 
@@ -139,7 +171,7 @@ Capacity and reordering make a search grow fastest. States share far less if wid
 
 The protocol is written twice: plainly in src/link.stet, with its ends and wires, and for speed in src/mover.stet, with src/moves.stet and src/catalog.stet.
 
-The parts of the fast search are proved one by one. **That they add up to a search which misses no state is only tested, and so are SAFE and "shortest".** Each proof is about calls that return, so none rules out a crash. `stet prove --list-claims` lists them.
+The parts of the fast search are proved one by one. **That they add up to a search which misses no state is only tested, and so are SAFE, NO FLAW and "shortest".** Each proof is about calls that return, so none rules out a crash. `stet prove --list-claims` lists them.
 
 **Proved of the plain link**
 - A step is refused exactly when the design forbids it or there's no room for it. So the wire loses, duplicates and reorders only as you allowed, never holds more than its capacity, and only the ends that you chose restart.
@@ -151,13 +183,15 @@ The parts of the fast search are proved one by one. **That they add up to a sear
 **Proved of the verdict**
 - Good options get a search, unless they ask for a replay or `--fewest`. Its exit code is its verdict's, unless the output was lost. The verdict is safe exactly when the explorer, given your design and limits, says that it's exhausted, and no try of its has seen a flaw.
 - The explorer says that it's exhausted only if every shard has come to the end of its level, the next level is empty, and no move is still in the post, even a delayed one. It met no limit after any batch, and none of its inspections failed or noted a wrong delivery. It inspects each level before it expands it.
+- A design passes exactly when the explorer says that it stopped for your `--max-steps`, and no try of its has seen a flaw. It says so only once it has gone at least that many levels deep, and that's the depth that it gives. It inspected every level, and each but the last for a wrong delivery too. It met no limit after any batch, and none of its inspections failed or noted a wrong delivery. Without the option, it never stops so.
 - Until a dead end has been noted, every inspection that isn't cut short puts every bundle of every shard to the test for one. So if a run saw none, that test holds of no bundle in any level that it inspected in full. An explorer that keeps its levels traces one that's noted, or else is unfinished.
 - Once an inspection has noted a flaw, the verdict is that the design is flawed, so the exit code isn't 0 or 3. That holds in any memory, if the inspection is cut short, and if the search starts again to keep its levels or in more words.
 
 **Proved of `--fewest`**
-- If it names the fewest, the search of that width on your wire had the verdict safe, and each narrower width's had the verdict flawed, on that wire or a smaller one. If it says that none is safe, that's so of every width up to yours. An unfinished try counts as neither.
+- If it names the fewest, the search of that width on your wire had the verdict safe, and each narrower width's had the verdict flawed, on that wire or a smaller one. If it says that none is safe, that's so of every width up to yours. An unfinished try counts as neither, and nor does one that passed.
+- If its answer is a width that passed, that was the verdict of its search on your wire, and each narrower width's was flawed. No wire's tries go on after one that's safe or has passed.
 - The answer is unfinished just if a try in the last line is. Its range begins at the narrowest of those, with only flawed widths below, and any end that it has is a safe width.
-- Each try has all of `--max-states`, and the same memory as the others. The exit code is the answer's, unless the output was lost.
+- Each try has all of `--max-states` and `--max-steps`, and the same memory as the others. The exit code is the answer's, unless the output was lost.
 - The story is for the widest flawed try in the last line. It was played with that try's width and capacity, and ends in a flaw.
 
 **Proved of the fast search's parts**
@@ -182,6 +216,7 @@ The parts of the fast search are proved one by one. **That they add up to a sear
 - That a bundle's test for a standstill finds its state with empty wires. In every design that has been tried, a lost block or a wrong delivery comes before any standstill, so no test has a whole search draw one.
 - How long a story an unfinished search rules out, and how far its last line says it got. The length of a flaw that can't be drawn is tested too, and isn't replayed. test/undrawn.sh tries that in ten limits.
 - That `--fewest` makes the right design of each width and capacity, that it draws the shortest flaw, on the smallest wire where it was seen, that it searches no flawed width again, and that the lines for smaller wires are right. Its tries and stories are compared with the plain search's. test/fewest.sh runs it on the largest inputs.
+- That a search goes no further than `--max-steps`, and that one which ends sooner is as it would be with no limit. Searches with a limit are compared with the plain search, and for up to 6 steps with playing every story.
 - That a search which fits in its limits does finish.
 - That the protocol as it's described is the usual one, by the textbook bounds on window sizes, and that a safe design can always deliver another block.
 - The options, the drawing and the words of the report.
