@@ -295,15 +295,34 @@ test "in any memory, a limit on steps changes nothing unless the search gets tha
   design = plain.small_design(edit rng, 7, 2, 2)
   room = Room { states: 2000, bytes: rng.below(1000 << rng.below(12)) }
   whole = search(design, room)
-  steps = max(whole.depth - 2 + rng.below(4), 1)
+  _ = check_limited(design, room, max(whole.depth - 2 + rng.below(4), 1), whole)
+}
+
+// This design looks safe, so its search sees the dead end before it starts to keep its levels.
+test "a dead end at the limit on steps is a flaw, even with no room to draw it" {
+  rules = wire.Rules { loss: true, reordering: :up_to(1) }
+  design = Design { numbers: 4, send_window: 2, wire: rules }
+  steps = search(design, ample).seen.dead_end else panic("it has a dead end")
+  var undrawn = 0
+  for bytes in 20_000..200_000 by 5000 {
+    room = Room { states: 2000, bytes }
+    found = check_limited(design, room, steps, search(design, room))
+    if found.depth == steps and found.dead_end is none { undrawn += 1 }
+  }
+
+  expect undrawn > 0
+}
+
+// `whole` is what the same search finds with no limit on steps.
+fn check_limited(design: Design, room: Room, steps: Int, whole: Findings) -> Findings {
   found = search(design, Room { ..room, steps })
   if found.depth < steps {
     expect report.of_search(design, found) == report.of_search(design, whole)
     expect found.verdict() == whole.verdict()
-    return
+    return found
   }
 
-  expected = plain.folded_search(design, 2000, steps)
+  expected = plain.folded_search(design, room.states, steps)
   expect expected.ending is :at_max_steps
   expect (found.depth, found.state_count) == (steps, expected.state_count)
   expect found.seen == Sightings { dead_end: expected.dead_end?.steps }
@@ -313,6 +332,8 @@ test "in any memory, a limit on steps changes nothing unless the search gets tha
   if found.ending is not :at_max_steps {
     expect found.ending is :unfinished(:memory) and expected.dead_end is not none
   }
+
+  found
 }
 
 // This plays every story, so it owes nothing to levels, keys or folding.
