@@ -173,6 +173,10 @@ The protocol is written twice: plainly in src/link.stet, with its ends and wires
 
 The parts of the fast search are proved one by one. **That they add up to a search which misses no state is only tested, and so are SAFE, NO FLAW and "shortest".** Each proof is about calls that return, so none rules out a crash. `stet prove --list-claims` lists them.
 
+Below, "your design" is what the program makes of your options, and a verdict or an answer is what it has before that's put into words. Reading the options and wording the output are only tested.
+
+The search goes a level at a time. A *level* is the states whose shortest stories have the same length. It's first *inspected* for flaws, and then *expanded* into the next. States with the same two ends make a *bundle*, and a *shard* is the share of the bundles that one thread works on.
+
 **Proved of the plain link**
 - A step is refused exactly when the design forbids it or there's no room for it. So the wire loses, duplicates and reorders only as you allowed, never holds more than its capacity, and only the ends that you chose restart.
 - Each step changes the wires, their counts of overtakes and the two ends in just the way that's described for it. Only a send or a resend adds a data packet, which is the sender's own, and only an arrival adds an ack, which is the receiver's answer.
@@ -180,21 +184,29 @@ The parts of the fast search are proved one by one. **That they add up to a sear
 - A lost block stays lost through any step but a restart, so it can't be delivered in its place without one.
 - A story that ends in a flaw also plays on any wire that holds more, and ends in a flaw there.
 
-**Proved of the verdict**
-- Good options get a search, unless they ask for a replay or `--fewest`. Its exit code is its verdict's, unless the output was lost. The verdict is safe exactly when the explorer, given your design and limits, says that it's exhausted, and no try of its has seen a flaw.
-- The explorer says that it's exhausted only if every shard has come to the end of its level, the next level is empty, and no move is still in the post, even a delayed one. It met no limit after any batch, and none of its inspections failed or noted a wrong delivery. It inspects each level before it expands it.
-- A design passes exactly when the explorer says that it stopped for your `--max-steps`, and no try of its has seen a flaw. It says so only once it has gone at least that many levels deep, and that's the depth that it gives. It inspected every level, and each but the last for a wrong delivery too. It met no limit after any batch, and none of its inspections failed or noted a wrong delivery. Without the option, it never stops so.
-- Until a dead end has been noted, every inspection that isn't cut short puts every bundle of every shard to the test for one. So if a run saw none, that test holds of no bundle in any level that it inspected in full. An explorer that keeps its levels traces one that's noted, or else is unfinished.
-- Once an inspection has noted a flaw, the verdict is that the design is flawed, so the exit code isn't 0 or 3. That holds in any memory, if the inspection is cut short, and if the search starts again to keep its levels or in more words.
+**Proved of the verdict,** without `--fewest` or `--replay`
+- The search is of your design, with your `--max-states` and `--max-steps`. The exit code is its verdict's, unless the output was lost.
+- The verdict is SAFE exactly when the search came to its end and saw no flaw. It comes to its end only when the next level is empty and no step is left to make.
+- The verdict is NO FLAW exactly when the search stopped for `--max-steps` and saw no flaw. It stops so only if you gave that option, and only once it's at least that many levels deep.
+- Before either verdict, it inspected every level, and never ran out of room.
+- Until it sees a dead end, each inspection that finishes tests every bundle for one. A run that sees one traces its story, or else is unfinished.
+- Once an inspection has seen a flaw, the exit code isn't 0 or 3. That holds in any memory, and even if the inspection is cut short or the search starts again.
+
+It isn't proved that an inspection finds a level's wrong deliveries, only that it's asked to at each level that's expanded. Expanding checks that it did, on every run.
 
 **Proved of `--fewest`**
-- If it names the fewest, the search of that width on your wire had the verdict safe, and each narrower width's had the verdict flawed, on that wire or a smaller one. If it says that none is safe, that's so of every width up to yours. An unfinished try counts as neither, and nor does one that passed.
-- If its answer is a width that passed, that was the verdict of its search on your wire, and each narrower width's was flawed. No wire's tries go on after one that's safe or has passed.
-- The answer is unfinished just if a try in the last line is. Its range begins at the narrowest of those, with only flawed widths below, and any end that it has is a safe width.
+
+A try's result is its search's verdict, so the gap above applies here too. A width counts as flawed if its try was flawed on your wire or a smaller one. An unfinished try counts as neither safe nor flawed, and nor does one that passed.
+- If it names the fewest, that width was safe on your wire, and each narrower one is flawed. If it says that none is safe, every width up to yours is flawed.
+- If its answer is a width that passed, that width passed on your wire, and each narrower one is flawed.
+- The answer is unfinished exactly when a try on your wire is. Its range begins at the narrowest of those, with only flawed widths below, and any upper end is a safe width.
+- A wire's tries end at the first width that's safe or passes.
 - Each try has all of `--max-states` and `--max-steps`, and the same memory as the others. The exit code is the answer's, unless the output was lost.
-- The story is for the widest flawed try in the last line. It was played with that try's width and capacity, and ends in a flaw.
+- The story is for the widest flawed try. It was played with that try's width and capacity, and ends in a flaw.
 
 **Proved of the fast search's parts**
+
+This table is for someone who changes the search, and uses the names in src/.
 
 | Part | What's proved | Where that stops |
 |-|-|-|
@@ -204,7 +216,7 @@ The parts of the fast search are proved one by one. **That they add up to a sear
 | The wires | The change that stands for a step does to a packed wire what the step does to the plain one. The only loss that has one is the newest packet's | That the mover picks that change, for the right states. That a catalog is set up for its wire, and that its tables and sets are right |
 | The interner | It finds exactly the values that were added, and each keeps one number | |
 | Sets of states | A bitmap, a tile or a grid's row gets just the members that it should. Each member of a drained row was seen before or is passed on as new, and other rows and sets are left alone | That the intake keeps its numbers within their rows, and its sets apart, as those proofs suppose. That nothing is new twice. Listing and counting members |
-| Steps that are left out | A loss can move back past a step that neither sent nor duplicated its packet. A lost duplicate is an arrival, a lost resend is nothing, and an oldest ack that's ignored is as good as lost. A sending can move on past a step of an ack or an earlier packet, if the sender still waits for its block. None of those changes the ending, or adds a step or a fault | That these single exchanges add up to the arguments in src/mover.stet and src/shortcut.stet, and that the mover leaves out nothing else |
+| Steps that are left out | A loss can move back past a step that neither sent nor duplicated its packet. A lost duplicate is an arrival, and a lost resend is nothing. A sending can move on past a step of an ack or an earlier packet, if the sender still waits for its block. None of those changes the ending, or adds a step or a fault. On a wire that loses packets, an oldest ack that's ignored could be lost instead, with the same ending but one fault more | That these single exchanges add up to the arguments in src/mover.stet and src/shortcut.stet, and that the mover leaves out nothing else |
 | The shortcut's end | A shard gives it up once one of its senders has ticked off a block that the receiver lacks, and no shard takes it unless all allow it | That each shard is shown its own share of a level |
 
 **Checked on every run**
@@ -215,7 +227,7 @@ The parts of the fast search are proved one by one. **That they add up to a sear
 - All that's in the table's last column. The fast moves are compared with the plain ones on random walks. Whole searches are compared with a plain search that leaves out no step, by verdict, count of states, depth, and each story's length and faults. test/compare.stet does that for 123 designs of up to 200,000 states, most of them drawn with windows up to 32 and wires that hold up to 8. Smaller ones are also compared with a search that folds nothing.
 - That a bundle's test for a standstill finds its state with empty wires. In every design that has been tried, a lost block or a wrong delivery comes before any standstill, so no test has a whole search draw one.
 - How long a story an unfinished search rules out, and how far its last line says it got. The length of a flaw that can't be drawn is tested too, and isn't replayed. test/undrawn.sh tries that in ten limits.
-- That `--fewest` makes the right design of each width and capacity, that it draws the shortest flaw, on the smallest wire where it was seen, that it searches no flawed width again, and that the lines for smaller wires are right. Its tries and stories are compared with the plain search's. test/fewest.sh runs it on the largest inputs.
+- That `--fewest` makes the right design of each width and capacity, that it draws the shortest flaw, on the smallest wire where it was seen, that it searches no flawed width again, and that each `Wire holds` line is right, including the last. Its tries and stories are compared with the plain search's. test/fewest.sh runs it on the largest inputs.
 - That a search goes no further than `--max-steps`, and that one which ends sooner is as it would be with no limit. Searches with a limit are compared with the plain search, and for up to 6 steps with playing every story.
 - That a search which fits in its limits does finish.
 - That the protocol as it's described is the usual one, by the textbook bounds on window sizes, and that a safe design can always deliver another block.
