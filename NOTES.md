@@ -1,7 +1,7 @@
 # Notes
 
-## Open question
-- What should `--fewest` answer when a width only passes `--max-steps`? The ticket ends a wire's tries there, but gives no words or exit code. A longer story may break that width, so rules 5 and 7 forbid calling it safe or the fewest. For now it says that the width has no flaw in up to N steps, and that it takes at least that many numbers. It exits with 0, as a search that passes does. Should that be 3?
+## Open questions
+None.
 
 ## Rules that must always hold
 1. Every story that I'm shown really happens: played a step at a time from the start, it ends in the wrong delivery, standstill or lost block that it's said to.
