@@ -903,3 +903,12 @@ test "--fewest doesn't call a width safe, or the fewest, because it passed" with
     expect longer.stdout.ends_with("\nIt takes at least 3 numbers, on a wire that holds 2.\n")
   })
 }
+
+// Both ends restarting has a dead end in 6 steps, and the sender alone is safe.
+test "a second --restarts is refused, and the message suggests both" with scenarios {
+  with_tool(() => {
+    protocol = "--bits 3 --send-window 2 --receive-window 2 --acks selective"
+    message = usage_error("{protocol} --loss --restarts receiver --restarts sender")
+    expect message.starts_with("seqcheck: --restarts") and message.contains("--restarts both")
+  })
+}
