@@ -912,3 +912,50 @@ test "a second --restarts is refused, and the message suggests both" with scenar
     expect message.starts_with("seqcheck: --restarts") and message.contains("--restarts both")
   })
 }
+
+// Whether the heading of a run says that this end may restart.
+fn lets_restart(stdout: Str, end: Str) -> Bool {
+  heading = stdout.lines()[2]
+  heading.starts_with("Restarts: of the {end},") or heading.starts_with("Restarts: of both ends,")
+}
+
+test "every end that's named may restart, or else the options are refused" (
+  named: List<design.Restarts>,
+  is_joined: Bool,
+) with scenarios {
+  job = each("", "--fewest", "--replay send")
+  restarts = named.map(ends => "--restarts{if is_joined { "=" } else { " " }}{ends.name}")
+  with_tool(() => {
+    result = run_command("{restarts.join(" --loss ")} --bits 1 {job}")
+    if result.exit_code != 2 {
+      for end in design.End.all {
+        is_named = named.any(ends => ends is :both or ends.name == end.name)
+        expect lets_restart(result.stdout, end.name) == is_named
+      }
+    }
+
+    expect (result.exit_code == 2) == (named.size > 1)
+    expect result.stderr.contains("--restarts both") == (named.size > 1)
+  })
+}
+
+test "any other option that's repeated keeps its last value" with scenarios {
+  (others, earlier, last) = each(
+    ("", "--bits 3", "--bits 1"),
+    ("", "--numbers 5", "--numbers 3"),
+    ("--bits 1", "--send-window 3", "--send-window 2"),
+    ("--bits 1", "--receive-window 3", "--receive-window 2"),
+    ("--bits 1", "--acks cumulative", "--acks selective"),
+    ("--bits 1 --restarts both", "--recovery zero", "--recovery handshake"),
+    ("--bits 1", "--capacity 3", "--capacity 1"),
+    ("--bits 1", "--loss --duplication --fewest", "--loss --duplication --fewest"),
+    ("--bits 1", "--reordering any", "--reordering 1"),
+    ("--bits 1", "--max-states 1", "--max-states 3"),
+    ("--bits 1", "--max-steps 1", "--max-steps 3"),
+    ("--bits 1", "--replay send", "--replay 'send data'"),
+  )
+  with_tool(() => {
+    result = run_command("{others} {earlier} {last}")
+    expect result.exit_code != 2 and result == run_command("{others} {last}")
+  })
+}
