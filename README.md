@@ -62,6 +62,8 @@ The third finds a dead end, where a block is lost. The last plays the story abov
 | `--fewest` | off | Find the narrowest safe width. The given width and capacity are the most to try. It can't go with `--replay` |
 | `--replay STEPS` | | Play and draw these steps, and don't search |
 
+Giving `--restarts` more than once is a bad option, so for both ends write `--restarts both`. Any other option that's repeated keeps its last value.
+
 The steps are `send`, `resend`, `data` and `ack` (a packet arrives), `dup-data` and `dup-ack` (it arrives, and a copy stays), `lose-data`, `lose-ack`, `restart-sender` and `restart-receiver`. Each takes the oldest packet on its wire or block in the window, unless it has a suffix such as `:2`.
 
 | Exit code | Meaning |

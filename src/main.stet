@@ -10,7 +10,7 @@ import system
 import ./design { Design }
 import ./explorer { Room }
 import ./fewest { Answer, Question }
-import ./options { Options }
+import ./options { Options, help_text }
 import ./report
 import ./search { Verdict }
 import ./story
@@ -42,6 +42,10 @@ fn main() -> u8 {
     }
   }
 
+  claim before replay(design, _) {
+    any cli.read<Options>(_, _, _, _, _) returned options { design == options.design() }
+  }
+
   // Good options get a search, unless they ask for a replay or the fewest numbers.
   claim cli.read<Options>(_, _, _, _, _) called
   claim after cli.read<Options>(_, _, _, _, _) returned options {
@@ -68,7 +72,7 @@ fn main() -> u8 {
 
   options = cli.read<Options>("seqcheck", prints_help: false) catch e {
     if e.reason is not :help { return cli.report(e) }
-    return finish(:no_flaw, e.help.map(line => "{line}\n").join(""))
+    return finish(:no_flaw, help_text(e))
   }
 
   design = options.design()

@@ -103,6 +103,9 @@ test "options that are missing, at odds or out of range are refused" with scenar
     expect usage_error("").contains("give either --bits or --numbers")
     expect usage_error("--bits 1 --numbers 2").contains("either --bits or --numbers")
     expect usage_error("--bits 1 --recovery zero").contains("needs --restarts")
+    expect usage_error("--bits 1 --restarts neither --recovery zero").contains("needs --restarts")
+    expect usage_error("--bits 1 --restarts sender --restarts neither --recovery zero")
+      .contains("--restarts both")
     for option in ["--bits 0", "--bits 9", "--numbers 1", "--numbers 257"] {
       expect usage_error(option).contains(option.cut(' ').0)
     }
@@ -957,5 +960,13 @@ test "any other option that's repeated keeps its last value" with scenarios {
   with_tool(() => {
     result = run_command("{others} {earlier} {last}")
     expect result.exit_code != 2 and result == run_command("{others} {last}")
+  })
+}
+
+test "the help doesn't offer to repeat --restarts" with scenarios {
+  with_tool(() => {
+    help = run_command("--help").stdout
+    expect help.contains("(one of neither, sender, receiver, both) (neither by default)\n")
+    expect help.contains("Give --restarts only once.") and not help.contains("can be repeated")
   })
 }

@@ -9,6 +9,10 @@ import ./wire { Capacity, Overtakes, Reordering }
 type Bits = Int where 1 <= it <= 8
 type StepCount = Int where 1 <= it <= 1_000_000
 
+// It's a list so that a second --restarts is seen, and can't silently replace the first.
+type NamedRestarts = List<Restarts>
+  where it.size == 1, "give it only once. For both ends, write --restarts both"
+
 // Finds the shortest packet story in which a sliding-window protocol delivers wrong data, loses an
 // acknowledged block or gets stuck. Exits with 0 if there's none, 1 if there is, even with no room
 // to draw it, and 3 if the search runs out of room before it sees one.
@@ -20,13 +24,15 @@ type StepCount = Int where 1 <= it <= 1_000_000
 // With --max-steps, a design passes and exits with 0 if no story of up to that many steps has a
 // flaw, though a longer one may. --fewest then stops at the first width that passes, says that the
 // design takes at least that many numbers, and exits with 0 unless a narrower try is unfinished.
+//
+// Give --restarts only once. Any other option that's repeated keeps its last value.
 pub data Options {
   bits: Bits?,  // how wide a sequence number is
   numbers: NumberCount?,  // or how many sequence numbers there are
   send_window: Window = 1,  // how many blocks may be unacknowledged
   receive_window: Window = 1,  // how many blocks the receiver has room for
   acks: AckStyle = :cumulative,  // what an ack covers
-  restarts: Restarts = :neither,  // which ends may restart
+  restarts: NamedRestarts = [:neither],  // which ends may restart
   recovery: Recovery?,  // how an end goes on after a restart, which is resume if not given
   capacity: Capacity = 2,  // how many packets the wire holds each way
   loss: Bool,  // the wire may lose packets
@@ -38,7 +44,7 @@ pub data Options {
   replay: Text?,  // play this story, and don't search
 }
   where (bits is none) != (numbers is none), "give either --bits or --numbers",
-    recovery is none or restarts is not :neither, "--recovery needs --restarts",
+    recovery is none or not restarts.has(:neither), "--recovery needs --restarts",
     not fewest or replay is none, "give --fewest or --replay, but not both"
 
 pub Options is cli.Cli {
@@ -47,6 +53,11 @@ pub Options is cli.Cli {
   recovery as "--recovery",
   reordering as "--reordering N|any",
   replay as "--replay STEPS"
+}
+
+// The library says of any list that it can be repeated, but --restarts can't.
+pub fn help_text(request: cli.Error) -> Text {
+  request.help.map(line => "{line}\n").join("").replace("can be repeated", "neither by default")
 }
 
 pub data Reorder { limit: Reordering }
@@ -72,12 +83,15 @@ pub Reorder is FromText {
 }
 
 pub fn Options.design(self) -> Design {
+  // No end that was named is left out.
+  claim every named in @restarts { result.restarts == named }
+
   Design {
     numbers: @numbers else (1 << (@bits else panic("the options have --bits or --numbers"))),
     send_window: @send_window,
     receive_window: @receive_window,
     acks: @acks,
-    restarts: @restarts,
+    restarts: @restarts[0],
     recovery: @recovery else :resume,
     wire: wire.Rules {
       capacity: @capacity,
