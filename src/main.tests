@@ -970,3 +970,57 @@ test "the help doesn't offer to repeat --restarts" with scenarios {
     expect help.contains("Give --restarts only once.") and not help.contains("can be repeated")
   })
 }
+
+test "SAFE comes with a warning, if a small wire may hide that the numbers are too few"
+    with scenarios {
+  with_tool(() => {
+    stdout = """
+      Protocol: numbers 0 to 3, send window 8, receive window 1, cumulative acks
+      Wire:     holds 2 each way, with no faults
+      Restarts: none
+
+      SAFE: on this wire, no story of any length has a wrong delivery or a dead end.
+      The windows add up to more than the 4 numbers, so a wire that holds more may break this design.
+
+      Explored 93 states of 1 word, 11 steps deep, with rotations folded.
+
+      """
+    expect run_command("--bits 2 --send-window 8") == CommandResult { stdout }
+    larger = run_command("--bits 2 --send-window 8 --capacity 3")
+    expect larger.exit_code == 1 and not larger.stdout.contains("The windows add up")
+  })
+}
+
+test "the windows need only be one too many for that warning" with scenarios {
+  with_tool(() => {
+    stdout = """
+      Protocol: numbers 0 to 1, send window 2, receive window 1, cumulative acks
+      Wire:     holds 1 each way, with no faults
+      Restarts: none
+
+      SAFE: on this wire, no story of any length has a wrong delivery or a dead end.
+      The windows add up to more than the 2 numbers, so a wire that holds more may break this design.
+
+      Explored 8 states of 1 word, 6 steps deep, with rotations folded.
+
+      """
+    expect run_command("--bits 1 --send-window 2 --capacity 1") == CommandResult { stdout }
+  })
+}
+
+test "windows that add up to exactly the count of numbers get no warning" with scenarios {
+  with_tool(() => {
+    stdout = """
+      Protocol: numbers 0 to 8, send window 8, receive window 1, cumulative acks
+      Wire:     holds 4 each way, with no faults
+      Restarts: none
+
+      SAFE: on this wire, no story of any length has a wrong delivery or a dead end.
+
+      Explored 33,595 states of 2 words, 25 steps deep, with rotations folded.
+
+      """
+    expect run_command("--numbers 16 --send-window 8 --capacity 4 --numbers 9")
+      == CommandResult { stdout }
+  })
+}
