@@ -1024,3 +1024,10 @@ test "windows that add up to exactly the count of numbers get no warning" with s
       == CommandResult { stdout }
   })
 }
+
+test "a replay and --fewest don't warn of a larger wire" with scenarios {
+  with_tool(() => {
+    result = run_command("--bits 2 --send-window 8 {each("--fewest", "--replay send")}")
+    expect result.exit_code == 0 and not result.stdout.contains("The windows add up")
+  })
+}

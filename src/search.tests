@@ -350,3 +350,37 @@ test "a design passes just if none of its stories of up to that many steps has a
   expect verdict is not :unfinished
   expect (verdict is :flawed) == has_flaw_within(Link.new(design), steps)
 }
+
+// What the report says between its heading and its last line.
+fn told_lines(design: Design, findings: Findings) -> List<Text> {
+  text = report.of_search(design, findings)
+  lines = text.lines()
+  lines[4..lines.size - 2].map(line => "{line}")
+}
+
+// The warning can't foresee every flaw. For go-back-N on a wire that keeps order, it has to.
+test "if go-back-N is called safe with no warning, a larger wire doesn't break it" {
+  rules = wire.Rules { capacity: each(1..=3), loss: each(false, true) }
+  design = Design { numbers: each(2..=6), send_window: each(1..=6), wire: rules }
+  found = search(design, ample)
+  if found.verdict() is :safe and told_lines(design, found).size == 1 {
+    expect verdict_of(Design { ..design, wire: wire.Rules { ..rules, capacity: 4 } }) is :safe
+  }
+}
+
+test "just a safe design with a small wire and too few numbers is warned of a larger wire" {
+  design = Design {
+    numbers: each(2..=6),
+    send_window: each(1..=3),
+    receive_window: each(1..=3),
+    wire: wire.Rules { capacity: each(1..=3) },
+  }
+
+  found = search(design, each(ample, Room { ..ample, steps: 8 }, Room { ..ample, states: 10 }))
+  lines = told_lines(design, found)
+  warning = "The windows add up to more than the {design.numbers} numbers, so a wire that holds more may break this design."
+  is_due = found.verdict() is :safe
+    and design.wire.capacity < design.send_window
+    and design.send_window + design.receive_window > design.numbers
+  expect lines.find(warning) == if is_due { 1 } else { none }
+}
