@@ -82,7 +82,16 @@ The search goes on past a dead end, and draws it first if it's shorter than the 
 
 Drawing a story takes more memory than seeing its flaw. If there isn't enough, the search is UNFINISHED and says, for example, `A dead end was seen after 44 steps, but there's no room to draw it.` Raise STET_MEMORY, or give it a larger machine, to see the story.
 
-**SAFE is about the wire that you described.** One that holds more packets, or reorders further, may break the same design.
+**SAFE is about the wire that you described.** One that holds more packets, or reorders further, may break the same design. If the capacity is less than the send window, and the two windows add up to more than the count of numbers, a warning follows the SAFE line:
+
+```
+$ seqcheck --bits 2 --send-window 8
+…
+SAFE: on this wire, no story of any length has a wrong delivery or a dead end.
+The windows add up to more than the 4 numbers, so a wire that holds more may break this design.
+```
+
+That design has a wrong delivery with `--capacity 3`. The warning doesn't change the exit code, and isn't given in a replay or with `--fewest`. It's a simple rule, so **a larger wire may also break a design that gets no warning,** as `--capacity 2` breaks `--bits 1 --reordering 1 --capacity 1`.
 
 ## A limit on steps
 

@@ -17,6 +17,9 @@ type NamedRestarts = List<Restarts>
 // acknowledged block or gets stuck. Exits with 0 if there's none, 1 if there is, even with no room
 // to draw it, and 3 if the search runs out of room before it sees one.
 //
+// A warning follows SAFE if a small wire may hide that the numbers are too few. A larger wire may
+// also break a design that gets no warning.
+//
 // With --fewest, it tries each width and capacity up to those given, and says how many numbers the
 // design needs, as in --fewest --numbers 16 --send-window 8 --capacity 4. Then it exits with 0 if
 // it finds the fewest, 1 if no width is safe, and 3 if a try on the largest wire is unfinished.

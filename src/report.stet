@@ -23,7 +23,7 @@ pub fn of_search(design: Design, findings: Findings) -> Text {
     :wrong_delivery(told) => sections.push(counterexample(told))
     :unfinished(limit) => sections.push(unfinished(findings, limit))
     :exhausted => sections.push(match findings.verdict() {
-      :safe => "SAFE: on this wire, no story of any length has a wrong delivery or a dead end.\n"
+      :safe => safe(design)
       else => "On this wire, no story of any length has a wrong delivery.\n"
     })
     :at_max_steps => sections.push(match findings.verdict() {
@@ -34,6 +34,17 @@ pub fn of_search(design: Design, findings: Findings) -> Text {
 
   sections.push(effort(design, findings))
   sections.join("\n")
+}
+
+fn safe(design: Design) -> Text {
+  verdict = "SAFE: on this wire, no story of any length has a wrong delivery or a dead end.\n"
+  Design { numbers, send_window, receive_window, .. } = design
+  if design.wire.capacity >= send_window or send_window + receive_window <= numbers {
+    return verdict
+  }
+
+  reason = "The windows add up to more than the {numbers} numbers"
+  "{verdict}{reason}, so a wire that holds more may break this design.\n"
 }
 
 // Whether it's a lost block's story that the wrong delivery's begins with, and so draws anyway.
