@@ -708,6 +708,7 @@ test "a large design passes, if it has no flaw within --max-steps" with scenario
       Restarts: none
 
       NO FLAW in any story of up to 12 steps. Longer ones weren't tried.
+      The numbers can't wrap around in fewer than 31 steps, so their width has hardly been tested.
 
       Explored 1,241,786 states of 2 words, 12 steps deep, with rotations folded.
 
@@ -873,6 +874,7 @@ test "--max-steps takes 1 to 1000000, and a replay ignores it" with scenarios {
   with_tool(() => {
     expect run_command("--bits 1 --max-steps 1").stdout.lines()[4..] == [
       "NO FLAW in any story of up to 1 step. Longer ones weren't tried.",
+      "The numbers can't wrap around in fewer than 4 steps, so their width has hardly been tested.",
       "",
       "Explored 2 states of 1 word, 1 step deep, with rotations folded.",
     ]
@@ -1029,5 +1031,42 @@ test "a replay and --fewest don't warn of a larger wire" with scenarios {
   with_tool(() => {
     result = run_command("--bits 2 --send-window 8 {each("--fewest", "--replay send")}")
     expect result.exit_code == 0 and not result.stdout.contains("The windows add up")
+  })
+}
+
+// This design has a wrong delivery in 49 steps.
+test "NO FLAW comes with a warning, if --max-steps is too short for the numbers to wrap"
+    with scenarios {
+  with_tool(() => {
+    stdout = """
+      Protocol: numbers 0 to 15, send window 16, receive window 1, cumulative acks
+      Wire:     holds 2 each way, with loss
+      Restarts: none
+
+      NO FLAW in any story of up to 31 steps. Longer ones weren't tried.
+      The numbers can't wrap around in fewer than 32 steps, so their width has hardly been tested.
+
+      Explored 101,963 states of 1 word, 31 steps deep, with rotations folded.
+
+      """
+    expect run_command("--bits 4 --send-window 16 --loss --max-steps 31")
+      == CommandResult { stdout }
+  })
+}
+
+test "there's no such warning once the numbers can just wrap" with scenarios {
+  with_tool(() => {
+    stdout = """
+      Protocol: numbers 0 to 15, send window 16, receive window 1, cumulative acks
+      Wire:     holds 2 each way, with loss
+      Restarts: none
+
+      NO FLAW in any story of up to 32 steps. Longer ones weren't tried.
+
+      Explored 117,431 states of 1 word, 32 steps deep, with rotations folded.
+
+      """
+    expect run_command("--bits 4 --send-window 16 --loss --max-steps 32")
+      == CommandResult { stdout }
   })
 }

@@ -134,6 +134,7 @@ test "a search that stops at its limit on steps says so, and doesn't read as saf
   findings = Findings { ending: :at_max_steps, dead_end: none, depth: 1, state_count: 2, words: 1 }
   expect of_search(Design { numbers: 2 }, findings).lines()[4..] == [
     "NO FLAW in any story of up to 1 step. Longer ones weren't tried.",
+    "The numbers can't wrap around in fewer than 4 steps, so their width has hardly been tested.",
     "",
     "Explored 2 states of 1 word, 1 step deep, with rotations folded.",
   ]
