@@ -1070,3 +1070,10 @@ test "there's no such warning once the numbers can just wrap" with scenarios {
       == CommandResult { stdout }
   })
 }
+
+test "a replay and --fewest don't warn that the numbers can't wrap" with scenarios {
+  with_tool(() => {
+    result = run_command("--bits 4 --max-steps 1 {each("--fewest", "--replay send")}")
+    expect result.exit_code == 0 and not result.stdout.contains("can't wrap")
+  })
+}

@@ -384,3 +384,38 @@ test "just a safe design with a small wire and too few numbers is warned of a la
     and design.send_window + design.receive_window > design.numbers
   expect lines.find(warning) == if is_due { 1 } else { none }
 }
+
+// How long the shortest story is that sends more blocks than there are numbers.
+fn length_to_wrap(design: Design) -> Int {
+  var level: List<Link> = [Link.new(design)], length = 0
+  while level.all(link => link.sender.oldest + link.sender.is_acked.size <= design.numbers) {
+    links = level.flat_map(link => plain.moves_from(link).map(((_, next)) => next))
+    level = Map.of(links, link => (whole_key(link), link)).values()
+    length += 1
+  }
+
+  length
+}
+
+// With loss and a wide window, nothing but the wire's capacity holds the sender back.
+test "a pass is warned of just if no story that short can wrap the numbers" {
+  rules = wire.Rules { capacity: each(1..=3), loss: true }
+  design = Design { numbers: each(2..=4), send_window: 5, wire: rules }
+  needed = length_to_wrap(design)
+  warning = "The numbers can't wrap around in fewer than {needed} steps, so their width has hardly been tested."
+  for steps in 1..=needed {
+    lines = told_lines(design, search(design, Room { ..ample, steps }))
+    expect lines[0].starts_with("NO FLAW")
+    expect lines[1..].join("\n") == if steps < needed { warning } else { "" }
+  }
+}
+
+test "only a pass is warned that the numbers can't wrap" (seed: u64) {
+  var rng = random.new(seed)
+  design = plain.small_design(edit rng, 8, 3, 8)
+  steps = 1 + rng.below(10)
+  found = search(design, Room { ..ample, states: 1 + rng.below(2000), steps })
+  is_due = found.verdict() is :passed and steps < 2 * (design.numbers + 1) - design.wire.capacity
+  expect told_lines(design, found).find_where(line => line.starts_with("The numbers can't wrap"))
+    == if is_due { 1 } else { none }
+}
