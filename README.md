@@ -102,11 +102,14 @@ $ seqcheck --bits 4 --send-window 4 --receive-window 4 --acks selective --capaci
     --loss --duplication --reordering 2 --max-steps 12
 …
 NO FLAW in any story of up to 12 steps. Longer ones weren't tried.
+The numbers can't wrap around in fewer than 31 steps, so their width has hardly been tested.
 
 Explored 1,241,786 states of 2 words, 12 steps deep, with rotations folded.
 ```
 
 **A design that passes isn't known to be safe,** since a longer story may break it.
+
+Wrapping the numbers takes at least 2 × (count of numbers + 1) − capacity steps. If `--max-steps` is less than that, the warning above follows the NO FLAW line. It doesn't change the exit code, and isn't given in a replay or with `--fewest`. It's a simple rule, so **a longer story may also break a design that gets no warning.** `--bits 4 --send-window 16 --loss` passes 32 steps without one, and has a wrong delivery in 49.
 
 If the search gets that deep and has found a dead end, it draws that, adds `No story of up to 12 steps has a wrong delivery. Longer ones weren't tried.` and exits with 1. A search that ends less deep prints and exits as it would with no limit: it found a wrong delivery, finished a small design, or ran out of room. So choose a length that fits. An UNFINISHED search says how long a story it had room for.
 

@@ -46,6 +46,10 @@ pub inline fn Design.answers(self, distance: Int) -> Bool {
   @acks is :cumulative or distance < @receive_window or @numbers - distance <= @send_window
 }
 
+// It takes one send more than there are numbers, and a step for each of those packets to leave the
+// wire, but for as many as it holds.
+pub fn Design.min_steps_to_wrap(self) -> Int { 2 * (@numbers + 1) - @wire.capacity }
+
 // A place counts from 0, which is the oldest block in the sender's window or packet on a wire.
 pub type Step =
   | send

@@ -25,8 +25,9 @@ type NamedRestarts = List<Restarts>
 // it finds the fewest, 1 if no width is safe, and 3 if a try on the largest wire is unfinished.
 //
 // With --max-steps, a design passes and exits with 0 if no story of up to that many steps has a
-// flaw, though a longer one may. --fewest then stops at the first width that passes, says that the
-// design takes at least that many numbers, and exits with 0 unless a narrower try is unfinished.
+// flaw, though a longer one may. A warning follows if that's too few steps for the numbers to wrap.
+// --fewest gives no warnings. It stops at the first width that passes, says that the design takes
+// at least that many numbers, and exits with 0 unless a narrower try is unfinished.
 //
 // Give --restarts only once. Any other option that's repeated keeps its last value.
 pub data Options {

@@ -27,7 +27,7 @@ pub fn of_search(design: Design, findings: Findings) -> Text {
       else => "On this wire, no story of any length has a wrong delivery.\n"
     })
     :at_max_steps => sections.push(match findings.verdict() {
-      :passed => "NO FLAW in any story of {up_to(findings.depth)}. {untried}\n"
+      :passed => passed(design, findings.depth)
       else => "No story of {up_to(findings.depth)} has a wrong delivery. {untried}\n"
     })
   }
@@ -45,6 +45,15 @@ fn safe(design: Design) -> Text {
 
   reason = "The windows add up to more than the {numbers} numbers"
   "{verdict}{reason}, so a wire that holds more may break this design.\n"
+}
+
+fn passed(design: Design, max_steps: Int) -> Text {
+  verdict = "NO FLAW in any story of {up_to(max_steps)}. {untried}\n"
+  needed = design.min_steps_to_wrap()
+  if max_steps >= needed { return verdict }
+
+  reason = "The numbers can't wrap around in fewer than {needed} steps"
+  "{verdict}{reason}, so their width has hardly been tested.\n"
 }
 
 // Whether it's a lost block's story that the wrong delivery's begins with, and so draws anyway.

@@ -84,6 +84,24 @@ proof fn keeps_pace(told: Story, roomy: Story, count: Int) {
   }
 }
 
+// No story that's shorter than `min_steps_to_wrap` has more sends than there are numbers.
+pub proof fn wrapping_takes_its_steps(told: Story) {
+  require send_count(told.steps) > told.ending.design.numbers
+  claim told.steps.size >= told.ending.design.min_steps_to_wrap()
+
+  each_send_takes_two_steps(told, told.steps.size)
+}
+
+// One puts its packet on the wire, and another takes that off, unless it's still there.
+proof fn each_send_takes_two_steps(told: Story, count: Int) {
+  require 0 <= count <= told.steps.size
+  claim 2 * send_count(told.steps[..count]) <= count + told.links[count].data.packets.size
+
+  if count > 0 { each_send_takes_two_steps(told, count - 1) }
+}
+
+spec fn send_count(steps: [Step]) -> Int { steps.count(step => step is :send) }
+
 spec fn Story.hop(self, at: Int) -> link.Hop {
   link.Hop { from: @links[at], step: @steps[at], to: @links[at + 1], event: @events[at] }
 }
