@@ -619,6 +619,7 @@ test "unfinished widths below a safe one leave a range, and exit with 3" with sc
       To play it again, add: --replay 'send dup-data ack data ack send data ack send data ack send data'
 
       UNFINISHED: there are more states than --max-states allows.
+      No story of up to 11 steps has a flaw with 5 numbers, but a longer one may.
       It takes 5 to 8 numbers, on a wire that holds 2.
 
       """
@@ -667,6 +668,7 @@ test "unfinished widths with no safe one leave only the least that it takes" wit
       To play it again, add: --replay 'send data resend ack data ack send data ack send data ack send data'
 
       UNFINISHED: there are more states than --max-states allows.
+      No story of up to 10 steps has a flaw with 3 bits, but a longer one may.
       It takes at least 3 bits, on a wire that holds 3.
 
       """
@@ -1075,5 +1077,18 @@ test "a replay and --fewest don't warn that the numbers can't wrap" with scenari
   with_tool(() => {
     result = run_command("--bits 4 --max-steps 1 {each("--fewest", "--replay send")}")
     expect result.exit_code == 0 and not result.stdout.contains("can't wrap")
+  })
+}
+
+test "an unfinished --fewest says what it ruled out, even if that's 1 step or none" with scenarios {
+  (states, length) = each((1, "0 steps"), (2, "1 step"))
+  with_tool(() => {
+    result = run_command("--fewest --bits 1 --max-states {states} {each("", "--max-steps 9")}")
+    expect result.exit_code == 3
+      and result.stdout.lines()[7..] == [
+        "UNFINISHED: there are more states than --max-states allows.",
+        "No story of up to {length} has a flaw with 1 bit, but a longer one may.",
+        "It takes at least 1 bit, on a wire that holds 2.",
+      ]
   })
 }
