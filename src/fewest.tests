@@ -1,4 +1,5 @@
 import random
+import ./report
 import /test/plain
 
 const ample = Room { states: 1_000_000, bytes: 1 << 40 }
@@ -151,4 +152,22 @@ test "whatever the limit on steps, the answer never promises that too few number
 
   shown = evidence(question, tries) else return
   expect shown.story is some(told) and told.steps.size <= steps
+}
+
+test "an unfinished answer names a length that has no flaw, and that would fit" (seed: u64) {
+  var rng = random.new(seed)
+  design = plain.small_design(edit rng, 6, 3, 3)
+  steps = if rng.below(2) == 0 { none } else { 1 + rng.below(14) }
+  room = Room { ..ample, states: 1 + rng.below(400), steps }
+  question = in_numbers(design, room)
+  tries = last_tries(question)
+  narrowest = tries.first_where(made => name_of(made.outcome) == "unfinished") else return
+
+  tried = Design { ..design, numbers: narrowest.width }
+  found = plain.folded_search(tried, room.states, steps)
+  expect found.ending is :out_of_room and found.dead_end is none
+  length = found.depth.with_noun("step", "steps")
+  expect report.of_answer(question, answer(tries)).lines()[1]
+    == "No story of up to {length} has a flaw with {tried.numbers} numbers, but a longer one may."
+  expect outcome_of(tried, Room { ..room, steps: found.depth }) == :passed(found.depth)
 }
