@@ -12,8 +12,8 @@ None.
 6. A search that has seen a flaw tells me so, and never exits with 0 or 3, however little memory it has. With `--fewest`, a try that has seen one is never called safe or unfinished, and the exit code is the answer's.
 7. If I'm told the fewest, that width is safe on my wire, and every narrower one has a flaw there. An unfinished try never counts as safe or as flawed.
 8. The story that `--fewest` draws replays with the options printed above it, and no shorter one has a flaw of either kind with those.
-9. If I'm told that no story of up to N steps has a flaw, or a wrong delivery, then none has.
-10. Without `--max-steps`, every answer is as it was before that option, and as fast, except that a second `--restarts` is refused, and SAFE may warn of a larger wire.
+9. If I'm told that no story of up to N steps has a flaw, or a wrong delivery, then none has. If I'm told that of some width, then none has with that width, on that wire.
+10. Without `--max-steps`, every answer is as it was before that option, and as fast, except that a second `--restarts` is refused, SAFE may warn of a larger wire, and an unfinished `--fewest` says what length it ruled out.
 11. No end that I named in `--restarts` is silently left out of a search or a replay.
 
 ## Other rules

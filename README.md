@@ -146,9 +146,15 @@ The answer comes from the last wire's line, so flaws in narrower widths don't ma
 | 0 | `FEWEST: it takes 8 numbers, on a wire that holds 4.` |
 | 0 | With `--max-steps`, the narrowest width that isn't flawed has passed, so `It takes at least 7 numbers` |
 | 1 | `NONE: nothing up to 5 bits is safe, on a wire that holds 3.` |
-| 3 | Some width is UNFINISHED. A line says why for the narrowest, and the next says what's known, as in `It takes 5 to 8 numbers` or `It takes at least 8 numbers` |
+| 3 | Some width is UNFINISHED. One line says why for the narrowest, the next how long a story its try ruled out, and the last what's known, as in `It takes 5 to 8 numbers` or `It takes at least 8 numbers` |
 
-Codes 2 and 4 mean what they always do.
+Codes 2 and 4 mean what they always do. An unfinished answer's length tells you what `--max-steps` would fit that width, on the last wire:
+
+```
+UNFINISHED: there are more states than --max-states allows.
+No story of up to 11 steps has a flaw with 5 numbers, but a longer one may.
+It takes 5 to 8 numbers, on a wire that holds 2.
+```
 
 With `--max-steps`, each try has that limit, and a wire's tries also end at the first width that passes. That width isn't called safe or the fewest, and is never the upper end of a range:
 

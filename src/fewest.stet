@@ -14,16 +14,18 @@ pub table Unit | singular: Str | narrowest: Int {
 // `widest` and the design's capacity are the most to try. Each try has all of the room.
 pub data Question { design: Design, unit: Unit, widest: Int, room: Room }
 
-// A try that passed has no flaw in up to that many steps. That doesn't make it safe.
-pub type Outcome = safe | passed(steps: Int) | flawed(Sightings) | unfinished(Limit)
+// A try that passed, or is unfinished, has no flaw in up to that many steps. That doesn't make it
+// safe.
+pub type Outcome = safe | passed(steps: Int) | flawed(Sightings) | unfinished(Limit, steps: Int)
 
 pub data Try { width: Int, capacity: Capacity, outcome: Outcome }
 
+// `steps` is what the try of the width `at_least` ruled out.
 pub type Answer =
   | fewest(width: Int)
   | passed(at_least: Int, steps: Int)
   | none_is_safe
-  | unfinished(Limit, at_least: Int, at_most: Int?)
+  | unfinished(Limit, steps: Int, at_least: Int, at_most: Int?)
 
 pub fn Question.design_with(self, width: Int, capacity: Capacity) -> Design {
   numbers = match @unit {
@@ -71,11 +73,11 @@ pub spec fn Question.has_answer(self, answer: Answer) -> Bool {
         outcome: :passed(steps),
       })
     :none_is_safe => @is_flawed_below(@widest + 1)
-    :unfinished(limit, at_least, at_most) => @is_flawed_below(at_least)
+    :unfinished(limit, steps, at_least, at_most) => @is_flawed_below(at_least)
       and @bears_out(Try {
         width: at_least,
         capacity: @design.wire.capacity,
-        outcome: :unfinished(limit),
+        outcome: :unfinished(limit, steps),
       })
       and (if at_most is some(width) { at_least < width and @is_safe_with(width) })
   }
@@ -159,7 +161,7 @@ fn outcome_of(design: Design, room: Room) -> Outcome {
       :passed => result == :passed(findings.depth)
       :flawed => result == :flawed(findings.seen)
       :unfinished =>
-        result is :unfinished(limit) and findings.ending is :unfinished(met) and met == limit
+        findings.ending is :unfinished(limit) and result == :unfinished(limit, findings.depth)
     }
   }
 
@@ -168,22 +170,23 @@ fn outcome_of(design: Design, room: Room) -> Outcome {
     (:safe, _) => :safe
     (:passed, _) => :passed(findings.depth)
     (:flawed, _) => :flawed(findings.seen)
-    (:unfinished, :unfinished(limit)) => :unfinished(limit)
+    (:unfinished, :unfinished(limit)) => :unfinished(limit, findings.depth)
     (:unfinished, _) => panic("an unfinished search names its limit")
   }
 }
 
 // The tries are one wire's, so only the last can be safe or have passed.
 pub fn answer(tries: [Try]) -> Answer {
-  claim (result is :unfinished(_, _, _)) == any made in tries { made.outcome is :unfinished(_) }
+  claim (result is :unfinished(_, _, _, _))
+    == any made in tries { made.outcome is :unfinished(_, _) }
   claim every question: Question {
     if question.is_covered_by(question.design.wire.capacity, tries) { question.has_answer(result) }
   }
 
   safe_width = tries.first_where(made => made.outcome is :safe)?.width
   for made in tries {
-    if made.outcome is :unfinished(limit) {
-      return :unfinished(limit, at_least: made.width, at_most: safe_width)
+    if made.outcome is :unfinished(limit, steps) {
+      return :unfinished(limit, steps, at_least: made.width, at_most: safe_width)
     }
   }
 

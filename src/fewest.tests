@@ -22,7 +22,7 @@ fn name_of(outcome: Outcome) -> Str {
     :safe => "safe"
     :passed(_) => "passed"
     :flawed(_) => "flawed"
-    :unfinished(_) => "unfinished"
+    :unfinished(_, _) => "unfinished"
   }
 }
 
@@ -108,8 +108,11 @@ test "an unfinished try is neither safe nor flawed, wherever it comes" {
     ([:safe], :fewest(2)),
     ([flawed, flawed, :safe], :fewest(4)),
     ([flawed, flawed], :none_is_safe),
-    ([:unfinished(:states), flawed, :safe], :unfinished(:states, 2, 4)),
-    ([flawed, :unfinished(:memory), :unfinished(:states), flawed], :unfinished(:memory, 3, none)),
+    ([:unfinished(:states, 7), flawed, :safe], :unfinished(:states, 7, 2, 4)),
+    (
+      [flawed, :unfinished(:memory, 7), :unfinished(:states, 6), flawed],
+      :unfinished(:memory, 7, 3, none),
+    ),
   )
   tries =
     List.filled_by(outcomes.size, i => Try { width: 2 + i, capacity: 1, outcome: outcomes[i] })
@@ -130,7 +133,7 @@ test "a width that passed isn't the fewest, and isn't the end of a range" {
   (outcomes, expected): (List<Outcome>, Answer) = each(
     ([:passed(9)], :passed(2, 9)),
     ([flawed, flawed, :passed(9)], :passed(4, 9)),
-    ([flawed, :unfinished(:states), :passed(9)], :unfinished(:states, 3, none)),
+    ([flawed, :unfinished(:states, 7), :passed(9)], :unfinished(:states, 7, 3, none)),
   )
   tries =
     List.filled_by(outcomes.size, i => Try { width: 2 + i, capacity: 1, outcome: outcomes[i] })
@@ -170,4 +173,13 @@ test "an unfinished answer names a length that has no flaw, and that would fit" 
   expect report.of_answer(question, answer(tries)).lines()[1]
     == "No story of up to {length} has a flaw with {tried.numbers} numbers, but a longer one may."
   expect outcome_of(tried, Room { ..room, steps: found.depth }) == :passed(found.depth)
+}
+
+test "in any memory, the length that an unfinished try ruled out has no flaw" (seed: u64) {
+  var rng = random.new(seed)
+  design = plain.small_design(edit rng, 7, 2, 2)
+  room = Room { states: 2000, bytes: rng.below(1000 << rng.below(9)) }
+  :unfinished(_, steps) = outcome_of(design, room) else return
+  found = plain.folded_search(design, room.states, steps)
+  expect found.ending is :at_max_steps and found.dead_end is none
 }

@@ -22,7 +22,8 @@ type NamedRestarts = List<Restarts>
 //
 // With --fewest, it tries each width and capacity up to those given, and says how many numbers the
 // design needs, as in --fewest --numbers 16 --send-window 8 --capacity 4. Then it exits with 0 if
-// it finds the fewest, 1 if no width is safe, and 3 if a try on the largest wire is unfinished.
+// it finds the fewest, 1 if no width is safe, and 3 if a try on the largest wire is unfinished. In
+// that case it says how long a story it ruled out, for the narrowest unfinished width.
 //
 // With --max-steps, a design passes and exits with 0 if no story of up to that many steps has a
 // flaw, though a longer one may. A warning follows if that's too few steps for the numbers to wrap.

@@ -88,7 +88,7 @@ fn result_name(outcome: Outcome) -> Text {
     :safe => "safe"
     :passed(steps) => "no flaw in {up_to(steps)}"
     :flawed(_) => "flawed"
-    :unfinished(_) => "unfinished"
+    :unfinished(_, _) => "unfinished"
   }
 }
 
@@ -114,14 +114,15 @@ pub fn of_answer(question: Question, answer: Answer) -> Text {
       "NO FLAW in any story of {up_to(steps)} with {width}. {untried}\nIt takes at least {width}"
     }
     :none_is_safe => "NONE: nothing up to {width_name(unit, widest)} is safe"
-    :unfinished(limit, at_least, at_most) => {
+    :unfinished(limit, steps, at_least, at_most) => {
+      width = width_name(unit, at_least)
       widths = if at_most is some(safe_width) {
         width_range(unit, at_least, safe_width)
       } else {
-        "at least {width_name(unit, at_least)}"
+        "at least {width}"
       }
 
-      "{unfinished_line(limit)}\nIt takes {widths}"
+      "{unfinished_line(limit)}\n{ruled_out(steps, "a flaw with {width}")}\nIt takes {widths}"
     }
   }
 
@@ -174,11 +175,14 @@ fn unfinished(findings: Findings, limit: Limit) -> Text {
   } else if findings.seen.wrong_delivery is some(length) {
     undrawn("A wrong delivery", length)
   } else {
-    sought = if findings.dead_end is none { "a flaw" } else { "a wrong delivery" }
-    "No story of {up_to(findings.depth)} has {sought}, but a longer one may."
+    ruled_out(findings.depth, if findings.dead_end is none { "a flaw" } else { "a wrong delivery" })
   }
 
   "{unfinished_line(limit)}\n{outlook}\n"
+}
+
+fn ruled_out(length: Int, sought: Str) -> Text {
+  "No story of {up_to(length)} has {sought}, but a longer one may."
 }
 
 fn up_to(length: Int) -> Text { "up to {length.with_noun("step", "steps")}" }

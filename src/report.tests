@@ -78,11 +78,11 @@ test "a dead end that was drawn is still printed, if a wrong delivery can't be" 
   )
 }
 
-test "neighboring widths with the same result are joined, whatever their flaws and limits" {
+test "neighboring widths with the same result are joined, whatever their flaws, limits and depths" {
   outcomes: List<Outcome> = [
     :flawed(Sightings { dead_end: 5 }),
-    :unfinished(:states),
-    :unfinished(:memory),
+    :unfinished(:states, 7),
+    :unfinished(:memory, 6),
     :flawed(Sightings { dead_end: 5 }),
     :flawed(Sightings { wrong_delivery: 9 }),
     :safe,
@@ -105,13 +105,13 @@ test "each answer is worded in the unit that was asked for" {
     (:bits, :none_is_safe, "NONE: nothing up to 5 bits is safe"),
     (
       :bits,
-      :unfinished(:memory, 1, 2),
-      "UNFINISHED: there are more states than fit in memory.\nIt takes 1 to 2 bits",
+      :unfinished(:memory, 7, 1, 2),
+      "UNFINISHED: there are more states than fit in memory.\nNo story of up to 7 steps has a flaw with 1 bit, but a longer one may.\nIt takes 1 to 2 bits",
     ),
     (
       :bits,
-      :unfinished(:memory, 1, none),
-      "UNFINISHED: there are more states than fit in memory.\nIt takes at least 1 bit",
+      :unfinished(:memory, 1, 1, none),
+      "UNFINISHED: there are more states than fit in memory.\nNo story of up to 1 step has a flaw with 1 bit, but a longer one may.\nIt takes at least 1 bit",
     ),
   )
   design = Design { numbers: 32, wire: wire.Rules { capacity: 3 } }
