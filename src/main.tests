@@ -1092,3 +1092,51 @@ test "an unfinished --fewest says what it ruled out, even if that's 1 step or no
       ]
   })
 }
+
+test "with --max-steps, a wire's tries end at the first unfinished width" with scenarios {
+  with_tool(() => {
+    protocol = "--numbers 16 --receive-window 4 --acks selective"
+    options = "{protocol} --loss --duplication --reordering 3 --max-states 2000"
+    stdout = """
+      Protocol: numbers 0 to 15, send window 1, receive window 4, selective acks
+      Wire:     holds 2 each way, with loss, duplication, up to 3 overtakes of a packet
+      Restarts: none
+
+      Wire holds 1: flawed with 2 to 4 numbers, safe with 5 numbers
+      Wire holds 2: flawed with 2 to 4 numbers, unfinished with 5 numbers
+
+      Without --fewest, and with --numbers 4 --capacity 1:
+      WRONG DELIVERY in 13 steps
+
+                 sender                         receiver
+       1      sends A ├── #0 A ──┐              │
+       2              │          ├────── #0 A ─>│ delivers A (the wire keeps a duplicate)
+                      │          │   ┌─ ack 0 ──┤
+       3  ticks off A │<─ ack 0 ─│───┘          │
+       4              │          └────── #0 A ─>│ holds A
+                      │              ┌─ ack 0 ──┤
+       5   ignores it │<─ ack 0 ─────┘          │
+       6      sends B ├── #1 B ──┐              │
+       7              │          └────── #1 B ─>│ delivers B
+                      │              ┌─ ack 1 ──┤
+       8  ticks off B │<─ ack 1 ─────┘          │
+       9      sends C ├── #2 C ──┐              │
+      10              │          └────── #2 C ─>│ delivers C
+                      │              ┌─ ack 2 ──┤
+      11  ticks off C │<─ ack 2 ─────┘          │
+      12      sends D ├── #3 D ──┐              │
+      13              │          └────── #3 D ─>│ delivers D, A IN PLACE OF E
+                      │              ┌─ ack 3 ──┤
+
+      The receiver delivered block A where block E belongs.
+      To play it again, add: --replay 'send dup-data ack data ack send data ack send data ack send data'
+
+      UNFINISHED: there are more states than --max-states allows.
+      No story of up to 11 steps has a flaw with 5 numbers, but a longer one may.
+      It takes at least 5 numbers, on a wire that holds 2.
+
+      """
+    expect run_command("--fewest {options} --max-steps 100")
+      == CommandResult { exit_code: 3, stdout }
+  })
+}

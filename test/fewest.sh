@@ -39,6 +39,16 @@ expect 0 'It takes at least 7 numbers, on a wire that holds 8.' \
   "$PROGRAM" --fewest --numbers 256 ${largest#--bits 8} --max-steps 8
 expect_line 'Wire holds 8: flawed with 2 to 6 numbers, no flaw in up to 8 steps with 7 numbers'
 
+# If that limit is too long to fit, the room isn't filled again for each wider width.
+expect 3 'It takes at least 9 numbers, on a wire that holds 4.' \
+  "$PROGRAM" --fewest --numbers 158 --acks selective --capacity 4 --reordering 13 --duplication \
+  --restarts receiver --max-steps 24 --max-states 20000000
+expect_line 'Wire holds 3: flawed with 2 to 8 numbers, no flaw in up to 24 steps with 9 numbers'
+expect_line 'Wire holds 4: flawed with 2 to 8 numbers, unfinished with 9 numbers'
+expect_line 'Without --fewest, and with --numbers 8 --capacity 2:'
+expect_line 'WRONG DELIVERY in 24 steps'
+expect_line 'No story of up to 19 steps has a flaw with 9 numbers, but a longer one may.'
+
 # The answer stands, whether or not there's room to draw the story.
 deep='--numbers 18 --send-window 8 --receive-window 8 --reordering 2 --loss'
 none='NONE: nothing up to 18 numbers is safe, on a wire that holds 2.'
