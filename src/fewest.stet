@@ -103,6 +103,11 @@ pub fn survey<E>(question: Question, tell: fn(Capacity, [Try]) fails E) -> List<
     question.is_covered_by(question.design.wire.capacity, result)
   }
 
+  // No wire's widths are tried twice.
+  claim before try_widths(_, latest, _) {
+    every try_widths(_, earlier, _) returned _ { earlier < latest }
+  }
+
   var flawed = Map<Int, Try>(), tries = List<Try>()
   for capacity in 1..question.design.wire.capacity + 1 {
     invariant capacity == 1 or question.is_covered_by(capacity - 1, tries)
@@ -130,6 +135,12 @@ spec fn Question.has_flaws(self, capacity: Int, flawed: Map<Int, Try>) -> Bool {
 fn try_widths(question: Question, capacity: Capacity, flawed: Map<Int, Try>) -> List<Try> {
   proved require question.has_flaws(capacity - 1, flawed)
   claim question.is_covered_by(capacity, result)
+
+  // With a limit on steps, no search begins once one has run out of room.
+  claim before outcome_of(_, _) {
+    question.room.steps is none
+      or every outcome_of(_, _) returned earlier { earlier is not :unfinished(_, _) }
+  }
 
   var tries = List<Try>()
   for width in question.unit.narrowest..question.widest + 1 {

@@ -51,7 +51,7 @@ test "each wire's tries are those of the plain search, up to the first that's sa
   compare_tries(design, 1 + rng.below(400), none)
 }
 
-test "with a limit on steps, they end at the first that passes, too" (seed: u64) {
+test "with a limit on steps, they end at the first that passes or is unfinished, too" (seed: u64) {
   var rng = random.new(seed)
   design = plain.small_design(edit rng, 6, 3, 3)
   compare_tries(design, 1 + rng.below(400), 1 + rng.below(14))
@@ -69,6 +69,7 @@ fn compare_tries(design: Design, max_states: Int, max_steps: Int?) {
         found = plain_result(Design { ..design, numbers, wire: rules }, max_states, max_steps)
         expected.push((numbers, found))
         if found.0 == "safe" or found.0 == "passed" { break }
+        if found.0 == "unfinished" and max_steps is not none { break }
       }
 
       expect tries.map(made => (made.width, ("{name_of(made.outcome)}", Int(made.capacity))))
