@@ -15,6 +15,7 @@ None.
 9. If I'm told that no story of up to N steps has a flaw, or a wrong delivery, then none has. If I'm told that of some width, then none has with that width, on that wire.
 10. Without `--max-steps`, every answer is as it was before that option, and as fast, except that a second `--restarts` is refused, SAFE may warn of a larger wire, and an unfinished `--fewest` says what length it ruled out.
 11. No end that I named in `--restarts` is silently left out of a search or a replay.
+12. With `--max-steps`, `--fewest` has at most one unfinished try for each wire.
 
 ## Other rules
 - A standstill is told as one even if a block is lost too, and is then drawn even if the wrong delivery's story begins with it. At a standstill, neither a resend nor the ack that it draws changes either end.
@@ -39,5 +40,5 @@ None.
 - A search takes no step past `--max-steps`. So a wrong delivery one step further isn't told of, and a state that's further away can't use up the room or call for more words.
 - A design whose furthest state is exactly `--max-steps` away passes, and isn't called safe.
 - A dead end of exactly `--max-steps` steps that there's no room to draw is told of like any other such flaw, with no line about wrong deliveries.
-- A width that passed is tried again on the next wire. It's never the upper end of an unfinished answer's range.
+- A width that passed is tried again on the next wire.
 - The same options and memory limit give the same output, on any number of cores.

@@ -135,7 +135,7 @@ WRONG DELIVERY in 20 steps
 FEWEST: it takes 8 numbers, on a wire that holds 4.
 ```
 
-For each capacity from 1 up, it tries the widths from the narrowest until one is safe, and prints that wire's line at once. `--numbers 16` tries 2, 3 and so on, and `--bits 4` tries 1 to 4 bits. Each try is a search with your other options, all of `--max-states` and all of the memory. It stops at its first flaw of either kind. An unfinished try doesn't stop the others, and a width that was flawed on a smaller wire isn't searched again.
+For each capacity from 1 up, it tries the widths from the narrowest until one is safe, and prints that wire's line at once. `--numbers 16` tries 2, 3 and so on, and `--bits 4` tries 1 to 4 bits. Each try is a search with your other options, all of `--max-states` and all of the memory. It stops at its first flaw of either kind. Without `--max-steps`, an unfinished try doesn't stop the others. A width that was flawed on a smaller wire isn't searched again.
 
 The story is for the widest flawed width in the last line, on the smallest wire where that was flawed. It's the shortest flaw, even if that's a lost block which a search would leave out, and a wrong delivery wins a tie. If there's no room to draw it, a line says after how many steps it was seen, and the answer stands.
 
@@ -156,7 +156,7 @@ No story of up to 11 steps has a flaw with 5 numbers, but a longer one may.
 It takes 5 to 8 numbers, on a wire that holds 2.
 ```
 
-With `--max-steps`, each try has that limit, and a wire's tries also end at the first width that passes. That width isn't called safe or the fewest, and is never the upper end of a range:
+With `--max-steps`, each try has that limit, and a wire's tries also end at the first width that passes. That width isn't called safe or the fewest:
 
 ```
 $ seqcheck --fewest --numbers 256 --reordering 1 --max-steps 7
@@ -167,7 +167,7 @@ NO FLAW in any story of up to 7 steps with 3 numbers. Longer ones weren't tried.
 It takes at least 3 numbers, on a wire that holds 2.
 ```
 
-A try that runs out of room before it's that deep is still unfinished, and doesn't stop the others.
+A try that runs out of room before it's that deep is unfinished, and ends its wire's tries too. So that wire's line names only one width as unfinished, and an unfinished answer has no upper end. The next wire is still tried, and tries that width again.
 
 ## Size and speed
 

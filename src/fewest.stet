@@ -52,13 +52,23 @@ spec fn Question.is_tried_by(self, width: Int, capacity: Int, made: Try) -> Bool
     and (made.capacity == capacity or (made.capacity < capacity and made.outcome is :flawed(_)))
 }
 
-// There's a try for each width from the narrowest, until one is safe or passes, or none is left.
+// No wider width is tried on that wire.
+spec fn Question.stops_at(self, made: Try) -> Bool {
+  match made.outcome {
+    :safe | :passed(_) => true
+    :unfinished(_, _) => @room.steps is not none
+    :flawed(_) => false
+  }
+}
+
+// There's a try for each width from the narrowest, until it stops at one or none is left.
 spec fn Question.is_covered_by(self, capacity: Int, tries: [Try]) -> Bool {
   (every i, made in tries {
     @is_tried_by(@unit.narrowest + i, capacity, made)
       and made.width <= @widest
-      and (made.outcome is not :safe | :passed(_) or i == tries.size - 1)
-  }) and (tries.last()?.outcome is :safe | :passed(_) or @unit.narrowest + tries.size > @widest)
+      and (not @stops_at(made) or i == tries.size - 1)
+  })
+    and ((tries.last() is some(made) and @stops_at(made)) or @unit.narrowest + tries.size > @widest)
 }
 
 // The answer's widths are safe on the largest wire, or flawed on it or a smaller one, as it says.
@@ -79,7 +89,9 @@ pub spec fn Question.has_answer(self, answer: Answer) -> Bool {
         capacity: @design.wire.capacity,
         outcome: :unfinished(limit, steps),
       })
-      and (if at_most is some(width) { at_least < width and @is_safe_with(width) })
+      and (if at_most is some(width) {
+        @room.steps is none and at_least < width and @is_safe_with(width)
+      })
   }
 }
 
@@ -147,7 +159,7 @@ fn try_widths(question: Question, capacity: Capacity, flawed: Map<Int, Try>) -> 
     invariant width == question.unit.narrowest + tries.size
     invariant every i, made in tries {
       question.is_tried_by(question.unit.narrowest + i, capacity, made)
-        and made.outcome is not :safe | :passed(_)
+        and not question.stops_at(made)
         and made.width <= question.widest
     }
 
@@ -159,6 +171,7 @@ fn try_widths(question: Question, capacity: Capacity, flawed: Map<Int, Try>) -> 
 
     tries.push(latest)
     if latest.outcome is :safe | :passed(_) { break }
+    if latest.outcome is :unfinished(_, _) and question.room.steps is not none { break }
   }
 
   tries

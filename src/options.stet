@@ -27,8 +27,9 @@ type NamedRestarts = List<Restarts>
 //
 // With --max-steps, a design passes and exits with 0 if no story of up to that many steps has a
 // flaw, though a longer one may. A warning follows if that's too few steps for the numbers to wrap.
-// --fewest gives no warnings. It stops at the first width that passes, says that the design takes
-// at least that many numbers, and exits with 0 unless a narrower try is unfinished.
+// --fewest gives no warnings. On each wire, it stops at the first width that passes or is
+// unfinished. If it ends at one that passes, it says that the design takes at least that many
+// numbers, and exits with 0.
 //
 // Give --restarts only once. Any other option that's repeated keeps its last value.
 pub data Options {
