@@ -49,6 +49,11 @@ expect_line 'Without --fewest, and with --numbers 8 --capacity 2:'
 expect_line 'WRONG DELIVERY in 24 steps'
 expect_line 'No story of up to 19 steps has a flaw with 9 numbers, but a longer one may.'
 
+# Nor is the memory, in the largest design with the longest limit.
+expect 3 'It takes at least 4 bits, on a wire that holds 8.' \
+  env STET_MEMORY=32M "$PROGRAM" --fewest $largest --max-steps 1000000
+[ "$(grep -c '^Wire holds .: flawed with 1 to 3 bits, unfinished with 4 bits$' out)" = 8 ]
+
 # The answer stands, whether or not there's room to draw the story.
 deep='--numbers 18 --send-window 8 --receive-window 8 --reordering 2 --loss'
 none='NONE: nothing up to 18 numbers is safe, on a wire that holds 2.'
