@@ -33,7 +33,7 @@ None.
 - The states may take up to three quarters of the memory limit, which is STET_MEMORY, or else the container's or the machine's. Drawing a story needs every level of the search, and a mark for each state that's on some shortest story. Those count too, and the search is unfinished if they don't fit. One that didn't keep its levels starts again when it sees a flaw.
 - A wire can have about 470 million different contents in one search, or more if it holds fewer than 5 packets or keeps order. Those take over 60 GB, and a search that needs more is out of memory.
 - A search is also unfinished if a broken design takes the sender further from the receiver than a packed state can say, which is at least 254 blocks.
-- A try of `--fewest` keeps no levels, so it may finish in memory where the same search alone wouldn't. Only the width whose story is told is then searched with its levels, in all of the memory.
+- A try of `--fewest` keeps no levels, so in the same memory it may finish, or rule out a longer story, where that search alone wouldn't. Only the width whose story is told is then searched with its levels, in all of the memory.
 - Neighboring unfinished widths are joined, even if they met different limits. A width that was unfinished is tried again on the next wire.
 - If `--fewest` has no room to draw its story, the "Without --fewest" line still stands above the "was seen after" line.
 - `--fewest` stops trying as soon as its output is lost.
@@ -41,4 +41,5 @@ None.
 - A design whose furthest state is exactly `--max-steps` away passes, and isn't called safe.
 - A dead end of exactly `--max-steps` steps that there's no room to draw is told of like any other such flaw, with no line about wrong deliveries.
 - A width that passed is tried again on the next wire.
+- If one of several `--restarts` has an unknown value, the message is about that value, and lists the four choices.
 - The same options and memory limit give the same output, on any number of cores.

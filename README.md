@@ -148,7 +148,7 @@ The answer comes from the last wire's line, so flaws in narrower widths don't ma
 | 1 | `NONE: nothing up to 5 bits is safe, on a wire that holds 3.` |
 | 3 | Some width is UNFINISHED. One line says why for the narrowest, the next how long a story its try ruled out, and the last what's known, as in `It takes 5 to 8 numbers` or `It takes at least 8 numbers` |
 
-Codes 2 and 4 mean what they always do. An unfinished answer's length tells you what `--max-steps` would fit that width, on the last wire:
+Codes 2 and 4 mean what they always do. An unfinished answer tells you what `--max-steps` would fit its narrowest unfinished width, on the last wire:
 
 ```
 UNFINISHED: there are more states than --max-states allows.
@@ -193,7 +193,7 @@ The protocol is written twice: plainly in src/link.stet, with its ends and wires
 
 The parts of the fast search are proved one by one. **That they add up to a search which misses no state is only tested, and so are SAFE, NO FLAW and "shortest".** Each proof is about calls that return, so none rules out a crash. `stet prove --list-claims` lists them.
 
-Below, "your design" is what the program makes of your options, and a verdict or an answer is what it has before that's put into words. Reading the options and wording the output are only tested.
+Below, "your design" is what the program makes of your options, and a verdict or an answer is what it has before that's put into words. Reading the options and wording the output are only tested. It's proved that your design has the `--restarts` that was read, and that a replay gets that design too.
 
 The search goes a level at a time. A *level* is the states whose shortest stories have the same length. It's first *inspected* for flaws, and then *expanded* into the next. States with the same two ends make a *bundle*, and a *shard* is the share of the bundles that one thread works on.
 
@@ -203,6 +203,7 @@ The search goes a level at a time. A *level* is the states whose shortest storie
 - A story's events and ending are what its steps make of a new link. Its flaw is the first wrong delivery, or else a standstill exactly if it ends in one, or else the earliest block that's lost, if any is.
 - A lost block stays lost through any step but a restart, so it can't be delivered in its place without one.
 - A story that ends in a flaw also plays on any wire that holds more, and ends in a flaw there.
+- A story that has more `send` steps than there are numbers is at least as long as the figure in the warning about wrapping.
 
 **Proved of the verdict,** without `--fewest` or `--replay`
 - The search is of your design, with your `--max-states` and `--max-steps`. The exit code is its verdict's, unless the output was lost.
@@ -219,8 +220,8 @@ It isn't proved that an inspection finds a level's wrong deliveries, only that i
 A try's result is its search's verdict, so the gap above applies here too. A width counts as flawed if its try was flawed on your wire or a smaller one. An unfinished try counts as neither safe nor flawed, and nor does one that passed.
 - If it names the fewest, that width was safe on your wire, and each narrower one is flawed. If it says that none is safe, every width up to yours is flawed.
 - If its answer is a width that passed, that width passed on your wire, and each narrower one is flawed.
-- The answer is unfinished exactly when a try on your wire is. Its range begins at the narrowest of those, with only flawed widths below, and any upper end is a safe width.
-- A wire's tries end at the first width that's safe or passes.
+- The answer is unfinished exactly when a try on your wire is. Its range begins at the narrowest of those, with only flawed widths below, and any upper end is a safe width. Its length is the depth that the search of that narrowest width reached, on your wire.
+- A wire's tries end at the first width that's safe or passes. With `--max-steps`, they also end at the first that's unfinished, so each wire has at most one unfinished try, and the answer has no upper end.
 - Each try has all of `--max-states` and `--max-steps`, and the same memory as the others. The exit code is the answer's, unless the output was lost.
 - The story is for the widest flawed try. It was played with that try's width and capacity, and ends in a flaw.
 
@@ -246,11 +247,11 @@ This table is for someone who changes the search, and uses the names in src/.
 **Only tested**
 - All that's in the table's last column. The fast moves are compared with the plain ones on random walks. Whole searches are compared with a plain search that leaves out no step, by verdict, count of states, depth, and each story's length and faults. test/compare.stet does that for 123 designs of up to 200,000 states, most of them drawn with windows up to 32 and wires that hold up to 8. Smaller ones are also compared with a search that folds nothing.
 - That a bundle's test for a standstill finds its state with empty wires. In every design that has been tried, a lost block or a wrong delivery comes before any standstill, so no test has a whole search draw one.
-- How long a story an unfinished search rules out, and how far its last line says it got. The length of a flaw that can't be drawn is tested too, and isn't replayed. test/undrawn.sh tries that in ten limits.
+- How long a story an unfinished search or try rules out, and how far its last line says it got. The length of a flaw that can't be drawn is tested too, and isn't replayed. test/undrawn.sh tries that in ten limits.
 - That `--fewest` makes the right design of each width and capacity, that it draws the shortest flaw, on the smallest wire where it was seen, that it searches no flawed width again, and that each `Wire holds` line is right, including the last. Its tries and stories are compared with the plain search's. test/fewest.sh runs it on the largest inputs.
 - That a search goes no further than `--max-steps`, and that one which ends sooner is as it would be with no limit. Searches with a limit are compared with the plain search, and for up to 6 steps with playing every story.
 - That a search which fits in its limits does finish.
 - That the protocol as it's described is the usual one, by the textbook bounds on window sizes, and that a safe design can always deliver another block.
-- The options, the drawing and the words of the report.
+- The options, including that a second `--restarts` is refused, the drawing, and the words of the report, including when each warning is given.
 
 After a change to the search, also run `stet run slow/compare.stet`, which goes up to 1.5 million states and takes several minutes. The search's count of its memory is an estimate, which the gate doesn't check. So run `PROGRAM=tmp/seqcheck slow/memory.sh` too, which measures the peaks of some 580 searches and runs of `--fewest` in limits of 32 to 128 MB.
