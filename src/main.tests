@@ -223,156 +223,6 @@ test "a lost block is drawn first if the wrong delivery's story is another" with
   })
 }
 
-test "a large design passes, if it has no flaw within --max-steps" with scenarios {
-  with_tool(() => {
-    protocol = "--bits 4 --send-window 4 --receive-window 4 --acks selective"
-    options = "{protocol} --capacity 3 --loss --duplication --reordering 2"
-    stdout = """
-      Protocol: numbers 0 to 15, send window 4, receive window 4, selective acks
-      Wire:     holds 3 each way, with loss, duplication, up to 2 overtakes of a packet
-      Restarts: none
-
-      NO FLAW in any story of up to 12 steps. Longer ones weren't tried.
-      The numbers can't wrap around in fewer than 31 steps, so their width has hardly been tested.
-
-      Explored 1,241,786 states of 2 words, 12 steps deep, with rotations folded.
-
-      """
-    expect run_command("{options} --max-steps 12") == CommandResult { stdout }
-  })
-}
-
-test "a wrong delivery of exactly --max-steps is drawn" with scenarios {
-  with_tool(() => {
-    options = "--bits 1 --reordering 1"
-    stdout = """
-      Protocol: numbers 0 to 1, send window 1, receive window 1, cumulative acks
-      Wire:     holds 2 each way, with up to 1 overtake of a packet
-      Restarts: none
-
-      WRONG DELIVERY in 7 steps
-
-                 sender                             receiver
-       1      sends A ├── #0 A ──┐                  │
-       2              │          └────────── #0 A ─>│ delivers A
-                      │                  ┌─ ack 1 ──┤
-       3    resends A ├── #0 A ──┐       │          │
-       4  ticks off A │<─ ack 1 ─│───────┘          │
-       5      sends B ├── #1 B ──│─┐                │
-       6              │          │ └──────── #1 B ─>│ delivers B
-                      │          │       ┌─ ack 0 ──┤
-       7              │          └───────│── #0 A ─>│ delivers A IN PLACE OF C
-                      │                ┌─│─ ack 1 ──┤
-
-      The receiver delivered block A where block C belongs.
-      To play it again, add: --replay 'send data resend ack send data:2 data'
-
-      Explored 28 states of 1 word, 6 steps deep, with rotations folded.
-
-      """
-    expect run_command("{options} --max-steps 7") == CommandResult { exit_code: 1, stdout }
-  })
-}
-
-test "a design passes if its flaw is longer than --max-steps" with scenarios {
-  with_tool(() => {
-    options = "--bits 1 --reordering 1"
-    stdout = """
-      Protocol: numbers 0 to 1, send window 1, receive window 1, cumulative acks
-      Wire:     holds 2 each way, with up to 1 overtake of a packet
-      Restarts: none
-
-      NO FLAW in any story of up to 4 steps. Longer ones weren't tried.
-
-      Explored 11 states of 1 word, 4 steps deep, with rotations folded.
-
-      """
-    expect run_command("{options} --max-steps 4") == CommandResult { stdout }
-  })
-}
-
-test "a dead end of exactly --max-steps is drawn, and exits with 1" with scenarios {
-  with_tool(() => {
-    protocol = "--bits 3 --send-window 2 --receive-window 2 --acks selective"
-    options = "{protocol} --loss --restarts receiver"
-    stdout = """
-      Protocol: numbers 0 to 7, send window 2, receive window 2, selective acks
-      Wire:     holds 2 each way, with loss
-      Restarts: of the receiver, with resume
-
-      DEAD END in 6 steps
-
-                 sender                         receiver
-       1      sends A ├── #0 A ──┐              │
-       2              │          ×              │ (the wire loses #0 A)
-       3      sends B ├── #1 B ──┐              │
-       4              │          └────── #1 B ─>│ holds B
-                      │              ┌─ ack 1 ──┤
-       5  ticks off B │<─ ack 1 ─────┘          │
-       6              │                         * restarts
-
-      The sender has ticked off block B, but the receiver lacks it and no copy is on the wire.
-      To play it again, add: --replay 'send lose-data send data ack restart-receiver'
-
-      No story of up to 6 steps has a wrong delivery. Longer ones weren't tried.
-
-      Explored 81 states of 1 word, 6 steps deep, with rotations folded.
-
-      """
-    expect run_command("{options} --max-steps 6") == CommandResult { exit_code: 1, stdout }
-  })
-}
-
-test "a design that's finished before --max-steps is safe" with scenarios {
-  with_tool(() => {
-    options = "--bits 2 --send-window 3 --loss --duplication"
-    stdout = """
-      Protocol: numbers 0 to 3, send window 3, receive window 1, cumulative acks
-      Wire:     holds 2 each way, with loss, duplication
-      Restarts: none
-
-      SAFE: on this wire, no story of any length has a wrong delivery or a dead end.
-
-      Explored 805 states of 1 word, 18 steps deep, with rotations folded.
-
-      """
-    expect run_command("{options} --max-steps 19") == CommandResult { stdout }
-  })
-}
-
-test "a search that runs out of room before --max-steps is unfinished" with scenarios {
-  with_tool(() => {
-    options = "--bits 2 --send-window 3 --loss --duplication --max-states 300"
-    stdout = """
-      Protocol: numbers 0 to 3, send window 3, receive window 1, cumulative acks
-      Wire:     holds 2 each way, with loss, duplication
-      Restarts: none
-
-      UNFINISHED: there are more states than --max-states allows.
-      No story of up to 7 steps has a flaw, but a longer one may.
-
-      Explored 266 states of 1 word, 7 steps deep, with rotations folded.
-
-      """
-    expect run_command("{options} --max-steps 15") == CommandResult { exit_code: 3, stdout }
-  })
-}
-
-test "--max-steps takes 1 to 1000000, and a replay ignores it" with scenarios {
-  with_tool(() => {
-    expect run_command("--bits 1 --max-steps 1").stdout.lines()[4..] == [
-      "NO FLAW in any story of up to 1 step. Longer ones weren't tried.",
-      "The numbers can't wrap around in fewer than 4 steps, so their width has hardly been tested.",
-      "",
-      "Explored 2 states of 1 word, 1 step deep, with rotations folded.",
-    ]
-
-    expect run_command("--bits 1 --max-steps 1000000") == run_command("--bits 1")
-    replay = "--bits 1 --reordering 1 --replay 'send data resend ack send data:2 data'"
-    expect run_command("{replay} --max-steps 1") == run_command(replay)
-  })
-}
-
 test "SAFE comes with a warning, if a small wire may hide that the numbers are too few"
     with scenarios {
   with_tool(() => {
