@@ -2,10 +2,11 @@ import random
 import ./design { Design }
 import ./frontier { span }
 import /test/plain { Answer }
+import /test/rooms { ample }
 import ./story
 import ./wire
 
-fn room_for(states: Int) -> Room { Room { states, bytes: 1 << 40 } }
+fn room_for(states: Int) -> Room { Room { ..ample, states } }
 
 // Also checks that each story replays to its flaw.
 fn fast_answer(

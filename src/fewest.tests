@@ -1,8 +1,7 @@
 import random
 import ./report
 import /test/plain
-
-const ample = Room { states: 1_000_000, bytes: 1 << 40 }
+import /test/rooms { ample, any_memory }
 
 fn in_numbers(design: Design, room: Room = ample) -> Question {
   Question { design, unit: :numbers, widest: design.numbers, room }
@@ -179,7 +178,7 @@ test "an unfinished answer names a length that has no flaw, and that would fit" 
 test "in any memory, the length that an unfinished try ruled out has no flaw" (seed: u64) {
   var rng = random.new(seed)
   design = plain.small_design(edit rng, 7, 2, 2)
-  room = Room { states: 2000, bytes: rng.below(1000 << rng.below(9)) }
+  room = any_memory(edit rng)
   :unfinished(_, steps) = outcome_of(design, room) else return
   found = plain.folded_search(design, room.states, steps)
   expect found.ending is :at_max_steps and found.dead_end is none

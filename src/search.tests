@@ -1,10 +1,10 @@
 import random
 import ./link { Link }
 import /test/plain
+import /test/rooms { ample, any_memory }
 import ./report
 import ./wire
 
-const ample = Room { states: 1_000_000, bytes: 1 << 40 }
 const lossy = wire.Rules { capacity: 2, loss: true, duplication: true }
 
 fn verdict_of(design: Design) -> Verdict { search(design, ample).verdict() }
@@ -75,7 +75,7 @@ test "in any amount of memory, all that a search says is true" (seed: u64) {
     }
   }
 
-  found = search(design, Room { states: 2000, bytes: rng.below(1000 << rng.below(9)) })
+  found = search(design, any_memory(edit rng))
 
   // With room for just as many states, the plain search ends at the same level.
   expected = plain.folded_search(design, found.state_count)
@@ -281,7 +281,7 @@ test "a dead end is the shortest flaw, even if its level has a wrong delivery to
 test "in any memory, a search for a verdict gets the whole one's, if that has any" (seed: u64) {
   var rng = random.new(seed)
   design = plain.small_design(edit rng, 7, 2, 2)
-  room = Room { states: 2000, bytes: rng.below(1000 << rng.below(9)) }
+  room = any_memory(edit rng)
   whole = search(design, room).verdict()
   verdict = search(design, room, :verdict).verdict()
   expect whole is :unfinished or verdict == whole
@@ -293,7 +293,7 @@ test "in any memory, a limit on steps changes nothing unless the search gets tha
 ) {
   var rng = random.new(seed)
   design = plain.small_design(edit rng, 7, 2, 2)
-  room = Room { states: 2000, bytes: rng.below(1000 << rng.below(12)) }
+  room = any_memory(edit rng, most_doublings: 11)
   whole = search(design, room)
   _ = check_limited(design, room, max(whole.depth - 2 + rng.below(4), 1), whole)
 }

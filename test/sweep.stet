@@ -6,6 +6,7 @@ import /src/explorer { Room }
 import /src/search
 import /src/wire
 import ./plain { Answer }
+import ./rooms { ample }
 
 // Prints each design that gets two answers, and returns an exit code.
 pub fn run(seed: u64, design_count: Int, max_states: Int) -> u8 {
@@ -59,7 +60,7 @@ fn borderline_design(edit rng: random.Rng) -> Design {
 }
 
 fn real_answer(design: Design, max_states: Int, max_steps: Int? = none) -> Answer {
-  findings = search.search(design, Room { states: max_states, bytes: 1 << 40, steps: max_steps })
+  findings = search.search(design, Room { ..ample, states: max_states, steps: max_steps })
   ending: plain.Ending = match findings.ending {
     :exhausted => :exhausted
     :at_max_steps => :at_max_steps
