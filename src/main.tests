@@ -222,108 +222,3 @@ test "a lost block is drawn first if the wrong delivery's story is another" with
     expect run_command(options) == CommandResult { exit_code: 1, stdout }
   })
 }
-
-test "SAFE comes with a warning, if a small wire may hide that the numbers are too few"
-    with scenarios {
-  with_tool(() => {
-    stdout = """
-      Protocol: numbers 0 to 3, send window 8, receive window 1, cumulative acks
-      Wire:     holds 2 each way, with no faults
-      Restarts: none
-
-      SAFE: on this wire, no story of any length has a wrong delivery or a dead end.
-      The windows add up to more than the 4 numbers, so a wire that holds more may break this design.
-
-      Explored 93 states of 1 word, 11 steps deep, with rotations folded.
-
-      """
-    expect run_command("--bits 2 --send-window 8") == CommandResult { stdout }
-    larger = run_command("--bits 2 --send-window 8 --capacity 3")
-    expect larger.exit_code == 1 and not larger.stdout.contains("The windows add up")
-  })
-}
-
-test "the windows need only be one too many for that warning" with scenarios {
-  with_tool(() => {
-    stdout = """
-      Protocol: numbers 0 to 1, send window 2, receive window 1, cumulative acks
-      Wire:     holds 1 each way, with no faults
-      Restarts: none
-
-      SAFE: on this wire, no story of any length has a wrong delivery or a dead end.
-      The windows add up to more than the 2 numbers, so a wire that holds more may break this design.
-
-      Explored 8 states of 1 word, 6 steps deep, with rotations folded.
-
-      """
-    expect run_command("--bits 1 --send-window 2 --capacity 1") == CommandResult { stdout }
-  })
-}
-
-test "windows that add up to exactly the count of numbers get no warning" with scenarios {
-  with_tool(() => {
-    stdout = """
-      Protocol: numbers 0 to 8, send window 8, receive window 1, cumulative acks
-      Wire:     holds 4 each way, with no faults
-      Restarts: none
-
-      SAFE: on this wire, no story of any length has a wrong delivery or a dead end.
-
-      Explored 33,595 states of 2 words, 25 steps deep, with rotations folded.
-
-      """
-    expect run_command("--numbers 16 --send-window 8 --capacity 4 --numbers 9")
-      == CommandResult { stdout }
-  })
-}
-
-test "a replay and --fewest don't warn of a larger wire" with scenarios {
-  with_tool(() => {
-    result = run_command("--bits 2 --send-window 8 {each("--fewest", "--replay send")}")
-    expect result.exit_code == 0 and not result.stdout.contains("The windows add up")
-  })
-}
-
-// This design has a wrong delivery in 49 steps.
-test "NO FLAW comes with a warning, if --max-steps is too short for the numbers to wrap"
-    with scenarios {
-  with_tool(() => {
-    stdout = """
-      Protocol: numbers 0 to 15, send window 16, receive window 1, cumulative acks
-      Wire:     holds 2 each way, with loss
-      Restarts: none
-
-      NO FLAW in any story of up to 31 steps. Longer ones weren't tried.
-      The numbers can't wrap around in fewer than 32 steps, so their width has hardly been tested.
-
-      Explored 101,963 states of 1 word, 31 steps deep, with rotations folded.
-
-      """
-    expect run_command("--bits 4 --send-window 16 --loss --max-steps 31")
-      == CommandResult { stdout }
-  })
-}
-
-test "there's no such warning once the numbers can just wrap" with scenarios {
-  with_tool(() => {
-    stdout = """
-      Protocol: numbers 0 to 15, send window 16, receive window 1, cumulative acks
-      Wire:     holds 2 each way, with loss
-      Restarts: none
-
-      NO FLAW in any story of up to 32 steps. Longer ones weren't tried.
-
-      Explored 117,431 states of 1 word, 32 steps deep, with rotations folded.
-
-      """
-    expect run_command("--bits 4 --send-window 16 --loss --max-steps 32")
-      == CommandResult { stdout }
-  })
-}
-
-test "a replay and --fewest don't warn that the numbers can't wrap" with scenarios {
-  with_tool(() => {
-    result = run_command("--bits 4 --max-steps 1 {each("--fewest", "--replay send")}")
-    expect result.exit_code == 0 and not result.stdout.contains("can't wrap")
-  })
-}

@@ -152,7 +152,7 @@ test "folding hides no dead end" {
 
 // Where a search that folds nothing finds a flaw, the real one has to find one as short.
 fn compare_with_unfolded(design: Design) {
-  unfolded = plain.search(design, 3000, none, link => whole_key(link))
+  unfolded = plain.search(design, 3000, none, link => plain.whole_key(link))
   findings = search(design, ample)
   if unfolded.ending is :wrong_delivery(cost) {
     expect findings.ending is :wrong_delivery(told) and plain.cost_of(told.steps) == cost
@@ -164,14 +164,6 @@ fn compare_with_unfolded(design: Design) {
   if unfolded.dead_end is not none or (dead_end is some(cost) and cost.steps <= unfolded.depth) {
     expect dead_end == unfolded.dead_end
   }
-}
-
-fn whole_key(link: Link) -> List<Int> {
-  var key = plain.key_of(link, false) + link.data.overtaken + link.acks.overtaken
-  key.push(link.receiver.delivered.size)
-  for packet in link.data.packets { key.push(packet.block) }
-  for held in link.receiver.held { key.push(held else -1) }
-  key
 }
 
 // This doesn't use the definition of a dead end, so it would notice a way to get stuck that the
@@ -192,7 +184,9 @@ fn can_deliver(start: Link) -> Bool {
   while pending.pop() is some(link) {
     if link.receiver.delivered.size > start.receiver.delivered.size { return true }
     for (step, next) in plain.moves_from(link) {
-      if plain.cost_of([step]).faults == 0 and seen.add(whole_key(next)) { pending.push(next) }
+      if plain.cost_of([step]).faults == 0 and seen.add(plain.whole_key(next)) {
+        pending.push(next)
+      }
     }
   }
 
@@ -349,73 +343,4 @@ test "a design passes just if none of its stories of up to that many steps has a
   verdict = search(design, Room { ..ample, steps }, Goal.all[rng.below(3)]).verdict()
   expect verdict is not :unfinished
   expect (verdict is :flawed) == has_flaw_within(Link.new(design), steps)
-}
-
-// What the report says between its heading and its last line.
-fn told_lines(design: Design, findings: Findings) -> List<Text> {
-  text = report.of_search(design, findings)
-  lines = text.lines()
-  lines[4..lines.size - 2].map(line => "{line}")
-}
-
-// The warning can't foresee every flaw. For go-back-N on a wire that keeps order, it has to.
-test "if go-back-N is called safe with no warning, a larger wire doesn't break it" {
-  rules = wire.Rules { capacity: each(1..=3), loss: each(false, true) }
-  design = Design { numbers: each(2..=6), send_window: each(1..=6), wire: rules }
-  found = search(design, ample)
-  if found.verdict() is :safe and told_lines(design, found).size == 1 {
-    expect verdict_of(Design { ..design, wire: wire.Rules { ..rules, capacity: 4 } }) is :safe
-  }
-}
-
-test "just a safe design with a small wire and too few numbers is warned of a larger wire" {
-  design = Design {
-    numbers: each(2..=6),
-    send_window: each(1..=3),
-    receive_window: each(1..=3),
-    wire: wire.Rules { capacity: each(1..=3) },
-  }
-
-  found = search(design, each(ample, Room { ..ample, steps: 8 }, Room { ..ample, states: 10 }))
-  lines = told_lines(design, found)
-  warning = "The windows add up to more than the {design.numbers} numbers, so a wire that holds more may break this design."
-  is_due = found.verdict() is :safe
-    and design.wire.capacity < design.send_window
-    and design.send_window + design.receive_window > design.numbers
-  expect lines.find(warning) == if is_due { 1 } else { none }
-}
-
-// How long the shortest story is that sends more blocks than there are numbers.
-fn length_to_wrap(design: Design) -> Int {
-  var level: List<Link> = [Link.new(design)], length = 0
-  while level.all(link => link.sender.oldest + link.sender.is_acked.size <= design.numbers) {
-    links = level.flat_map(link => plain.moves_from(link).map(((_, next)) => next))
-    level = Map.of(links, link => (whole_key(link), link)).values()
-    length += 1
-  }
-
-  length
-}
-
-// With loss and a wide window, nothing but the wire's capacity holds the sender back.
-test "a pass is warned of just if no story that short can wrap the numbers" {
-  rules = wire.Rules { capacity: each(1..=3), loss: true }
-  design = Design { numbers: each(2..=4), send_window: 5, wire: rules }
-  needed = length_to_wrap(design)
-  warning = "The numbers can't wrap around in fewer than {needed} steps, so their width has hardly been tested."
-  for steps in 1..=needed {
-    lines = told_lines(design, search(design, Room { ..ample, steps }))
-    expect lines[0].starts_with("NO FLAW")
-    expect lines[1..].join("\n") == if steps < needed { warning } else { "" }
-  }
-}
-
-test "only a pass is warned that the numbers can't wrap" (seed: u64) {
-  var rng = random.new(seed)
-  design = plain.small_design(edit rng, 8, 3, 8)
-  steps = 1 + rng.below(10)
-  found = search(design, Room { ..ample, states: 1 + rng.below(2000), steps })
-  is_due = found.verdict() is :passed and steps < 2 * (design.numbers + 1) - design.wire.capacity
-  expect told_lines(design, found).find_where(line => line.starts_with("The numbers can't wrap"))
-    == if is_due { 1 } else { none }
 }

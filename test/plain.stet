@@ -88,6 +88,15 @@ pub fn key_of(link: Link, is_folded: Bool) -> List<Int> {
   key
 }
 
+// This folds nothing, and tells all blocks apart.
+pub fn whole_key(link: Link) -> List<Int> {
+  var key = key_of(link, false) + link.data.overtaken + link.acks.overtaken
+  key.push(link.receiver.delivered.size)
+  for packet in link.data.packets { key.push(packet.block) }
+  for held in link.receiver.held { key.push(held else -1) }
+  key
+}
+
 // The obvious breadth-first search, which tells links apart by `key`.
 pub fn search(
   design: Design,
