@@ -1,6 +1,7 @@
-// These tests run the real main on a simulated machine.
+// These tests run the real main on a simulated machine. They cover a plain search, and those in
+// command/ cover the rest, by subject.
 import server/scenarios { CommandResult, run_command }
-import ./command/samples { forgetful, wide }
+import ./command/samples { forgetful, forgotten_block_story, wide }
 
 pub fn with_tool(scene: fn()) { scenarios.run(main, autostart: false, scene) }
 
@@ -70,19 +71,7 @@ test "a lost block is drawn, and the search goes on to its end" with scenarios {
       Wire:     holds 2 each way, with loss
       Restarts: of the receiver, with resume
 
-      DEAD END in 6 steps
-
-                 sender                         receiver
-       1      sends A ├── #0 A ──┐              │
-       2              │          ×              │ (the wire loses #0 A)
-       3      sends B ├── #1 B ──┐              │
-       4              │          └────── #1 B ─>│ holds B
-                      │              ┌─ ack 1 ──┤
-       5  ticks off B │<─ ack 1 ─────┘          │
-       6              │                         * restarts
-
-      The sender has ticked off block B, but the receiver lacks it and no copy is on the wire.
-      To play it again, add: --replay 'send lose-data send data ack restart-receiver'
+      {forgotten_block_story}
 
       On this wire, no story of any length has a wrong delivery.
 
@@ -100,19 +89,7 @@ test "a lost block is drawn long before wide windows stand still" with scenarios
       Wire:     holds 2 each way, with loss
       Restarts: of the receiver, with resume
 
-      DEAD END in 6 steps
-
-                 sender                         receiver
-       1      sends A ├── #0 A ──┐              │
-       2              │          ×              │ (the wire loses #0 A)
-       3      sends B ├── #1 B ──┐              │
-       4              │          └────── #1 B ─>│ holds B
-                      │              ┌─ ack 1 ──┤
-       5  ticks off B │<─ ack 1 ─────┘          │
-       6              │                         * restarts
-
-      The sender has ticked off block B, but the receiver lacks it and no copy is on the wire.
-      To play it again, add: --replay 'send lose-data send data ack restart-receiver'
+      {forgotten_block_story}
 
       UNFINISHED: there are more states than --max-states allows.
       No story of up to 15 steps has a wrong delivery, but a longer one may.

@@ -1,7 +1,7 @@
 // Tests of the command with --fewest.
 import server/scenarios { CommandResult, run_command }
 import /src/main { with_tool }
-import ./samples { forgetful }
+import ./samples { forgetful, forgotten_block_story, held_duplicate_story, overtaken_resend_story }
 
 test "the fewest numbers grow with the wire, and the widest flawed width is drawn" with scenarios {
   with_tool(() => {
@@ -71,22 +71,7 @@ test "the fewest is found in bits, if the width was given in bits" with scenario
       Wire holds 2: flawed with 1 bit, safe with 2 bits
 
       Without --fewest, and with --bits 1 --capacity 2:
-      WRONG DELIVERY in 7 steps
-
-                 sender                             receiver
-       1      sends A ├── #0 A ──┐                  │
-       2              │          └────────── #0 A ─>│ delivers A
-                      │                  ┌─ ack 1 ──┤
-       3    resends A ├── #0 A ──┐       │          │
-       4  ticks off A │<─ ack 1 ─│───────┘          │
-       5      sends B ├── #1 B ──│─┐                │
-       6              │          │ └──────── #1 B ─>│ delivers B
-                      │          │       ┌─ ack 0 ──┤
-       7              │          └───────│── #0 A ─>│ delivers A IN PLACE OF C
-                      │                ┌─│─ ack 1 ──┤
-
-      The receiver delivered block A where block C belongs.
-      To play it again, add: --replay 'send data resend ack send data:2 data'
+      {overtaken_resend_story}
 
       FEWEST: it takes 2 bits, on a wire that holds 2.
 
@@ -127,19 +112,7 @@ test "if no width is safe, the widest is drawn on the smallest wire, and it exit
       Wire holds 2: flawed with 2 to 256 numbers
 
       Without --fewest, and with --numbers 256 --capacity 1:
-      DEAD END in 6 steps
-
-                 sender                         receiver
-       1      sends A ├── #0 A ──┐              │
-       2              │          ×              │ (the wire loses #0 A)
-       3      sends B ├── #1 B ──┐              │
-       4              │          └────── #1 B ─>│ holds B
-                      │              ┌─ ack 1 ──┤
-       5  ticks off B │<─ ack 1 ─────┘          │
-       6              │                         * restarts
-
-      The sender has ticked off block B, but the receiver lacks it and no copy is on the wire.
-      To play it again, add: --replay 'send lose-data send data ack restart-receiver'
+      {forgotten_block_story}
 
       NONE: nothing up to 256 numbers is safe, on a wire that holds 2.
 
@@ -211,30 +184,7 @@ test "unfinished widths below a safe one leave a range, and exit with 3" with sc
       Wire holds 2: flawed with 2 to 4 numbers, unfinished with 5 to 7 numbers, safe with 8 numbers
 
       Without --fewest, and with --numbers 4 --capacity 1:
-      WRONG DELIVERY in 13 steps
-
-                 sender                         receiver
-       1      sends A ├── #0 A ──┐              │
-       2              │          ├────── #0 A ─>│ delivers A (the wire keeps a duplicate)
-                      │          │   ┌─ ack 0 ──┤
-       3  ticks off A │<─ ack 0 ─│───┘          │
-       4              │          └────── #0 A ─>│ holds A
-                      │              ┌─ ack 0 ──┤
-       5   ignores it │<─ ack 0 ─────┘          │
-       6      sends B ├── #1 B ──┐              │
-       7              │          └────── #1 B ─>│ delivers B
-                      │              ┌─ ack 1 ──┤
-       8  ticks off B │<─ ack 1 ─────┘          │
-       9      sends C ├── #2 C ──┐              │
-      10              │          └────── #2 C ─>│ delivers C
-                      │              ┌─ ack 2 ──┤
-      11  ticks off C │<─ ack 2 ─────┘          │
-      12      sends D ├── #3 D ──┐              │
-      13              │          └────── #3 D ─>│ delivers D, A IN PLACE OF E
-                      │              ┌─ ack 3 ──┤
-
-      The receiver delivered block A where block E belongs.
-      To play it again, add: --replay 'send dup-data ack data ack send data ack send data ack send data'
+      {held_duplicate_story}
 
       UNFINISHED: there are more states than --max-states allows.
       No story of up to 11 steps has a flaw with 5 numbers, but a longer one may.
@@ -381,30 +331,7 @@ test "with --max-steps, a wire's tries end at the first unfinished width" with s
       Wire holds 2: flawed with 2 to 4 numbers, unfinished with 5 numbers
 
       Without --fewest, and with --numbers 4 --capacity 1:
-      WRONG DELIVERY in 13 steps
-
-                 sender                         receiver
-       1      sends A ├── #0 A ──┐              │
-       2              │          ├────── #0 A ─>│ delivers A (the wire keeps a duplicate)
-                      │          │   ┌─ ack 0 ──┤
-       3  ticks off A │<─ ack 0 ─│───┘          │
-       4              │          └────── #0 A ─>│ holds A
-                      │              ┌─ ack 0 ──┤
-       5   ignores it │<─ ack 0 ─────┘          │
-       6      sends B ├── #1 B ──┐              │
-       7              │          └────── #1 B ─>│ delivers B
-                      │              ┌─ ack 1 ──┤
-       8  ticks off B │<─ ack 1 ─────┘          │
-       9      sends C ├── #2 C ──┐              │
-      10              │          └────── #2 C ─>│ delivers C
-                      │              ┌─ ack 2 ──┤
-      11  ticks off C │<─ ack 2 ─────┘          │
-      12      sends D ├── #3 D ──┐              │
-      13              │          └────── #3 D ─>│ delivers D, A IN PLACE OF E
-                      │              ┌─ ack 3 ──┤
-
-      The receiver delivered block A where block E belongs.
-      To play it again, add: --replay 'send dup-data ack data ack send data ack send data ack send data'
+      {held_duplicate_story}
 
       UNFINISHED: there are more states than --max-states allows.
       No story of up to 11 steps has a flaw with 5 numbers, but a longer one may.

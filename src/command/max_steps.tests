@@ -1,6 +1,7 @@
 // Tests of a search with --max-steps. Those that also have --fewest are in fewest.tests.
 import server/scenarios { CommandResult, run_command }
 import /src/main { with_tool }
+import ./samples { forgetful, forgotten_block_story, overtaken_resend_story }
 
 test "a design passes if its flaw is longer than --max-steps" with scenarios {
   with_tool(() => {
@@ -46,22 +47,7 @@ test "a wrong delivery of exactly --max-steps is drawn" with scenarios {
       Wire:     holds 2 each way, with up to 1 overtake of a packet
       Restarts: none
 
-      WRONG DELIVERY in 7 steps
-
-                 sender                             receiver
-       1      sends A ├── #0 A ──┐                  │
-       2              │          └────────── #0 A ─>│ delivers A
-                      │                  ┌─ ack 1 ──┤
-       3    resends A ├── #0 A ──┐       │          │
-       4  ticks off A │<─ ack 1 ─│───────┘          │
-       5      sends B ├── #1 B ──│─┐                │
-       6              │          │ └──────── #1 B ─>│ delivers B
-                      │          │       ┌─ ack 0 ──┤
-       7              │          └───────│── #0 A ─>│ delivers A IN PLACE OF C
-                      │                ┌─│─ ack 1 ──┤
-
-      The receiver delivered block A where block C belongs.
-      To play it again, add: --replay 'send data resend ack send data:2 data'
+      {overtaken_resend_story}
 
       Explored 28 states of 1 word, 6 steps deep, with rotations folded.
 
@@ -72,26 +58,13 @@ test "a wrong delivery of exactly --max-steps is drawn" with scenarios {
 
 test "a dead end of exactly --max-steps is drawn, and exits with 1" with scenarios {
   with_tool(() => {
-    protocol = "--bits 3 --send-window 2 --receive-window 2 --acks selective"
-    options = "{protocol} --loss --restarts receiver"
+    options = "--bits 3 {forgetful}"
     stdout = """
       Protocol: numbers 0 to 7, send window 2, receive window 2, selective acks
       Wire:     holds 2 each way, with loss
       Restarts: of the receiver, with resume
 
-      DEAD END in 6 steps
-
-                 sender                         receiver
-       1      sends A ├── #0 A ──┐              │
-       2              │          ×              │ (the wire loses #0 A)
-       3      sends B ├── #1 B ──┐              │
-       4              │          └────── #1 B ─>│ holds B
-                      │              ┌─ ack 1 ──┤
-       5  ticks off B │<─ ack 1 ─────┘          │
-       6              │                         * restarts
-
-      The sender has ticked off block B, but the receiver lacks it and no copy is on the wire.
-      To play it again, add: --replay 'send lose-data send data ack restart-receiver'
+      {forgotten_block_story}
 
       No story of up to 6 steps has a wrong delivery. Longer ones weren't tried.
 
