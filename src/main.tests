@@ -37,6 +37,42 @@ test "a wrong delivery is drawn, and exits with 1" with scenarios {
   })
 }
 
+test "with any reordering, a resend waits until its number is due again" with scenarios {
+  with_tool(() => {
+    options = "--numbers 3 --reordering any"
+    stdout = """
+      Protocol: numbers 0 to 2, send window 1, receive window 1, cumulative acks
+      Wire:     holds 2 each way, with any reordering
+      Restarts: none
+
+      WRONG DELIVERY in 10 steps
+
+                 sender                             receiver
+       1      sends A ├── #0 A ──┐                  │
+       2              │          └────────── #0 A ─>│ delivers A
+                      │                  ┌─ ack 1 ──┤
+       3    resends A ├── #0 A ──┐       │          │
+       4  ticks off A │<─ ack 1 ─│───────┘          │
+       5      sends B ├── #1 B ──│─┐                │
+       6              │          │ └──────── #1 B ─>│ delivers B
+                      │          │       ┌─ ack 2 ──┤
+       7  ticks off B │<─ ack 2 ─│───────┘          │
+       8      sends C ├── #2 C ──│─┐                │
+       9              │          │ └──────── #2 C ─>│ delivers C
+                      │          │       ┌─ ack 0 ──┤
+      10              │          └───────│── #0 A ─>│ delivers A IN PLACE OF D
+                      │                ┌─│─ ack 1 ──┤
+
+      The receiver delivered block A where block D belongs.
+      To play it again, add: --replay 'send data resend ack send data:2 ack send data:2 data'
+
+      Explored 41 states of 1 word, 9 steps deep, with rotations folded.
+
+      """
+    expect run_command(options) == CommandResult { exit_code: 1, stdout }
+  })
+}
+
 test "a dead end is drawn, and exits with 1 even if the search is unfinished" with scenarios {
   with_tool(() => {
     whole = run_command("--bits 3 {forgetful}")
@@ -194,6 +230,52 @@ test "a lost block is drawn first if the wrong delivery's story is another" with
       To play it again, add: --replay 'send data dup-ack restart-sender send ack send data:2'
 
       Explored 364 states of 1 word, 7 steps deep, with no rotations to fold.
+
+      """
+    expect run_command(options) == CommandResult { exit_code: 1, stdout }
+  })
+}
+
+test "handshakes are safe on a wire that keeps order" with scenarios {
+  with_tool(() => {
+    options = "--bits 2 --send-window 2 --loss --restarts both --recovery handshake"
+    stdout = """
+      Protocol: numbers 0 to 3, send window 2, receive window 1, cumulative acks
+      Wire:     holds 2 each way, with loss
+      Restarts: of both ends, with handshake
+
+      SAFE: on this wire, no story of any length has a wrong delivery or a dead end.
+
+      Explored 844 states of 1 word, 25 steps deep, with no rotations to fold.
+
+      """
+    expect run_command(options) == CommandResult { stdout }
+  })
+}
+
+test "a handshake that overtakes a resend breaks even the widest numbers" with scenarios {
+  with_tool(() => {
+    options = "--bits 8 --reordering 1 --restarts sender --recovery handshake"
+    stdout = """
+      Protocol: numbers 0 to 255, send window 1, receive window 1, cumulative acks
+      Wire:     holds 2 each way, with up to 1 overtake of a packet
+      Restarts: of the sender, with handshake
+
+      WRONG DELIVERY in 5 steps
+
+                    sender                           receiver
+       1         sends A ├── #0 A ──┐                │
+       2                 │          └──────── #0 A ─>│ delivers A
+                         │                ┌─ ack 1 ──┤
+       3       resends A ├── #0 A ──┐     │          │
+       4  restarts at #0 ╞══════════│═════│══════════╡ agrees to #0
+       5                 │          └─────│── #0 A ─>│ delivers A IN PLACE OF B
+                         │              ┌─│─ ack 1 ──┤
+
+      The receiver delivered block A where block B belongs.
+      To play it again, add: --replay 'send data resend restart-sender data'
+
+      Explored 22 states of 1 word, 4 steps deep, with no rotations to fold.
 
       """
     expect run_command(options) == CommandResult { exit_code: 1, stdout }

@@ -318,6 +318,28 @@ test "--fewest doesn't call a width safe, or the fewest, because it passed" with
   })
 }
 
+test "a flawed width below one that passed is drawn" with scenarios {
+  with_tool(() => {
+    options = "--fewest --numbers 256 --reordering 1 --max-steps 7"
+    stdout = """
+      Protocol: numbers 0 to 255, send window 1, receive window 1, cumulative acks
+      Wire:     holds 2 each way, with up to 1 overtake of a packet
+      Restarts: none
+
+      Wire holds 1: safe with 2 numbers
+      Wire holds 2: flawed with 2 numbers, no flaw in up to 7 steps with 3 numbers
+
+      Without --fewest, and with --numbers 2 --capacity 2:
+      {overtaken_resend_story}
+
+      NO FLAW in any story of up to 7 steps with 3 numbers. Longer ones weren't tried.
+      It takes at least 3 numbers, on a wire that holds 2.
+
+      """
+    expect run_command(options) == CommandResult { stdout }
+  })
+}
+
 test "with --max-steps, a wire's tries end at the first unfinished width" with scenarios {
   with_tool(() => {
     protocol = "--numbers 16 --receive-window 4 --acks selective"

@@ -92,6 +92,23 @@ test "a design that's finished before --max-steps is safe" with scenarios {
   })
 }
 
+test "a design whose furthest state is exactly --max-steps away only passes" with scenarios {
+  with_tool(() => {
+    options = "--bits 2 --send-window 3 --loss --duplication --max-steps 18"
+    stdout = """
+      Protocol: numbers 0 to 3, send window 3, receive window 1, cumulative acks
+      Wire:     holds 2 each way, with loss, duplication
+      Restarts: none
+
+      NO FLAW in any story of up to 18 steps. Longer ones weren't tried.
+
+      Explored 805 states of 1 word, 18 steps deep, with rotations folded.
+
+      """
+    expect run_command(options) == CommandResult { stdout }
+  })
+}
+
 test "a search that runs out of room before --max-steps is unfinished" with scenarios {
   with_tool(() => {
     options = "--bits 2 --send-window 3 --loss --duplication --max-states 300"

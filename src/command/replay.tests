@@ -30,6 +30,38 @@ test "the words that are printed with a story play the same story again" with sc
   })
 }
 
+test "a replay draws every wrong delivery, and names the first" with scenarios {
+  with_tool(() => {
+    steps = "send data resend restart-receiver data ack send data ack"
+    options = "--bits 1 --restarts receiver --recovery zero --replay '{steps}'"
+    stdout = """
+      Protocol: numbers 0 to 1, send window 1, receive window 1, cumulative acks
+      Wire:     holds 2 each way, with no faults
+      Restarts: of the receiver, with zero
+
+      WRONG DELIVERY in 9 steps
+
+                 sender                           receiver
+       1      sends A ├── #0 A ──┐                │
+       2              │          └──────── #0 A ─>│ delivers A
+                      │                ┌─ ack 1 ──┤
+       3    resends A ├── #0 A ──┐     │          │
+       4              │          │     │          * restarts at #0
+       5              │          └─────│── #0 A ─>│ delivers A IN PLACE OF B
+                      │              ┌─│─ ack 1 ──┤
+       6  ticks off A │<─ ack 1 ─────│─┘          │
+       7      sends B ├── #1 B ──┐   │            │
+       8              │          └───│──── #1 B ─>│ delivers B IN PLACE OF C
+                      │              │ ┌─ ack 0 ──┤
+       9   ignores it │<─ ack 1 ─────┘ │          │
+
+      The receiver delivered block A where block B belongs.
+
+      """
+    expect run_command(options) == CommandResult { exit_code: 1, stdout }
+  })
+}
+
 test "a block isn't lost while a copy is on the wire" with scenarios {
   with_tool(() => {
     steps = "send lose-data send data resend:2 ack restart-receiver"
@@ -132,5 +164,12 @@ test "a replay refuses a step that's unknown or not allowed" with scenarios {
     expect usage_error("--bits 1 --replay sned") == "seqcheck: --replay: sned isn't a step"
     expect usage_error(`--bits 1 --replay "send dup-data"`)
       == "seqcheck: step 2 can't happen: the wire may not duplicate packets"
+  })
+}
+
+test "a packet can't arrive while there's no room for its ack" with scenarios {
+  with_tool(() => {
+    message = usage_error("--bits 1 --capacity 1 --replay 'send data resend data'")
+    expect message.starts_with("seqcheck: step 4 can't happen")
   })
 }

@@ -24,6 +24,7 @@ test "options that are missing, at odds or out of range are refused" with scenar
     expect usage_error("").contains("give either --bits or --numbers")
     expect usage_error("--bits 1 --numbers 2").contains("either --bits or --numbers")
     expect usage_error("--bits 1 --recovery zero").contains("needs --restarts")
+    expect usage_error("--bits 2 --recovery zero").contains("needs --restarts")
     expect usage_error("--bits 1 --restarts neither --recovery zero").contains("needs --restarts")
     expect usage_error("--bits 1 --restarts sender --restarts neither --recovery zero")
       .contains("--restarts both")
