@@ -1,6 +1,7 @@
 // Finds the narrowest numbers that make a design safe, by a search for each width and each wire.
+import ./bounds { Limit, Room }
 import ./design { Design }
-import ./explorer { Limit, Room, Sightings }
+import ./findings { Sightings }
 import ./search
 import ./story { Story }
 import ./wire { Capacity }

@@ -7,8 +7,8 @@ import cores
 import io
 import runtime
 import system
+import ./bounds { Room }
 import ./design { Design }
-import ./explorer { Room }
 import ./fewest { Answer, Question }
 import ./options { Options, help_text }
 import ./report

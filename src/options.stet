@@ -1,7 +1,7 @@
 // The command line, and the design that it describes.
 import cli
+import ./bounds { Room }
 import ./design { AckStyle, Design, NumberCount, Recovery, Restarts, Window }
-import ./explorer { Room }
 import ./fewest { Question }
 import ./search { StateCount }
 import ./wire { Capacity, Overtakes, Reordering }

@@ -1,7 +1,7 @@
 // Words the results for a person.
+import ./bounds { Limit }
 import ./design { Design }
 import ./ends { Block }
-import ./explorer { Limit, Sightings }
 import ./fewest { Answer, Evidence, Outcome, Question, Try, Unit }
 import ./ladder { block_name, block_names }
 import ./link { Flaw, Link }

@@ -1,4 +1,5 @@
-import ./explorer { Room }
+import ./bounds { Room }
+import ./findings { Sightings }
 
 test "each limit is named, and none of them reads as safe" {
   (limit, reason) = each(

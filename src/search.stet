@@ -1,7 +1,9 @@
 // Runs a search in as few words as it can, and replays what it finds on the plain link. So a fault
 // in the fast code can't put a false story in front of anyone.
+import ./bounds { Goal, Limit, Room }
 import ./design { Design, Step }
-import ./explorer { Exploration, Goal, Limit, Room, Sightings }
+import ./explorer
+import ./findings { Exploration, Sightings, unexplored }
 import ./layout { Layout, max_stem_words, max_words }
 import ./story { Story }
 import ./tuning { Tuning }
@@ -93,7 +95,7 @@ pub fn search(design: Design, room: Room, goal: Goal = :both_flaws) -> Findings 
   // This holds because it's checked.
   claim result.has_real_stories(design)
 
-  var explored = explorer.unexplored, furthest_words = 0
+  var explored = unexplored, furthest_words = 0
   for words in word_counts {
     // These say what's carried over from the tries in fewer words.
     invariant explored.stop is :unfinished(_)

@@ -1,6 +1,6 @@
 // The room that tests give a search.
 import random
-import /src/explorer { Room }
+import /src/bounds { Room }
 
 // No test's search fills this memory.
 pub const ample = Room { states: 1_000_000, bytes: 1 << 40 }

@@ -1,8 +1,8 @@
 // Draws designs of every size, and compares the real search's answers with the plain search's.
 import parallel
 import random
+import /src/bounds { Room }
 import /src/design { Design }
-import /src/explorer { Room }
 import /src/search
 import /src/wire
 import ./plain { Answer }

@@ -1,8 +1,8 @@
 // Tests of the warnings that may follow SAFE and NO FLAW.
 import random
 import server/scenarios { CommandResult, run_command }
+import /src/bounds { Room }
 import /src/design { Design }
-import /src/explorer { Room }
 import /src/link { Link }
 import /src/main { with_tool }
 import /src/report
