@@ -1,6 +1,6 @@
 import random
 import ./design { Design }
-import ./frontier { span }
+import ./frontier { Parent, span }
 import /test/plain { Answer }
 import /test/rooms { ample }
 import ./story
