@@ -33,7 +33,7 @@ fn changes_of(catalog: Catalog, id: CargoId) -> List<(Change, Spot)> {
 
 test "the tables never change a result, however little room they have" (seed: u64) {
   var rng = random.new(seed)
-  (layout, _) = Layout.with_block_bits(reordering, 4)
+  layout = Layout.with_block_bits(reordering, 4)
   var catalog = Catalog.new(layout, layout.data, each(0, 700, 1 << 20))
   for _ in 0..500 {
     changes = changes_of(catalog, u32(rng.below(min(catalog.id_limit(), 30))))
@@ -52,7 +52,7 @@ test "the tables never change a result, however little room they have" (seed: u6
 }
 
 test "every cargo has an id of its own, and past the first tile a tile has only one kind" {
-  (layout, _) = Layout.with_block_bits(reordering, 4)
+  layout = Layout.with_block_bits(reordering, 4)
   var catalog = Catalog.new(layout, layout.data, 0), done = 0
   while catalog.ids.get(done) is some(id) and catalog.ids.size < 1000 {
     for (change, spot) in changes_of(catalog, id) { _ = catalog.add(catalog.changed(change, spot)) }
@@ -71,7 +71,7 @@ test "every cargo has an id of its own, and past the first tile a tile has only 
 }
 
 test "no two changes to a wire share a table" (is_data: Bool) {
-  (layout, _) = Layout.with_block_bits(reordering, 4)
+  layout = Layout.with_block_bits(reordering, 4)
   catalog = Catalog.new(layout, layout.data, 0)
   var changes: List<Change> = [:keep, :lose_newest]
   for number in u8(0)..5 {
@@ -91,7 +91,7 @@ test "no two changes to a wire share a table" (is_data: Bool) {
 }
 
 test "the catalogs are nearly full when either has too many spots" {
-  var catalogs = Catalogs.new(Layout.with_block_bits(reordering, 4).0, 0)
+  var catalogs = Catalogs.new(Layout.with_block_bits(reordering, 4), 0)
   edit grown = if each(true, false) { catalogs.data } else { catalogs.acks }
   _ = grown.add(grown.changed(:answer(1, 0), empty_cargo))
 

@@ -96,7 +96,7 @@ test "with room for one state too few, the search is unfinished" {
 
 test "a layout that's too narrow stops the search" {
   design = Design { numbers: 5, send_window: 3, acks: :selective, wire: wire.Rules { loss: true } }
-  (narrow, _) = Layout.with_block_bits(design, 2)
+  narrow = Layout.with_block_bits(design, 2)
   expect explore<1>(narrow, room_for(100_000), Tuning {}).stop is :unfinished(:reach)
 }
 
@@ -265,7 +265,7 @@ test "with a limit on steps, it still gets the plain search's answer" (seed: u64
 
 test "a move that's out of reach doesn't matter, if it's past the limit on steps" {
   design = Design { numbers: 5, send_window: 3, acks: :selective, wire: wire.Rules { loss: true } }
-  (narrow, _) = Layout.with_block_bits(design, 2)
+  narrow = Layout.with_block_bits(design, 2)
   room = room_for(100_000)
   cut_short = explore<1>(narrow, room, Tuning {})
   expect cut_short.stop is :unfinished(:reach)

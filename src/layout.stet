@@ -64,6 +64,7 @@ pub data Layout {
   design: Design,
   data: Queue,
   acks: Queue,
+  words: Int,           // A whole state fits in this many, with its cargoes and stem together.
   stem_words: Int,      // The other fields are the stem's.
   overtake_limit: Int,  // With any reordering this is 1, and overtakes aren't counted.
   lead: Field,          // The sender's oldest block, plus lead_bias.
@@ -126,20 +127,19 @@ pub fn Layout.widest(design: Design, words: Int) -> Layout? {
 
   most = min(word_bits / design.wire.capacity, max_block_bits)
   for block_bits in reverse bits_for(design.send_window)..most + 1 {
-    (layout, used) = Layout.with_block_bits(design, block_bits)
-    if used <= words { return layout }
+    layout = Layout.with_block_bits(design, block_bits)
+    if layout.words <= words { return Layout { ..layout, words } }
   }
 
   none
 }
 
-// Also returns how many words a whole state takes, with its cargo and its stem packed together.
-pub fn Layout.with_block_bits(design: Design, block_bits: Int) -> (Layout, Int) {
+pub fn Layout.with_block_bits(design: Design, block_bits: Int) -> Layout {
   require 0 <= block_bits <= max_block_bits
-  claim result.0.design == design
-  claim result.0.is_sound(result.0.stem_words)
-  claim 1 <= result.0.stem_words <= max_stem_words
-  claim result.0.has_sound_wires()
+  claim result.design == design
+  claim result.is_sound(result.stem_words)
+  claim 1 <= result.stem_words <= max_stem_words
+  claim result.has_sound_wires()
 
   (overtake_limit, overtake_bits) = match design.wire.reordering {
     :in_order => (0, 0)
@@ -153,6 +153,7 @@ pub fn Layout.with_block_bits(design: Design, block_bits: Int) -> (Layout, Int) 
   layout = Layout {
     design,
     data: data_space.queue(design.wire.capacity, number_bits, block_bits, overtake_bits),
+    words: 0,
     stem_words: 0,
     acks: ack_space.queue(design.wire.capacity, number_bits, 0, overtake_bits),
     overtake_limit,
@@ -168,7 +169,7 @@ pub fn Layout.with_block_bits(design: Design, block_bits: Int) -> (Layout, Int) 
 
   var together = Space {}
   for bits in data_space.widths + ack_space.widths + space.widths { _ = together.field(bits) }
-  (Layout { ..layout, stem_words: space.used.size }, together.used.size)
+  Layout { ..layout, words: together.used.size, stem_words: space.used.size }
 }
 
 // Rotating every number changes nothing, unless a restart goes back to 0 and so singles one out.

@@ -177,12 +177,12 @@ test "a sender that runs ahead of what the layout can express is reported" {
   design = Design { numbers: 3, send_window: 2, acks: :selective, wire: wire.Rules { loss: true } }
   words = "send send lose-data data ack resend data ack send data ack send data ack"
   link = story.replay(design, story.parse(words)).ending
-  var narrow = Catalogs.new(Layout.with_block_bits(design, 2).0, 0)
+  var narrow = Catalogs.new(Layout.with_block_bits(design, 2), 0)
   in_narrow = pack<1>(edit narrow, link)
   expect fast_moves<1>(edit narrow, [in_narrow]) fails moves.OutOfReach {}
   expect may_go_wrong(narrow, in_narrow.stem)
 
-  var wide = Catalogs.new(Layout.with_block_bits(design, 3).0, 0)
+  var wide = Catalogs.new(Layout.with_block_bits(design, 3), 0)
   in_wide = pack<1>(edit wide, link)
   stories = fast_moves<1>(edit wide, [in_wide]).map(outcome => story.notation(outcome.steps))
   expect stories == ["send", "send lose-data"]
@@ -206,7 +206,7 @@ test "a standstill that has no lost block is a dead end, but only while both wir
   link = story.replay(design, story.parse("send data ack restart-receiver send data")).ending
   expect link.flaw() == :dead_end(:standstill) and link.first_lost_block() is none
 
-  var catalogs = Catalogs.new(Layout.with_block_bits(design, 4).0, 0)
+  var catalogs = Catalogs.new(Layout.with_block_bits(design, 4), 0)
   stuck = pack<1>(edit catalogs, link)
   resent = pack<1>(edit catalogs, link.after(:resend(0)).0)
   tiles = [just(resent.data), just(stuck.data)]
@@ -225,7 +225,7 @@ test "each row's lost blocks are visited, if rows share their cargoes" {
   design = Design { numbers: 5, send_window: 3, acks: :selective, wire: rules }
   words = "send lose-data send lose-data send data resend:3 ack"
   link = story.replay(design, story.parse(words)).ending
-  var catalogs = Catalogs.new(Layout.with_block_bits(design, 4).0, 0)
+  var catalogs = Catalogs.new(Layout.with_block_bits(design, 4), 0)
   carried = pack<1>(edit catalogs, link)
   lost = pack<1>(edit catalogs, link.after(:data(0, :lost)).0)
   tiles = [just(carried.data), just(lost.data)]

@@ -9,7 +9,7 @@ import ./wire
 // It has over 512 cargoes, and more packets than a word has bits.
 fn crowded_catalog(reordering: wire.Reordering) -> Catalog {
   design = Design { numbers: 200, wire: wire.Rules { reordering } }
-  var data = Catalogs.new(Layout.with_block_bits(design, 4).0, 0).data
+  var data = Catalogs.new(Layout.with_block_bits(design, 4), 0).data
   for number in u8(0)..200 {
     one = data.add(data.miss(:push(Packet { number, block: 0 }), empty_cargo, 0).cargo)
     for second in u8(0)..2 {

@@ -10,7 +10,7 @@ fn is_sound(
   held: Int = 0,
   misheld: Int = 0,
 ) -> Bool {
-  (layout, _) = Layout.with_block_bits(design, 4)
+  layout = Layout.with_block_bits(design, 4)
   var stem = State<1>.start(layout)
   stem.set(layout.lead, layout.lead_bias + lead)
   stem.set(layout.acked, acked)

@@ -41,7 +41,7 @@ test "each level has just the states that weren't seen before" (levels: List<Lis
   runs = [Run { acks: empty_cargo, data: span(0, 1) }]
   spots = [empty_cargo]
   nothing = Selection { runs, spots }
-  var catalogs = Catalogs.new(Layout.with_block_bits(Design { numbers: 4 }, 4).0, 1000)
+  var catalogs = Catalogs.new(Layout.with_block_bits(Design { numbers: 4 }, 4), 1000)
   var shard = Shard<1>.new(0), seen = Set<Stored>()
   for posts in levels {
     var outbox = Outbox<1>.new(0), next: Frontier<1> = Frontier {}
