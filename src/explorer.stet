@@ -7,7 +7,7 @@
 import parallel
 import ./bounds { Goal, Limit, Room }
 import ./catalog { Catalogs, empty_cargo }
-import ./findings { Exploration, Sightings, unexplored }
+import ./findings { Findings, Sightings, unexplored }
 import ./frontier { Frontier }
 import ./intake { Mail }
 import ./layout { Layout }
@@ -46,7 +46,7 @@ pub fn explore<n>(
   room: Room,
   tuning: Tuning,
   goal: Goal = :both_flaws,
-) -> Exploration {
+) -> Findings {
   // The claims about packed states take this for granted.
   proved require layout.is_sound(n) and layout.has_sound_wires()
 
@@ -55,9 +55,9 @@ pub fn explore<n>(
     explorer.catalogs.layout == layout and explorer.room == room and explorer.goal == goal
   }
 
-  claim last Explorer<n>.run returned latest and result.stop == latest.stop
-  claim last Explorer<n>.run returned latest and (result == latest or result.has_flaw())
-  claim any Explorer<n>.run(_) returned found { result.dead_end == found.dead_end }
+  claim last Explorer<n>.run returned latest and identical(result.ending, latest.ending)
+  claim last Explorer<n>.run returned latest and (identical(result, latest) or result.has_flaw())
+  claim any Explorer<n>.run(_) returned found { identical(result.dead_end, found.dead_end) }
   claim any Explorer<n>.run(_) returned found {
     (result.depth, result.state_count) == (found.depth, found.state_count)
   }
@@ -70,17 +70,12 @@ pub fn explore<n>(
 
   first = run_once<n>(layout, room, tuning, goal)
   needs_levels =
-    goal is not :verdict and first.seen.has_any() and first.stop is :unfinished(:memory)
+    goal is not :verdict and first.seen.has_any() and first.ending is :unfinished(:memory)
   if tuning.keeps_levels or not needs_levels { return first }
   run_once<n>(layout, room, Tuning { ..tuning, keeps_levels: true }, goal).after(first)
 }
 
-fn run_once<n>(
-  layout: Layout,
-  room: Room,
-  tuning: Tuning,
-  goal: Goal = :both_flaws,
-) -> Exploration {
+fn run_once<n>(layout: Layout, room: Room, tuning: Tuning, goal: Goal = :both_flaws) -> Findings {
   var explorer = Explorer<n>.new(layout, room, tuning, goal)
   explorer.run()
 }
@@ -116,15 +111,15 @@ fn Explorer.new<n>(
 fn empty_level<n>() -> List<Frontier<n>> { List.filled_by(shard_count, _ => Frontier {}) }
 
 // If it sees a flaw and hasn't kept the levels to trace it, that's a lack of memory too.
-fn Explorer.run<n>(edit self) -> Exploration {
-  spec is_exhausted = result.stop == :exhausted
-  spec is_complete = result.stop is :exhausted | :at_max_steps
+fn Explorer.run<n>(edit self) -> Findings {
+  spec is_exhausted = result.ending is :exhausted
+  spec is_complete = result.ending is :exhausted | :at_max_steps
 
   // A search is exhausted only if no work is left,
   claim if is_exhausted { @is_level_done() and @is_last_level() }
 
   // and stops for its steps only once it has gone that many levels deep. Either way,
-  claim if result.stop is :at_max_steps {
+  claim if result.ending is :at_max_steps {
     @room.steps is some(most) and most <= result.depth == Explorer.begin_next_level.calls.size
   }
 
@@ -162,10 +157,10 @@ fn Explorer.run<n>(edit self) -> Exploration {
 
   // Then it's unfinished.
   claim if result.seen.dead_end is not none and result.dead_end is none {
-    result.stop is :unfinished(_)
+    result.ending is :unfinished(_)
   }
 
-  claim if tracer.to_dead_end failed _ { result.stop == :unfinished(:memory) }
+  claim if tracer.to_dead_end failed _ { result.ending is :unfinished(:memory) }
 
   // No level is expanded until it has been inspected.
   claim before Explorer.expand(_) {
@@ -183,10 +178,10 @@ fn Explorer.run<n>(edit self) -> Exploration {
     every Explorer<n>.inspect(_, looks_ahead) returned _ { looks_ahead }
   }
 
-  var found = unexplored, depth = 0
+  var found = Findings { ..unexplored, words: @catalogs.layout.words }, depth = 0
   loop {
     invariant depth == Explorer.begin_next_level.calls.size
-    invariant found.stop == :unfinished(:memory) and found.seen.wrong_delivery is none
+    invariant found.ending is :unfinished(:memory) and found.seen.wrong_delivery is none
     invariant found.seen.dead_end is none or found.dead_end is not none
     invariant every Explorer<n>.inspect(then) returned _ { then.has_notes_in(found.seen) }
     invariant every Explorer<n>.inspect(then) returned _ {
@@ -197,19 +192,19 @@ fn Explorer.run<n>(edit self) -> Exploration {
     is_at_max_steps =
       @room.steps is some(most) and depth >= most and @stored_count() > found.state_count
     @inspect(looks_ahead: not is_at_max_steps) catch OutOfReach(_) {
-      found.stop = :unfinished(:reach)
+      found.ending = :unfinished(:reach)
     }
 
     // An inspection that was cut short only counts if it saw something new.
     seen = @add_sightings(found.seen, depth)
-    if found.stop is :unfinished(:reach) and seen == found.seen { return found }
+    if found.ending is :unfinished(:reach) and seen == found.seen { return found }
     found.seen = seen
 
     // A level is empty if only delayed moves were left, and then it adds nothing to the depth.
     if @stored_count() > found.state_count { found.depth = depth }
     found.state_count = @stored_count()
 
-    if found.stop is :unfinished(:reach) { return found }
+    if found.ending is :unfinished(:reach) { return found }
 
     if seen.dead_end == depth {
       levels = @kept_levels() else return found
@@ -219,17 +214,17 @@ fn Explorer.run<n>(edit self) -> Exploration {
       }
 
       // A wrong delivery from this level is a step longer, and one that ties was seen in the last.
-      if @goal is not :both_flaws { return Exploration { ..found, stop: :at_dead_end } }
+      if @goal is not :both_flaws { return Findings { ..found, ending: :at_dead_end } }
     }
 
     wrong = @workers.flat_map(worker => copy worker.wrong_deliveries)
-    found.stop = if wrong.size > 0 {
+    found.ending = if wrong.size > 0 {
       levels = @kept_levels() else return found
-      steps = tracer.to_wrong_delivery(@catalogs, levels, wrong, @spare_bytes()) catch _ {
+      told = tracer.to_wrong_delivery(@catalogs, levels, wrong, @spare_bytes()) catch _ {
         return found
       }
 
-      :wrong_delivery(steps)
+      :wrong_delivery(told)
     } else if is_at_max_steps {
       :at_max_steps
     } else if @expand() is some(limit) {

@@ -1,6 +1,7 @@
 import random
 import ./design { Design }
 import ./frontier { Parent, span }
+import /test/answers { answer_of }
 import /test/plain { Answer }
 import /test/rooms { ample }
 import ./story
@@ -17,21 +18,17 @@ fn fast_answer(
 ) -> Answer {
   layout = Layout.widest(design, 2) else panic("it doesn't fit")
   found = explore<2>(layout, Room { ..room_for(max_states), steps: max_steps }, tuning)
-  if found.dead_end is some(steps) { expect story.replay(design, steps).flaw() is :dead_end(_) }
-  ending: plain.Ending = match found.stop {
-    :exhausted => :exhausted
-    :at_max_steps => :at_max_steps
-    :at_dead_end => panic("it looks for both flaws")
-    :unfinished(:states) => :out_of_room
-    :unfinished(_) => panic("the layout is wide enough, and so is the memory")
-    :wrong_delivery(steps) => {
-      expect story.replay(design, steps).flaw() is :wrong_delivery(_, _)
-      :wrong_delivery(plain.cost_of(steps))
-    }
+  if found.dead_end is some(told) {
+    expect story.replay(design, told.steps).flaw() is :dead_end(_)
   }
 
-  dead_end = found.dead_end.map(steps => plain.cost_of(steps))
-  Answer { ending, dead_end, depth: found.depth, state_count: found.state_count }
+  if found.ending is :wrong_delivery(told) {
+    expect story.replay(design, told.steps).flaw() is :wrong_delivery(_, _)
+  }
+
+  // The layout is wide enough, and so is the memory.
+  expect found.ending is not :unfinished(:reach | :memory)
+  answer_of(found)
 }
 
 // Makes even a small search take several batches and slabs, split its bundles and fill its tables.
@@ -97,7 +94,7 @@ test "with room for one state too few, the search is unfinished" {
 test "a layout that's too narrow stops the search" {
   design = Design { numbers: 5, send_window: 3, acks: :selective, wire: wire.Rules { loss: true } }
   narrow = Layout.with_block_bits(design, 2)
-  expect explore<1>(narrow, room_for(100_000), Tuning {}).stop is :unfinished(:reach)
+  expect explore<1>(narrow, room_for(100_000), Tuning {}).ending is :unfinished(:reach)
 }
 
 test "an ack that changes nothing arrives, if losing it would be one fault more" {
@@ -115,7 +112,7 @@ fn explorer_for(design: Design) -> Explorer<1> {
 // move.
 test "a delayed move counts as work, and is made even after an empty level" {
   var explorer = explorer_for(Design { numbers: 4 })
-  expect explorer.run().stop == :exhausted
+  expect explorer.run().ending == :exhausted
   explorer.begin_next_level()
 
   layout = explorer.catalogs.layout
@@ -126,7 +123,7 @@ test "a delayed move counts as work, and is made even after an empty level" {
   expect explorer.has_more_levels()
 
   explorer.room.states = explorer.stored_count()
-  expect explorer.run().stop == :unfinished(:states)
+  expect explorer.run().ending == :unfinished(:states)
 }
 
 test "a search that sees a flaw, and has no room for the levels to trace it, still tells of it" {
@@ -135,12 +132,12 @@ test "a search that sees a flaw, and has no room for the levels to trace it, sti
   lean = Tuning { keeps_levels: false, batch_bytes: 1000 }
   var kept = Explorer<1>.new(layout, room_for(10_000), Tuning { ..lean, keeps_levels: true })
   found = kept.run()
-  expect found.stop is :wrong_delivery(steps) and found.seen.wrong_delivery == steps.size
+  expect found.ending is :wrong_delivery(told) and found.seen.wrong_delivery == told.steps.size
 
   room = Room { states: 10_000, bytes: kept.stored_bytes() - kept.earlier_bytes / 4 }
   again = run_once<1>(layout, room, Tuning { ..lean, keeps_levels: true })
   expect again.depth < found.depth and not again.seen.has_any()
-  expect explore<1>(layout, room, lean) == Exploration { ..found, stop: :unfinished(:memory) }
+  expect explore<1>(layout, room, lean) == Findings { ..found, ending: :unfinished(:memory) }
 }
 
 // The room is taken away once the flaw's level has been reached.
@@ -166,7 +163,7 @@ test "with no room to trace a flaw, a search is unfinished, and says that it saw
   // A run counts its depth from here. A dead end is in this level, and a wrong delivery a step on.
   explorer.room.bytes = explorer.stored_bytes() - explorer.batch_room()
   found = explorer.run()
-  expect found.stop == :unfinished(:memory) and found.dead_end is none
+  expect found.ending == :unfinished(:memory) and found.dead_end is none
   expect (found.depth, found.state_count) == (0, explorer.stored_count())
   expect found.seen
     == if design.restarts is :neither {
@@ -193,9 +190,8 @@ test "a story is traced through an idle ack, with no parent to go by" {
   rules = wire.Rules { capacity: 1, loss: true }
   design = Design { numbers: 2, receive_window: 3, acks: :selective, wire: rules }
   var explorer = explorer_for(design)
-  :wrong_delivery(steps) = explorer.run().stop else panic("the design is flawed")
-  events = story.replay(design, steps).events
-  idle = events.find_where(event => event is :ack_arrived(_, [])) else panic("no ack is idle")
+  :wrong_delivery(told) = explorer.run().ending else panic("the design is flawed")
+  idle = told.events.find_where(event => event is :ack_arrived(_, [])) else panic("no ack is idle")
   var all = explorer.earlier + [explorer.level]
   for back in 1..=2 {
     for edit frontier in all[idle + back] { forget_parents(edit frontier, back) }
@@ -203,7 +199,7 @@ test "a story is traced through an idle ack, with no parent to go by" {
 
   levels = tracer.Levels { earlier: all[..all.size - 1], last: all[all.size - 1] }
   sightings = explorer.workers.flat_map(worker => copy worker.wrong_deliveries)
-  expect tracer.to_wrong_delivery(explorer.catalogs, levels, sightings, 1 << 20) == steps
+  expect tracer.to_wrong_delivery(explorer.catalogs, levels, sightings, 1 << 20) == told
 }
 
 // Its receiver takes a block that's past its window for a resend, and acknowledges it.
@@ -268,12 +264,12 @@ test "a move that's out of reach doesn't matter, if it's past the limit on steps
   narrow = Layout.with_block_bits(design, 2)
   room = room_for(100_000)
   cut_short = explore<1>(narrow, room, Tuning {})
-  expect cut_short.stop is :unfinished(:reach)
+  expect cut_short.ending is :unfinished(:reach)
 
   // The level with that move wasn't inspected in full, so it didn't count.
   steps = cut_short.depth + 1
   found = explore<1>(narrow, Room { ..room, steps }, Tuning {})
-  expect found.stop is :at_max_steps and found.depth == steps
+  expect found.ending is :at_max_steps and found.depth == steps
   expect found.state_count == plain.folded_search(design, 100_000, steps).state_count
   expect explore<1>(narrow, Room { ..room, steps: steps + 1 }, Tuning {}) == cut_short
 }

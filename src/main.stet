@@ -10,9 +10,10 @@ import system
 import ./bounds { Room }
 import ./design { Design }
 import ./fewest { Answer, Question }
+import ./findings { Verdict }
 import ./options { Options, help_text }
 import ./report
-import ./search { Verdict }
+import ./search
 import ./story
 
 // Huge pages are quicker, but take more memory.

@@ -3,9 +3,9 @@ import ./bounds { Limit }
 import ./design { Design }
 import ./ends { Block }
 import ./fewest { Answer, Evidence, Outcome, Question, Try, Unit }
+import ./findings { Ending, Findings }
 import ./ladder { block_name, block_names }
 import ./link { Flaw, Link }
-import ./search { Ending, Findings }
 import ./story { Story }
 import ./wire
 import ./layout

@@ -1,8 +1,11 @@
 import random
+import ./design { Step }
+import ./findings { Sightings, Verdict }
 import ./link { Link }
 import /test/plain
 import /test/rooms { ample, any_memory }
 import ./report
+import ./story
 import ./wire
 
 const lossy = wire.Rules { capacity: 2, loss: true, duplication: true }
@@ -118,11 +121,6 @@ test "a search starts again in more words when the sender gets out of reach" {
   expect findings.words == 2 and findings.ending is :wrong_delivery(told) and told.steps.size == 15
 }
 
-test "a sender that's out of the widest layout's reach is unfinished too" {
-  explored = Exploration { stop: :unfinished(:reach), dead_end: none, depth: 9, state_count: 99 }
-  expect conclude(Design { numbers: 2 }, explored, max_words).verdict() is :unfinished
-}
-
 test "a design of any size gets the plain search's answer" (design: Design) {
   findings = search(design, Room { ..ample, states: 300 })
   expected = plain.search(design, 300, none, link => plain.key_of(link, layout.can_fold(design)))
@@ -230,7 +228,7 @@ test "a flaw is still told of if the room runs out as the search starts again in
   for bytes in 20_000..40_000 by 200 {
     room = Room { ..ample, bytes }
     first = explore(narrow, room)
-    if first.stop is not :unfinished(:reach) or explore(wide, room).seen.has_any() { continue }
+    if first.ending is not :unfinished(:reach) or explore(wide, room).seen.has_any() { continue }
     forgetful_limits += 1
     found = search(design, room)
     expect found.verdict() is :flawed and found.ending is :unfinished(:memory)

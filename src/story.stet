@@ -13,6 +13,13 @@ pub type Story {
   // The events and the ending are just what the steps make of a new link.
   claim is_played(@ending.design, @steps, @events, @links) and @links[@steps.size] == @ending
 
+// The rest follows from the design and the steps.
+pub Story is Equal {
+  fn equals(self, other: Story) -> Bool {
+    @ending.design == other.ending.design and @steps == other.steps
+  }
+}
+
 spec fn is_played(design: Design, steps: [Step], events: [Event], links: [Link]) -> Bool {
   events.size == steps.size
     and links.size == steps.size + 1
@@ -52,6 +59,14 @@ pub fn replay(design: Design, steps: [Step]) -> Story {
 }
 
 pub fn Story.flaw(self) -> Flaw? { @ending.flaw() }
+
+pub spec fn Story.is_wrong_delivery_of(self, design: Design) -> Bool {
+  @ending.design == design and @flaw() is :wrong_delivery(_, _)
+}
+
+pub spec fn Story.is_dead_end_of(self, design: Design) -> Bool {
+  @ending.design == design and @flaw() is :dead_end(_)
+}
 
 // A story plays on a wire that holds more: however much of it has been played there, the next step
 // is allowed, and at its end there's still a flaw.

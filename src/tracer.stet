@@ -3,14 +3,18 @@
 // The search doesn't know which state came from which, but it can keep each bundle's parents.
 // Making their moves again marks the states that are on some shortest story, each with the fewest
 // faults from there on. The story then takes the best way from mark to mark.
+//
+// Each story is replayed on the plain link, so a fault in the fast code can't put a false one in
+// front of anyone.
 import parallel
 import ./catalog { CargoId, Catalogs, Spot, empty_cargo }
-import ./design { Step }
+import ./design { Design, Step }
 import ./frontier { Bundle, BundleId, Frontier, Row, span }
 import ./interner { Interner }
 import ./mover { Move, Mover, each_dead_end }
 import ./packed { State }
 import ./selection { Selection }
+import ./story { Story }
 import ./tiles { Tile }
 
 // How many jobs a level's suspects are split into.
@@ -46,12 +50,16 @@ pub fn to_wrong_delivery<n>(
   levels: Levels<n>,
   sightings: [BundleId],
   max_bytes: Int,
-) -> List<Step> {
+) -> Story {
+  claim if succeeds { result.is_wrong_delivery_of(catalogs.layout.design) }
+
   depth = levels.earlier.size
   var tracer = Tracer<n>.new(depth)
   tracer.suspects[depth].extend(sightings)
   tracer.mark_levels(catalogs, levels, max_bytes)
-  tracer.best_story(catalogs, levels, depth + 1)
+  told = replayed(catalogs.layout.design, tracer.best_steps(catalogs, levels, depth + 1))
+  if told.flaw() is not :wrong_delivery(_, _) { panic("a story didn't end in a wrong delivery") }
+  told
 }
 
 // `sightings` are the bundles in the last level that have a dead end.
@@ -60,7 +68,9 @@ pub fn to_dead_end<n>(
   levels: Levels<n>,
   sightings: [BundleId],
   max_bytes: Int,
-) -> List<Step> {
+) -> Story {
+  claim if succeeds { result.is_dead_end_of(catalogs.layout.design) }
+
   depth = levels.earlier.size
   var tracer = Tracer<n>.new(depth)
   for id in sightings {
@@ -76,7 +86,15 @@ pub fn to_dead_end<n>(
   }
 
   tracer.mark_levels(catalogs, levels, max_bytes)
-  tracer.best_story(catalogs, levels, depth)
+  told = replayed(catalogs.layout.design, tracer.best_steps(catalogs, levels, depth))
+  if told.flaw() is not :dead_end(_) { panic("a story didn't end in a dead end") }
+  told
+}
+
+fn replayed(design: Design, steps: [Step]) -> Story {
+  story.replay(design, steps) catch _ {
+    panic("the search took a step that the link doesn't allow")
+  }
 }
 
 // For each level, its marks, and the bundles that may have a move to a marked state.
@@ -99,7 +117,7 @@ fn Tracer.mark_levels<n>(edit self, catalogs: Catalogs, levels: Levels<n>, max_b
   }
 }
 
-fn Tracer.best_story<n>(self, catalogs: Catalogs, levels: Levels<n>, length: Int) -> List<Step> {
+fn Tracer.best_steps<n>(self, catalogs: Catalogs, levels: Levels<n>, length: Int) -> List<Step> {
   var steps = List<Step>(), stem = State<n>.start(catalogs.layout), wires = empty_wires
   while steps.size < length {
     rows = [Row { acks: wires.acks, data: span(0, 1) }]

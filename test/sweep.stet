@@ -5,6 +5,7 @@ import /src/bounds { Room }
 import /src/design { Design }
 import /src/search
 import /src/wire
+import ./answers { answer_of }
 import ./plain { Answer }
 import ./rooms { ample }
 
@@ -60,15 +61,5 @@ fn borderline_design(edit rng: random.Rng) -> Design {
 }
 
 fn real_answer(design: Design, max_states: Int, max_steps: Int? = none) -> Answer {
-  findings = search.search(design, Room { ..ample, states: max_states, steps: max_steps })
-  ending: plain.Ending = match findings.ending {
-    :exhausted => :exhausted
-    :at_max_steps => :at_max_steps
-    :at_dead_end => panic("it looks for both flaws")
-    :wrong_delivery(told) => :wrong_delivery(plain.cost_of(told.steps))
-    :unfinished(_) => :out_of_room
-  }
-
-  dead_end = findings.dead_end.map(told => plain.cost_of(told.steps))
-  Answer { ending, dead_end, depth: findings.depth, state_count: findings.state_count }
+  answer_of(search.search(design, Room { ..ample, states: max_states, steps: max_steps }))
 }

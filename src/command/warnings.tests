@@ -3,10 +3,11 @@ import random
 import server/scenarios { CommandResult, run_command }
 import /src/bounds { Room }
 import /src/design { Design }
+import /src/findings { Findings }
 import /src/link { Link }
 import /src/main { with_tool }
 import /src/report
-import /src/search { Findings, search }
+import /src/search { search }
 import /src/wire
 import /test/plain
 import /test/rooms { ample }
