@@ -1,7 +1,7 @@
 // Finds the narrowest numbers that make a design safe, by a search for each width and each wire.
 import ./bounds { Limit, Room }
 import ./design { Design }
-import ./findings { Sightings }
+import ./findings { Sightings, Verdict }
 import ./search
 import ./story { Story }
 import ./wire { Capacity }
@@ -15,11 +15,7 @@ pub table Unit | singular: Str | narrowest: Int {
 // `widest` and the design's capacity are the most to try. Each try has all of the room.
 pub data Question { design: Design, unit: Unit, widest: Int, room: Room }
 
-// A try that passed, or is unfinished, has no flaw in up to that many steps. That doesn't make it
-// safe.
-pub type Outcome = safe | passed(steps: Int) | flawed(Sightings) | unfinished(Limit, steps: Int)
-
-pub data Try { width: Int, capacity: Capacity, outcome: Outcome }
+pub data Try { width: Int, capacity: Capacity, verdict: Verdict }
 
 // `steps` is what the try of the width `at_least` ruled out.
 pub type Answer =
@@ -37,25 +33,25 @@ pub fn Question.design_with(self, width: Int, capacity: Capacity) -> Design {
   Design { ..@design, numbers, wire: wire.Rules { ..@design.wire, capacity } }
 }
 
-// Its outcome is that of a search of its width and capacity, which had all of the room.
+// Its verdict is that of a search of its width and capacity, which had all of the room.
 spec fn Question.bears_out(self, made: Try) -> Bool {
   opaque
 
   @design_with(made.width, made.capacity) returns _
-    and outcome_of(@design_with(made.width, made.capacity), @room) returns _
-    and outcome_of(@design_with(made.width, made.capacity), @room) == made.outcome
+    and verdict_of(@design_with(made.width, made.capacity), @room) returns _
+    and verdict_of(@design_with(made.width, made.capacity), @room) == made.verdict
 }
 
 // The try of a smaller wire only counts if it's flawed.
 spec fn Question.is_tried_by(self, width: Int, capacity: Int, made: Try) -> Bool {
   @bears_out(made)
     and made.width == width
-    and (made.capacity == capacity or (made.capacity < capacity and made.outcome is :flawed(_)))
+    and (made.capacity == capacity or (made.capacity < capacity and made.verdict is :flawed(_)))
 }
 
 // No wider width is tried on that wire.
 spec fn Question.stops_at(self, made: Try) -> Bool {
-  match made.outcome {
+  match made.verdict {
     :safe | :passed(_) => true
     :unfinished(_, _) => @room.steps is not none
     :flawed(_) => false
@@ -81,14 +77,14 @@ pub spec fn Question.has_answer(self, answer: Answer) -> Bool {
       and @bears_out(Try {
         width: at_least,
         capacity: @design.wire.capacity,
-        outcome: :passed(steps),
+        verdict: :passed(steps),
       })
     :none_is_safe => @is_flawed_below(@widest + 1)
     :unfinished(limit, steps, at_least, at_most) => @is_flawed_below(at_least)
       and @bears_out(Try {
         width: at_least,
         capacity: @design.wire.capacity,
-        outcome: :unfinished(limit, steps),
+        verdict: :unfinished(limit, steps),
       })
       and (if at_most is some(width) {
         @room.steps is none and at_least < width and @is_safe_with(width)
@@ -97,7 +93,7 @@ pub spec fn Question.has_answer(self, answer: Answer) -> Bool {
 }
 
 spec fn Question.is_safe_with(self, width: Int) -> Bool {
-  width <= @widest and @bears_out(Try { width, capacity: @design.wire.capacity, outcome: :safe })
+  width <= @widest and @bears_out(Try { width, capacity: @design.wire.capacity, verdict: :safe })
 }
 
 spec fn Question.is_flawed_below(self, end: Int) -> Bool {
@@ -106,7 +102,7 @@ spec fn Question.is_flawed_below(self, end: Int) -> Bool {
 
 spec fn Question.is_flawed_with(self, width: Int) -> Bool {
   any made: Try {
-    @is_tried_by(width, @design.wire.capacity, made) and made.outcome is :flawed(_)
+    @is_tried_by(width, @design.wire.capacity, made) and made.verdict is :flawed(_)
   }
 }
 
@@ -131,7 +127,7 @@ pub fn survey<E>(question: Question, tell: fn(Capacity, [Try]) fails E) -> List<
     for made in tries {
       invariant question.has_flaws(capacity, flawed)
 
-      if made.outcome is :flawed(_) { flawed[made.width] = made }
+      if made.verdict is :flawed(_) { flawed[made.width] = made }
     }
   }
 
@@ -140,7 +136,7 @@ pub fn survey<E>(question: Question, tell: fn(Capacity, [Try]) fails E) -> List<
 
 spec fn Question.has_flaws(self, capacity: Int, flawed: Map<Int, Try>) -> Bool {
   every width, made in flawed {
-    @is_tried_by(width, capacity, made) and made.outcome is :flawed(_)
+    @is_tried_by(width, capacity, made) and made.verdict is :flawed(_)
   }
 }
 
@@ -150,9 +146,9 @@ fn try_widths(question: Question, capacity: Capacity, flawed: Map<Int, Try>) -> 
   claim question.is_covered_by(capacity, result)
 
   // With a limit on steps, no search begins once one has run out of room.
-  claim before outcome_of(_, _) {
+  claim before verdict_of(_, _) {
     question.room.steps is none
-      or every outcome_of(_, _) returned earlier { earlier is not :unfinished(_, _) }
+      or every verdict_of(_, _) returned earlier { earlier is not :unfinished(_, _) }
   }
 
   var tries = List<Try>()
@@ -167,55 +163,42 @@ fn try_widths(question: Question, capacity: Capacity, flawed: Map<Int, Try>) -> 
     latest = flawed.get(width) else Try {
       width,
       capacity,
-      outcome: outcome_of(question.design_with(width, capacity), question.room),
+      verdict: verdict_of(question.design_with(width, capacity), question.room),
     }
 
     tries.push(latest)
-    if latest.outcome is :safe | :passed(_) { break }
-    if latest.outcome is :unfinished(_, _) and question.room.steps is not none { break }
+    if latest.verdict is :safe | :passed(_) { break }
+    if latest.verdict is :unfinished(_, _) and question.room.steps is not none { break }
   }
 
   tries
 }
 
-fn outcome_of(design: Design, room: Room) -> Outcome {
+fn verdict_of(design: Design, room: Room) -> Verdict {
   // It's the verdict of a search of this design, in this room.
   claim any search.search(searched, given, _) returned findings {
-    (searched, given) == (design, room) and match findings.verdict() {
-      :safe => result is :safe
-      :passed => result == :passed(findings.depth)
-      :flawed => result == :flawed(findings.seen)
-      :unfinished =>
-        findings.ending is :unfinished(limit) and result == :unfinished(limit, findings.depth)
-    }
+    (searched, given) == (design, room) and result == findings.verdict()
   }
 
-  findings = search.search(design, room, :verdict)
-  match (findings.verdict(), findings.ending) {
-    (:safe, _) => :safe
-    (:passed, _) => :passed(findings.depth)
-    (:flawed, _) => :flawed(findings.seen)
-    (:unfinished, :unfinished(limit)) => :unfinished(limit, findings.depth)
-    (:unfinished, _) => panic("an unfinished search names its limit")
-  }
+  search.search(design, room, :verdict).verdict()
 }
 
 // The tries are one wire's, so only the last can be safe or have passed.
 pub fn answer(tries: [Try]) -> Answer {
   claim (result is :unfinished(_, _, _, _))
-    == any made in tries { made.outcome is :unfinished(_, _) }
+    == any made in tries { made.verdict is :unfinished(_, _) }
   claim every question: Question {
     if question.is_covered_by(question.design.wire.capacity, tries) { question.has_answer(result) }
   }
 
-  safe_width = tries.first_where(made => made.outcome is :safe)?.width
+  safe_width = tries.first_where(made => made.verdict is :safe)?.width
   for made in tries {
-    if made.outcome is :unfinished(limit, steps) {
+    if made.verdict is :unfinished(limit, steps) {
       return :unfinished(limit, steps, at_least: made.width, at_most: safe_width)
     }
   }
 
-  if tries.last() is some(made) and made.outcome is :passed(steps) {
+  if tries.last() is some(made) and made.verdict is :passed(steps) {
     return :passed(at_least: made.width, steps)
   }
 
@@ -227,11 +210,11 @@ pub data Evidence { width: Int, capacity: Capacity, seen: Sightings, story: Stor
 
 // It's for the widest of the tries that's flawed, if any is.
 pub fn evidence(question: Question, tries: [Try]) -> Evidence? {
-  claim (result is none) == every made in tries { made.outcome is not :flawed(_) }
+  claim (result is none) == every made in tries { made.verdict is not :flawed(_) }
   claim if result is some(shown) {
     any i, made in tries {
-      made == Try { width: shown.width, capacity: shown.capacity, outcome: :flawed(shown.seen) }
-        and every later in i + 1..tries.size { tries[later].outcome is not :flawed(_) }
+      made == Try { width: shown.width, capacity: shown.capacity, verdict: :flawed(shown.seen) }
+        and every later in i + 1..tries.size { tries[later].verdict is not :flawed(_) }
     }
   }
 
@@ -242,8 +225,8 @@ pub fn evidence(question: Question, tries: [Try]) -> Evidence? {
   }
 
   for _, made in reverse tries {
-    Try { width, capacity, outcome } = made
-    :flawed(seen) = outcome else continue
+    Try { width, capacity, verdict } = made
+    :flawed(seen) = verdict else continue
     findings = search.search(question.design_with(width, capacity), question.room, :shortest_flaw)
     story = if findings.ending is :wrong_delivery(told) { told } else { findings.dead_end }
     return Evidence { width, capacity, seen, story }

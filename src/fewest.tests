@@ -1,4 +1,5 @@
 import random
+import ./findings { kind_of }
 import ./report
 import /test/plain
 import /test/rooms { ample, any_memory }
@@ -14,15 +15,6 @@ fn last_tries(question: Question) -> List<Try> {
 // How long the shortest flaw is, if the plain search sees one.
 fn flaw_length(found: plain.Answer) -> Int? {
   found.dead_end?.steps else if found.ending is :wrong_delivery(cost) { cost.steps } else { none }
-}
-
-fn name_of(outcome: Outcome) -> Str {
-  match outcome {
-    :safe => "safe"
-    :passed(_) => "passed"
-    :flawed(_) => "flawed"
-    :unfinished(_, _) => "unfinished"
-  }
 }
 
 // A slow model, which searches every wire afresh. It also gives the wire that settled the result.
@@ -71,7 +63,7 @@ fn compare_tries(design: Design, max_states: Int, max_steps: Int?) {
         if found.0 == "unfinished" and max_steps is not none { break }
       }
 
-      expect tries.map(made => (made.width, ("{name_of(made.outcome)}", Int(made.capacity))))
+      expect tries.map(made => (made.width, ("{kind_of(made.verdict)}", Int(made.capacity))))
         == expected
     },
   )
@@ -98,13 +90,13 @@ test "the story has its flaw on every larger wire, and the plain search finds no
 test "a width in bits doubles the numbers" {
   design = Design { numbers: 32, send_window: 4, wire: wire.Rules { loss: true } }
   tries = last_tries(Question { design, unit: :bits, widest: 5, room: ample })
-  expect tries.map(made => (made.width, name_of(made.outcome)))
+  expect tries.map(made => (made.width, kind_of(made.verdict)))
     == [(1, "flawed"), (2, "flawed"), (3, "safe")]
 }
 
 test "an unfinished try is neither safe nor flawed, wherever it comes" {
-  flawed: Outcome = :flawed(Sightings { dead_end: 5 })
-  (outcomes, expected): (List<Outcome>, Answer) = each(
+  flawed: Verdict = :flawed(Sightings { dead_end: 5 })
+  (verdicts, expected): (List<Verdict>, Answer) = each(
     ([:safe], :fewest(2)),
     ([flawed, flawed, :safe], :fewest(4)),
     ([flawed, flawed], :none_is_safe),
@@ -115,7 +107,7 @@ test "an unfinished try is neither safe nor flawed, wherever it comes" {
     ),
   )
   tries =
-    List.filled_by(outcomes.size, i => Try { width: 2 + i, capacity: 1, outcome: outcomes[i] })
+    List.filled_by(verdicts.size, i => Try { width: 2 + i, capacity: 1, verdict: verdicts[i] })
   expect answer(tries) == expected
 }
 
@@ -129,14 +121,14 @@ test "a flaw that there's no room to trace is still a flaw" {
 }
 
 test "a width that passed isn't the fewest, and isn't the end of a range" {
-  flawed: Outcome = :flawed(Sightings { dead_end: 5 })
-  (outcomes, expected): (List<Outcome>, Answer) = each(
+  flawed: Verdict = :flawed(Sightings { dead_end: 5 })
+  (verdicts, expected): (List<Verdict>, Answer) = each(
     ([:passed(9)], :passed(2, 9)),
     ([flawed, flawed, :passed(9)], :passed(4, 9)),
     ([flawed, :unfinished(:states, 7), :passed(9)], :unfinished(:states, 7, 3, none)),
   )
   tries =
-    List.filled_by(outcomes.size, i => Try { width: 2 + i, capacity: 1, outcome: outcomes[i] })
+    List.filled_by(verdicts.size, i => Try { width: 2 + i, capacity: 1, verdict: verdicts[i] })
   expect answer(tries) == expected
 }
 
@@ -164,7 +156,7 @@ test "an unfinished answer names a length that has no flaw, and that would fit" 
   room = Room { ..ample, states: 1 + rng.below(400), steps }
   question = in_numbers(design, room)
   tries = last_tries(question)
-  narrowest = tries.first_where(made => name_of(made.outcome) == "unfinished") else return
+  narrowest = tries.first_where(made => kind_of(made.verdict) == "unfinished") else return
 
   tried = Design { ..design, numbers: narrowest.width }
   found = plain.folded_search(tried, room.states, steps)
@@ -172,14 +164,14 @@ test "an unfinished answer names a length that has no flaw, and that would fit" 
   length = found.depth.with_noun("step", "steps")
   expect report.of_answer(question, answer(tries)).lines()[1]
     == "No story of up to {length} has a flaw with {tried.numbers} numbers, but a longer one may."
-  expect outcome_of(tried, Room { ..room, steps: found.depth }) == :passed(found.depth)
+  expect verdict_of(tried, Room { ..room, steps: found.depth }) == :passed(found.depth)
 }
 
 test "in any memory, the length that an unfinished try ruled out has no flaw" (seed: u64) {
   var rng = random.new(seed)
   design = plain.small_design(edit rng, 7, 2, 2)
   room = any_memory(edit rng)
-  :unfinished(_, steps) = outcome_of(design, room) else return
+  :unfinished(_, steps) = verdict_of(design, room) else return
   found = plain.folded_search(design, room.states, steps)
   expect found.ending is :at_max_steps and found.dead_end is none
 }

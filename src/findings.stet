@@ -66,21 +66,30 @@ pub fn Findings.after(self, earlier: Findings) -> Findings {
   }
 }
 
-// A design has passed if no story of up to the room's steps has a flaw. A longer one may.
-pub type Verdict = safe | passed | flawed | unfinished
+// A design that passed, or whose search is unfinished, has no flaw in up to that many steps. That
+// doesn't make it safe.
+pub type Verdict = safe | passed(steps: Int) | flawed(Sightings) | unfinished(Limit, steps: Int)
 
 pub fn Findings.verdict(self) -> Verdict {
   // A design is called safe only if the search came to its end, and found nothing. It passes only
   // if that stopped for its steps, and found nothing.
   claim (result is :safe) == (@ending is :exhausted and not @has_flaw())
-  claim (result is :passed) == (@ending is :at_max_steps and not @has_flaw())
-  claim (result is :flawed) == @has_flaw()
+  claim (result is :passed(_)) == (@ending is :at_max_steps and not @has_flaw())
+  claim (result is :flawed(_)) == @has_flaw()
+
+  // Its figures are the search's own.
+  claim match result {
+    :safe => true
+    :passed(steps) => steps == @depth
+    :flawed(seen) => seen == @seen
+    :unfinished(limit, steps) => @ending is :unfinished(met) and (limit, steps) == (met, @depth)
+  }
 
   match @ending {
-    :at_dead_end | :wrong_delivery(_) => :flawed
-    _ if @dead_end is not none or @seen.has_any() => :flawed
-    :unfinished(_) => :unfinished
+    :at_dead_end | :wrong_delivery(_) => :flawed(@seen)
+    _ if @dead_end is not none or @seen.has_any() => :flawed(@seen)
+    :unfinished(limit) => :unfinished(limit, @depth)
     :exhausted => :safe
-    :at_max_steps => :passed
+    :at_max_steps => :passed(@depth)
   }
 }

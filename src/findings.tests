@@ -1,3 +1,13 @@
+// Which verdict it is, without its figures.
+pub fn kind_of(verdict: Verdict) -> Str {
+  match verdict {
+    :safe => "safe"
+    :passed(_) => "passed"
+    :flawed(_) => "flawed"
+    :unfinished(_, _) => "unfinished"
+  }
+}
+
 test "starting again keeps a dead end that was traced, and the furthest depth if a flaw was seen" {
   design = Design { numbers: 3, restarts: :sender, recovery: :zero }
   dead_end = story.replay(design, story.parse("send data ack restart-sender send data ack"))
@@ -35,5 +45,5 @@ test "a sender that's out of the widest layout's reach is unfinished too" {
     words: 7,
   }
 
-  expect found.verdict() is :unfinished
+  expect found.verdict() is :unfinished(_, _)
 }

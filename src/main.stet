@@ -63,9 +63,9 @@ fn main() -> u8 {
           4
         } else {
           match findings.verdict() {
-            :safe | :passed => 0
-            :flawed => 1
-            :unfinished => 3
+            :safe | :passed(_) => 0
+            :flawed(_) => 1
+            :unfinished(_, _) => 3
           }
         }
     }
@@ -89,10 +89,10 @@ fn main() -> u8 {
 }
 
 table exit_for(verdict: Verdict) -> Exit {
-  :safe       => :no_flaw
-  :passed     => :no_flaw
-  :flawed     => :flaw
-  :unfinished => :unfinished
+  :safe             => :no_flaw
+  :passed(_)        => :no_flaw
+  :flawed(_)        => :flaw
+  :unfinished(_, _) => :unfinished
 }
 
 fn find_fewest(question: Question) -> u8 {

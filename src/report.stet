@@ -2,8 +2,8 @@
 import ./bounds { Limit }
 import ./design { Design }
 import ./ends { Block }
-import ./fewest { Answer, Evidence, Outcome, Question, Try, Unit }
-import ./findings { Ending, Findings }
+import ./fewest { Answer, Evidence, Question, Try, Unit }
+import ./findings { Ending, Findings, Verdict }
 import ./ladder { block_name, block_names }
 import ./link { Flaw, Link }
 import ./story { Story }
@@ -27,7 +27,7 @@ pub fn of_search(design: Design, findings: Findings) -> Text {
       else => "On this wire, no story of any length has a wrong delivery.\n"
     })
     :at_max_steps => sections.push(match findings.verdict() {
-      :passed => passed(design, findings.depth)
+      :passed(_) => passed(design, findings.depth)
       else => "No story of {up_to(findings.depth)} has a wrong delivery. {untried}\n"
     })
   }
@@ -75,16 +75,16 @@ pub fn of_replay(story: Story) -> Text {
 
 pub fn of_wire(unit: Unit, capacity: Int, tries: [Try]) -> Text {
   var results = List<Text>()
-  for run in tries.chunks_by(made => result_name(made.outcome)) {
+  for run in tries.chunks_by(made => result_name(made.verdict)) {
     widths = width_range(unit, run[0].width, run[run.size - 1].width)
-    results.push("{result_name(run[0].outcome)} with {widths}")
+    results.push("{result_name(run[0].verdict)} with {widths}")
   }
 
   "Wire holds {capacity}: {results.join(", ")}\n"
 }
 
-fn result_name(outcome: Outcome) -> Text {
-  match outcome {
+fn result_name(verdict: Verdict) -> Text {
+  match verdict {
     :safe => "safe"
     :passed(steps) => "no flaw in {up_to(steps)}"
     :flawed(_) => "flawed"

@@ -57,7 +57,7 @@ test "a flaw that can't be drawn takes the place of what was ruled out" {
   )
   ending: Ending = :unfinished(:memory)
   findings = Findings { ending, dead_end: none, seen, depth: 6, state_count: 50, words: 1 }
-  expect findings.verdict() is :flawed
+  expect findings.verdict() is :flawed(_)
   expect of_search(Design { numbers: 2 }, findings).lines()[4..] == [
     "UNFINISHED: there are more states than fit in memory.",
     "{line}, but there's no room to draw it.",
@@ -80,7 +80,7 @@ test "a dead end that was drawn is still printed, if a wrong delivery can't be" 
 }
 
 test "neighboring widths with the same result are joined, whatever their flaws, limits and depths" {
-  outcomes: List<Outcome> = [
+  verdicts: List<Verdict> = [
     :flawed(Sightings { dead_end: 5 }),
     :unfinished(:states, 7),
     :unfinished(:memory, 6),
@@ -89,7 +89,7 @@ test "neighboring widths with the same result are joined, whatever their flaws, 
     :safe,
   ]
   tries =
-    List.filled_by(outcomes.size, i => Try { width: 1 + i, capacity: 1, outcome: outcomes[i] })
+    List.filled_by(verdicts.size, i => Try { width: 1 + i, capacity: 1, verdict: verdicts[i] })
   expect of_wire(:bits, 2, tries)
     == "Wire holds 2: flawed with 1 bit, unfinished with 2 to 3 bits, flawed with 4 to 5 bits, safe with 6 bits\n"
 }
@@ -151,8 +151,8 @@ test "a search that stops at its limit on steps says so, and doesn't read as saf
 
 test "a width that passed isn't called safe in its wire's line" {
   tries = [
-    Try { width: 2, capacity: 1, outcome: :flawed(Sightings { dead_end: 5 }) },
-    Try { width: 3, capacity: 2, outcome: :passed(12) },
+    Try { width: 2, capacity: 1, verdict: :flawed(Sightings { dead_end: 5 }) },
+    Try { width: 3, capacity: 2, verdict: :passed(12) },
   ]
   expect of_wire(:numbers, 2, tries)
     == "Wire holds 2: flawed with 2 numbers, no flaw in up to 12 steps with 3 numbers\n"

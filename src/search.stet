@@ -23,8 +23,9 @@ pub fn search(design: Design, room: Room, goal: Goal = :both_flaws) -> Findings 
     and (latest.dead_end is none or identical(result.dead_end, latest.dead_end))
 
   // The design is flawed just if any exploration saw a flaw. If none did, the last has all the say.
-  claim (result.verdict() is :flawed) == any explore(_, _, _) returned found { found.has_flaw() }
-  claim last explore returned latest and (result.verdict() is :flawed or identical(result, latest))
+  claim (result.verdict() is :flawed(_)) == any explore(_, _, _) returned found { found.has_flaw() }
+  claim last explore returned latest
+    and (result.verdict() is :flawed(_) or identical(result, latest))
 
   // Its dead end is some exploration's, and so is how far it got.
   claim any explore(_, _, _) returned found { identical(result.dead_end, found.dead_end) }

@@ -1,6 +1,6 @@
 import random
 import ./design { Step }
-import ./findings { Sightings, Verdict }
+import ./findings { Sightings, Verdict, kind_of }
 import ./link { Link }
 import /test/plain
 import /test/rooms { ample, any_memory }
@@ -24,7 +24,7 @@ test "on a wire that keeps order, the numbers have to cover both windows" {
   enough = Design { numbers: needed, send_window, receive_window, acks, wire: lossy }
   expect verdict_of(enough) is :safe
   expect verdict_of(Design { ..enough, numbers: 256 }) is :safe
-  expect needed == 2 or verdict_of(Design { ..enough, numbers: needed - 1 }) is :flawed
+  expect needed == 2 or verdict_of(Design { ..enough, numbers: needed - 1 }) is :flawed(_)
 }
 
 test "no width is enough if a packet can linger for good" {
@@ -41,7 +41,7 @@ test "stop and wait needs one more number for each overtake" {
   limit = each(1..5)
   design = Design { numbers: limit + 2, wire: wire.Rules { ..lossy, reordering: :up_to(limit) } }
   expect verdict_of(design) is :safe
-  expect verdict_of(Design { ..design, numbers: limit + 1 }) is :flawed
+  expect verdict_of(Design { ..design, numbers: limit + 1 }) is :flawed(_)
 }
 
 test "each kind of restart" {
@@ -50,18 +50,18 @@ test "each kind of restart" {
   expect verdict_of(design) is :safe
   expect search(Design { ..design, acks: :selective }, ample).dead_end is not none
   expect verdict_of(Design { ..design, acks: :selective, restarts: :sender }) is :safe
-  expect verdict_of(Design { ..design, recovery: :zero }) is :flawed
+  expect verdict_of(Design { ..design, recovery: :zero }) is :flawed(_)
   expect verdict_of(Design { ..design, recovery: :handshake }) is :safe
-  expect verdict_of(Design { ..design, recovery: :handshake, wire: reordering }) is :flawed
+  expect verdict_of(Design { ..design, recovery: :handshake, wire: reordering }) is :flawed(_)
 }
 
 test "running out of states or memory is unfinished, and never safe" {
   design = Design { numbers: 8, send_window: 4, wire: lossy }
   needed = search(design, ample).state_count
   short = search(design, Room { ..ample, states: each(1, needed / 2, needed - 1) })
-  expect short.verdict() is :unfinished and short.ending is :unfinished(:states)
+  expect short.verdict() is :unfinished(_, _) and short.ending is :unfinished(:states)
   cramped = search(design, Room { ..ample, bytes: each(0, 1000) })
-  expect cramped.verdict() is :unfinished and cramped.ending is :unfinished(:memory)
+  expect cramped.verdict() is :unfinished(_, _) and cramped.ending is :unfinished(:memory)
 }
 
 test "in any amount of memory, all that a search says is true" (seed: u64) {
@@ -87,7 +87,7 @@ test "in any amount of memory, all that a search says is true" (seed: u64) {
   expect found.seen.wrong_delivery
     == if expected.ending is :wrong_delivery(cost) { cost.steps } else { none }
   has_flaw = expected.dead_end is not none or expected.ending is :wrong_delivery(_)
-  expect (found.verdict() is :flawed) == has_flaw
+  expect (found.verdict() is :flawed(_)) == has_flaw
 
   // Only a lack of memory leaves a dead end undrawn.
   if found.dead_end is not none or found.ending is not :unfinished(:memory) {
@@ -195,7 +195,7 @@ test "a search whose catalogs run short of ids is out of memory, and never safe"
   design = Design { numbers: 8, send_window: 4, wire: lossy }
   expect search(design, Room { ..ample, spots: 256 }).verdict() is :safe
   short = search(design, Room { ..ample, spots: each(1, 20) })
-  expect short.verdict() is :unfinished and short.ending is :unfinished(:memory)
+  expect short.verdict() is :unfinished(_, _) and short.ending is :unfinished(:memory)
 }
 
 fn wrong_story(design: Design) -> Text {
@@ -231,7 +231,7 @@ test "a flaw is still told of if the room runs out as the search starts again in
     if first.ending is not :unfinished(:reach) or explore(wide, room).seen.has_any() { continue }
     forgetful_limits += 1
     found = search(design, room)
-    expect found.verdict() is :flawed and found.ending is :unfinished(:memory)
+    expect found.verdict() is :flawed(_) and found.ending is :unfinished(:memory)
     expect found.seen == Sightings { dead_end: 7 }
     expect (found.depth, found.state_count, found.words) == (7, first.state_count, 1)
   }
@@ -254,7 +254,8 @@ test "a search that stops at its first flaw has the whole one's verdict and shor
   whole = search(design, room)
   shortest = search(design, room, :shortest_flaw)
   sighted = search(design, room, :verdict)
-  expect shortest.verdict() == whole.verdict() and sighted.verdict() == whole.verdict()
+  expect kind_of(shortest.verdict()) == kind_of(whole.verdict())
+  expect sighted.verdict() == shortest.verdict()
   expect first_story(shortest) == first_story(whole) and first_story(sighted) is none
   expect (sighted.seen, sighted.depth) == (shortest.seen, shortest.depth)
   if whole.dead_end is some(told) {
@@ -276,8 +277,8 @@ test "in any memory, a search for a verdict gets the whole one's, if that has an
   room = any_memory(edit rng)
   whole = search(design, room).verdict()
   verdict = search(design, room, :verdict).verdict()
-  expect whole is :unfinished or verdict == whole
-  expect verdict is :unfinished or verdict == verdict_of(design)
+  expect whole is :unfinished(_, _) or kind_of(verdict) == kind_of(whole)
+  expect verdict is :unfinished(_, _) or kind_of(verdict) == kind_of(verdict_of(design))
 }
 
 test "in any memory, a limit on steps changes nothing unless the search gets that deep" (
@@ -318,7 +319,8 @@ fn check_limited(design: Design, room: Room, steps: Int, whole: Findings) -> Fin
   expect expected.ending is :at_max_steps
   expect (found.depth, found.state_count) == (steps, expected.state_count)
   expect found.seen == Sightings { dead_end: expected.dead_end?.steps }
-  expect found.verdict() == if expected.dead_end is none { :passed } else { :flawed }
+  expect found.verdict()
+    == if expected.dead_end is none { :passed(steps) } else { :flawed(found.seen) }
 
   // Only a lack of memory to draw a dead end leaves it unfinished.
   if found.ending is not :at_max_steps {
@@ -339,6 +341,6 @@ test "a design passes just if none of its stories of up to that many steps has a
   design = plain.small_design(edit rng, 3, 3, 2)
   steps = 1 + rng.below(6)
   verdict = search(design, Room { ..ample, steps }, Goal.all[rng.below(3)]).verdict()
-  expect verdict is not :unfinished
-  expect (verdict is :flawed) == has_flaw_within(Link.new(design), steps)
+  expect verdict is not :unfinished(_, _)
+  expect (verdict is :flawed(_)) == has_flaw_within(Link.new(design), steps)
 }

@@ -182,7 +182,7 @@ test "only a pass is warned that the numbers can't wrap" (seed: u64) {
   design = plain.small_design(edit rng, 8, 3, 8)
   steps = 1 + rng.below(10)
   found = search(design, Room { ..ample, states: 1 + rng.below(2000), steps })
-  is_due = found.verdict() is :passed and steps < 2 * (design.numbers + 1) - design.wire.capacity
+  is_due = found.verdict() is :passed(_) and steps < 2 * (design.numbers + 1) - design.wire.capacity
   expect told_lines(design, found).find_where(line => line.starts_with("The numbers can't wrap"))
     == if is_due { 1 } else { none }
 }
