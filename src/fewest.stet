@@ -17,12 +17,15 @@ pub data Question { design: Design, unit: Unit, widest: Int, room: Room }
 
 pub data Try { width: Int, capacity: Capacity, verdict: Verdict }
 
-// `steps` is what the try of the width `at_least` ruled out.
 pub type Answer =
   | fewest(width: Int)
-  | passed(at_least: Int, steps: Int)
+  | passed(Unsettled)
   | none_is_safe
-  | unfinished(Limit, steps: Int, at_least: Int, at_most: Int?)
+  | unfinished(Unsettled, Limit, safe_width: Int?)
+
+// The narrowest width that isn't known to be flawed. It has no flaw in up to this many steps, but
+// isn't known to be safe either.
+pub data Unsettled { width: Int, steps: Int }
 
 pub fn Question.design_with(self, width: Int, capacity: Capacity) -> Design {
   numbers = match @unit {
@@ -72,28 +75,24 @@ spec fn Question.is_covered_by(self, capacity: Int, tries: [Try]) -> Bool {
 pub spec fn Question.has_answer(self, answer: Answer) -> Bool {
   match answer {
     :fewest(width) => @is_safe_with(width) and @is_flawed_below(width)
-    :passed(at_least, steps) => @is_flawed_below(at_least)
-      and at_least <= @widest
-      and @bears_out(Try {
-        width: at_least,
-        capacity: @design.wire.capacity,
-        verdict: :passed(steps),
-      })
+    :passed(least) => @is_flawed_below(least.width)
+      and least.width <= @widest
+      and @has_verdict(least.width, :passed(least.steps))
     :none_is_safe => @is_flawed_below(@widest + 1)
-    :unfinished(limit, steps, at_least, at_most) => @is_flawed_below(at_least)
-      and @bears_out(Try {
-        width: at_least,
-        capacity: @design.wire.capacity,
-        verdict: :unfinished(limit, steps),
-      })
-      and (if at_most is some(width) {
-        @room.steps is none and at_least < width and @is_safe_with(width)
+    :unfinished(least, limit, safe_width) => @is_flawed_below(least.width)
+      and @has_verdict(least.width, :unfinished(limit, least.steps))
+      and (if safe_width is some(width) {
+        @room.steps is none and least.width < width and @is_safe_with(width)
       })
   }
 }
 
+spec fn Question.has_verdict(self, width: Int, verdict: Verdict) -> Bool {
+  @bears_out(Try { width, capacity: @design.wire.capacity, verdict })
+}
+
 spec fn Question.is_safe_with(self, width: Int) -> Bool {
-  width <= @widest and @bears_out(Try { width, capacity: @design.wire.capacity, verdict: :safe })
+  width <= @widest and @has_verdict(width, :safe)
 }
 
 spec fn Question.is_flawed_below(self, end: Int) -> Bool {
@@ -185,8 +184,7 @@ fn verdict_of(design: Design, room: Room) -> Verdict {
 
 // The tries are one wire's, so only the last can be safe or have passed.
 pub fn answer(tries: [Try]) -> Answer {
-  claim (result is :unfinished(_, _, _, _))
-    == any made in tries { made.verdict is :unfinished(_, _) }
+  claim (result is :unfinished(_, _, _)) == any made in tries { made.verdict is :unfinished(_, _) }
   claim every question: Question {
     if question.is_covered_by(question.design.wire.capacity, tries) { question.has_answer(result) }
   }
@@ -194,12 +192,12 @@ pub fn answer(tries: [Try]) -> Answer {
   safe_width = tries.first_where(made => made.verdict is :safe)?.width
   for made in tries {
     if made.verdict is :unfinished(limit, steps) {
-      return :unfinished(limit, steps, at_least: made.width, at_most: safe_width)
+      return :unfinished(Unsettled { width: made.width, steps }, limit, safe_width)
     }
   }
 
   if tries.last() is some(made) and made.verdict is :passed(steps) {
-    return :passed(at_least: made.width, steps)
+    return :passed(Unsettled { width: made.width, steps })
   }
 
   if safe_width is some(width) { :fewest(width) } else { :none_is_safe }

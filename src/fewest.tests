@@ -100,10 +100,13 @@ test "an unfinished try is neither safe nor flawed, wherever it comes" {
     ([:safe], :fewest(2)),
     ([flawed, flawed, :safe], :fewest(4)),
     ([flawed, flawed], :none_is_safe),
-    ([:unfinished(:states, 7), flawed, :safe], :unfinished(:states, 7, 2, 4)),
+    (
+      [:unfinished(:states, 7), flawed, :safe],
+      :unfinished(Unsettled { width: 2, steps: 7 }, :states, safe_width: 4),
+    ),
     (
       [flawed, :unfinished(:memory, 7), :unfinished(:states, 6), flawed],
-      :unfinished(:memory, 7, 3, none),
+      :unfinished(Unsettled { width: 3, steps: 7 }, :memory, safe_width: none),
     ),
   )
   tries =
@@ -123,9 +126,12 @@ test "a flaw that there's no room to trace is still a flaw" {
 test "a width that passed isn't the fewest, and isn't the end of a range" {
   flawed: Verdict = :flawed(Sightings { dead_end: 5 })
   (verdicts, expected): (List<Verdict>, Answer) = each(
-    ([:passed(9)], :passed(2, 9)),
-    ([flawed, flawed, :passed(9)], :passed(4, 9)),
-    ([flawed, :unfinished(:states, 7), :passed(9)], :unfinished(:states, 7, 3, none)),
+    ([:passed(9)], :passed(Unsettled { width: 2, steps: 9 })),
+    ([flawed, flawed, :passed(9)], :passed(Unsettled { width: 4, steps: 9 })),
+    (
+      [flawed, :unfinished(:states, 7), :passed(9)],
+      :unfinished(Unsettled { width: 3, steps: 7 }, :states, safe_width: none),
+    ),
   )
   tries =
     List.filled_by(verdicts.size, i => Try { width: 2 + i, capacity: 1, verdict: verdicts[i] })
@@ -140,8 +146,8 @@ test "whatever the limit on steps, the answer never promises that too few number
   tries = last_tries(question)
   match answer(tries) {
     :fewest(width) => expect width == 5
-    :passed(at_least, told) =>
-      expect told == steps and at_least <= 5 and (steps < 14 or at_least == 5)
+    :passed(least) =>
+      expect least.steps == steps and least.width <= 5 and (steps < 14 or least.width == 5)
     else => panic("there's room, and 5 numbers are enough")
   }
 

@@ -105,9 +105,9 @@ fn find_fewest(question: Question) -> u8 {
   } else {
     any report.of_answer(_, answer) returned _ {
       result == match answer {
-        :fewest(_) | :passed(_, _) => 0
+        :fewest(_) | :passed(_) => 0
         :none_is_safe => 1
-        :unfinished(_, _, _, _) => 3
+        :unfinished(_, _, _) => 3
       }
     }
   }
@@ -128,10 +128,10 @@ fn find_fewest(question: Question) -> u8 {
 }
 
 table exit_for_answer(answer: Answer) -> Exit {
-  :fewest(_)              => :no_flaw
-  :passed(_, _)           => :no_flaw
-  :none_is_safe           => :flaw
-  :unfinished(_, _, _, _) => :unfinished
+  :fewest(_)           => :no_flaw
+  :passed(_)           => :no_flaw
+  :none_is_safe        => :flaw
+  :unfinished(_, _, _) => :unfinished
 }
 
 // A search that was killed for lack of memory couldn't say how far it got, so it stops well before.

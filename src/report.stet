@@ -109,20 +109,20 @@ pub fn of_answer(question: Question, answer: Answer) -> Text {
   Question { unit, widest, .. } = question
   line = match answer {
     :fewest(width) => "FEWEST: it takes {width_name(unit, width)}"
-    :passed(at_least, steps) => {
-      width = width_name(unit, at_least)
-      "NO FLAW in any story of {up_to(steps)} with {width}. {untried}\nIt takes at least {width}"
+    :passed(least) => {
+      width = width_name(unit, least.width)
+      "NO FLAW in any story of {up_to(least.steps)} with {width}. {untried}\nIt takes at least {width}"
     }
     :none_is_safe => "NONE: nothing up to {width_name(unit, widest)} is safe"
-    :unfinished(limit, steps, at_least, at_most) => {
-      width = width_name(unit, at_least)
+    :unfinished(least, limit, at_most) => {
+      width = width_name(unit, least.width)
       widths = if at_most is some(safe_width) {
-        width_range(unit, at_least, safe_width)
+        width_range(unit, least.width, safe_width)
       } else {
         "at least {width}"
       }
 
-      "{unfinished_line(limit)}\n{ruled_out(steps, "a flaw with {width}")}\nIt takes {widths}"
+      "{unfinished_line(limit)}\n{ruled_out(least.steps, "a flaw with {width}")}\nIt takes {widths}"
     }
   }
 

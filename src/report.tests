@@ -1,4 +1,5 @@
 import ./bounds { Room }
+import ./fewest { Unsettled }
 import ./findings { Sightings }
 
 test "each limit is named, and none of them reads as safe" {
@@ -100,18 +101,18 @@ test "each answer is worded in the unit that was asked for" {
     (:bits, :fewest(1), "FEWEST: it takes 1 bit"),
     (
       :bits,
-      :passed(1, 1),
+      :passed(Unsettled { width: 1, steps: 1 }),
       "NO FLAW in any story of up to 1 step with 1 bit. Longer ones weren't tried.\nIt takes at least 1 bit",
     ),
     (:bits, :none_is_safe, "NONE: nothing up to 5 bits is safe"),
     (
       :bits,
-      :unfinished(:memory, 7, 1, 2),
+      :unfinished(Unsettled { width: 1, steps: 7 }, :memory, safe_width: 2),
       "UNFINISHED: there are more states than fit in memory.\nNo story of up to 7 steps has a flaw with 1 bit, but a longer one may.\nIt takes 1 to 2 bits",
     ),
     (
       :bits,
-      :unfinished(:memory, 1, 1, none),
+      :unfinished(Unsettled { width: 1, steps: 1 }, :memory, safe_width: none),
       "UNFINISHED: there are more states than fit in memory.\nNo story of up to 1 step has a flaw with 1 bit, but a longer one may.\nIt takes at least 1 bit",
     ),
   )
