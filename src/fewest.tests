@@ -12,6 +12,13 @@ fn last_tries(question: Question) -> List<Try> {
   survey(question, (_, _) => {})
 }
 
+// One wire's tries, from the narrowest width up.
+pub fn tries_with(unit: Unit, verdicts: [Verdict]) -> List<Try> {
+  List.filled_by(verdicts.size, i => {
+    Try { width: unit.narrowest + i, capacity: 1, verdict: verdicts[i] }
+  })
+}
+
 // How long the shortest flaw is, if the plain search sees one.
 fn flaw_length(found: plain.Answer) -> Int? {
   found.dead_end?.steps else if found.ending is :wrong_delivery(cost) { cost.steps } else { none }
@@ -109,9 +116,7 @@ test "an unfinished try is neither safe nor flawed, wherever it comes" {
       :unfinished(Unsettled { width: 3, steps: 7 }, :memory, safe_width: none),
     ),
   )
-  tries =
-    List.filled_by(verdicts.size, i => Try { width: 2 + i, capacity: 1, verdict: verdicts[i] })
-  expect answer(tries) == expected
+  expect answer(tries_with(:numbers, verdicts)) == expected
 }
 
 test "a flaw that there's no room to trace is still a flaw" {
@@ -133,9 +138,7 @@ test "a width that passed isn't the fewest, and isn't the end of a range" {
       :unfinished(Unsettled { width: 3, steps: 7 }, :states, safe_width: none),
     ),
   )
-  tries =
-    List.filled_by(verdicts.size, i => Try { width: 2 + i, capacity: 1, verdict: verdicts[i] })
-  expect answer(tries) == expected
+  expect answer(tries_with(:numbers, verdicts)) == expected
 }
 
 // By the textbook, this takes 5 numbers. The flaws of narrower ones are up to 14 steps long.

@@ -1,5 +1,5 @@
 import ./bounds { Room }
-import ./fewest { Unsettled }
+import ./fewest { Unsettled, tries_with }
 import ./findings { Sightings }
 
 test "each limit is named, and none of them reads as safe" {
@@ -89,9 +89,7 @@ test "neighboring widths with the same result are joined, whatever their flaws, 
     :flawed(Sightings { wrong_delivery: 9 }),
     :safe,
   ]
-  tries =
-    List.filled_by(verdicts.size, i => Try { width: 1 + i, capacity: 1, verdict: verdicts[i] })
-  expect of_wire(:bits, 2, tries)
+  expect of_wire(:bits, 2, tries_with(:bits, verdicts))
     == "Wire holds 2: flawed with 1 bit, unfinished with 2 to 3 bits, flawed with 4 to 5 bits, safe with 6 bits\n"
 }
 
