@@ -25,6 +25,7 @@ const min_parallel_rows = 400
 type Explorer<n> {
   room: Room,
   tuning: Tuning,
+  keeps_levels: Bool,
   goal: Goal,
   catalogs: Catalogs,
   shards: List<Shard<n>>,
@@ -45,38 +46,24 @@ pub fn explore<n>(
   layout: Layout,
   room: Room,
   tuning: Tuning,
+  keeps_levels: Bool,
   goal: Goal = :both_flaws,
 ) -> Findings {
   // The claims about packed states take this for granted.
   proved require layout.is_sound(n) and layout.has_sound_wires()
 
-  // Its answer is that of a run with this layout and these limits, or of a second after the first.
-  claim every Explorer<n>.run(explorer) returned _ {
-    explorer.catalogs.layout == layout and explorer.room == room and explorer.goal == goal
+  // Its answer is that of one run, with this layout and these limits.
+  claim Explorer<n>.run returned _
+  claim every Explorer<n>.run(explorer) returned found {
+    explorer.catalogs.layout == layout
+      and explorer.room == room
+      and explorer.goal == goal
+      and identical(found, result)
   }
 
-  claim last Explorer<n>.run returned latest and identical(result.ending, latest.ending)
-  claim last Explorer<n>.run returned latest and (identical(result, latest) or result.has_flaw())
-  claim any Explorer<n>.run(_) returned found { identical(result.dead_end, found.dead_end) }
-  claim any Explorer<n>.run(_) returned found {
-    (result.depth, result.state_count) == (found.depth, found.state_count)
-  }
+  claim result.has_real_stories(layout.design)
 
-  // It forgets no flaw that a run saw, and makes none up.
-  claim every Explorer<n>.run(_) returned found { result.keeps(found) }
-  claim if result.has_flaw() {
-    any Explorer<n>.run(_) returned found { found.has_flaw() }
-  }
-
-  first = run_once<n>(layout, room, tuning, goal)
-  needs_levels =
-    goal is not :verdict and first.seen.has_any() and first.ending is :unfinished(:memory)
-  if tuning.keeps_levels or not needs_levels { return first }
-  run_once<n>(layout, room, Tuning { ..tuning, keeps_levels: true }, goal).after(first)
-}
-
-fn run_once<n>(layout: Layout, room: Room, tuning: Tuning, goal: Goal = :both_flaws) -> Findings {
-  var explorer = Explorer<n>.new(layout, room, tuning, goal)
+  var explorer = Explorer<n>.new(layout, room, tuning, keeps_levels, goal)
   explorer.run()
 }
 
@@ -84,12 +71,14 @@ fn Explorer.new<n>(
   layout: Layout,
   room: Room,
   tuning: Tuning,
+  keeps_levels: Bool,
   goal: Goal = :both_flaws,
 ) -> Explorer<n> {
   outbox = Outbox<n>.new(tuning.reused_bytes)
   var explorer = Explorer {
     room,
     tuning,
+    keeps_levels,
     goal,
     catalogs: Catalogs.new(layout, tuning.table_cells),
     shards: List.filled_by(shard_count, index => Shard<n>.new(index)),
@@ -149,7 +138,7 @@ fn Explorer.run<n>(edit self) -> Findings {
   claim every Explorer<n>.inspect(then) failed _ { then.has_notes_in(result.seen) }
 
   // A dead end that was noted is traced too, unless there was no room for that.
-  claim if @tuning.keeps_levels and result.dead_end is none and tracer.to_dead_end never failed {
+  claim if @keeps_levels and result.dead_end is none and tracer.to_dead_end never failed {
     every Explorer<n>.inspect(then) returned _ {
       every worker in then.workers { worker.dead_ends.is_empty() }
     }
@@ -161,6 +150,9 @@ fn Explorer.run<n>(edit self) -> Findings {
   }
 
   claim if tracer.to_dead_end failed _ { result.ending is :unfinished(:memory) }
+
+  // This holds because the tracer checks it.
+  claim result.has_real_stories(@catalogs.layout.design)
 
   // No level is expanded until it has been inspected.
   claim before Explorer.expand(_) {
@@ -267,7 +259,7 @@ spec fn Explorer.has_notes_in<n>(self, seen: Sightings) -> Bool {
 }
 
 fn Explorer.kept_levels<n>(self) -> tracer.Levels<n>? {
-  if @tuning.keeps_levels { tracer.Levels { earlier: @earlier, last: @level } } else { none }
+  if @keeps_levels { tracer.Levels { earlier: @earlier, last: @level } } else { none }
 }
 
 // Unless it looks ahead, it makes no move from this level, and so can only find a dead end.
@@ -356,7 +348,7 @@ fn Explorer.take_in<n>(edit self) {
       edit own_next = next.chunk(job, size)
       edit own_strays = strays.chunk(job, size)
       for i, edit shard in shards.chunk(job, size) {
-        shard.take_in(mail, @tuning, edit own_next[i], edit own_strays[i])
+        shard.take_in(mail, @tuning, @keeps_levels, edit own_next[i], edit own_strays[i])
       }
     })
 
@@ -372,7 +364,7 @@ fn Explorer.begin_next_level<n>(edit self) {
   claim @level == old @next
 
   swap(edit @level, edit @next)
-  if @tuning.keeps_levels {
+  if @keeps_levels {
     @earlier_bytes += @next.sum(frontier => frontier.bytes())
     @earlier.push(replace(edit @next, empty_level<n>()))
   } else {

@@ -1,6 +1,7 @@
 import random
 import ./design { Design }
 import ./frontier { Parent, span }
+import ./keeping { Keeping, explore_keeping }
 import /test/answers { answer_of }
 import /test/plain { Answer }
 import /test/rooms { ample }
@@ -14,10 +15,12 @@ fn fast_answer(
   design: Design,
   max_states: Int,
   tuning: Tuning = Tuning {},
+  keeping: Keeping = :if_flawed,
   max_steps: Int? = none,
 ) -> Answer {
   layout = Layout.widest(design, 2) else panic("it doesn't fit")
-  found = explore<2>(layout, Room { ..room_for(max_states), steps: max_steps }, tuning)
+  room = Room { ..ample, states: max_states, steps: max_steps }
+  found = explore_keeping<2>(layout, room, tuning, keeping)
   if found.dead_end is some(told) {
     expect story.replay(design, told.steps).flaw() is :dead_end(_)
   }
@@ -34,7 +37,6 @@ fn fast_answer(
 // Makes even a small search take several batches and slabs, split its bundles and fill its tables.
 fn cramped(edit rng: random.Rng) -> Tuning {
   Tuning {
-    keeps_levels: rng.below(2) == 0,
     batch_bytes: rng.below(5000),
     bundle_states: rng.below(30),
     grid_words: rng.below(40),
@@ -43,11 +45,16 @@ fn cramped(edit rng: random.Rng) -> Tuning {
   }
 }
 
+// Both of these trace a flaw's story.
+fn either_keeping(edit rng: random.Rng) -> Keeping {
+  if rng.below(2) == 0 { :from_the_start } else { :if_flawed }
+}
+
 test "it finds the same states as the plain search, and stories as short" (seed: u64) {
   var rng = random.new(seed)
   design = plain.small_design(edit rng, 6, 3, 3)
   max_states = 1 + rng.below(1500)
-  expect fast_answer(design, max_states, cramped(edit rng))
+  expect fast_answer(design, max_states, cramped(edit rng), either_keeping(edit rng))
     == plain.folded_search(design, max_states)
 }
 
@@ -57,14 +64,15 @@ test "the shortcut on a wire that keeps order hides no state and no story" (seed
   design.wire.reordering = :in_order
   design.wire.capacity = 2 + rng.below(2)
   design.recovery = :handshake
-  expect fast_answer(design, 2000, cramped(edit rng)) == plain.folded_search(design, 2000)
+  expect fast_answer(design, 2000, cramped(edit rng), either_keeping(edit rng))
+    == plain.folded_search(design, 2000)
 }
 
 test "the tuning doesn't even change which story is found" (seed: u64) {
   var rng = random.new(seed)
   layout = Layout.widest(plain.small_design(edit rng, 6, 3, 3), 2) else panic("it doesn't fit")
-  expect explore<1>(layout, room_for(5000), cramped(edit rng))
-    == explore<1>(layout, room_for(5000), Tuning {})
+  expect explore_keeping<1>(layout, room_for(5000), cramped(edit rng), either_keeping(edit rng))
+    == explore_keeping<1>(layout, room_for(5000), Tuning {}, :if_flawed)
 }
 
 test "a dead end is found on the way to a wrong delivery, or to the end" {
@@ -94,7 +102,8 @@ test "with room for one state too few, the search is unfinished" {
 test "a layout that's too narrow stops the search" {
   design = Design { numbers: 5, send_window: 3, acks: :selective, wire: wire.Rules { loss: true } }
   narrow = Layout.with_block_bits(design, 2)
-  expect explore<1>(narrow, room_for(100_000), Tuning {}).ending is :unfinished(:reach)
+  expect explore_keeping<1>(narrow, room_for(100_000), Tuning {}, :if_flawed).ending
+    is :unfinished(:reach)
 }
 
 test "an ack that changes nothing arrives, if losing it would be one fault more" {
@@ -105,7 +114,7 @@ test "an ack that changes nothing arrives, if losing it would be one fault more"
 
 fn explorer_for(design: Design) -> Explorer<1> {
   layout = Layout.widest(design, 2) else panic("it doesn't fit")
-  Explorer<1>.new(layout, room_for(1_000_000), Tuning { keeps_levels: true })
+  Explorer<1>.new(layout, room_for(1_000_000), Tuning {}, keeps_levels: true)
 }
 
 // No real search is known to end with a delayed move to a new state, so this one plants such a
@@ -129,15 +138,16 @@ test "a delayed move counts as work, and is made even after an empty level" {
 test "a search that sees a flaw, and has no room for the levels to trace it, still tells of it" {
   design = Design { numbers: 4, send_window: 4, wire: wire.Rules { loss: true } }
   layout = Layout.widest(design, 2) else panic("it doesn't fit")
-  lean = Tuning { keeps_levels: false, batch_bytes: 1000 }
-  var kept = Explorer<1>.new(layout, room_for(10_000), Tuning { ..lean, keeps_levels: true })
+  lean = Tuning { batch_bytes: 1000 }
+  var kept = Explorer<1>.new(layout, room_for(10_000), lean, keeps_levels: true)
   found = kept.run()
   expect found.ending is :wrong_delivery(told) and found.seen.wrong_delivery == told.steps.size
 
   room = Room { states: 10_000, bytes: kept.stored_bytes() - kept.earlier_bytes / 4 }
-  again = run_once<1>(layout, room, Tuning { ..lean, keeps_levels: true })
+  again = explore<1>(layout, room, lean, keeps_levels: true)
   expect again.depth < found.depth and not again.seen.has_any()
-  expect explore<1>(layout, room, lean) == Findings { ..found, ending: :unfinished(:memory) }
+  expect explore_keeping<1>(layout, room, lean, :if_flawed)
+    == Findings { ..found, ending: :unfinished(:memory) }
 }
 
 // The room is taken away once the flaw's level has been reached.
@@ -236,13 +246,13 @@ test "in any memory, a search tells of the flaws that it could see without keepi
 ) {
   var rng = random.new(seed)
   layout = Layout.widest(plain.small_design(edit rng, 6, 3, 2), 2) else panic("it doesn't fit")
-  lean = Tuning { keeps_levels: false, batch_bytes: 1000 }
-  var first = Explorer<1>.new(layout, room_for(3000), lean)
+  lean = Tuning { batch_bytes: 1000 }
+  var first = Explorer<1>.new(layout, room_for(3000), lean, keeps_levels: false)
   sighted = first.run()
   room = Room { states: 3000, bytes: first.stored_bytes() * (100 + rng.below(100)) / 100 }
-  if run_once<1>(layout, room, lean) != sighted { return }
+  if explore<1>(layout, room, lean, keeps_levels: false) != sighted { return }
 
-  found = explore<1>(layout, room, lean)
+  found = explore_keeping<1>(layout, room, lean, :if_flawed)
   expect found.seen.has_any() == sighted.seen.has_any() and found.depth >= sighted.depth
   expect found.seen.dead_end == sighted.seen.dead_end
 }
@@ -255,7 +265,7 @@ test "with a limit on steps, it still gets the plain search's answer" (seed: u64
   whole = plain.folded_search(design, 600)
   near = if rng.below(2) == 0 { whole.dead_end?.steps else whole.depth } else { whole.depth }
   max_steps = max(near - 1 + rng.below(3), 1)
-  expect fast_answer(design, 600, cramped(edit rng), max_steps)
+  expect fast_answer(design, 600, cramped(edit rng), either_keeping(edit rng), max_steps)
     == plain.folded_search(design, 600, max_steps)
 }
 
@@ -263,15 +273,16 @@ test "a move that's out of reach doesn't matter, if it's past the limit on steps
   design = Design { numbers: 5, send_window: 3, acks: :selective, wire: wire.Rules { loss: true } }
   narrow = Layout.with_block_bits(design, 2)
   room = room_for(100_000)
-  cut_short = explore<1>(narrow, room, Tuning {})
+  cut_short = explore_keeping<1>(narrow, room, Tuning {}, :if_flawed)
   expect cut_short.ending is :unfinished(:reach)
 
   // The level with that move wasn't inspected in full, so it didn't count.
   steps = cut_short.depth + 1
-  found = explore<1>(narrow, Room { ..room, steps }, Tuning {})
+  found = explore_keeping<1>(narrow, Room { ..room, steps }, Tuning {}, :if_flawed)
   expect found.ending is :at_max_steps and found.depth == steps
   expect found.state_count == plain.folded_search(design, 100_000, steps).state_count
-  expect explore<1>(narrow, Room { ..room, steps: steps + 1 }, Tuning {}) == cut_short
+  expect explore_keeping<1>(narrow, Room { ..room, steps: steps + 1 }, Tuning {}, :if_flawed)
+    == cut_short
 }
 
 // Some of these end with a delayed move to a state that's known, and so with an empty level.

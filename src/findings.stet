@@ -48,11 +48,12 @@ pub spec fn Findings.keeps(self, other: Findings) -> Bool {
 }
 
 // A search that starts again may run out of room sooner. This adds what it had found before.
-pub fn Findings.after(self, earlier: Findings) -> Findings {
-  claim identical(result.ending, @ending) and result.keeps(self) and result.keeps(earlier)
-  claim earlier.has_flaw() or identical(result, self)
+pub fn Findings.after(self, take earlier: Findings) -> Findings {
+  claim identical(result.ending, @ending) and result.keeps(self) and result.keeps(old earlier)
+  claim (old earlier).has_flaw() or identical(result, self)
 
   furthest = if earlier.seen.has_any() and earlier.depth > @depth { earlier } else { self }
+  Findings { depth, state_count, words, .. } = furthest
   Findings {
     ending: @ending,
     dead_end: @dead_end else earlier.dead_end,
@@ -60,9 +61,9 @@ pub fn Findings.after(self, earlier: Findings) -> Findings {
       dead_end: @seen.dead_end else earlier.seen.dead_end,
       wrong_delivery: @seen.wrong_delivery else earlier.seen.wrong_delivery,
     },
-    depth: furthest.depth,
-    state_count: furthest.state_count,
-    words: furthest.words,
+    depth,
+    state_count,
+    words,
   }
 }
 

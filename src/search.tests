@@ -227,8 +227,11 @@ test "a flaw is still told of if the room runs out as the search starts again in
   var forgetful_limits = 0
   for bytes in 20_000..40_000 by 200 {
     room = Room { ..ample, bytes }
-    first = explore(narrow, room)
-    if first.ending is not :unfinished(:reach) or explore(wide, room).seen.has_any() { continue }
+    first = explore_layout(narrow, room)
+    if first.ending is not :unfinished(:reach) or explore_layout(wide, room).seen.has_any() {
+      continue
+    }
+
     forgetful_limits += 1
     found = search(design, room)
     expect found.verdict() is :flawed(_) and found.ending is :unfinished(:memory)

@@ -28,6 +28,7 @@ pub simd fn Shard.take_in<n>(
   edit self,
   mail: Mail<n>,
   tuning: Tuning,
+  keeps_parents: Bool,
   edit next: Frontier<n>,
   edit strays: Outbox<n>,
 ) {
@@ -45,7 +46,7 @@ pub simd fn Shard.take_in<n>(
     while link != 0 {
       parcel = deliveries[link - 1].parcel
       parcels.push(parcel)
-      if tuning.keeps_levels and parcel.contents is not :ids { next.parents.push(parcel.parent) }
+      if keeps_parents and parcel.contents is not :ids { next.parents.push(parcel.parent) }
       link = deliveries[link - 1].earlier
     }
 

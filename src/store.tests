@@ -36,7 +36,7 @@ fn Post.push(self) -> Change { :push(Packet { number: @packet, block: 0 }) }
 fn Post.sender(self) -> Parent { Parent { index: @parent, shard: 0, levels_back: 1 } }
 
 test "each level has just the states that weren't seen before" (levels: List<List<Post>>) {
-  tuning = Tuning { keeps_levels: true, bundle_states: 1, grid_words: each(16, 1000) }
+  tuning = Tuning { bundle_states: 1, grid_words: each(16, 1000) }
   stems = some_stems()
   runs = [Run { acks: empty_cargo, data: span(0, 1) }]
   spots = [empty_cargo]
@@ -54,7 +54,8 @@ test "each level has just the states that weren't seen before" (levels: List<Lis
     for _ in 0..2 {
       outbox.seal(edit catalogs)
       outboxes = [replace(edit outbox, Outbox<1>.new(0))]
-      shard.take_in(Mail { catalogs, outboxes, frontiers: [] }, tuning, edit next, edit outbox)
+      mail = Mail { catalogs, outboxes, frontiers: [] }
+      shard.take_in(mail, tuning, keeps_parents: true, edit next, edit outbox)
     }
 
     var fresh = Set<Stored>()

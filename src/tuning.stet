@@ -1,11 +1,7 @@
 // How a search goes about its work. These affect its time and memory, and so whether it fits, but
 // nothing that it finds if it does.
-import ./design { Design, may_restart }
 
 pub data Tuning {
-  // It takes every level to trace a flaw's story. A search that doesn't keep them is quicker and
-  // smaller, but has to start again if it sees a flaw.
-  keeps_levels: Bool = false,
   batch_bytes: Int = 48 << 20,   // About how much may be posted before it's all taken in.
   bundle_states: Int = 1 << 17,  // A larger bundle is split, so that a batch can end within it.
   grid_words: Int = 1 << 17,     // A grid should fit in a core's own cache.
@@ -14,32 +10,13 @@ pub data Tuning {
 }
 
 // With little memory everything is smaller, so that most of it is left for the states.
-pub fn Tuning.suited_to(design: Design, bytes: Int) -> Tuning {
+pub fn Tuning.suited_to(bytes: Int) -> Tuning {
   usual = Tuning {}
   Tuning {
-    keeps_levels: is_likely_flawed(design),
     batch_bytes: min(usual.batch_bytes, bytes / 32),
     bundle_states: min(usual.bundle_states, bytes >> 15),
     grid_words: min(usual.grid_words, bytes >> 10),
     table_cells: min(usual.table_cells, bytes >> 7),
     reused_bytes: min(usual.reused_bytes, bytes >> 10),
-  }
-}
-
-// A guess from the textbook rules. A wrong one only costs time or memory.
-fn is_likely_flawed(design: Design) -> Bool {
-  overtakes = match design.wire.reordering {
-    :in_order => 0
-    :up_to(limit) => limit
-    :unlimited => return true
-  }
-
-  is_selective = design.acks is :selective
-  behind = max(design.receive_window, if is_selective { design.send_window } else { 0 })
-  if design.numbers < design.send_window + behind + overtakes { return true }
-  design.restarts is not :neither and match design.recovery {
-    :resume => is_selective and may_restart(design.restarts, :receiver)
-    :zero => true
-    :handshake => overtakes > 0
   }
 }
