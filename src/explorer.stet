@@ -7,7 +7,7 @@
 import parallel
 import ./bounds { Goal, Limit, Room }
 import ./catalog { Catalogs, empty_cargo }
-import ./findings { Findings, Sightings, unexplored }
+import ./findings { Ending, Findings, Sightings, unexplored }
 import ./frontier { Frontier }
 import ./intake { Mail }
 import ./layout { Layout }
@@ -15,6 +15,7 @@ import ./moves { OutOfReach }
 import ./outbox { Outbox, shard_count, shard_of }
 import ./packed { State }
 import ./store { Shard }
+import ./story { Story }
 import ./tracer
 import ./tuning { Tuning }
 import ./workers { Quota, Worker, has_missed_no_dead_end, inspect_shares, is_free_of_dead_ends }
@@ -99,7 +100,8 @@ fn Explorer.new<n>(
 
 fn empty_level<n>() -> List<Frontier<n>> { List.filled_by(shard_count, _ => Frontier {}) }
 
-// If it sees a flaw and hasn't kept the levels to trace it, that's a lack of memory too.
+// Inspects each level, traces any flaw in it, and then either stops or makes the next. If it sees a
+// flaw and hasn't kept the levels to trace it, that's a lack of memory too.
 fn Explorer.run<n>(edit self) -> Findings {
   spec is_exhausted = result.ending is :exhausted
   spec is_complete = result.ending is :exhausted | :at_max_steps
@@ -170,53 +172,49 @@ fn Explorer.run<n>(edit self) -> Findings {
     every Explorer<n>.inspect(_, looks_ahead) returned _ { looks_ahead }
   }
 
-  var found = Findings { ..unexplored, words: @catalogs.layout.words }, depth = 0
+  var seen = Sightings {}, dead_end: Story? = none
+  var depth = unexplored.depth, state_count = 0  // These are as of the last level that counted.
+  var level_depth = 0
   loop {
-    invariant depth == Explorer.begin_next_level.calls.size
-    invariant found.ending is :unfinished(:memory) and found.seen.wrong_delivery is none
-    invariant found.seen.dead_end is none or found.dead_end is not none
-    invariant every Explorer<n>.inspect(then) returned _ { then.has_notes_in(found.seen) }
+    invariant level_depth == Explorer.begin_next_level.calls.size
+    invariant seen.wrong_delivery is none and (seen.dead_end is none or dead_end is not none)
+    invariant if dead_end is some(told) { told.is_dead_end_of(@catalogs.layout.design) }
+    invariant every Explorer<n>.inspect(then) returned _ { then.has_notes_in(seen) }
     invariant every Explorer<n>.inspect(then) returned _ {
       has_missed_no_dead_end(then.workers, then.level, then.catalogs)
     }
 
-    // A search whose states ran out before this depth is finished, and doesn't just stop here.
-    is_at_max_steps =
-      @room.steps is some(most) and depth >= most and @stored_count() > found.state_count
-    @inspect(looks_ahead: not is_at_max_steps) catch OutOfReach(_) {
-      found.ending = :unfinished(:reach)
+    // A level is empty if only delayed moves were left. It adds nothing to the depth, so it doesn't
+    // reach the limit on steps either.
+    has_states = @level.any(frontier => frontier.state_count > 0)
+    is_at_max_steps = has_states and @room.steps is some(most) and level_depth >= most
+    var is_out_of_reach = false
+    @inspect(looks_ahead: not is_at_max_steps) catch OutOfReach(_) { is_out_of_reach = true }
+
+    // A level whose inspection was cut short only counts if that saw something new.
+    sighted = @add_sightings(seen, level_depth)
+    if has_states and (not is_out_of_reach or sighted != seen) {
+      (depth, state_count) = (level_depth, @stored_count())
     }
 
-    // An inspection that was cut short only counts if it saw something new.
-    seen = @add_sightings(found.seen, depth)
-    if found.ending is :unfinished(:reach) and seen == found.seen { return found }
-    found.seen = seen
+    seen = sighted
+    is_at_dead_end = seen.dead_end == level_depth
+    if is_at_dead_end and not is_out_of_reach { dead_end = @trace_dead_end() }
 
-    // A level is empty if only delayed moves were left, and then it adds nothing to the depth.
-    if @stored_count() > found.state_count { found.depth = depth }
-    found.state_count = @stored_count()
-
-    if found.ending is :unfinished(:reach) { return found }
-
-    if seen.dead_end == depth {
-      levels = @kept_levels() else return found
-      dead_ends = @workers.flat_map(worker => copy worker.dead_ends)
-      found.dead_end = tracer.to_dead_end(@catalogs, levels, dead_ends, @spare_bytes()) catch _ {
-        return found
-      }
-
+    // These are the reasons to stop, and the first that applies is the one that's given.
+    ending: Ending = if is_out_of_reach {
+      :unfinished(:reach)
+    } else if is_at_dead_end and dead_end is none {
+      :unfinished(:memory)
+    } else if is_at_dead_end and @goal is not :both_flaws {
       // A wrong delivery from this level is a step longer, and one that ties was seen in the last.
-      if @goal is not :both_flaws { return Findings { ..found, ending: :at_dead_end } }
-    }
-
-    wrong = @workers.flat_map(worker => copy worker.wrong_deliveries)
-    found.ending = if wrong.size > 0 {
-      levels = @kept_levels() else return found
-      told = tracer.to_wrong_delivery(@catalogs, levels, wrong, @spare_bytes()) catch _ {
-        return found
+      :at_dead_end
+    } else if seen.wrong_delivery is not none {
+      if @trace_wrong_delivery() is some(told) {
+        :wrong_delivery(told)
+      } else {
+        :unfinished(:memory)
       }
-
-      :wrong_delivery(told)
     } else if is_at_max_steps {
       :at_max_steps
     } else if @expand() is some(limit) {
@@ -225,11 +223,11 @@ fn Explorer.run<n>(edit self) -> Findings {
       :exhausted
     } else {
       @begin_next_level()
-      depth += 1
+      level_depth += 1
       continue
     }
 
-    return found
+    return Findings { ending, dead_end, seen, depth, state_count, words: @catalogs.layout.words }
   }
 }
 
@@ -256,6 +254,19 @@ spec fn Explorer.has_notes_in<n>(self, seen: Sightings) -> Bool {
     (worker.dead_ends.is_empty() or seen.dead_end is not none)
       and (worker.wrong_deliveries.is_empty() or seen.wrong_delivery is not none)
   }
+}
+
+// These two return none if the levels weren't kept, or there's no room to go back through them.
+fn Explorer.trace_dead_end<n>(self) -> Story? {
+  levels = try @kept_levels()
+  noted = @workers.flat_map(worker => copy worker.dead_ends)
+  tracer.to_dead_end(@catalogs, levels, noted, @spare_bytes()) catch _ { return none }
+}
+
+fn Explorer.trace_wrong_delivery<n>(self) -> Story? {
+  levels = try @kept_levels()
+  noted = @workers.flat_map(worker => copy worker.wrong_deliveries)
+  tracer.to_wrong_delivery(@catalogs, levels, noted, @spare_bytes()) catch _ { return none }
 }
 
 fn Explorer.kept_levels<n>(self) -> tracer.Levels<n>? {
