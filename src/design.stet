@@ -46,6 +46,11 @@ pub inline fn Design.answers(self, distance: Int) -> Bool {
   @acks is :cumulative or distance < @receive_window or @numbers - distance <= @send_window
 }
 
+// The numbers are too few for the windows, but the wire may be too small to show it.
+pub fn Design.wire_may_hide_a_flaw(self) -> Bool {
+  @wire.capacity < @send_window and @send_window + @receive_window > @numbers
+}
+
 // It takes one send more than there are numbers, and a step for each of those packets to leave the
 // wire, but for as many as it holds.
 pub fn Design.min_steps_to_wrap(self) -> Int { 2 * (@numbers + 1) - @wire.capacity }

@@ -67,6 +67,14 @@ pub fn Findings.after(self, take earlier: Findings) -> Findings {
   }
 }
 
+// The flaws that it saw, and has no story for.
+pub fn Findings.untraced(self) -> Sightings {
+  Sightings {
+    dead_end: if @dead_end is none { @seen.dead_end } else { none },
+    wrong_delivery: if @ending is :wrong_delivery(_) { none } else { @seen.wrong_delivery },
+  }
+}
+
 // A design that passed, or whose search is unfinished, has no flaw in up to that many steps. That
 // doesn't make it safe.
 pub type Verdict = safe | passed(steps: Int) | flawed(Sightings) | unfinished(Limit, steps: Int)

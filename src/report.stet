@@ -3,12 +3,12 @@ import ./bounds { Limit }
 import ./design { Design }
 import ./ends { Block }
 import ./fewest { Answer, Evidence, Question, Try, Unit }
-import ./findings { Ending, Findings, Verdict }
+import ./findings { Ending, Findings, Sightings, Verdict }
 import ./ladder { block_name, block_names }
+import ./layout
 import ./link { Flaw, Link }
 import ./story { Story }
 import ./wire
-import ./layout
 
 const untried = "Longer ones weren't tried."
 
@@ -27,7 +27,7 @@ pub fn of_search(design: Design, findings: Findings) -> Text {
       else => "On this wire, no story of any length has a wrong delivery.\n"
     })
     :at_max_steps => sections.push(match findings.verdict() {
-      :passed(_) => passed(design, findings.depth)
+      :passed(steps) => passed(design, steps)
       else => "No story of {up_to(findings.depth)} has a wrong delivery. {untried}\n"
     })
   }
@@ -37,23 +37,25 @@ pub fn of_search(design: Design, findings: Findings) -> Text {
 }
 
 fn safe(design: Design) -> Text {
-  verdict = "SAFE: on this wire, no story of any length has a wrong delivery or a dead end.\n"
-  Design { numbers, send_window, receive_window, .. } = design
-  if design.wire.capacity >= send_window or send_window + receive_window <= numbers {
-    return verdict
-  }
+  var text = "SAFE: on this wire, no story of any length has a wrong delivery or a dead end.\n"
+  if design.wire_may_hide_a_flaw() { text.add(larger_wire_warning(design)) }
+  text
+}
 
-  reason = "The windows add up to more than the {numbers} numbers"
-  "{verdict}{reason}, so a wire that holds more may break this design.\n"
+fn larger_wire_warning(design: Design) -> Text {
+  reason = "The windows add up to more than the {design.numbers} numbers"
+  "{reason}, so a wire that holds more may break this design.\n"
 }
 
 fn passed(design: Design, max_steps: Int) -> Text {
-  verdict = "NO FLAW in any story of {up_to(max_steps)}. {untried}\n"
-  needed = design.min_steps_to_wrap()
-  if max_steps >= needed { return verdict }
+  var text = "NO FLAW in any story of {up_to(max_steps)}. {untried}\n"
+  if max_steps < design.min_steps_to_wrap() { text.add(wrapping_warning(design)) }
+  text
+}
 
-  reason = "The numbers can't wrap around in fewer than {needed} steps"
-  "{verdict}{reason}, so their width has hardly been tested.\n"
+fn wrapping_warning(design: Design) -> Text {
+  reason = "The numbers can't wrap around in fewer than {design.min_steps_to_wrap()} steps"
+  "{reason}, so their width has hardly been tested.\n"
 }
 
 // Whether it's a lost block's story that the wrong delivery's begins with, and so draws anyway.
@@ -94,39 +96,29 @@ fn result_name(verdict: Verdict) -> Text {
 
 pub fn of_evidence(unit: Unit, evidence: Evidence) -> Text {
   Evidence { width, capacity, seen, story } = evidence
-  told = if story is some(drawn) {
-    counterexample(drawn)
-  } else if seen.dead_end is some(length) {
-    "{undrawn("A dead end", length)}\n"
-  } else {
-    "{undrawn("A wrong delivery", seen.wrong_delivery else panic("a flawed try saw a flaw"))}\n"
-  }
-
+  told = if story is some(drawn) { counterexample(drawn) } else { undrawn(seen) }
   "Without --fewest, and with --{unit.name} {width} --capacity {capacity}:\n{told}"
 }
 
 pub fn of_answer(question: Question, answer: Answer) -> Text {
   Question { unit, widest, .. } = question
-  line = match answer {
-    :fewest(width) => "FEWEST: it takes {width_name(unit, width)}"
+  on_wire = "on a wire that holds {question.design.wire.capacity}"
+  match answer {
+    :fewest(width) => "FEWEST: it takes {width_name(unit, width)}, {on_wire}.\n"
+    :none_is_safe => "NONE: nothing up to {width_name(unit, widest)} is safe, {on_wire}.\n"
     :passed(least) => {
       width = width_name(unit, least.width)
-      "NO FLAW in any story of {up_to(least.steps)} with {width}. {untried}\nIt takes at least {width}"
+      "NO FLAW in any story of {up_to(least.steps)} with {width}. {untried}\n"
+        + "It takes at least {width}, {on_wire}.\n"
     }
-    :none_is_safe => "NONE: nothing up to {width_name(unit, widest)} is safe"
-    :unfinished(least, limit, at_most) => {
+    :unfinished(least, limit, safe_width) => {
       width = width_name(unit, least.width)
-      widths = if at_most is some(safe_width) {
-        width_range(unit, least.width, safe_width)
-      } else {
-        "at least {width}"
-      }
-
-      "{unfinished_line(limit)}\n{ruled_out(least.steps, "a flaw with {width}")}\nIt takes {widths}"
+      widths = safe_width.map(most => width_range(unit, least.width, most)) else "at least {width}"
+      unfinished_line(limit)
+        + ruled_out(least.steps, "a flaw with {width}")
+        + "It takes {widths}, {on_wire}.\n"
     }
   }
-
-  "{line}, on a wire that holds {question.design.wire.capacity}.\n"
 }
 
 fn width_name(unit: Unit, width: Int) -> Text { width.with_noun(unit.singular, unit.name) }
@@ -170,27 +162,29 @@ fn counterexample(told: Story) -> Text {
 }
 
 fn unfinished(findings: Findings, limit: Limit) -> Text {
-  outlook = if findings.dead_end is none and findings.seen.dead_end is some(length) {
-    undrawn("A dead end", length)
-  } else if findings.seen.wrong_delivery is some(length) {
-    undrawn("A wrong delivery", length)
-  } else {
-    ruled_out(findings.depth, if findings.dead_end is none { "a flaw" } else { "a wrong delivery" })
-  }
-
-  "{unfinished_line(limit)}\n{outlook}\n"
+  untraced = findings.untraced()
+  sought = if findings.dead_end is none { "a flaw" } else { "a wrong delivery" }
+  outlook = if untraced.has_any() { undrawn(untraced) } else { ruled_out(findings.depth, sought) }
+  unfinished_line(limit) + outlook
 }
 
 fn ruled_out(length: Int, sought: Str) -> Text {
-  "No story of {up_to(length)} has {sought}, but a longer one may."
+  "No story of {up_to(length)} has {sought}, but a longer one may.\n"
 }
 
 fn up_to(length: Int) -> Text { "up to {length.with_noun("step", "steps")}" }
 
-fn unfinished_line(limit: Limit) -> Text { "UNFINISHED: {limit_message(limit)}." }
+fn unfinished_line(limit: Limit) -> Text { "UNFINISHED: {limit_message(limit)}.\n" }
 
-fn undrawn(flaw: Str, length: Int) -> Text {
-  "{flaw} was seen after {length.with_noun("step", "steps")}, but there's no room to draw it."
+// If both kinds were seen, it names the dead end, which is the shorter.
+fn undrawn(seen: Sightings) -> Text {
+  (flaw, length) = if seen.dead_end is some(steps) {
+    ("A dead end", steps)
+  } else {
+    ("A wrong delivery", seen.wrong_delivery else panic("a flaw was seen"))
+  }
+
+  "{flaw} was seen after {length.with_noun("step", "steps")}, but there's no room to draw it.\n"
 }
 
 table limit_message(limit: Limit) -> Str {
