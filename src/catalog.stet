@@ -10,7 +10,7 @@ import ./interner { Interner }
 import ./layout { Layout, Queue, cargo_words }
 import ./link { Event, Link }
 import ./meaning { counted, folded }
-import ./packed { Slot, State, passed }
+import ./packed { Slot, State, overtaken }
 import ./tiles { Bitmap, Tile, tile_size }
 
 pub type Cargo = State<cargo_words>
@@ -39,9 +39,12 @@ pub spec fn Change.applied(self, design: Design, slots: [Slot], place: Int) -> [
     :keep => slots
     :lose_newest => slots[..max(slots.size - 1, 0)]
     :restart(rotation) =>
-      recounted(design, passed(slots, @charged(design, slots, place)), rotation, 0)
+      recounted(design, overtaken(slots, @charged(design, slots, place)), rotation, 0)
     :arrive(is_duplicated, delivered) => {
-      all = passed(recounted(design, slots, delivered, delivered), @charged(design, slots, place))
+      all = overtaken(
+        recounted(design, slots, delivered, delivered),
+        @charged(design, slots, place),
+      )
       if is_duplicated or not 0 <= place < all.size { all } else { all.without(place) }
     }
     :answer(number, delivered) => recounted(design, slots, delivered, delivered) + [Slot { number }]

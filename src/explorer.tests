@@ -208,8 +208,8 @@ test "a story is traced through an idle ack, with no parent to go by" {
   }
 
   levels = tracer.Levels { earlier: all[..all.size - 1], last: all[all.size - 1] }
-  sightings = explorer.workers.flat_map(worker => copy worker.wrong_deliveries)
-  expect tracer.to_wrong_delivery(explorer.catalogs, levels, sightings, 1 << 20) == told
+  flawed = explorer.workers.flat_map(worker => copy worker.wrong_deliveries)
+  expect tracer.to_wrong_delivery(explorer.catalogs, levels, flawed, 1 << 20) == told
 }
 
 // Its receiver takes a block that's past its window for a resend, and acknowledges it.

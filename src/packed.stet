@@ -107,8 +107,8 @@ pub spec fn State.slots<n>(self, queue: Queue) -> [Slot] {
   range_list(0, Int(@value(queue.count))).map(place => @slot(queue, place))
 }
 
-// The slots after something has passed the oldest of them.
-pub spec fn passed(slots: [Slot], count: Int) -> [Slot] {
+// The slots after something has overtaken the oldest of them.
+pub spec fn overtaken(slots: [Slot], count: Int) -> [Slot] {
   opaque
 
   claim result.size == slots.size
@@ -205,7 +205,7 @@ pub inline fn State.overtake<n>(edit self, queue: Queue, count: Int) {
   claim if (old self).is_tidy(queue)
       and 0 <= count <= was.size
       and every place in 0..charged { was[place].overtaken < queue.overtaken.mask } {
-    @is_tidy(queue) and @slots(queue) == passed(was, charged)
+    @is_tidy(queue) and @slots(queue) == overtaken(was, charged)
   }
 
   lanes = queue.overtaken

@@ -12,13 +12,13 @@ pub type Shard<n> {
   index: Int,
   stems: Interner<n>,
   groups: List<Group> = [],
-  newest: List<u32> = [],  // For each stem, its last delivery plus 1, while it has any.
+  newest: List<u32> = [],  // For each stem, its last item in the inbox plus 1, while it has any.
   pub readonly state_count: Int = 0,
   pub readonly bytes: Int = 0,
 }
 
 // A parcel that has reached its shard. `earlier` is the one before it with the same stem, plus 1.
-data Delivery<n> { parcel: Parcel<n>, earlier: u32 }
+data InboxItem<n> { parcel: Parcel<n>, earlier: u32 }
 
 pub fn Shard.new<n>(index: Int) -> Shard<n> { Shard { index, stems: Interner<n>.new() } }
 
@@ -32,7 +32,7 @@ pub simd fn Shard.take_in<n>(
   edit next: Frontier<n>,
   edit strays: Outbox<n>,
 ) {
-  (deliveries, touched) = @collect(mail.outboxes)
+  (inbox, touched) = @collect(mail.outboxes)
   if touched.is_empty() { return }
 
   count_before = next.state_count
@@ -42,12 +42,12 @@ pub simd fn Shard.take_in<n>(
     if touched.get(i + 1) is some(later) { @groups[later].prefetch() }
 
     parcels.clear()
-    var link = replace(edit @newest[number], 0)
-    while link != 0 {
-      parcel = deliveries[link - 1].parcel
+    var position = replace(edit @newest[number], 0)
+    while position != 0 {
+      parcel = inbox[position - 1].parcel
       parcels.push(parcel)
       if keeps_parents and parcel.contents is not :ids { next.parents.push(parcel.parent) }
-      link = deliveries[link - 1].earlier
+      position = inbox[position - 1].earlier
     }
 
     edit group = @groups[number]
@@ -59,27 +59,27 @@ pub simd fn Shard.take_in<n>(
   @state_count += next.state_count - count_before
 }
 
-// Returns its deliveries, and the numbers of their stems. What they refer to was written by other
-// cores, so it's fetched well before it's needed.
-inline fn Shard.collect<n>(edit self, outboxes: [Outbox<n>]) -> (List<Delivery<n>>, List<u32>) {
-  var deliveries = List<Delivery<n>>(), touched = List<u32>()
-  deliveries.reserve(outboxes.sum(outbox => outbox.by_shard[@index].size))
+// Returns its inbox, and the numbers of the stems in that. What the parcels refer to was written by
+// other cores, so it's fetched well before it's needed.
+inline fn Shard.collect<n>(edit self, outboxes: [Outbox<n>]) -> (List<InboxItem<n>>, List<u32>) {
+  var inbox = List<InboxItem<n>>(), touched = List<u32>()
+  inbox.reserve(outboxes.sum(outbox => outbox.by_shard[@index].size))
   for outbox in outboxes { outbox.by_shard[@index].prefetch(0) }
   for outbox in outboxes {
     for parcel in outbox.by_shard[@index] {
       outbox.prefetch(parcel)
       @stems.prefetch(parcel.stem)
-      deliveries.push(Delivery { parcel, earlier: 0 })
+      inbox.push(InboxItem { parcel, earlier: 0 })
     }
   }
 
-  for i, edit delivery in deliveries {
-    number = @number_of(delivery.parcel.stem)
-    delivery.earlier = replace(edit @newest[number], u32(i + 1))
-    if delivery.earlier == 0 { touched.push(number) }
+  for i, edit item in inbox {
+    number = @number_of(item.parcel.stem)
+    item.earlier = replace(edit @newest[number], u32(i + 1))
+    if item.earlier == 0 { touched.push(number) }
   }
 
-  (deliveries, touched)
+  (inbox, touched)
 }
 
 inline fn Shard.number_of<n>(edit self, stem: State<n>) -> u32 {

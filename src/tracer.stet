@@ -1,8 +1,8 @@
 // Finds the story of a flaw, by going back through the levels from where it was seen.
 //
 // The search doesn't know which state came from which, but it can keep each bundle's parents.
-// Making their moves again marks the states that are on some shortest story, each with the fewest
-// faults from there on. The story then takes the best way from mark to mark.
+// Making their moves again finds the waypoints, which are the states on some shortest story, each
+// with the fewest faults from there on. The story then takes the best way from one to the next.
 //
 // Each story is replayed on the plain link, so a fault in the fast code can't put a false one in
 // front of anyone.
@@ -20,7 +20,7 @@ import ./tiles { Tile }
 // How many jobs a level's suspects are split into.
 const job_count = 16
 
-// The marks would take more bytes than the tracer was given.
+// The waypoints would take more bytes than the tracer was given.
 pub data OutOfRoom {}
 
 pub data Levels<n> { earlier: [List<Frontier<n>>], last: [Frontier<n>] }
@@ -37,55 +37,55 @@ const empty_wires = Wires { acks: empty_cargo, data: empty_cargo }
 // The first move of a way to the flaw, the state that it leads to, and the whole way's faults.
 data Way<n> { step: Step, loss: Step?, stem: State<n>, wires: Wires, faults: u32 }
 
-data Mark { wires: Wires, faults: u32 }
+data Waypoint { wires: Wires, faults: u32 }
 
-const at_flaw = Mark { wires: empty_wires, faults: 0 }
+const at_flaw = Waypoint { wires: empty_wires, faults: 0 }
 
-// The marked states of one level. by_stem[i] has those with stem number i, in order.
-type Marks<n> { stems: Interner<n>, by_stem: List<List<Mark>> = [] }
+// The waypoints of one level. by_stem[i] has those with stem number i, in order.
+type Waypoints<n> { stems: Interner<n>, by_stem: List<List<Waypoint>> = [] }
 
-// `sightings` are the bundles in the last level that have a step which delivers the wrong block.
+// `flawed` are the bundles in the last level that have a step which delivers the wrong block.
 pub fn to_wrong_delivery<n>(
   catalogs: Catalogs,
   levels: Levels<n>,
-  sightings: [BundleId],
+  flawed: [BundleId],
   max_bytes: Int,
 ) -> Story {
   claim if succeeds { result.is_wrong_delivery_of(catalogs.layout.design) }
 
   depth = levels.earlier.size
   var tracer = Tracer<n>.new(depth)
-  tracer.suspects[depth].extend(sightings)
-  tracer.mark_levels(catalogs, levels, max_bytes)
+  tracer.suspects[depth].extend(flawed)
+  tracer.trace_levels(catalogs, levels, max_bytes)
   told = replayed(catalogs.layout.design, tracer.best_steps(catalogs, levels, depth + 1))
   if told.flaw() is not :wrong_delivery(_, _) { panic("a story didn't end in a wrong delivery") }
   told
 }
 
-// `sightings` are the bundles in the last level that have a dead end.
+// `flawed` are the bundles in the last level that have a dead end.
 pub fn to_dead_end<n>(
   catalogs: Catalogs,
   levels: Levels<n>,
-  sightings: [BundleId],
+  flawed: [BundleId],
   max_bytes: Int,
 ) -> Story {
   claim if succeeds { result.is_dead_end_of(catalogs.layout.design) }
 
   depth = levels.earlier.size
   var tracer = Tracer<n>.new(depth)
-  for id in sightings {
+  for id in flawed {
     bundle = levels.at(depth)[id.shard].bundle(id.index)
-    var marks = List<Mark>()
+    var waypoints = List<Waypoint>()
     each_dead_end(catalogs, bundle, (acks, data) => {
-      marks.push(Mark { wires: Wires { acks, data }, faults: 0 })
+      waypoints.push(Waypoint { wires: Wires { acks, data }, faults: 0 })
     }) catch _ {
       panic("a bundle's dead ends were in reach when it was inspected")
     }
 
-    tracer.marks[depth].add(bundle.stem, marks)
+    tracer.waypoints[depth].add(bundle.stem, waypoints)
   }
 
-  tracer.mark_levels(catalogs, levels, max_bytes)
+  tracer.trace_levels(catalogs, levels, max_bytes)
   told = replayed(catalogs.layout.design, tracer.best_steps(catalogs, levels, depth))
   if told.flaw() is not :dead_end(_) { panic("a story didn't end in a dead end") }
   told
@@ -97,21 +97,21 @@ fn replayed(design: Design, steps: [Step]) -> Story {
   }
 }
 
-// For each level, its marks, and the bundles that may have a move to a marked state.
-type Tracer<n> { marks: List<Marks<n>>, suspects: List<Set<BundleId>> }
+// For each level, its waypoints, and the bundles that may have a move to a waypoint.
+type Tracer<n> { waypoints: List<Waypoints<n>>, suspects: List<Set<BundleId>> }
 
 fn Tracer.new<n>(depth: Int) -> Tracer<n> {
   Tracer {
-    marks: List.filled_by(depth + 1, _ => Marks { stems: Interner<n>.new() }),
+    waypoints: List.filled_by(depth + 1, _ => Waypoints { stems: Interner<n>.new() }),
     suspects: List.filled_by(depth + 1, _ => Set<BundleId>()),
   }
 }
 
-fn Tracer.mark_levels<n>(edit self, catalogs: Catalogs, levels: Levels<n>, max_bytes: Int) {
+fn Tracer.trace_levels<n>(edit self, catalogs: Catalogs, levels: Levels<n>, max_bytes: Int) {
   var bytes = 0
-  for depth in reverse 0..@marks.size {
-    @mark(catalogs, levels.at(depth), depth)
-    bytes += @marks[depth].bytes()
+  for depth in reverse 0..@waypoints.size {
+    @trace_level(catalogs, levels.at(depth), depth)
+    bytes += @waypoints[depth].bytes()
     if bytes > max_bytes { fail OutOfRoom {} }
     if depth > 0 { @suspect_parents(levels, depth) }
   }
@@ -123,7 +123,7 @@ fn Tracer.best_steps<n>(self, catalogs: Catalogs, levels: Levels<n>, length: Int
     rows = [Row { acks: wires.acks, data: span(0, 1) }]
     tiles = [Tile.of(wires.data)]
     alone = Bundle { stem, rows, tiles, takes_shortcut: levels.at(steps.size)[0].takes_shortcut }
-    way = best_way(catalogs, alone, @marks[steps.size + 1..])
+    way = best_way(catalogs, alone, @waypoints[steps.size + 1..])
     steps.push(way.step)
     if way.loss is some(loss) { steps.push(loss) }
     (stem, wires) = (way.stem, way.wires)
@@ -132,27 +132,27 @@ fn Tracer.best_steps<n>(self, catalogs: Catalogs, levels: Levels<n>, length: Int
   steps
 }
 
-simd fn best_way<n>(catalogs: Catalogs, bundle: Bundle<n>, later: [Marks<n>]) -> Way<n> {
+simd fn best_way<n>(catalogs: Catalogs, bundle: Bundle<n>, later: [Waypoints<n>]) -> Way<n> {
   var ways = List<Way<n>>(), mover = Mover.new()
   each_way(catalogs, bundle, later, edit mover, (_, way) => ways.push(way))
-  ways.min_by(way => way.rank()) else panic("a marked state has a way on")
+  ways.min_by(way => way.rank()) else panic("a waypoint has a way on")
 }
 
-fn Tracer.mark<n>(edit self, catalogs: Catalogs, level: [Frontier<n>], depth: Int) {
+fn Tracer.trace_level<n>(edit self, catalogs: Catalogs, level: [Frontier<n>], depth: Int) {
   suspects = replace(edit @suspects[depth], Set<BundleId>()).keys()
   found = parallel.map(suspects.chunks(1 + suspects.size / job_count).list(), ids => {
-    marks_in(catalogs, level, ids, @marks[depth + 1..])
+    waypoints_in(catalogs, level, ids, @waypoints[depth + 1..])
   })
 
   for bundles in take found {
-    for (stem, marks) in take bundles { @marks[depth].add(stem, marks) }
+    for (stem, waypoints) in take bundles { @waypoints[depth].add(stem, waypoints) }
   }
 
-  for edit marks in @marks[depth].by_stem { keep_best(edit marks) }
+  for edit waypoints in @waypoints[depth].by_stem { keep_best(edit waypoints) }
 }
 
 fn Tracer.suspect_parents<n>(edit self, levels: Levels<n>, depth: Int) {
-  for id in @marks[depth].bundles_in(levels.at(depth)) {
+  for id in @waypoints[depth].bundles_in(levels.at(depth)) {
     frontier = levels.at(depth)[id.shard]
     for parent in frontier.entries[id.index].parents.of(frontier.parents) {
       @suspects[depth - parent.levels_back].add(BundleId {
@@ -163,26 +163,26 @@ fn Tracer.suspect_parents<n>(edit self, levels: Levels<n>, depth: Int) {
   }
 
   // The search leaves out an idle ack, since a loss does the same. But that's one fault more.
-  @suspects[depth - 1].extend(@marks[depth].bundles_in(levels.at(depth - 1)))
+  @suspects[depth - 1].extend(@waypoints[depth].bundles_in(levels.at(depth - 1)))
 }
 
-// Marks the states in these bundles that have a wrong delivery, or a move to a later mark.
-simd fn marks_in<n>(
+// The states in these bundles that have a wrong delivery, or a move to a later waypoint.
+simd fn waypoints_in<n>(
   catalogs: Catalogs,
   level: [Frontier<n>],
   ids: [BundleId],
-  later: [Marks<n>],
-) -> List<(State<n>, List<Mark>)> {
-  var found = List<(State<n>, List<Mark>)>(), mover = Mover.new()
+  later: [Waypoints<n>],
+) -> List<(State<n>, List<Waypoint>)> {
+  var found = List<(State<n>, List<Waypoint>)>(), mover = Mover.new()
   for id in ids {
     bundle = level[id.shard].bundle(id.index)
-    var marks = List<Mark>()
+    var waypoints = List<Waypoint>()
     each_way(catalogs, bundle, later, edit mover, (wires, way) => {
-      marks.push(Mark { wires, faults: way.faults })
+      waypoints.push(Waypoint { wires, faults: way.faults })
     })
 
-    keep_best(edit marks)
-    if marks.size > 0 { found.push((bundle.stem, marks)) }
+    keep_best(edit waypoints)
+    if waypoints.size > 0 { found.push((bundle.stem, waypoints)) }
   }
 
   found
@@ -192,31 +192,31 @@ simd fn marks_in<n>(
 inline fn each_way<n>(
   catalogs: Catalogs,
   bundle: Bundle<n>,
-  later: [Marks<n>],
+  later: [Waypoints<n>],
   edit mover: Mover,
   visit: fn(Wires, Way<n>),
 ) {
   mover.each_move(catalogs, bundle, (move, from) => {
-    each_marked_result(catalogs, bundle, move, from, later, (change, acks, data, mark) => {
+    each_waypoint_reached(catalogs, bundle, move, from, later, (change, acks, data, waypoint) => {
       (step, loss) = move.steps(catalogs, change, acks, data)
-      faults = step.fault_count() + u32(loss is not none) + mark.faults
+      faults = step.fault_count() + u32(loss is not none) + waypoint.faults
       before = Wires { acks: catalogs.acks.cargo_at(acks), data: catalogs.data.cargo_at(data) }
-      visit(before, Way { step, loss, stem: move.stem, wires: mark.wires, faults })
+      visit(before, Way { step, loss, stem: move.stem, wires: waypoint.wires, faults })
     })
   }) catch _ {
     panic("a bundle's moves were all in reach when it was explored")
   }
 }
 
-// Visits each change and pair of spots by which the move leads to the flaw, with the mark
+// Visits each change and pair of spots by which the move leads to the flaw, with the waypoint
 // that it reaches.
-inline fn each_marked_result<n>(
+inline fn each_waypoint_reached<n>(
   catalogs: Catalogs,
   bundle: Bundle<n>,
   move: Move<n>,
   from: Selection,
-  later: [Marks<n>],
-  visit: fn(Int, Spot, Spot, Mark),
+  later: [Waypoints<n>],
+  visit: fn(Int, Spot, Spot, Waypoint),
 ) {
   if move.action is :wrong_delivery {
     for run in from.runs {
@@ -226,52 +226,52 @@ inline fn each_marked_result<n>(
     return
   }
 
-  marks = later.get(Int(move.action is :send_and_lose)) else return
-  of_stem = marks.by_stem[marks.stems.find(move.stem) else return]
+  waypoints = later.get(Int(move.action is :send_and_lose)) else return
+  of_stem = waypoints.by_stem[waypoints.stems.find(move.stem) else return]
   for run in from.runs {
     acks = catalogs.acks.find_result(move.acks, run.acks) else continue
-    marked = with_acks(of_stem, acks)
-    if marked.is_empty() { continue }
+    of_row = with_acks(of_stem, acks)
+    if of_row.is_empty() { continue }
     for index, change in move.data {
       for spot in run.data.of(from.spots) {
         data = catalogs.data.find_result(change, spot) else continue
-        mark = marked.get(marked.partition_point(each => each.wires.data < data)) else continue
-        if mark.wires.data == data { visit(index, run.acks, spot, mark) }
+        waypoint = of_row.get(of_row.partition_point(each => each.wires.data < data)) else continue
+        if waypoint.wires.data == data { visit(index, run.acks, spot, waypoint) }
       }
     }
 
     if move.data.size > 0 { continue }
-    for mark in marked {
-      if not run.data.of(bundle.tiles).any(tile => tile.has(mark.wires.data)) { continue }
-      visit(0, run.acks, catalogs.data.first_spot(mark.wires.data), mark)
+    for waypoint in of_row {
+      if not run.data.of(bundle.tiles).any(tile => tile.has(waypoint.wires.data)) { continue }
+      visit(0, run.acks, catalogs.data.first_spot(waypoint.wires.data), waypoint)
     }
   }
 }
 
-fn Marks.add<n>(edit self, stem: State<n>, marks: [Mark]) {
+fn Waypoints.add<n>(edit self, stem: State<n>, waypoints: [Waypoint]) {
   number = @stems.add(stem)
   if number == @by_stem.size { @by_stem.push([]) }
-  @by_stem[number].extend(marks)
+  @by_stem[number].extend(waypoints)
 }
 
-fn Marks.bytes<n>(self) -> Int {
-  @by_stem.sum(marks => interner.bytes_per_value(n) + 2 * 24 + 12 * marks.size)
+fn Waypoints.bytes<n>(self) -> Int {
+  @by_stem.sum(waypoints => interner.bytes_per_value(n) + 2 * 24 + 12 * waypoints.size)
 }
 
-// Puts the marks in order, and leaves each state the one with the fewest faults.
-fn keep_best(edit marks: List<Mark>) {
-  marks.sort_by(mark => (mark.wires.acks, mark.wires.data, mark.faults))
-  marks.dedup_by(mark => mark.wires)
-  marks.shrink_to_fit()
+// Puts the waypoints in order, and leaves each state the one with the fewest faults.
+fn keep_best(edit waypoints: List<Waypoint>) {
+  waypoints.sort_by(waypoint => (waypoint.wires.acks, waypoint.wires.data, waypoint.faults))
+  waypoints.dedup_by(waypoint => waypoint.wires)
+  waypoints.shrink_to_fit()
 }
 
-inline fn with_acks(marks: [Mark], acks: CargoId) -> [Mark] {
-  rest = marks[marks.partition_point(mark => mark.wires.acks < acks)..]
-  rest[..rest.partition_point(mark => mark.wires.acks == acks)]
+inline fn with_acks(waypoints: [Waypoint], acks: CargoId) -> [Waypoint] {
+  rest = waypoints[waypoints.partition_point(waypoint => waypoint.wires.acks < acks)..]
+  rest[..rest.partition_point(waypoint => waypoint.wires.acks == acks)]
 }
 
-// The bundles whose stems have marks.
-fn Marks.bundles_in<n>(self, level: [Frontier<n>]) -> List<BundleId> {
+// The bundles whose stems have waypoints.
+fn Waypoints.bundles_in<n>(self, level: [Frontier<n>]) -> List<BundleId> {
   var ids = List<BundleId>()
   for shard, frontier in level {
     for index, entry in frontier.entries {

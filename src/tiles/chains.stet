@@ -1,31 +1,31 @@
 // The sets that a search has seen.
 part of tiles
 
-// Many sets that only grow, in one list. A set is named by the position of its last link plus 1, so
+// Many sets that only grow, in one list. A set is named by the position of its last node plus 1, so
 // 0 is the empty set.
 pub type Chains {
-  links: List<Link> = [],
-  paths: ProofOnly<List<List<Int>>> = proof_only([[]]),  // For each set, its links' positions.
+  nodes: List<Node> = [],
+  paths: ProofOnly<List<List<Int>>> = proof_only([[]]),  // For each set, its nodes' positions.
 }
-  claim @paths.size == @links.size + 1 and @paths[0].is_empty()
-  claim every at, link in @links {
-    link.rest <= at and @paths[at + 1] == @paths[link.rest] + [at]
+  claim @paths.size == @nodes.size + 1 and @paths[0].is_empty()
+  claim every at, node in @nodes {
+    node.rest <= at and @paths[at + 1] == @paths[node.rest] + [at]
   }
   claim every set, path in @paths {
     every at in path { 0 <= at < set }
   }
 
-pub spec fn Chains.has_set(self, set: u32) -> Bool { set <= @links.size }
+pub spec fn Chains.has_set(self, set: u32) -> Bool { set <= @nodes.size }
 
 pub spec fn Chains.contains(self, set: u32, number: u32) -> Bool {
-  @has_set(set) and any at in @paths[set] { @links[at].tile.contains(number) }
+  @has_set(set) and any at in @paths[set] { @nodes[at].tile.contains(number) }
 }
 
 pub spec fn Chains.fit(self, row_words: u32) -> Bool {
-  every link in @links { link.tile.index * tile_words < row_words }
+  every node in @nodes { node.tile.index * tile_words < row_words }
 }
 
-// Whether they're two sets that share no link.
+// Whether they're two sets that share no node.
 pub spec fn Chains.are_apart(self, set: u32, other: u32) -> Bool {
   @has_set(set) and @has_set(other) and every at in @paths[set] { not @paths[other].has(at) }
 }
@@ -41,26 +41,26 @@ pub spec fn Chains.keeps_others(self, earlier: Chains, set: u32, was: u32) -> Bo
 }
 
 // `rest` is the set without this tile.
-data Link { rest: u32, tile: Tile }
+data Node { rest: u32, tile: Tile }
 
 pub fn Chains.new() -> Chains { Chains {} }
 
-pub fn Chains.bytes(self) -> Int { @links.size * (8 + tile_size / 8) }
+pub fn Chains.bytes(self) -> Int { @nodes.size * (8 + tile_size / 8) }
 
 pub inline fn Chains.prefetch(self, start: Int, end: Int) {
-  for i in start..min(@links.size, end) { @links.prefetch(i) }
+  for i in start..min(@nodes.size, end) { @nodes.prefetch(i) }
 }
 
 spec fn Chains.includes(self, set: u32, part: u32) -> Bool {
   @has_set(set) and @has_set(part) and every at in @paths[part] { @paths[set].has(at) }
 }
 
-// Adds the bits to a link's tile, and returns those that are new.
+// Adds the bits to a node's tile, and returns those that are new.
 inline fn Chains.absorb(edit self, at: u32, bits: Bits) -> Tile {
-  claim @paths == old @paths and at < @links.size
-  claim every i, link in @links { link.tile.index == (old @links)[i].tile.index }
+  claim @paths == old @paths and at < @nodes.size
+  claim every i, node in @nodes { node.tile.index == (old @nodes)[i].tile.index }
   claim every number: u32 {
-    known = (old @links)[at].tile
+    known = (old @nodes)[at].tile
     result.contains(number)
       == (Tile { ..known, bits }.contains(number) and not known.contains(number))
   }
@@ -73,18 +73,18 @@ inline fn Chains.absorb(edit self, at: u32, bits: Bits) -> Tile {
     }
   }
 
-  edit tile = @links[at].tile
+  edit tile = @nodes[at].tile
   added = difference(bits, tile.bits)
   tile.bits = union(tile.bits, added)
   Tile { index: tile.index, bits: added }
 }
 
-// Gives the set a link for each tile from `first` on.
+// Gives the set a node for each tile from `first` on.
 inline fn Chains.extend(edit self, edit set: u32, tiles: [Tile], first: Size) {
   proved require @has_set(set), first <= tiles.size
   claim @is_extended(old self, set, old set, tiles, first, tiles.size)
 
-  for i in first..tiles.size { @link(edit set, tiles[i]) }
+  for i in first..tiles.size { @add_node(edit set, tiles[i]) }
 }
 
 spec fn Chains.is_extended(
@@ -110,15 +110,15 @@ spec fn Chains.is_extended(
     }
 }
 
-inline fn Chains.link(edit self, edit set: u32, tile: Tile) {
+inline fn Chains.add_node(edit self, edit set: u32, tile: Tile) {
   proved require @has_set(set)
-  claim @links == old @links + [Link { rest: old set, tile }] and @has_set(set)
+  claim @nodes == old @nodes + [Node { rest: old set, tile }] and @has_set(set)
   claim @keeps_others(old self, set, old set)
   claim every number: u32 {
     @contains(set, number) == ((old self).contains(old set, number) or tile.contains(number))
   }
 
-  @paths = proof_only(@paths + [@paths[set] + [@links.size]])
-  @links.push(Link { rest: set, tile })
-  set = u32(@links.size)
+  @paths = proof_only(@paths + [@paths[set] + [@nodes.size]])
+  @nodes.push(Node { rest: set, tile })
+  set = u32(@nodes.size)
 }

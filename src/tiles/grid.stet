@@ -220,8 +220,8 @@ inline fn Grid.drain_seen_tiles(
     invariant @has_drained(old self, row, chains, old chains, seen, fresh, old fresh)
 
     at = rest - 1
-    rest = chains.links[at].rest
-    bits = @take_tile(row, chains.links[at].tile.index)
+    rest = chains.nodes[at].rest
+    bits = @take_tile(row, chains.nodes[at].tile.index)
     push_unless_clear(edit fresh, chains.absorb(at, bits))
   }
 }
