@@ -7,7 +7,7 @@ import ./link { Link }
 import /test/plain
 import ./sets { just, members }
 import ./story
-import ./tiles { Tile, no_bits, tile_size }
+import ./tiles { Tile }
 
 data Packed<n> { stem: State<n>, acks: CargoId, data: CargoId }
 

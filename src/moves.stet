@@ -4,7 +4,7 @@ part proofs/moves
 
 import ./catalog { Cargo, Packet }
 import ./design { Design, End, max_window, may_restart }
-import ./ends { Number, Receiver, Sender }
+import ./ends { Number, Receiver }
 import ./layout { Layout, can_fold }
 import ./link { Link }
 import ./marks { are_marks, first_unmarked, has_mark, has_mark_before, is_marked, marked, slid }
@@ -15,7 +15,7 @@ import ./packed { Slot, State }
 pub data OutOfReach {}
 
 // `ack` is the number that the receiver answers with, if it answers.
-pub data Response { ack: Int, is_stored: Bool, delivered: Int, is_wrong: Bool }
+pub data Response { ack: Int, delivered: Int, is_wrong: Bool }
 
 // It's wrong just if the plain receiver's delivery is. If not, the stem and the ack are right too.
 pub spec fn Response.mirrors(self, now: Stem, design: Design, turn: Turn<ends.Packet>) -> Bool {
@@ -183,7 +183,7 @@ pub inline fn receive<n>(layout: Layout, edit stem: State<n>, number: Int, block
     :selective => layout.design.minus(number, delivered)
   }
 
-  response = Response { ack, is_stored, delivered, is_wrong }
+  response = Response { ack, delivered, is_wrong }
   proof if layout.is_sound(n) {
     data_is_mirrored(design, was, unpacked(layout, stem), number, block, response)
   }

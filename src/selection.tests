@@ -1,5 +1,5 @@
 import random
-import ./catalog { CargoId, Catalogs, Packet, empty_cargo }
+import ./catalog { Catalogs, Packet, empty_cargo }
 import ./design { Design }
 import ./layout { Layout }
 import ./sets { members }
