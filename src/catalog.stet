@@ -41,10 +41,8 @@ pub spec fn Change.applied(self, design: Design, slots: [Slot], place: Int) -> [
     :restart(rotation) =>
       recounted(design, overtaken(slots, @charged(design, slots, place)), rotation, 0)
     :arrive(is_duplicated, delivered) => {
-      all = overtaken(
-        recounted(design, slots, delivered, delivered),
-        @charged(design, slots, place),
-      )
+      renumbered = recounted(design, slots, delivered, delivered)
+      all = overtaken(renumbered, @charged(design, slots, place))
       if is_duplicated or not 0 <= place < all.size { all } else { all.without(place) }
     }
     :answer(number, delivered) => recounted(design, slots, delivered, delivered) + [Slot { number }]

@@ -205,7 +205,7 @@ fn Explorer.run<n>(edit self) -> Findings {
     ending: Ending = if is_out_of_reach {
       :unfinished(:reach)
     } else if is_at_dead_end and dead_end is none {
-      :unfinished(:memory)
+      :unfinished(:memory)  // It couldn't be traced.
     } else if is_at_dead_end and @goal is not :both_flaws {
       // A wrong delivery from this level is a step longer, and one that ties was seen in the last.
       :at_dead_end

@@ -3,7 +3,12 @@ import ./bounds { Limit }
 import ./design { Design }
 import ./story { Story }
 
-pub type Ending = exhausted | at_max_steps | at_dead_end | wrong_delivery(Story) | unfinished(Limit)
+pub type Ending =
+  | exhausted     // No state is left to explore.
+  | at_max_steps  // It's as deep as its room allows.
+  | at_dead_end   // Its goal was the shortest flaw, and that's the findings' dead end.
+  | wrong_delivery(Story)
+  | unfinished(Limit)
 
 // The length of the shortest story of each flaw that was seen, whether or not it could be traced.
 pub data Sightings { dead_end: Int? = none, wrong_delivery: Int? = none }
