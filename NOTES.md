@@ -35,9 +35,11 @@
 - A search takes no step past `--max-steps`. So a wrong delivery one step further isn't told of, and a state that's further away can't use up the room or call for more words. A design whose furthest state is exactly that far away passes, and isn't called safe.
 
 ### `--fewest`
-- A try keeps no levels, so in the same memory it may finish, or rule out a longer story, where that search alone wouldn't. Only the width whose story is told is then searched with its levels, in all of the memory.
-- A width that passed or was unfinished is tried again on the next wire.
-- Neighboring unfinished widths are joined, even if they met different limits.
+- A try has all of `--max-states` and all of the memory, and stops at its first flaw of either kind. It keeps no levels, so in the same memory it may finish, or rule out a longer story, where that search alone wouldn't. Only the width whose story is told is then searched with its levels, in all of the memory.
+- Every wire is tried. A width that was flawed on a smaller one isn't searched again, but one that passed or was unfinished is.
+- A wire's line is printed as soon as it's known. Neighboring unfinished widths are joined, even if they met different limits.
+- The story may be a lost block that a search would leave out, and a wrong delivery wins a tie.
+- An unfinished answer has an upper end only if a wider width is safe, so it has none with `--max-steps`.
 - It stops trying as soon as its output is lost.
 
 ### The command

@@ -1,8 +1,10 @@
 # seqcheck
 
-Are your sequence numbers wide enough? seqcheck explores every state that a small sliding-window protocol can reach on a faulty wire, for a transfer of any length. It draws the shortest packet story that delivers the wrong data, loses an acknowledged block or gets stuck.
+Are your sequence numbers wide enough? seqcheck is for people who design a sliding-window protocol, such as a file system's replication link. You describe the protocol and how its wire may misbehave. seqcheck explores every state that they can reach, and draws the shortest packet story that delivers the wrong data, loses an acknowledged block or gets stuck. If there's no such story, it says SAFE.
 
-Build it with `stet build -o tmp/seqcheck`, and put that on your PATH.
+## A first run
+
+Build it with `stet build -o tmp/seqcheck`, and run `PATH="$PWD/tmp:$PATH"`. Then ask whether one bit is enough, if a later packet may overtake an earlier one:
 
 ```
 $ seqcheck --bits 1 --reordering 1
@@ -30,7 +32,7 @@ To play it again, add: --replay 'send data resend ack send data:2 data'
 Explored 28 states of 1 word, 6 steps deep, with rotations folded.
 ```
 
-Time runs down the page. Letters are the file's blocks, and `#0` is a sequence number. Of the shortest stories, it draws one with the fewest faults and restarts. Some more to try:
+It isn't. Time runs down the page, letters are the file's blocks, and `#0` is a sequence number. Of the shortest stories, seqcheck draws one with the fewest faults and restarts. Here are some more designs to try:
 
 ```
 seqcheck --bits 2 --send-window 3 --loss --duplication    # go-back-N is safe
@@ -40,6 +42,43 @@ seqcheck --bits 2 --reordering 1 --replay 'send data resend ack send data:2 data
 ```
 
 The third finds a dead end, where a block is lost. The last plays the story above on wider numbers, where it does no harm.
+
+A *flaw* is a wrong delivery or a dead end. A dead end is one of two things, whether or not a further restart might mend it.
+- **A lost block:** the sender has ticked it off, the receiver has neither delivered it nor holds it in its proper place, and no packet on the wire carries it.
+- **A standstill:** the wire is empty, the sender's window is full, and resending changes nothing.
+
+The search goes on past a dead end, and draws it first if it's shorter than the wrong delivery. It leaves out a lost block's story if the wrong delivery's begins with it.
+
+## How far to trust it
+
+**A story that it draws really happens.** On every run, each story is played again on a second, plain version of the protocol, and has to end in the flaw that's named.
+
+**SAFE, NO FLAW and "shortest" are well tested, but they aren't proved.** They depend on a fast search missing no state. Many parts of that search are proved, but the whole is only tested, by comparing it with a slow and obvious search.
+
+**SAFE is about the wire that you described.** One that holds more packets, or reorders further, may break the same design. For example, `--bits 2 --send-window 8` is SAFE, but has a wrong delivery with `--capacity 3`. So a warning follows SAFE if the capacity is less than the send window, and the two windows add up to more than the count of numbers. That's a simple rule, and a larger wire may also break a design that gets no warning, as `--capacity 2` breaks `--bits 1 --reordering 1 --capacity 1`.
+
+**NO FLAW doesn't mean safe,** since a story that's longer than your `--max-steps` may break the design. A warning follows it if that limit is too short for the numbers to wrap, which takes at least 2 × (count of numbers + 1) − capacity steps. A longer story may also break a design that gets no warning. `--bits 4 --send-window 16 --loss` passes 32 steps without one, and has a wrong delivery in 49.
+
+Neither warning changes the exit code, and neither is given in a replay or with `--fewest`.
+
+### What is proved
+
+These proofs start once your options have been read, and end before the answer is put into words. None of them rules out a crash.
+- In a story, the wire loses, duplicates and reorders only as you allowed, and never holds more than its capacity. Only the ends that you chose restart. No other step is refused if there's room for it, and each step does just what the protocol says.
+- A lost block stays lost unless an end restarts. A story that ends in a flaw also does so on any wire that holds more.
+- The search is of your design, with your `--restarts`, `--max-states` and `--max-steps`. The exit code goes with the answer, unless the output was lost.
+- The answer is SAFE exactly when the search came to its end and saw no flaw. It's NO FLAW exactly when the search stopped for `--max-steps`, at least that deep, and saw none. A search that ran out of room gives neither answer.
+- A search that has seen a flaw counts the design as flawed, however little memory it has.
+- If `--fewest` names the fewest numbers, a search found that width safe on your wire, and found each narrower one flawed there or on a smaller wire. Its other answers follow from its searches too, and one that was unfinished or only passed counts as neither safe nor flawed.
+- No story wraps the numbers in fewer steps than the warning says.
+
+### What is only tested
+- The search misses no state and no flaw, and its stories are the shortest. Whole searches are compared with the slow one on many small designs, and on 123 of up to 200,000 states. The tries and stories of `--fewest` are compared with it too.
+- The lengths that it reports without a story are right, both for what an unfinished search ruled out and for a flaw that it had no room to draw.
+- A search goes no further than `--max-steps`, and finishes if it fits in its limits.
+- The protocol is the usual one, going by the textbook bounds on window sizes, and a safe design can always deliver another block.
+- The options are read rightly, and the drawings, the words and the choice of when to warn are right.
+- The search recognizes a standstill. In every design that has been tried, another flaw comes first, so no test has a whole search draw one.
 
 ## Options
 
@@ -74,28 +113,11 @@ The steps are `send`, `resend`, `data` and `ack` (a packet arrives), `dup-data` 
 | 3 | UNFINISHED: the search ran out of room before it saw a flaw. It says how long a story it ruled out |
 | 4 | The output couldn't be written |
 
-A dead end is one of two things, whether or not a further restart might mend it.
-- **A lost block:** the sender has ticked it off, the receiver has neither delivered it nor holds it in its proper place, and no packet on the wire carries it.
-- **A standstill:** the wire is empty, the sender's window is full, and resending changes nothing.
-
-The search goes on past a dead end, and draws it first if it's shorter than the wrong delivery. It leaves out a lost block's story if the wrong delivery's begins with it.
-
 Drawing a story takes more memory than seeing its flaw. If there isn't enough, the search is UNFINISHED and says, for example, `A dead end was seen after 44 steps, but there's no room to draw it.` Raise STET_MEMORY, or give it a larger machine, to see the story.
-
-**SAFE is about the wire that you described.** One that holds more packets, or reorders further, may break the same design. If the capacity is less than the send window, and the two windows add up to more than the count of numbers, a warning follows the SAFE line:
-
-```
-$ seqcheck --bits 2 --send-window 8
-…
-SAFE: on this wire, no story of any length has a wrong delivery or a dead end.
-The windows add up to more than the 4 numbers, so a wire that holds more may break this design.
-```
-
-That design has a wrong delivery with `--capacity 3`. The warning doesn't change the exit code, and isn't given in a replay or with `--fewest`. It's a simple rule, so **a larger wire may also break a design that gets no warning,** as `--capacity 2` breaks `--bits 1 --reordering 1 --capacity 1`.
 
 ## A limit on steps
 
-A large design never finishes. With `--max-steps`, it passes if no story of up to that many steps has a flaw, and exits with 0:
+A large design never finishes. With `--max-steps`, it passes if no story of up to that many steps has a flaw:
 
 ```
 $ seqcheck --bits 4 --send-window 4 --receive-window 4 --acks selective --capacity 3 \
@@ -107,11 +129,7 @@ The numbers can't wrap around in fewer than 31 steps, so their width has hardly 
 Explored 1,241,786 states of 2 words, 12 steps deep, with rotations folded.
 ```
 
-**A design that passes isn't known to be safe,** since a longer story may break it.
-
-Wrapping the numbers takes at least 2 × (count of numbers + 1) − capacity steps. If `--max-steps` is less than that, the warning above follows the NO FLAW line. It doesn't change the exit code, and isn't given in a replay or with `--fewest`. It's a simple rule, so **a longer story may also break a design that gets no warning.** `--bits 4 --send-window 16 --loss` passes 32 steps without one, and has a wrong delivery in 49.
-
-If the search gets that deep and has found a dead end, it draws that, adds `No story of up to 12 steps has a wrong delivery. Longer ones weren't tried.` and exits with 1. A search that ends less deep prints and exits as it would with no limit: it found a wrong delivery, finished a small design, or ran out of room. So choose a length that fits. An UNFINISHED search says how long a story it had room for.
+If the search gets that deep and has found a dead end, it draws that, says that no story so short has a wrong delivery, and exits with 1. A search that ends sooner answers as it would with no limit. If it's UNFINISHED, it says how long a story it had room for, so you can choose a limit that fits.
 
 ## The fewest numbers
 
@@ -135,11 +153,9 @@ WRONG DELIVERY in 20 steps
 FEWEST: it takes 8 numbers, on a wire that holds 4.
 ```
 
-For each capacity from 1 up, it tries the widths from the narrowest until one is safe, and prints that wire's line at once. `--numbers 16` tries 2, 3 and so on, and `--bits 4` tries 1 to 4 bits. Each try is a search with your other options, all of `--max-states` and all of the memory. It stops at its first flaw of either kind. Without `--max-steps`, an unfinished try doesn't stop the others. A width that was flawed on a smaller wire isn't searched again.
+For each capacity from 1 up, it tries the widths from the narrowest until one is safe. `--numbers 16` tries 2, 3 and so on, and `--bits 4` tries 1 to 4 bits. Each try is a search with your other options. With `--max-steps`, a wire's tries also end at the first width that passes or is unfinished.
 
-The story is for the widest flawed width in the last line, on the smallest wire where that was flawed. It's the shortest flaw, even if that's a lost block which a search would leave out, and a wrong delivery wins a tie. If there's no room to draw it, a line says after how many steps it was seen, and the answer stands.
-
-The answer comes from the last wire's line, so flaws in narrower widths don't make the exit code 1.
+The answer comes from the last wire's line. The story is the shortest flaw of the widest flawed width in that line, on the smallest wire where that was flawed.
 
 | Exit code | Answer |
 |-|-|
@@ -148,32 +164,7 @@ The answer comes from the last wire's line, so flaws in narrower widths don't ma
 | 1 | `NONE: nothing up to 5 bits is safe, on a wire that holds 3.` |
 | 3 | Some width is UNFINISHED. One line says why for the narrowest, the next how long a story its try ruled out, and the last what's known, as in `It takes 5 to 8 numbers` or `It takes at least 8 numbers` |
 
-Codes 2 and 4 mean what they always do. An unfinished answer tells you what `--max-steps` would fit its narrowest unfinished width, on the last wire:
-
-```
-UNFINISHED: there are more states than --max-states allows.
-No story of up to 11 steps has a flaw with 5 numbers, but a longer one may.
-It takes 5 to 8 numbers, on a wire that holds 2.
-```
-
-With `--max-steps`, each try has that limit, and a wire's tries also end at the first width that passes. That width isn't called safe or the fewest:
-
-```
-$ seqcheck --fewest --numbers 256 --reordering 1 --max-steps 7
-…
-Wire holds 2: flawed with 2 numbers, no flaw in up to 7 steps with 3 numbers
-…
-NO FLAW in any story of up to 7 steps with 3 numbers. Longer ones weren't tried.
-It takes at least 3 numbers, on a wire that holds 2.
-```
-
-A try that runs out of room before it's that deep is unfinished, and ends its wire's tries too. So that wire's line names only one width as unfinished, and an unfinished answer has no upper end. The next wire is still tried, and tries that width again.
-
 ## Size and speed
-
-A state packs into 1 to 7 words, and is kept as the receiver sees it, which folds rotated numberings into one. A restart that goes back to 0 singles out a number, so those designs have no rotations to fold.
-
-Those words have three parts: the two ends, the data wire and the ack wire. Millions of states share a few thousand values of each part, so each value is stored once, and a state is one bit that joins three of them. A step is made for all the states with the same ends at once. The search still counts every state at its true depth, but leaves out a step if another story that's as good must lead to the same state. src/mover.stet and src/shortcut.stet say when that is.
 
 These times are on four cores, with `--loss --duplication`.
 
@@ -185,52 +176,32 @@ These times are on four cores, with `--loss --duplication`.
 | selective | 4 | 4 and 4 | 3, with 2 overtakes | unfinished | 49 million | 0.22 s | 150 MB |
 | cumulative, with handshakes | 4 | 4 and 4 | 4 | safe | 4 million | 0.02 s | 11 MB |
 
-Capacity and reordering make a search grow fastest. States share far less if wide windows meet a wire that holds only 1, or as many as 8. Then the default limit can take 7 seconds and 2 GB to reach.
+Capacity and reordering make a search grow fastest. Each state costs far more if wide windows meet a wire that holds only 1, or as many as 8. This run took 7 seconds and 4 GB:
 
-## How sure it is
+```
+seqcheck --numbers 128 --send-window 7 --receive-window 32 --acks selective --capacity 1 \
+  --restarts both --loss --duplication
+```
 
-The protocol is written twice: plainly in src/link.stet, with its ends and wires, and for speed in src/mover.stet, with src/moves.stet and src/catalog.stet.
+## For programmers
 
-The parts of the fast search are proved one by one. **That they add up to a search which misses no state is only tested, and so are SAFE, NO FLAW and "shortest".** Each proof is about calls that return, so none rules out a crash. `stet prove --list-claims` lists them.
+You don't need the rest of this page to use seqcheck.
 
-Below, "your design" is what the program makes of your options, and a verdict or an answer is what it has before that's put into words. Reading the options and wording the output are only tested. It's proved that your design has the `--restarts` that was read, and that a replay gets that design too.
+The protocol is written twice: plainly in src/link.stet, and for speed in src/mover.stet, src/moves.stet and src/catalog.stet. So is the search, whose plain version is test/plain.stet. Keep the plain versions and the spec functions apart from the code that they check.
 
-The search goes a level at a time. A *level* is the states whose shortest stories have the same length. It's first *inspected* for flaws, and then *expanded* into the next. States with the same two ends make a *bundle*, and a *shard* is the share of the bundles that one thread works on.
+A state is kept as the receiver sees it, which folds rotated numberings into one, unless a restart goes back to 0 and so singles out a number. It packs into 1 to 7 words, for the two ends and the two wires. Each value of those parts is stored once, so a state is one bit. A *level* is the states whose shortest stories have the same length. Those with the same two ends make a *bundle*, and a *shard* is one thread's share of the bundles.
 
-**Proved of the plain link**
-- A step is refused exactly when the design forbids it or there's no room for it. So the wire loses, duplicates and reorders only as you allowed, never holds more than its capacity, and only the ends that you chose restart.
-- Each step changes the wires, their counts of overtakes and the two ends in just the way that's described for it. Only a send or a resend adds a data packet, which is the sender's own, and only an arrival adds an ack, which is the receiver's answer.
-- A story's events and ending are what its steps make of a new link. Its flaw is the first wrong delivery, or else a standstill exactly if it ends in one, or else the earliest block that's lost, if any is.
-- A lost block stays lost through any step but a restart, so it can't be delivered in its place without one.
-- A story that ends in a flaw also plays on any wire that holds more, and ends in a flaw there.
-- A story that has more `send` steps than there are numbers is at least as long as the figure in the warning about wrapping.
+src/explorer.stet has its workers inspect each level for flaws, and then expand it into the next. src/tracer.stet finds a flaw's story. src/keeping.stet starts again if the levels weren't kept for that, and src/search.stet does if a state needs more words. The result is in src/findings.stet, and src/report.stet words it. The command's tests are in src/main.tests and src/command/.
 
-**Proved of the verdict,** without `--fewest` or `--replay`
-- The search is of your design, with your `--max-states` and `--max-steps`. The exit code is its verdict's, unless the output was lost.
-- The verdict is SAFE exactly when the search came to its end and saw no flaw. It comes to its end only when the next level is empty and no step is left to make.
-- The verdict is NO FLAW exactly when the search stopped for `--max-steps` and saw no flaw. It stops so only if you gave that option, and only once it's at least that many levels deep.
-- Before either verdict, it inspected every level, and never ran out of room.
-- Until it sees a dead end, each inspection that finishes tests every bundle for one. A run that sees one traces its story, or else is unfinished.
-- Once an inspection has seen a flaw, the exit code isn't 0 or 3. That holds in any memory, and even if the inspection is cut short or the search starts again.
+### The proofs, part by part
 
-It isn't proved that an inspection finds a level's wrong deliveries, only that it's asked to at each level that's expanded. Expanding checks that it did, on every run.
-
-**Proved of `--fewest`**
-
-A try's result is its search's verdict, so the gap above applies here too. A width counts as flawed if its try was flawed on your wire or a smaller one. An unfinished try counts as neither safe nor flawed, and nor does one that passed.
-- If it names the fewest, that width was safe on your wire, and each narrower one is flawed. If it says that none is safe, every width up to yours is flawed.
-- If its answer is a width that passed, that width passed on your wire, and each narrower one is flawed.
-- The answer is unfinished exactly when a try on your wire is. Its range begins at the narrowest of those, with only flawed widths below, and any upper end is a safe width. Its length is the depth that the search of that narrowest width reached, on your wire.
-- A wire's tries end at the first width that's safe or passes. With `--max-steps`, they also end at the first that's unfinished, so each wire has at most one unfinished try, and the answer has no upper end.
-- Each try has all of `--max-states` and `--max-steps`, and the same memory as the others. The exit code is the answer's, unless the output was lost.
-- The story is for the widest flawed try. It was played with that try's width and capacity, and ends in a flaw.
-
-**Proved of the fast search's parts**
-
-This table is for someone who changes the search, and uses the names in src/.
+Whatever is in the last column is only tested. `stet prove --list-claims` lists every claim.
 
 | Part | What's proved | Where that stops |
 |-|-|-|
+| Stories | A story's events and ending are what its steps make of a new link. Its flaw is the first wrong delivery, or else a standstill exactly if it ends in one, or else the earliest lost block | |
+| The explorer | It comes to its end only when the next level is empty and no step is left to make. Before SAFE or NO FLAW it inspected every level. Until it sees a dead end, each inspection that finishes tests every bundle for one. It traces one that it sees, or else is unfinished. Starting again forgets no flaw | That an inspection finds a level's wrong deliveries and moves out of reach, though expanding checks that on every run |
+| `--fewest` | Each try has the same limits, and a wire's tries end just where this page says. The answer is unfinished exactly when a try on the last wire is, and its length is the narrowest such try's depth. The story is for the widest flawed try, and was played with its width and capacity | That it makes the right design of each width and capacity, searches no flawed width again, and draws on the smallest wire |
 | Packing | In every layout, fields don't overlap, and what's written to one reads back. A packed wire behaves as a list of packets | That two states which mean the same have the same bits |
 | The ends | The start, a packet's arrival, an ack's, a restart, the packets that may be sent and the test for a standstill all agree with the plain ends, with rotations folded. src/meaning.stet says what agreeing is | That a move gives up as out of reach only when it has to, and that the mover counts a send in the sender's window |
 | Lost blocks | Of the blocks from the wanted one on, a packed state has lost one exactly if the plain link has. The quick test on the ends alone lets none through | That a bundle asks this of each of its states, with the right cargo |
@@ -240,18 +211,8 @@ This table is for someone who changes the search, and uses the names in src/.
 | Steps that are left out | A loss can move back past a step that neither sent nor duplicated its packet. A lost duplicate is an arrival, and a lost resend is nothing. A sending can move on past a step of an ack or an earlier packet, if the sender still waits for its block. None of those changes the ending, or adds a step or a fault. On a wire that loses packets, an oldest ack that's ignored could be lost instead, with the same ending but one fault more | That these single exchanges add up to the arguments in src/mover.stet and src/shortcut.stet, and that the mover leaves out nothing else |
 | The shortcut's end | A shard gives it up once one of its senders has ticked off a block that the receiver lacks, and no shard takes it unless all allow it | That each shard is shown its own share of a level |
 
-**Checked on every run**
-- Each story is played on the plain link before it's drawn, and has to end in the flaw that it's said to.
-- Expanding a level meets no wrong delivery, and no move out of reach, that its inspection missed.
+### Checking a change
 
-**Only tested**
-- All that's in the table's last column. The fast moves are compared with the plain ones on random walks. Whole searches are compared with a plain search that leaves out no step, by verdict, count of states, depth, and each story's length and faults. test/compare.stet does that for 123 designs of up to 200,000 states, most of them drawn with windows up to 32 and wires that hold up to 8. Smaller ones are also compared with a search that folds nothing.
-- That a bundle's test for a standstill finds its state with empty wires. In every design that has been tried, a lost block or a wrong delivery comes before any standstill, so no test has a whole search draw one.
-- How long a story an unfinished search or try rules out, and how far its last line says it got. The length of a flaw that can't be drawn is tested too, and isn't replayed. test/undrawn.sh tries that in ten limits.
-- That `--fewest` makes the right design of each width and capacity, that it draws the shortest flaw, on the smallest wire where it was seen, that it searches no flawed width again, and that each `Wire holds` line is right, including the last. Its tries and stories are compared with the plain search's. test/fewest.sh runs it on the largest inputs.
-- That a search goes no further than `--max-steps`, and that one which ends sooner is as it would be with no limit. Searches with a limit are compared with the plain search, and for up to 6 steps with playing every story.
-- That a search which fits in its limits does finish.
-- That the protocol as it's described is the usual one, by the textbook bounds on window sizes, and that a safe design can always deliver another block.
-- The options, including that a second `--restarts` is refused, the drawing, and the words of the report, including when each warning is given.
+Run `stet prove --thorough`, and then `stet test --thorough --scripts`.
 
 After a change to the search, also run `stet run slow/compare.stet`, which goes up to 1.5 million states and takes several minutes. The search's count of its memory is an estimate, which the gate doesn't check. So run `PROGRAM=tmp/seqcheck slow/memory.sh` too, which measures the peaks of some 580 searches and runs of `--fewest` in limits of 32 to 128 MB.
