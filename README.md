@@ -66,7 +66,7 @@ Neither warning changes the exit code, and neither is given in a replay or with 
 These proofs start once your options have been read, and end before the answer is put into words. None of them rules out a crash.
 - In a story, the wire loses, duplicates and reorders only as you allowed, and never holds more than its capacity. Only the ends that you chose restart. No other step is refused if there's room for it, and each step does just what the protocol says.
 - A lost block stays lost unless an end restarts. A story that ends in a flaw also does so on any wire that holds more.
-- The search is of your design, with your `--restarts`, `--max-states` and `--max-steps`. The exit code goes with the answer, unless the output was lost.
+- An ordinary search is of your design, with your `--restarts`, `--max-states` and `--max-steps`. Its exit code goes with its answer, and so does that of `--fewest`, unless the output was lost.
 - The answer is SAFE exactly when the search came to its end and saw no flaw. It's NO FLAW exactly when the search stopped for `--max-steps`, at least that deep, and saw none. A search that ran out of room gives neither answer.
 - A search that has seen a flaw counts the design as flawed, however little memory it has.
 - If `--fewest` names the fewest numbers, a search found that width safe on your wire, and found each narrower one flawed there or on a smaller wire. Its other answers follow from its searches too, and one that was unfinished or only passed counts as neither safe nor flawed.
@@ -201,7 +201,7 @@ Whatever is in the last column is only tested. `stet prove --list-claims` lists 
 |-|-|-|
 | Stories | A story's events and ending are what its steps make of a new link. Its flaw is the first wrong delivery, or else a standstill exactly if it ends in one, or else the earliest lost block | |
 | The explorer | It comes to its end only when the next level is empty and no step is left to make. Before SAFE or NO FLAW it inspected every level. Until it sees a dead end, each inspection that finishes tests every bundle for one. It traces one that it sees, or else is unfinished. Starting again forgets no flaw | That an inspection finds a level's wrong deliveries and moves out of reach, though expanding checks that on every run |
-| `--fewest` | Each try has the same limits, and a wire's tries end just where this page says. The answer is unfinished exactly when a try on the last wire is, and its length is the narrowest such try's depth. The story is for the widest flawed try, and was played with its width and capacity | That it makes the right design of each width and capacity, searches no flawed width again, and draws on the smallest wire |
+| `--fewest` | Each try has the same limits, and a wire's tries end just where this page says. The answer is unfinished exactly when a try on the last wire is, and its length is the narrowest such try's depth. The story is for the widest flawed try, and was played with its width and capacity | That it makes the right design of each width and capacity, searches no flawed width again, and draws on the smallest wire. That each `Wire holds` line is right |
 | Packing | In every layout, fields don't overlap, and what's written to one reads back. A packed wire behaves as a list of packets | That two states which mean the same have the same bits |
 | The ends | The start, a packet's arrival, an ack's, a restart, the packets that may be sent and the test for a standstill all agree with the plain ends, with rotations folded. src/meaning.stet says what agreeing is | That a move gives up as out of reach only when it has to, and that the mover counts a send in the sender's window |
 | Lost blocks | Of the blocks from the wanted one on, a packed state has lost one exactly if the plain link has. The quick test on the ends alone lets none through | That a bundle asks this of each of its states, with the right cargo |
